@@ -1,0 +1,125 @@
+// A measure is the units of an amount, such as dollars per day or square feet.
+import ./number { Number }
+import ./unit { Base, Unit }
+
+pub data Term { unit: Unit, power: Int = 1 }
+
+// A plain number's measure has no terms.
+pub data Measure { terms: List<Term> = [] }
+
+pub fn Measure.new(unit: Unit, power: Int = 1) -> Measure {
+  Measure { terms: [Term { unit, power }] }
+}
+
+// Nothing cancels here, so that "8 hours a day" stays a rate.
+pub fn Measure.per(self, other: Measure) -> Measure {
+  Measure { terms: @terms + other.power(-1).terms }
+}
+
+pub fn Measure.power(self, exponent: Int) -> Measure {
+  if exponent == 0 { return Measure {} }
+  Measure { terms: @terms.map(term => Term { ..term, power: term.power * exponent }) }
+}
+
+pub fn Measure.without(self, unit: Unit) -> Measure {
+  Measure { terms: @terms.filter(term => term.unit != unit) }
+}
+
+pub fn Measure.is_plain(self) -> Bool { @terms.is_empty() }
+pub fn Measure.is_just(self, unit: Unit) -> Bool { @terms == [Term { unit }] }
+pub fn Measure.is_rate(self) -> Bool { @terms.any(term => term.power < 0) }
+pub fn Measure.has_money(self) -> Bool { @terms.any(term => term.unit.kind.is_money) }
+
+// Whether it says how many things there are, as 12 and "2 a day" do.
+pub fn Measure.is_count(self) -> Bool { @terms.all(term => term.power < 0 and term.unit != :item) }
+
+fn Term.power_of(self, base: Base) -> Int {
+  if @unit.kind.base == base { @power * @unit.kind.power } else { 0 }
+}
+
+// The power of one base. For a speed, that's 1 for length and -1 for time.
+pub fn Measure.dimension(self, base: Base) -> Int { @terms.sum(term => term.power_of(base)) }
+
+fn Measure.dimension_above_line(self, base: Base) -> Int {
+  @terms.sum(term => max(term.power_of(base), 0))
+}
+
+pub fn Measure.converts_to(self, other: Measure) -> Bool {
+  claim result == every base: Base { @dimension(base) == other.dimension(base) }
+
+  Base.all.all(base => @dimension(base) == other.dimension(base))
+}
+
+// Whether two amounts can be added. That takes more than converting, or hours per day could be
+// added to a plain number, and gallons per mile to acres.
+pub fn Measure.belongs_with(self, other: Measure) -> Bool {
+  claim if result {
+    every base: Base { @dimension(base) == other.dimension(base) }
+  }
+
+  if self == other { return true }
+  @converts_to(other)
+    and Base.all.all(base => @dimension_above_line(base) == other.dimension_above_line(base))
+}
+
+// Miles go with kilometers, and never with hours, acres or a plain number.
+pub proof fn units_belong_with_their_kind(a: Unit, b: Unit) {
+  claim Measure(a).belongs_with(Measure(b)) == (a.kind == b.kind)
+  claim not Measure(a).belongs_with(Measure {})
+}
+
+// Whether this is a rate for each of what `other` measures, as dollars per day is for weeks.
+pub fn Measure.is_per(self, other: Measure) -> Bool {
+  @terms.any(
+    below => below.power < 0
+      and if below.unit == :item {
+        other.is_count()
+      } else {
+        other.dimension_above_line(below.unit.kind.base) > 0
+      }
+  )
+}
+
+// The measure of a product. Units of one kind merge, so dollars per day times weeks is dollars.
+pub fn Measure.times(self, other: Measure) -> Measure {
+  if @is_plain() { return other }
+  if other.is_plain() { return self }
+
+  // What cancels goes first, so that weeks times hours per day leaves the hours.
+  var terms = @terms
+  for term in other.terms.sorted_by(term => not @terms.any(own => own.cancels(term))) {
+    if partner_of(term, terms[..@terms.size]) is some(at) {
+      terms[at].power += term.power
+    } else {
+      terms.push(term)
+    }
+  }
+
+  Measure { terms: terms.filter(term => term.power != 0) }.without_canceled_lengths()
+}
+
+fn Term.cancels(self, other: Term) -> Bool {
+  @unit.kind == other.unit.kind and @power * other.power < 0
+}
+
+// Which of `terms` a term should merge into.
+fn partner_of(term: Term, terms: [Term]) -> Size? {
+  terms.find_where(other => other.cancels(term))
+    else terms.find_where(other => other.unit.kind == term.unit.kind and other.power != 0)
+}
+
+// Acres over square feet is a plain number, though they aren't units of one kind.
+fn Measure.without_canceled_lengths(self) -> Measure {
+  if @dimension(:length) != 0 { return self }
+  Measure { terms: @terms.filter(term => term.unit.kind.base != :length) }
+}
+
+// The size of one of these, in base units.
+pub fn Measure.size(self) -> Number {
+  var size = Number(1)
+  for term in @terms {
+    size = size.times(term.unit.exact_size().power(term.power) else panic("no unit's size is zero"))
+  }
+
+  size
+}
