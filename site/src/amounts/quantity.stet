@@ -1,0 +1,149 @@
+// Arithmetic on amounts that have units.
+import ./measure { Measure }
+import ./number { Number }
+import ./unit { Base }
+
+// Past these, a line such as 9^9^9 would freeze the page. Thirty years of monthly interest fit.
+const max_bits = 8192
+const max_unit_power = 9
+
+// `size` is in base units, so two quantities that belong together can be added as they are.
+pub data Quantity { size: Number, measure: Measure = Measure {} }
+
+pub type Refusal =
+  | cant_add(Measure, Measure)
+  | cant_convert(Measure, Measure)
+  | not_a_rate(Measure, Measure)
+  | divided_by_zero
+  | odd_power
+  | too_large
+
+pub fn Quantity.new(count: Number, measure: Measure) -> Quantity {
+  Quantity { size: count.times(measure.size()), measure }
+}
+
+// How many of its own units it is.
+pub fn Quantity.count(self) -> Number {
+  @size.over(@measure.size()) else panic("no unit's size is zero")
+}
+
+pub fn Quantity.is_percentage(self) -> Bool { @measure.is_just(:percent) }
+
+// Whether multiplying by it takes a part of something, as 8% and 0.5 do.
+pub fn Quantity.is_share(self) -> Bool { @bare().measure.is_plain() and @size.is_fraction() }
+
+// 8% becomes 0.08.
+fn Quantity.bare(self) -> Quantity {
+  Quantity { size: @size, measure: @measure.without(:percent) }
+}
+
+pub fn Quantity.is_too_large(self) -> Bool {
+  @size.bit_length() > max_bits or @measure.terms.any(term => term.power.abs() > max_unit_power)
+}
+
+// Every sum, difference and total is made here.
+pub fn Quantity.plus(self, other: Quantity) -> Quantity {
+  claim succeeds == @measure.belongs_with(other.measure)
+  claim if succeeds {
+    result.size.is_sum_of(@size, other.size) and result.measure == @measure
+  }
+
+  if not @measure.belongs_with(other.measure) { fail Refusal.cant_add(@measure, other.measure) }
+  Quantity { size: @size.plus(other.size), measure: @measure }
+}
+
+// What "+" means. A percentage is taken of what it's added to, as in $50 + 8%.
+pub fn Quantity.increased_by(self, other: Quantity) -> Quantity {
+  claim if succeeds and not other.is_percentage() {
+    result.size.is_sum_of(@size, other.size)
+      and every base: Base { @measure.dimension(base) == other.measure.dimension(base) }
+  }
+
+  if other.is_percentage() and not @is_percentage() {
+    return @plus(Quantity { size: @size.times(other.size), measure: @measure })
+  }
+
+  @plus(other)
+}
+
+pub fn Quantity.negated(self) -> Quantity { Quantity { size: @size.negated(), measure: @measure } }
+
+pub fn Quantity.times(self, other: Quantity) -> Quantity {
+  (left, right) = (@bare().measure, other.bare().measure)
+  product = left.times(right)
+
+  // A count uses up a price's "each", so 12 times $3 each is $36.
+  is_counted = @measure.is_count() or other.measure.is_count() or product.dimension(:item) > 0
+  Quantity {
+    size: @size.times(other.size),
+    measure: if is_counted { product.without(:item) } else { product },
+  }
+}
+
+pub fn Quantity.over(self, divisor: Quantity) -> Quantity {
+  size = divisor.size.inverse() else fail Refusal.divided_by_zero
+  if divisor.measure.is_plain() {
+    return Quantity { size: @size.times(size), measure: @measure }
+  }
+
+  @times(Quantity { size, measure: divisor.measure.power(-1) })
+}
+
+// "3 hours at 60 mph" multiplies, but "180 miles at 60 mph" has to divide.
+pub fn Quantity.at(self, rate: Quantity) -> Quantity {
+  if @is_divided_at(rate) { @over(rate) } else { @times(rate) }
+}
+
+pub fn Quantity.is_divided_at(self, rate: Quantity) -> Bool {
+  rate.measure.is_rate()
+    and not rate.measure.is_per(@measure)
+    and not @measure.is_per(rate.measure)
+    and rate.measure.power(-1).is_per(@measure)
+}
+
+// What "for" means, as in "$40 a day for 3 days" or "$25 an hour for 3 movers".
+pub fn Quantity.lasting(self, extent: Quantity) -> Quantity {
+  is_rate = @measure.is_per(extent.measure)
+    or extent.measure.is_per(@measure)
+    or (@measure.is_rate() and extent.measure.is_plain())
+  if not is_rate { fail Refusal.not_a_rate(@measure, extent.measure) }
+  @times(extent)
+}
+
+pub fn Quantity.raised_to(self, exponent: Quantity) -> Quantity {
+  if not exponent.measure.is_plain() { fail Refusal.odd_power }
+  power = exponent.size.to_int() else fail Refusal.odd_power
+  limit = max_bits / max(@size.bit_length() - 1, 1)
+  if not (-limit <= power <= limit) { fail Refusal.too_large }
+
+  size = @size.power(power) else fail Refusal.divided_by_zero
+  Quantity { size, measure: @bare().measure.power(power) }
+}
+
+// The same amount in other units. A plain number just takes the units, unless they're percent.
+pub fn Quantity.converted_to(self, measure: Measure) -> Quantity {
+  if @measure.is_plain() and not measure.is_just(:percent) { return Quantity(@size, measure) }
+  if @temperature_in(measure) is some(size) { return Quantity { size, measure } }
+  if not @bare().measure.converts_to(measure.without(:percent)) {
+    fail Refusal.cant_convert(@measure, measure)
+  }
+
+  Quantity { size: @size, measure }
+}
+
+fn Quantity.temperature_in(self, scale: Measure) -> Number? {
+  if @measure.is_just(:celsius) and scale.is_just(:fahrenheit) {
+    return @size.times(Number(9)).over(Number(5))?.plus(Number(32))
+  }
+
+  if @measure.is_just(:fahrenheit) and scale.is_just(:celsius) {
+    return @size.plus(Number(-32)).times(Number(5)).over(Number(9))
+  }
+
+  none
+}
+
+// Rounds to a whole number of its own units.
+pub fn Quantity.rounded(self, rounding: Round) -> Quantity {
+  Quantity(Number.decimal(@count().digits(0, rounding: rounding), 0), @measure)
+}
