@@ -1,6 +1,6 @@
 // A measure is the units of an amount, such as dollars per day or square feet.
 import ./number { Number }
-import ./unit { Base, Unit }
+import ./unit { Base, Kind, Unit }
 
 pub data Term { unit: Unit, power: Int = 1 }
 
@@ -85,11 +85,14 @@ pub fn Measure.times(self, other: Measure) -> Measure {
   if @is_plain() { return other }
   if other.is_plain() { return self }
 
-  // What cancels goes first, so that weeks times hours per day leaves the hours.
-  var terms = @terms
-  for term in other.terms.sorted_by(term => not @terms.any(own => own.cancels(term))) {
-    if partner_of(term, terms[..@terms.size]) is some(at) {
-      terms[at].power += term.power
+  // Only the best pair of each kind merges, so hours per day times days per week is still a rate.
+  var terms = @terms, merged = List<Kind>()
+  for term in other.terms.sorted_by(term => @terms.map(own => own.distance(term)).min() else 0) {
+    at = @terms.find_where(own => own.cancels(term))
+      else @terms.find_where(own => own.unit.kind == term.unit.kind)
+    if at is some(partner) and not merged.has(term.unit.kind) {
+      terms[partner].power += term.power
+      merged.push(term.unit.kind)
     } else {
       terms.push(term)
     }
@@ -102,10 +105,9 @@ fn Term.cancels(self, other: Term) -> Bool {
   @unit.kind == other.unit.kind and @power * other.power < 0
 }
 
-// Which of `terms` a term should merge into.
-fn partner_of(term: Term, terms: [Term]) -> Size? {
-  terms.find_where(other => other.cancels(term))
-    else terms.find_where(other => other.unit.kind == term.unit.kind and other.power != 0)
+// Terms that are closer make a better pair to merge.
+fn Term.distance(self, other: Term) -> Int {
+  if not @cancels(other) { 2 } else if @unit != other.unit { 1 } else { 0 }
 }
 
 // Acres over square feet is a plain number, though they aren't units of one kind.

@@ -23,6 +23,7 @@ test "units cancel in a product" {
   expect rate(:hour, :day).times(Measure(:week)) == Measure(:hour)
   expect Measure(:day).times(rate(:hour, :day)) == Measure(:hour)
   expect rate(:dollar, :hour).times(rate(:hour, :day)) == rate(:dollar, :day)
+  expect rate(:hour, :day).times(rate(:day, :week)) == rate(:hour, :week)
   expect Measure(:foot).times(Measure(:meter)) == Measure(:foot, power: 2)
   expect Measure(:acre).times(Measure(:foot, power: -2)).is_plain()
 }
