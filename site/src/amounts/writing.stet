@@ -1,0 +1,119 @@
+// Writes an amount as a person would. This is the only place where one is rounded unasked.
+import ./measure { Measure, Term }
+import ./number { Number }
+import ./quantity { Quantity }
+
+// A number that's further from 1 than this many powers of ten is written with an exponent.
+const max_zeros = 20
+
+pub fn amount_text(quantity: Quantity) -> Text {
+  (count, measure) = (quantity.count(), quantity.measure)
+  figure = figure_for(if count.is_negative() { count.negated() } else { count }, measure)
+  about = if figure.is_exact { "" } else { "≈ " }
+  sign = if count.is_negative() { "-" } else { "" }
+  "{about}{sign}{with_units(figure.text, measure)}"
+}
+
+// Names what a measure measures, for a sentence such as "miles can't be added to hours".
+pub fn measure_name(measure: Measure) -> Text {
+  if measure.is_plain() { return "a plain number" }
+  if measure.is_just(:percent) { return "a percentage" }
+
+  above = measure.terms.filter(term => term.power > 0).map(long_name).join(" × ")
+  "{if above.is_empty() { "a number" } else { above }}{below_line(measure, " per ")}"
+}
+
+data Figure { text: Text, is_exact: Bool }
+
+fn figure_for(count: Number, measure: Measure) -> Figure {
+  zeros = power_of_ten(count)
+  if zeros.abs() > max_zeros {
+    scale = Number(10).power(-zeros) else panic("ten isn't zero")
+    leading = trimmed(fixed(count.times(scale), 4))
+    return Figure { ..leading, text: "{leading.text} × 10^{zeros}" }
+  }
+
+  // An amount that isn't zero always keeps some of its digits.
+  is_money = measure.terms.any(term => term.power > 0 and term.unit.is_currency())
+  precise = trimmed(fixed(count, max(6, 2 - zeros)))
+  if is_money and zeros >= -2 {
+    cents = fixed(count, 2)
+    is_fine_price = measure.is_rate() and precise.is_exact and not cents.is_exact
+    return if count.to_int() is not none or is_fine_price { precise } else { cents }
+  }
+
+  places = if measure.is_plain() { 4 } else { 2 }
+  if precise.is_exact { precise } else { trimmed(fixed(count, max(places, 2 - zeros))) }
+}
+
+// The place of the first digit: 2 for 365, and -2 for 0.08.
+fn power_of_ten(count: Number) -> Int {
+  if count.numerator.is_zero() { return 0 }
+  places = count.denominator.decimal().size
+  count.digits(places, rounding: :down).decimal().size - 1 - places
+}
+
+fn fixed(count: Number, places: Size) -> Figure {
+  rounded = count.digits(places)
+  digits = rounded.decimal().pad_start(places + 1, fill: '0')
+  point = digits.size - places
+  whole = with_commas(digits[..point])
+  Figure {
+    text: if places == 0 { whole } else { "{whole}.{digits[point..]}" },
+    is_exact: Number.decimal(rounded, places) == count,
+  }
+}
+
+fn trimmed(figure: Figure) -> Figure {
+  var text = figure.text
+  while text.has('.') and (text.ends_with("0") or text.ends_with(".")) {
+    text.truncate(text.size - 1)
+  }
+
+  Figure { ..figure, text }
+}
+
+fn with_commas(digits: Str) -> Text {
+  if digits.size <= 3 { return digits }
+  "{with_commas(digits[..digits.size - 3])},{digits[digits.size - 3..]}"
+}
+
+fn with_units(figure: Str, measure: Measure) -> Text {
+  above = measure.terms.filter(term => term.power > 0)
+  counted = match above {
+    [] => "{figure}"
+    [only] if only.power == 1 and only.unit.is_currency() => "{only.unit.one}{figure}"
+    [only] if only.unit is :percent | :celsius | :fahrenheit => "{figure}{short_name(only, true)}"
+    else => "{figure} {above.map(term => short_name(term, figure == "1")).join("·")}"
+  }
+
+  "{counted}{below_line(measure, "/")}"
+}
+
+fn below_line(measure: Measure, per: Str) -> Text {
+  measure.terms
+    .filter(term => term.power < 0)
+    .map(term => if term.unit == :item { " each" } else { "{per}{short_name(term, true)}" })
+    .join("")
+}
+
+fn short_name(term: Term, is_one: Bool) -> Text {
+  name = if is_one { term.unit.one } else { term.unit.many }
+  match term.power.abs() {
+    1 => name
+    2 => "{name}²"
+    3 => "{name}³"
+    power => "{name}^{power}"
+  }
+}
+
+fn long_name(term: Term) -> Text {
+  if term.power > 1 { return short_name(term, false) }
+  match term.unit {
+    :inch => "inches"
+    :foot => "feet"
+    :celsius | :fahrenheit => term.unit.one
+    :sterling | :yen => term.unit.name
+    else => "{term.unit.name.replace("_", " ")}s"
+  }
+}

@@ -1,0 +1,42 @@
+fn written(count: Str, measure: Measure = Measure {}) -> Text {
+  amount_text(Quantity(Number.parse(count) else panic("not a number"), measure))
+}
+
+test "money has its sign first, and cents only if it needs them" {
+  dollars = Measure(:dollar)
+  expect written("1200", measure: dollars) == "$1,200"
+  expect written("-4.5", measure: dollars) == "-$4.50"
+  expect written("0", measure: dollars) == "$0"
+  expect written("3.899", measure: dollars.per(Measure(:gallon))) == "$3.899/gal"
+  expect written("3", measure: dollars.per(Measure(:item))) == "$3 each"
+}
+
+test "a rounded amount says so, and is never rounded to nothing" {
+  expect written("1.005", measure: Measure(:dollar)) == "≈ $1.01"
+  expect written("0.0004", measure: Measure(:dollar)) == "$0.0004"
+  expect written("0.33333333") == "≈ 0.3333"
+  expect written("999.99999999") == "≈ 1,000"
+  expect written("-0.00000001234") == "≈ -0.0000000123"
+  expect written("1.609344", measure: Measure(:kilometer)) == "1.609344 km"
+}
+
+test "a very long number has an exponent" {
+  expect written("25{"0".repeat(30)}") == "2.5 × 10^31"
+  expect written("0.{"0".repeat(30)}123456") == "≈ 1.2346 × 10^-31"
+}
+
+test "other units follow the number" {
+  expect written("1", measure: Measure(:day)) == "1 day"
+  expect written("1.5", measure: Measure(:day)) == "1.5 days"
+  expect written("120", measure: Measure(:foot, power: 2)) == "120 ft²"
+  expect written("8.25", measure: Measure(:percent)) == "8.25%"
+}
+
+expect measure_name(Measure(:mile).per(Measure(:hour))) == "miles per hour"
+
+test "what's written without ≈ reads back as the same number" (top: i32, bottom: u16) {
+  count = Number(top).over(Number(bottom)) else return
+  text = amount_text(Quantity { size: count })
+  expect (Number.parse(text.replace("≈ ", "").replace(",", "")) == count)
+    == not text.starts_with("≈")
+}
