@@ -1,0 +1,99 @@
+// Splits a line into words, numbers and signs.
+import unicode
+import ../amounts/unit { Unit }
+
+// A stretch of a line, in bytes.
+pub data Span { start: Size, end: Size }
+
+pub type TokenKind = word | number | sign
+
+// `text` is in lower case.
+pub data Token { kind: TokenKind, text: Text, span: Span }
+
+pub fn Span.through(self, last: Span) -> Span { Span { start: @start, end: last.end } }
+pub fn Span.touches(self, next: Span) -> Bool { @end == next.start }
+
+const digits = ascii_set("0123456789")
+
+pub fn tokenize(line: Str) -> List<Token> {
+  var tokens = List<Token>(), start: Size = 0
+  while char_at(line, start) is some(first) {
+    rest = line[start..]
+    (kind, size) = next_token(rest, first)
+    text = unicode.lower(unicode.trim(rest[..size]))
+    if not text.is_empty() {
+      tokens.push(Token { kind, text, span: Span { start, end: start + size } })
+    }
+
+    start += size
+  }
+
+  tokens
+}
+
+// The text of a token, or "" past either end of the line.
+pub fn text_at(tokens: [Token], at: Int) -> Str {
+  if 0 <= at < tokens.size { tokens[at].text } else { "" }
+}
+
+fn next_token(text: Str, first: Char) -> (TokenKind, Size) {
+  if first.is_digit() or (first == '.' and is_digit_at(text, 1)) { return number_token(text) }
+  if first is 'x' | 'X' and is_digit_at(text, 1) { return (:word, 1) }
+  if first == '°' { return (:word, "°".size + word_size(text["°".size..])) }
+  if unicode.is_letter(first) or first == '_' { return (:word, word_size(text)) }
+  (:sign, "{first}".size)
+}
+
+// Digits that aren't an amount, as in 10:30, 3rd or 26-foot, are read as a word.
+fn number_token(text: Str) -> (TokenKind, Size) {
+  code = text[..digits_size(text, ":/-")]
+  if is_time_date_or_phone(code) { return (:word, code.size + word_size(text[code.size..])) }
+
+  size = digits_size(text, ".,")
+  rest = text[size..]
+  suffix = unicode.lower(unicode.split_prefix_where(rest, unicode.is_letter).0)
+  is_amount = if suffix.is_empty() {
+    not (rest.starts_with("-") and is_letter_at(rest, 1))
+  } else {
+    suffix is "x" | "k" | "bn" | "mph" | "kph" | "mpg" | "sqft" or Unit.spelled(suffix) is not none
+  }
+
+  if is_amount { (:number, size) } else { (:word, size + word_size(rest)) }
+}
+
+fn is_time_date_or_phone(code: Str) -> Bool {
+  dashed = code.split('-').list().map(part => part.size)
+  slashed = code.split('/').list().map(part => part.size)
+  code.has(':') or dashed is [4, 2, 2] | [3, 3, 4] or slashed is [1 | 2, 1 | 2, 4]
+}
+
+// The size of a run of digits, which may have one of `separators` before any digit.
+fn digits_size(text: Str, separators: Str) -> Size {
+  var size = text.bytes.skip(0, digits)
+  while is_digit_at(text, size + 1) and separators.bytes.has(text[size]) {
+    size = text.bytes.skip(size + 1, digits)
+  }
+
+  size
+}
+
+// A hyphen or an apostrophe is part of a word if a letter follows it, as in "move-in".
+fn word_size(text: Str) -> Size {
+  for (at, char) in unicode.char_indices(text) {
+    is_joiner = char is '-' | '\'' | '’' and is_letter_at(text, at + "{char}".size)
+    if not (unicode.is_word_char(char) or is_joiner or char is '_' | '²' | '³') { return at }
+  }
+
+  text.size
+}
+
+fn char_at(text: Str, at: Size) -> Char? {
+  for char in text[at..].chars { return char }
+  none
+}
+
+fn is_digit_at(text: Str, at: Size) -> Bool { at < text.size and text[at].is_digit() }
+
+fn is_letter_at(text: Str, at: Size) -> Bool {
+  char_at(text, at) is some(char) and unicode.is_letter(char)
+}
