@@ -1,6 +1,6 @@
 // Splits a line into words, numbers and signs.
 import unicode
-import ../amounts/unit { Unit }
+import ./words
 
 // A stretch of a line, in bytes.
 pub data Span { start: Size, end: Size }
@@ -55,7 +55,7 @@ fn number_token(text: Str) -> (TokenKind, Size) {
   is_amount = if suffix.is_empty() {
     not (rest.starts_with("-") and is_letter_at(rest, 1))
   } else {
-    suffix is "x" | "k" | "bn" | "mph" | "kph" | "mpg" | "sqft" or Unit.spelled(suffix) is not none
+    suffix == "x" or words.multiplier(suffix) is not none or words.measure(suffix) is not none
   }
 
   if is_amount { (:number, size) } else { (:word, size + word_size(rest)) }

@@ -1,0 +1,157 @@
+// Reads the phrases that stand for an amount or its units, such as "40 dollars a day".
+import ../amounts/measure { Measure }
+import ../amounts/number { Number }
+import ../amounts/quantity { Quantity }
+import ../amounts/unit { Unit }
+import ./tokens { Token, text_at }
+import ./words
+
+// What was read, and the position of the token after it.
+pub data Phrase<T> { value: T, next: Size }
+
+// `is_name` says whether a name begins at a position, so that "$90/people" divides by it.
+pub fn read_amount(tokens: [Token], at: Size, is_name: fn(Size) -> Bool) -> Phrase<Quantity>? {
+  currency = leading_currency(tokens, at)
+  count = try read_count(tokens, if currency is none { at } else { at + 1 }, currency is not none)
+  units = if currency is some(unit) {
+    is_repeated = Unit.spelled(text_at(tokens, count.next)) == unit
+    Phrase { value: Measure(unit), next: if is_repeated { count.next + 1 } else { count.next } }
+  } else if is_preposition(tokens, count.next) or leading_currency(tokens, count.next) is not none {
+    Phrase { value: Measure {}, next: count.next }
+  } else {
+    read_unit(tokens, count.next) else Phrase { value: Measure {}, next: count.next }
+  }
+
+  measure = with_rates(tokens, units, is_name)
+  Phrase { value: Quantity(count.value, measure.value), next: measure.next }
+}
+
+// Reads units that have no number, such as "square feet" or "km per hour".
+pub fn read_measure(tokens: [Token], at: Size) -> Phrase<Measure>? {
+  with_rates(tokens, try read_unit(tokens, at), _ => false)
+}
+
+fn leading_currency(tokens: [Token], at: Size) -> Unit? {
+  text = text_at(tokens, at)
+  unit = try Unit.spelled(text)
+  is_before_number = tokens.get(at + 1) is some(next) and next.kind == :number
+  is_sign = tokens[at].kind == :sign or text.size == 3
+  if unit.is_currency() and is_sign and is_before_number { unit } else { none }
+}
+
+// "in" after a number means inches, except as in "5 in the van" or "0.2 in %".
+fn is_preposition(tokens: [Token], at: Size) -> Bool {
+  next = tokens.get(at + 1) else return false
+  tokens[at].text == "in"
+    and (next.text == "%" or (next.kind == :word and not words.is_link(next.text)))
+}
+
+fn read_count(tokens: [Token], at: Size, is_money: Bool) -> Phrase<Number>? {
+  token = try tokens.get(at)
+  if not is_money and read_fraction(tokens, at) is some(fraction) { return fraction }
+
+  number = try read_number(token)
+  if not is_money and read_fraction(tokens, at + 1) is some(part) and part.value.is_fraction() {
+    return Phrase { ..part, value: number.plus(part.value) }
+  }
+
+  suffix = text_at(tokens, at + 1)
+  factor = words.multiplier(if is_money and suffix == "m" { "million" } else { suffix })
+    else return Phrase { value: number, next: at + 1 }
+  Phrase { value: number.times(Number(factor)), next: at + 2 }
+}
+
+// Reads ½, or the 1/2 of "1/2 cup". With no unit after it, 1/2 is left to be a division.
+fn read_fraction(tokens: [Token], at: Size) -> Phrase<Number>? {
+  if words.fraction(text_at(tokens, at)) is some((top, bottom)) {
+    return Phrase { value: try Number(top).over(Number(bottom)), next: at + 1 }
+  }
+
+  [above, slash, below, ..] = tokens[at..] else return none
+  is_tight = slash.text == "/" and above.span.touches(slash.span) and slash.span.touches(below.span)
+  if not is_tight or read_unit(tokens, at + 3) is none { return none }
+  Phrase { value: try (try read_number(above)).over(try read_number(below)), next: at + 3 }
+}
+
+// Commas have to group the digits in threes, since "3,50" could mean several things.
+fn read_number(token: Token) -> Number? {
+  if token.kind != :number { return Number(try words.number(token.text)) }
+
+  (whole, fraction) = token.text.cut('.')
+  groups = whole.split(',').list()
+  is_grouped = groups.size == 1
+    or (groups[0].size <= 3 and groups[0] != "0" and groups[1..].all(group => group.size == 3))
+  if not is_grouped or (fraction else "").has(',') { return none }
+  Number.parse(token.text.replace(",", ""))
+}
+
+fn read_unit(tokens: [Token], at: Size) -> Phrase<Measure>? {
+  word = text_at(tokens, at)
+  power = match word {
+    "square" | "sq" => 2
+    "cubic" | "cu" => 3
+    else => 1
+  }
+
+  next = Unit.spelled(text_at(tokens, at + 1))
+  if power > 1 and next is some(unit) {
+    return Phrase { value: Measure(unit, power: power), next: at + 2 }
+  }
+
+  if word is "fl" | "fluid" and next == :ounce {
+    return Phrase { value: Measure(:fluid_ounce), next: at + 2 }
+  }
+
+  if word is "degree" | "degrees" | "°" { return read_unit(tokens, at + 1) }
+  Phrase { value: try words.measure(word), next: at + 1 }
+}
+
+// Adds each "a day", "per hour" or "each" that follows some units.
+fn with_rates(
+  tokens: [Token],
+  units: Phrase<Measure>,
+  is_name: fn(Size) -> Bool,
+) -> Phrase<Measure> {
+  var whole = units
+
+  // A noun may come first, as in "2 coffees a day" or "3 times a week".
+  if units.value.is_plain()
+      and (is_noun(tokens, units.next) or text_at(tokens, units.next) == "times") {
+    whole = read_period(tokens, units.next + 1) else whole
+  }
+
+  while not (text_at(tokens, whole.next) == "/" and is_name(whole.next + 1)) {
+    rate = read_rate(tokens, whole.next) else break
+    if whole.value.is_plain() and rate.value.is_just(:item) { break }
+    whole = Phrase { value: whole.value.per(rate.value), next: rate.next }
+  }
+
+  whole
+}
+
+// Reads a phrase such as "per month", as the measure of so many each month.
+pub fn read_period(tokens: [Token], at: Size) -> Phrase<Measure>? {
+  rate = try read_rate(tokens, at)
+  if rate.value.dimension(:time) != 1 { return none }
+  Phrase { ..rate, value: rate.value.power(-1) }
+}
+
+// Reads a phrase such as "a day" or "per box", as the units that go below the line.
+fn read_rate(tokens: [Token], at: Size) -> Phrase<Measure>? {
+  word = text_at(tokens, at)
+  if word is not "a" | "an" | "per" | "each" | "every" | "apiece" | "/" { return none }
+  if not is_preposition(tokens, at + 1) and read_unit(tokens, at + 1) is some(unit) { return unit }
+  if word is "each" | "apiece" { return Phrase { value: Measure(:item), next: at + 1 } }
+
+  // In "$90 / peple" the word is a misspelled name, and in "$3/box" it isn't.
+  is_item =
+    is_noun(tokens, at + 1) and (word != "/" or tokens[at].span.touches(tokens[at + 1].span))
+  if is_item { Phrase { value: Measure(:item), next: at + 2 } } else { none }
+}
+
+fn is_noun(tokens: [Token], at: Size) -> Bool {
+  tokens.get(at) is some(token)
+    and token.kind == :word
+    and not words.is_link(token.text)
+    and words.number(token.text) is none
+}

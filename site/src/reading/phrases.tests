@@ -1,0 +1,45 @@
+import ../amounts/writing { amount_text }
+import ./tokens { tokenize }
+
+// The amount that a line begins with, and then what's left of the line.
+fn amount(line: Str) -> Text {
+  found = tokenize(line)
+  phrase = read_amount(found, 0, at => text_at(found, at) == "people") else return "none"
+  rest = found.get(phrase.next) else return amount_text(phrase.value)
+  "{amount_text(phrase.value)} | {line[rest.span.start..]}"
+}
+
+test "numbers" {
+  expect amount("1,234,567.5") == "1,234,567.5"
+  expect amount("2.5k") == "2,500"
+  expect amount("two dozen eggs") == "24 | eggs"
+  expect amount(each("3,50", "0,125", "1,2345", "1.2.3", "1.000,50")) == "none"
+}
+
+test "fractions" {
+  expect amount(each("1 1/2 cups", "1½ cups", "3/2 cups")) == "1.5 cups"
+  expect amount("1/2") == "1 | /2"
+  expect amount("$120/3 days") == "$120 | /3 days"
+}
+
+test "money" {
+  expect amount(each("$40", "40$", "40 Dollars", "USD 40", "$40 dollars")) == "$40"
+  expect amount("€1.2m") == "€1,200,000"
+  expect amount("4 $80") == "4 | $80"
+}
+
+test "units" {
+  expect amount(each("20 square meters", "20 m²", "20m2")) == "20 m²"
+  expect amount(each("70°F", "70 degrees F")) == "70°F"
+  expect amount("12 in to cm") == "12 in | to cm"
+  expect amount("5 in the van") == "5 | in the van"
+}
+
+test "rates" {
+  expect amount("40 dollars a day for 3 days") == "$40/day | for 3 days"
+  expect amount(each("$3 each", "$3 a box", "$3 per box", "$3/box")) == "$3 each"
+  expect amount(each("3 times a week", "3 runs per week")) == "3/week"
+  expect amount("60mph") == "60 mi/hour"
+  expect amount("$90/people") == "$90 | /people"
+  expect amount("$90 / peple") == "$90 | / peple"
+}

@@ -1,0 +1,53 @@
+// The English that the notepad knows, apart from the names of units. All of it is in lower case.
+import ../amounts/measure { Measure }
+import ../amounts/unit { Unit }
+
+const number_words: List<Text> = [
+  "zero", "one", "two", "three", "four", "five", "six", "seven", "eight", "nine", "ten", "eleven",
+  "twelve",
+]
+
+pub fn number(word: Str) -> Int? { number_words.find_where(known => known == word) }
+
+pub table multiplier(word: Str) -> Int? {
+  "dozen"           => 12
+  "hundred"         => 100
+  "k" or "thousand" => 1_000
+  "million"         => 1_000_000
+  "bn" or "billion" => 1_000_000_000
+  else              => none
+}
+
+pub table fraction(sign: Str) -> (Int, Int)? {
+  "½"  => (1, 2)
+  "⅓"  => (1, 3)
+  "⅔"  => (2, 3)
+  "¼"  => (1, 4)
+  "¾"  => (3, 4)
+  else => none
+}
+
+// The units that one word stands for, such as "miles", "m²" or "mph".
+pub fn measure(word: Str) -> Measure? {
+  match word {
+    "mph" => Measure(:mile).per(Measure(:hour))
+    "kph" => Measure(:kilometer).per(Measure(:hour))
+    "mpg" => Measure(:mile).per(Measure(:gallon))
+    "sqft" => Measure(:foot, power: 2)
+    else => raised(word, "²", 2) else raised(word, "³", 3) else Measure(try Unit.spelled(word))
+  }
+}
+
+fn raised(word: Str, mark: Str, power: Int) -> Measure? {
+  unit = try Unit.spelled(try (word.strip_suffix(mark) else word.strip_suffix("{power}")))
+  if unit.kind == :length { Measure(unit, power: power) } else { none }
+}
+
+// Whether a word can link an amount to what follows it.
+pub fn is_link(word: Str) -> Bool {
+  word is "plus" | "minus" | "less" | "times" | "x" | "by" | "multiplied" | "divided" | "split"
+    or word is "at" | "for" | "of" | "off" | "and" | "with" | "per" | "over" | "rounded"
+    or is_conversion(word)
+}
+
+pub fn is_conversion(word: Str) -> Bool { word is "in" | "to" | "into" | "as" }
