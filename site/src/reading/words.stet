@@ -1,6 +1,7 @@
 // The English that the notepad knows, apart from the names of units. All of it is in lower case.
 import ../amounts/measure { Measure }
 import ../amounts/unit { Unit }
+import ./formula { Level, Operator }
 
 const number_words: List<Text> = [
   "zero", "one", "two", "three", "four", "five", "six", "seven", "eight", "nine", "ten", "eleven",
@@ -51,3 +52,24 @@ pub fn is_link(word: Str) -> Bool {
 }
 
 pub fn is_conversion(word: Str) -> Bool { word is "in" | "to" | "into" | "as" }
+
+pub table operator(phrase: Str) -> Operator? {
+  "+" or "plus" or "and" or "with"       => :plus
+  "-" or "−" or "–" or "minus" or "less" => :minus
+  "*" or "×" or "x" or "times" or "by" or "multiplied by" => :times
+  "/" or "÷" or "divided by" or "over" or "per" => :over
+  "split" or "split between" or "split among" or "split by" or "split into" => :split
+  "of"                                   => :of
+  "off"                                  => :off
+  "at" or "@"                            => :at
+  "for"                                  => :lasting
+  "^" or "* *"                           => :power
+  else                                   => none
+}
+
+pub table total(phrase: Str) -> Level? {
+  "subtotal" or "sub-total" or "sub total" => :subtotal
+  "total" or "sum"                         => :section
+  "grand total"                            => :grand
+  else                                     => none
+}

@@ -1,0 +1,71 @@
+// The arithmetic that was found in a line, with its names resolved to the lines that they mean.
+import ../amounts/measure { Measure }
+import ../amounts/quantity { Quantity }
+import ../amounts/writing { amount_text, measure_name }
+
+// An operator with a higher precedence is worked out first.
+pub table Operator | precedence: Int | text: Str {
+  as_percent_of    | 1               | "as % of"
+  split            | 1               | "split between"
+  plus             | 2               | "+"
+  minus            | 2               | "−"
+  times            | 3               | "×"
+  over             | 3               | "÷"
+  of               | 3               | "of"
+  off              | 3               | "off"
+  at               | 3               | "at"
+  lasting          | 3               | "for"
+  power            | 4               | "^"
+}
+
+pub table Level | text: Str {
+  subtotal      | "subtotal"
+  section       | "total"
+  grand         | "grand total"
+}
+
+// Adds up the lines from `first_line` to the one before its own. Lines are counted from 0. With a
+// measure, as in "total in hours", it adds only the lines that belong with that.
+pub data Total { level: Level, first_line: Size, measure: Measure? = none }
+
+pub type Formula =
+  | amount(Quantity)
+  | name(line: Size, text: Text)
+  | total(Total)
+  | changed(Formula, Change)
+  | operation(Formula, Operator, Formula)
+
+pub type Change = negate | convert(Measure) | round(Round)
+
+// Says how a line was understood, with brackets wherever the order could be in doubt.
+pub fn Formula.text(self) -> Text {
+  match self {
+    :amount(quantity) => amount_text(quantity)
+    :name(_, text) => text
+    :total(total) => total.level.text + (total.measure.map(conversion_text) else "")
+    :changed(inner, :negate) => "−{inner.bracketed_below(Operator.power.precedence)}"
+    :changed(inner, :convert(measure)) => inner.text() + conversion_text(measure)
+    :changed(inner, :round(:ceiling)) => "{inner.text()} rounded up"
+    :changed(inner, :round(:floor)) => "{inner.text()} rounded down"
+    :changed(inner, :round(_)) => "{inner.text()} rounded"
+    :operation(left, operator, right) => {
+      before = left.bracketed_below(operator.precedence + if operator == :power { 1 } else { 0 })
+      "{before} {operator.text} {right.bracketed_below(operator.precedence + 1)}"
+    }
+  }
+}
+
+fn conversion_text(measure: Measure) -> Text {
+  name = measure_name(measure)
+  if measure.is_just(:percent) { " as %" } else { name.strip_prefix("a number") else " in {name}" }
+}
+
+fn Formula.bracketed_below(self, precedence: Int) -> Text {
+  is_looser = match self {
+    :operation(_, operator, _) => operator.precedence < precedence
+    :changed(_, _) => true
+    else => false
+  }
+
+  if is_looser { "({@text()})" } else { @text() }
+}

@@ -1,0 +1,146 @@
+// Says what each word or phrase of a line could mean, before asking whether it fits a calculation.
+import ../amounts/measure { Measure }
+import ../amounts/number { Number }
+import ../amounts/quantity { Quantity }
+import ./formula { Change, Formula, Operator, Total }
+import ./phrases { Phrase, read_amount, read_measure, read_period }
+import ./scope { Scope }
+import ./tokens { Span, Token, text_at }
+import ./words
+
+pub type Meaning =
+  | operand(Formula)
+  | operator(Operator)
+  | change(Change)
+  | units(Measure)  // These follow a name or a bracket, as in "(2 + 3) km".
+  | open
+  | close
+  | bad_number
+  | word
+
+pub type Role = amount | name | total | operator
+
+// A stretch of a line that the calculation used.
+pub data Mark { span: Span, role: Role }
+
+// `first` is the piece's first token. A pair of brackets becomes one piece, with many marks.
+pub data Piece { meaning: Meaning, first: Token, span: Span, marks: List<Mark> }
+
+pub fn pieces_of(tokens: [Token], scope: Scope) -> List<Piece> {
+  var pieces = List<Piece>(), at: Size = 0
+  while at < tokens.size {
+    phrase = meaning_at(tokens, at, pieces.last()?.meaning else :open, scope)
+    span = tokens[at].span.through(tokens[phrase.next - 1].span)
+    marks: List<Mark> = [Mark { span, role: role_of(phrase.value) }]
+    pieces.push(Piece { meaning: phrase.value, first: tokens[at], span, marks })
+    if tokens[at].text is "half" | "twice" and phrase.value is :operand(:amount(_)) {
+      pieces.push(Piece { meaning: :operator(:of), first: tokens[at], span, marks: [] })
+    }
+
+    at = phrase.next
+  }
+
+  pieces
+}
+
+table role_of(meaning: Meaning) -> Role {
+  :operand(:name(_, _))    => :name
+  :operand(:total(_))      => :total
+  :operand(_) or :units(_) => :amount
+  else                     => :operator
+}
+
+fn meaning_at(tokens: [Token], at: Size, previous: Meaning, scope: Scope) -> Phrase<Meaning> {
+  token = tokens[at]
+
+  // Even where x is a name, it multiplies in "3 x 4".
+  is_link = words.is_link(token.text) and previous is :operand(_) | :close
+  if one_unit_at(tokens, at, previous) is some(phrase) { return phrase }
+  if not is_link and scope.name_at(tokens, at) is some(name) {
+    return meant(:operand(:name(name.value.line, name.value.text)), name.next)
+  }
+
+  if read_amount(tokens, at, from => scope.name_at(tokens, from) is not none) is some(amount) {
+    return meant(:operand(:amount(amount.value)), amount.next)
+  }
+
+  total_at(tokens, at, scope)
+    else percent_of_at(tokens, at)
+    else suffix_at(tokens, at, previous)
+    else operator_at(tokens, at)
+    else meant(lone_meaning(token), at + 1)
+}
+
+fn meant(meaning: Meaning, next: Size) -> Phrase<Meaning> { Phrase { value: meaning, next } }
+
+fn lone_meaning(token: Token) -> Meaning {
+  match token.text {
+    "(" => :open
+    ")" => :close
+    "half" => :operand(:amount(Quantity { size: Number(2).inverse() else panic("2 isn't zero") }))
+    "twice" => :operand(:amount(Quantity { size: Number(2) }))
+    else => if token.kind == :number { :bad_number } else { :word }
+  }
+}
+
+// In "for a week" and "half an hour", the article is the number.
+fn one_unit_at(tokens: [Token], at: Size, previous: Meaning) -> Phrase<Meaning>? {
+  if tokens[at].text is not "a" | "an" or previous is not :operator(_) { return none }
+  measure = try read_measure(tokens, at + 1)
+  meant(:operand(:amount(Quantity(Number(1), measure.value))), measure.next)
+}
+
+fn total_at(tokens: [Token], at: Size, scope: Scope) -> Phrase<Meaning>? {
+  pair = words.total("{tokens[at].text} {text_at(tokens, at + 1)}")
+  total = scope.total(try (pair else words.total(tokens[at].text)))
+  next = if pair is none { at + 1 } else { at + 2 }
+
+  units =
+    read_measure(tokens, if words.is_conversion(text_at(tokens, next)) { next + 1 } else { next })
+  if units is some(measure) and percent_of_at(tokens, next) is none {
+    return meant(:operand(:total(Total { ..total, measure: measure.value })), measure.next)
+  }
+
+  meant(:operand(:total(total)), next)
+}
+
+// Reads "as % of" or "as a percentage of".
+fn percent_of_at(tokens: [Token], at: Size) -> Phrase<Meaning>? {
+  units = try conversion_at(tokens, at)
+  if not units.value.is_just(:percent) or text_at(tokens, units.next) != "of" { return none }
+  meant(:operator(:as_percent_of), units.next + 1)
+}
+
+fn conversion_at(tokens: [Token], at: Size) -> Phrase<Measure>? {
+  if not words.is_conversion(text_at(tokens, at)) { return none }
+  has_article = text_at(tokens, at) == "as" and text_at(tokens, at + 1) == "a"
+  read_measure(tokens, if has_article { at + 2 } else { at + 1 })
+}
+
+fn suffix_at(tokens: [Token], at: Size, previous: Meaning) -> Phrase<Meaning>? {
+  if tokens[at].text == "rounded" {
+    return match text_at(tokens, at + 1) {
+      "up" => meant(:change(:round(:ceiling)), at + 2)
+      "down" => meant(:change(:round(:floor)), at + 2)
+      else => meant(:change(:round(:half_up)), at + 1)
+    }
+  }
+
+  if words.is_conversion(tokens[at].text) {
+    target = try conversion_at(tokens, at)
+    return meant(:change(:convert(target.value)), target.next)
+  }
+
+  if previous is not :operand(:name(_, _) | :total(_)) | :close { return none }
+  if read_period(tokens, at) is some(period) { return meant(:units(period.value), period.next) }
+  units = try read_measure(tokens, at)
+  meant(:units(units.value), units.next)
+}
+
+fn operator_at(tokens: [Token], at: Size) -> Phrase<Meaning>? {
+  if words.operator("{tokens[at].text} {text_at(tokens, at + 1)}") is some(operator) {
+    return meant(:operator(operator), at + 2)
+  }
+
+  meant(:operator(try words.operator(tokens[at].text)), at + 1)
+}

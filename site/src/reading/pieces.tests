@@ -1,0 +1,25 @@
+import ./scope { Name }
+import ./tokens { tokenize }
+
+fn meanings(line: Str) -> List<Text> {
+  var names = Scope()
+  for at, text in ["truck", "Truck Hire", "x"] { names.define(Name { text, line: at }) }
+  pieces_of(tokenize(line), names).map(piece => match piece.meaning {
+    :operand(found) => found.text()
+    :operator(operator) => "<{operator.name}>"
+    :change(_) => "<change>"
+    :units(_) => "<units>"
+    :bad_number => "<bad number>"
+    else => piece.first.text
+  })
+}
+
+expect meanings("van at $40 a day for a week") == ["van", "<at>", "$40/day", "<lasting>", "1 week"]
+expect meanings("truck  hire + TRUCK") == ["Truck Hire", "<plus>", "truck"]
+expect meanings("x x 3") == ["x", "<times>", "3"]
+expect meanings("half the truck") == ["0.5", "<of>", "the", "truck"]
+expect meanings("5 km in miles rounded up") == ["5 km", "<change>", "<change>"]
+expect meanings("truck per day") == ["truck", "<units>"]
+expect meanings("grand total in hours") == ["grand total in hours"]
+expect meanings("total as a % of x") == ["total", "<as_percent_of>", "x"]
+expect meanings("bread 3,50") == ["bread", "<bad number>"]

@@ -1,0 +1,70 @@
+// What a line can refer to: the names above it, and the totals of its section.
+import ./formula { Level, Total }
+import ./phrases { Phrase }
+import ./tokens { Token, tokenize }
+
+pub data Name { text: Text, line: Size }
+
+pub type Scope {
+  pub readonly heading: Text = "",
+  names: Map<Text, Name> = Map(),
+  longest_name: Size = 0,
+  section_start: Size = 0,
+  subtotal_start: Size = 0,
+  total_lines: Map<Level, Size> = Map(),
+}
+
+pub fn Scope.new() -> Scope { Scope {} }
+
+// Names match whatever their case and spacing.
+pub fn key_of(tokens: [Token]) -> Text { tokens.map(token => token.text).join(" ") }
+
+// A name that's given again means the newer line from there on.
+pub fn Scope.define(edit self, name: Name) {
+  words = tokenize(name.text)
+  @names[key_of(words)] = name
+  @longest_name = max(@longest_name, words.size)
+}
+
+// The longest name that begins at a token.
+pub fn Scope.name_at(self, tokens: [Token], at: Size) -> Phrase<Name>? {
+  for end in reverse at + 1..=min(at + @longest_name, tokens.size) {
+    if @names.get(key_of(tokens[at..end])) is some(name) {
+      return Phrase { value: name, next: end }
+    }
+  }
+
+  none
+}
+
+pub fn Scope.begin_section(edit self, heading: Str, line: Size) {
+  if @section_total() is some(name) { @define(name) }
+  @heading = heading
+  @section_start = line + 1
+  @subtotal_start = line + 1
+  @total_lines.retain((level, _) => level == :grand)
+}
+
+// Once its section is over, the total under "# Packing" is called "Packing total".
+fn Scope.section_total(self) -> Name? {
+  if @heading.is_empty() { return none }
+  Name { text: "{@heading} total", line: try @total_line(:section) }
+}
+
+pub fn Scope.note_total(edit self, level: Level, line: Size) {
+  @total_lines[level] = line
+  @subtotal_start = line + 1
+}
+
+// The latest line that's just this kind of total, which "8% of subtotal" refers to.
+pub fn Scope.total_line(self, level: Level) -> Size? { @total_lines.get(level) }
+
+pub fn Scope.total(self, level: Level) -> Total {
+  first_line = match level {
+    :subtotal => @subtotal_start
+    :section => @section_start
+    :grand => 0
+  }
+
+  Total { level, first_line }
+}
