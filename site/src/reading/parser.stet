@@ -1,0 +1,62 @@
+// Turns a run of pieces into a formula, in the usual order of operations.
+import ./formula { Formula, Operator }
+import ./pieces { Piece }
+import ./scope { Scope }
+
+type Parser { run: [Piece], scope: read Scope, at: Size = 0 }
+
+// The run has to be well formed, with an operand on each side of every operator.
+pub fn parse(run: [Piece], scope: Scope) -> Formula {
+  var parser = Parser { run, scope }
+  var formula = parser.expression(0)
+
+  // A change such as "in km" applies to all that's before it.
+  while run.get(parser.at)?.meaning is some(:change(change)) {
+    parser.at += 1
+    formula = parser.continued(:changed(formula, change), 0)
+  }
+
+  formula
+}
+
+// Reads as far as the first operator whose precedence is below `least`.
+fn Parser.expression(edit self, least: Int) -> Formula {
+  left = @operand()
+  @continued(left, least)
+}
+
+fn Parser.continued(edit self, take start: Formula, least: Int) -> Formula {
+  var left = start
+  while @run.get(@at)?.meaning is some(:operator(operator)) and operator.precedence >= least {
+    @at += 1
+    right =
+      @expression(if operator == :power { operator.precedence } else { operator.precedence + 1 })
+    left = :operation(left, operator, right)
+  }
+
+  left
+}
+
+fn Parser.operand(edit self) -> Formula {
+  meaning = @run[@at].meaning
+  @at += 1
+  if meaning == :change(:negate) {
+    return :changed(@expression(Operator.power.precedence), :negate)
+  }
+
+  :operand(written) = meaning else panic("a run has an operand after each operator")
+  formula = @total_line_for(written) else written
+  if @run.get(@at)?.meaning is some(:units(measure)) {
+    @at += 1
+    return :changed(formula, :convert(measure))
+  }
+
+  formula
+}
+
+// "subtotal" by itself adds up afresh, but in "8% of subtotal" it means the subtotal above.
+fn Parser.total_line_for(self, formula: Formula) -> Formula? {
+  :total(total) = formula else return none
+  if @run.size == 1 or total.measure is not none { return none }
+  :name(try @scope.total_line(total.level), total.level.text)
+}
