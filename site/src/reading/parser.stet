@@ -1,6 +1,6 @@
 // Turns a run of pieces into a formula, in the usual order of operations.
 import ./formula { Formula, Operator }
-import ./pieces { Piece }
+import ./piece { Piece }
 import ./scope { Scope }
 
 type Parser { run: [Piece], scope: read Scope, at: Size = 0 }

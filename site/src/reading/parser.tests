@@ -1,4 +1,4 @@
-import ./pieces { pieces_of }
+import ./meanings { pieces_of }
 import ./tokens { tokenize }
 
 fn parsed(line: Str, scope: Scope = Scope()) -> Formula {

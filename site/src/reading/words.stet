@@ -73,3 +73,19 @@ pub table total(phrase: Str) -> Level? {
   "grand total"                            => :grand
   else                                     => none
 }
+
+// Whether a word can come between an operator and its amount, as in "at about $4".
+pub fn is_filler(word: Str) -> Bool {
+  word is "the" | "a" | "an" | "my" | "our" | "another" | "only" | "just" | "about" | "around"
+    | "roughly" | "~"
+}
+
+pub fn is_month(word: Str) -> Bool {
+  word.size >= 3
+    and months.any(month => month == word or (word.size <= 4 and month.starts_with(word)))
+}
+
+const months: List<Text> = [
+  "january", "february", "march", "april", "may", "june", "july", "august", "september", "october",
+  "november", "december",
+]

@@ -2,29 +2,12 @@
 import ../amounts/measure { Measure }
 import ../amounts/number { Number }
 import ../amounts/quantity { Quantity }
-import ./formula { Change, Formula, Operator, Total }
+import ./formula { Total }
 import ./phrases { Phrase, read_amount, read_measure, read_period }
+import ./piece { Mark, Meaning, Piece, Role }
 import ./scope { Scope }
-import ./tokens { Span, Token, text_at }
+import ./tokens { Token, text_at }
 import ./words
-
-pub type Meaning =
-  | operand(Formula)
-  | operator(Operator)
-  | change(Change)
-  | units(Measure)  // These follow a name or a bracket, as in "(2 + 3) km".
-  | open
-  | close
-  | bad_number
-  | word
-
-pub type Role = amount | name | total | operator
-
-// A stretch of a line that the calculation used.
-pub data Mark { span: Span, role: Role }
-
-// `first` is the piece's first token. A pair of brackets becomes one piece, with many marks.
-pub data Piece { meaning: Meaning, first: Token, span: Span, marks: List<Mark> }
 
 pub fn pieces_of(tokens: [Token], scope: Scope) -> List<Piece> {
   var pieces = List<Piece>(), at: Size = 0
@@ -40,7 +23,21 @@ pub fn pieces_of(tokens: [Token], scope: Scope) -> List<Piece> {
     at = phrase.next
   }
 
+  for index in 0..pieces.size {
+    if is_name_in_passing(pieces, index) { pieces[index].meaning = :word }
+  }
+
   pieces
+}
+
+// A name is only a word in "truck hire", "12 boxes" or "fuel $50".
+fn is_name_in_passing(pieces: [Piece], at: Size) -> Bool {
+  if pieces[at].meaning is not :operand(:name(_, _)) { return false }
+  before = pieces[..at].last()?.meaning else :open
+  next = pieces.get(at + 1) else return before is :operand(_)
+  before is :operand(_)
+    or next.meaning is :operand(_)
+    or (next.is_word() and before is not :operator(_))
 }
 
 table role_of(meaning: Meaning) -> Role {
@@ -61,6 +58,10 @@ fn meaning_at(tokens: [Token], at: Size, previous: Meaning, scope: Scope) -> Phr
   }
 
   if read_amount(tokens, at, from => scope.name_at(tokens, from) is not none) is some(amount) {
+    if amount.value.measure.is_plain() and is_date_or_time(tokens, at) {
+      return meant(:word, at + 1)
+    }
+
     return meant(:operand(:amount(amount.value)), amount.next)
   }
 
@@ -72,6 +73,13 @@ fn meaning_at(tokens: [Token], at: Size, previous: Meaning, scope: Scope) -> Phr
 }
 
 fn meant(meaning: Meaning, next: Size) -> Phrase<Meaning> { Phrase { value: meaning, next } }
+
+// As in "3 March", "March 3, 2027" or "9 am".
+fn is_date_or_time(tokens: [Token], at: Size) -> Bool {
+  (before, after) = (text_at(tokens, at - 1), text_at(tokens, at + 1))
+  is_year = before == "," and tokens[at].text.size == 4 and words.is_month(text_at(tokens, at - 3))
+  is_year or words.is_month(before) or words.is_month(after) or after is "am" | "pm"
+}
 
 fn lone_meaning(token: Token) -> Meaning {
   match token.text {

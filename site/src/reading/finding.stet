@@ -1,0 +1,123 @@
+// Finds the one calculation in a stretch of prose.
+import ./formula { Formula }
+import ./parser { parse }
+import ./meanings { pieces_of }
+import ./piece { Mark, Piece }
+import ./runs { Mistake, runs_in }
+import ./scope { Scope }
+import ./tokens { Token }
+import ./words
+
+// A formula can nest as deeply as it's long, and this many pieces still fit on a browser's stack.
+const max_pieces = 500
+
+pub data Found { formula: Formula, marks: List<Mark> }
+
+// This is none if the tokens are only prose.
+pub fn find(tokens: [Token], scope: Scope, is_equation: Bool) -> Found? {
+  pieces = pieces_of(tokens, scope)
+  if not is_equation and not pieces.any(piece => piece.meaning is :operand(_) | :bad_number) {
+    return none
+  }
+
+  if pieces.count(piece => piece.meaning != :word) > max_pieces { fail Mistake.too_long }
+
+  found = find_among(without_brackets(pieces, scope, is_equation), scope, is_equation)
+  if found is none and is_equation {
+    word = pieces.first_where(piece => piece.is_word()) else fail Mistake.unfinished("=")
+    fail Mistake.unknown_name(word.first.text)
+  }
+
+  found
+}
+
+// Replaces each pair of brackets by one piece, from the inside out.
+fn without_brackets(pieces: [Piece], scope: Scope, is_equation: Bool) -> List<Piece> {
+  var flat = List<Piece>()
+  for piece in pieces {
+    flat.push(piece)
+    if piece.meaning != :close { continue }
+    open = flat.find_last_where(earlier => earlier.meaning == :open) else continue
+    group = as_one_piece(flat[open..], scope, is_equation)
+    flat.truncate(open)
+
+    // There are no functions, and it would be wrong to read sqrt(16) as 16.
+    if group.meaning != :word
+        and flat.last() is some(word)
+        and word.is_word()
+        and word.span.touches(group.span) {
+      fail Mistake.unknown_name(word.first.text)
+    }
+
+    if group.meaning != :word
+        and flat.last() is some(factor)
+        and factor.meaning is :operand(_)
+        and factor.span.touches(group.span) {
+      flat.push(Piece { ..group, meaning: :operator(:times), marks: [] })
+    }
+
+    flat.push(group)
+  }
+
+  // A stray bracket may be a smile, unless there's an order of operations for it to change.
+  if flat.any(piece => piece.meaning is :open | :close) and flat.any(piece => piece.is_sign()) {
+    fail Mistake.unmatched_bracket
+  }
+
+  flat
+}
+
+fn as_one_piece(group: [Piece], scope: Scope, is_equation: Bool) -> Piece {
+  (open, close) = (group[0], group[group.size - 1])
+  span = open.span.through(close.span)
+  found = find_among(group[1..group.size - 1], scope, is_equation)
+    else return Piece { meaning: :word, first: open.first, span, marks: [] }
+  Piece {
+    meaning: :operand(found.formula),
+    first: open.first,
+    span,
+    marks: open.marks + found.marks + close.marks,
+  }
+}
+
+fn find_among(pieces: [Piece], scope: Scope, is_equation: Bool) -> Found? {
+  is_sentence = not is_equation
+    and pieces.any(piece => piece.is_word() and not words.is_filler(piece.first.text))
+  runs = runs_in(pieces, is_equation).filter(run => not (is_sentence and is_only_words(run)))
+  best = try runs.max_by(weight)
+  if runs.count(run => weight(run) == weight(best)) > 1 {
+    if weight(best) <= plain_weight { return none }
+    fail Mistake.unrelated_amounts
+  }
+
+  Found {
+    formula: parse(best, scope),
+    marks: best.flat_map(piece => piece.marks).sorted_by(mark => mark.span.start),
+  }
+}
+
+// "Book the truck and hotel" and "one of us drives" aren't calculations.
+fn is_only_words(run: [Piece]) -> Bool {
+  if run is [only] and only.first.kind == :word and only.measure()?.is_plain() == true {
+    return true
+  }
+
+  run.all(piece => match piece.meaning {
+    :operand(:name(_, _)) => true
+    :units(measure) => not measure.is_rate()
+    :operator(_) => not piece.reaches_past_words() and piece.first.text != "times"
+    else => false
+  })
+}
+
+const plain_weight = 1
+
+// Where a line has several runs, the weightiest is its point, as $30 is in "2 pizzas $30".
+fn weight(run: List<Piece>) -> Int {
+  [only] = run else return 5
+  if only.first.text == "(" { return 0 }
+  if only.meaning is :operand(:total(_)) { return 4 }
+
+  measure = only.measure() else return 2
+  if measure.has_money() { 5 } else if measure.is_plain() { plain_weight } else { 3 }
+}

@@ -1,0 +1,145 @@
+// Gathers a line's pieces into runs, each a well-formed calculation, and drops the prose around
+// them. A sign such as + always counts, so it's a mistake if it has nothing to work on. A word such
+// as "at" counts only where it makes sense.
+import ./formula { Operator }
+import ./joining { Gap, implied_operator, written_operator }
+import ./piece { Piece }
+
+pub type Mistake =
+  | unknown_name(Text)
+  | unfinished(sign: Text)
+  | bad_number(Text)
+  | unmatched_bracket
+  | unrelated_amounts
+  | too_long
+
+type Gatherer {
+  pieces: [Piece],
+  is_equation: Bool,
+  finished: List<List<Piece>> = [],
+  run: List<Piece> = [],
+  // Where the operator is that's waiting for its right side.
+  waiting: Size? = none,
+  is_negating: Bool = false,
+}
+
+// After "name =", a dash is always a minus. Elsewhere it may be punctuation.
+pub fn runs_in(pieces: [Piece], is_equation: Bool) -> List<List<Piece>> {
+  var gatherer = Gatherer { pieces, is_equation }
+  for at, piece in pieces {
+    match piece.meaning {
+      :operand(_) => gatherer.add_operand(at)
+      :operator(_) => gatherer.add_operator(at)
+      :change(_) | :units(_) => gatherer.add_suffix(at)
+      :bad_number => fail Mistake.bad_number(piece.first.text)
+      :word | :open | :close => {}
+    }
+  }
+
+  gatherer.drop_waiting()
+  gatherer.end_run()
+  gatherer.finished
+}
+
+fn Gatherer.add_operand(edit self, at: Size) {
+  if @joint_before(at) is some(joint) { @run.push(joint) } else { @end_run() }
+  if @is_negating {
+    @run.push(Piece { ..@pieces[at - 1], meaning: :change(:negate) })
+  }
+
+  @run.push(@pieces[at])
+  @waiting = none
+  @is_negating = false
+}
+
+// The operator that joins an operand to the run before it, if any does.
+fn Gatherer.joint_before(self, at: Size) -> Piece? {
+  if @run.is_empty() { return none }
+
+  (right, after) = (@pieces[at], @pieces[at + 1..])
+  gap = Gap { left: @run, between: @pieces[(@waiting else at - 1) + 1..at], right, after }
+  if gap.is_discount() { return Piece { ..after[0], meaning: :operator(:minus) } }
+
+  link = @waiting
+    else return Piece { ..right, meaning: :operator(try implied_operator(gap)), marks: [] }
+  operator = try written_operator(@pieces[link], gap, @is_word(link - 1))
+  Piece { ..@pieces[link], meaning: :operator(operator) }
+}
+
+fn Gatherer.add_operator(edit self, at: Size) {
+  piece = @pieces[at]
+  if @is_negation(at) {
+    @is_negating = true
+    return
+  }
+
+  // In "$120 + fuel at $50", the + goes on waiting.
+  if not piece.is_sign() and @waiting is some(link) and @pieces[link].reaches_past_words() {
+    return
+  }
+
+  @drop_waiting()
+
+  if piece.is_sign() and @is_word(at - 1) and @is_word(at + 1) and not @has_operands_around(at) {
+    return
+  }
+
+  if not @run.is_empty() {
+    @waiting = at
+  } else if piece.is_sign() and @is_word(at - 1) and not @is_dash_before_amount(at) {
+    fail Mistake.unknown_name(@pieces[at - 1].first.text)
+  }
+}
+
+fn Gatherer.add_suffix(edit self, at: Size) {
+  if @pieces[at].meaning is :units(_) and @pieces[at - 1].meaning is not :operand(_) { return }
+  @drop_waiting()
+  if not @run.is_empty() { @run.push(@pieces[at]) }
+}
+
+// Gives up on the waiting operator, since no operand came for it.
+fn Gatherer.drop_waiting(edit self) {
+  at = @waiting.take() else return
+  if not @pieces[at].is_sign() or @is_dash_before_remark(at) { return }
+  if @is_word(at + 1) { fail Mistake.unknown_name(@pieces[at + 1].first.text) }
+  fail Mistake.unfinished(@pieces[at].first.text)
+}
+
+fn Gatherer.end_run(edit self) {
+  if not @run.is_empty() { @finished.push(replace(edit @run, [])) }
+}
+
+// Whether a minus makes the next operand negative, as in "refund -$20" or "3 * -2".
+fn Gatherer.is_negation(self, at: Size) -> Bool {
+  [minus, next, ..] = @pieces[at..] else return false
+  if minus.meaning != :operator(:minus) or next.meaning is not :operand(_) { return false }
+  if not @run.is_empty() { return @waiting == at - 1 }
+  if not @is_word(at - 1) { return true }
+
+  is_attached = minus.span.touches(next.span) and not @pieces[at - 1].span.touches(minus.span)
+  not @is_equation and (is_attached or not minus.is_sign())
+}
+
+// As in "Truck - $120".
+fn Gatherer.is_dash_before_amount(self, at: Size) -> Bool {
+  @may_be_dash(at) and @pieces.get(at + 1)?.meaning is not some(:operand(:name(_, _) | :total(_)))
+}
+
+// As in "$120 - booked online".
+fn Gatherer.is_dash_before_remark(self, at: Size) -> Bool {
+  @may_be_dash(at)
+    and @is_word(at + 1)
+    and @pieces[at - 1].meaning is not :operand(:name(_, _) | :total(_))
+}
+
+fn Gatherer.may_be_dash(self, at: Size) -> Bool {
+  not @is_equation and @pieces[at].meaning == :operator(Operator.minus)
+}
+
+fn Gatherer.has_operands_around(self, at: Size) -> Bool {
+  not @run.is_empty()
+    and @pieces[at..].any(piece => piece.meaning is :operand(_))
+    and not @pieces[at].span.touches(@pieces[at + 1].span)
+}
+
+fn Gatherer.is_word(self, at: Int) -> Bool { 0 <= at < @pieces.size and @pieces[at].is_word() }
