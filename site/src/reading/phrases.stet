@@ -16,7 +16,7 @@ pub fn read_amount(tokens: [Token], at: Size, is_name: fn(Size) -> Bool) -> Phra
   units = if currency is some(unit) {
     is_repeated = Unit.spelled(text_at(tokens, count.next)) == unit
     Phrase { value: Measure(unit), next: if is_repeated { count.next + 1 } else { count.next } }
-  } else if is_preposition(tokens, count.next) or leading_currency(tokens, count.next) is not none {
+  } else if is_preposition(tokens, count.next) {
     Phrase { value: Measure {}, next: count.next }
   } else {
     read_unit(tokens, count.next) else Phrase { value: Measure {}, next: count.next }
@@ -86,6 +86,9 @@ fn read_number(token: Token) -> Number? {
 }
 
 fn read_unit(tokens: [Token], at: Size) -> Phrase<Measure>? {
+  // A sign that comes before a number begins the next amount.
+  if leading_currency(tokens, at) is not none { return none }
+
   word = text_at(tokens, at)
   power = match word {
     "square" | "sq" => 2

@@ -25,6 +25,7 @@ test "fractions" {
 test "money" {
   expect amount(each("$40", "40$", "40 Dollars", "USD 40", "$40 dollars")) == "$40"
   expect amount("€1.2m") == "€1,200,000"
+  expect amount("$100 / $4") == "$100 | / $4"
   expect amount("4 $80") == "4 | $80"
 }
 

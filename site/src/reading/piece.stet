@@ -13,9 +13,9 @@ pub type Meaning =
   | bad_number
   | word
 
-pub type Role = amount | name | total | operator
+pub type Role = amount | name | total | operator | label | heading | comment
 
-// A stretch of a line that the calculation used.
+// A stretch of a line that means something.
 pub data Mark { span: Span, role: Role }
 
 // `first` is the piece's first token. A pair of brackets becomes one piece, with many marks.

@@ -26,6 +26,8 @@ pub fn Scope.define(edit self, name: Name) {
   @longest_name = max(@longest_name, words.size)
 }
 
+pub fn Scope.all_names(self) -> List<Name> { @names.values() }
+
 // The longest name that begins at a token.
 pub fn Scope.name_at(self, tokens: [Token], at: Size) -> Phrase<Name>? {
   for end in reverse at + 1..=min(at + @longest_name, tokens.size) {

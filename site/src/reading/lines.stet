@@ -1,0 +1,142 @@
+// Reads a whole note: its headings, comments, names and calculations. Nothing here looks at an
+// answer, so a broken line can't change how another is read.
+import unicode
+import ./finding { find }
+import ./formula { Formula, Level }
+import ./piece { Mark }
+import ./runs { Mistake }
+import ./scope { Name, Scope, key_of }
+import ./tokens { Span, Token, tokenize }
+import ./words
+
+pub type Content = prose | heading | calculation(Formula) | mistake(Mistake)
+
+pub data Line {
+  text: Text,
+  content: Content = :prose,
+  // The name that it gives its answer.
+  name: Text? = none,
+  // The stretches that were used, in order. The rest was ignored.
+  marks: List<Mark> = [],
+  // For a total that was worked out by hand, as in "subtotal: $30", the first line that it covers.
+  stands_for_lines_from: Size? = none,
+}
+
+pub fn read_lines(note: Str) -> List<Line> { read_all(note).0 }
+
+// The names that a line after these could use.
+pub fn names_after(note: Str) -> List<Name> { read_all(note).1.all_names() }
+
+fn read_all(note: Str) -> (List<Line>, Scope) {
+  var lines = List<Line>(), scope = Scope()
+  for text in note.split('\n') { lines.push(read_line(text, lines.size, edit scope)) }
+  (lines, scope)
+}
+
+fn read_line(text: Str, number: Size, edit scope: Scope) -> Line {
+  (written, comment) = text.cut_text("//")
+  var line = if heading_in(written) is some(heading) {
+    scope.begin_section(heading, number)
+    Line {
+      text,
+      content: :heading,
+      marks: [Mark { span: Span { start: 0, end: written.size }, role: :heading }],
+    }
+  } else {
+    read_calculation(text, without_bullet(tokenize(written)), number, edit scope)
+  }
+
+  if comment is not none {
+    line.marks.push(Mark { span: Span { start: written.size, end: text.size }, role: :comment })
+  }
+
+  line
+}
+
+pub fn heading_in(line: Str) -> Str? {
+  unicode.trim(unicode.split_prefix_where(try line.trim().strip_prefix("#"), char => char == '#').1)
+}
+
+fn read_calculation(text: Str, tokens: [Token], number: Size, edit scope: Scope) -> Line {
+  (label, body) = split_label(tokens)
+  var line = read_body(text, body, scope, not label.is_empty() and tokens[label.size].text == "=")
+  if line.content == :prose { return line }
+
+  if line.content is :calculation(:total(total)) {
+    scope.note_total(total.level, number)
+  } else if level_named(if label.is_empty() { opening(body, line) } else { label }, scope)
+      is some(level) {
+    line.stands_for_lines_from = scope.total(level).first_line
+    scope.note_total(level, number)
+  }
+
+  if label.last() is some(last) {
+    span = label[0].span.through(last.span)
+    name = Name { text: text[span.start..span.end], line: number }
+    line.marks.insert(0, Mark { span, role: :label })
+    line.name = name.text
+    if words.total(key_of(label)) is none { scope.define(name) }
+  }
+
+  line
+}
+
+// What follows an = is the person's own answer, as in "2 + 2 = 4".
+fn read_body(text: Str, body: [Token], scope: Scope, is_equation: Bool) -> Line {
+  question = body[..(body.find_where(token => token.text == "=") else body.size)]
+  found = find(question, scope, is_equation) catch mistake {
+    return Line { text, content: :mistake(mistake) }
+  }
+
+  calculation = found else return Line { text }
+  Line { text, content: :calculation(calculation.formula), marks: calculation.marks }
+}
+
+// Drops a leading "- ", "* " or "1. ".
+fn without_bullet(tokens: [Token]) -> [Token] {
+  match tokens {
+    [bullet, next, ..] if bullet.text is "-" | "*" | "•" and not bullet.span.touches(next.span) =>
+      tokens[1..]
+    [count, stop, _, ..] if count.kind == :number and stop.text is "." | ")" => tokens[2..]
+    else => tokens
+  }
+}
+
+// Splits "truck hire: $120" or "rate = 4%" at its sign. A line with no label is all body.
+fn split_label(tokens: [Token]) -> ([Token], [Token]) {
+  sign = tokens.find_where(token => token.text is ":" | "=") else return (tokens[..0], tokens)
+  (label, body) = (tokens[..sign], tokens[sign + 1..])
+  if is_label(label, body) { (label, body) } else { (tokens[..0], tokens) }
+}
+
+fn is_label(label: [Token], body: [Token]) -> Bool {
+  if not label.any(token => token.kind == :word) { return false }
+  if label.any(token => token.kind == :sign and token.text is not "&" | "," | "(" | ")" | ".") {
+    return false
+  }
+
+  // These ask for an answer, as "Total:" and "5 miles in km =" do.
+  not (body.is_empty()
+    and label.any(
+      token => token.kind == :number
+        or words.is_conversion(token.text)
+        or words.total(token.text) is not none
+    ))
+}
+
+// The words before a line's calculation begins.
+fn opening(tokens: [Token], line: Line) -> List<Token> {
+  first = line.marks.first() else return []
+  tokens.filter(token => token.kind == :word and token.span.end <= first.span.start)
+}
+
+// The kind of total that some words call their line, if they do.
+fn level_named(label: [Token], scope: Scope) -> Level? {
+  key = key_of(label)
+  if label.any(token => words.total(token.text) == :subtotal)
+      and not label.any(token => token.text is "on" | "of") {
+    return :subtotal
+  }
+
+  if key == key_of(tokenize("{scope.heading} total")) { :section } else { words.total(key) }
+}
