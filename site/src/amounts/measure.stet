@@ -12,7 +12,7 @@ pub fn Measure.new(unit: Unit, power: Int = 1) -> Measure {
 }
 
 // Nothing cancels here, so that "8 hours a day" stays a rate.
-pub fn Measure.per(self, other: Measure) -> Measure {
+pub fn Measure.per(take self, other: Measure) -> Measure {
   Measure { terms: @terms + other.power(-1).terms }
 }
 

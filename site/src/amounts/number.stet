@@ -17,6 +17,12 @@ pub spec fn Number.is_sum_of(self, a: Number, b: Number) -> Bool {
   @equals(a.top() * b.bottom() + b.top() * a.bottom(), a.bottom() * b.bottom())
 }
 
+// A sum is the same whichever way its first part is written as a fraction.
+pub proof fn adds_to_any_form(sum: Number, a: Number, b: Number, top: Int, bottom: Int) {
+  require sum.is_sum_of(a, b) and a.equals(top, bottom)
+  claim sum.equals(top * b.bottom() + b.top() * bottom, bottom * b.bottom())
+}
+
 pub fn Number.new(whole: Int) -> Number {
   claim result.top() == whole and result.bottom() == 1
 

@@ -42,7 +42,7 @@ pub fn Quantity.is_too_large(self) -> Bool {
 }
 
 // Every sum, difference and total is made here.
-pub fn Quantity.plus(self, other: Quantity) -> Quantity {
+pub fn Quantity.plus(take self, other: Quantity) -> Quantity {
   claim succeeds == @measure.belongs_with(other.measure)
   claim if succeeds {
     result.size.is_sum_of(@size, other.size) and result.measure == @measure

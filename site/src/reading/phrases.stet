@@ -115,7 +115,7 @@ fn with_rates(
   units: Phrase<Measure>,
   is_name: fn(Size) -> Bool,
 ) -> Phrase<Measure> {
-  var whole = units
+  var whole = copy units
 
   // A noun may come first, as in "2 coffees a day" or "3 times a week".
   if units.value.is_plain()

@@ -1,0 +1,50 @@
+// Tracks which earlier lines an amount already contains, so that a total doesn't count them again.
+
+// How an amount stands to the totals that it came from.
+pub type Form =
+  | same      // It's one of them over again, perhaps in other units.
+  | extended  // It adds to them, as "subtotal + 8%" does, and can be counted in their place.
+  | reworked  // It's some other use of them, such as "total / 3" or "budget - total".
+
+// `totaled` are the lines that came by way of a total, and `named` are those that came by name.
+pub data Contents { totaled: Set<Size> = Set(), named: Set<Size> = Set(), form: Form = :extended }
+
+pub fn Contents.holds(self, line: Size) -> Bool { @totaled.has(line) or @named.has(line) }
+
+pub fn Contents.overlaps(self, other: Contents) -> Bool {
+  @totaled.any(line => other.totaled.has(line))
+}
+
+// The contents of a name for the line that has these.
+pub fn Contents.by_name(self, line: Size) -> Contents {
+  var lines = union(@totaled, @named)
+  lines.add(line)
+  if @totaled.is_empty() { return Contents { named: lines } }
+  Contents { totaled: lines, form: if @form == :reworked { :reworked } else { :same } }
+}
+
+pub fn Contents.plus(self, other: Contents) -> Contents {
+  is_reworked = @form == :reworked or other.form == :reworked or @overlaps(other)
+  Contents {
+    totaled: union(@totaled, other.totaled),
+    named: union(@named, other.named),
+    form: if is_reworked { :reworked } else { :extended },
+  }
+}
+
+// The contents after a multiplication or the like. Twice the rent is a new amount, but twice a
+// subtotal is still made of that subtotal.
+pub fn Contents.reworked(self) -> Contents {
+  if @totaled.is_empty() { Contents {} } else { Contents { totaled: @totaled, form: :reworked } }
+}
+
+// Adds a line that a total has counted, along with all that's in it.
+pub fn Contents.count(edit self, line: Size, inside: Contents) {
+  @totaled.add(line)
+  for held in union(inside.totaled, inside.named) { @totaled.add(held) }
+}
+
+fn union(take lines: Set<Size>, more: Set<Size>) -> Set<Size> {
+  for line in more { lines.add(line) }
+  lines
+}

@@ -1,0 +1,161 @@
+// Chooses the lines that a total counts, and adds them up.
+import ../amounts/measure { Measure }
+import ../amounts/number { Number }
+import ../amounts/quantity { Quantity, Refusal }
+import ./contents { Contents }
+
+pub data Answer { quantity: Quantity, contents: Contents = Contents {} }
+
+// A line that has an answer.
+pub data Entry { line: Size, quantity: Quantity, contents: Contents }
+
+// Why a total didn't count a line.
+pub type Reason =
+  | repeat        // It's counted by way of a subtotal, or is a subtotal of lines that are counted.
+  | reworked      // It was worked out from a total of lines that are counted.
+  | unlike        // It measures something else.
+  | inside(Size)  // That other line includes it by name.
+
+pub data Skip { line: Size, reason: Reason }
+
+// Two lines build on one subtotal, so no choice between them would be right.
+pub data Overlap { earlier: Size, later: Size }
+
+// Whether counting both lines would count something twice.
+pub spec fn are_doubled(a: Entry, b: Entry) -> Bool {
+  a.line == b.line
+    or a.contents.holds(b.line)
+    or b.contents.holds(a.line)
+    or any line in a.contents.totaled { b.contents.totaled.has(line) }
+}
+
+pub type Tally { pub readonly counted: List<Entry> = [], pub readonly skipped: List<Skip> = [] }
+  // Nothing is counted twice.
+  claim every second in 0..@counted.size {
+    every first in 0..second { not are_doubled(@counted[first], @counted[second]) }
+  }
+
+// Whether it only restates a total of lines that this total will count for itself.
+fn Entry.restates_lines_from(self, first_line: Size) -> Bool {
+  @contents.form != :extended and @contents.totaled.any(line => line >= first_line)
+}
+
+// `entries` are the lines from `first_line` on. They're taken from the bottom up, so that a line
+// is counted in place of those that it contains.
+pub fn choose(entries: [Entry], first_line: Size, measure: Measure) -> Tally {
+  // Only the section's own lines are counted, and never a subtotal of them.
+  claim if succeeds {
+    every entry in result.counted {
+      entries.has(entry)
+        and (entry.contents.form == :extended
+          or every line in entry.contents.totaled { line < first_line })
+    }
+  }
+
+  // An ordinary line in the right units is counted, unless a counted line already has it.
+  claim if succeeds {
+    every entry in entries {
+      if entry.contents.totaled.is_empty() and measure.belongs_with(entry.quantity.measure) {
+        any counted in result.counted { are_doubled(counted, entry) }
+      }
+    }
+  }
+
+  var tally = Tally {}
+  for entry in reverse entries {
+    if entry.restates_lines_from(first_line) {
+      tally.skip(entry, if entry.contents.form == :same { :repeat } else { :reworked })
+    } else if not measure.belongs_with(entry.quantity.measure) {
+      tally.skip(entry, :unlike)
+    } else {
+      tally.count_once(entry)
+    }
+  }
+
+  tally
+}
+
+fn Tally.skip(edit self, entry: Entry, reason: Reason) {
+  @skipped.push(Skip { line: entry.line, reason })
+}
+
+fn Tally.count_once(edit self, entry: Entry) {
+  at = @counted.find_where(later => later.clashes_with(entry)) else return @counted.push(entry)
+  reason = @counted[at].covers(entry)
+    else fail Overlap { earlier: entry.line, later: @counted[at].line }
+  @skip(entry, reason)
+}
+
+fn Entry.clashes_with(self, other: Entry) -> Bool {
+  @line == other.line
+    or @contents.holds(other.line)
+    or other.contents.holds(@line)
+    or @contents.overlaps(other.contents)
+}
+
+// Why an earlier line needn't be counted as well as this one, if this has all of it.
+fn Entry.covers(self, earlier: Entry) -> Reason? {
+  if @contents.totaled.has(earlier.line) { return :repeat }
+  if @contents.named.has(earlier.line) { return :inside(@line) }
+
+  is_part = earlier.contents.form == :same
+    and @contents.form != :reworked
+    and earlier.contents.totaled.all(line => @contents.totaled.has(line))
+  if is_part { :repeat } else { none }
+}
+
+// What a total should measure when it doesn't say. Money comes first, since the miles and
+// percentages beside it are usually what it was worked out from. Between miles and hours there's
+// no telling, so that fails.
+pub fn main_measure(entries: [Entry], first_line: Size) -> Measure? {
+  measures = entries
+    .filter(entry => not entry.restates_lines_from(first_line))
+    .map(entry => entry.quantity.measure)
+  highest = try measures.map(priority).max()
+  leaders = measures.filter(measure => priority(measure) == highest)
+  if leaders.first_where(other => not leaders[0].belongs_with(other)) is some(rival) {
+    fail Refusal.cant_add(leaders[0], rival)
+  }
+
+  leaders[0]
+}
+
+fn priority(measure: Measure) -> Int {
+  if measure.is_just(:percent) { return 0 }
+  if measure.is_plain() { return 1 }
+  (if measure.has_money() { 4 } else { 2 }) + (if measure.is_rate() { 0 } else { 1 })
+}
+
+// The sum of some lines' amounts, as a fraction that's never reduced.
+spec fn exact_sum(entries: [Entry]) -> (Int, Int) {
+  claim result.1 > 0
+
+  last = entries.last() else return (0, 1)
+  (top, bottom) = exact_sum(entries[..entries.size - 1])
+  size = last.quantity.size
+  (top * size.bottom() + size.top() * bottom, bottom * size.bottom())
+}
+
+pub fn Tally.sum(self, measure: Measure) -> Answer {
+  claim if succeeds {
+    result.quantity.size.equals(exact_sum(@counted).0, exact_sum(@counted).1)
+  }
+
+  claim if succeeds {
+    every entry in @counted { result.quantity.measure.belongs_with(entry.quantity.measure) }
+  }
+
+  var quantity = Quantity { size: Number(0), measure }, contents = Contents { form: :same }
+  for at, entry in @counted {
+    spec so_far = exact_sum(@counted[..at])
+
+    invariant quantity.size.equals(so_far.0, so_far.1)
+
+    spec before = quantity.size
+    quantity = quantity.plus(entry.quantity)
+    proof number.adds_to_any_form(quantity.size, before, entry.quantity.size, so_far.0, so_far.1)
+    contents.count(entry.line, entry.contents)
+  }
+
+  Answer { quantity, contents }
+}
