@@ -70,14 +70,13 @@ pub proof fn units_belong_with_their_kind(a: Unit, b: Unit) {
 
 // Whether this is a rate for each of what `other` measures, as dollars per day is for weeks.
 pub fn Measure.is_per(self, other: Measure) -> Bool {
-  @terms.any(
-    below => below.power < 0
-      and if below.unit == :item {
-        other.is_count()
-      } else {
-        other.dimension_above_line(below.unit.kind.base) > 0
-      }
-  )
+  @terms.any(below => below.power < 0 and other.uses_up(below))
+}
+
+fn Measure.uses_up(self, below: Term) -> Bool {
+  if below.unit == :item { return @is_count() }
+  base = below.unit.kind.base
+  @dimension_above_line(base) == -below.power_of(base)
 }
 
 // The measure of a product. Units of one kind merge, so dollars per day times weeks is dollars.

@@ -1,0 +1,105 @@
+// Works out one formula from the answers that it needs.
+import ../amounts/measure { Measure }
+import ../amounts/quantity { Quantity, Refusal }
+import ../reading/formula { Change, Formula, Operator, Total }
+import ../reading/runs { Mistake }
+import ./contents { Contents }
+import ./totals { Answer, Entry, Overlap, Skip, choose, main_measure }
+
+pub type Problem = misread(Mistake) | refused(Refusal) | overlap(Overlap) | nothing_to_total
+
+// The lines that fed an answer, and those that its totals passed over.
+pub data Trail { sources: Set<Size> = Set(), skipped: List<Skip> = [] }
+
+// `inputs` has to have each line that the formula names.
+pub fn evaluate(formula: Formula, inputs: [Entry], edit trail: Trail) -> Answer {
+  answer_to(formula, inputs, edit trail) catch failure {
+    match failure {
+      Refusal(refusal) => fail Problem.refused(refusal)
+      Overlap(overlap) => fail Problem.overlap(overlap)
+      Problem(problem) => fail problem
+    }
+  }
+}
+
+fn answer_to(formula: Formula, inputs: [Entry], edit trail: Trail) -> Answer {
+  answer = match formula {
+    :amount(quantity) => Answer { quantity }
+    :name(line, _) => {
+      input = inputs.first_where(entry => entry.line == line) else panic("a named line is an input")
+      trail.sources.add(line)
+      Answer { quantity: input.quantity, contents: input.contents.by_name(line) }
+    }
+    :total(total) => add_up(total, inputs, edit trail)
+    :changed(inner, change) => changed(answer_to(inner, inputs, edit trail), change)
+    :operation(first, operator, second) => {
+      left = answer_to(first, inputs, edit trail)
+      right = answer_to(second, inputs, edit trail)
+      Answer {
+        quantity: apply(operator, left.quantity, right.quantity),
+        contents: contents_after(operator, left, right),
+      }
+    }
+  }
+
+  if answer.quantity.is_too_large() { fail Refusal.too_large }
+  answer
+}
+
+fn add_up(total: Total, inputs: [Entry], edit trail: Trail) -> Answer {
+  entries = inputs.filter(entry => entry.line >= total.first_line)
+  measure =
+    total.measure else main_measure(entries, total.first_line) else fail Problem.nothing_to_total
+  tally = choose(entries, total.first_line, measure)
+  if tally.counted.is_empty() { fail Problem.nothing_to_total }
+
+  for entry in tally.counted { trail.sources.add(entry.line) }
+  trail.skipped = tally.skipped.reversed()
+  tally.sum(measure)
+}
+
+fn changed(answer: Answer, change: Change) -> Answer {
+  match change {
+    :negate => Answer { quantity: answer.quantity.negated(), contents: answer.contents.reworked() }
+    :convert(measure) => Answer { ..answer, quantity: answer.quantity.converted_to(measure) }
+    :round(rounding) => Answer { ..answer, quantity: answer.quantity.rounded(rounding) }
+  }
+}
+
+fn apply(operator: Operator, left: Quantity, right: Quantity) -> Quantity {
+  // Apart from a percentage, only what belongs with an amount is added to it or taken from it.
+  claim if succeeds and operator is :plus | :minus and not right.is_percentage() {
+    left.measure.belongs_with(right.measure)
+      and result.size.is_sum_of(
+        left.size,
+        if operator == :plus { right.size } else { right.size.negated() },
+      )
+  }
+
+  match operator {
+    :plus => left.increased_by(right)
+    :minus => left.increased_by(right.negated())
+    :off => right.increased_by(left.negated())
+    :times | :of => left.times(right)
+    :over | :split => left.over(right)
+    :at => left.at(right)
+    :lasting => left.lasting(right)
+    :power => left.raised_to(right)
+    :as_percent_of => left.over(right).converted_to(Measure(:percent))
+  }
+}
+
+fn contents_after(operator: Operator, left: Answer, right: Answer) -> Contents {
+  match operator {
+    :plus => left.contents.plus(right.contents)
+    :minus => left.contents.plus(right.contents.reworked())
+    :off => right.contents.plus(left.contents.reworked())
+    // A part of a subtotal, such as a tax or a tip, is a new charge.
+    :times | :of | :at if is_rate_of(left, right) or is_rate_of(right, left) => Contents {}
+    else => left.contents.plus(right.contents).reworked()
+  }
+}
+
+fn is_rate_of(factor: Answer, whole: Answer) -> Bool {
+  factor.quantity.is_share() and not whole.contents.totaled.is_empty()
+}

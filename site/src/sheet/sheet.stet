@@ -1,0 +1,114 @@
+// Works out a whole note, from the top down.
+import ../reading/formula { Formula }
+import ../reading/lines { Line, read_lines }
+import ./contents { Contents }
+import ./evaluation { Problem, Trail, evaluate }
+import ./totals { Answer, Entry }
+
+pub type Outcome =
+  | blank  // The line has no calculation.
+  | answered(Answer)
+  | broken(Problem)
+  | waiting(line: Size)  // It needs that line, which has no answer.
+
+pub data Row { line: Line, outcome: Outcome, trail: Trail = Trail {} }
+
+pub fn Row.lacks_answer(self) -> Bool { @outcome is :broken(_) | :waiting(_) }
+pub fn Row.is_total(self) -> Bool { @line.content is :calculation(:total(_)) }
+
+// A formula depends on the lines that it names, and on those that its totals range over, apart
+// from other totals.
+spec fn depends_on(formula: Formula, number: Int, row: Row) -> Bool {
+  match formula {
+    :amount(_) => false
+    :name(line, _) => line == number
+    :total(total) => total.first_line <= number and row.line.content is not :calculation(:total(_))
+    :changed(inner, _) => depends_on(inner, number, row)
+    :operation(left, _, right) => depends_on(left, number, row) or depends_on(right, number, row)
+  }
+}
+
+spec fn depends_on_a_broken_line(line: Line, above: [Row]) -> Bool {
+  line.content is :calculation(formula) and any number in 0..above.size {
+    depends_on(formula, number, above[number]) and above[number].outcome is :broken(_) | :waiting(_)
+  }
+}
+
+pub fn calculate(note: Str) -> List<Row> {
+  // A broken line holds up the lines that depend on it, and no others.
+  claim every number in 0..result.size {
+    (result[number].outcome is :waiting(_))
+      == depends_on_a_broken_line(result[number].line, result[..number])
+  }
+
+  var rows = List<Row>()
+  for line in take read_lines(note) { rows.push(work_out(line, rows)) }
+  rows
+}
+
+fn work_out(take line: Line, above: [Row]) -> Row {
+  claim (result.outcome is :waiting(_)) == depends_on_a_broken_line(result.line, above)
+
+  var trail = Trail {}
+  outcome = match line.content {
+    :prose | :heading => Outcome.blank
+    :mistake(mistake) => :broken(:misread(mistake))
+    :calculation(formula) => outcome_of(formula, above, edit trail)
+  }
+
+  if outcome is :answered(answer) and line.stands_for_lines_from is some(first_line) {
+    contents = handmade_contents(answer, above, first_line)
+    return Row { line, outcome: :answered(Answer { ..answer, contents }), trail }
+  }
+
+  Row { line, outcome, trail }
+}
+
+// The formula is given only the answers that it needs, so no other line can affect it.
+fn outcome_of(formula: Formula, above: [Row], edit trail: Trail) -> Outcome {
+  var inputs = List<Entry>()
+  for number, row in above {
+    if not needs(formula, number, row) { continue }
+    if row.lacks_answer() { return :waiting(number) }
+    if row.outcome is :answered(answer) {
+      inputs.push(Entry { line: number, quantity: answer.quantity, contents: answer.contents })
+    }
+  }
+
+  :answered(evaluate(formula, inputs, edit trail) catch problem { return :broken(problem) })
+}
+
+fn needs(formula: Formula, number: Size, row: Row) -> Bool {
+  claim result == depends_on(formula, number, row)
+
+  match formula {
+    :amount(_) => false
+    :name(line, _) => line == number
+    :total(total) => total.first_line <= number and not row.is_total()
+    :changed(inner, _) => needs(inner, number, row)
+    :operation(left, _, right) => needs(left, number, row) or needs(right, number, row)
+  }
+}
+
+// A total that was worked out by hand is taken to contain the lines above it, as any total does.
+fn handmade_contents(answer: Answer, above: [Row], first_line: Size) -> Contents {
+  if not answer.contents.totaled.is_empty() { return answer.contents }
+
+  var contents = Contents { form: :reworked }
+  for number in first_line..above.size {
+    :answered(part) = above[number].outcome else continue
+    if part.quantity.measure.belongs_with(answer.quantity.measure) {
+      contents.count(number, part.contents)
+    }
+  }
+
+  if not contents.totaled.is_empty() { return contents }
+
+  // With no lines of its own, it either repeats the total before it or begins a bill.
+  if above[..first_line].last()?.outcome is some(:answered(total))
+      and total.quantity == answer.quantity {
+    return total.contents.by_name(first_line - 1)
+  }
+
+  Contents { ..answer.contents, totaled: Set.of([above.size]) }
+}

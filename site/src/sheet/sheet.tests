@@ -1,0 +1,131 @@
+import ../amounts/writing { amount_text }
+
+// Each line is followed by "=>" and its answer, or by nothing if it has no calculation.
+fn expect_answers(annotated: Str) {
+  note = annotated.lines().map(line => line.cut_text("=>").0.trim()).join("\n")
+  for number, row in calculate(note) {
+    shown = match row.outcome {
+      :blank => row.line.text
+      :answered(answer) => "{row.line.text} => {amount_text(answer.quantity)}"
+      :broken(_) => "{row.line.text} => broken"
+      :waiting(_) => "{row.line.text} => waiting"
+    }
+
+    expect shown == annotated.lines()[number]
+  }
+}
+
+test "single lines" {
+  expect_answers("""
+    truck hire at 40 dollars a day for 3 days => $120
+    420 miles at 10 mpg at $3.80 a gallon => $159.60
+    $25 an hour for 8 hours a day for 5 days => $1,000
+    2 coffees a day at $4 each for a week => $56
+    0.1 + 0.2 - 0.3 => 0
+    1 / 3 * 3 => 1
+    -2^2 + 2^-1 => -3.5
+    15% off $80 => $68
+    $30 as a percentage of $120 => 25%
+    $1,000 * 1.05^10 => ≈ $1,628.89
+    $86 + 20% split 4 ways => $25.80
+    12 ft by 10 ft in square meters => ≈ 11.15 m²
+    1,000 sq ft at 350 sq ft per gallon rounded up => 3 gal
+    5 miles + 3 hours => broken
+    $5 + €5 => broken
+    1 / (2 - 2) => broken
+    9^9^9 => broken
+    """)
+}
+
+test "names, percentages and units are carried from line to line" {
+  expect_answers("""
+    sales tax = 8% => 8%
+    rate: $40 a day => $40/day
+    trip = 3 days => 3 days
+    rate for trip + sales tax => $129.60
+    trip in hours => 72 hours
+    """)
+}
+
+test "a broken line blanks only what depends on it" {
+  expect_answers("""
+    # Truck
+    hire: $120 => $120
+    subtotal => $120
+    fuel: $50 + => broken
+    spare = fuel / 2 => waiting
+    spare * 2 => waiting
+    hire * 2 => $240
+    total => waiting
+    # Packing
+    tape $4 => $4
+    grand total => waiting
+    total => $4
+    """)
+}
+
+test "subtotals, totals and the grand total" {
+  expect_answers("""
+    # Truck
+    $100 => $100
+    $20 => $20
+    subtotal => $120
+    tax 10% of subtotal => $12
+    tip: subtotal * 0.05 => $6
+    subtotal => $18
+    total => $138
+    total split 2 ways => $69
+    # Packing
+    tape: $4 => $4
+    wrap: $6 => $6
+    both = tape + wrap => $10
+    total => $10
+    # Summary
+    Truck total => $138
+    Packing total => $10
+    Truck total => $138
+    total => $148
+    grand total => $148
+    """)
+}
+
+test "a subtotal is counted once, whatever is done with it" {
+  reuse = each(
+    "subtotal",
+    "s",
+    "t = s",
+    "s in cents",
+    "s * 2",
+    "s + s",
+    "s / 3",
+    "$99 - s",
+    "-s",
+    "subtotal: $30",
+    "Total $30",
+  )
+  rows = calculate("$10\n$20\ns = subtotal\n{reuse}\n$5\ntotal")
+  expect rows[5].outcome is :answered(total) and amount_text(total.quantity) == "$35"
+}
+
+test "a bill can build on its subtotal" {
+  expect_answers("""
+    subtotal: $100 => $100
+    subtotal + 8% => $108
+    shipping $5 => $5
+    total => $113
+    subtotal + 9% => $109
+    total => broken
+    """)
+}
+
+test "a total never adds miles to hours" {
+  expect_answers("""
+    total => broken
+    5 miles => 5 mi
+    3 hours => 3 hours
+    30 min => 30 min
+    total => broken
+    total in hours => 3.5 hours
+    total miles => 5 mi
+    """)
+}
