@@ -89,16 +89,21 @@ pub fn Quantity.over(self, divisor: Quantity) -> Quantity {
   @times(Quantity { size, measure: divisor.measure.power(-1) })
 }
 
-// "3 hours at 60 mph" multiplies, but "180 miles at 60 mph" has to divide.
+// What "at" means. "3 hours at 60 mph" multiplies, but "180 miles at 60 mph" has to divide. In
+// "3 days at $40", the price is for each day.
 pub fn Quantity.at(self, rate: Quantity) -> Quantity {
-  if @is_divided_at(rate) { @over(rate) } else { @times(rate) }
-}
+  (own, other) = (@measure, rate.measure)
+  if other.is_per(own) or own.is_per(other) or own.is_count() or @is_percentage() {
+    return @times(rate)
+  }
 
-pub fn Quantity.is_divided_at(self, rate: Quantity) -> Bool {
-  rate.measure.is_rate()
-    and not rate.measure.is_per(@measure)
-    and not @measure.is_per(rate.measure)
-    and rate.measure.power(-1).is_per(@measure)
+  if rate.bare().measure.is_count() { return @times(rate) }
+  if other.is_rate() and other.power(-1).is_per(own) { return @over(rate) }
+  if own.has_money() or own.is_rate() or not other.has_money() {
+    fail Refusal.not_a_rate(other, own)
+  }
+
+  Quantity { size: @count() }.times(rate)
 }
 
 // What "for" means, as in "$40 a day for 3 days" or "$25 an hour for 3 movers".
@@ -123,12 +128,21 @@ pub fn Quantity.raised_to(self, exponent: Quantity) -> Quantity {
 // The same amount in other units. A plain number just takes the units, unless they're percent.
 pub fn Quantity.converted_to(self, measure: Measure) -> Quantity {
   if @measure.is_plain() and not measure.is_just(:percent) { return Quantity(@size, measure) }
+  if measure.is_count() { return @for_each(measure) }
   if @temperature_in(measure) is some(size) { return Quantity { size, measure } }
   if not @bare().measure.converts_to(measure.without(:percent)) {
     fail Refusal.cant_convert(@measure, measure)
   }
 
   Quantity { size: @size, measure }
+}
+
+// "rent per week" changes the period of a rate, or gives one to an amount that has none.
+fn Quantity.for_each(self, period: Measure) -> Quantity {
+  kept = @measure.terms.filter(term => term.power > 0 or term.unit.kind != :time)
+  measure = Measure { terms: kept + period.terms }
+  if measure.converts_to(@measure) { return Quantity { size: @size, measure } }
+  Quantity(@count(), Measure { terms: @measure.terms + period.terms })
 }
 
 fn Quantity.temperature_in(self, scale: Measure) -> Number? {

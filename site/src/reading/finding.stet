@@ -90,10 +90,27 @@ fn find_among(pieces: [Piece], scope: Scope, is_equation: Bool) -> Found? {
     fail Mistake.unrelated_amounts
   }
 
+  if has_split_number(pieces) { fail Mistake.unrelated_amounts }
+
   Found {
     formula: parse(best, scope),
     marks: best.flat_map(piece => piece.marks).sorted_by(mark => mark.span.start),
   }
+}
+
+// In "$1 200" or "1h30", it would be wrong to keep one number and ignore the other.
+fn has_split_number(pieces: [Piece]) -> Bool {
+  for at in 1..pieces.size {
+    (first, second) = (pieces[at - 1], pieces[at])
+    are_numbers =
+      first.measure() is not none and second.measure() is not none and second.first.kind == :number
+    is_thousands = second.first.text.cut('.').0.size == 3
+    if are_numbers and (first.is_plain() or is_thousands or first.span.touches(second.span)) {
+      return true
+    }
+  }
+
+  false
 }
 
 // "Book the truck and hotel" and "one of us drives" aren't calculations.

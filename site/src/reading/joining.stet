@@ -33,6 +33,7 @@ pub fn written_operator(link: Piece, gap: Gap, follows_noun: Bool) -> Operator? 
   if operator == :off and gap.left.last()?.is_percentage() == true { return operator }
   if link.first.text == "and" and gap.joins_like_amounts() { return operator }
   if not gap.is_short(operator) { return none }
+  if operator == :of and gap.is_spell_of_rate() { return :lasting }
   if operator == :lasting and is_count and gap.is_priced_later() { return :times }
   if gap.suits(link.first.text) { operator } else { none }
 }
@@ -42,7 +43,8 @@ fn Gap.suits(self, word: Str) -> Bool {
     "at" | "@" =>
       not @left.any(piece => piece.is_money()) or @right.may_be_rate() or @right.is_percentage()
     "for" => @right.is_rate() or (@left.any(piece => piece.may_be_rate()) and not @right.is_money())
-    "of" | "off" => @left.last() is some(share) and share.may_be_share()
+    "of" => @left.last() is some(share) and share.may_be_share()
+    "between" | "among" => @right.is_plain() or @right.has_unknown_units()
     "with" => @right.is_percentage()
     "by" => @right.has_units(measure => measure.dimension(:length) == 1)
     else => true
@@ -62,6 +64,11 @@ fn Gap.joins_like_amounts(self) -> Bool {
       left => left.belongs_with(right) or (left.has_money() and right.has_money())
     )
   )
+}
+
+// As in "2 months of rent".
+fn Gap.is_spell_of_rate(self) -> Bool {
+  @right.may_be_rate() and @left.last()?.measure()?.dimension(:time) == 1
 }
 
 // As in "2 rooms for 3 nights at $120 a night".

@@ -53,8 +53,11 @@ fn read_line(text: Str, number: Size, edit scope: Scope) -> Line {
   line
 }
 
+// "#1 priority" isn't a heading.
 pub fn heading_in(line: Str) -> Str? {
-  unicode.trim(unicode.split_prefix_where(try line.trim().strip_prefix("#"), char => char == '#').1)
+  (marks, rest) = unicode.split_prefix_where(line.trim(), char => char == '#')
+  if marks.is_empty() or (not rest.is_empty() and rest[0].is_digit()) { return none }
+  unicode.trim(rest)
 }
 
 fn read_calculation(text: Str, tokens: [Token], number: Size, edit scope: Scope) -> Line {

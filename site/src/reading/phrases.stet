@@ -23,7 +23,24 @@ pub fn read_amount(tokens: [Token], at: Size, is_name: fn(Size) -> Bool) -> Phra
   }
 
   measure = with_rates(tokens, units, is_name)
-  Phrase { value: Quantity(count.value, measure.value), next: measure.next }
+  with_smaller_parts(tokens, Phrase {
+    value: Quantity(count.value, measure.value),
+    next: measure.next,
+  })
+}
+
+// Adds the rest of "5 ft 10 in" or "1 hour 30 min".
+fn with_smaller_parts(tokens: [Token], take start: Phrase<Quantity>) -> Phrase<Quantity> {
+  var whole = start
+  while read_count(tokens, whole.next, false) is some(count)
+      and read_unit(tokens, count.next) is some(units) {
+    is_smaller = units.value.size().over(whole.value.measure.size())?.is_fraction() == true
+    if not is_smaller or read_rate(tokens, units.next) is not none { break }
+    sum = (copy whole.value).plus(Quantity(count.value, units.value)) catch _ { break }
+    whole = Phrase { value: sum, next: units.next }
+  }
+
+  whole
 }
 
 // Reads units that have no number, such as "square feet" or "km per hour".
@@ -125,7 +142,10 @@ fn with_rates(
 
   while not (text_at(tokens, whole.next) == "/" and is_name(whole.next + 1)) {
     rate = read_rate(tokens, whole.next) else break
-    if whole.value.is_plain() and rate.value.is_just(:item) { break }
+
+    // "4 each" and "12 monthly payments" are plain numbers.
+    is_about_things = rate.value.is_just(:item) or words.period(tokens[whole.next].text) is not none
+    if whole.value.is_plain() and is_about_things { break }
     whole = Phrase { value: whole.value.per(rate.value), next: rate.next }
   }
 
@@ -142,6 +162,7 @@ pub fn read_period(tokens: [Token], at: Size) -> Phrase<Measure>? {
 // Reads a phrase such as "a day" or "per box", as the units that go below the line.
 fn read_rate(tokens: [Token], at: Size) -> Phrase<Measure>? {
   word = text_at(tokens, at)
+  if words.period(word) is some(unit) { return Phrase { value: Measure(unit), next: at + 1 } }
   if word is not "a" | "an" | "per" | "each" | "every" | "apiece" | "/" { return none }
   if not is_preposition(tokens, at + 1) and read_unit(tokens, at + 1) is some(unit) { return unit }
   if word is "each" | "apiece" { return Phrase { value: Measure(:item), next: at + 1 } }

@@ -19,7 +19,7 @@ pub fn tokenize(line: Str) -> List<Token> {
   var tokens = List<Token>(), start: Size = 0
   while char_at(line, start) is some(first) {
     rest = line[start..]
-    (kind, size) = next_token(rest, first)
+    (kind, size) = next_token(rest, first, tokens.last()?.kind)
     text = unicode.lower(unicode.trim(rest[..size]))
     if not text.is_empty() {
       tokens.push(Token { kind, text, span: Span { start, end: start + size } })
@@ -36,8 +36,12 @@ pub fn text_at(tokens: [Token], at: Int) -> Str {
   if 0 <= at < tokens.size { tokens[at].text } else { "" }
 }
 
-fn next_token(text: Str, first: Char) -> (TokenKind, Size) {
-  if first.is_digit() or (first == '.' and is_digit_at(text, 1)) { return number_token(text) }
+fn next_token(text: Str, first: Char, previous: TokenKind?) -> (TokenKind, Size) {
+  if first.is_digit() or (first == '.' and is_digit_at(text, 1)) {
+    return number_token(text, previous == :word)
+  }
+
+  if previous == :number and unit_before_digits(text) is some(size) { return (:word, size) }
   if first is 'x' | 'X' and is_digit_at(text, 1) { return (:word, 1) }
   if first == '°' { return (:word, "°".size + word_size(text["°".size..])) }
   if unicode.is_letter(first) or first == '_' { return (:word, word_size(text)) }
@@ -45,9 +49,11 @@ fn next_token(text: Str, first: Char) -> (TokenKind, Size) {
 }
 
 // Digits that aren't an amount, as in 10:30, 3rd or 26-foot, are read as a word.
-fn number_token(text: Str) -> (TokenKind, Size) {
+fn number_token(text: Str, follows_word: Bool) -> (TokenKind, Size) {
   code = text[..digits_size(text, ":/-")]
-  if is_time_date_or_phone(code) { return (:word, code.size + word_size(text[code.size..])) }
+  if is_time_date_or_phone(code, follows_word) {
+    return (:word, code.size + word_size(text[code.size..]))
+  }
 
   size = digits_size(text, ".,")
   rest = text[size..]
@@ -61,10 +67,26 @@ fn number_token(text: Str) -> (TokenKind, Size) {
   if is_amount { (:number, size) } else { (:word, size + word_size(rest)) }
 }
 
-fn is_time_date_or_phone(code: Str) -> Bool {
+// Finds the "h" of "1h30min", but leaves the "m2" of "20m2" whole.
+fn unit_before_digits(text: Str) -> Size? {
+  letters = unicode.split_prefix_where(text, unicode.is_letter).0
+  if letters is "h" | "hr" | "ft" | "lb"
+      and is_digit_at(text, letters.size)
+      and words.measure(text[..word_size(text)]) is none {
+    letters.size
+  } else {
+    none
+  }
+}
+
+// 555-1234 and 1/8/27 could be sums, so they're only passed over in the middle of a sentence.
+fn is_time_date_or_phone(code: Str, follows_word: Bool) -> Bool {
   dashed = code.split('-').list().map(part => part.size)
   slashed = code.split('/').list().map(part => part.size)
-  code.has(':') or dashed is [4, 2, 2] | [3, 3, 4] or slashed is [1 | 2, 1 | 2, 4]
+  code.has(':')
+    or dashed is [4, 2, 2] | [3, 3, 4]
+    or slashed is [1 | 2, 1 | 2, 4]
+    or (follows_word and (dashed is [3, 4] or slashed is [1 | 2, 1 | 2, 2]))
 }
 
 // The size of a run of digits, which may have one of `separators` before any digit.

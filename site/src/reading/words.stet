@@ -44,6 +44,16 @@ fn raised(word: Str, mark: Str, power: Int) -> Measure? {
   if unit.kind == :length { Measure(unit, power: power) } else { none }
 }
 
+pub table period(word: Str) -> Unit? {
+  "hourly"               => :hour
+  "daily"                => :day
+  "nightly"              => :night
+  "weekly"               => :week
+  "monthly"              => :month
+  "yearly" or "annually" => :year
+  else                   => none
+}
+
 // Whether a word can link an amount to what follows it.
 pub fn is_link(word: Str) -> Bool {
   word is "plus" | "minus" | "less" | "times" | "x" | "by" | "multiplied" | "divided" | "split"
@@ -59,6 +69,7 @@ pub table operator(phrase: Str) -> Operator? {
   "*" or "×" or "x" or "times" or "by" or "multiplied by" => :times
   "/" or "÷" or "divided by" or "over" or "per" => :over
   "split" or "split between" or "split among" or "split by" or "split into" => :split
+  "between" or "among"                   => :split
   "of"                                   => :of
   "off"                                  => :off
   "at" or "@"                            => :at

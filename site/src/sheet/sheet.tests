@@ -37,6 +37,27 @@ test "single lines" {
     """)
 }
 
+test "more ways of putting it" {
+  expect_answers("""
+    rent: $1,825 monthly => $1,825/month
+    rent per week => $420/week
+    deposit is 2 months of rent => $3,650
+    12 monthly payments of $50 => $600
+    3 days at $40 => $120
+    5 ft 10 in in cm => 177.8 cm
+    1h30min at $20 an hour => $30
+    split $120 between 3 => $40
+    $20 off $100 => $80
+    #1 priority $50 => $50
+    Call Bob on 555-1234 by 1/8/27
+    500-1000 => -500
+    hotel: $90 => $90
+    $12 at hotel => broken
+    $1 200 => broken
+    1h30 => broken
+    """)
+}
+
 test "names, percentages and units are carried from line to line" {
   expect_answers("""
     sales tax = 8% => 8%
