@@ -150,3 +150,74 @@ test "a total never adds miles to hours" {
     total miles => 5 mi
     """)
 }
+
+const vocabulary: List<Text> = [
+  "\n", "\n", "\n", "# A", "a:", "b =", "a", "b", "x", "van", "0", "2", "1.5", "3,5", "½", "$",
+  "$4", "€5", "8%", "days", "miles", "°C", "a day", "each", "+", "-", "*", "/", "^", "(", ")", "=",
+  "//", "at", "for", "of", "off", "and", "in", "per", "as % of", "less", "half", "rounded", "split",
+  "subtotal", "total", "grand total", "A total",
+]
+
+test "any jumble of known words has a row for each line, with its marks in order" (
+  picks: List<(u8, Bool)>,
+) {
+  var note = "a: $3\nb = 2 days\n"
+  for (pick, is_spaced) in picks {
+    note += vocabulary[pick % vocabulary.size] + if is_spaced { " " } else { "" }
+  }
+
+  rows = calculate(note)
+  expect rows.map(row => row.line.text).join("\n") == note
+  for row in rows {
+    edges = row.line.marks.flat_map(mark => [mark.span.start, mark.span.end])
+    expect edges == edges.sorted() and edges.all(edge => edge <= row.line.text.size)
+  }
+}
+
+type Jotting = cost(u16) | broken | remark | heading | subtotal | total | grand_total
+
+// The expected answer for some costs in cents, where none stands for a broken line.
+fn sum_of(costs: [Int?]) -> Text {
+  if costs.has(none) { return "waiting" }
+  if costs.is_empty() { "broken" } else { "{costs.sum(cost => cost else 0).with_commas()} cents" }
+}
+
+test "each total is the plain sum of the costs that it covers" (jottings: List<Jotting>) {
+  var lines: List<Text> = ["Costs"], costs = List<Int?>(), section: Size = 0, since_total: Size = 0
+  for jotting in jottings {
+    if jotting is :cost(cents) { costs.push(Int(cents) + 2) }
+    if jotting == :broken { costs.push(none) }
+    lines.push(match jotting {
+      :cost(cents) => "tape {Int(cents) + 2} cents => {sum_of([Int(cents) + 2])}"
+      :broken => "5 miles + 3 hours => broken"
+      :remark => "ask about parking"
+      :heading => "# Next"
+      :subtotal => "subtotal => {sum_of(costs[since_total..])}"
+      :total => "total => {sum_of(costs[section..])}"
+      :grand_total => "grand total => {sum_of(costs)}"
+    })
+
+    if jotting == :heading { section = costs.size }
+    if jotting is :heading | :subtotal | :total | :grand_total { since_total = costs.size }
+  }
+
+  expect_answers(lines.join("\n"))
+}
+
+test "breaking a line changes just the answers that it feeds" (links: List<(u8, u8)>, pick: u8) {
+  broken = pick % (links.size + 1)
+  var lines: List<Text> = ["n0 = 1"], is_fed: List<Bool> = [broken == 0]
+  for (first, second) in links {
+    number = lines.size
+    used = [Int(first), Int(second)].map(line => line % (2 * number)).filter(line => line < number)
+    lines.push("n{number} = 1" + used.map(line => " + n{line}").join(""))
+    is_fed.push(number == broken or used.any(line => is_fed[line]))
+  }
+
+  before = calculate(lines.join("\n"))
+  lines[broken] += each(" +", " / 0", " + 3 miles", " + nonsense")
+  for number, row in calculate(lines.join("\n")) {
+    expect before[number].outcome is :answered(_)
+    expect if is_fed[number] { row.lacks_answer() } else { row.outcome == before[number].outcome }
+  }
+}
