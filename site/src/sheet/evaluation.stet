@@ -4,9 +4,14 @@ import ../amounts/quantity { Quantity, Refusal }
 import ../reading/formula { Change, Formula, Operator, Total }
 import ../reading/runs { Mistake }
 import ./contents { Contents }
-import ./totals { Answer, Entry, Overlap, Skip, choose, main_measure }
+import ./totals { Answer, Entry, Mixture, Overlap, Skip, choose, main_measure }
 
-pub type Problem = misread(Mistake) | refused(Refusal) | overlap(Overlap) | nothing_to_total
+pub type Problem =
+  | misread(Mistake)
+  | refused(Refusal)
+  | overlap(Overlap)
+  | mixture(Mixture)
+  | nothing_to_total
 
 // The lines that fed an answer, and those that its totals passed over.
 pub data Trail { sources: Set<Size> = Set(), skipped: List<Skip> = [] }
@@ -17,6 +22,7 @@ pub fn evaluate(formula: Formula, inputs: [Entry], edit trail: Trail) -> Answer 
     match failure {
       Refusal(refusal) => fail Problem.refused(refusal)
       Overlap(overlap) => fail Problem.overlap(overlap)
+      Mixture(mixture) => fail Problem.mixture(mixture)
       Problem(problem) => fail problem
     }
   }

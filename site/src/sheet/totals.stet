@@ -1,7 +1,7 @@
 // Chooses the lines that a total counts, and adds them up.
 import ../amounts/measure { Measure }
 import ../amounts/number { Number }
-import ../amounts/quantity { Quantity, Refusal }
+import ../amounts/quantity { Quantity }
 import ./contents { Contents }
 
 pub data Answer { quantity: Quantity, contents: Contents = Contents {} }
@@ -20,6 +20,9 @@ pub data Skip { line: Size, reason: Reason }
 
 // Two lines build on one subtotal, so no choice between them would be right.
 pub data Overlap { earlier: Size, later: Size }
+
+// A section has two kinds of amount, with nothing to say which the total is of.
+pub data Mixture { first: Measure, second: Measure }
 
 // Whether counting both lines would count something twice.
 pub spec fn are_doubled(a: Entry, b: Entry) -> Bool {
@@ -114,7 +117,7 @@ pub fn main_measure(entries: [Entry], first_line: Size) -> Measure? {
   highest = try measures.map(priority).max()
   leaders = measures.filter(measure => priority(measure) == highest)
   if leaders.first_where(other => not leaders[0].belongs_with(other)) is some(rival) {
-    fail Refusal.cant_add(leaders[0], rival)
+    fail Mixture { first: leaders[0], second: rival }
   }
 
   leaders[0]

@@ -44,7 +44,7 @@ test "two lines that both add to one subtotal have no total" {
 test "a total is of money if there is any, and never picks between miles and hours" {
   (miles, hours) = (entry(0, 5, unit: :mile), entry(1, 3, unit: :hour))
   expect main_measure([miles, hours, entry(2, 9)], 0) == Measure(:dollar)
-  expect main_measure([miles, hours], 0) fails :cant_add(_, _)
-  expect main_measure([entry(0, 9), entry(1, 9, unit: :euro)], 0) fails :cant_add(_, _)
+  expect main_measure([miles, hours], 0) fails Mixture { .. }
+  expect main_measure([entry(0, 9), entry(1, 9, unit: :euro)], 0) fails Mixture { .. }
   expect main_measure([], 0) is none
 }

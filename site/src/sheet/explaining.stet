@@ -1,0 +1,154 @@
+// Says where an answer came from, or why a line has none.
+import ../amounts/measure { Measure }
+import ../amounts/quantity { Refusal }
+import ../amounts/writing { measure_name }
+import ../reading/runs { Mistake }
+import ./evaluation { Problem }
+import ./sheet { Row }
+import ./totals { Mixture, Reason, Skip }
+
+// How a line stands to the answer that's being pointed at.
+pub type Part = answer | source | indirect_source | left_out | bystander
+
+// The part that each line played in one line's answer. For a line with no answer, the sources lead
+// to the one that's broken.
+pub fn parts_in(rows: [Row], line: Size) -> List<Part> {
+  var parts = List.filled(rows.size, Part.bystander)
+  for skip in left_out(rows[line]) { parts[skip.line] = :left_out }
+  parts[line] = :answer
+
+  // A line's sources are all above it, so one pass upward finds them all.
+  for number in reverse 0..=line {
+    if parts[number] is :left_out | :bystander { continue }
+    for source in sources_of(rows[number]) {
+      if parts[source] != :source {
+        parts[source] = if number == line { :source } else { :indirect_source }
+      }
+    }
+  }
+
+  parts
+}
+
+pub fn sources_of(row: Row) -> List<Size> {
+  if row.outcome is :waiting(line) { [line] } else { row.trail.sources.keys().sorted() }
+}
+
+// The lines whose amounts a total doesn't include in their own right.
+pub fn left_out(row: Row) -> List<Skip> { row.trail.skipped.filter(skip => skip.reason != :repeat) }
+
+// `brief` fits in the margin.
+pub data Trouble { brief: Text, detail: Text }
+
+pub fn trouble_with(row: Row) -> Trouble? {
+  match row.outcome {
+    :blank | :answered(_) => none
+    :waiting(line) =>
+      trouble("needs line {line + 1}", "This depends on line {line + 1}, which has no answer yet.")
+    :broken(problem) => problem_trouble(problem)
+  }
+}
+
+fn trouble(brief: Str, detail: Str) -> Trouble { Trouble { brief, detail } }
+
+fn problem_trouble(problem: Problem) -> Trouble {
+  match problem {
+    :misread(mistake) => mistake_trouble(mistake)
+    :refused(refusal) => refusal_trouble(refusal)
+    :mixture(Mixture { first, second }) => trouble(
+      "mixed units",
+      "Can’t total {measure_name(first)} with {measure_name(second)}. Say which to count, as in “total in {measure_name(first)}”.",
+    )
+    :overlap(overlap) => trouble(
+      "counts twice",
+      "Lines {overlap.earlier + 1} and {overlap.later + 1} both include the same subtotal, so they can’t both be counted.",
+    )
+    :nothing_to_total => trouble("nothing to add", "There’s nothing above this for it to add up.")
+  }
+}
+
+fn mistake_trouble(mistake: Mistake) -> Trouble {
+  match mistake {
+    :unknown_name(word) => trouble("unknown name", "Nothing above this line is called “{word}”.")
+    :unfinished(sign) => trouble("unfinished", "Something has to come after the {sign} sign.")
+    :bad_number(text) => trouble("odd number", "Can’t read “{text}”. Write numbers like 1,234.50.")
+    :unmatched_bracket => trouble("unfinished", "A bracket is missing its partner.")
+    :unrelated_amounts => trouble(
+      "which amount?",
+      "Nothing says how these amounts go together. Join them with a sign such as +, or put // before a remark.",
+    )
+    :too_long => trouble("too long", "This is too much for one line. Split it into several.")
+  }
+}
+
+fn refusal_trouble(refusal: Refusal) -> Trouble {
+  match refusal {
+    :cant_add(first, second) => trouble(
+      "mixed units",
+      "Can’t add or subtract {measure_name(first)} and {measure_name(second)}.{exchange_hint(first, second)}",
+    )
+    :cant_convert(from, to) => trouble(
+      "can’t convert",
+      "Can’t turn {measure_name(from)} into {measure_name(to)}.{exchange_hint(from, to)}",
+    )
+    :not_a_rate(rate, extent) => trouble(
+      "needs a rate",
+      "To go with {measure_name(extent)}, this needs a matching rate, but it has {measure_name(rate)}.",
+    )
+    :divided_by_zero => trouble("divides by 0", "Nothing can be divided by zero.")
+    :odd_power => trouble("odd power", "A power has to be a plain whole number.")
+    :too_large => trouble("too large", "This is too large to work out exactly.")
+  }
+}
+
+fn exchange_hint(first: Measure, second: Measure) -> Str {
+  are_currencies = [first, second].all(measure => measure.has_money() and not measure.is_rate())
+  if are_currencies { " Give your own rate, as in “€20 at 1.10 dollars per euro”." } else { "" }
+}
+
+// A sentence for the lines that fed an answer, and one for each reason that lines were left out.
+pub fn account_of(row: Row) -> Text {
+  var sentences = List<Text>(), lines_by_reason = Map<Reason, List<Size>>()
+  if not row.trail.sources.is_empty() { sentences.push("From {lines_text(sources_of(row))}.") }
+
+  for skip in left_out(row) {
+    lines_by_reason.get_or_insert(skip.reason, []).push(skip.line)
+  }
+
+  for reason, lines in lines_by_reason {
+    sentences.push("Skips {lines_text(lines)} ({reason_text(reason)}).")
+  }
+
+  sentences.join(" ")
+}
+
+fn reason_text(reason: Reason) -> Text {
+  match reason {
+    :repeat => "already counted"
+    :reworked => "worked out from a total"
+    :unlike => "other units"
+    :inside(line) => "already in line {line + 1}"
+  }
+}
+
+// Three or more lines in a row are written as a range, as in "lines 2, 3 and 5–9".
+fn lines_text(lines: [Size]) -> Text {
+  var items = List<Text>(), start: Size = 0
+  while start < lines.size {
+    var end = start + 1
+    while end < lines.size and lines[end] == lines[end - 1] + 1 { end += 1 }
+    if end - start < 3 { end = start + 1 }
+    items.push(
+      if end - start == 1 {
+        "{lines[start] + 1}"
+      } else {
+        "{lines[start] + 1}–{lines[end - 1] + 1}"
+      }
+    )
+    start = end
+  }
+
+  last = items.pop() else return ""
+  noun = if lines.size == 1 { "line" } else { "lines" }
+  if items.is_empty() { "{noun} {last}" } else { "{noun} {items.join(", ")} and {last}" }
+}

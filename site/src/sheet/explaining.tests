@@ -1,0 +1,34 @@
+import ./sheet { calculate }
+
+fn last_row(note: Str) -> Row { calculate(note).last() else panic("a note has a line") }
+fn detail(note: Str) -> Text? { trouble_with(last_row(note))?.detail }
+
+expect lines_text([0]) == "line 1"
+expect lines_text([1, 2, 4, 5, 6]) == "lines 2, 3 and 5–7"
+
+test "an answer is traced to its sources, and to theirs" {
+  rows = calculate("rate = $4 a day\n9 miles\nrate for 2 days\nsubtotal\ntotal\n$1")
+  expect parts_in(rows, 4)
+    == [:indirect_source, :left_out, :source, :bystander, :answer, :bystander]
+}
+
+test "a blank answer is traced to the broken line" {
+  expect parts_in(calculate("a = 1 +\n5\nb = a\nb * 2"), 3)
+    == [:indirect_source, :bystander, :source, :answer]
+}
+
+test "a total says what it counted and what it skipped" {
+  row = last_row("a: $1\n2 miles\na + $2\n$4\nsubtotal\nsubtotal * 2\ntotal")
+  expect account_of(row)
+    == "From lines 3 and 4. Skips line 1 (already in line 3). "
+      + "Skips line 2 (other units). Skips line 6 (worked out from a total)."
+}
+
+test "a line with no answer says why" {
+  expect detail("5 miles + 3 hours") == "Can’t add or subtract miles and hours."
+  expect detail("5 miles\n3 hours\ntotal")
+    == "Can’t total miles with hours. Say which to count, as in “total in miles”."
+  expect detail("€5 in dollars")?.contains("Give your own rate") == true
+  expect detail("a = 1 / 0\na") == "This depends on line 1, which has no answer yet."
+  expect detail("€20 at 1.10 dollars per euro") is none
+}
