@@ -21,3 +21,8 @@
 }
 
 body { background: var(--desk); color: var(--ink) }
+
+/* This keeps the caret from being scrolled under the bars. */
+html { scroll-padding-block: 4.5rem 6rem }
+
+.toasts { --toasts-inset: auto 1rem 5rem auto }

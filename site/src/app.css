@@ -1,7 +1,7 @@
 main {
   display: flex;
   flex-direction: column;
-  max-width: 58rem;
+  max-width: 52rem;
   min-height: 100dvh;
   margin-inline: auto;
   background: var(--paper);

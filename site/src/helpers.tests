@@ -7,4 +7,4 @@ pub fn open_with(note: Str) -> BrowserTab {
 }
 
 // What the margin shows beside each line.
-pub fn margin(tab: BrowserTab) -> List<Text> { tab.texts(css(".line .margin")) }
+pub fn margin(tab: BrowserTab) -> List<Text> { tab.texts(css(".line .result")) }

@@ -3,6 +3,8 @@
   grid-template-columns: var(--gutter) minmax(0, 1fr) var(--margin);
   min-height: var(--line);
   margin: 0;
+  box-shadow: inset 0 -1px color-mix(in srgb, var(--rule) 55%, transparent);
+  transition: background-color 120ms;
 }
 
 .line-number {
@@ -31,8 +33,82 @@
 [data-role=operator] { color: var(--operator) }
 [data-role=comment] { color: var(--pencil) }
 
-.line:has([data-role=heading]) { box-shadow: inset 0 -1px var(--rule) }
+.line:has([data-role=heading]) { box-shadow: inset 0 -1px color-mix(in srgb, var(--ink) 35%, transparent) }
 
-.margin { position: relative; padding-inline: var(--edge); text-align: right }
-.figure { color: var(--answer); font-variant-numeric: tabular-nums; overflow-wrap: anywhere }
-.sums .figure { box-shadow: 0 -1px var(--answer); font-weight: 700 }
+/* An answer never wraps, since a taller row would put the lines out of step with the textarea. */
+.margin { position: relative }
+
+.margin button {
+  position: absolute;
+  inset: 0;
+  display: flex;
+  align-items: baseline;
+  justify-content: end;
+  gap: 0.5rem;
+  width: 100%;
+  height: 100%;
+  min-height: 0;
+  padding: 0 var(--edge);
+  border-radius: 0;
+  background: none;
+  font: inherit;
+  white-space: nowrap;
+  outline-offset: -2px;
+  cursor: pointer;
+}
+
+.result { overflow: hidden; text-overflow: ellipsis }
+.figure { color: var(--answer); font-variant-numeric: tabular-nums }
+.trouble { color: var(--pencil); font-size: 0.8125rem; font-style: italic }
+.broken { color: var(--problem) }
+.skips { color: var(--operator); font-size: 0.75rem; line-height: 1 }
+.sums .figure { font-weight: 700 }
+
+.sums .margin {
+  background: linear-gradient(var(--answer) 0 0) right var(--edge) top / 5.5rem 1px no-repeat;
+}
+
+/* These are for while an answer is pointed at. */
+[data-part=answer] { background: color-mix(in srgb, var(--answer) 13%, transparent) }
+[data-part=source] { background: color-mix(in srgb, var(--highlighter) 42%, transparent) }
+[data-part=indirect_source] { background: color-mix(in srgb, var(--highlighter) 18%, transparent) }
+[data-part=left_out] .figure { color: var(--pencil); text-decoration: line-through }
+[data-role=ignored] { transition: opacity 120ms }
+:is([data-part=answer], [data-part$=source]) [data-role=ignored] { opacity: 0.3 }
+
+.threaded .margin::before {
+  content: "";
+  position: absolute;
+  top: calc(var(--line) / 2);
+  left: -0.5px;
+  width: 2px;
+  height: 100%;
+  background: var(--thread);
+}
+
+.threaded[data-part=answer] .margin::before { content: none }
+
+.threaded:is([data-part=answer], [data-part$=source]) .margin::after {
+  content: "";
+  position: absolute;
+  top: calc(var(--line) / 2 - 5px);
+  left: -4.5px;
+  width: 10px;
+  height: 10px;
+  border: 2px solid var(--thread);
+  border-radius: 50%;
+  background: var(--thread);
+}
+
+.threaded[data-part=indirect_source] .margin::after { background: var(--paper) }
+.threaded[data-part=answer] .margin::after { border-color: var(--answer); background: var(--answer) }
+
+@media (max-width: 40rem) {
+  .figure { font-size: 0.9375rem }
+  .figure.long { font-size: 0.75rem }
+  .margin button { gap: 0.25rem }
+
+  /* There's only room for a mark here, and a tap shows the rest. */
+  .skips { font-size: 0 }
+  .skips::before { content: "*"; font-size: 1rem }
+}

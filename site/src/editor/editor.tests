@@ -1,0 +1,83 @@
+import test_tabs { BrowserTab, css, wait }
+import ../helpers { margin, open_with }
+
+with test_tabs
+
+const move = """
+  rate = $40 a day
+  truck hire at rate for 3 days
+  a drive of 420 miles
+  some tape, about $4.50
+  subtotal
+  total
+  """
+
+fn answer(line: Int) -> Text { css(".line:nth-child({line}) button") }
+
+fn lines_in(tab: BrowserTab, part: Str) -> List<Text> {
+  tab.texts(css("[data-part={part}] .line-number"))
+}
+
+fn working(tab: BrowserTab) -> List<Text> { tab.texts(css(".working :is(.place, p)")) }
+
+test "pointing at an answer lights up what fed it, until the pointer leaves" {
+  tab = open_with(move)
+  tab.hover(answer(6))
+  expect lines_in(tab, "source") == ["2", "4"]
+  expect lines_in(tab, "indirect_source") == ["1"]
+  expect lines_in(tab, "left_out") == ["3"]
+  expect tab.count(css(".threaded")) == 6
+  expect tab.texts(css(".skips")) == ["skips 2 lines", "skips 2 lines"]
+  expect working(tab)
+    == ["Line 6", "total = $124.50", "From lines 2 and 4. Skips lines 1 and 3 (other units)."]
+
+  tab.hover("Note")
+  expect lines_in(tab, "bystander").size == 6
+}
+
+test "pointing at an answer picks out the words that were ignored" {
+  tab = open_with(move)
+  tab.hover(answer(2))
+  expect tab.texts(css("[data-part=answer] [data-role=ignored]")).filter(text => text != "")
+    == ["truck hire at"]
+  expect working(tab) == ["Line 2", "rate for 3 days = $120", "From line 1."]
+}
+
+test "the keyboard can point too, until Escape or an edit" {
+  tab = open_with(move)
+  tab.focus(answer(2))
+  expect lines_in(tab, "source") == ["1"]
+  if each(true, false) { tab.press("escape") } else { tab.type("Note", "5") }
+  expect lines_in(tab, "source").is_empty() and lines_in(tab, "answer").is_empty()
+}
+
+test "a clicked answer stays lit, and can be copied" {
+  tab = open_with(move)
+  tab.click(answer(2))
+  tab.click("Copy the answer")
+  expect tab.copied() == "$120" and lines_in(tab, "source") == ["1"]
+}
+
+test "a broken line says why, and its mend brings the answers back" {
+  tab = open_with("a = 5 miles + 3 hours\na * 2\n2 + 2")
+  expect margin(tab) == ["mixed units", "needs line 1", "4"]
+  tab.hover(answer(1))
+  expect working(tab) == ["Line 1", "Can’t add or subtract miles and hours."]
+  tab.type("Note", "a = 5 miles + 3 miles\na * 2\n2 + 2")
+  expect margin(tab) == ["8 mi", "16 mi", "4"]
+}
+
+test "the working follows the caret" {
+  tab = open_with("€€€€ 1 + 1\n2 / 3\nend")
+  tab.press("up")
+  wait(100ms)
+  expect working(tab) == ["Line 2", "2 ÷ 3 ≈ 0.6667", ""]
+}
+
+test "a long line or a long answer doesn't push the page sideways or the lines out of step" {
+  tab = open_with("9^19 miles\n1\n{"x".repeat(200)} $5")
+  tab.resize(360, 700)
+  [long, short, wrapped] = tab.bounding_boxes(css(".line")) else panic("there are three lines")
+  expect long.height == short.height and wrapped.height > short.height
+  expect not tab.overflows_horizontally(css("html"))
+}
