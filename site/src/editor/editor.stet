@@ -1,8 +1,7 @@
-// The sheet of paper. Typing happens in a textarea whose own text is invisible. It lies exactly
-// over a colored copy of the lines, and that copy keeps each answer level with its line.
-import browser
+// A note with its answers, and the tracing of whichever one is pointed at.
 import ../sheet/explaining { Part, parts_in }
 import ../sheet/sheet { calculate }
+import ./field { Field }
 import ./line { SheetLine }
 import ./working { Working }
 
@@ -29,45 +28,30 @@ pub view Editor(text: Str, on.edit: Text) {
     @selected = none
   }
 
-  fn follow_caret(field: HTMLTextAreaElement) {
-    document.on_selectionchange(
-      _ => @caret = String.slice(field.value, 0, field.selection_end).size
-    )
-  }
-
-  <div class="paper" on.keydown.escape={stop_pointing()}>
-    <textarea
-      id="note"
-      aria-label="Note"
-      placeholder="Try: 3 nights at $90 a night + 12%"
-      spellcheck="false"
-      autocapitalize="off"
-      autocomplete="off"
-      value={text}
-      on.mount={follow_caret(element)}
-      on.focus={stop_pointing()}
-      on.input={
-        stop_pointing()
-        @caret = event.selection?.1 else 0
-        on.edit(value)
-      }
-    ></textarea>
-    <ol aria-label="Answers">
-      for number, row in @rows key number {
-        <SheetLine
-          number={number}
-          row={row}
-          part={@parts.get(number) else :bystander}
-          is_threaded={@first_source is some(first) and first <= number <= (@pointed else 0)}
-          on.hover={@hovered = if value { number } else { none }}
-          on.select={
-            @hovered = none
-            @selected = number
-          }
-        />
-      }
-    </ol>
-  </div>
+  <Field
+    text={text}
+    rows={@rows}
+    caret={edit @caret}
+    on.enter={stop_pointing()}
+    on.edit={
+      stop_pointing()
+      on.edit(value)
+    }
+  >
+    for number, row in @rows key number {
+      <SheetLine
+        number={number}
+        row={row}
+        part={@parts.get(number) else :bystander}
+        is_threaded={@first_source is some(first) and first <= number <= (@pointed else 0)}
+        on.hover={@hovered = if value { number } else { none }}
+        on.select={
+          stop_pointing()
+          if value { @selected = number }
+        }
+      />
+    }
+  </Field>
 
   shown = @pointed else @caret_line
 

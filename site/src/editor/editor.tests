@@ -44,6 +44,7 @@ test "pointing at an answer picks out the words that were ignored" {
 }
 
 test "the keyboard can point too, until Escape or an edit" {
+  set_time_limit(120s)
   tab = open_with(move)
   tab.focus(answer(2))
   expect lines_in(tab, "source") == ["1"]

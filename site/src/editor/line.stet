@@ -13,7 +13,7 @@ pub view SheetLine(
   part: Part,
   is_threaded: Bool,
   on.hover: Bool,
-  on.select,
+  on.select: Bool,
 ) {
   <li class="line" class.sums={row.is_total()} class.threaded={is_threaded} data-part={part.name}>
     <span class="line-number" aria-hidden="true">"{number + 1}"</span>
@@ -24,8 +24,9 @@ pub view SheetLine(
           class="plain"
           on.pointermove={if not event.touch { on.hover(true) }}
           on.pointerleave={on.hover(false)}
-          on.focus={on.select()}
-          on.click={on.select()}
+          on.focus={on.select(true)}
+          on.click={on.select(true)}
+          on.keydown.escape={on.select(false)}
         >
           <span class="sr-only">"Line {number + 1}: "</span>
           <Result row={row}/>

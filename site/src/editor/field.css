@@ -16,7 +16,7 @@
 }
 
 /* The textarea and the lines under it have to wrap at the same places. */
-textarea, ol {
+textarea, ol, .ruler {
   font: 400 1.0625rem / var(--line) var(--font-sans);
   font-kerning: none;
   font-variant-ligatures: none;
@@ -48,9 +48,33 @@ textarea {
 
 textarea::selection { background: color-mix(in srgb, var(--amount) 22%, transparent); color: transparent }
 
+.ruler {
+  position: absolute;
+  inset: var(--edge) calc(var(--margin) + var(--edge)) auto var(--gutter);
+  white-space: pre-wrap;
+  overflow-wrap: break-word;
+  visibility: hidden;
+}
+
+.suggestion { display: flex; flex: 1; align-items: baseline; gap: 0.75rem; min-width: 14rem }
+.suggestion b { flex: 1; color: var(--name); font-weight: 600 }
+.suggestion small { color: var(--answer) }
+
+.suggestion::after {
+  content: "Tab" / "";
+  padding-inline: 0.3rem;
+  border: 1px solid;
+  border-radius: 0.25rem;
+  color: var(--pencil);
+  font-size: 0.6875rem;
+  visibility: hidden;
+}
+
+:global([aria-selected=true]) .suggestion::after { visibility: visible }
+
 @media (max-width: 40rem) {
   .paper { --gutter: 1.875rem; --margin: 7.25rem; --edge: 0.5rem; --line: 1.75rem }
-  textarea, ol { font-size: 1rem }
+  textarea, ol, .ruler { font-size: 1rem }
 }
 
 @media print {

@@ -1,0 +1,61 @@
+import test_tabs { BrowserTab, css, wait }
+import ../helpers { margin, open_with }
+
+with test_tabs
+
+const names = "café rent = €900\nrental van: €120\n"
+
+fn offered(tab: BrowserTab) -> List<Text> { tab.texts(css(".suggestion b")) }
+
+test "names are offered with their answers, and Tab, Enter or a click takes one" {
+  set_time_limit(120s)
+  tab = open_with("{names}2 * re")
+  expect offered(tab) == ["rental van", "café rent"]
+  expect tab.texts(css(".suggestion small")) == ["€120", "€900"]
+
+  way = each("tab", "enter", "click")
+  if way == "click" { tab.click(css(".suggestion b", text: "rental van")) } else { tab.press(way) }
+  expect tab.value("Note") == "{names}2 * rental van" and margin(tab)[2] == "€240"
+  expect offered(tab).is_empty() and tab.is_focused("Note")
+}
+
+test "a name is completed in the middle of a line, and typing goes on after it" {
+  tab = open_with("{names}c*2")
+  for key in ["left", "left", "a", "tab", "/", "3"] { tab.press(key) }
+  expect tab.value("Note") == "{names}café rent/3*2" and margin(tab)[2] == "€600"
+}
+
+test "Undo takes a completion back" {
+  tab = open_with("{names}2 * ca")
+  tab.press("tab")
+  tab.press("ctrl+z")
+  expect tab.value("Note") == "{names}2 * ca"
+}
+
+test "in prose, Enter begins a new line unless a name was chosen with the arrows" {
+  tab = open_with("{names}ask about the rent")
+  expect offered(tab).size == 2
+  tab.press("enter")
+  expect tab.value("Note") == "{names}ask about the rent\n"
+
+  tab.type("Note", "{names}half the rent")
+  tab.press("down")
+  tab.press("enter")
+  expect tab.value("Note") == "{names}half the café rent" and margin(tab)[2] == "€450"
+}
+
+test "Escape or moving the caret closes the list" {
+  set_time_limit(120s)
+  tab = open_with("{names}ca + re")
+  expect offered(tab).size == 2
+  tab.press(each("escape", "home", "shift+left"))
+  wait(100ms)
+  expect offered(tab).is_empty() and tab.value("Note") == "{names}ca + re"
+}
+
+test "the list hangs just under the line that's being typed" {
+  tab = open_with("{names}2 * re")
+  (line, list) =
+    (tab.bounding_box(css(".line:nth-child(3)")), tab.bounding_box(css("[role=listbox]")))
+  expect (list.y - (line.y + line.height)).abs() < 12.0
+}
