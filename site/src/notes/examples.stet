@@ -26,3 +26,41 @@ pub const moving = """
   my share: grand total split 2 ways
 
   """
+
+pub const trip = """
+  # A weekend in Lisbon
+  // Euros and dollars never mix until you give a rate.
+  rate = 1.10 dollars per euro
+  friends = 4
+
+  # While we’re there
+  2 rooms for 3 nights at €85 a night
+  dinner by the river, €96 with a 10% tip
+  8 custard tarts a day at €1.40 each for 3 days
+  spending: total
+
+  # Settling up
+  spending at rate
+  flights: friends at $412 each
+  total
+  each of us owes: total / friends
+
+  """
+
+pub const painting = """
+  # Painting the bedroom
+  height = 8 ft 6 in
+  walls = 2 * (12 ft + 14 ft) * height
+  surface = walls - 15% // for the door and windows
+  surface in square meters
+
+  paint: 2 coats of surface at 350 sq ft a gallon, rounded up
+  2 coats of surface at 150 sq ft an hour
+
+  # Shopping
+  paint at $38.50 a gallon
+  roller set, $24 with 25% off
+  3 rolls of tape, $4.20 each
+  total
+
+  """

@@ -12,7 +12,8 @@ test "the arithmetic is found among ordinary words" {
   expect understood("3 movers at about $25 an hour for 4 hours") == "3 at $25/hour for 4 hours"
   expect understood("2 rooms for 3 nights at $90 a night") == "2 × 3 nights at $90/night"
   expect understood("motel 3 nights, $90 a night") == "3 nights at $90/night"
-  expect understood("2 pizzas $15 each") == "2 at $15 each"
+  expect understood(each("2 pizzas $15 each", "2 pizzas - $15 each", "2 bags of ice, $15 each"))
+    == "2 at $15 each"
   expect understood("a rug 12 ft by 10 ft") == "12 ft × 10 ft"
   expect understood("$80 jacket with 20% off") == "$80 − 20%"
   expect understood("20% off a jacket that was $80") == "20% off $80"

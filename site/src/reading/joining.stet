@@ -25,7 +25,7 @@ pub fn written_operator(link: Piece, gap: Gap, follows_noun: Bool) -> Operator? 
   :operator(operator) = link.meaning else panic("a link is an operator")
   is_count = follows_noun and gap.left is [only] and only.is_plain()
   if link.is_sign() {
-    is_dash = operator == :minus and is_count and gap.right.is_money()
+    is_dash = operator == :minus and is_count and gap.right.measure()?.has_money() == true
     return if is_dash { none } else { operator }
   }
 

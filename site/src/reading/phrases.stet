@@ -133,12 +133,7 @@ fn with_rates(
   is_name: fn(Size) -> Bool,
 ) -> Phrase<Measure> {
   var whole = copy units
-
-  // A noun may come first, as in "2 coffees a day" or "3 times a week".
-  if units.value.is_plain()
-      and (is_noun(tokens, units.next) or text_at(tokens, units.next) == "times") {
-    whole = read_period(tokens, units.next + 1) else whole
-  }
+  if units.value.is_plain() { whole = period_after_nouns(tokens, units.next) else whole }
 
   while not (text_at(tokens, whole.next) == "/" and is_name(whole.next + 1)) {
     rate = read_rate(tokens, whole.next) else break
@@ -150,6 +145,16 @@ fn with_rates(
   }
 
   whole
+}
+
+// Reads the rest of "2 iced coffees a day" or "3 times a week".
+fn period_after_nouns(tokens: [Token], start: Size) -> Phrase<Measure>? {
+  for at in start..start + 2 {
+    if not is_noun(tokens, at) and text_at(tokens, at) != "times" { return none }
+    if read_period(tokens, at + 1) is some(period) { return period }
+  }
+
+  none
 }
 
 // Reads a phrase such as "per month", as the measure of so many each month.

@@ -39,7 +39,7 @@ test "units" {
 test "rates" {
   expect amount("40 dollars a day for 3 days") == "$40/day | for 3 days"
   expect amount(each("$3 each", "$3 a box", "$3 per box", "$3/box")) == "$3 each"
-  expect amount(each("3 times a week", "3 runs per week")) == "3/week"
+  expect amount(each("3 times a week", "3 runs per week", "3 long runs a week")) == "3/week"
   expect amount("60mph") == "60 mi/hour"
   expect amount("$90/people") == "$90 | /people"
   expect amount("$90 / peple") == "$90 | / peple"

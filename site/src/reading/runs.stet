@@ -60,10 +60,12 @@ fn Gatherer.joint_before(self, at: Size) -> Piece? {
   gap = Gap { left: @run, between: @pieces[(@waiting else at - 1) + 1..at], right, after }
   if gap.is_discount() { return Piece { ..after[0], meaning: :operator(:minus) } }
 
-  link = @waiting
-    else return Piece { ..right, meaning: :operator(try implied_operator(gap)), marks: [] }
-  operator = try written_operator(@pieces[link], gap, @is_word(link - 1))
-  Piece { ..@pieces[link], meaning: :operator(operator) }
+  if @waiting is some(link)
+      and written_operator(@pieces[link], gap, @is_word(link - 1)) is some(operator) {
+    return Piece { ..@pieces[link], meaning: :operator(operator) }
+  }
+
+  Piece { ..right, meaning: :operator(try implied_operator(gap)), marks: [] }
 }
 
 fn Gatherer.add_operator(edit self, at: Size) {
