@@ -5,6 +5,7 @@ import widgets/menus
 import widgets/toasts
 import widgets/tooltips
 import ./editor/editor { Editor }
+import ./guide/guide { Guide }
 import ./notes/note_list { NoteList }
 import ./notes/notebook { Note }
 import ./notes/shelf
@@ -22,6 +23,7 @@ view Page() {
       <header>
         <NoteDrawer/>
         <h1>{note.title()}</h1>
+        <GuideButton/>
         <NoteMenu note={note}/>
       </header>
       <Editor key={note.id} text={note.text} on.edit={shelf.write(value)}/>
@@ -47,6 +49,13 @@ view NoteDrawer() {
       <NoteList on.choose={@is_open = false}/>
     </dialog.Sheet>
   }
+}
+
+view GuideButton() {
+  var is_open = false
+
+  <button class="ghost" on.click={@is_open = true}><Icon name={icons.book_open}/>"Guide"</button>
+  if @is_open { <Guide on.close={@is_open = false}/> }
 }
 
 view NoteMenu(note: Note) {

@@ -38,7 +38,7 @@ pub view SheetLine(
   </li>
 }
 
-view Words(row: Row) {
+pub view Words(row: Row) {
   for at, stretch in stretches_of(row.line) key at {
     <span data-role={stretch.role?.name else "ignored"}>{stretch.text}</span>
   }
