@@ -8,7 +8,9 @@ import ./editor/editor { Editor }
 import ./guide/guide { Guide }
 import ./notes/note_list { NoteList }
 import ./notes/notebook { Note }
+import ./notes/sharing
 import ./notes/shelf
+import ./notes/transcript { with_answers }
 
 // Notes are kept in the browser, so there's nothing to draw ahead of time.
 const config = site.Config { render: :in_browser }
@@ -61,6 +63,12 @@ view GuideButton() {
 view NoteMenu(note: Note) {
   <menus.Menu class="ghost icon" aria-label="More">
     view label() { <Icon name={icons.ellipsis}/> }
+    <menus.MenuItem on.click={sharing.copy_text(with_answers(note.text), "the note")}>
+      <Icon name={icons.clipboard_copy}/>"Copy with answers"
+    </menus.MenuItem>
+    <menus.MenuItem on.click={sharing.download(note)}>
+      <Icon name={icons.download}/>"Download as text"
+    </menus.MenuItem>
     <menus.MenuItem on.click={shelf.delete(note)}>
       <Icon name={icons.trash}/>"Delete this note"
     </menus.MenuItem>

@@ -1,7 +1,7 @@
 // The bar under the sheet, which shows how one line was worked out.
 import icons { Icon }
-import widgets/toasts
 import ../amounts/writing { amount_text }
+import ../notes/sharing
 import ../sheet/explaining { account_of, trouble_with }
 import ../sheet/sheet { Row }
 
@@ -18,7 +18,7 @@ pub view Working(number: Size, row: Row) {
         class="ghost icon"
         aria-label="Copy the answer"
         data-tip="Copy the answer"
-        on.click={copy_text(figure, figure)}
+        on.click={sharing.copy_text(figure, figure)}
       >
         <Icon name={icons.clipboard_copy}/>
       </button>
@@ -35,14 +35,4 @@ pub view Working(number: Size, row: Row) {
 fn equation(reading: Str, figure: Str) -> Text {
   if reading == figure { return figure }
   if figure.starts_with("≈") { "{reading} {figure}" } else { "{reading} = {figure}" }
-}
-
-pub action copy_text(text: Text, description: Text) {
-  skip if running
-
-  if await Clipboard.write(text) {
-    toasts.show("Copied {description}", kind: :success)
-  } else {
-    toasts.show("This browser wouldn’t copy it.", kind: :error)
-  }
 }

@@ -1,5 +1,7 @@
 // The list of notes, which is beside the paper or, on a small screen, in a drawer.
 import icons { Icon }
+import uploads
+import ./sharing
 import ./shelf
 
 pub view NoteList(on.choose) {
@@ -30,6 +32,16 @@ pub view NoteList(on.choose) {
         </li>
       }
     </ul>
+    <uploads.FileButton
+      class="ghost"
+      accept=".txt,.md,text/plain"
+      on.files={
+        for file in value { sharing.open_file(file) }
+        on.choose()
+      }
+    >
+      <Icon name={icons.folder_open}/>"Open a text file"
+    </uploads.FileButton>
     <small>"Notes are saved in this browser as you type, and never sent anywhere."</small>
   </nav>
 }
