@@ -1,5 +1,6 @@
 import test_tabs { css, open_tab }
 import ./helpers { margin, open_with }
+import ./notes/examples
 
 with test_tabs
 
@@ -17,4 +18,31 @@ test "each answer is beside its line, and follows an edit" {
   expect margin(tab) == ["$45.50/day", "$136.50"]
   tab.type("Note", "")
   expect margin(tab) == [""]
+}
+
+test "a note of 500 lines follows a key" {
+  set_time_limit(120s)
+  tab = open_with("")
+  tab.paste("Note", "{examples.moving.repeat(22)}grand total + $")
+  tab.press("1")
+  tab.press("0")
+  expect margin(tab).last() == "$14,103.20"
+}
+
+test "the longest lines and the largest numbers don't stop the page" {
+  set_time_limit(120s)
+  lines = [
+    "1 + ".repeat(249) + "1",
+    "1^".repeat(249) + "1",
+    "(".repeat(249) + "2" + ")".repeat(249),
+    "$1,000 * (1 + 6% / 12)^360",
+    "9^9^9",
+    "9".repeat(4000),
+    "word ".repeat(2000) + ": 5",
+    "word ".repeat(2000),
+  ]
+
+  tab = open_with("")
+  tab.paste("Note", lines.join("\n"))
+  expect margin(tab) == ["250", "1", "2", "≈ $6,022.58", "too large", "too large", "5", ""]
 }

@@ -34,6 +34,8 @@ fn reduced(numerator: Integer, denominator: Integer) -> Number {
   proved require denominator.value() > 0
   claim result.equals(numerator.value(), denominator.value())
 
+  if denominator.to_int() == 1 { return Number { numerator, denominator } }
+
   common = numerator.magnitude.gcd(denominator.magnitude).to_integer()
   if divide_evenly(numerator, common) is some(top)
       and divide_evenly(denominator, common) is some(bottom) {

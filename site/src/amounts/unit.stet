@@ -114,7 +114,10 @@ fn index_spellings() -> Map<Text, Unit> {
 // The word has to be in lower case.
 pub fn Unit.spelled(word: Str) -> Unit? { units_by_spelling.get(word) }
 
-pub fn Unit.exact_size(self) -> Number { Number.parse(@size) else panic("each size is a decimal") }
+const exact_sizes =
+  Unit.all.map(unit => Number.parse(unit.size) else panic("each size is a decimal"))
+
+pub fn Unit.exact_size(self) -> Number { exact_sizes[Int(self)] }
 
 // Whether it has a sign that goes before the number.
 pub fn Unit.is_currency(self) -> Bool { @kind.is_money and self != :cent }

@@ -3,6 +3,9 @@ import ./formula { Level, Total }
 import ./phrases { Phrase }
 import ./tokens { Token, tokenize }
 
+// A longer label is a sentence, and looking for it at every word would be slow.
+const max_name_words = 10
+
 pub data Name { text: Text, line: Size }
 
 pub type Scope {
@@ -22,6 +25,8 @@ pub fn key_of(tokens: [Token]) -> Text { tokens.map(token => token.text).join(" 
 // A name that's given again means the newer line from there on.
 pub fn Scope.define(edit self, name: Name) {
   words = tokenize(name.text)
+  if words.size > max_name_words { return }
+
   @names[key_of(words)] = name
   @longest_name = max(@longest_name, words.size)
 }
