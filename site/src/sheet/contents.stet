@@ -17,10 +17,12 @@ pub fn Contents.overlaps(self, other: Contents) -> Bool {
 
 // The contents of a name for the line that has these.
 pub fn Contents.by_name(self, line: Size) -> Contents {
-  var lines = union(@totaled, @named)
-  lines.add(line)
-  if @totaled.is_empty() { return Contents { named: lines } }
-  Contents { totaled: lines, form: if @form == :reworked { :reworked } else { :same } }
+  if @totaled.is_empty() { return Contents { named: union(@named, Set.of([line])) } }
+  Contents {
+    totaled: union(@totaled, Set.of([line])),
+    named: @named,
+    form: if @form == :reworked { :reworked } else { :same },
+  }
 }
 
 pub fn Contents.plus(self, other: Contents) -> Contents {
@@ -41,7 +43,8 @@ pub fn Contents.reworked(self) -> Contents {
 // Adds a line that a total has counted, along with all that's in it.
 pub fn Contents.count(edit self, line: Size, inside: Contents) {
   @totaled.add(line)
-  for held in union(inside.totaled, inside.named) { @totaled.add(held) }
+  for held in inside.totaled { @totaled.add(held) }
+  for held in inside.named { @named.add(held) }
 }
 
 fn union(take lines: Set<Size>, more: Set<Size>) -> Set<Size> {

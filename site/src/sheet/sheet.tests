@@ -139,6 +139,24 @@ test "a bill can build on its subtotal" {
     """)
 }
 
+test "two sections can use one name without their totals overlapping" {
+  expect_answers("""
+    coffee: $4 => $4
+    # Monday
+    coffee + $1 => $5
+    total => $5
+    # Tuesday
+    coffee => $4
+    coffee => $4
+    total => $8
+    # Week
+    Monday total => $5
+    Tuesday total => $8
+    total => $13
+    grand total => $13
+    """)
+}
+
 test "a total never adds miles to hours" {
   expect_answers("""
     total => broken
