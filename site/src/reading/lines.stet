@@ -3,6 +3,7 @@
 import unicode
 import ./finding { find }
 import ./formula { Formula, Level }
+import ./meanings { pieces_of }
 import ./piece { Mark }
 import ./runs { Mistake }
 import ./scope { Name, Scope, key_of }
@@ -88,11 +89,18 @@ fn read_calculation(text: Str, tokens: [Token], number: Size, edit scope: Scope)
 fn read_body(text: Str, body: [Token], scope: Scope, is_equation: Bool) -> Line {
   question = body[..(body.find_where(token => token.text == "=") else body.size)]
   found = find(question, scope, is_equation) catch mistake {
-    return Line { text, content: :mistake(mistake) }
+    return Line { text, content: :mistake(mistake), marks: likely_marks(question, scope) }
   }
 
   calculation = found else return Line { text }
   Line { text, content: :calculation(calculation.formula), marks: calculation.marks }
+}
+
+// A line keeps its colors while it's half typed.
+fn likely_marks(tokens: [Token], scope: Scope) -> List<Mark> {
+  pieces_of(tokens, scope)
+    .filter(piece => piece.meaning is :operand(_) or piece.is_sign())
+    .flat_map(piece => piece.marks)
 }
 
 // Drops a leading "- ", "* " or "1. ".

@@ -12,6 +12,8 @@ test "headings, comments and bullets aren't calculated" {
   expect marked(each("- tape $4", "* $4", "1. tape $4", "2) $4")) == ["amount $4"]
 }
 
+expect marked("van $40 +") == ["amount $40", "operator +"]
+
 test "a label before : or = names the line" {
   expect marked("Truck hire: about $40") == ["label Truck hire", "amount $40"]
   expect last_line("Day 2 = $40").name == "Day 2"
