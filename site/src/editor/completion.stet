@@ -21,7 +21,7 @@ pub fn offers_for(before: Str, after: Str, names: [Name]) -> List<Offer> {
   if not is_at_word_end or before.contains("//") or heading_in(before) is not none { return [] }
 
   var offers = names.filter_map(name => offer_of(name, tokens))
-  offers.sort_by(offer => (-offer.typed_size, -offer.name.line))
+  offers.sort_by(offer => (-offer.typed_size, not is_begun(offer, before), -offer.name.line))
 
   // Once a whole name has been typed, a longer one is only a suggestion.
   if offers.first_where(offer => is_typed_out(offer, before)) is some(whole) {
@@ -60,6 +60,12 @@ fn offer_of(name: Name, tokens: [Token]) -> Offer? {
 
 fn calls_for_operand(sign: Str) -> Bool { sign is "=" | "(" or words.operator(sign) is not none }
 
+fn Offer.typed(self, before: Str) -> Text { unicode.lower(before[before.size - @typed_size..]) }
+
+fn is_begun(offer: Offer, before: Str) -> Bool {
+  unicode.lower(offer.name.text).starts_with(offer.typed(before))
+}
+
 fn is_typed_out(offer: Offer, before: Str) -> Bool {
-  unicode.equals_no_case(before[before.size - offer.typed_size..], offer.name.text)
+  unicode.lower(offer.name.text) == offer.typed(before)
 }
