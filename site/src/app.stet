@@ -19,7 +19,7 @@ view Page() {
   note = shelf.open_note
 
   <title>"{note.title()} · Margin"</title>
-  <div class="desk">
+  <div id="desk" class="desk">
     <aside><NoteList/></aside>
     <main>
       <header>

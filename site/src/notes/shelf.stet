@@ -26,6 +26,7 @@ fn first_id_to_open() -> Text {
 pub fn open(id: Str) {
   @open_id = id
   @last_opened.set(id)
+  Window.scroll_to("desk")
 }
 
 pub fn write(text: Str) {

@@ -100,3 +100,12 @@ test "on a phone, the notes are in a drawer" {
   expect tab.count(css("dialog")) == 0 and tab.texts(css("h1")) == ["A weekend in Lisbon"]
   expect not tab.overflows_horizontally(css("html"))
 }
+
+test "a note opens at its top" {
+  tab = open_tab("/")
+  tab.resize(1100, 400)
+  tab.click(css(".line:nth-child(23) button"))
+  expect tab.bounding_box(css(".line:first-child")).y < 0.0
+  choose(tab, "A weekend in Lisbon")
+  expect tab.bounding_box(css(".line:first-child")).y > 50.0
+}
