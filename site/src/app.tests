@@ -46,3 +46,8 @@ test "the longest lines and the largest numbers don't stop the page" {
   tab.paste("Note", lines.join("\n"))
   expect margin(tab) == ["250", "1", "2", "≈ $6,022.58", "too large", "too large", "5", ""]
 }
+
+test "random clicks and typing never stop the page" {
+  set_time_limit(120s)
+  open_tab("/").run_random_steps(40)
+}

@@ -32,6 +32,7 @@ textarea {
   inset: 0 auto auto var(--gutter);
   width: calc(100% - var(--gutter) - var(--margin));
   height: 100%;
+  min-width: 0;
   max-height: none;
   padding: var(--edge) var(--edge) 0 0;
   border: 0;

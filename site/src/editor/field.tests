@@ -59,3 +59,19 @@ test "the list hangs just under the line that's being typed" {
     (tab.bounding_box(css(".line:nth-child(3)")), tab.bounding_box(css("[role=listbox]")))
   expect (list.y - (line.y + line.height)).abs() < 12.0
 }
+
+test "a click lands on the line that's drawn there, even below lines that wrap" {
+  set_time_limit(120s)
+  tab = open_with("")
+  tab.resize(each(360, 1200), 1600)
+  wrapping =
+    "# Wide WAVY headings\n{"fifty-five offices at €1.50 each,  ".repeat(5)}\n\t{"w".repeat(70)}\n"
+  tab.paste("Note", "{wrapping.repeat(3)}7\n1\n1")
+
+  (line, field) = (tab.bounding_box(css(".line:nth-child(10)")), tab.bounding_box("Note"))
+  tab.point_at("Note", 100.0, line.y - field.y + line.height / 2.0)
+  tab.pointer_down()
+  tab.pointer_up()
+  tab.press("0")
+  expect margin(tab)[9..] == ["70", "1", "1"]
+}
