@@ -56,12 +56,29 @@ fn work_out(take line: Line, above: [Row]) -> Row {
     :calculation(formula) => outcome_of(formula, above, edit trail)
   }
 
-  if outcome is :answered(answer) and line.stands_for_lines_from is some(first_line) {
-    contents = handmade_contents(answer, above, first_line)
-    return Row { line, outcome: :answered(Answer { ..answer, contents }), trail }
+  :answered(answer) = outcome else return Row { line, outcome, trail }
+  contents = if line.stands_for_lines_from is some(first_line) {
+    handmade_contents(answer, above, first_line)
+  } else if is_second_cost(line, answer.contents) {
+    Contents {}
+  } else {
+    answer.contents
   }
 
-  Row { line, outcome, trail }
+  Row { line, outcome: :answered(Answer { ..answer, contents }), trail }
+}
+
+// "deposit = rent + $200" is paid as well as the rent, unlike "price + 8%" or "both = van + fuel".
+fn is_second_cost(line: Line, contents: Contents) -> Bool {
+  if line.name is none or contents.named.size != 1 or not contents.totaled.is_empty() {
+    return false
+  }
+
+  match line.content {
+    :calculation(:operation(_, :plus | :minus, :amount(extra))) => not extra.is_percentage()
+    :calculation(:name(_, _) | :operation(:amount(_), :plus, _)) => true
+    else => false
+  }
 }
 
 // The formula is given only the answers that it needs, so no other line can affect it.

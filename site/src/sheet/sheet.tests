@@ -139,6 +139,18 @@ test "a bill can build on its subtotal" {
     """)
 }
 
+test "a named line that only matches another is a cost of its own" {
+  expect_answers("""
+    rent: $1,000 => $1,000
+    deposit = rent => $1,000
+    last month: rent + $200 => $1,200
+    sofa: $500 => $500
+    delivered = sofa + 10% => $550
+    rent => $1,000
+    total => $3,750
+    """)
+}
+
 test "two sections can use one name without their totals overlapping" {
   expect_answers("""
     coffee: $4 => $4
