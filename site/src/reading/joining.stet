@@ -33,7 +33,7 @@ pub fn written_operator(link: Piece, gap: Gap, follows_noun: Bool) -> Operator? 
   if operator == :off and gap.left.last()?.is_percentage() == true { return operator }
   if link.first.text == "and" and gap.joins_like_amounts() { return operator }
   if not gap.is_short(operator) { return none }
-  if operator == :of and gap.is_spell_of_rate() { return :lasting }
+  if link.first.text == "of" and gap.is_spell_of_rate() { return :lasting }
   if operator == :lasting and is_count and gap.is_priced_later() { return :times }
   if gap.suits(link.first.text) { operator } else { none }
 }
@@ -45,7 +45,8 @@ fn Gap.suits(self, word: Str) -> Bool {
     "for" => @right.is_rate() or (@left.any(piece => piece.may_be_rate()) and not @right.is_money())
     "of" => @left.last() is some(share) and share.may_be_share()
     "between" | "among" => @right.is_plain() or @right.has_unknown_units()
-    "with" => @right.is_percentage()
+    "with" => @right.is_percentage() or @is_between_names()
+    "on" => @left.last()?.is_percentage() == true or @is_between_names()
     "by" => @right.has_units(measure => measure.dimension(:length) == 1)
     else => true
   }
@@ -64,6 +65,11 @@ fn Gap.joins_like_amounts(self) -> Bool {
       left => left.belongs_with(right) or (left.has_money() and right.has_money())
     )
   )
+}
+
+// As in "price with tax" or "tax on subtotal".
+fn Gap.is_between_names(self) -> Bool {
+  @left.last()?.has_unknown_units() == true and @right.has_unknown_units()
 }
 
 // As in "2 months of rent".

@@ -70,7 +70,7 @@ pub table operator(phrase: Str) -> Operator? {
   "/" or "÷" or "divided by" or "over" or "per" => :over
   "split" or "split between" or "split among" or "split by" or "split into" => :split
   "between" or "among"                   => :split
-  "of"                                   => :of
+  "of" or "on"                           => :of
   "off"                                  => :off
   "at" or "@"                            => :at
   "for"                                  => :lasting

@@ -65,6 +65,11 @@ test "names, percentages and units are carried from line to line" {
     trip = 3 days => 3 days
     rate for trip + sales tax => $129.60
     trip in hours => 72 hours
+    sofa: $500 => $500
+    sofa with sales tax => $540
+    sales tax on sofa => $40
+    20% tip on $45 => $9
+    $45 on 2 lamps => $45
     """)
 }
 
