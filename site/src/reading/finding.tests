@@ -57,7 +57,9 @@ test "a calculation that's incomplete is a mistake, and not a guess" {
   expect understood(each("5 +", "5 + * 2", "(5 +) * 2")) fails :unfinished("+")
   expect understood("", is_equation: true) fails :unfinished("=")
   expect understood(each("(2 + 3 * 4", "2 + 3) * 4")) fails :unmatched_bracket
-  expect understood(each("$40 or $50", "5 miles 3 hours")) fails :unrelated_amounts
+  expect understood(
+    each("$40 or $50", "$80 with 20% off, $5", "5 miles 3 hours")
+  ) fails :unrelated_amounts
   expect understood("bread 3,50") fails :bad_number("3,50")
   expect understood("1 + ".repeat(300) + "1") fails :too_long
 }

@@ -75,6 +75,9 @@ fn Gatherer.add_operator(edit self, at: Size) {
     return
   }
 
+  // The "off" of "$80 with 20% off" is already in the run.
+  if piece.meaning == :operator(:off) and @run.any(used => used.span == piece.span) { return }
+
   // In "$120 + fuel at $50", the + goes on waiting.
   if not piece.is_sign() and @waiting is some(link) and @pieces[link].reaches_past_words() {
     return
@@ -82,6 +85,7 @@ fn Gatherer.add_operator(edit self, at: Size) {
 
   @drop_waiting()
 
+  // The signs in "van/truck $120" and "bed + mattress $400" are only punctuation.
   if piece.is_sign() and @is_word(at - 1) and @is_word(at + 1) and not @has_operands_around(at) {
     return
   }
