@@ -64,8 +64,19 @@ pub fn choose(entries: [Entry], first_line: Size, measure: Measure) -> Tally {
     }
   }
 
+  // It gives up only if two of the lines really do share something.
+  claim if fails {
+    any later in 0..entries.size {
+      any earlier in 0..later { are_doubled(entries[later], entries[earlier]) }
+    }
+  }
+
   var tally = Tally {}
-  for entry in reverse entries {
+  for at, entry in reverse entries {
+    invariant every counted in tally.counted {
+      any later in at..entries.size { identical(entries[later], counted) }
+    }
+
     if entry.restates_lines_from(first_line) {
       tally.skip(entry, if entry.contents.form == :same { :repeat } else { :reworked })
     } else if not measure.belongs_with(entry.quantity.measure) {
