@@ -163,6 +163,7 @@ pub fn Tally.sum(self, measure: Measure) -> Answer {
   for at, entry in @counted {
     spec so_far = exact_sum(@counted[..at])
 
+    // The running total is the exact sum so far, though it may be in lower terms.
     invariant quantity.size.equals(so_far.0, so_far.1)
 
     spec before = quantity.size
