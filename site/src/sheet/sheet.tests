@@ -1,19 +1,5 @@
 import ../amounts/writing { amount_text }
-
-// Each line is followed by "=>" and its answer, or by nothing if it has no calculation.
-fn expect_answers(annotated: Str) {
-  note = annotated.lines().map(line => line.cut_text("=>").0.trim()).join("\n")
-  for number, row in calculate(note) {
-    shown = match row.outcome {
-      :blank => row.line.text
-      :answered(answer) => "{row.line.text} => {amount_text(answer.quantity)}"
-      :broken(_) => "{row.line.text} => broken"
-      :waiting(_) => "{row.line.text} => waiting"
-    }
-
-    expect shown == annotated.lines()[number]
-  }
-}
+import ../helpers { expect_answers }
 
 test "single lines" {
   expect_answers("""
