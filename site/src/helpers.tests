@@ -1,6 +1,6 @@
 import test_tabs { BrowserTab, css, open_tab }
 import ./amounts/writing { amount_text }
-import ./sheet/sheet { calculate }
+import ./sheet/sheet { Row, calculate }
 
 pub fn open_with(note: Str) -> BrowserTab {
   tab = open_tab("/")
@@ -15,13 +15,20 @@ pub fn margin(tab: BrowserTab) -> List<Text> { tab.texts(css(".line .result")) }
 pub fn expect_answers(annotated: Str) {
   note = annotated.lines().map(line => line.cut_text("=>").0.trim()).join("\n")
   for number, row in calculate(note) {
-    shown = match row.outcome {
-      :blank => row.line.text
-      :answered(answer) => "{row.line.text} => {amount_text(answer.quantity)}"
-      :broken(_) => "{row.line.text} => broken"
-      :waiting(_) => "{row.line.text} => waiting"
-    }
-
+    shown = if row.outcome == :blank { row.line.text } else { "{row.line.text} => {answer_of(row)}" }
     expect shown == annotated.lines()[number]
+  }
+}
+
+pub fn last_answer(note: Str) -> Text {
+  answer_of(calculate(note).last() else panic("a note has a line"))
+}
+
+fn answer_of(row: Row) -> Text {
+  match row.outcome {
+    :blank => ""
+    :answered(answer) => amount_text(answer.quantity)
+    :broken(_) => "broken"
+    :waiting(_) => "waiting"
   }
 }

@@ -92,6 +92,16 @@ pub fn Quantity.over(self, divisor: Quantity) -> Quantity {
 // What "at" means. "3 hours at 60 mph" multiplies, but "180 miles at 60 mph" has to divide. In
 // "3 days at $40", the price is for each day.
 pub fn Quantity.at(self, rate: Quantity) -> Quantity {
+  // A price for some unit takes an amount just when that measures what the unit does.
+  claim if @measure.terms is [size]
+      and rate.measure.terms is [money, per]
+      and size.power > 0 and not size.unit.kind.is_money and size.unit is not :percent | :item
+      and money.power == 1 and money.unit.kind.is_money
+      and per.power < 0 and per.unit != :item {
+    succeeds == (size.unit.kind.base == per.unit.kind.base
+      and size.power * size.unit.kind.power == -per.power * per.unit.kind.power)
+  }
+
   (own, other) = (@measure, rate.measure)
   if other.is_per(own) or own.is_per(other) or own.is_count() or @is_percentage() {
     return @times(rate)

@@ -1,4 +1,4 @@
-import ../helpers { expect_answers }
+import ../helpers { expect_answers, last_answer }
 
 test "a size is ignored before a price for another kind of unit" {
   expect_answers("""
@@ -23,4 +23,49 @@ test "a length or an area that could be a size or a quantity breaks its line" {
     3 days at $40 => $120
     12 gallons gas at $3.80 => $45.60
     """)
+}
+
+// Two of these are of one kind just when they measure the same thing.
+table Sample  | text: Str | measures: Str {
+  foot        | "ft"      | "length"
+  mile        | "mile"    | "length"
+  square_foot | "sq ft"   | "area"
+  acre        | "acre"    | "area"
+  cubic_meter | "m³"      | "volume"
+  gallon      | "gallon"  | "volume"
+  tonne       | "tonne"   | "weight"
+  day         | "day"     | "time"
+  gigabyte    | "GB"      | "data"
+  energy      | "kWh"     | "energy"
+}
+
+test "a line costs the same with a size of another kind as without it" {
+  (size, per) = (Sample.all[each(0..Sample.all.size)], Sample.all[each(0..Sample.all.size)])
+  if size.measures == per.measures { return }
+
+  (big, price, extent) = ("26 {size.text}", "$40 per {per.text}", "3 {per.text}")
+  expect_answers("""
+    {big} van {each("at", "@", "for", "x", "*")} {price} for {extent} => $120
+    {big} at {price} for {extent} => $120
+    {extent} x {big} van at {price} => $120
+    {big} van x {extent} x {price} => $120
+    {price} x {big} x {extent} => $120
+    2 vans, {big}, at {price} for {extent} => $240
+    $5 and {big} van at {price} for {extent} => $125
+    10% off ({big} van at {price} for {extent}) => $108
+    """)
+
+  names = "size = {big}\nrate = {price}\ndouble = 2 * rate\n"
+  for line in ["{big} van at rate", "size at {price}", "size at rate", "{big} at double / 2"] {
+    expect last_answer("{names}{line} for {extent}") == "$120"
+  }
+}
+
+test "a price with no unit breaks the line just when a length or an area has a noun" {
+  size = Sample.all[each(0..Sample.all.size)]
+  (start, price) = ("price = $2\n30 {size.text}", each("$2", "$2 each", "2 dollars", "price"))
+  expect last_answer("{start} thing at {price}")
+    == if size.measures is "length" | "area" { "broken" } else { "$60" }
+  expect last_answer("{start} of stuff at {price}") == "$60"
+  expect last_answer("{start} at {price}") == "$60"
 }
