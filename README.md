@@ -29,6 +29,13 @@ The brief leaves these open. Each has an answer for now, which the owner may wan
 - **Is a line that's worked out from a subtotal a new cost?** A part of one, such as `8% of subtotal` or `subtotal * 0.5`, is. `subtotal + 8%` and `subtotal - $20` are counted in the subtotal's place. `total / 3`, `subtotal * 1.08` and `budget - total` are skipped, and the margin says so.
 - **Is a line that uses a name a new cost?** `12 * price` and `deposit = rent + $200` are counted as well as the lines that they name, so write a unit price as `$3 each` to keep it out of a total. `price + 8%`, `both = van + fuel` and an unnamed `rent + $200` are counted in place of the lines that they name.
 
+## Sizes and counts
+
+- Where a price names its unit, an amount before it in another kind of unit is ignored and dimmed, so `26 ft truck at $40 a day for 3 days` is $120. That goes for names and for `*` too. An amount that the line turns into the price's unit still counts, as in `420 miles at 10 mpg at $3.80 a gallon`. A size that can't be left out, as in `$40 a day * 26 ft`, breaks the line.
+- Where a price names no unit, or only "each", a length or an area with a noun straight after it breaks the line. Write `55 inch TV $400` for a size, and `30 ft of rope at $2` or `30 ft rope at $2 a foot` for a quantity.
+- **A bare number can't be told from a count,** so `Motel 6 at $79 a night` multiplies by 6, and `2 bedroom flat at $900 a month` by 2. Put a colon after the description, as in `Motel 6: $79 a night`. The 55 of `55 in TV` is bare too, like the 5 of `5 in stock`, so write `55 inch`.
+- A bare number that a size parts from its price counts only if a plural follows it, as in `2 trucks, 26 ft, at $40 a day` or `2 x 26 ft trucks at $40 a day`. `10 x 10 ft unit at $89 a month` breaks, and asks for `10 ft x 10 ft`.
+
 ## The rules, and what's proved
 
 The proofs begin once a line has been read. Reading, which covers digits, units, names and which words count, is only tested, and so is writing an answer out. No proof rules out a panic.
@@ -48,6 +55,10 @@ The proofs begin once a line has been read. Reading, which covers digits, units,
 **A section total never counts a subtotal twice.** Each answer carries a record of the lines that it contains.
 - Proved, going by those records: a total never counts a line along with one that contains it, nor two lines that share part of a subtotal, nor a subtotal of its own lines. It leaves out no ordinary line in its units unless that overlaps a line that it counted. Its choice of lines fails only if two of them overlap.
 - Only tested: keeping those records, and finding where a section begins. Totals on generated notes are compared with a plain sum.
+
+**A size never multiplies a price that's for a different kind of unit.**
+- Proved: with "at", an amount in one unit goes with a price per one unit if, and only if, the two units measure the same thing. Money and percentages aren't sizes.
+- Only tested: finding the size in a line and leaving it out, the other ways to multiply, and prices with several units.
 
 It's also proved that saving or deleting a note leaves the notebook's other notes as they were. Storage itself, completion, pointing and the rest of the page are only tested, in Chromium. The tests check which lines and words are picked out, and the colors were checked by eye.
 

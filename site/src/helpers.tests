@@ -15,7 +15,12 @@ pub fn margin(tab: BrowserTab) -> List<Text> { tab.texts(css(".line .result")) }
 pub fn expect_answers(annotated: Str) {
   note = annotated.lines().map(line => line.cut_text("=>").0.trim()).join("\n")
   for number, row in calculate(note) {
-    shown = if row.outcome == :blank { row.line.text } else { "{row.line.text} => {answer_of(row)}" }
+    shown = if row.outcome == :blank {
+      row.line.text
+    } else {
+      "{row.line.text} => {answer_of(row)}"
+    }
+
     expect shown == annotated.lines()[number]
   }
 }

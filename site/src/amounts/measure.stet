@@ -25,6 +25,11 @@ pub fn Measure.without(self, unit: Unit) -> Measure {
   Measure { terms: @terms.filter(term => term.unit != unit) }
 }
 
+// Dollars, or dollars per month, become dollars per week.
+pub fn Measure.with_period(self, period: Measure) -> Measure {
+  Measure { terms: @terms.filter(term => term.power > 0 or term.unit.kind != :time) + period.terms }
+}
+
 pub fn Measure.is_plain(self) -> Bool { @terms.is_empty() }
 pub fn Measure.is_just(self, unit: Unit) -> Bool { @terms == [Term { unit }] }
 pub fn Measure.is_rate(self) -> Bool { @terms.any(term => term.power < 0) }
@@ -77,6 +82,21 @@ fn Measure.uses_up(self, below: Term) -> Bool {
   if below.unit == :item { return @is_count() }
   base = below.unit.kind.base
   @dimension_above_line(base) == -below.power_of(base)
+}
+
+// Whether this can only describe what a price is for, as feet do beside dollars per day.
+pub fn Measure.is_size_beside(self, price: Measure) -> Bool {
+  not @has_money()
+    and @terms.any(term => term.power > 0 and term.unit is not :percent | :item)
+    and price.terms.any(term => term.power > 0 and term.unit.kind.is_money)
+    and price.terms.any(term => term.power < 0 and term.unit != :item)
+    and not price.is_per(self)
+}
+
+pub fn Measure.is_length_or_area(self) -> Bool { not @is_rate() and @dimension(:length) is 1 | 2 }
+
+pub fn Measure.shares_base_with(self, other: Measure) -> Bool {
+  @terms.any(own => other.terms.any(term => term.unit.kind.base == own.unit.kind.base))
 }
 
 // The measure of a product. Units of one kind merge, so dollars per day times weeks is dollars.

@@ -95,14 +95,20 @@ pub fn Quantity.at(self, rate: Quantity) -> Quantity {
   // A price for some unit takes an amount just when that measures what the unit does.
   claim if @measure.terms is [size]
       and rate.measure.terms is [money, per]
-      and size.power > 0 and not size.unit.kind.is_money and size.unit is not :percent | :item
-      and money.power == 1 and money.unit.kind.is_money
-      and per.power < 0 and per.unit != :item {
-    succeeds == (size.unit.kind.base == per.unit.kind.base
-      and size.power * size.unit.kind.power == -per.power * per.unit.kind.power)
+      and size.power > 0
+      and not size.unit.kind.is_money
+      and size.unit is not :percent | :item
+      and money.power == 1
+      and money.unit.kind.is_money
+      and per.power < 0
+      and per.unit != :item {
+    succeeds
+      == (size.unit.kind.base == per.unit.kind.base
+        and size.power * size.unit.kind.power == -per.power * per.unit.kind.power)
   }
 
   (own, other) = (@measure, rate.measure)
+  if own.is_size_beside(other) { fail Refusal.not_a_rate(other, own) }
   if other.is_per(own) or own.is_per(other) or own.is_count() or @is_percentage() {
     return @times(rate)
   }
@@ -149,8 +155,7 @@ pub fn Quantity.converted_to(self, measure: Measure) -> Quantity {
 
 // "rent per week" changes the period of a rate, or gives one to an amount that has none.
 fn Quantity.for_each(self, period: Measure) -> Quantity {
-  kept = @measure.terms.filter(term => term.power > 0 or term.unit.kind != :time)
-  measure = Measure { terms: kept + period.terms }
+  measure = @measure.with_period(period)
   if measure.converts_to(@measure) { return Quantity { size: @size, measure } }
   Quantity(@count(), Measure { terms: @measure.terms + period.terms })
 }

@@ -43,6 +43,18 @@ test "pointing at an answer picks out the words that were ignored" {
   expect working(tab) == ["Line 2", "rate for 3 days = $120", "From line 1."]
 }
 
+test "a size dims with the ignored words, and a doubtful one says what to write" {
+  set_time_limit(120s)
+  tab = open_with("26 ft truck at $40 a day for 3 days\n55 inch TV at $400")
+  expect margin(tab) == ["$120", "size or quantity?"]
+  tab.hover(answer(1))
+  expect tab.texts(css("[data-part=answer] [data-role=ignored]")).filter(text => text != "")
+    == ["26 ft truck at"]
+  expect working(tab) == ["Line 1", "$40/day for 3 days = $120", ""]
+  tab.hover(answer(2))
+  expect ["“55 inch TV $400”", "“30 ft of rope at $2”"].all(way => working(tab)[1].contains(way))
+}
+
 test "the keyboard can point too, until Escape or an edit" {
   set_time_limit(120s)
   tab = open_with(move)

@@ -1,5 +1,5 @@
 import random
-import ../reading/lines { read_lines }
+import ../sheet/sheet { calculate }
 
 const vocabulary = """
   a: b = a b x van é İ 0 2 200 ½ $ $4 8% % days miles ° ft sq h each monthly + - * / ^ ( ) , . //
@@ -15,7 +15,7 @@ test "the stretches of a jumbled line are that line, with nothing lost or repeat
       note += choices[rng.below(choices.size)] + if rng.below(4) > 0 { " " } else { "" }
     }
 
-    for line in read_lines(note) {
+    for line in calculate(note).map(row => row.line) {
       expect stretches_of(line).map(stretch => stretch.text).join("") == line.text
     }
   }

@@ -40,6 +40,16 @@ pub const all: List<Lesson> = [
       """,
   },
   Lesson {
+    title: "Sizes and counts",
+    advice: "A size is ignored if the price is for something else. A bare number is a count, so “Motel 6 at $79 a night” is six rooms. Put a : after such a description.",
+    example: """
+      26 ft truck at $40 a day for 3 days
+      30 ft of rope at $2
+      Motel 6: $79 a night
+      2 bedroom flat: $900 a month
+      """,
+  },
+  Lesson {
     title: "Add up a section",
     advice: "A total goes back to the last # heading, and a subtotal to the last total of any kind.",
     example: """

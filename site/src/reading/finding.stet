@@ -5,6 +5,7 @@ import ./meanings { pieces_of }
 import ./piece { Mark, Piece }
 import ./runs { Mistake, runs_in }
 import ./scope { Scope }
+import ./sizes { without_sizes }
 import ./tokens { Token }
 import ./words
 
@@ -83,18 +84,27 @@ fn as_one_piece(group: [Piece], scope: Scope, is_equation: Bool) -> Piece {
 fn find_among(pieces: [Piece], scope: Scope, is_equation: Bool) -> Found? {
   is_sentence = not is_equation
     and pieces.any(piece => piece.is_word() and not words.is_filler(piece.first.text))
-  runs = runs_in(pieces, is_equation).filter(run => not (is_sentence and is_only_words(run)))
+  all_runs = runs_in(pieces, is_equation)
+  runs = all_runs.filter(run => not (is_sentence and is_only_words(run)))
   best = try runs.max_by(weight)
   if runs.count(run => weight(run) == weight(best)) > 1 {
     if weight(best) <= plain_weight { return none }
     fail Mistake.unrelated_amounts
   }
 
-  if has_split_number(pieces) { fail Mistake.unrelated_amounts }
+  earlier = all_runs.filter(run => run[0].span.start < best[0].span.start)
+  used = without_sizes(best, earlier, pieces, scope)
+
+  // A count and a size aren't one number in "two 26 ft trucks".
+  has_count_before = used[0].span.start < best[0].span.start
+  gap = if has_count_before { pieces.count(piece => piece.span.end <= used[0].span.end) } else { 0 }
+  if has_split_number(pieces[..gap]) or has_split_number(pieces[gap..]) {
+    fail Mistake.unrelated_amounts
+  }
 
   Found {
-    formula: parse(best, scope),
-    marks: best.flat_map(piece => piece.marks).sorted_by(mark => mark.span.start),
+    formula: parse(used, scope),
+    marks: used.flat_map(piece => piece.marks).sorted_by(mark => mark.span.start),
   }
 }
 

@@ -1,5 +1,5 @@
-// Reads a whole note: its headings, comments, names and calculations. Nothing here looks at an
-// answer, so a broken line can't change how another is read.
+// Reads a whole note: its headings, comments, names and calculations. All that's known here of an
+// answer is its units, and they only serve to tell a size in a calculation that names it.
 import unicode
 import ./finding { find }
 import ./formula { Formula, Level }
@@ -23,18 +23,14 @@ pub data Line {
   stands_for_lines_from: Size? = none,
 }
 
-pub fn read_lines(note: Str) -> List<Line> { read_all(note).0 }
-
 // The names that a line after these could use.
-pub fn names_after(note: Str) -> List<Name> { read_all(note).1.all_names() }
-
-fn read_all(note: Str) -> (List<Line>, Scope) {
-  var lines = List<Line>(), scope = Scope()
-  for text in note.split('\n') { lines.push(read_line(text, lines.size, edit scope)) }
-  (lines, scope)
+pub fn names_after(note: Str) -> List<Name> {
+  var scope = Scope()
+  for number, text in note.split('\n').list() { _ = read_line(text, number, edit scope) }
+  scope.all_names()
 }
 
-fn read_line(text: Str, number: Size, edit scope: Scope) -> Line {
+pub fn read_line(text: Str, number: Size, edit scope: Scope) -> Line {
   (written, comment) = text.cut_text("//")
   var line = if heading_in(written) is some(heading) {
     scope.begin_section(heading, number)

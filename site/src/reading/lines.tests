@@ -1,3 +1,9 @@
+fn read_lines(note: Str) -> List<Line> {
+  var lines = List<Line>(), scope = Scope()
+  for text in note.split('\n') { lines.push(read_line(text, lines.size, edit scope)) }
+  lines
+}
+
 fn last_line(note: Str) -> Line { read_lines(note).last() else panic("a note has a line") }
 
 fn marked(note: Str) -> List<Text> {

@@ -60,6 +60,7 @@ fn leading_currency(tokens: [Token], at: Size) -> Unit? {
 fn is_preposition(tokens: [Token], at: Size) -> Bool {
   next = tokens.get(at + 1) else return false
   tokens[at].text == "in"
+    and not (tokens[at - 1].kind == :number and tokens[at - 1].span.touches(tokens[at].span))
     and (next.text == "%" or (next.kind == :word and not words.is_link(next.text)))
 }
 
@@ -107,18 +108,27 @@ fn read_unit(tokens: [Token], at: Size) -> Phrase<Measure>? {
   if leading_currency(tokens, at) is not none { return none }
 
   word = text_at(tokens, at)
-  power = match word {
+  (prefix, hyphenated) = word.cut('-')
+  power = match prefix {
     "square" | "sq" => 2
     "cubic" | "cu" => 3
     else => 1
   }
 
-  next = Unit.spelled(text_at(tokens, at + 1))
-  if power > 1 and next is some(unit) {
-    return Phrase { value: Measure(unit, power: power), next: at + 2 }
+  // These may be written "sq ft", "sq. ft" or "sq-ft".
+  last = if hyphenated is not none {
+    at
+  } else if text_at(tokens, at + 1) == "." {
+    at + 2
+  } else {
+    at + 1
   }
 
-  if word is "fl" | "fluid" and next == :ounce {
+  if power > 1 and Unit.spelled(hyphenated else text_at(tokens, last)) is some(unit) {
+    return Phrase { value: Measure(unit, power: power), next: last + 1 }
+  }
+
+  if word is "fl" | "fluid" and Unit.spelled(text_at(tokens, at + 1)) == :ounce {
     return Phrase { value: Measure(:fluid_ounce), next: at + 2 }
   }
 

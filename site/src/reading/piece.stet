@@ -35,8 +35,8 @@ pub fn Piece.measure(self) -> read Measure? {
   if @meaning is :operand(:amount(quantity)) { quantity.measure } else { none }
 }
 
-// Only a written amount's units are known here. A name's are never looked at, so that a line reads
-// the same whether or not the lines above it are broken.
+// Only a written amount's units are known here. A name's aren't looked at, so that a line has the
+// same runs whether or not the lines above it are broken.
 pub fn Piece.has_units(self, condition: fn(Measure) -> Bool) -> Bool {
   @measure() is some(measure) and condition(measure)
 }

@@ -1,6 +1,7 @@
 // Gathers a line's pieces into runs, each a well-formed calculation, and drops the prose around
 // them. A sign such as + always counts, so it's a mistake if it has nothing to work on. A word such
 // as "at" counts only where it makes sense.
+import ../amounts/measure { Measure }
 import ./formula { Operator }
 import ./joining { Gap, implied_operator, written_operator }
 import ./piece { Piece }
@@ -11,6 +12,9 @@ pub type Mistake =
   | bad_number(Text)
   | unmatched_bracket
   | unrelated_amounts
+  | size_or_quantity
+  | count_or_side
+  | size_after_price(price: Measure, size: Measure)
   | too_long
 
 type Gatherer {

@@ -1,5 +1,6 @@
 // What a line can refer to: the names above it, and the totals of its section.
-import ./formula { Level, Total }
+import ../amounts/measure { Measure }
+import ./formula { Formula, Level, Total }
 import ./phrases { Phrase }
 import ./tokens { Token, tokenize }
 
@@ -15,6 +16,7 @@ pub type Scope {
   section_start: Size = 0,
   subtotal_start: Size = 0,
   total_lines: Map<Level, Size> = Map(),
+  measures: Map<Size, Measure> = Map(),
 }
 
 pub fn Scope.new() -> Scope { Scope {} }
@@ -42,6 +44,33 @@ pub fn Scope.name_at(self, tokens: [Token], at: Size) -> Phrase<Name>? {
   }
 
   none
+}
+
+pub fn Scope.note_measure(edit self, line: Size, measure: Measure) { @measures[line] = measure }
+
+// The kind of units that a formula will have, where that's plain without working it out.
+pub fn Scope.measure_of(self, formula: Formula) -> Measure? {
+  match formula {
+    :amount(quantity) => quantity.measure
+    :name(line, _) => @measures.get(line)
+    :total(total) => total.measure
+    :changed(inner, :convert(measure)) => if measure.is_count() {
+      (try @measure_of(inner)).with_period(measure)
+    } else {
+      measure
+    }
+    :changed(inner, _) | :operation(inner, :plus | :minus, _) | :operation(_, :off, inner) =>
+      @measure_of(inner)
+    :operation(first, operator, second) => {
+      (left, right) = (try @measure_of(first), try @measure_of(second))
+      match operator {
+        :times | :of | :lasting => left.times(right)
+        :over | :split => left.times(right.power(-1))
+        :power if left.is_plain() => left
+        else => none
+      }
+    }
+  }
 }
 
 pub fn Scope.begin_section(edit self, heading: Str, line: Size) {

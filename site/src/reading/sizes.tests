@@ -49,7 +49,7 @@ test "a line costs the same with a size of another kind as without it" {
     {big} at {price} for {extent} => $120
     {extent} x {big} van at {price} => $120
     {big} van x {extent} x {price} => $120
-    {price} x {big} x {extent} => $120
+    {price} x {big} x {extent} => broken
     2 vans, {big}, at {price} for {extent} => $240
     $5 and {big} van at {price} for {extent} => $125
     10% off ({big} van at {price} for {extent}) => $108
@@ -68,4 +68,38 @@ test "a price with no unit breaks the line just when a length or an area has a n
     == if size.measures is "length" | "area" { "broken" } else { "$60" }
   expect last_answer("{start} of stuff at {price}") == "$60"
   expect last_answer("{start} at {price}") == "$60"
+}
+
+test "sizes and counts in other arrangements" {
+  expect_answers("""
+    10 ft x 10 ft unit at $89 a month for 2 months => $178
+    unit (10 ft by 10 ft) at $89 a month => $89/month
+    2 months of 100 sq ft storage at $89 a month => $178
+    3 nights in a 30 sq m room at $100 a night => $300
+    Unit 12, 100 sq ft at $89 a month => $89/month
+    two 26 ft trucks at $40 a day for 3 days => $240
+    one 26 ft truck at $40 a day for 3 days => $120
+    2 x 26 ft trucks at $40 a day for 3 days => $240
+    10 x 10 ft unit at $89 a month => broken
+    less 26 ft truck at $40 a day for 3 days => -$120
+    26 ft / 2 at $40 a day => broken
+    """)
+}
+
+test "an amount that becomes the price's unit isn't a size" {
+  expect_answers("""
+    12 ft by 10 ft rug at $2 per sq ft => $240
+    (12 ft + 14 ft) * 8 ft at $2 per sq ft => $416
+    12 ft * $2 per sq ft * 10 ft => $240
+    420 miles * $3.80 a gallon / 10 mpg => $159.60
+    420 mile trip at 10 mpg at $3.80 => $159.60
+    180 miles at 60 mph at $35 an hour => $105
+    420 miles from Boston at $0.65 => $273
+    """)
+}
+
+test "a size isn't taken for a count because of how its unit is spelled" {
+  expect last_answer("55{each("in", " in.", " inches")} TV at $400") == "broken"
+  expect last_answer("100 {each("sq. ft.", "sq-ft", "square-foot")} unit at $89 a month")
+    == "$89/month"
 }

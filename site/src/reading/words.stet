@@ -91,6 +91,22 @@ pub fn is_filler(word: Str) -> Bool {
     | "roughly" | "~"
 }
 
+// Whether a word after an amount could begin what it describes, unlike those in "420 miles from
+// here" and "420 miles driven".
+pub fn may_name_a_thing(word: Str) -> Bool {
+  not is_link(word)
+    and not is_filler(word)
+    and word is not "from" | "via" | "through" | "along" | "across" | "there" | "away" | "so" | "or"
+      | "today" | "tomorrow" | "yesterday" | "this" | "last" | "next" | "more" | "altogether"
+      | "driven" | "traveled" | "travelled" | "needed" | "billed" | "charged" | "reimbursed"
+}
+
+pub fn is_plural(word: Str) -> Bool {
+  word.ends_with("s")
+    and not ["ss", "us", "is", "'s", "’s"].any(ending => word.ends_with(ending))
+    and word is not "as" | "has" | "was" | "gas" | "its"
+}
+
 pub fn is_month(word: Str) -> Bool {
   word.size >= 3
     and months.any(month => month == word or (word.size <= 4 and month.starts_with(word)))

@@ -77,6 +77,15 @@ fn mistake_trouble(mistake: Mistake) -> Trouble {
       "which amount?",
       "Nothing says how these amounts go together. Join them with a sign such as +, or put // before a remark.",
     )
+    :size_or_quantity => trouble(
+      "size or quantity?",
+      "For a size, give just the price, as in “55 inch TV $400”. For a quantity, write “30 ft of rope at $2” or “30 ft rope at $2 a foot”.",
+    )
+    :count_or_side => trouble(
+      "size or count?",
+      "For a size, give each side its unit, as in “10 ft x 10 ft”. For a count, write “2 trucks at $40 a day”.",
+    )
+    :size_after_price(price, size) => refusal_trouble(:not_a_rate(price, size))
     :too_long => trouble("too long", "This is too much for one line. Split it into several.")
   }
 }

@@ -1,6 +1,7 @@
 // Works out a whole note, from the top down.
 import ../reading/formula { Formula }
-import ../reading/lines { Line, read_lines }
+import ../reading/lines { Line, read_line }
+import ../reading/scope { Scope }
 import ./contents { Contents }
 import ./evaluation { Problem, Trail, evaluate }
 import ./totals { Answer, Entry }
@@ -41,8 +42,13 @@ pub fn calculate(note: Str) -> List<Row> {
       == depends_on_a_broken_line(result[number].line, result[..number])
   }
 
-  var rows = List<Row>()
-  for line in take read_lines(note) { rows.push(work_out(line, rows)) }
+  var rows = List<Row>(), scope = Scope()
+  for text in note.split('\n') {
+    row = work_out(read_line(text, rows.size, edit scope), rows)
+    if row.outcome is :answered(answer) { scope.note_measure(rows.size, answer.quantity.measure) }
+    rows.push(row)
+  }
+
   rows
 }
 
