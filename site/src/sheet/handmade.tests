@@ -1,4 +1,6 @@
 import ../helpers { expect_answers, last_answer }
+import ./explaining { left_out }
+import ./sheet { calculate }
 
 test "a total that's written by hand isn't counted again" {
   expect_answers("""
@@ -16,4 +18,72 @@ test "a total that's written by hand isn't counted again" {
 test "two totals with different labels aren't one because their amounts match" {
   word = each("subtotal", "total")
   expect last_answer("Truck {word}: $200\nPacking {word}: $200\ntotal") == "$400"
+}
+
+table Wording | text: Str {
+  label       | "JOB total:"
+  equation    | "JOB Total ="
+  bare        | "JOB total"
+  sentence    | "the total cost of JOB is"
+  spent       | "total spent on JOB:"
+  after_label | "JOB: total"
+  subtotal    | "JOB subtotal:"
+  subtotal_of | "subtotal of JOB"
+}
+
+// A job comes to $200 or $300, so amounts often match. A loose cost is $7.
+type Jotting =
+  | job(wording: Wording, is_dear: Bool, is_itemized: Bool)
+  | job_again(Wording, pick: u8)
+  | cost
+  | cost_in_total
+  | subtotal
+  | total
+  | share
+  | total_so_far
+
+test "each cost is counted once, and each total by hand that's passed over is flagged" (
+  jottings: List<Jotting>,
+) {
+  var lines: List<Text> = ["tape $7", "total"], jobs = List<Int>()
+  var sum = 7, passed_over = 0, has_loose_costs = false
+  for jotting in jottings {
+    match jotting {
+      :job(wording, is_dear, is_itemized) => {
+        amount = if is_dear { 300 } else { 200 }
+        if is_itemized or has_loose_costs {
+          lines.extend(["hire ${amount - 80}", "fuel $80"])
+          passed_over += 1
+        }
+
+        lines.push("{wording.text.replace("JOB", "job {jobs.size}")} ${amount}")
+        jobs.push(amount)
+        sum += amount
+      }
+      :job_again(wording, pick) => {
+        if jobs.is_empty() { continue }
+        job = pick % jobs.size
+        lines.push("{wording.text.replace("JOB", "job {job}")} ${jobs[job]}")
+        passed_over += 1
+      }
+      :cost | :cost_in_total => {
+        lines.push(if jotting == :cost { "tape $7" } else { "tape $7 total" })
+        sum += 7
+      }
+      :subtotal => lines.push("subtotal")
+      :total => lines.push("total")
+      :share => lines.push("total / 2")
+      :total_so_far => {
+        lines.push("total so far ${sum}")
+        passed_over += 1
+      }
+    }
+
+    if jotting != :share { has_loose_costs = jotting is :cost | :cost_in_total }
+  }
+
+  note = "{lines.join("\n")}\ntotal"
+  expect last_answer(note) == "${sum.with_commas()}"
+  expect left_out(calculate(note)[lines.size]).size
+    == passed_over + jottings.count(jotting => jotting == :share)
 }
