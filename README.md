@@ -21,13 +21,14 @@ It's a web page with no server, written in Stet. Stet's pages are experimental, 
     stet prove
     stet release        # writes the site to site/dist
 
-## Open questions
+## Totals
 
-The brief leaves these open. Each has an answer for now, which the owner may want to change.
-
-- **What should a total do with mixed units?** If the section has money, it adds that, and says in the margin how many lines it skipped. Failing that it prefers rates of money, then other units, other rates, plain numbers and percentages. Between two of one rank, such as miles and hours or dollars and euros, it has no answer until you write `total in hours`.
-- **Is a line that's worked out from a subtotal a new cost?** A part of one, such as `8% of subtotal` or `subtotal * 0.5`, is. `subtotal + 8%` and `subtotal - $20` are counted in the subtotal's place. `total / 3`, `subtotal * 1.08` and `budget - total` are skipped, and the margin says so.
-- **Is a line that uses a name a new cost?** `12 * price` and `deposit = rent + $200` are counted as well as the lines that they name, so write a unit price as `$3 each` to keep it out of a total. `price + 8%`, `both = van + fuel` and an unnamed `rent + $200` are counted in place of the lines that they name.
+- **A total over mixed units adds the money,** and says in the margin how many lines it skipped. Failing that it prefers rates of money, then other units, other rates, plain numbers and percentages. Between two of one rank, such as miles and hours or dollars and euros, it has no answer until you write `total in hours`.
+- **A part of a subtotal is a new cost,** as `8% of subtotal` and `subtotal * 0.5` are. `subtotal + 8%` and `subtotal - $20` are counted in the subtotal's place. `total / 3`, `subtotal * 1.08` and `budget - total` are skipped, and the margin says so.
+- **Some lines that use a name are new costs.** `12 * price` and `deposit = rent + $200` are counted as well as the lines that they name, so write a unit price as `$3 each` to keep it out of a total. `price + 8%`, `both = van + fuel` and an unnamed `rent + $200` are counted in place of the lines that they name.
+- **"Total" or "subtotal" anywhere before a line's own amount makes it a total written by hand,** as in `truck total: $200` or `total so far $240`. A later total counts the lines above it instead, and says in the margin that it skipped it. After the amount, as in `hotel $258 total`, the word leaves the line a cost. So does one that speaks of another line, as in `tax on the total: $16`.
+  - A total written by hand stands for the lines back to the last total of any kind, whether or not it matches them. A "total" that's of nothing in particular, such as `total so far`, stands for the section. What's built on it, such as `truck total + 8%`, is skipped with it.
+  - With no lines of its own it's a cost, unless it repeats something: a total in its section with the same label and amount, an earlier section by its heading and amount, the last total, the section so far, all of several sections, or what's left of the last costs. Two with different labels are never one just because their amounts match. A bare `subtotal:` has no label to differ by.
 
 ## Sizes and counts
 
@@ -52,9 +53,9 @@ The proofs begin once a line has been read. Reading, which covers digits, units,
 - Proved: a line is held up if, and only if, it depends on a line that's broken or held up.
 - Only tested: that every other line keeps the very answer that it had, on generated notes.
 
-**A section total never counts a subtotal twice.** Each answer carries a record of the lines that it contains.
+**A total never counts a subtotal twice, whether the page worked it out or you typed it.** Each answer carries a record of the lines that it contains.
 - Proved, going by those records: a total never counts a line along with one that contains it, nor two lines that share part of a subtotal, nor a subtotal of its own lines. It leaves out no ordinary line in its units unless that overlaps a line that it counted. Its choice of lines fails only if two of them overlap.
-- Only tested: keeping those records, and finding where a section begins. Totals on generated notes are compared with a plain sum.
+- Only tested: keeping those records, finding where a section begins, and telling which lines are totals written by hand and what they contain. Totals on generated notes are compared with a plain sum.
 
 **A size never multiplies a price that's for a different kind of unit.**
 - Proved: with "at", an amount in one unit goes with a price per one unit if, and only if, the two units measure the same thing. Money and percentages aren't sizes.

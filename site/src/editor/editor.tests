@@ -55,6 +55,15 @@ test "a size dims with the ignored words, and a doubtful one says what to write"
   expect ["“55 inch TV $400”", "“30 ft of rope at $2”"].all(way => working(tab)[1].contains(way))
 }
 
+test "a total says in the margin that it passed over those written by hand" {
+  tab = open_with(
+    "hire $120\nfuel $80\ntruck total: $200\nboxes $40\ntotal so far $240\nhotel $258 total\ntotal"
+  )
+  tab.hover(answer(7))
+  expect margin(tab)[6] == "$498" and tab.texts(css(".skips")) == ["skips 2 lines"]
+  expect working(tab)[2] == "From lines 1, 2, 4 and 6. Skips lines 3 and 5 (totaled by hand)."
+}
+
 test "the keyboard can point too, until Escape or an edit" {
   set_time_limit(120s)
   tab = open_with(move)

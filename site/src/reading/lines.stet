@@ -1,6 +1,7 @@
 // Reads a whole note: its headings, comments, names and calculations. All that's known here of an
 // answer is its units, and they only serve to tell a size in a calculation that names it.
 import unicode
+import ./captions { calls_it, subject_of }
 import ./finding { find }
 import ./formula { Formula, Level }
 import ./meanings { pieces_of }
@@ -21,6 +22,8 @@ pub data Line {
   marks: List<Mark> = [],
   // For a total that was worked out by hand, as in "subtotal: $30", the first line that it covers.
   stands_for_lines_from: Size? = none,
+  // For a heading or a total, what it's of.
+  subject: Text = "",
 }
 
 // The names that a line after these could use.
@@ -38,6 +41,7 @@ pub fn read_line(text: Str, number: Size, edit scope: Scope) -> Line {
       text,
       content: :heading,
       marks: [Mark { span: Span { start: 0, end: written.size }, role: :heading }],
+      subject: subject_of(tokenize(heading)),
     }
   } else {
     read_calculation(text, without_bullet(tokenize(written)), number, edit scope)
@@ -62,13 +66,7 @@ fn read_calculation(text: Str, tokens: [Token], number: Size, edit scope: Scope)
   var line = read_body(text, body, scope, not label.is_empty() and tokens[label.size].text == "=")
   if line.content == :prose { return line }
 
-  if line.content is :calculation(:total(total)) {
-    scope.note_total(total.level, number)
-  } else if level_named(if label.is_empty() { opening(body, line) } else { label }, scope)
-      is some(level) {
-    line.stands_for_lines_from = scope.total(level).first_line
-    scope.note_total(level, number)
-  }
+  note_any_total(edit line, label, opening(body, line), number, edit scope)
 
   if label.last() is some(last) {
     span = label[0].span.through(last.span)
@@ -131,19 +129,61 @@ fn is_label(label: [Token], body: [Token]) -> Bool {
     ))
 }
 
-// The words before a line's calculation begins.
+// What comes before a line's calculation begins.
 fn opening(tokens: [Token], line: Line) -> List<Token> {
   first = line.marks.first() else return []
-  tokens.filter(token => token.kind == :word and token.span.end <= first.span.start)
+  tokens.filter(token => token.kind != :sign and token.span.end <= first.span.start)
 }
 
-// The kind of total that some words call their line, if they do.
+fn note_any_total(
+  edit line: Line,
+  label: [Token],
+  start: [Token],
+  number: Size,
+  edit scope: Scope,
+) {
+  caption = label + start
+  if line.content is :calculation(:total(total)) {
+    is_captioned = calls_it("total", label, scope) or calls_it("subtotal", label, scope)
+    line.subject = subject_of(if is_captioned { caption } else { start })
+    scope.note_total(total.level, number)
+  } else if level_named(if label.is_empty() { start } else { label }, scope) is some(level) {
+    line.subject = subject_of(caption)
+    line.stands_for_lines_from = scope.total(level).first_line
+    scope.note_total(level, number)
+  } else if (calls_it("total", caption, scope) or calls_it("subtotal", caption, scope))
+      and gives_own_amount(line) {
+    // A later calculation doesn't mean this line by a bare "total" or "subtotal".
+    line.subject = subject_of(caption)
+    line.stands_for_lines_from = scope.total(reach_of(caption, line.subject)).first_line
+    scope.end_subtotal(number)
+  }
+}
+
+// The kind of total that some words call their line, if it takes the place of the page's own.
 fn level_named(label: [Token], scope: Scope) -> Level? {
   key = key_of(label)
-  if label.any(token => words.total(token.text) == :subtotal)
-      and not label.any(token => token.text is "on" | "of") {
-    return :subtotal
-  }
-
+  if calls_it("subtotal", label, scope) { return :subtotal }
   if key == key_of(tokenize("{scope.heading} total")) { :section } else { words.total(key) }
+}
+
+fn reach_of(caption: [Token], subject: Str) -> Level {
+  if caption.any(token => token.text == "grand") { return :grand }
+  if subject.is_empty() { :section } else { :subtotal }
+}
+
+// What "price + 8%" and "van + fuel" contain is known from their names, whatever they're called.
+fn gives_own_amount(line: Line) -> Bool {
+  uses_other_lines = line.marks.any(mark => mark.role is :name | :total)
+  :calculation(formula) = line.content else return not uses_other_lines
+  not uses_other_lines or formula is :name(_, _) or adds_written_amount(formula)
+}
+
+fn adds_written_amount(formula: Formula) -> Bool {
+  match formula {
+    :amount(quantity) => not quantity.is_percentage()
+    :operation(left, :plus | :minus, right) =>
+      adds_written_amount(left) or adds_written_amount(right)
+    else => false
+  }
 }

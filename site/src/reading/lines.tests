@@ -44,9 +44,16 @@ test "a section's total is named after its heading" {
 }
 
 test "a total that was worked out by hand is recognized" {
-  by_hand = each("subtotal: $9", "Total $9", "Tape subtotal = $4 + $5", "Packing total $9")
+  by_hand = each(
+    "subtotal: $9",
+    "Total $9",
+    "Tape subtotal = $4 + $5",
+    "Packing total $9",
+    "total weight = 9 kg",
+    "tape sub-total $9",
+  )
   expect last_line("# Packing\n$4\n$5\n{by_hand}").stands_for_lines_from == 1
   expect last_line(
-    each("$9 in total", "total weight = 9 kg", "tax on subtotal: $2")
+    each("$9 in total", "tax on the total: $2", "tax on subtotal: $2", "lump sum $9")
   ).stands_for_lines_from is none
 }

@@ -89,8 +89,10 @@ fn Scope.section_total(self) -> Name? {
 
 pub fn Scope.note_total(edit self, level: Level, line: Size) {
   @total_lines[level] = line
-  @subtotal_start = line + 1
+  @end_subtotal(line)
 }
+
+pub fn Scope.end_subtotal(edit self, line: Size) { @subtotal_start = line + 1 }
 
 // The latest line that's just this kind of total, which "8% of subtotal" refers to.
 pub fn Scope.total_line(self, level: Level) -> Size? { @total_lines.get(level) }

@@ -85,6 +85,17 @@ pub table total(phrase: Str) -> Level? {
   else                                     => none
 }
 
+// Whether a word says nothing of what a total is of.
+pub fn goes_with_any_total(word: Str) -> Bool {
+  word is "sub" | "grand" | "running" | "overall" | "final" | "so" | "far" | "all" | "cost"
+    | "costs" | "amount" | "due" | "spent" | "the" | "for" | "of" | "on" | "in" | "is" | "was"
+    | "comes" | "to" | "about" | "around" | "roughly"
+}
+
+pub fn qualifies_total(word: Str) -> Bool {
+  word is "with" | "without" | "including" | "incl" | "excluding" | "before" | "after" | "per"
+}
+
 // Whether a word can come between an operator and its amount, as in "at about $4".
 pub fn is_filler(word: Str) -> Bool {
   word is "the" | "a" | "an" | "my" | "our" | "another" | "only" | "just" | "about" | "around"

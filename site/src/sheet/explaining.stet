@@ -135,6 +135,7 @@ fn reason_text(reason: Reason) -> Text {
   match reason {
     :repeat => "already counted"
     :reworked => "worked out from a total"
+    :handmade => "totaled by hand"
     :unlike => "other units"
     :inside(line) => "already in line {line + 1}"
   }

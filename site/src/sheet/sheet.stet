@@ -4,6 +4,7 @@ import ../reading/lines { Line, read_line }
 import ../reading/scope { Scope }
 import ./contents { Contents }
 import ./evaluation { Problem, Trail, evaluate }
+import ./handmade { handmade_contents }
 import ./totals { Answer, Entry }
 
 pub type Outcome =
@@ -16,6 +17,12 @@ pub data Row { line: Line, outcome: Outcome, trail: Trail = Trail {} }
 
 pub fn Row.lacks_answer(self) -> Bool { @outcome is :broken(_) | :waiting(_) }
 pub fn Row.is_total(self) -> Bool { @line.content is :calculation(:total(_)) }
+
+pub fn Row.entry(self, line: Size) -> Entry? {
+  :answered(answer) = @outcome else return none
+  is_handmade = @line.stands_for_lines_from is not none
+  Entry { line, quantity: answer.quantity, contents: answer.contents, is_handmade }
+}
 
 // A formula depends on the lines that it names, and on those that its totals range over, apart
 // from other totals.
@@ -64,7 +71,7 @@ fn work_out(take line: Line, above: [Row]) -> Row {
 
   :answered(answer) = outcome else return Row { line, outcome, trail }
   contents = if line.stands_for_lines_from is some(first_line) {
-    handmade_contents(answer, above, first_line)
+    handmade_contents(line, answer, above, first_line)
   } else if is_second_cost(line, answer.contents) {
     Contents {}
   } else {
@@ -93,9 +100,7 @@ fn outcome_of(formula: Formula, above: [Row], edit trail: Trail) -> Outcome {
   for number, row in above {
     if not needs(formula, number, row) { continue }
     if row.lacks_answer() { return :waiting(number) }
-    if row.outcome is :answered(answer) {
-      inputs.push(Entry { line: number, quantity: answer.quantity, contents: answer.contents })
-    }
+    if row.entry(number) is some(entry) { inputs.push(entry) }
   }
 
   :answered(evaluate(formula, inputs, edit trail) catch problem { return :broken(problem) })
@@ -111,27 +116,4 @@ fn needs(formula: Formula, number: Size, row: Row) -> Bool {
     :changed(inner, _) => needs(inner, number, row)
     :operation(left, _, right) => needs(left, number, row) or needs(right, number, row)
   }
-}
-
-// A total that was worked out by hand is taken to contain the lines above it, as any total does.
-fn handmade_contents(answer: Answer, above: [Row], first_line: Size) -> Contents {
-  if not answer.contents.totaled.is_empty() { return answer.contents }
-
-  var contents = Contents { form: :reworked }
-  for number in first_line..above.size {
-    :answered(part) = above[number].outcome else continue
-    if part.quantity.measure.belongs_with(answer.quantity.measure) {
-      contents.count(number, part.contents)
-    }
-  }
-
-  if not contents.totaled.is_empty() { return contents }
-
-  // With no lines of its own, it either repeats the total before it or begins a bill.
-  if above[..first_line].last()?.outcome is some(:answered(total))
-      and total.quantity == answer.quantity {
-    return total.contents.by_name(first_line - 1)
-  }
-
-  Contents { ..answer.contents, totaled: Set.of([above.size]) }
 }

@@ -6,13 +6,14 @@ import ./contents { Contents }
 
 pub data Answer { quantity: Quantity, contents: Contents = Contents {} }
 
-// A line that has an answer.
-pub data Entry { line: Size, quantity: Quantity, contents: Contents }
+// A line that has an answer. It `is_handmade` if it's a total that was written by hand.
+pub data Entry { line: Size, quantity: Quantity, contents: Contents, is_handmade: Bool = false }
 
 // Why a total didn't count a line.
 pub type Reason =
   | repeat        // It's counted by way of a subtotal, or is a subtotal of lines that are counted.
   | reworked      // It was worked out from a total of lines that are counted.
+  | handmade      // It's a total that was written by hand, which may not match its lines.
   | unlike        // It measures something else.
   | inside(Size)  // That other line includes it by name.
 
@@ -39,7 +40,7 @@ pub type Tally { pub readonly counted: List<Entry> = [], pub readonly skipped: L
   }
 
 // Whether it only restates a total of lines that this total will count for itself.
-fn Entry.restates_lines_from(self, first_line: Size) -> Bool {
+pub fn Entry.restates_lines_from(self, first_line: Size) -> Bool {
   @contents.form != :extended and @contents.totaled.any(line => line >= first_line)
 }
 
@@ -90,7 +91,8 @@ pub fn choose(entries: [Entry], first_line: Size, measure: Measure) -> Tally {
 }
 
 fn Tally.skip(edit self, entry: Entry, reason: Reason) {
-  @skipped.push(Skip { line: entry.line, reason })
+  is_handmade = entry.is_handmade and reason is :repeat | :reworked
+  @skipped.push(Skip { line: entry.line, reason: if is_handmade { :handmade } else { reason } })
 }
 
 fn Tally.count_once(edit self, entry: Entry) {

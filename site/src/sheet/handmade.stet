@@ -1,0 +1,142 @@
+// Decides which lines a total that was written by hand already contains.
+import ../amounts/quantity { Quantity }
+import ../reading/lines { Line }
+import ./contents { Contents }
+import ./sheet { Row }
+import ./totals { Answer, Entry, choose }
+
+// It contains the lines above it, as any total does. With no lines of its own, it either repeats
+// what's been totaled already or begins a bill.
+pub fn handmade_contents(line: Line, answer: Answer, above: [Row], first_line: Size) -> Contents {
+  if not answer.contents.totaled.is_empty() { return answer.contents }
+
+  // Other sections are tried last, so that a broken line there can't change this section's total.
+  total = Handmade(line.subject, answer.quantity, above)
+  total.as_repeat_by_subject()
+    else total.as_total_from(first_line)
+    else total.as_rest_of_last_costs()
+    else total.as_repeat_by_amount()
+    else total.as_repeat_of_section()
+    else total.as_repeat_of_all_sections()
+    else Contents { ..answer.contents, totaled: Set.of([above.size]) }
+}
+
+type Handmade { subject: Str, amount: read Quantity, above: [Row], section_start: Size }
+
+fn Handmade.new(subject: Str, amount: Quantity, above: [Row]) -> Handmade {
+  heading = above.find_last_where(row => row.line.content == :heading)
+  Handmade { subject, amount, above, section_start: heading.map(line => line + 1) else 0 }
+}
+
+fn Handmade.as_repeat_by_subject(self) -> Contents? {
+  if @subject.is_empty() { return none }
+
+  for line in reverse @section_start..@above.size {
+    if @above[line].line.subject == @subject
+        and @entry(line) is some(same)
+        and @equals(same.quantity) {
+      return same.contents.by_name(line)
+    }
+  }
+
+  none
+}
+
+fn Handmade.as_total_from(self, first_line: Size) -> Contents? {
+  var contents = Contents { form: :reworked }
+  for part in @entries_between(first_line, @above.size) {
+    if not part.restates_lines_from(@section_start) { contents.count(part.line, part.contents) }
+  }
+
+  if contents.totaled.is_empty() { none } else { contents }
+}
+
+// Several totals in a row can share out the costs above them.
+fn Handmade.as_rest_of_last_costs(self) -> Contents? {
+  var rest = @amount.size, contents = Contents { form: :reworked }
+  for line in reverse @section_start..@above.size {
+    entry = @entry(line) else continue
+    if @is_total(line) and not contents.totaled.is_empty() { break }
+    if @above[line].is_total() and not @above[line].line.subject.is_empty() { break }
+
+    restates = entry.restates_lines_from(@section_start)
+    if entry.is_handmade and not (restates and entry.contents.form == :same) {
+      rest = rest.plus(entry.quantity.size)
+    } else if not restates {
+      rest = rest.plus(entry.quantity.size.negated())
+      contents.count(line, entry.contents)
+    }
+  }
+
+  if rest.to_int() == 0 and not contents.totaled.is_empty() { contents } else { none }
+}
+
+// It matches the last total, or the section so far, and no total of something else explains that.
+fn Handmade.as_repeat_by_amount(self) -> Contents? {
+  totals = @entries_between(@section_start, @above.size).filter(entry => @is_total(entry.line))
+  has_rival =
+    totals.any(total => @equals(total.quantity) and not @above[total.line].line.subject.is_empty())
+  if has_rival and not @subject.is_empty() { return none }
+
+  if totals.last() is some(last) and @equals(last.quantity) {
+    return last.contents.by_name(last.line)
+  }
+
+  so_far = try @total_between(@section_start, @above.size)
+  if @equals(so_far.quantity) { so_far.contents } else { none }
+}
+
+// It has an earlier section's heading and amount.
+fn Handmade.as_repeat_of_section(self) -> Contents? {
+  if @subject.is_empty() { return none }
+
+  var end = @section_start
+  for line in reverse 0..@section_start {
+    if @above[line].line.content != :heading { continue }
+    if @above[line].line.subject == @subject
+        and @total_between(line + 1, end) is some(section)
+        and @equals(section.quantity) {
+      return section.contents
+    }
+
+    end = line
+  }
+
+  none
+}
+
+// To match just one earlier section may be chance, as when two days cost the same.
+fn Handmade.as_repeat_of_all_sections(self) -> Contents? {
+  whole = try @total_between(0, @above.size)
+  lines = whole.contents.totaled.keys()
+  spans_sections = @above[try lines.min()..try lines.max()].any(row => row.line.content == :heading)
+  if spans_sections and @equals(whole.quantity) { whole.contents } else { none }
+}
+
+fn Handmade.equals(self, other: Quantity) -> Bool { @amount.size == other.size }
+
+fn Handmade.is_total(self, line: Size) -> Bool {
+  @above[line].is_total() or @above[line].line.stands_for_lines_from is not none
+}
+
+// Only the lines that measure what this total does have a bearing on it.
+fn Handmade.entry(self, line: Size) -> Entry? {
+  entry = try @above[line].entry(line)
+  if entry.quantity.measure.belongs_with(@amount.measure) { entry } else { none }
+}
+
+fn Handmade.entries_between(self, start: Size, end: Size) -> List<Entry> {
+  var entries = List<Entry>()
+  for line in start..end { entries.push(@entry(line) else continue) }
+  entries
+}
+
+// This is none if a total of these lines would have no answer.
+fn Handmade.total_between(self, start: Size, end: Size) -> Answer? {
+  total = choose(@entries_between(start, end), start, @amount.measure)
+      .sum(@amount.measure) catch _ {
+    return none
+  }
+
+  if total.contents.totaled.is_empty() { none } else { total }
+}
