@@ -1,4 +1,6 @@
-import ../helpers { expect_answers }
+import ../helpers { expect_answers, last_answer }
+import ../sheet/explaining { trouble_with }
+import ../sheet/sheet { calculate }
 
 test "a price range breaks its line, and holds up only the total" {
   expect_answers("""
@@ -9,4 +11,27 @@ test "a price range breaks its line, and holds up only the total" {
     $600-$400 => $200
     $100-$20-$30 => $50
     """)
+}
+
+test "an unspaced dash between prices is a range if they rise, and otherwise subtracts" {
+  (first, second) = (each(9, 400, 1200), each(9, 400, 1200))
+  form = each("$N", "£N.50", "N€", "N dollars", "$Nk", "$N/hour", "$N each")
+  (low, high) = (form.replace("N", "{first}"), form.replace("N", "{second}"))
+  line = each("_", "movers: _", "2 movers - _ - ask Sam", "2 * _", "(_) + 8%", "less _")
+  dash = each("-", "–")
+
+  tight = line.replace("_", "{low}{dash}{high}")
+  spaced = last_answer(line.replace("_", "{low} {dash} {high}"))
+  if first < second {
+    expect trouble_with(calculate(tight)[0])?.detail.contains("one figure") == true
+  } else {
+    expect last_answer(tight) == spaced
+  }
+}
+
+test "a space, a longer chain or a plain number makes it a minus" {
+  expect last_answer(
+    each("$4 -$6", "$4- $6", "$4−$6", "$1-$2-$1", "$4-$1-$5", "$4 - $1-$5", "($4)-($6)")
+  ) == "-$2"
+  expect last_answer("4-6") == "-2"
 }
