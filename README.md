@@ -71,6 +71,7 @@ It's also proved that saving or deleting a note leaves the notebook's other note
 - A sign such as `*` with an unknown word beside it breaks its line. A word such as "at", "for" or "plus" is ignored if it has nothing to work on.
 - If a line has several unconnected amounts, money wins, so `2 pizzas $30` is $30. Two amounts of money break the line.
 - A dash and a space at the start of a line are a bullet. For a negative amount, write `-$20` or `less $20`.
+- A price range such as `$400-$600` breaks its line, and asks for one figure. The dash subtracts if it has a space beside it, if the second amount is no larger, or in a longer chain of minuses.
 - Inside a calculation, `subtotal` and `total` mean the latest such line in the section, if there is one. Later sections can call the total under `# Packing` by the name `Packing total`. A line such as `subtotal: $30` is treated as a subtotal.
 - Enter takes an offered name only after a sign or once you've used the arrows. Otherwise it begins a new line.
 - A name can have 10 words, a line about 250 amounts, a number about 2,400 digits, and an opened file 100 kB. Powers have to be whole numbers.

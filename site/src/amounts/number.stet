@@ -111,6 +111,8 @@ pub fn Number.power(self, exponent: Int) -> Number? {
 
 pub fn Number.is_negative(self) -> Bool { @numerator.compare(Integer.from_int(0)) < 0 }
 
+pub fn Number.is_below(self, other: Number) -> Bool { @plus(other.negated()).is_negative() }
+
 // Whether it's strictly between -1 and 1.
 pub fn Number.is_fraction(self) -> Bool { @numerator.abs().compare(@denominator) < 0 }
 

@@ -3,6 +3,7 @@ import ./formula { Formula }
 import ./parser { parse }
 import ./meanings { pieces_of }
 import ./piece { Mark, Piece }
+import ./ranges { has_price_range }
 import ./runs { Mistake, runs_in }
 import ./scope { Scope }
 import ./sizes { without_sizes }
@@ -85,6 +86,8 @@ fn find_among(pieces: [Piece], scope: Scope, is_equation: Bool) -> Found? {
   is_sentence = not is_equation
     and pieces.any(piece => piece.is_word() and not words.is_filler(piece.first.text))
   all_runs = runs_in(pieces, is_equation)
+  if all_runs.any(run => has_price_range(run)) { fail Mistake.price_range }
+
   runs = all_runs.filter(run => not (is_sentence and is_only_words(run)))
   best = try runs.max_by(weight)
   if runs.count(run => weight(run) == weight(best)) > 1 {

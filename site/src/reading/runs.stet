@@ -12,6 +12,7 @@ pub type Mistake =
   | bad_number(Text)
   | unmatched_bracket
   | unrelated_amounts
+  | price_range
   | size_or_quantity
   | count_or_side
   | size_after_price(price: Measure, size: Measure)

@@ -77,6 +77,10 @@ fn mistake_trouble(mistake: Mistake) -> Trouble {
       "which amount?",
       "Nothing says how these amounts go together. Join them with a sign such as +, or put // before a remark.",
     )
+    :price_range => trouble(
+      "which figure?",
+      "This is a range of prices. Give one figure, or put spaces around the dash to subtract.",
+    )
     :size_or_quantity => trouble(
       "size or quantity?",
       "For a size, give just the price, as in “55 inch TV $400”. For a quantity, write “30 ft of rope at $2” or “30 ft rope at $2 a foot”.",
