@@ -1,4 +1,4 @@
-import ../helpers { expect_answers }
+import ../helpers { expect_answers, last_answer }
 
 test "a whole number in words is read in full" {
   expect_answers("""
@@ -21,4 +21,64 @@ test "thirds, quarters and halves" {
     Third floor
     no one is home
     """)
+}
+
+const ones = """
+  zero one two three four five six seven eight nine ten eleven twelve thirteen fourteen fifteen
+  sixteen seventeen eighteen nineteen
+  """
+const tens = "twenty thirty forty fifty sixty seventy eighty ninety"
+
+fn spelled(number: Int, has_and: Bool) -> Text {
+  if number < 20 { return ones.words().list()[number] }
+
+  (start, rest) = if number < 100 {
+    ("{tens.words().list()[number / 10 - 2]}", number % 10)
+  } else if number < 1000 {
+    ("{spelled(number / 100, has_and)} hundred", number % 100)
+  } else {
+    ("{spelled(number / 1000, has_and)} thousand", number % 1000)
+  }
+
+  joint = if number < 100 { "-" } else if has_and and rest < 100 { " and " } else { " " }
+  if rest == 0 { start } else { "{start}{joint}{spelled(rest, has_and)}" }
+}
+
+fn expect_read_in_full(number: Int) {
+  for has_and in [true, false] {
+    usual = spelled(number, has_and)
+    for text in [usual, usual.replace("-", " "), usual.replace(" ", "-").upper_ascii()] {
+      expect last_answer("hire at {text} dollars a day for 3 days")
+        == "${(3 * number).with_commas()}"
+      expect last_answer("{text} boxes at $1") == "${number.with_commas()}"
+    }
+  }
+}
+
+test "each number up to a thousand is the same in words as in digits" {
+  expect_read_in_full(each(0..=1000))
+}
+
+type Group = Int where 0 <= it <= 999
+
+test "any number below a million is the same in words as in digits" (
+  thousands: Group,
+  rest: Group,
+) {
+  expect_read_in_full(thousands * 1000 + rest)
+}
+
+test "a half adds half a unit, whichever side of the unit it's on" (count: Group) {
+  whole = each("{count}", spelled(count, true))
+  time = each("{whole} and a half hours", "{whole} hours and a half", "{whole} and one half hours")
+  expect last_answer(each("{time} at $2 an hour", "help, $2 an hour for {time} on Friday"))
+    == "${(2 * count + 1).with_commas()}"
+}
+
+test "thirds and quarters take their share" {
+  (count, (part, share)) = (each(1, 2, 3, 5), each(("third", 40), ("quarter", 30)))
+  top = each("{count} ", "{spelled(count, true)} ", "{spelled(count, true)}-")
+  fraction = "{top}{part}{if count > 1 { "s" } else { "" }}"
+  expect last_answer("rent: $120\nSam pays {fraction} of {each("$120", "the rent")}")
+    == "${count * share}"
 }
