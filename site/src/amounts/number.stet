@@ -102,6 +102,8 @@ pub fn Number.inverse(self) -> Number? {
 
 pub fn Number.over(self, divisor: Number) -> Number? { @times(try divisor.inverse()) }
 
+pub fn Number.halved(self) -> Number { @over(Number(2)) else panic("2 isn't zero") }
+
 // This is none for a negative power of zero.
 pub fn Number.power(self, exponent: Int) -> Number? {
   count = exponent.abs()

@@ -101,8 +101,8 @@ fn find_among(pieces: [Piece], scope: Scope, is_equation: Bool) -> Found? {
   // A count and a size aren't one number in "two 26 ft trucks".
   has_count_before = used[0].span.start < best[0].span.start
   gap = if has_count_before { pieces.count(piece => piece.span.end <= used[0].span.end) } else { 0 }
-  if has_split_number(pieces[..gap]) or has_split_number(pieces[gap..]) {
-    fail Mistake.unrelated_amounts
+  for part in [pieces[..gap], pieces[gap..]] {
+    if has_split_number(part, used) { fail Mistake.unrelated_amounts }
   }
 
   Found {
@@ -111,19 +111,28 @@ fn find_among(pieces: [Piece], scope: Scope, is_equation: Bool) -> Found? {
   }
 }
 
-// In "$1 200" or "1h30", it would be wrong to keep one number and ignore the other.
-fn has_split_number(pieces: [Piece]) -> Bool {
+// In "$1 200", "1h30" or "two fifty dollars", it would be wrong to keep one number and ignore the
+// other. Words can be ignored together, as in "taxi at seven thirty $25".
+fn has_split_number(pieces: [Piece], used: [Piece]) -> Bool {
   for at in 1..pieces.size {
     (first, second) = (pieces[at - 1], pieces[at])
-    are_numbers =
-      first.measure() is not none and second.measure() is not none and second.first.kind == :number
-    is_thousands = second.first.text.cut('.').0.size == 3
-    if are_numbers and (first.is_plain() or is_thousands or first.span.touches(second.span)) {
-      return true
-    }
+    if not may_be_one_number(first, second) { continue }
+    if first.first.kind != :word or used.has(first) or used.has(second) { return true }
   }
 
   false
+}
+
+fn may_be_one_number(first: Piece, second: Piece) -> Bool {
+  if first.measure() is none or second.measure() is none { return false }
+  if second.first.kind == :number {
+    is_thousands = second.first.text.cut('.').0.size == 3
+    return first.is_plain() or is_thousands or first.span.touches(second.span)
+  }
+
+  ends_in_words =
+    first.first.kind == :word or (first.first.kind == :number and first.span != first.first.span)
+  first.is_plain() and ends_in_words and words.number(second.first.text.cut('-').0) is not none
 }
 
 // "Book the truck and hotel" and "one of us drives" aren't calculations.

@@ -3,7 +3,7 @@ import ../amounts/measure { Measure }
 import ../amounts/number { Number }
 import ../amounts/quantity { Quantity }
 import ./formula { Total }
-import ./phrases { Phrase, read_amount, read_measure, read_period }
+import ./phrases { Phrase, read_amount, read_measure, read_period, read_unit_and_a_half }
 import ./piece { Mark, Meaning, Piece, Role }
 import ./scope { Scope }
 import ./tokens { Token, text_at }
@@ -50,22 +50,30 @@ table role_of(meaning: Meaning) -> Role {
 fn meaning_at(tokens: [Token], at: Size, previous: Meaning, scope: Scope) -> Phrase<Meaning> {
   token = tokens[at]
 
+  if read_unit_and_a_half(tokens, at, from => scope.name_at(tokens, from) is not none)
+      is some(amount) {
+    return meant(:operand(:amount(amount.value)), amount.next)
+  }
+
+  if one_unit_at(tokens, at, previous) is some(phrase) { return phrase }
+
   // Even where x is a name, it multiplies in "3 x 4".
   is_link = words.is_link(token.text) and previous is :operand(_) | :close
-  if one_unit_at(tokens, at, previous) is some(phrase) { return phrase }
   if not is_link and scope.name_at(tokens, at) is some(name) {
     return meant(:operand(:name(name.value.line, name.value.text)), name.next)
   }
 
   if read_amount(tokens, at, from => scope.name_at(tokens, from) is not none) is some(amount) {
-    if amount.value.measure.is_plain() and is_date_or_time(tokens, at) {
-      return meant(:word, at + 1)
+    number_end = if token.kind == :word { amount.next } else { at + 1 }
+    if amount.value.measure.is_plain() and is_date_or_time(tokens, at, number_end) {
+      return meant(:word, number_end)
     }
 
     return meant(:operand(:amount(amount.value)), amount.next)
   }
 
   total_at(tokens, at, scope)
+    else bare_share_at(tokens, at, scope)
     else percent_of_at(tokens, at)
     else suffix_at(tokens, at, previous)
     else operator_at(tokens, at)
@@ -75,8 +83,8 @@ fn meaning_at(tokens: [Token], at: Size, previous: Meaning, scope: Scope) -> Phr
 fn meant(meaning: Meaning, next: Size) -> Phrase<Meaning> { Phrase { value: meaning, next } }
 
 // As in "3 March", "March 3, 2027" or "9 am".
-fn is_date_or_time(tokens: [Token], at: Size) -> Bool {
-  (before, after) = (text_at(tokens, at - 1), text_at(tokens, at + 1))
+fn is_date_or_time(tokens: [Token], at: Size, next: Size) -> Bool {
+  (before, after) = (text_at(tokens, at - 1), text_at(tokens, next))
   is_year = before == "," and tokens[at].text.size == 4 and words.is_month(text_at(tokens, at - 3))
   is_year or words.is_month(before) or words.is_month(after) or after is "am" | "pm"
 }
@@ -85,7 +93,7 @@ fn lone_meaning(token: Token) -> Meaning {
   match token.text {
     "(" => :open
     ")" => :close
-    "half" => :operand(:amount(Quantity { size: Number(2).inverse() else panic("2 isn't zero") }))
+    "half" => :operand(:amount(Quantity { size: Number(1).halved() }))
     "twice" => :operand(:amount(Quantity { size: Number(2) }))
     else => if token.kind == :number { :bad_number } else { :word }
   }
@@ -96,6 +104,20 @@ fn one_unit_at(tokens: [Token], at: Size, previous: Meaning) -> Phrase<Meaning>?
   if tokens[at].text is not "a" | "an" or previous is not :operator(_) { return none }
   measure = try read_measure(tokens, at + 1)
   meant(:operand(:amount(Quantity(Number(1), measure.value))), measure.next)
+}
+
+// Reads "third of $1800", but not "third of March" or "first quarter of rent".
+fn bare_share_at(tokens: [Token], at: Size, scope: Scope) -> Phrase<Meaning>? {
+  if tokens[at].text is not "third" | "quarter" or text_at(tokens, at + 1) != "of" { return none }
+
+  before = text_at(tokens, at - 1)
+  is_in_a_series = words.is_ordinal(before) or before is "the" | "this" | "last" | "next" | "each"
+  has_whole = scope.name_at(tokens, at + 2) is not none
+    or read_amount(tokens, at + 2, _ => false)?.value.measure.is_plain() == false
+  if is_in_a_series or not has_whole { return none }
+
+  size = try Number(try words.denominator(tokens[at].text)).inverse()
+  meant(:operand(:amount(Quantity { size })), at + 1)
 }
 
 fn total_at(tokens: [Token], at: Size, scope: Scope) -> Phrase<Meaning>? {

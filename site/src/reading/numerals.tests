@@ -23,6 +23,42 @@ test "thirds, quarters and halves" {
     """)
 }
 
+test "other ways to write a number in words" {
+  expect_answers("""
+    two thousand, five hundred dollars => $2,500
+    hundred and five dollars => $105
+    two million five hundred thousand dollars => $2,500,000
+    two and a half thousand dollars => $2,500
+    two dozen and a half => 30
+    two-and-a-half hours in minutes => 150 min
+    an hour and a half in minutes => 90 min
+    $40 a day for a day and a half => $60
+    10 miles at a dollar and a half a mile => $15
+    three quarters of an hour at $40 an hour => $30
+    quarter of $1800 => $450
+    a third of the $1800 deposit => $600
+    """)
+}
+
+test "words that aren't one number aren't read as one" {
+  expect_answers("""
+    two hundred and three hundred => 500
+    two fifty dollars => broken
+    2 thousand five hundred dollars => broken
+    $50 and a half tank of gas => broken
+    twenty 5 gallon buckets $40 => $40
+    taxi at seven thirty $25 => $25
+    twenty third floor at $75 => $75
+    three-quarter bed at $200 => $200
+    March twenty five, van at $40 => $40
+    the third of March
+    first quarter of $1800 => $1,800
+    split it fifty-fifty
+    a few hundred dollars
+    thanks a million
+    """)
+}
+
 const ones = """
   zero one two three four five six seven eight nine ten eleven twelve thirteen fourteen fifteen
   sixteen seventeen eighteen nineteen

@@ -3,6 +3,7 @@ import ../amounts/measure { Measure }
 import ../amounts/number { Number }
 import ../amounts/quantity { Quantity }
 import ../amounts/unit { Unit }
+import ./numerals { read_numeral }
 import ./tokens { Token, text_at }
 import ./words
 
@@ -12,7 +13,7 @@ pub data Phrase<T> { value: T, next: Size }
 // `is_name` says whether a name begins at a position, so that "$90/people" divides by it.
 pub fn read_amount(tokens: [Token], at: Size, is_name: fn(Size) -> Bool) -> Phrase<Quantity>? {
   currency = leading_currency(tokens, at)
-  count = try read_count(tokens, if currency is none { at } else { at + 1 }, currency is not none)
+  count = try (if currency is none { read_count(tokens, at) } else { read_money(tokens, at + 1) })
   units = if currency is some(unit) {
     is_repeated = Unit.spelled(text_at(tokens, count.next)) == unit
     Phrase { value: Measure(unit), next: if is_repeated { count.next + 1 } else { count.next } }
@@ -22,17 +23,60 @@ pub fn read_amount(tokens: [Token], at: Size, is_name: fn(Size) -> Bool) -> Phra
     read_unit(tokens, count.next) else Phrase { value: Measure {}, next: count.next }
   }
 
-  measure = with_rates(tokens, units, is_name)
+  finish_amount(tokens, count.value, units, is_name)
+}
+
+// Reads "a day and a half" or "hour and a half", which have no number.
+pub fn read_unit_and_a_half(
+  tokens: [Token],
+  at: Size,
+  is_name: fn(Size) -> Bool,
+) -> Phrase<Quantity>? {
+  start = if tokens[at].text is "a" | "an" { at + 1 } else { at }
+  if text_at(tokens, start + 1) != "and" { return none }
+
+  units = try read_unit(tokens, start)
+  if has_half_after(tokens, units) {
+    finish_amount(tokens, Number(1), units, is_name)
+  } else {
+    none
+  }
+}
+
+fn finish_amount(
+  tokens: [Token],
+  count: Number,
+  units: Phrase<Measure>,
+  is_name: fn(Size) -> Bool,
+) -> Phrase<Quantity> {
+  has_half = has_half_after(tokens, units)
+  measure = with_rates(
+    tokens,
+    if has_half { Phrase { ..units, next: units.next + 3 } } else { units },
+    is_name,
+  )
   with_smaller_parts(tokens, Phrase {
-    value: Quantity(count.value, measure.value),
+    value: Quantity(if has_half { count.plus(Number(1).halved()) } else { count }, measure.value),
     next: measure.next,
   })
+}
+
+// The half is of something else in "3 days and a half hour" and "$50 and a half tank of gas".
+fn has_half_after(tokens: [Token], units: Phrase<Measure>) -> Bool {
+  [link, one, half, ..] = tokens[units.next..] else return false
+  if link.text != "and" or one.text is not "a" | "one" or half.text != "half" { return false }
+
+  after = units.next + 3
+  is_of_a_thing =
+    text_at(tokens, after) == "of" or (is_noun(tokens, after) and read_rate(tokens, after) is none)
+  has_own_unit = read_unit(tokens, after) is not none and text_at(tokens, after) != "in"
+  not has_own_unit and not (units.value.has_money() and is_of_a_thing)
 }
 
 // Adds the rest of "5 ft 10 in" or "1 hour 30 min".
 fn with_smaller_parts(tokens: [Token], take start: Phrase<Quantity>) -> Phrase<Quantity> {
   var whole = start
-  while read_count(tokens, whole.next, false) is some(count)
+  while read_count(tokens, whole.next) is some(count)
       and read_unit(tokens, count.next) is some(units) {
     is_smaller = units.value.size().over(whole.value.measure.size())?.is_fraction() == true
     if not is_smaller or read_rate(tokens, units.next) is not none { break }
@@ -64,17 +108,24 @@ fn is_preposition(tokens: [Token], at: Size) -> Bool {
     and (next.text == "%" or (next.kind == :word and not words.is_link(next.text)))
 }
 
-fn read_count(tokens: [Token], at: Size, is_money: Bool) -> Phrase<Number>? {
+fn read_count(tokens: [Token], at: Size) -> Phrase<Number>? {
   token = try tokens.get(at)
-  if not is_money and read_fraction(tokens, at) is some(fraction) { return fraction }
+  if read_fraction(tokens, at) is some(fraction) { return fraction }
 
-  number = try read_number(token)
-  if not is_money and read_fraction(tokens, at + 1) is some(part) and part.value.is_fraction() {
-    return Phrase { ..part, value: number.plus(part.value) }
+  digits: Number? = if token.kind == :number { try read_number(token) } else { none }
+  count = try read_numeral(tokens, at, digits)
+  if read_fraction(tokens, count.next) is some(part) and part.value.is_fraction() {
+    return Phrase { ..part, value: count.value.plus(part.value) }
   }
 
+  count
+}
+
+// Reads what follows a currency's sign.
+fn read_money(tokens: [Token], at: Size) -> Phrase<Number>? {
+  number = try read_number(tokens[at])
   suffix = text_at(tokens, at + 1)
-  factor = words.multiplier(if is_money and suffix == "m" { "million" } else { suffix })
+  factor = words.multiplier(if suffix == "m" { "million" } else { suffix })
     else return Phrase { value: number, next: at + 1 }
   Phrase { value: number.times(Number(factor)), next: at + 2 }
 }

@@ -3,12 +3,36 @@ import ../amounts/measure { Measure }
 import ../amounts/unit { Unit }
 import ./formula { Level, Operator }
 
-const number_words: List<Text> = [
+const below_twenty: List<Text> = [
   "zero", "one", "two", "three", "four", "five", "six", "seven", "eight", "nine", "ten", "eleven",
-  "twelve",
+  "twelve", "thirteen", "fourteen", "fifteen", "sixteen", "seventeen", "eighteen", "nineteen",
 ]
 
-pub fn number(word: Str) -> Int? { number_words.find_where(known => known == word) }
+const tens: List<Text> = [
+  "twenty", "thirty", "forty", "fifty", "sixty", "seventy", "eighty", "ninety",
+]
+
+const numbers = index_numbers()
+
+fn index_numbers() -> Map<Text, Int> {
+  var values = Map<Text, Int>()
+  for value, word in below_twenty { values[word] = value }
+  for at, word in tens { values[word] = 20 + 10 * at }
+  values
+}
+
+pub fn number(word: Str) -> Int? { numbers.get(word) }
+
+pub table denominator(word: Str) -> Int? {
+  "third" or "thirds"     => 3
+  "quarter" or "quarters" => 4
+  else                    => none
+}
+
+pub fn is_ordinal(word: Str) -> Bool {
+  word is "first" | "second" | "third" | "fourth" | "fifth" | "sixth" | "seventh" | "eighth"
+    | "ninth"
+}
 
 pub table multiplier(word: Str) -> Int? {
   "dozen"           => 12
