@@ -4,6 +4,7 @@ import ../sheet/sheet { calculate }
 const vocabulary = """
   a: b = a b x van é İ 0 2 200 ½ $ $4 8% % days miles ° ft sq h each monthly + - * / ^ ( ) , . //
   at for of off and in per on with by less half twice rounded split total March one
+  twenty hundred thirds quarter subtotal ' " ” ‘
   """
 
 test "the stretches of a jumbled line are that line, with nothing lost or repeated" {

@@ -6,6 +6,9 @@ test "a mark straight after a number is feet or inches" {
     80” in cm => 203.2 cm
     26' truck at $40 a day for 3 days => $120
     55" TV box $22 => $22
+    5'-10" in cm => 177.8 cm
+    “ Flat 4” => 4
+    “a 55” TV” at $400 => broken
     """)
 }
 

@@ -1,5 +1,6 @@
 // Splits a line into words, numbers and signs.
 import unicode
+import ./quotes { with_marks_as_units }
 import ./words
 
 // A stretch of a line, in bytes.
@@ -7,7 +8,7 @@ pub data Span { start: Size, end: Size }
 
 pub type TokenKind = word | number | sign
 
-// `text` is in lower case.
+// `text` is in lower case, and spells out a mark for feet or inches.
 pub data Token { kind: TokenKind, text: Text, span: Span }
 
 pub fn Span.through(self, last: Span) -> Span { Span { start: @start, end: last.end } }
@@ -28,7 +29,7 @@ pub fn tokenize(line: Str) -> List<Token> {
     start += size
   }
 
-  tokens
+  with_marks_as_units(tokens)
 }
 
 // The text of a token, or "" past either end of the line.
