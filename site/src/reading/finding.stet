@@ -117,7 +117,10 @@ fn has_split_number(pieces: [Piece], used: [Piece]) -> Bool {
   for at in 1..pieces.size {
     (first, second) = (pieces[at - 1], pieces[at])
     if not may_be_one_number(first, second) { continue }
-    if first.first.kind != :word or used.has(first) or used.has(second) { return true }
+
+    is_aside = first.first.kind == :word and not used.has(first) and not used.has(second)
+    needs_no_count = second.first.kind == :word or (used is [only] and only.is_money())
+    if not (is_aside and needs_no_count) { return true }
   }
 
   false

@@ -47,6 +47,7 @@ test "words that aren't one number aren't read as one" {
     2 thousand five hundred dollars => broken
     $50 and a half tank of gas => broken
     twenty 5 gallon buckets $40 => $40
+    two 26 ft trucks, $40 a day for 3 days => broken
     taxi at seven thirty $25 => $25
     twenty third floor at $75 => $75
     three-quarter bed at $200 => $200
