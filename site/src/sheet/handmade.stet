@@ -1,9 +1,10 @@
 // Decides which lines a total that was written by hand already contains.
+import ../amounts/number { Number }
 import ../amounts/quantity { Quantity }
 import ../reading/lines { Line }
 import ./contents { Contents }
 import ./sheet { Row }
-import ./totals { Answer, Entry, choose }
+import ./totals { Answer, Entry }
 
 // It contains the lines above it, as any total does. With no lines of its own, it either repeats
 // what's been totaled already or begins a bill.
@@ -107,6 +108,8 @@ fn Handmade.as_repeat_of_section(self) -> Contents? {
 
 // To match just one earlier section may be chance, as when two days cost the same.
 fn Handmade.as_repeat_of_all_sections(self) -> Contents? {
+  if @section_start == 0 { return none }
+
   whole = try @total_between(0, @above.size)
   lines = whole.contents.totaled.keys()
   spans_sections = @above[try lines.min()..try lines.max()].any(row => row.line.content == :heading)
@@ -131,12 +134,16 @@ fn Handmade.entries_between(self, start: Size, end: Size) -> List<Entry> {
   entries
 }
 
-// This is none if a total of these lines would have no answer.
+// What some lines come to, if there are any. A real total also compares each pair of lines for an
+// overlap, which is too slow to do for every total that's written by hand.
 fn Handmade.total_between(self, start: Size, end: Size) -> Answer? {
-  total = choose(@entries_between(start, end), start, @amount.measure)
-      .sum(@amount.measure) catch _ {
-    return none
+  var size = Number(0), contents = Contents { form: :same }
+  for entry in reverse @entries_between(start, end) {
+    if entry.restates_lines_from(start) or contents.holds(entry.line) { continue }
+    size = size.plus(entry.quantity.size)
+    contents.count(entry.line, entry.contents)
   }
 
-  if total.contents.totaled.is_empty() { none } else { total }
+  if contents.totaled.is_empty() { return none }
+  Answer { quantity: Quantity { size, measure: @amount.measure }, contents }
 }
