@@ -15,7 +15,7 @@ pub type Mistake =
   | price_range
   | size_or_quantity
   | count_or_side
-  | size_after_price(price: Measure, size: Measure)
+  | size_times_price(price: Measure, size: Measure)
   | too_long
 
 type Gatherer {

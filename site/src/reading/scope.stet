@@ -65,6 +65,7 @@ pub fn Scope.measure_of(self, formula: Formula) -> Measure? {
       (left, right) = (try @measure_of(first), try @measure_of(second))
       match operator {
         :times | :of | :lasting => left.times(right)
+        :at if left.is_count() or right.is_per(left) => left.times(right)
         :over | :split => left.times(right.power(-1))
         :power if left.is_plain() => left
         else => none

@@ -86,7 +86,7 @@ fn Product.pieces_without_sizes(self) -> List<Piece> {
   pieces
 }
 
-// Half of a division can't be left out, so there it's for the arithmetic to refuse the size.
+// Half of a division can't be left out.
 fn Product.ignores(self, at: Size) -> Bool {
   at < @price and @is_size(at) and not @factors[..@price].any(factor => factor.divides())
 }
@@ -120,15 +120,16 @@ fn Product.converts(self, at: Size) -> Bool {
 fn Product.refuse_doubtful_sizes(self, line: [Piece]) {
   price = @factors[@price].measure
   for at, factor in @factors {
-    if at > @price {
-      if factor.multiplies() and @is_size(at) {
-        fail Mistake.size_after_price(price, factor.measure)
-      }
+    if at > @price and not factor.multiplies() { continue }
+
+    if @is_size(at) and not @ignores(at) {
+      fail Mistake.size_times_price(price, factor.measure)
     } else if @ignores(at) {
       if @has_bare_side(at) and not @has_plural_after(factor.span(), line) {
         fail Mistake.count_or_side
       }
-    } else if not price.without(:item).is_rate()
+    } else if at < @price
+        and not price.without(:item).is_rate()
         and factor.measure.is_length_or_area()
         and has_noun_after(factor.span(), line)
         and not @converts(at) {

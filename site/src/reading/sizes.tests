@@ -83,6 +83,8 @@ test "sizes and counts in other arrangements" {
     10 x 10 ft unit at $89 a month => broken
     less 26 ft truck at $40 a day for 3 days => -$120
     26 ft / 2 at $40 a day => broken
+    26 ft / 2 * $40 a day => broken
+    26 ft * (2 at $40 a day) => $80/day
     """)
 }
 

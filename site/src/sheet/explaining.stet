@@ -89,7 +89,7 @@ fn mistake_trouble(mistake: Mistake) -> Trouble {
       "size or count?",
       "For a size, give each side its unit, as in “10 ft x 10 ft”. For a count, write “2 trucks at $40 a day”.",
     )
-    :size_after_price(price, size) => refusal_trouble(:not_a_rate(price, size))
+    :size_times_price(price, size) => refusal_trouble(:not_a_rate(price, size))
     :too_long => trouble("too long", "This is too much for one line. Split it into several.")
   }
 }
