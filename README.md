@@ -21,6 +21,11 @@ It's a web page with no server, written in Stet. Stet's pages are experimental, 
     stet prove
     stet release        # writes the site to site/dist
 
+## Open questions
+
+- **Does "a bottle" name a price's unit?** For now, any unit that the page doesn't know means "each". So `500 kWh at 30 cents a unit` rightly multiplies by 500, but `750 ml wine at $12 a bottle` multiplies by 750. Write `750 ml wine: $12`.
+- **Is the dash in `truck total - $200` a minus?** For now it is, as in `subtotal - $20`. Write `truck total: $200` for a total by hand.
+
 ## Totals
 
 - **A total over mixed units adds the money,** and says in the margin how many lines it skipped. Failing that it prefers rates of money, then other units, other rates, plain numbers and percentages. Between two of one rank, such as miles and hours or dollars and euros, it has no answer until you write `total in hours`.
