@@ -13,7 +13,7 @@ pub fn with_marks_as_units(take tokens: List<Token>) -> List<Token> {
     closes = (is_in_single and token.text is "'" | "’")
       or (is_in_double and token.text is `"` | "”" and not is_closed_later[at])
 
-    if not closes and unit_at(tokens, at) is some((text, size)) {
+    if not closes and (unit_at(tokens, at) else decade_at(tokens, at)) is some((text, size)) {
       kept.push(Token { kind: :word, text, span: token.span.through(tokens[at + size - 1].span) })
       at += size
       continue
@@ -76,9 +76,14 @@ fn may_open(tokens: [Token], at: Size) -> Bool {
   tokens[at].text is "'" | "‘" | `"` and is_attached(tokens, at + 1) and not ends_a_word
 }
 
-// The apostrophe of 'til or '90s opens no quotation.
-fn is_clipped(word: Str) -> Bool {
-  word is "til" | "till" | "em" | "cause" or (word.size == 3 and word.ends_with("0s"))
+// The apostrophe of 'til opens no quotation.
+fn is_clipped(word: Str) -> Bool { word is "til" | "till" | "em" | "cause" }
+
+// '90s is one word, and not a quotation that begins with 90 seconds.
+fn decade_at(tokens: [Token], at: Size) -> (Text, Size)? {
+  [mark, years, plural, ..] = tokens[at..] else return none
+  is_decade = is_single(mark) and years.kind == :number and plural.text == "s"
+  if is_decade { ("'{years.text}s", 3) } else { none }
 }
 
 // For each token, whether the next double mark that can't be inches closes a quotation. That's how
