@@ -6,6 +6,7 @@ import ./words
 // Whether a caption calls its line a total or a subtotal, whichever `word` says.
 pub fn calls_it(word: Str, caption: [Token], scope: Scope) -> Bool {
   for at, token in caption {
+    if not token.text.contains("total") { continue }
     if words_in([token]).has(word) and not is_about_another(caption, at, scope) { return true }
   }
 

@@ -95,7 +95,7 @@ fn find_among(pieces: [Piece], scope: Scope, is_equation: Bool) -> Found? {
     fail Mistake.unrelated_amounts
   }
 
-  earlier = all_runs.filter(run => run[0].span.start < best[0].span.start)
+  earlier = all_runs[..all_runs.count(run => run[0].span.start < best[0].span.start)]
   used = without_sizes(best, earlier, pieces, scope)
 
   // A count and a size aren't one number in "two 26 ft trucks".

@@ -14,6 +14,12 @@ type Numeral { parts: List<Text> = [], token_ends: List<Size> = [] }
 
 // `digits` is the value of the first token, if that's in digits.
 pub fn read_numeral(tokens: [Token], at: Size, digits: Number?) -> Phrase<Number>? {
+  // This is asked at every word and every number, and few have anything to read.
+  first_word = text_at(tokens, if digits is none { at } else { at + 1 })
+  if not first_word.has('-') and not may_be_in_a_number(first_word) {
+    return Phrase { value: try digits, next: at + 1 }
+  }
+
   numeral = Numeral(tokens[at..])
   whole = if digits is some(value) {
     Phrase { value, next: 1 }
