@@ -64,6 +64,20 @@ test "a total says in the margin that it passed over those written by hand" {
   expect working(tab)[2] == "From lines 1, 2, 4 and 6. Skips lines 3 and 5 (totaled by hand)."
 }
 
+test "a total lights up the costs that were built on a total of miles, and skips only the miles" {
+  tab = open_with("""
+    hire $120
+    total distance = 420 miles
+    fuel: total distance at 10 mpg at $3.80 a gallon
+    mileage: total distance at $0.99 a mile
+    total
+    """)
+  tab.hover(answer(5))
+  expect margin(tab)[4] == "$695.40" and tab.texts(css(".skips")) == ["skips 1 line"]
+  expect lines_in(tab, "source") == ["1", "3", "4"]
+  expect working(tab)[2] == "From lines 1, 3 and 4. Skips line 2 (other units)."
+}
+
 test "the keyboard can point too, until Escape or an edit" {
   set_time_limit(120s)
   tab = open_with(move)
