@@ -49,3 +49,74 @@ test "what's built on a total of money is skipped, even by way of another unit" 
   expect ending("hire $120, fuel $80, truck total: $200, truck total / 2, boxes $40, total")
     == "$240"
 }
+
+// Ten of any of these, times its factor, is $20.
+table Fact | unit: Str         | factor: Str {
+  miles    | "miles"           | "$2 a mile"
+  hours    | "hours"           | "$2 an hour"
+  weight   | "kg"              | "$2 a kg"
+  boxes    | "boxes"           | "$2"
+  rent     | "dollars a month" | "2 months"
+  euros    | "euros"           | "2 dollars per euro"
+}
+
+type Totaling = typed | typed_below_its_lines | by_the_page
+
+// What's done with a cost that was built on a total of facts.
+type Use = nothing | marked_up | paired | matched | doubled | totaled_by_hand
+
+type Jotting =
+  | facts(Fact, Totaling)
+  | built_cost(pick: u8, Use)
+  | cost
+  | total
+  | total_by_way_of_days
+
+test "a total is the plain sum of its costs, whatever other totals they're built on" (
+  first: (Fact, Totaling),
+  jottings: List<Jotting>,
+) {
+  var lines: List<Text> = ["tape $7", "bill = total"], costs = List<Text>(), sum = 7
+  for at, jotting in [Jotting.facts(first.0, first.1)] + jottings {
+    match jotting {
+      :facts(fact, totaling) => {
+        if totaling != :typed { lines.extend(["total", "4 {fact.unit}", "6 {fact.unit}"]) }
+        (name, amount) = if totaling == :by_the_page {
+          ("f{at}", "subtotal")
+        } else {
+          ("total f{at}", "10 {fact.unit}")
+        }
+
+        lines.push("{name} = {amount}")
+        costs.push("{name} * {fact.factor}")
+      }
+      :built_cost(pick, use) => {
+        cost = costs[pick % costs.size]
+        (sequel, both) = match use {
+          :nothing => ("", 20)
+          :marked_up => ("c{at} + 10%", 22)
+          :paired => ("d{at}: {cost}\nboth = c{at} + d{at}", 40)
+          :matched => ("deposit = c{at} + $5", 45)
+          :doubled => ("2 * c{at}", 60)
+          :totaled_by_hand => ("toll $5\njob{at} total = c{at} + $5", 25)
+        }
+
+        lines.extend(["c{at}: {cost}", sequel])
+        sum += both
+      }
+      :cost => {
+        lines.push("tape $7")
+        sum += 7
+      }
+      :total => lines.push("bill = total in dollars")
+      :total_by_way_of_days => lines.extend(["share = bill / 3 days", "share * 7 days"])
+    }
+  }
+
+  note = lines.join("\n")
+  expect last_answer("{note}\ntotal in dollars") == "${sum.with_commas()}"
+
+  // A line that adds such a cost to a total of money is counted in that total's place.
+  expect last_answer("{note}\nbill = total in dollars\nbill + {costs[0]}\ntotal in dollars")
+    == "${(sum + 20).with_commas()}"
+}
