@@ -25,11 +25,13 @@ It's a web page with no server, written in Stet. Stet's pages are experimental, 
 
 - **Does "a bottle" name a price's unit?** For now, any unit that the page doesn't know means "each". So `500 kWh at 30 cents a unit` rightly multiplies by 500, but `750 ml wine at $12 a bottle` multiplies by 750. Write `750 ml wine: $12`.
 - **Is the dash in `truck total - $200` a minus?** For now it is, as in `subtotal - $20`. Write `truck total: $200` for a total by hand.
+- **Are euros another kind of thing than dollars?** For now they are, as they are for `+`. So after a total in euros and `total at 1.10 dollars per euro`, `total in dollars` counts that line, and a bare `total` is still the euros.
 
 ## Totals
 
 - **A total over mixed units adds the money,** and says in the margin how many lines it skipped. Failing that it prefers rates of money, then other units, other rates, plain numbers and percentages. Between two of one rank, such as miles and hours or dollars and euros, it has no answer until you write `total in hours`.
 - **A part of a subtotal is a new cost,** as `8% of subtotal` and `subtotal * 0.5` are. `subtotal + 8%` and `subtotal - $20` are counted in the subtotal's place. `total / 3`, `subtotal * 1.08` and `budget - total` are skipped, and the margin says so.
+- **A line is skipped for being built on a total only if that total measures what's being totaled,** whether you typed it or the page worked it out. So a total of money counts each cost that's built on a total of miles, hours, weight, plain numbers or dollars a month, as if that were any other name. What's built on a total of money stays so through other units and their totals, so after `daily = total / 3 days`, `daily * 7 days` is skipped.
 - **Some lines that use a name are new costs.** `12 * price` and `deposit = rent + $200` are counted as well as the lines that they name, so write a unit price as `$3 each` to keep it out of a total. `price + 8%`, `both = van + fuel` and an unnamed `rent + $200` are counted in place of the lines that they name.
 - **"Total" or "subtotal" anywhere before a line's own amount makes it a total written by hand,** as in `truck total: $200` or `total so far $240`. A later total counts the lines above it instead, and says in the margin that it skipped it. After the amount, as in `hotel $258 total`, the word leaves the line a cost. So does one that speaks of another line, as in `tax on the total: $16`.
   - A total written by hand stands for the lines back to the last total of any kind, whether or not it matches them. A "total" that's of nothing in particular, such as `total so far`, stands for the section. What's built on it, such as `truck total + 8%`, is skipped with it.
@@ -58,9 +60,13 @@ The proofs begin once a line has been read. Reading, which covers digits, units,
 - Proved: a line is held up if, and only if, it depends on a line that's broken or held up.
 - Only tested: that every other line keeps the very answer that it had, on generated notes.
 
-**A total never counts a subtotal twice, whether the page worked it out or you typed it.** Each answer carries a record of the lines that it contains.
+**A total never counts a subtotal twice, whether the page worked it out or you typed it.** Each answer carries a record of the lines that it contains, for each kind of total that it's built on.
 - Proved, going by those records: a total never counts a line along with one that contains it, nor two lines that share part of a subtotal, nor a subtotal of its own lines. It leaves out no ordinary line in its units unless that overlaps a line that it counted. Its choice of lines fails only if two of them overlap.
 - Only tested: keeping those records, finding where a section begins, and telling which lines are totals written by hand and what they contain. Totals on generated notes are compared with a plain sum.
+
+**A total never leaves out a cost because it was worked out from a total of some other kind of thing.**
+- Proved, going by the same records: a total counts each line in its units that's built on no total of that kind, unless a counted line contains it, or it contains a counted line by name.
+- Only tested: recording which kinds of total a line is built on, and choosing the units of a total that doesn't give them.
 
 **A size never multiplies a price that's for a different kind of unit.**
 - Proved: with "at", an amount in one unit goes with a price per one unit if, and only if, the two units measure the same thing. Money and percentages aren't sizes.

@@ -1,4 +1,5 @@
 // Tracks which earlier lines an amount already contains, so that a total doesn't count them again.
+// One record is for totals of one kind, such as those of miles, and knows of no others.
 
 // How an amount stands to the totals that it came from.
 pub type Form =

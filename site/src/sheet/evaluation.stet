@@ -4,7 +4,8 @@ import ../amounts/quantity { Quantity, Refusal }
 import ../reading/formula { Change, Formula, Operator, Total }
 import ../reading/runs { Mistake }
 import ./contents { Contents }
-import ./totals { Answer, Entry, Mixture, Overlap, Skip, choose, main_measure }
+import ./makeup { Makeup }
+import ./totals { Answer, Input, Mixture, Overlap, Skip, Sum, main_measure, tally_of }
 
 pub type Problem =
   | misread(Mistake)
@@ -17,7 +18,7 @@ pub type Problem =
 pub data Trail { sources: Set<Size> = Set(), skipped: List<Skip> = [] }
 
 // `inputs` has to have each line that the formula names.
-pub fn evaluate(formula: Formula, inputs: [Entry], edit trail: Trail) -> Answer {
+pub fn evaluate(formula: Formula, inputs: [Input], edit trail: Trail) -> Answer {
   answer_to(formula, inputs, edit trail) catch failure {
     match failure {
       Refusal(refusal) => fail Problem.refused(refusal)
@@ -28,13 +29,13 @@ pub fn evaluate(formula: Formula, inputs: [Entry], edit trail: Trail) -> Answer 
   }
 }
 
-fn answer_to(formula: Formula, inputs: [Entry], edit trail: Trail) -> Answer {
+fn answer_to(formula: Formula, inputs: [Input], edit trail: Trail) -> Answer {
   answer = match formula {
     :amount(quantity) => Answer { quantity }
     :name(line, _) => {
-      input = inputs.first_where(entry => entry.line == line) else panic("a named line is an input")
+      input = inputs.first_where(named => named.line == line) else panic("a named line is an input")
       trail.sources.add(line)
-      Answer { quantity: input.quantity, contents: input.contents.by_name(line) }
+      Answer { quantity: input.quantity, makeup: input.makeup.map(inside => inside.by_name(line)) }
     }
     :total(total) => add_up(total, inputs, edit trail)
     :changed(inner, change) => changed(answer_to(inner, inputs, edit trail), change)
@@ -43,7 +44,7 @@ fn answer_to(formula: Formula, inputs: [Entry], edit trail: Trail) -> Answer {
       right = answer_to(second, inputs, edit trail)
       Answer {
         quantity: apply(operator, left.quantity, right.quantity),
-        contents: contents_after(operator, left, right),
+        makeup: makeup_after(operator, left, right),
       }
     }
   }
@@ -52,21 +53,31 @@ fn answer_to(formula: Formula, inputs: [Entry], edit trail: Trail) -> Answer {
   answer
 }
 
-fn add_up(total: Total, inputs: [Entry], edit trail: Trail) -> Answer {
-  entries = inputs.filter(entry => entry.line >= total.first_line)
+fn add_up(total: Total, inputs: [Input], edit trail: Trail) -> Answer {
+  covered = inputs.filter(input => input.line >= total.first_line)
   measure =
-    total.measure else main_measure(entries, total.first_line) else fail Problem.nothing_to_total
-  tally = choose(entries, total.first_line, measure)
+    total.measure else main_measure(covered, total.first_line) else fail Problem.nothing_to_total
+  tally = tally_of(covered, total.first_line, measure)
   if tally.counted.is_empty() { fail Problem.nothing_to_total }
 
   for entry in tally.counted { trail.sources.add(entry.line) }
   trail.skipped = tally.skipped.reversed()
-  tally.sum(measure)
+
+  Sum { quantity, contents } = tally.sum(measure)
+  var makeup = Makeup()
+  for input in covered {
+    if contents.totaled.has(input.line) { makeup.build_on(input.line, input.makeup) }
+  }
+
+  Answer { quantity, makeup: makeup.as_total(measure, contents) }
 }
 
 fn changed(answer: Answer, change: Change) -> Answer {
   match change {
-    :negate => Answer { quantity: answer.quantity.negated(), contents: answer.contents.reworked() }
+    :negate => Answer {
+      quantity: answer.quantity.negated(),
+      makeup: answer.makeup.map(contents => contents.reworked()),
+    }
     :convert(measure) => Answer { ..answer, quantity: answer.quantity.converted_to(measure) }
     :round(rounding) => Answer { ..answer, quantity: answer.quantity.rounded(rounding) }
   }
@@ -95,17 +106,24 @@ fn apply(operator: Operator, left: Quantity, right: Quantity) -> Quantity {
   }
 }
 
-fn contents_after(operator: Operator, left: Answer, right: Answer) -> Contents {
+fn makeup_after(operator: Operator, left: Answer, right: Answer) -> Makeup {
+  // A part of a subtotal, such as a tax or a tip, is a new charge.
+  if operator is :times | :of | :at and (is_rate_of(left, right) or is_rate_of(right, left)) {
+    return Makeup()
+  }
+
+  left.makeup.joined(right.makeup, (first, second) => contents_after(operator, first, second))
+}
+
+fn contents_after(operator: Operator, left: Contents, right: Contents) -> Contents {
   match operator {
-    :plus => left.contents.plus(right.contents)
-    :minus => left.contents.plus(right.contents.reworked())
-    :off => right.contents.plus(left.contents.reworked())
-    // A part of a subtotal, such as a tax or a tip, is a new charge.
-    :times | :of | :at if is_rate_of(left, right) or is_rate_of(right, left) => Contents {}
-    else => left.contents.plus(right.contents).reworked()
+    :plus => left.plus(right)
+    :minus => left.plus(right.reworked())
+    :off => right.plus(left.reworked())
+    else => left.plus(right).reworked()
   }
 }
 
 fn is_rate_of(factor: Answer, whole: Answer) -> Bool {
-  factor.quantity.is_share() and not whole.contents.totaled.is_empty()
+  factor.quantity.is_share() and whole.makeup.is_built_on_a_total()
 }

@@ -4,12 +4,13 @@ import ../amounts/quantity { Quantity }
 import ../reading/lines { Line }
 import ./contents { Contents }
 import ./sheet { Row }
-import ./totals { Answer, Entry }
+import ./totals { Answer, Entry, Sum }
 
 // It contains the lines above it, as any total does. With no lines of its own, it either repeats
 // what's been totaled already or begins a bill.
 pub fn handmade_contents(line: Line, answer: Answer, above: [Row], first_line: Size) -> Contents {
-  if not answer.contents.totaled.is_empty() { return answer.contents }
+  own = answer.makeup.contents_for(answer.quantity.measure)
+  if not own.totaled.is_empty() { return own }
 
   // Other sections are tried last, so that a broken line there can't change this section's total.
   total = Handmade(line.subject, answer.quantity, above)
@@ -19,7 +20,7 @@ pub fn handmade_contents(line: Line, answer: Answer, above: [Row], first_line: S
     else total.as_repeat_by_amount()
     else total.as_repeat_of_section()
     else total.as_repeat_of_all_sections()
-    else Contents { ..answer.contents, totaled: Set.of([above.size]) }
+    else Contents { ..own, totaled: Set.of([above.size]) }
 }
 
 type Handmade { subject: Str, amount: read Quantity, above: [Row], section_start: Size }
@@ -124,8 +125,9 @@ fn Handmade.is_total(self, line: Size) -> Bool {
 
 // Only the lines that measure what this total does have a bearing on it.
 fn Handmade.entry(self, line: Size) -> Entry? {
-  entry = try @above[line].entry(line)
-  if entry.quantity.measure.belongs_with(@amount.measure) { entry } else { none }
+  input = try @above[line].input(line)
+  if not input.quantity.measure.belongs_with(@amount.measure) { return none }
+  input.entry_for(@amount.measure)
 }
 
 fn Handmade.entries_between(self, start: Size, end: Size) -> List<Entry> {
@@ -136,7 +138,7 @@ fn Handmade.entries_between(self, start: Size, end: Size) -> List<Entry> {
 
 // What some lines come to, if there are any. A real total also compares each pair of lines for an
 // overlap, which is too slow to do for every total that's written by hand.
-fn Handmade.total_between(self, start: Size, end: Size) -> Answer? {
+fn Handmade.total_between(self, start: Size, end: Size) -> Sum? {
   var size = Number(0), contents = Contents { form: :same }
   for entry in reverse @entries_between(start, end) {
     if entry.restates_lines_from(start) or contents.holds(entry.line) { continue }
@@ -145,5 +147,5 @@ fn Handmade.total_between(self, start: Size, end: Size) -> Answer? {
   }
 
   if contents.totaled.is_empty() { return none }
-  Answer { quantity: Quantity { size, measure: @amount.measure }, contents }
+  Sum { quantity: Quantity { size, measure: @amount.measure }, contents }
 }

@@ -5,7 +5,7 @@ import ../reading/scope { Scope }
 import ./contents { Contents }
 import ./evaluation { Problem, Trail, evaluate }
 import ./handmade { handmade_contents }
-import ./totals { Answer, Entry }
+import ./totals { Answer, Input }
 
 pub type Outcome =
   | blank  // The line has no calculation.
@@ -18,10 +18,10 @@ pub data Row { line: Line, outcome: Outcome, trail: Trail = Trail {} }
 pub fn Row.lacks_answer(self) -> Bool { @outcome is :broken(_) | :waiting(_) }
 pub fn Row.is_total(self) -> Bool { @line.content is :calculation(:total(_)) }
 
-pub fn Row.entry(self, line: Size) -> Entry? {
+pub fn Row.input(self, line: Size) -> Input? {
   :answered(answer) = @outcome else return none
   is_handmade = @line.stands_for_lines_from is not none
-  Entry { line, quantity: answer.quantity, contents: answer.contents, is_handmade }
+  Input { line, quantity: answer.quantity, makeup: answer.makeup, is_handmade }
 }
 
 // A formula depends on the lines that it names, and on those that its totals range over, apart
@@ -70,15 +70,14 @@ fn work_out(take line: Line, above: [Row]) -> Row {
   }
 
   :answered(answer) = outcome else return Row { line, outcome, trail }
-  contents = if line.stands_for_lines_from is some(first_line) {
-    handmade_contents(line, answer, above, first_line)
-  } else if is_second_cost(line, answer.contents) {
-    Contents {}
+  makeup = if line.stands_for_lines_from is some(first_line) {
+    contents = handmade_contents(line, answer, above, first_line)
+    answer.makeup.as_total(answer.quantity.measure, contents)
   } else {
-    answer.contents
+    answer.makeup.map(inside => if is_second_cost(line, inside) { Contents {} } else { inside })
   }
 
-  Row { line, outcome: :answered(Answer { ..answer, contents }), trail }
+  Row { line, outcome: :answered(Answer { ..answer, makeup }), trail }
 }
 
 // "deposit = rent + $200" is paid as well as the rent, unlike "price + 8%" or "both = van + fuel".
@@ -96,11 +95,11 @@ fn is_second_cost(line: Line, contents: Contents) -> Bool {
 
 // The formula is given only the answers that it needs, so no other line can affect it.
 fn outcome_of(formula: Formula, above: [Row], edit trail: Trail) -> Outcome {
-  var inputs = List<Entry>()
+  var inputs = List<Input>()
   for number, row in above {
     if not needs(formula, number, row) { continue }
     if row.lacks_answer() { return :waiting(number) }
-    if row.entry(number) is some(entry) { inputs.push(entry) }
+    if row.input(number) is some(input) { inputs.push(input) }
   }
 
   :answered(evaluate(formula, inputs, edit trail) catch problem { return :broken(problem) })

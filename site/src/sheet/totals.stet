@@ -3,11 +3,23 @@ import ../amounts/measure { Measure }
 import ../amounts/number { Number }
 import ../amounts/quantity { Quantity }
 import ./contents { Contents }
+import ./makeup { Makeup }
 
-pub data Answer { quantity: Quantity, contents: Contents = Contents {} }
+pub data Answer { quantity: Quantity, makeup: Makeup = Makeup() }
 
 // A line that has an answer. It `is_handmade` if it's a total that was written by hand.
+pub data Input { line: Size, quantity: Quantity, makeup: Makeup, is_handmade: Bool = false }
+
+// Such a line, as it is to a total of one kind.
 pub data Entry { line: Size, quantity: Quantity, contents: Contents, is_handmade: Bool = false }
+
+pub fn Input.entry_for(self, measure: Measure) -> Entry {
+  contents = @makeup.contents_for(measure)
+  Entry { line: @line, quantity: @quantity, contents, is_handmade: @is_handmade }
+}
+
+// What some entries come to.
+pub data Sum { quantity: Quantity, contents: Contents }
 
 // Why a total didn't count a line.
 pub type Reason =
@@ -44,9 +56,28 @@ pub fn Entry.restates_lines_from(self, first_line: Size) -> Bool {
   @contents.form != :extended and @contents.totaled.any(line => line >= first_line)
 }
 
+// `inputs` are the lines from `first_line` on.
+pub fn tally_of(inputs: [Input], first_line: Size, measure: Measure) -> Tally {
+  // No line is left out for being built on a total of some other kind.
+  claim if succeeds {
+    every input in inputs {
+      if measure.belongs_with(input.quantity.measure)
+          and not input.makeup.is_built_on_total_of(measure) {
+        any counted in result.counted {
+          counted.line == input.line
+            or counted.contents.holds(input.line)
+            or input.makeup.contents_for(measure).named.has(counted.line)
+        }
+      }
+    }
+  }
+
+  choose(inputs.map(input => input.entry_for(measure)), first_line, measure)
+}
+
 // `entries` are the lines from `first_line` on. They're taken from the bottom up, so that a line
 // is counted in place of those that it contains.
-pub fn choose(entries: [Entry], first_line: Size, measure: Measure) -> Tally {
+fn choose(entries: [Entry], first_line: Size, measure: Measure) -> Tally {
   // Only the section's own lines are counted, and never a subtotal of them.
   claim if succeeds {
     every entry in result.counted {
@@ -122,18 +153,24 @@ fn Entry.covers(self, earlier: Entry) -> Reason? {
 
 // What a total should measure when it doesn't say. Money comes first, since the miles and
 // percentages beside it are usually what it was worked out from. Between miles and hours there's
-// no telling, so that fails.
-pub fn main_measure(entries: [Entry], first_line: Size) -> Measure? {
-  measures = entries
-    .filter(entry => not entry.restates_lines_from(first_line))
-    .map(entry => entry.quantity.measure)
-  highest = try measures.map(priority).max()
-  leaders = measures.filter(measure => priority(measure) == highest)
-  if leaders.first_where(other => not leaders[0].belongs_with(other)) is some(rival) {
-    fail Mixture { first: leaders[0], second: rival }
+// no telling, so that fails, unless the hours were only worked out from a total of the miles.
+pub fn main_measure(inputs: [Input], first_line: Size) -> Measure? {
+  countable = inputs.filter(input => not input.restates(input.quantity.measure, first_line))
+  highest = try countable.map(input => priority(input.quantity.measure)).max()
+  leaders = countable.filter(input => priority(input.quantity.measure) == highest)
+  first = leaders[0].quantity.measure
+  for other in leaders {
+    second = other.quantity.measure
+    if not first.belongs_with(second) and not other.restates(first, first_line) {
+      fail Mixture { first, second }
+    }
   }
 
-  leaders[0]
+  first
+}
+
+fn Input.restates(self, measure: Measure, first_line: Size) -> Bool {
+  @makeup.is_built_on_total_of(measure) and @entry_for(measure).restates_lines_from(first_line)
 }
 
 fn priority(measure: Measure) -> Int {
@@ -152,7 +189,7 @@ spec fn exact_sum(entries: [Entry]) -> (Int, Int) {
   (top * size.bottom() + size.top() * bottom, bottom * size.bottom())
 }
 
-pub fn Tally.sum(self, measure: Measure) -> Answer {
+pub fn Tally.sum(self, measure: Measure) -> Sum {
   claim if succeeds {
     result.quantity.size.equals(exact_sum(@counted).0, exact_sum(@counted).1)
   }
@@ -174,5 +211,5 @@ pub fn Tally.sum(self, measure: Measure) -> Answer {
     contents.count(entry.line, entry.contents)
   }
 
-  Answer { quantity, contents }
+  Sum { quantity, contents }
 }

@@ -41,10 +41,14 @@ test "two lines that both add to one subtotal have no total" {
   ]) fails Overlap { earlier: 1, later: 2 }
 }
 
+fn input(line: Size, count: Int, unit: Unit = :dollar) -> Input {
+  Input { line, quantity: Quantity(Number(count), Measure(unit)), makeup: Makeup() }
+}
+
 test "a total is of money if there is any, and never picks between miles and hours" {
-  (miles, hours) = (entry(0, 5, unit: :mile), entry(1, 3, unit: :hour))
-  expect main_measure([miles, hours, entry(2, 9)], 0) == Measure(:dollar)
+  (miles, hours) = (input(0, 5, unit: :mile), input(1, 3, unit: :hour))
+  expect main_measure([miles, hours, input(2, 9)], 0) == Measure(:dollar)
   expect main_measure([miles, hours], 0) fails Mixture { .. }
-  expect main_measure([entry(0, 9), entry(1, 9, unit: :euro)], 0) fails Mixture { .. }
+  expect main_measure([input(0, 9), input(1, 9, unit: :euro)], 0) fails Mixture { .. }
   expect main_measure([], 0) is none
 }

@@ -50,6 +50,20 @@ test "what's built on a total of money is skipped, even by way of another unit" 
     == "$240"
 }
 
+test "a total of another kind doesn't hide the money that it's built on" {
+  start = "hire $120, fuel $90, total, daily = total / 3 days"
+  way = each("subtotal, subtotal * 7 days", "dearer = daily + $10 a day, dearer * 7 days")
+  expect ending("{start}, {way}, total") == "$210"
+}
+
+test "a total turns to such a cost, but not to another amount of its own rank" {
+  expect ending("200 miles, 220 miles, total, total at $2 a mile, total") == "$840"
+  expect ending("200 miles, 220 miles, total, total at 60 mph, total") == "420 mi"
+  expect ending("200 miles, 220 miles, total, total at 60 mph, 1 hour, total in hours") == "8 hours"
+  expect ending("€200, €50, total, total at 1.10 dollars per euro, total") == "€250"
+  expect ending("$120, total time: 2 hours, help: total time at €20 an hour, total") == "broken"
+}
+
 // Ten of any of these, times its factor, is $20.
 table Fact | unit: Str         | factor: Str {
   miles    | "miles"           | "$2 a mile"
