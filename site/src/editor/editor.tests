@@ -43,6 +43,14 @@ test "pointing at an answer picks out the words that were ignored" {
   expect working(tab) == ["Line 2", "rate for 3 days = $120", "From line 1."]
 }
 
+test "“one way” dims with the ignored words" {
+  tab = open_with("420 miles one way at 10 mpg at $3.80 a gallon")
+  tab.hover(answer(1))
+  expect margin(tab) == ["$159.60"]
+  expect tab.texts(css("[data-part=answer] [data-role=ignored]")).filter(text => text != "")
+    == ["one way"]
+}
+
 test "a size dims with the ignored words, and a doubtful one says what to write" {
   set_time_limit(120s)
   tab = open_with("26 ft truck at $40 a day for 3 days\n55 inch TV at $400")

@@ -60,6 +60,17 @@ test "words that aren't one number aren't read as one" {
     """)
 }
 
+test "“one way” is only words" {
+  expect_answers("""
+    420 miles one way at $0.65 a mile => $273
+    420 miles one way at 10 mpg at $3.80 a gallon => $159.60
+    420 miles one way * 2 => 840 mi
+    truck $900 one way + $150 => $1,050
+    $900 split three ways => $300
+    $2,100 split twenty one ways => $100
+    """)
+}
+
 const ones = """
   zero one two three four five six seven eight nine ten eleven twelve thirteen fourteen fifteen
   sixteen seventeen eighteen nineteen
