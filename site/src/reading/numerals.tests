@@ -71,6 +71,26 @@ test "“one way” is only words" {
     """)
 }
 
+test "“one way” has the effect that “one-way” has, wherever it's put" {
+  line = each(
+    "420 miles at 10 mpg at $3.80 a gallon",
+    "2 * ( 200 miles + 220 miles ) in km",
+    "2 tickets , $90 each",
+    "fare: two hundred + twenty",
+    "two 26 ft trucks at $40 a day for 3 days",
+    "$900 + 8% split three ways",
+  )
+    .words()
+    .list()
+  for at in 0..=line.size {
+    (before, after) = (line[..at].join(" "), line[at..].join(" "))
+    for aside in ["one way", "One  Way", "(one way)"] {
+      hyphenated = aside.words().list().join("-")
+      expect last_answer("{before} {aside} {after}") == last_answer("{before} {hyphenated} {after}")
+    }
+  }
+}
+
 const ones = """
   zero one two three four five six seven eight nine ten eleven twelve thirteen fourteen fifteen
   sixteen seventeen eighteen nineteen
