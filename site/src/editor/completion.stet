@@ -36,9 +36,8 @@ pub fn offers_for(before: Str, after: Str, names: [Name]) -> List<Offer> {
 
 // A name is offered for its beginning, or for the beginning of any of its words.
 fn offer_of(name: Name, tokens: [Token]) -> Offer? {
-  name_words = tokenize(name.text)
-  key = " {key_of(name_words)}"
-  for start in max(tokens.size - name_words.size, 0)..tokens.size {
+  key = " {key_of(tokenize(name.text))}"
+  for start in max(tokens.size - key.words().list().size, 0)..tokens.size {
     typed = key_of(tokens[start..])
     if tokens[start].kind != :word or not key.contains(" {typed}") { continue }
 

@@ -68,6 +68,8 @@ test "“one way” is only words" {
     truck $900 one way + $150 => $1,050
     $900 split three ways => $300
     $2,100 split twenty one ways => $100
+    one way = 420 miles => 420 mi
+    2 * one way => 840 mi
     """)
 }
 

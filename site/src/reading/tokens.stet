@@ -23,13 +23,23 @@ pub fn tokenize(line: Str) -> List<Token> {
     (kind, size) = next_token(rest, first, tokens.last()?.kind)
     text = unicode.lower(unicode.trim(rest[..size]))
     if not text.is_empty() {
-      tokens.push(Token { kind, text, span: Span { start, end: start + size } })
+      add_token(edit tokens, Token { kind, text, span: Span { start, end: start + size } })
     }
 
     start += size
   }
 
   with_marks_as_units(tokens)
+}
+
+// "One way" is a single word, as "one-way" is, so that its "one" is never a number.
+fn add_token(edit tokens: List<Token>, take token: Token) {
+  if token.text == "way" and tokens.last() is some(last) and last.text == "one" {
+    span = last.span.through(token.span)
+    tokens[tokens.size - 1] = Token { kind: :word, text: "one way", span }
+  } else {
+    tokens.push(token)
+  }
 }
 
 // The text of a token, or "" past either end of the line.
