@@ -8,6 +8,9 @@ test "“a” and a unit before a price are one of that unit" {
     total => $315
     2 hours a day at $30 an hour => $60/day
     we leave in a week
+    an hour a day at $30 an hour => $30/day
+    rate = $40 a day + => broken
+    a week at rate => waiting
     """)
 }
 

@@ -2,6 +2,7 @@
 import ../amounts/measure { Measure }
 import ../amounts/number { Number }
 import ../amounts/quantity { Quantity }
+import ./articles { one_unit_at }
 import ./formula { Total }
 import ./phrases { Phrase, read_amount, read_measure, read_period, read_unit_and_a_half }
 import ./piece { Mark, Meaning, Piece, Role }
@@ -12,7 +13,7 @@ import ./words
 pub fn pieces_of(tokens: [Token], scope: Scope) -> List<Piece> {
   var pieces = List<Piece>(), at: Size = 0
   while at < tokens.size {
-    phrase = meaning_at(tokens, at, pieces.last()?.meaning else :open, scope)
+    phrase = meaning_at(tokens, at, pieces, scope)
     span = tokens[at].span.through(tokens[phrase.next - 1].span)
     marks: List<Mark> = [Mark { span, role: role_of(phrase.value) }]
     pieces.push(Piece { meaning: phrase.value, first: tokens[at], span, marks })
@@ -47,15 +48,18 @@ table role_of(meaning: Meaning) -> Role {
   else                     => :operator
 }
 
-fn meaning_at(tokens: [Token], at: Size, previous: Meaning, scope: Scope) -> Phrase<Meaning> {
+fn meaning_at(tokens: [Token], at: Size, earlier: [Piece], scope: Scope) -> Phrase<Meaning> {
   token = tokens[at]
+  previous = earlier.last()?.meaning else :open
 
   if read_unit_and_a_half(tokens, at, from => scope.name_at(tokens, from) is not none)
       is some(amount) {
     return meant(:operand(:amount(amount.value)), amount.next)
   }
 
-  if one_unit_at(tokens, at, previous) is some(phrase) { return phrase }
+  if one_unit_at(tokens, at, earlier, scope) is some(amount) {
+    return meant(:operand(:amount(amount.value)), amount.next)
+  }
 
   // Even where x is a name, it multiplies in "3 x 4".
   is_link = words.is_link(token.text) and previous is :operand(_) | :close
@@ -97,13 +101,6 @@ fn lone_meaning(token: Token) -> Meaning {
     "twice" => :operand(:amount(Quantity { size: Number(2) }))
     else => if token.kind == :number { :bad_number } else { :word }
   }
-}
-
-// In "for a week" and "half an hour", the article is the number.
-fn one_unit_at(tokens: [Token], at: Size, previous: Meaning) -> Phrase<Meaning>? {
-  if tokens[at].text is not "a" | "an" or previous is not :operator(_) { return none }
-  measure = try read_measure(tokens, at + 1)
-  meant(:operand(:amount(Quantity(Number(1), measure.value))), measure.next)
 }
 
 // Reads "third of $1800", but not "third of March" or "first quarter of rent".

@@ -47,12 +47,13 @@ pub fn Scope.name_at(self, tokens: [Token], at: Size) -> Phrase<Name>? {
 }
 
 pub fn Scope.note_measure(edit self, line: Size, measure: Measure) { @measures[line] = measure }
+pub fn Scope.measure_of_line(self, line: Size) -> Measure? { @measures.get(line) }
 
 // The kind of units that a formula will have, where that's plain without working it out.
 pub fn Scope.measure_of(self, formula: Formula) -> Measure? {
   match formula {
     :amount(quantity) => quantity.measure
-    :name(line, _) => @measures.get(line)
+    :name(line, _) => @measure_of_line(line)
     :total(total) => total.measure
     :changed(inner, :convert(measure)) => if measure.is_count() {
       (try @measure_of(inner)).with_period(measure)

@@ -126,6 +126,10 @@ pub fn is_filler(word: Str) -> Bool {
     | "roughly" | "~"
 }
 
+pub fn is_vague_count(word: Str) -> Bool {
+  word is "a" | "an" | "few" | "couple" | "several" | "some" | "many"
+}
+
 // Whether a word after an amount could begin what it describes, unlike those in "420 miles from
 // here" and "420 miles driven".
 pub fn may_name_a_thing(word: Str) -> Bool {
