@@ -152,3 +152,11 @@ test "thirds and quarters take their share" {
   expect last_answer("rent: $120\nSam pays {fraction} of {each("$120", "the rent")}")
     == "${count * share}"
 }
+
+test "a dozen and half a dozen" {
+  expect_answers("""
+    a dozen boxes at $2 each => $24
+    half a dozen boxes at $2 each => $12
+    a dozen and a half boxes at $2 each => $36
+    """)
+}
