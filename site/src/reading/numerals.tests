@@ -160,3 +160,42 @@ test "a dozen and half a dozen" {
     a dozen and a half boxes at $2 each => $36
     """)
 }
+
+test "they're read just where “twelve” and “six” are" {
+  line = each(
+    "N",
+    "N boxes",
+    "Sam has N of them",
+    "boxes = N\nboxes * $2",
+    "about N boxes, $2 each",
+    "N boxes for $20",
+    "$2 each for N",
+    "$40 a day for N days",
+    "N miles at $2 a mile",
+    "N trips a week at $3 each",
+    "N 26 ft trucks at $40 a day",
+    "$120 split N ways",
+    "$120 divided by N",
+    "2 ^ N - N",
+    "half of (N)",
+    "two hundred and N dollars",
+  )
+  (phrase, number) = each(
+    ("a dozen", "twelve"),
+    ("A Dozen", "twelve"),
+    ("half a dozen", "six"),
+    ("half-a-dozen", "six"),
+    ("a half dozen", "six"),
+  )
+  expect last_answer(line.replace("N", phrase)) == last_answer(line.replace("N", number))
+}
+
+test "a dozen in a price or a name isn't a count" {
+  expect_answers("""
+    eggs $4 a dozen => $4 each
+    half a dozen eggs at $4 a dozen => $2
+    dozen rolls: $6 => $6
+    2 * a dozen rolls => $12
+    half a dozen rolls => $3
+    """)
+}
