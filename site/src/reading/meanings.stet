@@ -3,6 +3,7 @@ import ../amounts/measure { Measure }
 import ../amounts/number { Number }
 import ../amounts/quantity { Quantity }
 import ./articles { one_unit_at }
+import ./dozens { price_dozens_singly }
 import ./formula { Total }
 import ./phrases { Phrase, read_amount, read_measure, read_period, read_unit_and_a_half }
 import ./piece { Mark, Meaning, Piece, Role }
@@ -17,7 +18,8 @@ pub fn pieces_of(tokens: [Token], scope: Scope) -> List<Piece> {
     span = tokens[at].span.through(tokens[phrase.next - 1].span)
     marks: List<Mark> = [Mark { span, role: role_of(phrase.value) }]
     pieces.push(Piece { meaning: phrase.value, first: tokens[at], span, marks })
-    if tokens[at].text is "half" | "twice" and phrase.value is :operand(:amount(_)) {
+    is_factor = tokens[at].text is "half" | "twice" and phrase.next == at + 1
+    if is_factor and phrase.value is :operand(:amount(_)) {
       pieces.push(Piece { meaning: :operator(:of), first: tokens[at], span, marks: [] })
     }
 
@@ -28,6 +30,7 @@ pub fn pieces_of(tokens: [Token], scope: Scope) -> List<Piece> {
     if is_name_in_passing(pieces, index) { pieces[index].meaning = :word }
   }
 
+  price_dozens_singly(edit pieces, tokens)
   pieces
 }
 

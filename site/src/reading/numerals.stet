@@ -99,6 +99,16 @@ fn Numeral.with_rest(self, round: Phrase<Int>, allowed: [Int]) -> Phrase<Int>? {
 }
 
 fn Numeral.below_a_hundred(self, at: Size) -> Phrase<Int>? {
+  match @parts[at..] {
+    ["a", "dozen", ..] => return Phrase { value: 12, next: at + 2 }
+    ["half", "dozen", ..] => return Phrase { value: 6, next: at + 2 }
+    ["half", "a", "dozen", ..] | ["a", "half", "dozen", ..] => return Phrase {
+      value: 6,
+      next: at + 3,
+    }
+    else => {}
+  }
+
   value = try words.number(@word(at))
   if @is_tens(at) and words.number(@word(at + 1)) is some(ones) and 1 <= ones <= 9 {
     return Phrase { value: value + ones, next: at + 2 }

@@ -194,6 +194,8 @@ test "a dozen in a price or a name isn't a count" {
   expect_answers("""
     eggs $4 a dozen => $4 each
     half a dozen eggs at $4 a dozen => $2
+    a dozen eggs at $4 a dozen => $4
+    $4 per dozen for 2 dozen => $8
     dozen rolls: $6 => $6
     2 * a dozen rolls => $12
     half a dozen rolls => $3

@@ -14,6 +14,11 @@ pub data Phrase<T> { value: T, next: Size }
 pub fn read_amount(tokens: [Token], at: Size, is_name: fn(Size) -> Bool) -> Phrase<Quantity>? {
   currency = leading_currency(tokens, at)
   count = try (if currency is none { read_count(tokens, at) } else { read_money(tokens, at + 1) })
+
+  // "Half a dozen rolls" may be half of a line that's called "dozen rolls".
+  is_a_dozen = tokens[at].text is "a" | "half" and tokens[count.next - 1].text == "dozen"
+  if is_a_dozen and is_name(count.next - 1) { return none }
+
   units = if currency is some(unit) {
     is_repeated = Unit.spelled(text_at(tokens, count.next)) == unit
     Phrase { value: Measure(unit), next: if is_repeated { count.next + 1 } else { count.next } }
