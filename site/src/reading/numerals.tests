@@ -17,6 +17,7 @@ test "thirds, quarters and halves" {
     a quarter of $1800 => $450
     a day and a half at $40 a day => $60
     two and a half hours at $40 an hour => $100
+    one and a quarter hours at $40 an hour => $50
     third floor walk-up fee $75 => $75
     Third floor
     no one is home
@@ -199,5 +200,16 @@ test "a dozen in a price or a name isn't a count" {
     dozen rolls: $6 => $6
     2 * a dozen rolls => $12
     half a dozen rolls => $3
+    """)
+}
+
+test "a total counts the costs whose amounts are in words" {
+  expect_answers("""
+    a week at $40 a day => $280
+    cleaner, an hour at $35 an hour => $35
+    a dozen boxes at $2 each => $24
+    half a dozen crates at $2 each => $12
+    one and a quarter hours at $40 an hour => $50
+    total => $401
     """)
 }
