@@ -146,6 +146,34 @@ test "a half adds half a unit, whichever side of the unit it's on" (count: Group
     == "${(2 * count + 1).with_commas()}"
 }
 
+test "a quarter is read wherever a half is" (count: Group) {
+  (part, dollars) = each(("half", 2), ("quarter", 1))
+  whole = each("{count}", spelled(count, true))
+  (time, hours) = each(
+    ("{whole} and a {part} hours", count),
+    ("{whole} and one {part} hours", count),
+    ("{whole} hours and a {part}", count),
+    ("two-and-a-{part} hours", 2),
+    ("two hundred and one {part} hours", 200),
+    ("an hour and a {part}", 1),
+    ("hour and a {part} of work", 1),
+  )
+  for line in ["{time} at $4 an hour", "help, $4 an hour for {time} on Friday"] {
+    expect last_answer(line) == "${(4 * hours + dollars).with_commas()}"
+  }
+}
+
+test "a quarter is of the scale before it, or of an amount after it" {
+  expect_answers("""
+    a million and a quarter dollars => $1,250,000
+    two and a quarter thousand dollars => $2,250
+    2 hours and a quarter of an hour => 2.25 hours
+    10 miles and a quarter of 8 miles => 12 mi
+    $50 and a quarter of $200 => $100
+    $50 and a quarter tank of gas => $50
+    """)
+}
+
 test "thirds and quarters take their share" {
   (count, (part, share)) = (each(1, 2, 3, 5), each(("third", 40), ("quarter", 30)))
   top = each("{count} ", "{spelled(count, true)} ", "{spelled(count, true)}-")
