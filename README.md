@@ -79,7 +79,7 @@ It's also proved that saving or deleting a note leaves the notebook's other note
 - Currencies never convert by themselves. Give a rate, as in `€50 at 1.10 dollars per euro`. "Pounds" are a weight, so write `£` or `GBP` for the money.
 - A year is 365 days and a month is a twelfth of that. Gallons, cups and tons are American, and a kilobyte is 1,000 bytes.
 - Numbers are written like 1,234.50. `3,50` and `1 200` are refused. Dates, times and phone numbers in their usual forms are passed over.
-- Numbers can be in words, as in `twenty-one days`, `a hundred and five dollars`, `two thirds of $1800`, `a quarter of $1800`, `two and a half hours` or `a day and a half`. Two that don't make one number, as in `two fifty dollars`, are refused. "One way" is only words, as "one-way" is.
+- Numbers can be in words, as in `twenty-one days`, `a hundred and five dollars`, `two thirds of $1800`, `a quarter of $1800`, `two and a half hours` or `a day and a half`. "And a quarter" is read wherever "and a half" is. Two numbers that don't make one, as in `two fifty dollars`, are refused. "One way" is only words, as "one-way" is.
 - "A dozen" is twelve, and "half a dozen" or "a half dozen" is six. A price such as `$4 a dozen` is for twelve only if its line also counts in dozens, as in `half a dozen eggs at $4 a dozen`. Otherwise it's for each, as `$4 a box` is.
 - "A" or "an" and a unit, straight before "at" and a price, mean one of that unit, so `a week at $40 a day` is $280. They don't where they say how often, as in `once a week`, `a few hours a day` or `2 hours of cleaning a week`. A name is such a price only if it's a rate, since in `a night at hotel` it may be a place.
 - Straight after a number, `'` means feet and `"` inches, curly or straight, unless it closes a quotation or is an apostrophe within a word.

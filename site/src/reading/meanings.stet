@@ -5,7 +5,7 @@ import ../amounts/quantity { Quantity }
 import ./articles { one_unit_at }
 import ./dozens { price_dozens_singly }
 import ./formula { Total }
-import ./phrases { Phrase, read_amount, read_measure, read_period, read_unit_and_a_half }
+import ./phrases { Phrase, read_amount, read_measure, read_period, read_unit_and_a_part }
 import ./piece { Mark, Meaning, Piece, Role }
 import ./scope { Scope }
 import ./tokens { Token, text_at }
@@ -55,7 +55,7 @@ fn meaning_at(tokens: [Token], at: Size, earlier: [Piece], scope: Scope) -> Phra
   token = tokens[at]
   previous = earlier.last()?.meaning else :open
 
-  if read_unit_and_a_half(tokens, at, from => scope.name_at(tokens, from) is not none)
+  if read_unit_and_a_part(tokens, at, from => scope.name_at(tokens, from) is not none)
       is some(amount) {
     return meant(:operand(:amount(amount.value)), amount.next)
   }

@@ -30,7 +30,7 @@ pub fn read_numeral(tokens: [Token], at: Size, digits: Number?) -> Phrase<Number
     Phrase { value: Number(spelled.value), next: spelled.next }
   }
 
-  number = numeral.share(whole) else numeral.with_half(numeral.multiplied(numeral.with_half(whole)))
+  number = numeral.share(whole) else numeral.with_part(numeral.multiplied(numeral.with_part(whole)))
 
   // Neither "fifty-fifty" nor "twenty first" is a number.
   next = at + 1 + (try numeral.token_ends.find(number.next))
@@ -94,7 +94,7 @@ fn Numeral.with_rest(self, round: Phrase<Int>, allowed: [Int]) -> Phrase<Int>? {
   is_another = words.multiplier(after) == scale
     or rest.value >= scale
     or (joint == "," and rest.value < 100)
-    or (joint == "and" and after == "half")
+    or (joint == "and" and after is "half" | "quarter")
   if is_another { none } else { Phrase { ..rest, value: round.value + rest.value } }
 }
 
@@ -130,10 +130,11 @@ fn Numeral.multiplied(self, take count: Phrase<Number>) -> Phrase<Number> {
 }
 
 // The half is of a dozen in "two dozen and a half", but of a mile in "a hundred and a half miles".
-fn Numeral.with_half(self, take count: Phrase<Number>) -> Phrase<Number> {
-  if @parts[count.next..] is not ["and", "a" | "one", "half", ..] { return count }
+fn Numeral.with_part(self, take count: Phrase<Number>) -> Phrase<Number> {
+  part = words.added_part(@word(count.next), @word(count.next + 1), @word(count.next + 2))
+    else return count
 
   last = @word(count.next - 1)
   whole = if last == "hundred" { 1 } else { words.multiplier(last) else 1 }
-  Phrase { value: count.value.plus(Number(whole).halved()), next: count.next + 3 }
+  Phrase { value: count.value.plus(Number(whole).times(part)), next: count.next + 3 }
 }

@@ -31,8 +31,8 @@ pub fn read_amount(tokens: [Token], at: Size, is_name: fn(Size) -> Bool) -> Phra
   finish_amount(tokens, count.value, units, is_name)
 }
 
-// Reads "a day and a half" or "hour and a half", which have no number.
-pub fn read_unit_and_a_half(
+// Reads "a day and a half" or "hour and a quarter", which have no number.
+pub fn read_unit_and_a_part(
   tokens: [Token],
   at: Size,
   is_name: fn(Size) -> Bool,
@@ -41,11 +41,8 @@ pub fn read_unit_and_a_half(
   if text_at(tokens, start + 1) != "and" { return none }
 
   units = try read_unit(tokens, start)
-  if has_half_after(tokens, units) {
-    finish_amount(tokens, Number(1), units, is_name)
-  } else {
-    none
-  }
+  if part_after(tokens, units) is none { return none }
+  finish_amount(tokens, Number(1), units, is_name)
 }
 
 fn finish_amount(
@@ -54,28 +51,37 @@ fn finish_amount(
   units: Phrase<Measure>,
   is_name: fn(Size) -> Bool,
 ) -> Phrase<Quantity> {
-  has_half = has_half_after(tokens, units)
+  part = part_after(tokens, units)
   measure = with_rates(
     tokens,
-    if has_half { Phrase { ..units, next: units.next + 3 } } else { units },
+    if part is none { units } else { Phrase { ..units, next: units.next + 3 } },
     is_name,
   )
   with_smaller_parts(tokens, Phrase {
-    value: Quantity(if has_half { count.plus(Number(1).halved()) } else { count }, measure.value),
+    value: Quantity(part.map(extra => count.plus(extra)) else count, measure.value),
     next: measure.next,
   })
 }
 
-// The half is of something else in "3 days and a half hour" and "$50 and a half tank of gas".
-fn has_half_after(tokens: [Token], units: Phrase<Measure>) -> Bool {
-  [link, one, half, ..] = tokens[units.next..] else return false
-  if link.text != "and" or one.text is not "a" | "one" or half.text != "half" { return false }
+// Reads "and a half" or "and a quarter". That's of something else in "3 days and a half hour",
+// "2 hours and a quarter of an hour" and "$50 and a half tank of gas".
+fn part_after(tokens: [Token], units: Phrase<Measure>) -> Number? {
+  [link, one, word, ..] = tokens[units.next..] else return none
+  part = try words.added_part(link.text, one.text, word.text)
 
   after = units.next + 3
   is_of_a_thing =
     text_at(tokens, after) == "of" or (is_noun(tokens, after) and read_rate(tokens, after) is none)
-  has_own_unit = read_unit(tokens, after) is not none and text_at(tokens, after) != "in"
-  not has_own_unit and not (units.value.has_money() and is_of_a_thing)
+  has_own_unit = (read_unit(tokens, after) is not none and text_at(tokens, after) != "in")
+    or units_of_whole(tokens, after)?.belongs_with(units.value) == true
+  if has_own_unit or (units.value.has_money() and is_of_a_thing) { none } else { part }
+}
+
+// The units in "of an hour" or "of 8 miles".
+fn units_of_whole(tokens: [Token], at: Size) -> Measure? {
+  if text_at(tokens, at) != "of" { return none }
+  is_one = text_at(tokens, at + 1) is "a" | "an"
+  read_unit(tokens, if is_one { at + 2 } else { (try read_count(tokens, at + 1)).next })?.value
 }
 
 // Adds the rest of "5 ft 10 in" or "1 hour 30 min".

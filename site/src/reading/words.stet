@@ -1,5 +1,6 @@
 // The English that the notepad knows, apart from the names of units. All of it is in lower case.
 import ../amounts/measure { Measure }
+import ../amounts/number { Number }
 import ../amounts/unit { Unit }
 import ./formula { Level, Operator }
 
@@ -27,6 +28,16 @@ pub table denominator(word: Str) -> Int? {
   "third" or "thirds"     => 3
   "quarter" or "quarters" => 4
   else                    => none
+}
+
+// The part that three words such as "and a half" add.
+pub fn added_part(link: Str, one: Str, part: Str) -> Number? {
+  if link != "and" or one is not "a" | "one" { return none }
+  match part {
+    "half" => Number(2).inverse()
+    "quarter" => Number(4).inverse()
+    else => none
+  }
 }
 
 pub fn is_ordinal(word: Str) -> Bool {
