@@ -23,8 +23,6 @@ It's a web page with no server, written in Stet. Stet's pages are experimental, 
 
 ## Open questions
 
-- **Does "a bottle" name a price's unit?** For now, any unit that the page doesn't know means "each". So `500 kWh at 30 cents a unit` rightly multiplies by 500, but `750 ml wine at $12 a bottle` multiplies by 750. Write `750 ml wine: $12`.
-- **Is the dash in `truck total - $200` a minus?** For now it is, as in `subtotal - $20`. Write `truck total: $200` for a total by hand.
 - **Are euros another kind of thing than dollars?** For now they are, as they are for `+`. So after a total in euros and `total at 1.10 dollars per euro`, `total in dollars` counts that line, and a bare `total` is still the euros.
 
 ## Totals
@@ -34,6 +32,7 @@ It's a web page with no server, written in Stet. Stet's pages are experimental, 
 - **A line is skipped for being built on a total only if that total measures what's being totaled,** whether you typed it or the page worked it out. So a total of money counts each cost that's built on a total of miles, hours, weight, plain numbers or dollars a month, as if that were any other name. What's built on a total of money stays so through other units and their totals, so after `daily = total / 3 days`, `daily * 7 days` is skipped.
 - **Some lines that use a name are new costs.** `12 * price` and `deposit = rent + $200` are counted as well as the lines that they name, so write a unit price as `$3 each` to keep it out of a total. `price + 8%`, `both = van + fuel` and an unnamed `rent + $200` are counted in place of the lines that they name.
 - **"Total" or "subtotal" anywhere before a line's own amount makes it a total written by hand,** as in `truck total: $200` or `total so far $240`. A later total counts the lines above it instead, and says in the margin that it skipped it. After the amount, as in `hotel $258 total`, the word leaves the line a cost. So does one that speaks of another line, as in `tax on the total: $16`.
+  - The dash in `truck total - $200` is a minus, as in `subtotal - $20`. Write `truck total: $200` for a total by hand.
   - A total written by hand stands for the lines back to the last total of any kind, whether or not it matches them. A "total" that's of nothing in particular, such as `total so far`, stands for the section. What's built on it, such as `truck total + 8%`, is skipped with it.
   - With no lines of its own it's a cost, unless it repeats something: a total in its section with the same label and amount, an earlier section by its heading and amount, the last total, the section so far, all of several sections, or what's left of the last costs. Two with different labels are never one just because their amounts match. A bare `subtotal:` has no label to differ by.
 
@@ -41,7 +40,9 @@ It's a web page with no server, written in Stet. Stet's pages are experimental, 
 
 - Where a price names its unit, an amount before it in another kind of unit is ignored and dimmed, so `26 ft truck at $40 a day for 3 days` is $120. That goes for names and for `*` too. An amount that the line turns into the price's unit still counts, as in `420 miles at 10 mpg at $3.80 a gallon`. A size that can't be left out, as in `$40 a day * 26 ft`, breaks the line.
 - Where a price names no unit, or only "each", a length or an area with a noun straight after it breaks the line. Write `55 inch TV $400` for a size, and `30 ft of rope at $2` or `30 ft rope at $2 a foot` for a quantity.
-- **A bare number can't be told from a count,** so `Motel 6 at $79 a night` multiplies by 6, and `2 bedroom flat at $900 a month` by 2. Put a colon after the description, as in `Motel 6: $79 a night`. The 55 of `55 in TV` is bare too, like the 5 of `5 in stock`, so write `55 inch`.
+- Where a price is for "each", or for a word that the page doesn't know, a weight or a volume with a noun straight after it breaks the line too, as in `750 ml wine at $12 a bottle`. Write `750 ml wine $12` for a size, and `5 lb nails at $3 a lb` for a quantity. Other amounts multiply such a price, as in `500 kWh at $0.30 a unit`.
+- **With a bare price, a weight or a volume still multiplies.** That's right for `12 gallons gas at $3.80`, but `750 ml wine at $12` is $9,000. Leave out the "at".
+- **A bare number can't be told from a count,** so `Motel 6 at $79 a night` multiplies by 6, and `2 bedroom flat at $900 a month` by 2. Sizes such as `10x10 unit` and `5x8 trailer` are bare too, and multiply by 100 and by 40. Put a colon after the description, as in `Motel 6: $79 a night` or `10x10 unit: $89 a month`. The 55 of `55 in TV` is bare too, like the 5 of `5 in stock`, so write `55 inch`.
 - A bare number that a size parts from its price counts only if a plural follows it, as in `2 trucks, 26 ft, at $40 a day` or `2 x 26 ft trucks at $40 a day`. `10 x 10 ft unit at $89 a month` breaks, and asks for `10 ft x 10 ft`.
 
 ## The rules, and what's proved

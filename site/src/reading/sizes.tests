@@ -9,6 +9,9 @@ test "a size is ignored before a price for another kind of unit" {
     2 movers at $35 an hour for 4 hours => $280
     Motel 6 at $79 a night => $474/night
     2 bedroom flat at $900 a month => $1,800/month
+    10x10 unit at $89 a month => $8,900/month
+    5x8 trailer at $20 a day => $800/day
+    10x10 unit: $89 a month => $89/month
     """)
 }
 

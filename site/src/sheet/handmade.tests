@@ -24,22 +24,23 @@ test "two totals with different labels aren't one because their amounts match" {
 fn ending(lines: Str) -> Text { last_answer(lines.replace(", ", "\n")) }
 
 test ending {
-  "Truck total: $200, Packing total: $200, move total: $400, total"         => "$400"
-  "Truck subtotal: $200, subtotal: $200, total"                             => "$200"
-  "$120, $80, subtotal, truck total: $200, total"                           => "$200"
-  "$120, $80, Truck subtotal, Packing subtotal: $200, total"                => "$400"
-  "$120, $80, $40, truck total: $200, packing total: $40, total"            => "$240"
-  "$120, $80, subtotal, total with tax: $216, total"                        => "$200"
-  "hire: $120, $80, truck total = hire + $80, total"                        => "$200"
-  "sofa: $500, sofa total = sofa + 8%, total"                               => "$540"
-  "$100, subtotal, total tax: 8% of subtotal, total"                        => "$108"
-  "$100, subtotal, shipping total: $5, 8% of subtotal"                      => "$8"
-  "$120, $80, truck total: $200, $40, subtotal"                             => "$40"
-  "# Truck, $200, # Summary, Truck total: $200, $5, total"                  => "$205"
-  "# Truck, $200 +, # Summary, Truck total: $200, $5, total"                => "$205"
-  "# Truck, $120, $80, # Summary, Truck total: $200, grand total"           => "$200"
+  "Truck total: $200, Packing total: $200, move total: $400, total"    => "$400"
+  "Truck subtotal: $200, subtotal: $200, total"                        => "$200"
+  "$120, $80, subtotal, truck total: $200, total"                      => "$200"
+  "$120, $80, Truck subtotal, Packing subtotal: $200, total"           => "$400"
+  "$120, $80, $40, truck total: $200, packing total: $40, total"       => "$240"
+  "$120, $80, subtotal, total with tax: $216, total"                   => "$200"
+  "hire: $120, $80, truck total = hire + $80, total"                   => "$200"
+  "sofa: $500, sofa total = sofa + 8%, total"                          => "$540"
+  "$100, subtotal, total tax: 8% of subtotal, total"                   => "$108"
+  "$100, subtotal, shipping total: $5, 8% of subtotal"                 => "$8"
+  "$120, $80, truck total: $200, $40, subtotal"                        => "$40"
+  "$120, $130, truck total - $200"                                     => "$50"
+  "# Truck, $200, # Summary, Truck total: $200, $5, total"             => "$205"
+  "# Truck, $200 +, # Summary, Truck total: $200, $5, total"           => "$205"
+  "# Truck, $120, $80, # Summary, Truck total: $200, grand total"      => "$200"
   "# Truck, $200, # Packing, $40, # Summary, move total: $240, grand total" => "$240"
-  "# Monday, food total: $20, # Tuesday, food total: $20, grand total"      => "$40"
+  "# Monday, food total: $20, # Tuesday, food total: $20, grand total" => "$40"
 }
 
 table Wording | text: Str {
