@@ -28,6 +28,18 @@ test "a length or an area that could be a size or a quantity breaks its line" {
     """)
 }
 
+test "a weight or a volume that could be a size breaks a line whose price is for each" {
+  expect_answers("""
+    750 ml wine at $12 a bottle => broken
+    25 lb packing paper at $30 a box => broken
+    27 gallon totes at $12 each => broken
+    750 ml wine $12 => $12
+    5 lb nails at $3 a lb => $15
+    500 kWh at $0.30 a unit => $150
+    750 ml wine at $12 => $9,000
+    """)
+}
+
 // Two of these are of one kind just when they measure the same thing.
 table Sample  | text: Str | measures: Str {
   foot        | "ft"      | "length"
