@@ -76,11 +76,13 @@ test "a line costs the same with a size of another kind as without it" {
   }
 }
 
-test "a price with no unit breaks the line just when a length or an area has a noun" {
+test "a price with no unit breaks the line just when what could be a size has a noun" {
   size = Sample.all[each(0..Sample.all.size)]
-  (start, price) = ("price = $2\n30 {size.text}", each("$2", "$2 each", "2 dollars", "price"))
-  expect last_answer("{start} thing at {price}")
-    == if size.measures is "length" | "area" { "broken" } else { "$60" }
+  per = each("", " each", " apiece", " a bottle", " per box")
+  (start, price) = ("price = $2\n30 {size.text}", each("$2", "2 dollars", "price") + per)
+  may_be_size =
+    size.measures is "length" | "area" or (per != "" and size.measures is "weight" | "volume")
+  expect last_answer("{start} thing at {price}") == if may_be_size { "broken" } else { "$60" }
   expect last_answer("{start} of stuff at {price}") == "$60"
   expect last_answer("{start} at {price}") == "$60"
 }
