@@ -95,6 +95,10 @@ pub fn Measure.is_size_beside(self, price: Measure) -> Bool {
 
 pub fn Measure.is_length_or_area(self) -> Bool { not @is_rate() and @dimension(:length) is 1 | 2 }
 
+pub fn Measure.is_weight_or_volume(self) -> Bool {
+  not @is_rate() and (@dimension(:mass) == 1 or @dimension(:length) == 3)
+}
+
 pub fn Measure.shares_base_with(self, other: Measure) -> Bool {
   @terms.any(own => other.terms.any(term => term.unit.kind.base == own.unit.kind.base))
 }

@@ -237,7 +237,7 @@ pub fn read_period(tokens: [Token], at: Size) -> Phrase<Measure>? {
 }
 
 // Reads a phrase such as "a day" or "per box", as the units that go below the line.
-fn read_rate(tokens: [Token], at: Size) -> Phrase<Measure>? {
+pub fn read_rate(tokens: [Token], at: Size) -> Phrase<Measure>? {
   word = text_at(tokens, at)
   if words.period(word) is some(unit) { return Phrase { value: Measure(unit), next: at + 1 } }
   if word is not "a" | "an" | "per" | "each" | "every" | "apiece" | "/" { return none }

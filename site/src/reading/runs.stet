@@ -14,6 +14,7 @@ pub type Mistake =
   | unrelated_amounts
   | price_range
   | size_or_quantity
+  | pack_or_quantity
   | count_or_side
   | size_times_price(price: Measure, size: Measure)
   | too_long

@@ -3,6 +3,7 @@
 import ../amounts/measure { Measure }
 import ./formula { Operator }
 import ./parser { parse }
+import ./phrases { read_rate }
 import ./piece { Piece }
 import ./runs { Mistake }
 import ./scope { Scope }
@@ -130,12 +131,21 @@ fn Product.refuse_doubtful_sizes(self, line: [Piece]) {
       }
     } else if at < @price
         and not price.without(:item).is_rate()
-        and factor.measure.is_length_or_area()
         and has_noun_after(factor.span(), line)
         and not @converts(at) {
-      fail Mistake.size_or_quantity
+      if factor.measure.is_length_or_area() { fail Mistake.size_or_quantity }
+      if factor.measure.is_weight_or_volume() and @is_for_each(line) {
+        fail Mistake.pack_or_quantity
+      }
     }
   }
+}
+
+// After a name or a bracket, "each" or "a bottle" isn't part of the price's units.
+fn Product.is_for_each(self, line: [Piece]) -> Bool {
+  price = @factors[@price]
+  after = line.filter(piece => piece.span.start >= price.span().end).map(piece => piece.first)
+  price.measure.dimension(:item) < 0 or read_rate(after, 0)?.value.is_just(:item) == true
 }
 
 // The bare number is a side in "10 x 10 ft unit", and a count in "2 x 26 ft trucks".

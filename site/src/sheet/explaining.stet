@@ -85,6 +85,10 @@ fn mistake_trouble(mistake: Mistake) -> Trouble {
       "size or quantity?",
       "For a size, give just the price, as in “55 inch TV $400”. For a quantity, write “30 ft of rope at $2” or “30 ft rope at $2 a foot”.",
     )
+    :pack_or_quantity => trouble(
+      "size or quantity?",
+      "For a size, give just the price, as in “750 ml wine $12”. For a quantity, write “5 lb of nails at $3” or “5 lb nails at $3 a lb”.",
+    )
     :count_or_side => trouble(
       "size or count?",
       "For a size, give each side its unit, as in “10 ft x 10 ft”. For a count, write “2 trucks at $40 a day”.",

@@ -24,6 +24,12 @@ test "a total says what it counted and what it skipped" {
       + "Skips line 2 (other units). Skips line 6 (worked out from a total)."
 }
 
+test "a weight or a volume that could be a size says how to write either meaning" {
+  way = each("750 ml wine $12", "5 lb of nails at $3", "5 lb nails at $3 a lb")
+  expect detail("750 ml wine at $12 a bottle")?.contains("“{way}”") == true
+  expect last_row(way).outcome is :answered(_)
+}
+
 test "a line with no answer says why" {
   expect detail("5 miles + 3 hours") == "Can’t add or subtract miles and hours."
   expect detail("5 miles\n3 hours\ntotal")
