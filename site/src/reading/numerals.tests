@@ -187,6 +187,8 @@ test "a dozen and half a dozen" {
     a dozen boxes at $2 each => $24
     half a dozen boxes at $2 each => $12
     a dozen and a half boxes at $2 each => $36
+    $24/a dozen => $2
+    $24/half a dozen => $4
     """)
 }
 
@@ -199,6 +201,9 @@ test "they're read just where “twelve” and “six” are" {
     "about N boxes, $2 each",
     "N boxes for $20",
     "$2 each for N",
+    "$2 each N boxes",
+    "$40 a day N days",
+    "26 ft N vans at $40 a day",
     "$40 a day for N days",
     "N miles at $2 a mile",
     "N trips a week at $3 each",

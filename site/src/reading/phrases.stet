@@ -213,6 +213,10 @@ fn with_rates(
     // "4 each" and "12 monthly payments" are plain numbers.
     is_about_things = rate.value.is_just(:item) or words.period(tokens[whole.next].text) is not none
     if whole.value.is_plain() and is_about_things { break }
+
+    // Only a sum of money can be for a dozen. In "$2 each a dozen boxes", that's the count.
+    is_sum = whole.value.has_money() and not whole.value.is_rate()
+    if not is_sum and begins_dozen(tokens, whole.next) { break }
     whole = Phrase { value: whole.value.per(rate.value), next: rate.next }
   }
 
@@ -255,4 +259,11 @@ fn is_noun(tokens: [Token], at: Size) -> Bool {
     and token.kind == :word
     and not words.is_link(token.text)
     and words.number(token.text) is none
+    and not begins_dozen(tokens, at)
+}
+
+fn begins_dozen(tokens: [Token], at: Size) -> Bool {
+  (text_at(tokens, at), text_at(tokens, at + 1), text_at(tokens, at + 2)) is ("a", "dozen", _)
+    | ("half", "a", "dozen")
+    | ("a", "half", "dozen")
 }
