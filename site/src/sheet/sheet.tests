@@ -176,7 +176,8 @@ const vocabulary: List<Text> = [
   "\n", "\n", "\n", "# A", "a:", "b =", "a", "b", "x", "van", "0", "2", "1.5", "3,5", "½", "$",
   "$4", "€5", "8%", "days", "miles", "°C", "a day", "each", "+", "-", "*", "/", "^", "(", ")", "=",
   "//", "at", "for", "of", "off", "and", "in", "per", "as % of", "less", "half", "rounded", "split",
-  "subtotal", "total", "grand total", "A total",
+  "subtotal", "total", "grand total", "A total", "one", "way", "dozen", "a dozen", "and a quarter",
+  "a week at",
 ]
 
 test "any jumble of known words has a row for each line, with its marks in order" (
