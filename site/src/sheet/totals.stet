@@ -142,12 +142,13 @@ fn Entry.clashes_with(self, other: Entry) -> Bool {
 
 // Why an earlier line needn't be counted as well as this one, if this has all of it.
 fn Entry.covers(self, earlier: Entry) -> Reason? {
-  if @contents.totaled.has(earlier.line) { return :repeat }
+  if @contents.totals_whole(earlier.line) { return :repeat }
   if @contents.named.has(earlier.line) { return :inside(@line) }
 
   is_part = earlier.contents.form == :same
     and @contents.form != :reworked
     and earlier.contents.totaled.all(line => @contents.totaled.has(line))
+    and not @contents.scaled.any(line => earlier.contents.totals_whole(line))
   if is_part { :repeat } else { none }
 }
 

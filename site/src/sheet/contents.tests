@@ -1,0 +1,87 @@
+import ../amounts/number { Number }
+import ../helpers { expect_answers, last_answer }
+import ./sheet { calculate }
+
+test "a line that has only a share of a cost doesn't take that cost's place" {
+  expect_answers("""
+    # Truck
+    hire $200 => $200
+    total => $200
+    # Mine
+    Truck total / 2 => $100
+    food $50 => $50
+    subtotal => $150
+    grand total => $250
+    subtotal + 8% => $162
+    total => $162
+    grand total => broken
+    """)
+}
+
+// A comma parts the lines.
+fn ending(lines: Str) -> Text { last_answer(lines.replace(", ", "\n")) }
+
+test ending {
+  "# A, $200, total, # B, A total / 2, total, # C, A total, B total, total"      => "broken"
+  "# A, $200, total, # B, A total / 2, total, # C, B total, B total, total"      => "$100"
+  "$10, s = subtotal, s + s, subtotal, subtotal + $5, total"                     => "broken"
+  "$120, $80, van total: $200, # B, van total, $40, subtotal + 10%, grand total" => "$264"
+}
+
+// Each of the last four works on one of the totals so far.
+type Jotting =
+  | cost
+  | heading
+  | subtotal
+  | total
+  | repeated(pick: u8)
+  | extended(pick: u8)
+  | halved(pick: u8)
+  | doubled(pick: u8)
+
+// The costs are 1, 100, 10,000 and so on, so one that's lost can't hide behind one that's doubled.
+fn expect_each_cost_once(jottings: [Jotting]) {
+  var lines: List<Text> = ["$1", "t0 = subtotal"], totals = 1, sum = "1"
+  for jotting in jottings {
+    cost = "$10{"0".repeat(sum.size)}"
+    lines.push(match jotting {
+      :cost => cost
+      :heading => "# Next"
+      :subtotal => "t{totals} = subtotal"
+      :total => "t{totals} = total"
+      :repeated(pick) => "t{pick % totals}"
+      :extended(pick) => "t{pick % totals} + {cost}"
+      :halved(pick) => "t{pick % totals} / 2"
+      :doubled(pick) => "t{pick % totals} + t{pick % totals}"
+    })
+
+    if jotting is :cost | :extended(_) { sum = "10{sum}" }
+    if jotting is :subtotal | :total and last_answer(lines.join("\n")) != "broken" { totals += 1 }
+  }
+
+  outcome = calculate("{lines.join("\n")}\ngrand total")[lines.size].outcome
+  if outcome is :answered(total) {
+    expect total.quantity.size == Number.parse(sum)
+  } else {
+    // It takes two uses of one total, of which one adds to it, to leave no right answer.
+    uses = jottings.count(jotting => jotting is :extended(_) | :halved(_) | :doubled(_))
+    expect outcome is :broken(:overlap(_))
+    expect uses >= 2 and jottings.any(jotting => jotting is :extended(_))
+  }
+}
+
+test "a grand total has each cost just once, however its totals are reused" (
+  jottings: List<Jotting>,
+) {
+  expect_each_cost_once(jottings)
+}
+
+test "that goes for every way to reuse a subtotal, total that and reuse it again" {
+  expect_each_cost_once([
+    each(Jotting.cost, :heading),
+    each(Jotting.repeated(0), :extended(0), :halved(0), :doubled(0)),
+    each(Jotting.cost, :repeated(0), :extended(0), :halved(0)),
+    each(Jotting.subtotal, :total),
+    each(Jotting.repeated(1), :extended(1), :halved(1), :doubled(1)),
+  ])
+}
