@@ -29,6 +29,8 @@ pub fn last_answer(note: Str) -> Text {
   answer_of(calculate(note).last() else panic("a note has a line"))
 }
 
+pub fn answers(note: Str) -> List<Text> { calculate(note).map(answer_of) }
+
 fn answer_of(row: Row) -> Text {
   match row.outcome {
     :blank => ""

@@ -23,14 +23,32 @@ pub fn one_unit_at(tokens: [Token], at: Size, earlier: [Piece], scope: Scope) ->
   Phrase { value: Quantity(Number(1), units.value), next: units.next }
 }
 
-// The units of the price that follows an "at". They're empty if it's on a line with no answer, so
-// that this line waits for that one.
-fn price_after(tokens: [Token], link: Size, scope: Scope) -> Measure? {
+// The lines that would be the price in "a week at rate", but have no answer to tell that by.
+pub fn missing_prices(tokens: [Token], scope: Scope) -> List<Size> {
+  var lines = List<Size>()
+  for at, token in tokens {
+    if token.text is not "a" | "an" { continue }
+    units = read_measure(tokens, at + 1) else continue
+    start = price_start(tokens, units.next) else continue
+    line = line_named_at(tokens, start, scope)?.value else continue
+    if scope.measure_of_line(line) is none { lines.push(line) }
+  }
+
+  lines
+}
+
+fn price_start(tokens: [Token], link: Size) -> Size? {
   if words.operator(text_at(tokens, link)) != :at { return none }
 
   var at = link + 1
   while words.is_filler(text_at(tokens, at)) or text_at(tokens, at) == "(" { at += 1 }
+  at
+}
 
+// The units of the price that follows an "at". They're empty if it's on a line with no answer, so
+// that this line waits for that one.
+fn price_after(tokens: [Token], link: Size, scope: Scope) -> Measure? {
+  at = try price_start(tokens, link)
   named = line_named_at(tokens, at, scope)
   first = if named is some(line) {
     Phrase { value: scope.measure_of_line(line.value) else return Measure {}, next: line.next }

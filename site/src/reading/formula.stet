@@ -37,6 +37,15 @@ pub type Formula =
 
 pub type Change = negate | convert(Measure) | round(Round)
 
+pub fn Formula.names(self, line: Size) -> Bool {
+  match self {
+    :amount(_) | :total(_) => false
+    :name(named, _) => named == line
+    :changed(inner, _) => inner.names(line)
+    :operation(left, _, right) => left.names(line) or right.names(line)
+  }
+}
+
 // Says how a line was understood, with brackets wherever the order could be in doubt.
 pub fn Formula.text(self) -> Text {
   match self {

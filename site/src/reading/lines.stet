@@ -1,6 +1,8 @@
 // Reads a whole note: its headings, comments, names and calculations. All that's known here of an
-// answer is its units, and they only serve to tell a size in a calculation that names it.
+// answer is its units, which tell whether a name is a size or a price.
 import unicode
+import ../amounts/measure { Measure }
+import ./articles { missing_prices }
 import ./captions { calls_it, subject_of }
 import ./finding { find }
 import ./formula { Formula, Level }
@@ -82,6 +84,20 @@ fn read_calculation(text: Str, tokens: [Token], number: Size, edit scope: Scope)
 // What follows an = is the person's own answer, as in "2 + 2 = 4".
 fn read_body(text: Str, body: [Token], scope: Scope, is_equation: Bool) -> Line {
   question = body[..(body.find_where(token => token.text == "=") else body.size)]
+  line = read_question(text, question, scope, is_equation)
+  prices = missing_prices(question, scope)
+  price = prices.first() else return line
+  if line.content is :calculation(formula) and formula.names(price) { return line }
+
+  // It's a guess that a name with no answer is a price. If that matters, as it does in "a week at
+  // hotel $90 a night", the line has to wait for the name.
+  var unpriced = copy scope
+  for missing in prices { unpriced.note_measure(missing, Measure {}) }
+  if read_question(text, question, unpriced, is_equation).content == line.content { return line }
+  Line { ..line, content: :calculation(:name(price, "line {price + 1}")) }
+}
+
+fn read_question(text: Str, question: [Token], scope: Scope, is_equation: Bool) -> Line {
   found = find(question, scope, is_equation) catch mistake {
     return Line { text, content: :mistake(mistake), marks: likely_marks(question, scope) }
   }
