@@ -17,11 +17,37 @@ pub fn Measure.per(take self, other: Measure) -> Measure {
 }
 
 pub fn Measure.power(self, exponent: Int) -> Measure {
+  claim every base: Base { result.degree(base) == exponent * @degree(base) }
+
   if exponent == 0 { return Measure {} }
-  Measure { terms: @terms.map(term => Term { ..term, power: term.power * exponent }) }
+  terms = @terms.map(term => Term { ..term, power: term.power * exponent })
+  prove every base: Base { degree_of(terms, base) == exponent * degree_of(@terms, base) } by {
+    degree_scales(@terms, terms, exponent, base)
+  }
+
+  Measure { terms }
+}
+
+proof fn degree_scales(terms: [Term], raised: [Term], exponent: Int, base: Base) {
+  require raised.size == terms.size
+  require every at, term in terms {
+    raised[at].unit == term.unit and raised[at].power == term.power * exponent
+  }
+
+  claim degree_of(raised, base) == exponent * degree_of(terms, base)
+
+  last = terms.size - 1
+  if last >= 0 {
+    degree_scales(terms[..last], raised[..last], exponent, base)
+    prove raised[last].degree(base) == exponent * terms[last].degree(base)
+  }
 }
 
 pub fn Measure.without(self, unit: Unit) -> Measure {
+  claim every base: Base {
+    base == unit.kind.base or result.degree(base) == @degree(base)
+  }
+
   Measure { terms: @terms.filter(term => term.unit != unit) }
 }
 
@@ -42,8 +68,21 @@ fn Term.power_of(self, base: Base) -> Int {
   if @unit.kind.base == base { @power * @unit.kind.power } else { 0 }
 }
 
+spec fn degree_of(terms: [Term], base: Base) -> Int { terms.sum(term => term.degree(base)) }
+
+spec fn Term.degree(self, base: Base) -> Int {
+  if @unit.kind.base == base { @power * @unit.kind.power } else { 0 }
+}
+
+// What `dimension` works out, in arithmetic that can't overflow.
+pub spec fn Measure.degree(self, base: Base) -> Int { degree_of(@terms, base) }
+
 // The power of one base. For a speed, that's 1 for length and -1 for time.
-pub fn Measure.dimension(self, base: Base) -> Int { @terms.sum(term => term.power_of(base)) }
+pub fn Measure.dimension(self, base: Base) -> Int {
+  claim result == @degree(base)
+
+  @terms.sum(term => term.power_of(base))
+}
 
 fn Measure.dimension_above_line(self, base: Base) -> Int {
   @terms.sum(term => max(term.power_of(base), 0))
@@ -105,12 +144,21 @@ pub fn Measure.shares_base_with(self, other: Measure) -> Bool {
 
 // The measure of a product. Units of one kind merge, so dollars per day times weeks is dollars.
 pub fn Measure.times(self, other: Measure) -> Measure {
+  claim every base: Base { result.degree(base) == @degree(base) + other.degree(base) }
+
   if @is_plain() { return other }
   if other.is_plain() { return self }
 
   // Only the best pair of each kind merges, so hours per day times days per week is still a rate.
   var terms = @terms, merged = List<Kind>()
-  for term in other.terms.sorted_by(term => @terms.map(own => own.distance(term)).min() else 0) {
+  factors = other.terms.sorted_by(term => @terms.map(own => own.distance(term)).min() else 0)
+  for done, term in factors {
+    invariant terms.size >= @terms.size
+    invariant every at, own in @terms { terms[at].unit == own.unit }
+    invariant every base: Base {
+      degree_of(terms, base) == @degree(base) + degree_of(factors[..done], base)
+    }
+
     at = @terms.find_where(own => own.cancels(term))
       else @terms.find_where(own => own.unit.kind == term.unit.kind)
     if at is some(partner) and not merged.has(term.unit.kind) {
@@ -121,7 +169,11 @@ pub fn Measure.times(self, other: Measure) -> Measure {
     }
   }
 
-  Measure { terms: terms.filter(term => term.power != 0) }.without_canceled_lengths()
+  prove every base: Base { degree_of(factors, base) == other.degree(base) }
+  prove every base: Base { degree_of(terms, base) == @degree(base) + other.degree(base) }
+  product = Measure { terms: terms.filter(term => term.power != 0) }
+  prove every base: Base { product.degree(base) == degree_of(terms, base) }
+  product.without_canceled_lengths()
 }
 
 fn Term.cancels(self, other: Term) -> Bool {
@@ -135,6 +187,8 @@ fn Term.distance(self, other: Term) -> Int {
 
 // Acres over square feet is a plain number, though they aren't units of one kind.
 fn Measure.without_canceled_lengths(self) -> Measure {
+  claim every base: Base { result.degree(base) == @degree(base) }
+
   if @dimension(:length) != 0 { return self }
   Measure { terms: @terms.filter(term => term.unit.kind.base != :length) }
 }

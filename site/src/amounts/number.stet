@@ -17,10 +17,36 @@ pub spec fn Number.is_sum_of(self, a: Number, b: Number) -> Bool {
   @equals(a.top() * b.bottom() + b.top() * a.bottom(), a.bottom() * b.bottom())
 }
 
+pub spec fn Number.is_product_of(self, a: Number, b: Number) -> Bool {
+  @equals(a.top() * b.top(), a.bottom() * b.bottom())
+}
+
+// Whether this is `whole` with the share top / bottom of it added.
+pub spec fn Number.is_increase_of(self, whole: Number, top: Int, bottom: Int) -> Bool {
+  @equals(whole.top() * (bottom + top), whole.bottom() * bottom)
+}
+
 // A sum is the same whichever way its first part is written as a fraction.
 pub proof fn adds_to_any_form(sum: Number, a: Number, b: Number, top: Int, bottom: Int) {
   require sum.is_sum_of(a, b) and a.equals(top, bottom)
   claim sum.equals(top * b.bottom() + b.top() * bottom, bottom * b.bottom())
+}
+
+pub proof fn adds_a_share(sum: Number, whole: Number, part: Number, share: Number) {
+  require sum.is_sum_of(whole, part) and part.is_product_of(whole, share)
+  claim sum.is_increase_of(whole, share.top(), share.bottom())
+
+  adds_to_any_form(sum, part, whole, whole.top() * share.top(), whole.bottom() * share.bottom())
+  cancels(
+    sum.top() * (whole.bottom() * share.bottom()),
+    whole.top() * (share.bottom() + share.top()) * sum.bottom(),
+    whole.bottom(),
+  )
+}
+
+proof fn cancels(a: Int, b: Int, factor: Int) {
+  require factor != 0 and a * factor == b * factor
+  claim a == b
 }
 
 pub fn Number.new(whole: Int) -> Number {
@@ -87,6 +113,15 @@ pub fn Number.times(self, other: Number) -> Number {
   reduced(@numerator.mul(other.numerator), @denominator.mul(other.denominator))
 }
 
+pub fn Number.increased_by(self, share: Number) -> Number {
+  claim result.is_increase_of(self, share.top(), share.bottom())
+
+  part = @times(share)
+  sum = @plus(part)
+  proof adds_a_share(sum, self, part, share)
+  sum
+}
+
 // One divided by this number, which is none for zero.
 pub fn Number.inverse(self) -> Number? {
   claim (result is none) == (@top() == 0)
@@ -100,7 +135,12 @@ pub fn Number.inverse(self) -> Number? {
   Number { numerator: @denominator, denominator: @numerator }
 }
 
-pub fn Number.over(self, divisor: Number) -> Number? { @times(try divisor.inverse()) }
+pub fn Number.over(self, divisor: Number) -> Number? {
+  claim (result is none) == (divisor.top() == 0)
+  claim if result is some(quotient) { @is_product_of(quotient, divisor) }
+
+  @times(try divisor.inverse())
+}
 
 pub fn Number.halved(self) -> Number { @over(Number(2)) else panic("2 isn't zero") }
 

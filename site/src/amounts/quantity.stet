@@ -59,8 +59,14 @@ pub fn Quantity.increased_by(self, other: Quantity) -> Quantity {
       and every base: Base { @measure.dimension(base) == other.measure.dimension(base) }
   }
 
+  claim if other.is_percentage() and not @is_percentage() {
+    succeeds
+      and result.measure == @measure
+      and result.size.is_increase_of(@size, other.size.top(), other.size.bottom())
+  }
+
   if other.is_percentage() and not @is_percentage() {
-    return @plus(Quantity { size: @size.times(other.size), measure: @measure })
+    return Quantity { size: @size.increased_by(other.size), measure: @measure }
   }
 
   @plus(other)
@@ -68,7 +74,18 @@ pub fn Quantity.increased_by(self, other: Quantity) -> Quantity {
 
 pub fn Quantity.negated(self) -> Quantity { Quantity { size: @size.negated(), measure: @measure } }
 
+// Whether this is just a times b, in its amount and in what it measures. Percent and "each" measure
+// nothing, and may drop out.
+pub spec fn Quantity.is_product_of(self, a: Quantity, b: Quantity) -> Bool {
+  @size.is_product_of(a.size, b.size) and every base: Base {
+    base is :percent | :item
+      or @measure.degree(base) == a.measure.degree(base) + b.measure.degree(base)
+  }
+}
+
 pub fn Quantity.times(self, other: Quantity) -> Quantity {
+  claim result.is_product_of(self, other)
+
   (left, right) = (@bare().measure, other.bare().measure)
   product = left.times(right)
 
@@ -81,6 +98,9 @@ pub fn Quantity.times(self, other: Quantity) -> Quantity {
 }
 
 pub fn Quantity.over(self, divisor: Quantity) -> Quantity {
+  claim succeeds == (divisor.size.top() != 0)
+  claim if succeeds { @is_product_of(result, divisor) }
+
   size = divisor.size.inverse() else fail Refusal.divided_by_zero
   if divisor.measure.is_plain() {
     return Quantity { size: @size.times(size), measure: @measure }
@@ -107,12 +127,32 @@ pub fn Quantity.at(self, rate: Quantity) -> Quantity {
         and size.power * size.unit.kind.power == -per.power * per.unit.kind.power)
   }
 
+  // Any rate multiplies an amount of what it's for, and divides an amount of what it gives.
+  claim if @measure.terms is [own]
+      and rate.measure.terms is [given, per]
+      and (own.power, given.power, per.power) == (1, 1, -1)
+      and own.unit.kind is not :percent | :item
+      and given.unit.kind != per.unit.kind {
+    if own.unit.kind == per.unit.kind {
+      succeeds and result.is_product_of(self, rate)
+    } else if own.unit.kind == given.unit.kind and rate.size.top() != 0 {
+      succeeds and @is_product_of(result, rate)
+    }
+  }
+
+  claim if @is_percentage() or rate.is_percentage() or @measure.is_plain() {
+    succeeds and result.is_product_of(self, rate)
+  }
+
   (own, other) = (@measure, rate.measure)
   if own.is_size_beside(other) { fail Refusal.not_a_rate(other, own) }
   if other.is_per(own) or own.is_per(other) or own.is_count() or @is_percentage() {
     return @times(rate)
   }
 
+  spec bare = rate.bare().measure
+  prove every term in other.terms { term.unit == :percent or bare.terms.has(term) }
+  prove if rate.is_percentage() { bare.terms.is_empty() }
   if rate.bare().measure.is_count() { return @times(rate) }
   if other.is_rate() and other.power(-1).is_per(own) { return @over(rate) }
   if own.has_money() or own.is_rate() or not other.has_money() {
@@ -124,6 +164,13 @@ pub fn Quantity.at(self, rate: Quantity) -> Quantity {
 
 // What "for" means, as in "$40 a day for 3 days" or "$25 an hour for 3 movers".
 pub fn Quantity.lasting(self, extent: Quantity) -> Quantity {
+  claim if succeeds { result.is_product_of(self, extent) }
+  claim if @measure.terms is [_, per] and extent.measure.terms is [own] {
+    if (own.power, per.power) == (1, -1) and own.unit.kind == per.unit.kind and own.unit != :item {
+      succeeds
+    }
+  }
+
   is_rate = @measure.is_per(extent.measure)
     or extent.measure.is_per(@measure)
     or (@measure.is_rate() and extent.measure.is_plain())

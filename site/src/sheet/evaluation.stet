@@ -93,6 +93,32 @@ fn apply(operator: Operator, left: Quantity, right: Quantity) -> Quantity {
       )
   }
 
+  // A percentage is of the amount that it's added to or taken from.
+  claim if operator is :plus | :minus | :off {
+    (whole, share) = if operator == :off { (right, left) } else { (left, right) }
+    top = if operator == :plus { share.size.top() } else { -share.size.top() }
+    if share.is_percentage() and not whole.is_percentage() {
+      succeeds
+        and result.measure == whole.measure
+        and result.size.is_increase_of(whole.size, top, share.size.bottom())
+    }
+  }
+
+  claim if succeeds and operator == :off and not left.is_percentage() {
+    right.measure.belongs_with(left.measure)
+      and result.size.is_sum_of(right.size, left.size.negated())
+  }
+
+  claim if operator is :times | :of { succeeds and result.is_product_of(left, right) }
+  claim if operator is :over | :split and right.size.top() != 0 {
+    succeeds and left.is_product_of(result, right)
+  }
+
+  claim if operator == :at and left.at(right) returns answer { succeeds and result == answer }
+  claim if operator == :lasting and left.lasting(right) returns answer {
+    succeeds and result == answer
+  }
+
   match operator {
     :plus => left.increased_by(right)
     :minus => left.increased_by(right.negated())
