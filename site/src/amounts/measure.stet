@@ -1,4 +1,5 @@
 // A measure is the units of an amount, such as dollars per day or square feet.
+import big
 import ./number { Number }
 import ./unit { Base, Kind, Unit }
 
@@ -48,6 +49,10 @@ pub fn Measure.without(self, unit: Unit) -> Measure {
     base == unit.kind.base or result.degree(base) == @degree(base)
   }
 
+  claim if @terms is [only] {
+    result.terms == if only.unit == unit { [] } else { [only] }
+  }
+
   Measure { terms: @terms.filter(term => term.unit != unit) }
 }
 
@@ -89,7 +94,7 @@ fn Measure.dimension_above_line(self, base: Base) -> Int {
 }
 
 pub fn Measure.converts_to(self, other: Measure) -> Bool {
-  claim result == every base: Base { @dimension(base) == other.dimension(base) }
+  claim result == every base: Base { @degree(base) == other.degree(base) }
 
   Base.all.all(base => @dimension(base) == other.dimension(base))
 }
@@ -193,11 +198,36 @@ fn Measure.without_canceled_lengths(self) -> Measure {
   Measure { terms: @terms.filter(term => term.unit.kind.base != :length) }
 }
 
+// The product of the units' sizes, each to its power, as a fraction that's never reduced.
+pub spec fn exact_size(terms: [Term]) -> (Int, Int) {
+  last = terms.last() else return (1, 1)
+  (rest, own) = (exact_size(terms[..terms.size - 1]), last.exact_size())
+  (rest.0 * own.0, rest.1 * own.1)
+}
+
+spec fn Term.exact_size(self) -> (Int, Int) {
+  size = @unit.exact_size()
+  if @power >= 0 {
+    (big.power(size.top(), @power), big.power(size.bottom(), @power))
+  } else {
+    (big.power(size.bottom(), -@power), big.power(size.top(), -@power))
+  }
+}
+
 // The size of one of these, in base units.
 pub fn Measure.size(self) -> Number {
+  claim result.equals(exact_size(@terms).0, exact_size(@terms).1)
+
   var size = Number(1)
-  for term in @terms {
-    size = size.times(term.unit.exact_size().power(term.power) else panic("no unit's size is zero"))
+  for at, term in @terms {
+    spec so_far = exact_size(@terms[..at])
+
+    invariant size.equals(so_far.0, so_far.1)
+
+    spec before = size
+    factor = term.unit.exact_size().power(term.power) else panic("no unit's size is zero")
+    size = size.times(factor)
+    proof number.multiplies_in_any_form(size, before, factor, so_far, term.exact_size())
   }
 
   size

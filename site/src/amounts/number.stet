@@ -44,6 +44,29 @@ pub proof fn adds_a_share(sum: Number, whole: Number, part: Number, share: Numbe
   )
 }
 
+// A product is the same whichever way its factors are written as fractions.
+pub proof fn multiplies_in_any_form(
+  product: Number,
+  a: Number,
+  b: Number,
+  first: (Int, Int),
+  second: (Int, Int),
+) {
+  require product.is_product_of(a, b)
+    and a.equals(first.0, first.1)
+    and b.equals(second.0, second.1)
+  claim product.equals(first.0 * second.0, first.1 * second.1)
+
+  prove (a.top() * first.1) * (b.top() * second.1)
+    == (first.0 * a.bottom()) * (second.0 * b.bottom())
+
+  cancels(
+    product.top() * (first.1 * second.1),
+    first.0 * second.0 * product.bottom(),
+    a.bottom() * b.bottom(),
+  )
+}
+
 proof fn cancels(a: Int, b: Int, factor: Int) {
   require factor != 0 and a * factor == b * factor
   claim a == b
@@ -142,10 +165,29 @@ pub fn Number.over(self, divisor: Number) -> Number? {
   @times(try divisor.inverse())
 }
 
+// Multiplies by `factor`, adds `offset`, and then divides by `divisor`.
+pub fn Number.rescaled(self, factor: Int, offset: Int, divisor: Int) -> Number {
+  proved require divisor > 0
+  claim result.equals(factor * @top() + offset * @bottom(), divisor * @bottom())
+
+  reduced(
+    @numerator.mul_int(factor).add(@denominator.mul_int(offset)),
+    @denominator.mul_int(divisor),
+  )
+}
+
 pub fn Number.halved(self) -> Number { @over(Number(2)) else panic("2 isn't zero") }
 
 // This is none for a negative power of zero.
 pub fn Number.power(self, exponent: Int) -> Number? {
+  claim if result is some(raised) {
+    if exponent >= 0 {
+      raised.equals(big.power(@top(), exponent), big.power(@bottom(), exponent))
+    } else {
+      raised.equals(big.power(@bottom(), -exponent), big.power(@top(), -exponent))
+    }
+  }
+
   count = exponent.abs()
   raised = Number { numerator: @numerator.pow(count), denominator: @denominator.pow(count) }
   if exponent < 0 { raised.inverse() } else { raised }

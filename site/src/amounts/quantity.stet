@@ -1,7 +1,7 @@
 // Arithmetic on amounts that have units.
 import ./measure { Measure }
 import ./number { Number }
-import ./unit { Base }
+import ./unit { Base, percent_is_alone_of_its_kind }
 
 // Past these, a line such as 9^9^9 would freeze the page. Thirty years of monthly interest fit.
 const max_bits = 8192
@@ -18,12 +18,21 @@ pub type Refusal =
   | odd_power
   | too_large
 
+// Whether it's exactly this many of its own units.
+pub spec fn Quantity.has_count(self, count: Number) -> Bool {
+  @size.is_product_of(count, @measure.size())
+}
+
 pub fn Quantity.new(count: Number, measure: Measure) -> Quantity {
+  claim result.measure == measure and result.has_count(count)
+
   Quantity { size: count.times(measure.size()), measure }
 }
 
 // How many of its own units it is.
 pub fn Quantity.count(self) -> Number {
+  claim @has_count(result)
+
   @size.over(@measure.size()) else panic("no unit's size is zero")
 }
 
@@ -188,14 +197,62 @@ pub fn Quantity.raised_to(self, exponent: Quantity) -> Quantity {
   Quantity { size, measure: @bare().measure.power(power) }
 }
 
+// F = 9/5 C + 32
+pub spec fn is_same_heat(celsius: Number, fahrenheit: Number) -> Bool {
+  fahrenheit.equals(9 * celsius.top() + 160 * celsius.bottom(), 5 * celsius.bottom())
+}
+
 // The same amount in other units. A plain number just takes the units, unless they're percent.
 pub fn Quantity.converted_to(self, measure: Measure) -> Quantity {
+  spec to_fahrenheit = @measure.is_just(:celsius) and measure.is_just(:fahrenheit)
+  spec to_celsius = @measure.is_just(:fahrenheit) and measure.is_just(:celsius)
+  claim if to_fahrenheit { succeeds and is_same_heat(@size, result.size) }
+  claim if to_celsius { succeeds and is_same_heat(result.size, @size) }
+  claim if succeeds and not measure.is_count() { result.measure == measure }
+
+  // Converting never changes how much there is, or what it's of.
+  claim if succeeds
+      and not (@measure.is_plain() or measure.is_count() or to_fahrenheit or to_celsius) {
+    result.size == @size and every base: Base {
+      base == :percent or measure.degree(base) == @measure.degree(base)
+    }
+  }
+
+  claim if @measure.terms is [from]
+      and measure.terms is [to]
+      and from.unit.kind == to.unit.kind
+      and from.power == to.power {
+    succeeds
+  }
+
+  claim if @measure.is_plain() {
+    succeeds
+      and if measure.is_just(:percent) { result.size == @size } else { result.has_count(@size) }
+  }
+
+  // So much a month is the same rate when it's given per week.
+  claim if @measure.terms is [given, from]
+      and measure.terms is [to]
+      and (given.power, from.power, to.power) == (1, -1, -1)
+      and (from.unit.kind, to.unit.kind) is (:time, :time) {
+    succeeds and result.size == @size and result.measure.terms == [given, to]
+  }
+
   if @measure.is_plain() and not measure.is_just(:percent) { return Quantity(@size, measure) }
   if measure.is_count() { return @for_each(measure) }
   if @temperature_in(measure) is some(size) { return Quantity { size, measure } }
-  if not @bare().measure.converts_to(measure.without(:percent)) {
-    fail Refusal.cant_convert(@measure, measure)
+
+  (own, other) = (@bare().measure, measure.without(:percent))
+  proof percent_is_alone_of_its_kind()
+  prove if @measure.terms is [from]
+      and measure.terms is [to]
+      and from.unit.kind == to.unit.kind
+      and from.power == to.power {
+    (from.unit == :percent) == (to.unit == :percent)
+      and every base: Base { own.degree(base) == other.degree(base) }
   }
+
+  if not own.converts_to(other) { fail Refusal.cant_convert(@measure, measure) }
 
   Quantity { size: @size, measure }
 }
@@ -208,13 +265,17 @@ fn Quantity.for_each(self, period: Measure) -> Quantity {
 }
 
 fn Quantity.temperature_in(self, scale: Measure) -> Number? {
-  if @measure.is_just(:celsius) and scale.is_just(:fahrenheit) {
-    return @size.times(Number(9)).over(Number(5))?.plus(Number(32))
+  claim if @measure.is_just(:celsius) and scale.is_just(:fahrenheit) {
+    result is some(degrees) and is_same_heat(@size, degrees)
   }
 
-  if @measure.is_just(:fahrenheit) and scale.is_just(:celsius) {
-    return @size.plus(Number(-32)).times(Number(5)).over(Number(9))
+  claim if @measure.is_just(:fahrenheit) and scale.is_just(:celsius) {
+    result is some(degrees) and is_same_heat(degrees, @size)
   }
+
+  if @measure.is_just(:celsius) and scale.is_just(:fahrenheit) { return @size.rescaled(9, 160, 5) }
+
+  if @measure.is_just(:fahrenheit) and scale.is_just(:celsius) { return @size.rescaled(5, -160, 9) }
 
   none
 }

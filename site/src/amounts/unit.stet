@@ -95,6 +95,10 @@ pub table Unit  | kind: Kind  | size: Str             | one: Str | many: Str | s
   rupee         | :rupees     | "1"                   | "₹"      | "₹"       | "₹ inr rupee"
 }
 
+pub proof fn percent_is_alone_of_its_kind() {
+  claim every unit: Unit { (unit.kind == :percent) == (unit == :percent) }
+}
+
 const units_by_spelling = index_spellings()
 
 fn index_spellings() -> Map<Text, Unit> {

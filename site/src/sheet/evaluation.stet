@@ -114,6 +114,10 @@ fn apply(operator: Operator, left: Quantity, right: Quantity) -> Quantity {
     succeeds and left.is_product_of(result, right)
   }
 
+  claim if operator == :as_percent_of and succeeds {
+    result.is_percentage() and left.size.is_product_of(result.size, right.size)
+  }
+
   claim if operator == :at and left.at(right) returns answer { succeeds and result == answer }
   claim if operator == :lasting and left.lasting(right) returns answer {
     succeeds and result == answer
