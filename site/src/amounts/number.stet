@@ -195,6 +195,12 @@ pub fn Number.power(self, exponent: Int) -> Number? {
 
 pub fn Number.is_negative(self) -> Bool { @numerator.compare(Integer.from_int(0)) < 0 }
 
+pub fn Number.magnitude(self) -> Number {
+  claim result.top() == max(@top(), -@top()) and result.bottom() == @bottom()
+
+  if @is_negative() { @negated() } else { self }
+}
+
 pub fn Number.is_below(self, other: Number) -> Bool { @plus(other.negated()).is_negative() }
 
 // Whether it's strictly between -1 and 1.
@@ -209,6 +215,13 @@ pub fn Number.bit_length(self) -> Int {
 
 // The digits that are left once it's rounded to this many decimal places.
 pub fn Number.digits(self, places: Size, rounding: Round = :half_up) -> Integer {
+  spec shifted = @top() * big.power(10, places)
+  claim if rounding == :half_up {
+    -@bottom() <= 2 * (result.value() * @bottom() - shifted) <= @bottom()
+  }
+
+  claim if rounding == :half_up and @top() >= 0 { result.value() >= 0 }
+
   @numerator.mul(Integer.from_int(10).pow(places)).div_rounded(@denominator, rounding)
     else panic("a denominator is never zero")
 }

@@ -1,4 +1,5 @@
 // Writes an amount as a person would. This is the only place where one is rounded unasked.
+import ./figure { Figure, fixed, scientific, trimmed }
 import ./measure { Measure, Term }
 import ./number { Number }
 import ./quantity { Quantity }
@@ -7,11 +8,19 @@ import ./quantity { Quantity }
 const max_zeros = 20
 
 pub fn amount_text(quantity: Quantity) -> Text {
+  // All that's written is a figure that shows the count, with its ≈, its sign and its units.
+  claim any figure: Figure {
+    about = if figure.is_exact { "" } else { "≈ " }
+    sign = if quantity.count().top() < 0 { "-" } else { "" }
+    figure.shows(quantity.count().magnitude())
+      and result == "{about}{sign}{with_units(figure.written(), quantity.measure)}"
+  }
+
   (count, measure) = (quantity.count(), quantity.measure)
-  figure = figure_for(if count.is_negative() { count.negated() } else { count }, measure)
+  figure = figure_for(count.magnitude(), measure)
   about = if figure.is_exact { "" } else { "≈ " }
   sign = if count.is_negative() { "-" } else { "" }
-  "{about}{sign}{with_units(figure.text, measure)}"
+  "{about}{sign}{with_units(figure.written(), measure)}"
 }
 
 // Names what a measure measures, for a sentence such as "miles can't be added to hours".
@@ -23,15 +32,12 @@ pub fn measure_name(measure: Measure) -> Text {
   "{if above.is_empty() { "a number" } else { above }}{below_line(measure, " per ")}"
 }
 
-data Figure { text: Text, is_exact: Bool }
-
 fn figure_for(count: Number, measure: Measure) -> Figure {
+  proved require count.top() >= 0
+  claim result.shows(count)
+
   zeros = power_of_ten(count)
-  if zeros.abs() > max_zeros {
-    scale = Number(10).power(-zeros) else panic("ten isn't zero")
-    leading = trimmed(fixed(count.times(scale), 4))
-    return Figure { ..leading, text: "{leading.text} × 10^{zeros}" }
-  }
+  if zeros.abs() > max_zeros { return scientific(count, zeros) }
 
   // An amount that isn't zero always keeps some of its digits.
   is_money = measure.terms.any(term => term.power > 0 and term.unit.is_currency())
@@ -53,32 +59,10 @@ fn power_of_ten(count: Number) -> Int {
   count.digits(places, rounding: :down).decimal().size - 1 - places
 }
 
-fn fixed(count: Number, places: Size) -> Figure {
-  rounded = count.digits(places)
-  digits = rounded.decimal().pad_start(places + 1, fill: '0')
-  point = digits.size - places
-  whole = with_commas(digits[..point])
-  Figure {
-    text: if places == 0 { whole } else { "{whole}.{digits[point..]}" },
-    is_exact: Number.decimal(rounded, places) == count,
-  }
-}
-
-fn trimmed(figure: Figure) -> Figure {
-  var text = figure.text
-  while text.has('.') and (text.ends_with("0") or text.ends_with(".")) {
-    text.truncate(text.size - 1)
-  }
-
-  Figure { ..figure, text }
-}
-
-fn with_commas(digits: Str) -> Text {
-  if digits.size <= 3 { return digits }
-  "{with_commas(digits[..digits.size - 3])},{digits[digits.size - 3..]}"
-}
-
 fn with_units(figure: Str, measure: Measure) -> Text {
+  claim result.starts_with(figure)
+    or any term in measure.terms { result.starts_with("{term.unit.one}{figure}") }
+
   above = measure.terms.filter(term => term.power > 0)
   counted = match above {
     [] => "{figure}"

@@ -1,3 +1,5 @@
+import ./unit { Unit }
+
 fn written(count: Str, measure: Measure = Measure {}) -> Text {
   amount_text(Quantity(Number.parse(count) else panic("not a number"), measure))
 }
@@ -39,4 +41,17 @@ test "what's written without ≈ reads back as the same number" (top: i32, botto
   text = amount_text(Quantity { size: count })
   expect (Number.parse(text.replace("≈ ", "").replace(",", "")) == count)
     == not text.starts_with("≈")
+}
+
+test "a rounded amount keeps its cents, or at least three digits" (
+  top: u16,
+  bottom: u16,
+  unit: Unit,
+) {
+  count = Number(Int(top) + 1).over(Number(Int(bottom) + 1)) else panic("that isn't zero")
+  figure = figure_for(count, Measure(unit))
+  shown = Number.parse(figure.text.replace(",", "")) else panic("a figure is a number")
+  error = shown.plus(count.negated()).magnitude()
+  expect figure.is_exact == (shown == count) and shown != Number(0)
+  expect not (if unit.is_currency() { Number(1) } else { count }).is_below(error.times(Number(200)))
 }

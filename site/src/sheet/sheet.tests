@@ -1,3 +1,7 @@
+import ../amounts/measure { Measure }
+import ../amounts/number { Number }
+import ../amounts/quantity { Quantity }
+import ../amounts/unit { Unit }
 import ../amounts/writing { amount_text }
 import ../helpers { answers, expect_answers }
 
@@ -345,5 +349,25 @@ test "each unit has its proper size" {
 
   for equality in equalities.replace("\n", ";").split(';') {
     expect_answers("{equality.trim().replace("=", "divided by")} => 1")
+  }
+}
+
+test "an exact answer that's typed back in is the same amount, in the same units" {
+  count = Number.parse(each("1", "-1234.5")) else panic("that's a number")
+  for unit in Unit.all.filter(unit => unit != :item) {
+    var measures: List<Measure> = [
+      Measure(unit),
+      Measure(unit).per(Measure(:day)),
+      Measure(:euro).per(Measure(unit)),
+    ]
+    if unit.kind == :length {
+      measures.extend([Measure(unit, power: 2), Measure(unit, power: 3)])
+    }
+
+    for measure in measures {
+      amount = Quantity(count, measure)
+      text = amount_text(amount)
+      expect (text, calculate(text)[0].input(0)?.quantity) == (text, some(amount))
+    }
   }
 }
