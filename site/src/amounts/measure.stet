@@ -89,7 +89,13 @@ pub fn Measure.dimension(self, base: Base) -> Int {
   @terms.sum(term => term.power_of(base))
 }
 
+spec fn Measure.degree_above_line(self, base: Base) -> Int {
+  @terms.sum(term => max(term.degree(base), 0))
+}
+
 fn Measure.dimension_above_line(self, base: Base) -> Int {
+  claim result == @degree_above_line(base)
+
   @terms.sum(term => max(term.power_of(base), 0))
 }
 
@@ -99,6 +105,28 @@ pub fn Measure.converts_to(self, other: Measure) -> Bool {
   Base.all.all(base => @dimension(base) == other.dimension(base))
 }
 
+// The sort of thing that a measure measures, such as dollars, or length per time.
+pub spec data Sort { degrees: List<(Int, Int)> }
+
+pub spec fn Measure.sort(self) -> Sort {
+  opaque
+  Sort { degrees: Base.all.map(base => (@degree(base), @degree_above_line(base))) }
+}
+
+proof fn sorts_go_by_degrees(a: Measure, b: Measure) {
+  claim (a.sort() == b.sort()) == every base: Base {
+    a.degree(base) == b.degree(base) and a.degree_above_line(base) == b.degree_above_line(base)
+  }
+
+  prove every base: Base {
+    a.sort().degrees[Int(base)] == (a.degree(base), a.degree_above_line(base))
+  }
+
+  prove every base: Base {
+    b.sort().degrees[Int(base)] == (b.degree(base), b.degree_above_line(base))
+  }
+}
+
 // Whether two amounts can be added. That takes more than converting, or hours per day could be
 // added to a plain number, and gallons per mile to acres.
 pub fn Measure.belongs_with(self, other: Measure) -> Bool {
@@ -106,6 +134,9 @@ pub fn Measure.belongs_with(self, other: Measure) -> Bool {
     every base: Base { @dimension(base) == other.dimension(base) }
   }
 
+  claim result == (@sort() == other.sort())
+
+  proof sorts_go_by_degrees(self, other)
   if self == other { return true }
   @converts_to(other)
     and Base.all.all(base => @dimension_above_line(base) == other.dimension_above_line(base))

@@ -22,12 +22,32 @@ pub fn Contents.totals_whole(self, line: Size) -> Bool {
   @totaled.has(line) and not @scaled.has(line)
 }
 
+pub spec fn Contents.has_all_of(self, line: Size) -> Bool {
+  @totals_whole(line) or @named.has(line)
+}
+
 pub fn Contents.overlaps(self, other: Contents) -> Bool {
   @totaled.any(line => other.totaled.has(line))
 }
 
+pub spec fn Contents.is_name_for(self, line: Size, inside: Contents) -> Bool {
+  @holds(line)
+    and (inside.form == :reworked or @form != :reworked)
+    and (every held: Size {
+      if inside.totaled.has(held) { @totaled.has(held) }
+    })
+    and (every held: Size {
+      if inside.holds(held) { @holds(held) }
+    })
+    and every held: Size {
+      if @has_all_of(held) { held == line or inside.has_all_of(held) }
+    }
+}
+
 // The contents of a name for the line that has these.
 pub fn Contents.by_name(self, line: Size) -> Contents {
+  claim result.is_name_for(line, self)
+
   if @totaled.is_empty() { return Contents { named: union(@named, Set.of([line])) } }
   Contents {
     totaled: union(@totaled, Set.of([line])),
@@ -37,7 +57,24 @@ pub fn Contents.by_name(self, line: Size) -> Contents {
   }
 }
 
+pub spec fn Contents.is_sum_of(self, a: Contents, b: Contents) -> Bool {
+  (if a.form != :reworked
+      and b.form != :reworked
+      and (a.totaled.is_empty() or b.totaled.is_empty()) {
+    @form == :extended
+  })
+    and (every held: Size {
+      @totaled.has(held) == (a.totaled.has(held) or b.totaled.has(held))
+    })
+    and (every held: Size { @named.has(held) == (a.named.has(held) or b.named.has(held)) })
+    and every held: Size {
+      if @has_all_of(held) { a.has_all_of(held) or b.has_all_of(held) }
+    }
+}
+
 pub fn Contents.plus(self, other: Contents) -> Contents {
+  claim result.is_sum_of(self, other)
+
   is_doubled = @overlaps(other)
   is_reworked = @form == :reworked or other.form == :reworked or is_doubled
   totaled = union(@totaled, other.totaled)
@@ -49,15 +86,37 @@ pub fn Contents.plus(self, other: Contents) -> Contents {
   }
 }
 
+pub spec fn Contents.is_reworking_of(self, inside: Contents) -> Bool {
+  (if inside.totaled.is_empty() { @totaled.is_empty() and @form == :extended })
+    and every held: Size {
+      @totaled.has(held) == inside.totaled.has(held) and not @has_all_of(held)
+    }
+}
+
 // The contents after a multiplication or the like. Twice the rent is a new amount, but twice a
 // subtotal is still made of that subtotal.
 pub fn Contents.reworked(self) -> Contents {
+  claim result.is_reworking_of(self)
+
   if @totaled.is_empty() { return Contents {} }
   Contents { totaled: @totaled, scaled: @totaled, form: :reworked }
 }
 
+pub spec fn Contents.has_counted(self, before: Contents, line: Size, inside: Contents) -> Bool {
+  (every held: Size {
+    @totaled.has(held) == (before.totaled.has(held) or held == line or inside.totaled.has(held))
+  })
+    and every held: Size {
+      if @has_all_of(held) {
+        before.has_all_of(held) or held == line or inside.has_all_of(held)
+      }
+    }
+}
+
 // Adds a line that a total has counted, along with all that's in it.
 pub fn Contents.count(edit self, line: Size, inside: Contents) {
+  claim @has_counted(old self, line, inside) and @form == old @form
+
   @totaled.add(line)
   for held in inside.totaled { @totaled.add(held) }
   for held in inside.scaled { @scaled.add(held) }
@@ -65,6 +124,10 @@ pub fn Contents.count(edit self, line: Size, inside: Contents) {
 }
 
 fn union(take lines: Set<Size>, more: Set<Size>) -> Set<Size> {
+  claim every line: Size {
+    result.has(line) == ((old lines).has(line) or more.has(line))
+  }
+
   for line in more { lines.add(line) }
   lines
 }

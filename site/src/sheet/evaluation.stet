@@ -3,7 +3,6 @@ import ../amounts/measure { Measure }
 import ../amounts/quantity { Quantity, Refusal }
 import ../reading/formula { Change, Formula, Operator, Total }
 import ../reading/runs { Mistake }
-import ./contents { Contents }
 import ./makeup { Makeup }
 import ./totals { Answer, Input, Mixture, Overlap, Skip, Sum, main_measure, tally_of }
 
@@ -35,7 +34,7 @@ fn answer_to(formula: Formula, inputs: [Input], edit trail: Trail) -> Answer {
     :name(line, _) => {
       input = inputs.first_where(named => named.line == line) else panic("a named line is an input")
       trail.sources.add(line)
-      Answer { quantity: input.quantity, makeup: input.makeup.map(inside => inside.by_name(line)) }
+      Answer { quantity: input.quantity, makeup: input.makeup.by_name(line) }
     }
     :total(total) => add_up(total, inputs, edit trail)
     :changed(inner, change) => changed(answer_to(inner, inputs, edit trail), change)
@@ -74,10 +73,7 @@ fn add_up(total: Total, inputs: [Input], edit trail: Trail) -> Answer {
 
 fn changed(answer: Answer, change: Change) -> Answer {
   match change {
-    :negate => Answer {
-      quantity: answer.quantity.negated(),
-      makeup: answer.makeup.map(contents => contents.reworked()),
-    }
+    :negate => Answer { quantity: answer.quantity.negated(), makeup: answer.makeup.reworked() }
     :convert(measure) => Answer { ..answer, quantity: answer.quantity.converted_to(measure) }
     :round(rounding) => Answer { ..answer, quantity: answer.quantity.rounded(rounding) }
   }
@@ -142,15 +138,12 @@ fn makeup_after(operator: Operator, left: Answer, right: Answer) -> Makeup {
     return Makeup()
   }
 
-  left.makeup.joined(right.makeup, (first, second) => contents_after(operator, first, second))
-}
-
-fn contents_after(operator: Operator, left: Contents, right: Contents) -> Contents {
+  (first, second) = (left.makeup, right.makeup)
   match operator {
-    :plus => left.plus(right)
-    :minus => left.plus(right.reworked())
-    :off => right.plus(left.reworked())
-    else => left.plus(right).reworked()
+    :plus => first.plus(second)
+    :minus => first.plus(second.reworked())
+    :off => second.plus(first.reworked())
+    else => first.plus(second).reworked()
   }
 }
 

@@ -2,7 +2,6 @@
 import ../reading/formula { Formula }
 import ../reading/lines { Line, read_line }
 import ../reading/scope { Scope }
-import ./contents { Contents }
 import ./evaluation { Problem, Trail, evaluate }
 import ./handmade { handmade_contents }
 import ./totals { Answer, Input }
@@ -73,19 +72,18 @@ fn work_out(take line: Line, above: [Row]) -> Row {
   makeup = if line.stands_for_lines_from is some(first_line) {
     contents = handmade_contents(line, answer, above, first_line)
     answer.makeup.as_total(answer.quantity.measure, contents)
+  } else if may_be_second_cost(line) {
+    answer.makeup.as_second_cost()
   } else {
-    answer.makeup.map(inside => if is_second_cost(line, inside) { Contents {} } else { inside })
+    answer.makeup
   }
 
   Row { line, outcome: :answered(Answer { ..answer, makeup }), trail }
 }
 
 // "deposit = rent + $200" is paid as well as the rent, unlike "price + 8%" or "both = van + fuel".
-fn is_second_cost(line: Line, contents: Contents) -> Bool {
-  if line.name is none or contents.named.size != 1 or not contents.totaled.is_empty() {
-    return false
-  }
-
+fn may_be_second_cost(line: Line) -> Bool {
+  if line.name is none { return false }
   match line.content {
     :calculation(:operation(_, :plus | :minus, :amount(extra))) => not extra.is_percentage()
     :calculation(:name(_, _) | :operation(:amount(_), :plus, _)) => true
