@@ -1,10 +1,10 @@
 // Works out one formula from the answers that it needs.
-import ../amounts/measure { Measure }
+import ../amounts/measure { Measure, Sort }
 import ../amounts/quantity { Quantity, Refusal }
 import ../reading/formula { Change, Formula, Operator, Total }
 import ../reading/runs { Mistake }
-import ./makeup { Makeup }
-import ./totals { Answer, Input, Mixture, Overlap, Skip, Sum, main_measure, tally_of }
+import ./answer { Answer }
+import ./totals { Input, Mixture, Overlap, Skip, are_in_order, input_at, main_measure, tally_of }
 
 pub type Problem =
   | misread(Mistake)
@@ -18,6 +18,8 @@ pub data Trail { sources: Set<Size> = Set(), skipped: List<Skip> = [] }
 
 // `inputs` has to have each line that the formula names.
 pub fn evaluate(formula: Formula, inputs: [Input], edit trail: Trail) -> Answer {
+  proved require are_in_order(inputs)
+
   answer_to(formula, inputs, edit trail) catch failure {
     match failure {
       Refusal(refusal) => fail Problem.refused(refusal)
@@ -29,22 +31,23 @@ pub fn evaluate(formula: Formula, inputs: [Input], edit trail: Trail) -> Answer 
 }
 
 fn answer_to(formula: Formula, inputs: [Input], edit trail: Trail) -> Answer {
+  proved require are_in_order(inputs)
+
   answer = match formula {
-    :amount(quantity) => Answer { quantity }
+    :amount(quantity) => Answer(quantity)
     :name(line, _) => {
-      input = inputs.first_where(named => named.line == line) else panic("a named line is an input")
       trail.sources.add(line)
-      Answer { quantity: input.quantity, makeup: input.makeup.by_name(line) }
+      input_at(line, inputs).answer.by_name(line)
     }
     :total(total) => add_up(total, inputs, edit trail)
-    :changed(inner, change) => changed(answer_to(inner, inputs, edit trail), change)
+    :changed(inner, change) => {
+      before = answer_to(inner, inputs, edit trail)
+      before.changed(change, apply_change(change, before.quantity))
+    }
     :operation(first, operator, second) => {
       left = answer_to(first, inputs, edit trail)
       right = answer_to(second, inputs, edit trail)
-      Answer {
-        quantity: apply(operator, left.quantity, right.quantity),
-        makeup: makeup_after(operator, left, right),
-      }
+      left.combined(operator, right, apply(operator, left.quantity, right.quantity))
     }
   }
 
@@ -53,6 +56,8 @@ fn answer_to(formula: Formula, inputs: [Input], edit trail: Trail) -> Answer {
 }
 
 fn add_up(total: Total, inputs: [Input], edit trail: Trail) -> Answer {
+  proved require are_in_order(inputs)
+
   covered = inputs.filter(input => input.line >= total.first_line)
   measure =
     total.measure else main_measure(covered, total.first_line) else fail Problem.nothing_to_total
@@ -62,20 +67,14 @@ fn add_up(total: Total, inputs: [Input], edit trail: Trail) -> Answer {
   for entry in tally.counted { trail.sources.add(entry.line) }
   trail.skipped = tally.skipped.reversed()
 
-  Sum { quantity, contents } = tally.sum(measure)
-  var makeup = Makeup()
-  for input in covered {
-    if contents.totaled.has(input.line) { makeup.build_on(input.line, input.makeup) }
-  }
-
-  Answer { quantity, makeup: makeup.as_total(measure, contents) }
+  Answer.of_total(tally.sum(measure), tally.counted, inputs)
 }
 
-fn changed(answer: Answer, change: Change) -> Answer {
+fn apply_change(change: Change, quantity: Quantity) -> Quantity {
   match change {
-    :negate => Answer { quantity: answer.quantity.negated(), makeup: answer.makeup.reworked() }
-    :convert(measure) => Answer { ..answer, quantity: answer.quantity.converted_to(measure) }
-    :round(rounding) => Answer { ..answer, quantity: answer.quantity.rounded(rounding) }
+    :negate => quantity.negated()
+    :convert(measure) => quantity.converted_to(measure)
+    :round(rounding) => quantity.rounded(rounding)
   }
 }
 
@@ -130,23 +129,4 @@ fn apply(operator: Operator, left: Quantity, right: Quantity) -> Quantity {
     :power => left.raised_to(right)
     :as_percent_of => left.over(right).converted_to(Measure(:percent))
   }
-}
-
-fn makeup_after(operator: Operator, left: Answer, right: Answer) -> Makeup {
-  // A part of a subtotal, such as a tax or a tip, is a new charge.
-  if operator is :times | :of | :at and (is_rate_of(left, right) or is_rate_of(right, left)) {
-    return Makeup()
-  }
-
-  (first, second) = (left.makeup, right.makeup)
-  match operator {
-    :plus => first.plus(second)
-    :minus => first.plus(second.reworked())
-    :off => second.plus(first.reworked())
-    else => first.plus(second).reworked()
-  }
-}
-
-fn is_rate_of(factor: Answer, whole: Answer) -> Bool {
-  factor.quantity.is_share() and whole.makeup.is_built_on_a_total()
 }

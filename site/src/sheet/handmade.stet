@@ -2,9 +2,10 @@
 import ../amounts/number { Number }
 import ../amounts/quantity { Quantity }
 import ../reading/lines { Line }
+import ./answer { Answer }
 import ./contents { Contents }
 import ./sheet { Row }
-import ./totals { Answer, Entry, Sum }
+import ./totals { Entry, Sum }
 
 // It contains the lines above it, as any total does. With no lines of its own, it either repeats
 // what's been totaled already or begins a bill.
@@ -126,7 +127,7 @@ fn Handmade.is_total(self, line: Size) -> Bool {
 // Only the lines that measure what this total does have a bearing on it.
 fn Handmade.entry(self, line: Size) -> Entry? {
   input = try @above[line].input(line)
-  if not input.quantity.measure.belongs_with(@amount.measure) { return none }
+  if not input.answer.quantity.measure.belongs_with(@amount.measure) { return none }
   input.entry_for(@amount.measure)
 }
 

@@ -4,7 +4,8 @@ import ../reading/lines { Line, read_line }
 import ../reading/scope { Scope }
 import ./evaluation { Problem, Trail, evaluate }
 import ./handmade { handmade_contents }
-import ./totals { Answer, Input }
+import ./totals { Input }
+import ./answer { Answer }
 
 pub type Outcome =
   | blank  // The line has no calculation.
@@ -20,7 +21,7 @@ pub fn Row.is_total(self) -> Bool { @line.content is :calculation(:total(_)) }
 pub fn Row.input(self, line: Size) -> Input? {
   :answered(answer) = @outcome else return none
   is_handmade = @line.stands_for_lines_from is not none
-  Input { line, quantity: answer.quantity, makeup: answer.makeup, is_handmade }
+  Input { line, answer, is_handmade }
 }
 
 // A formula depends on the lines that it names, and on those that its totals range over, apart
@@ -69,16 +70,15 @@ fn work_out(take line: Line, above: [Row]) -> Row {
   }
 
   :answered(answer) = outcome else return Row { line, outcome, trail }
-  makeup = if line.stands_for_lines_from is some(first_line) {
-    contents = handmade_contents(line, answer, above, first_line)
-    answer.makeup.as_total(answer.quantity.measure, contents)
+  settled = if line.stands_for_lines_from is some(first_line) {
+    answer.as_typed_total(handmade_contents(line, answer, above, first_line))
   } else if may_be_second_cost(line) {
-    answer.makeup.as_second_cost()
+    answer.as_second_cost()
   } else {
-    answer.makeup
+    copy answer
   }
 
-  Row { line, outcome: :answered(Answer { ..answer, makeup }), trail }
+  Row { line, outcome: :answered(settled), trail }
 }
 
 // "deposit = rent + $200" is paid as well as the rent, unlike "price + 8%" or "both = van + fuel".

@@ -367,7 +367,7 @@ test "an exact answer that's typed back in is the same amount, in the same units
     for measure in measures {
       amount = Quantity(count, measure)
       text = amount_text(amount)
-      expect (text, calculate(text)[0].input(0)?.quantity) == (text, some(amount))
+      expect (text, calculate(text)[0].input(0)?.answer.quantity) == (text, some(amount))
     }
   }
 }

@@ -2,20 +2,55 @@
 import ../amounts/measure { Measure }
 import ../amounts/number { Number }
 import ../amounts/quantity { Quantity }
+import ./answer { Answer }
 import ./contents { Contents }
-import ./makeup { Makeup }
-
-pub data Answer { quantity: Quantity, makeup: Makeup = Makeup() }
+import ./derivation { Derivation }
 
 // A line that has an answer. It `is_handmade` if it's a total that was written by hand.
-pub data Input { line: Size, quantity: Quantity, makeup: Makeup, is_handmade: Bool = false }
+pub data Input { line: Size, answer: Answer, is_handmade: Bool = false }
 
-// Such a line, as it is to a total of one kind.
-pub data Entry { line: Size, quantity: Quantity, contents: Contents, is_handmade: Bool = false }
+// The inputs are in order.
+pub fn input_at(line: Size, inputs: [Input]) -> read Input {
+  claim result.line == line and any input in inputs { identical(input, result) }
+
+  input = inputs[inputs.partition_point(other => other.line < line)]
+  if input.line != line { panic("a line that's needed is an input") }
+  input
+}
+
+pub spec fn are_in_order(inputs: [Input]) -> Bool {
+  every later in 0..inputs.size {
+    every earlier in 0..later { inputs[earlier].line < inputs[later].line }
+  }
+}
+
+// An input, as it is to a total of one kind.
+pub data Entry {
+  line: Size,
+  quantity: Quantity,
+  contents: Contents,
+  derivation: ProofOnly<Derivation> = proof_only(:written),
+  is_handmade: Bool = false,
+}
+
+pub spec fn Entry.is_for(self, input: Input, measure: Measure) -> Bool {
+  @line == input.line
+    and @quantity == input.answer.quantity
+    and identical(@derivation, input.answer.derivation())
+    and identical(@contents, input.answer.makeup.seen_by(measure.sort()))
+}
 
 pub fn Input.entry_for(self, measure: Measure) -> Entry {
-  contents = @makeup.contents_for(measure)
-  Entry { line: @line, quantity: @quantity, contents, is_handmade: @is_handmade }
+  claim result.is_for(self, measure)
+
+  contents = @answer.makeup.contents_for(measure)
+  Entry {
+    line: @line,
+    quantity: @answer.quantity,
+    contents,
+    derivation: proof_only(@answer.derivation()),
+    is_handmade: @is_handmade,
+  }
 }
 
 // What some entries come to.
@@ -61,14 +96,20 @@ pub fn tally_of(inputs: [Input], first_line: Size, measure: Measure) -> Tally {
   // No line is left out for being built on a total of some other kind.
   claim if succeeds {
     every input in inputs {
-      if measure.belongs_with(input.quantity.measure)
-          and not input.makeup.is_built_on_total_of(measure) {
+      if measure.belongs_with(input.answer.quantity.measure)
+          and not input.answer.makeup.is_built_on_total_of(measure) {
         any counted in result.counted {
           counted.line == input.line
             or counted.contents.holds(input.line)
-            or input.makeup.contents_for(measure).named.has(counted.line)
+            or input.answer.makeup.contents_for(measure).named.has(counted.line)
         }
       }
+    }
+  }
+
+  claim if succeeds {
+    every entry in result.counted {
+      any input in inputs { entry.is_for(input, measure) }
     }
   }
 
@@ -81,7 +122,7 @@ fn choose(entries: [Entry], first_line: Size, measure: Measure) -> Tally {
   // Only the section's own lines are counted, and never a subtotal of them.
   claim if succeeds {
     every entry in result.counted {
-      entries.has(entry)
+      (any given in entries { identical(given, entry) })
         and (entry.contents.form == :extended
           or every line in entry.contents.totaled { line < first_line })
     }
@@ -156,12 +197,12 @@ fn Entry.covers(self, earlier: Entry) -> Reason? {
 // percentages beside it are usually what it was worked out from. Between miles and hours there's
 // no telling, so that fails, unless the hours were only worked out from a total of the miles.
 pub fn main_measure(inputs: [Input], first_line: Size) -> Measure? {
-  countable = inputs.filter(input => not input.restates(input.quantity.measure, first_line))
-  highest = try countable.map(input => priority(input.quantity.measure)).max()
-  leaders = countable.filter(input => priority(input.quantity.measure) == highest)
-  first = leaders[0].quantity.measure
+  countable = inputs.filter(input => not input.restates(input.answer.quantity.measure, first_line))
+  highest = try countable.map(input => priority(input.answer.quantity.measure)).max()
+  leaders = countable.filter(input => priority(input.answer.quantity.measure) == highest)
+  first = leaders[0].answer.quantity.measure
   for other in leaders {
-    second = other.quantity.measure
+    second = other.answer.quantity.measure
     if not first.belongs_with(second) and not other.restates(first, first_line) {
       fail Mixture { first, second }
     }
@@ -171,7 +212,8 @@ pub fn main_measure(inputs: [Input], first_line: Size) -> Measure? {
 }
 
 fn Input.restates(self, measure: Measure, first_line: Size) -> Bool {
-  @makeup.is_built_on_total_of(measure) and @entry_for(measure).restates_lines_from(first_line)
+  @answer.makeup.is_built_on_total_of(measure)
+    and @entry_for(measure).restates_lines_from(first_line)
 }
 
 fn priority(measure: Measure) -> Int {
@@ -190,6 +232,20 @@ spec fn exact_sum(entries: [Entry]) -> (Int, Int) {
   (top * size.bottom() + size.top() * bottom, bottom * size.bottom())
 }
 
+pub spec fn is_total_of(contents: Contents, entries: [Entry]) -> Bool {
+  contents.form == :same
+    and (every entry in entries {
+      every line: Size {
+        if line == entry.line or entry.contents.totaled.has(line) { contents.totaled.has(line) }
+      }
+    })
+    and every line: Size {
+      if contents.has_all_of(line) {
+        any entry in entries { line == entry.line or entry.contents.has_all_of(line) }
+      }
+    }
+}
+
 pub fn Tally.sum(self, measure: Measure) -> Sum {
   claim if succeeds {
     result.quantity.size.equals(exact_sum(@counted).0, exact_sum(@counted).1)
@@ -199,12 +255,18 @@ pub fn Tally.sum(self, measure: Measure) -> Sum {
     every entry in @counted { result.quantity.measure.belongs_with(entry.quantity.measure) }
   }
 
+  claim if succeeds {
+    result.quantity.measure == measure and is_total_of(result.contents, @counted)
+  }
+
   var quantity = Quantity { size: Number(0), measure }, contents = Contents { form: :same }
   for at, entry in @counted {
     spec so_far = exact_sum(@counted[..at])
 
     // The running total is the exact sum so far, though it may be in lower terms.
     invariant quantity.size.equals(so_far.0, so_far.1)
+
+    invariant is_total_of(contents, @counted[..at])
 
     spec before = quantity.size
     quantity = quantity.plus(entry.quantity)

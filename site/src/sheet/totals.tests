@@ -1,4 +1,5 @@
 import ../amounts/unit { Unit }
+import ./answer { Answer }
 
 fn entry(line: Size, count: Int, contents: Contents = Contents {}, unit: Unit = :dollar) -> Entry {
   Entry { line, quantity: Quantity(Number(count), Measure(unit)), contents }
@@ -42,7 +43,7 @@ test "two lines that both add to one subtotal have no total" {
 }
 
 fn input(line: Size, count: Int, unit: Unit = :dollar) -> Input {
-  Input { line, quantity: Quantity(Number(count), Measure(unit)), makeup: Makeup() }
+  Input { line, answer: Answer(Quantity(Number(count), Measure(unit))) }
 }
 
 test "a total is of money if there is any, and never picks between miles and hours" {
