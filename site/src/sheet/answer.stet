@@ -3,9 +3,9 @@ import ../amounts/measure { Sort }
 import ../amounts/quantity { Quantity }
 import ../reading/formula { Change, Operator }
 import ./contents { Contents }
-import ./derivation { Derivation, Operand, Part, is_share_factor }
+import ./derivation { Derivation, Operand, is_share_factor }
 import ./makeup { Makeup }
-import ./totals { Entry, Input, Sum, are_in_order, input_at, is_total_of }
+import ./totals { Entry, Input, Sum, are_in_order, input_at, is_total_of, parts_of }
 
 pub type Answer {
   pub readonly quantity: Quantity,
@@ -76,28 +76,14 @@ fn is_rate_of(factor: Answer, whole: Answer) -> Bool {
   factor.quantity.is_share() and whole.makeup.is_built_on_a_total()
 }
 
-pub fn Answer.as_typed_total(self, contents: Contents) -> Answer {
-  Answer {
-    quantity: @quantity,
-    makeup: @makeup.as_total(@quantity.measure, contents),
-    steps: proof_only(:typed_total(@quantity.measure, contents, @steps)),
-  }
+pub fn Answer.make_typed_total(edit self, take contents: Contents) {
+  @steps = proof_only(:typed_total(@quantity.measure, contents, @steps))
+  @makeup.make_total(@quantity.measure, contents)
 }
 
-pub fn Answer.as_second_cost(self) -> Answer {
-  Answer {
-    quantity: @quantity,
-    makeup: @makeup.as_second_cost(),
-    steps: proof_only(:second_cost(@steps)),
-  }
-}
-
-pub spec fn parts_of(counted: [Entry]) -> List<Part> {
-  counted.map(entry => Part {
-    line: entry.line,
-    quantity: entry.quantity,
-    derivation: entry.derivation,
-  })
+pub fn Answer.make_second_cost(edit self) {
+  @steps = proof_only(:second_cost(@steps))
+  @makeup.make_second_cost()
 }
 
 pub fn Answer.of_total(sum: Sum, counted: [Entry], inputs: [Input]) -> Answer {
@@ -106,8 +92,11 @@ pub fn Answer.of_total(sum: Sum, counted: [Entry], inputs: [Input]) -> Answer {
     any input in inputs { entry.is_for(input, sum.quantity.measure) }
   }
 
+  claim identical(result.quantity, sum.quantity)
+  claim identical(result.derivation(), :total(sum.quantity.measure, parts_of(counted)))
+
   measure = sum.quantity.measure
-  inherited = makeup_of(counted, inputs)
+  var makeup = makeup_of(counted, inputs)
   spec derivation = Derivation.total(measure, parts_of(counted))
   spec parts = parts_of(counted)
   prove every at, entry in counted {
@@ -117,14 +106,14 @@ pub fn Answer.of_total(sum: Sum, counted: [Entry], inputs: [Input]) -> Answer {
   prove every entry in counted { entry.derivation.bears_out(entry.contents, measure.sort()) }
   prove derivation.bears_out(sum.contents, measure.sort())
   prove every sort: Sort {
-    derivation.builds_on(sort) == (inherited.has(sort) or sort == measure.sort())
+    derivation.builds_on(sort) == (makeup.has(sort) or sort == measure.sort())
   }
 
   prove every sort: Sort {
-    sort == measure.sort() or derivation.bears_out(inherited.seen_by(sort), sort)
+    sort == measure.sort() or derivation.bears_out(makeup.seen_by(sort), sort)
   }
 
-  makeup = inherited.as_total(measure, sum.contents)
+  makeup.make_total(measure, sum.contents)
   prove makeup.has(measure.sort())
   Answer { quantity: sum.quantity, makeup, steps: proof_only(derivation) }
 }

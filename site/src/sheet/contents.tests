@@ -85,3 +85,21 @@ test "that goes for every way to reuse a subtotal, total that and reuse it again
     each(Jotting.repeated(1), :extended(1), :halved(1), :doubled(1)),
   ])
 }
+
+test "a total has the tax, however that's written" {
+  start = each("$60, $40, subtotal", "subtotal: $100", "# A, $100, total, # B, A total, subtotal")
+  tax = each(
+    "8% of subtotal",
+    "subtotal * 0.08",
+    "subtotal at 8%",
+    "rate = 8%, rate of subtotal",
+    "subtotal + 8%",
+    "due = subtotal + 8%, due",
+    "subtotal + 8% of subtotal",
+    "subtotal + 8% rounded",
+    "tax = 8% of subtotal, subtotal + tax",
+    "subtotal + 20% - $12",
+    "10% off (subtotal + 20%)",
+  )
+  expect ending("{start}, {tax}, tape $5, {each("total", "grand total")}") == "$113"
+}

@@ -4,7 +4,13 @@ import ../amounts/quantity { Quantity, Refusal }
 import ../reading/formula { Change, Formula, Operator, Total }
 import ../reading/runs { Mistake }
 import ./answer { Answer }
-import ./totals { Input, Mixture, Overlap, Skip, are_in_order, input_at, main_measure, tally_of }
+import ./derivation { Operand, Part }
+import ./fair_totals {
+  counts_nothing_twice, counts_only_its_own, is_among, is_fair_total, leaves_out_no_cost,
+}
+import ./totals {
+  Input, Mixture, Overlap, Skip, are_in_order, input_at, main_measure, parts_of, tally_of,
+}
 
 pub type Problem =
   | misread(Mistake)
@@ -16,9 +22,36 @@ pub type Problem =
 // The lines that fed an answer, and those that its totals passed over.
 pub data Trail { sources: Set<Size> = Set(), skipped: List<Skip> = [] }
 
+// Whether an amount and its derivation are just what a formula makes of these lines.
+pub spec fn follows(worked: Operand, formula: Formula, inputs: [Input]) -> Bool {
+  Operand { quantity, derivation } = worked
+  match formula {
+    :amount(written) => derivation is :written and quantity == written
+    :name(line, _) => derivation is :name(named, inner)
+      and named == line
+      and is_among(Part { line, quantity, derivation: inner }, inputs)
+    :total(total) => derivation is :total(measure, parts)
+      and measure == quantity.measure
+      and (total.measure is none or total.measure == measure)
+      and is_fair_total(quantity, parts, inputs, total.first_line)
+    :changed(first, change) => derivation is :changed(inner, made)
+      and made == change
+      and follows(inner, first, inputs)
+      and apply_change(change, inner.quantity) returns due
+      and quantity == due
+    :operation(first, operator, second) => derivation is :operation(left, used, right)
+      and used == operator
+      and follows(left, first, inputs)
+      and follows(right, second, inputs)
+      and apply(operator, left.quantity, right.quantity) returns due
+      and quantity == due
+  }
+}
+
 // `inputs` has to have each line that the formula names.
 pub fn evaluate(formula: Formula, inputs: [Input], edit trail: Trail) -> Answer {
   proved require are_in_order(inputs)
+  claim if succeeds { follows(result.as_operand(), formula, inputs) }
 
   answer_to(formula, inputs, edit trail) catch failure {
     match failure {
@@ -32,6 +65,7 @@ pub fn evaluate(formula: Formula, inputs: [Input], edit trail: Trail) -> Answer 
 
 fn answer_to(formula: Formula, inputs: [Input], edit trail: Trail) -> Answer {
   proved require are_in_order(inputs)
+  claim if succeeds { follows(result.as_operand(), formula, inputs) }
 
   answer = match formula {
     :amount(quantity) => Answer(quantity)
@@ -57,6 +91,7 @@ fn answer_to(formula: Formula, inputs: [Input], edit trail: Trail) -> Answer {
 
 fn add_up(total: Total, inputs: [Input], edit trail: Trail) -> Answer {
   proved require are_in_order(inputs)
+  claim if succeeds { follows(result.as_operand(), :total(total), inputs) }
 
   covered = inputs.filter(input => input.line >= total.first_line)
   measure =
@@ -67,7 +102,16 @@ fn add_up(total: Total, inputs: [Input], edit trail: Trail) -> Answer {
   for entry in tally.counted { trail.sources.add(entry.line) }
   trail.skipped = tally.skipped.reversed()
 
-  Answer.of_total(tally.sum(measure), tally.counted, inputs)
+  sum = tally.sum(measure)
+  proof tally.counts_once(covered, measure)
+  proof tally.counts_every_cost(covered, total.first_line, measure)
+  prove counts_only_its_own(parts_of(tally.counted), inputs, total.first_line, measure.sort())
+  prove every input in inputs {
+    input.line < total.first_line or any other in covered { identical(other, input) }
+  }
+
+  prove leaves_out_no_cost(parts_of(tally.counted), inputs, total.first_line, measure.sort())
+  Answer.of_total(sum, tally.counted, inputs)
 }
 
 fn apply_change(change: Change, quantity: Quantity) -> Quantity {

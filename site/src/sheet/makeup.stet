@@ -62,15 +62,15 @@ pub fn Makeup.contents_for(self, measure: Measure) -> Contents {
   aspect.contents
 }
 
-// The makeup of a total that measures this, and has these contents.
-pub fn Makeup.as_total(take self, measure: Measure, take contents: Contents) -> Makeup {
+// Makes it the makeup of a total that measures this, and has these contents.
+pub fn Makeup.make_total(edit self, measure: Measure, take contents: Contents) {
   claim every sort: Sort {
-    result.has(sort) == ((old self).has(sort) or sort == measure.sort())
+    @has(sort) == ((old self).has(sort) or sort == measure.sort())
   }
 
   claim every sort: Sort {
     identical(
-      result.seen_by(sort),
+      @seen_by(sort),
       if sort == measure.sort() { old contents } else { (old self).seen_by(sort) },
     )
   }
@@ -80,8 +80,6 @@ pub fn Makeup.as_total(take self, measure: Measure, take contents: Contents) -> 
   } else {
     @aspects.push(Aspect { measure, contents })
   }
-
-  self
 }
 
 pub fn Makeup.by_name(self, line: Size) -> Makeup {
@@ -107,14 +105,14 @@ fn Makeup.map(self, change: fn(Contents) -> Contents) -> Makeup {
 }
 
 // An amount that's built on just one line, and on no total, becomes a cost of its own.
-pub fn Makeup.as_second_cost(self) -> Makeup {
-  claim every sort: Sort { result.has(sort) == @has(sort) }
+pub fn Makeup.make_second_cost(edit self) {
+  claim every sort: Sort { @has(sort) == (old self).has(sort) }
   claim every sort: Sort {
-    identical(result.seen_by(sort), @seen_by(sort))
-      or (not @has(sort) and identical(result.seen_by(sort), Contents {}))
+    identical(@seen_by(sort), (old self).seen_by(sort))
+      or (not (old self).has(sort) and identical(@seen_by(sort), Contents {}))
   }
 
-  Makeup { aspects: @aspects, named: if @named.size == 1 { Set() } else { @named } }
+  if @named.size == 1 { @named = Set() }
 }
 
 pub fn Makeup.plus(self, other: Makeup) -> Makeup {

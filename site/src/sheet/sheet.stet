@@ -2,7 +2,8 @@
 import ../reading/formula { Formula }
 import ../reading/lines { Line, read_line }
 import ../reading/scope { Scope }
-import ./evaluation { Problem, Trail, evaluate }
+import ./derivation { Operand }
+import ./evaluation { Problem, Trail, evaluate, follows }
 import ./handmade { handmade_contents }
 import ./totals { Input }
 import ./answer { Answer }
@@ -42,6 +43,37 @@ spec fn depends_on_a_broken_line(line: Line, above: [Row]) -> Bool {
   }
 }
 
+// The answers that a formula depends on.
+pub spec fn inputs_to(formula: Formula, above: [Row]) -> List<Input> {
+  claim result.size <= above.size
+
+  row = above.last() else return []
+  line = above.size - 1
+  earlier = inputs_to(formula, above[..line])
+  if depends_on(formula, line, row) and row.outcome is :answered(answer) {
+    earlier + [Input { line, answer, is_handmade: row.line.stands_for_lines_from is not none }]
+  } else {
+    earlier
+  }
+}
+
+spec fn Row.follows_from(self, above: [Row]) -> Bool {
+  :answered(answer) = @outcome else return true
+  :calculation(formula) = @line.content else return false
+  derivation = match answer.derivation() {
+    :typed_total(_, _, inner) | :second_cost(inner) => inner
+    else => answer.derivation()
+  }
+
+  (answer.derivation() is :typed_total(_, _, _)) == (@line.stands_for_lines_from is not none)
+    and (answer.derivation() is not :second_cost(_) or @line.name is not none)
+    and follows(
+      Operand { quantity: answer.quantity, derivation },
+      formula,
+      inputs_to(formula, above),
+    )
+}
+
 pub fn calculate(note: Str) -> List<Row> {
   // A broken line holds up the lines that depend on it, and no others.
   claim every number in 0..result.size {
@@ -49,8 +81,13 @@ pub fn calculate(note: Str) -> List<Row> {
       == depends_on_a_broken_line(result[number].line, result[..number])
   }
 
+  // Each answer is what its formula makes of the answers above it, and so each total is fair.
+  claim every number, row in result { row.follows_from(result[..number]) }
+
   var rows = List<Row>(), scope = Scope()
   for text in note.split('\n') {
+    invariant every number, done in rows { done.follows_from(rows[..number]) }
+
     row = work_out(read_line(text, rows.size, edit scope), rows)
     if row.outcome is :answered(answer) { scope.note_measure(rows.size, answer.quantity.measure) }
     rows.push(row)
@@ -61,24 +98,25 @@ pub fn calculate(note: Str) -> List<Row> {
 
 fn work_out(take line: Line, above: [Row]) -> Row {
   claim (result.outcome is :waiting(_)) == depends_on_a_broken_line(result.line, above)
+  claim result.follows_from(above)
 
   var trail = Trail {}
-  outcome = match line.content {
+  var outcome = match line.content {
     :prose | :heading => Outcome.blank
     :mistake(mistake) => :broken(:misread(mistake))
     :calculation(formula) => outcome_of(formula, above, edit trail)
   }
 
-  :answered(answer) = outcome else return Row { line, outcome, trail }
-  settled = if line.stands_for_lines_from is some(first_line) {
-    answer.as_typed_total(handmade_contents(line, answer, above, first_line))
-  } else if may_be_second_cost(line) {
-    answer.as_second_cost()
-  } else {
-    copy answer
+  if edit outcome is :answered(answer) {
+    if line.stands_for_lines_from is some(first_line) {
+      contents = handmade_contents(line, answer, above, first_line)
+      answer.make_typed_total(contents)
+    } else if may_be_second_cost(line) {
+      answer.make_second_cost()
+    }
   }
 
-  Row { line, outcome: :answered(settled), trail }
+  Row { line, outcome, trail }
 }
 
 // "deposit = rent + $200" is paid as well as the rent, unlike "price + 8%" or "both = van + fuel".
@@ -93,8 +131,14 @@ fn may_be_second_cost(line: Line) -> Bool {
 
 // The formula is given only the answers that it needs, so no other line can affect it.
 fn outcome_of(formula: Formula, above: [Row], edit trail: Trail) -> Outcome {
+  claim if result is :answered(answer) {
+    follows(answer.as_operand(), formula, inputs_to(formula, above))
+  }
+
   var inputs = List<Input>()
   for number, row in above {
+    invariant identical(inputs, inputs_to(formula, above[..number]))
+
     if not needs(formula, number, row) { continue }
     if row.lacks_answer() { return :waiting(number) }
     if row.input(number) is some(input) { inputs.push(input) }

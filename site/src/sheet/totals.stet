@@ -1,10 +1,11 @@
 // Chooses the lines that a total counts, and adds them up.
-import ../amounts/measure { Measure }
+import ../amounts/measure { Measure, Sort }
 import ../amounts/number { Number }
 import ../amounts/quantity { Quantity }
 import ./answer { Answer }
 import ./contents { Contents }
-import ./derivation { Derivation }
+import ./derivation { Derivation, Part }
+import ./fair_totals { are_apart, counts_nothing_twice, exact_sum, leaves_out_no_cost }
 
 // A line that has an answer. It `is_handmade` if it's a total that was written by hand.
 pub data Input { line: Size, answer: Answer, is_handmade: Bool = false }
@@ -86,6 +87,10 @@ pub type Tally { pub readonly counted: List<Entry> = [], pub readonly skipped: L
     every first in 0..second { not are_doubled(@counted[first], @counted[second]) }
   }
 
+pub spec fn Tally.has_all_of(self, line: Size) -> Bool {
+  any entry in @counted { entry.line == line or entry.contents.has_all_of(line) }
+}
+
 // Whether it only restates a total of lines that this total will count for itself.
 pub fn Entry.restates_lines_from(self, first_line: Size) -> Bool {
   @contents.form != :extended and @contents.totaled.any(line => line >= first_line)
@@ -113,7 +118,25 @@ pub fn tally_of(inputs: [Input], first_line: Size, measure: Measure) -> Tally {
     }
   }
 
-  choose(inputs.map(input => input.entry_for(measure)), first_line, measure)
+  claim if succeeds {
+    every input in inputs {
+      if input.answer.quantity.measure.sort() == measure.sort()
+          and input.answer.derivation().is_cost(measure.sort()) {
+        result.has_all_of(input.line)
+      }
+    }
+  }
+
+  var entries = List<Entry>()
+  for done, input in inputs {
+    invariant entries.size == done
+      and every at, entry in entries { entry.is_for(inputs[at], measure) }
+
+    entries.push(input.entry_for(measure))
+  }
+
+  prove every at, input in inputs { entries[at].is_for(input, measure) }
+  choose(entries, first_line, measure)
 }
 
 // `entries` are the lines from `first_line` on. They're taken from the bottom up, so that a line
@@ -133,6 +156,15 @@ fn choose(entries: [Entry], first_line: Size, measure: Measure) -> Tally {
     every entry in entries {
       if entry.contents.totaled.is_empty() and measure.belongs_with(entry.quantity.measure) {
         any counted in result.counted { are_doubled(counted, entry) }
+      }
+    }
+  }
+
+  // So is one that adds to a subtotal, and the line that stands in for either has all of it.
+  claim if succeeds {
+    every entry in entries {
+      if entry.contents.form == :extended and entry.quantity.measure.sort() == measure.sort() {
+        result.has_all_of(entry.line)
       }
     }
   }
@@ -222,15 +254,11 @@ fn priority(measure: Measure) -> Int {
   (if measure.has_money() { 4 } else { 2 }) + (if measure.is_rate() { 0 } else { 1 })
 }
 
-// The sum of some lines' amounts, as a fraction that's never reduced.
-spec fn exact_sum(entries: [Entry]) -> (Int, Int) {
-  claim result.1 > 0
-
-  last = entries.last() else return (0, 1)
-  (top, bottom) = exact_sum(entries[..entries.size - 1])
-  size = last.quantity.size
-  (top * size.bottom() + size.top() * bottom, bottom * size.bottom())
+spec fn Entry.as_part(self) -> Part {
+  Part { line: @line, quantity: @quantity, derivation: @derivation }
 }
+
+pub spec fn parts_of(counted: [Entry]) -> List<Part> { counted.map(entry => entry.as_part()) }
 
 pub spec fn is_total_of(contents: Contents, entries: [Entry]) -> Bool {
   contents.form == :same
@@ -248,7 +276,7 @@ pub spec fn is_total_of(contents: Contents, entries: [Entry]) -> Bool {
 
 pub fn Tally.sum(self, measure: Measure) -> Sum {
   claim if succeeds {
-    result.quantity.size.equals(exact_sum(@counted).0, exact_sum(@counted).1)
+    result.quantity.size.equals(exact_sum(parts_of(@counted)).0, exact_sum(parts_of(@counted)).1)
   }
 
   claim if succeeds {
@@ -261,7 +289,7 @@ pub fn Tally.sum(self, measure: Measure) -> Sum {
 
   var quantity = Quantity { size: Number(0), measure }, contents = Contents { form: :same }
   for at, entry in @counted {
-    spec so_far = exact_sum(@counted[..at])
+    spec so_far = exact_sum(parts_of(@counted)[..at])
 
     // The running total is the exact sum so far, though it may be in lower terms.
     invariant quantity.size.equals(so_far.0, so_far.1)
@@ -275,4 +303,48 @@ pub fn Tally.sum(self, measure: Measure) -> Sum {
   }
 
   Sum { quantity, contents }
+}
+
+// The tally went by the lines' records, and those are true, so it's right about the lines too.
+pub proof fn Tally.counts_once(self, inputs: [Input], measure: Measure) {
+  require every entry in @counted {
+    any input in inputs { entry.is_for(input, measure) }
+  }
+
+  claim counts_nothing_twice(parts_of(@counted), measure.sort())
+
+  (parts, sort) = (parts_of(@counted), measure.sort())
+  prove every entry in @counted { entry.derivation.bears_out(entry.contents, sort) }
+  prove every first, one in parts {
+    every second, other in parts {
+      if first != second { are_apart(one, other, sort) }
+    }
+  } by {
+    apart_unless_doubled(@counted[first], @counted[second], sort)
+  }
+}
+
+proof fn apart_unless_doubled(one: Entry, other: Entry, sort: Sort) {
+  require one.derivation.bears_out(one.contents, sort)
+    and other.derivation.bears_out(other.contents, sort)
+  require not are_doubled(one, other) or not are_doubled(other, one)
+  claim are_apart(one.as_part(), other.as_part(), sort)
+}
+
+pub proof fn Tally.counts_every_cost(self, inputs: [Input], first_line: Size, measure: Measure) {
+  require every entry in @counted {
+    any input in inputs { entry.is_for(input, measure) }
+  }
+
+  require every input in inputs {
+    if input.answer.quantity.measure.sort() == measure.sort()
+        and input.answer.derivation().is_cost(measure.sort()) {
+      @has_all_of(input.line)
+    }
+  }
+
+  claim leaves_out_no_cost(parts_of(@counted), inputs, first_line, measure.sort())
+
+  prove every entry in @counted { entry.derivation.bears_out(entry.contents, measure.sort()) }
+  prove every at, entry in @counted { identical(parts_of(@counted)[at], entry.as_part()) }
 }

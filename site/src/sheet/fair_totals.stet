@@ -1,0 +1,80 @@
+// What every total has to be. These rules go by how each line was worked out, and never look at the
+// records that the code goes by.
+import ../amounts/measure { Sort }
+import ../amounts/quantity { Quantity }
+import ./derivation { Part }
+import ./totals { Input }
+
+// `parts` are the lines that it counted.
+pub spec fn is_fair_total(
+  total: Quantity,
+  parts: [Part],
+  inputs: [Input],
+  first_line: Size,
+) -> Bool {
+  sort = total.measure.sort()
+  total.size.equals(exact_sum(parts).0, exact_sum(parts).1)
+    and counts_only_its_own(parts, inputs, first_line, sort)
+    and counts_nothing_twice(parts, sort)
+    and leaves_out_no_cost(parts, inputs, first_line, sort)
+}
+
+// The sum of some lines' amounts, as a fraction that's never reduced.
+pub spec fn exact_sum(parts: [Part]) -> (Int, Int) {
+  claim result.1 > 0
+
+  last = parts.last() else return (0, 1)
+  (top, bottom) = exact_sum(parts[..parts.size - 1])
+  size = last.quantity.size
+  (top * size.bottom() + size.top() * bottom, bottom * size.bottom())
+}
+
+pub spec fn counts_only_its_own(
+  parts: [Part],
+  inputs: [Input],
+  first_line: Size,
+  sort: Sort,
+) -> Bool {
+  every part in parts {
+    part.line >= first_line and part.quantity.measure.sort() == sort and is_among(part, inputs)
+  }
+}
+
+pub spec fn is_among(part: Part, inputs: [Input]) -> Bool {
+  any input in inputs {
+    input.line == part.line
+      and input.answer.quantity == part.quantity
+      and identical(input.answer.derivation(), part.derivation)
+  }
+}
+
+pub spec fn counts_nothing_twice(parts: [Part], sort: Sort) -> Bool {
+  every first, one in parts {
+    every second, other in parts { first == second or are_apart(one, other, sort) }
+  }
+}
+
+pub spec fn are_apart(one: Part, other: Part, sort: Sort) -> Bool {
+  one.line != other.line
+    and not one.derivation.totals(sort, other.line)
+    and not one.derivation.replaces(other.line)
+    and every line: Size {
+      not (one.derivation.totals(sort, line) and other.derivation.totals(sort, line))
+    }
+}
+
+// Each cost is counted, or else it's added into a line that is.
+pub spec fn leaves_out_no_cost(
+  parts: [Part],
+  inputs: [Input],
+  first_line: Size,
+  sort: Sort,
+) -> Bool {
+  every input in inputs {
+    if input.line >= first_line
+        and input.answer.quantity.measure.sort() == sort
+        and input.answer.derivation().is_cost(sort) {
+      any part in parts { part.line == input.line or part.derivation.adds(input.line) }
+    }
+  }
+}
