@@ -5,7 +5,7 @@ import ../reading/scope { Scope }
 import ./derivation { Operand }
 import ./evaluation { Problem, Trail, evaluate, follows }
 import ./handmade { handmade_contents }
-import ./totals { Input }
+import ./totals { Input, are_in_order }
 import ./answer { Answer }
 
 pub type Outcome =
@@ -27,7 +27,7 @@ pub fn Row.input(self, line: Size) -> Input? {
 
 // A formula depends on the lines that it names, and on those that its totals range over, apart
 // from other totals.
-spec fn depends_on(formula: Formula, number: Int, row: Row) -> Bool {
+pub spec fn depends_on(formula: Formula, number: Int, row: Row) -> Bool {
   match formula {
     :amount(_) => false
     :name(line, _) => line == number
@@ -37,7 +37,7 @@ spec fn depends_on(formula: Formula, number: Int, row: Row) -> Bool {
   }
 }
 
-spec fn depends_on_a_broken_line(line: Line, above: [Row]) -> Bool {
+pub spec fn depends_on_a_broken_line(line: Line, above: [Row]) -> Bool {
   line.content is :calculation(formula) and any number in 0..above.size {
     depends_on(formula, number, above[number]) and above[number].outcome is :broken(_) | :waiting(_)
   }
@@ -45,7 +45,8 @@ spec fn depends_on_a_broken_line(line: Line, above: [Row]) -> Bool {
 
 // The answers that a formula depends on.
 pub spec fn inputs_to(formula: Formula, above: [Row]) -> List<Input> {
-  claim result.size <= above.size
+  claim result.size <= above.size and are_in_order(result)
+  claim every input in result { input.line < above.size }
 
   row = above.last() else return []
   line = above.size - 1
@@ -74,6 +75,29 @@ spec fn Row.follows_from(self, above: [Row]) -> Bool {
     )
 }
 
+pub spec fn Row.is_decided_by_inputs(self, above: [Row]) -> Bool {
+  formula = match @line.content {
+    :prose | :heading => return @outcome is :blank
+    :mistake(_) => return @outcome is :broken(_)
+    :calculation(found) => found
+  }
+
+  if depends_on_a_broken_line(@line, above) { return @outcome is :waiting(_) }
+  inputs = inputs_to(formula, above)
+  outcome_of(@line, formula, inputs) returns _ and @shows(outcome_of(@line, formula, inputs).0)
+}
+
+// A typed total's amount is its own, but other lines decide what it stands for.
+pub spec fn Row.shows(self, outcome: Outcome) -> Bool {
+  match @outcome {
+    :blank => outcome is :blank
+    :broken(_) | :waiting(_) => outcome is :broken(_) | :waiting(_)
+    :answered(own) => outcome is :answered(other)
+      and identical(own.quantity, other.quantity)
+      and (@line.stands_for_lines_from is not none or identical(own, other))
+  }
+}
+
 pub fn calculate(note: Str) -> List<Row> {
   // A broken line holds up the lines that depend on it, and no others.
   claim every number in 0..result.size {
@@ -84,9 +108,13 @@ pub fn calculate(note: Str) -> List<Row> {
   // Each answer is what its formula makes of the answers above it, and so each total is fair.
   claim every number, row in result { row.follows_from(result[..number]) }
 
+  // Once a line has been read, nothing but the answers that it depends on can change its own.
+  claim every number, row in result { row.is_decided_by_inputs(result[..number]) }
+
   var rows = List<Row>(), scope = Scope()
   for text in note.split('\n') {
     invariant every number, done in rows { done.follows_from(rows[..number]) }
+    invariant every number, done in rows { done.is_decided_by_inputs(rows[..number]) }
 
     row = work_out(read_line(text, rows.size, edit scope), rows)
     if row.outcome is :answered(answer) { scope.note_measure(rows.size, answer.quantity.measure) }
@@ -98,53 +126,54 @@ pub fn calculate(note: Str) -> List<Row> {
 
 fn work_out(take line: Line, above: [Row]) -> Row {
   claim (result.outcome is :waiting(_)) == depends_on_a_broken_line(result.line, above)
-  claim result.follows_from(above)
+  claim result.follows_from(above) and result.is_decided_by_inputs(above)
 
-  var trail = Trail {}
-  var outcome = match line.content {
-    :prose | :heading => Outcome.blank
-    :mistake(mistake) => :broken(:misread(mistake))
-    :calculation(formula) => outcome_of(formula, above, edit trail)
+  formula = match line.content {
+    :prose | :heading => return Row { line, outcome: :blank }
+    :mistake(mistake) => return Row { outcome: :broken(:misread(mistake)), line }
+    :calculation(found) => found
   }
 
-  if edit outcome is :answered(answer) {
-    if line.stands_for_lines_from is some(first_line) {
-      contents = handmade_contents(line, answer, above, first_line)
-      answer.make_typed_total(contents)
-    } else if may_be_second_cost(line) {
-      answer.make_second_cost()
-    }
-  }
-
-  Row { line, outcome, trail }
-}
-
-// "deposit = rent + $200" is paid as well as the rent, unlike "price + 8%" or "both = van + fuel".
-fn may_be_second_cost(line: Line) -> Bool {
-  if line.name is none { return false }
-  match line.content {
-    :calculation(:operation(_, :plus | :minus, :amount(extra))) => not extra.is_percentage()
-    :calculation(:name(_, _) | :operation(:amount(_), :plus, _)) => true
-    else => false
-  }
-}
-
-// The formula is given only the answers that it needs, so no other line can affect it.
-fn outcome_of(formula: Formula, above: [Row], edit trail: Trail) -> Outcome {
-  claim if result is :answered(answer) {
-    follows(answer.as_operand(), formula, inputs_to(formula, above))
-  }
-
+  // The formula is given only the answers that it needs, so no other line can affect it.
   var inputs = List<Input>()
   for number, row in above {
     invariant identical(inputs, inputs_to(formula, above[..number]))
 
     if not needs(formula, number, row) { continue }
-    if row.lacks_answer() { return :waiting(number) }
+    if row.lacks_answer() { return Row { line, outcome: :waiting(number) } }
     if row.input(number) is some(input) { inputs.push(input) }
   }
 
-  :answered(evaluate(formula, inputs, edit trail) catch problem { return :broken(problem) })
+  var (outcome, trail) = outcome_of(line, formula, inputs)
+  if edit outcome is :answered(answer) and line.stands_for_lines_from is some(first_line) {
+    contents = handmade_contents(line, answer, above, first_line)
+    answer.make_typed_total(contents)
+  }
+
+  Row { line, outcome, trail }
+}
+
+fn outcome_of(line: Line, formula: Formula, inputs: [Input]) -> (Outcome, Trail) {
+  proved require are_in_order(inputs)
+  claim result.0 is :answered(_) | :broken(_)
+
+  var trail = Trail {}
+  var answer = evaluate(formula, inputs, edit trail) catch problem {
+    return (:broken(problem), trail)
+  }
+
+  if may_be_second_cost(line) { answer.make_second_cost() }
+  (:answered(answer), trail)
+}
+
+// "deposit = rent + $200" is paid as well as the rent, unlike "price + 8%" or "both = van + fuel".
+fn may_be_second_cost(line: Line) -> Bool {
+  if line.name is none or line.stands_for_lines_from is not none { return false }
+  match line.content {
+    :calculation(:operation(_, :plus | :minus, :amount(extra))) => not extra.is_percentage()
+    :calculation(:name(_, _) | :operation(:amount(_), :plus, _)) => true
+    else => false
+  }
 }
 
 fn needs(formula: Formula, number: Size, row: Row) -> Bool {
