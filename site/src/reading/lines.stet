@@ -35,7 +35,59 @@ pub fn names_after(note: Str) -> List<Name> {
   scope.all_names()
 }
 
-pub fn read_line(text: Str, number: Size, edit scope: Scope) -> Line {
+// `measures` has the units of each line that has an answer. Only those of the lines that this one
+// mentions are passed on, so no other line can affect it by being broken.
+pub fn read_line(
+  text: Str,
+  number: Size,
+  edit scope: Scope,
+  measures: Map<Size, Measure> = Map(),
+) -> Line {
+  tokens = tokens_of(text)
+  known = measures_of(scope.lines_mentioned(tokens), measures)
+  (line, next) = read_knowing(text, tokens, number, replace(edit scope, Scope()), known)
+  scope = next
+  line
+}
+
+// If the lines that it mentions have the same units, a line is read the same, and it leaves the
+// same names and totals for the next.
+pub fn is_read_alike(
+  text: Str,
+  number: Size,
+  scope: Scope,
+  before: Map<Size, Measure>,
+  after: Map<Size, Measure>,
+) -> ProofOnly<Bool> {
+  claim result
+
+  var first = copy scope, second = copy scope
+  was = read_line(text, number, edit first, measures: before)
+  now = read_line(text, number, edit second, measures: after)
+  mentioned = scope.lines_mentioned(tokens_of(text))
+  spec agree = every line in mentioned { identical(before.get(line), after.get(line)) }
+  prove if agree {
+    identical(measures_of(mentioned, before), measures_of(mentioned, after))
+  }
+
+  proof_only(if agree { identical(was, now) and identical(first, second) })
+}
+
+fn tokens_of(text: Str) -> List<Token> { tokenize(text.cut_text("//").0) }
+
+fn measures_of(lines: [Size], measures: Map<Size, Measure>) -> List<(Size, Measure?)> {
+  lines.map(line => (line, measures.get(line)))
+}
+
+fn read_knowing(
+  text: Str,
+  tokens: [Token],
+  number: Size,
+  take scope: Scope,
+  known: [(Size, Measure?)],
+) -> (Line, Scope) {
+  for (line, measure) in known { scope.note_measure(line, measure else continue) }
+
   (written, comment) = text.cut_text("//")
   var line = if heading_in(written) is some(heading) {
     scope.begin_section(heading, number)
@@ -46,14 +98,15 @@ pub fn read_line(text: Str, number: Size, edit scope: Scope) -> Line {
       subject: subject_of(tokenize(heading)),
     }
   } else {
-    read_calculation(text, without_bullet(tokenize(written)), number, edit scope)
+    read_calculation(text, without_bullet(tokens), number, edit scope)
   }
 
   if comment is not none {
     line.marks.push(Mark { span: Span { start: written.size, end: text.size }, role: :comment })
   }
 
-  line
+  scope.forget_measures()
+  (line, scope)
 }
 
 // "#1 priority" isn't a heading.

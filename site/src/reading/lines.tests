@@ -57,3 +57,18 @@ test "a total that was worked out by hand is recognized" {
     each("$9 in total", "tax on the total: $2", "tax on subtotal: $2", "lump sum $9")
   ).stands_for_lines_from is none
 }
+
+fn mentioned_by(text: Str) -> List<Size> {
+  var scope = Scope()
+  for number, above in ["van: $5", "van hire: $6", "fuel: $7", "subtotal"] {
+    _ = read_line(above, number, edit scope)
+  }
+
+  scope.lines_mentioned(tokens_of(text))
+}
+
+test mentioned_by {
+  "a week at (Van Hire)"  => [0, 1]
+  "hire $5 // and fuel"   => []
+  "fuel + 8% of subtotal" => [3, 2]
+}

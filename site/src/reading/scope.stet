@@ -2,7 +2,8 @@
 import ../amounts/measure { Measure }
 import ./formula { Formula, Level, Total }
 import ./phrases { Phrase }
-import ./tokens { Token, tokenize }
+import ./tokens { Token, text_at, tokenize }
+import ./words
 
 // A longer label is a sentence, and looking for it at every word would be slow.
 const max_name_words = 10
@@ -12,10 +13,12 @@ pub data Name { text: Text, line: Size }
 pub type Scope {
   pub readonly heading: Text = "",
   names: Map<Text, Name> = Map(),
+  first_words: Set<Text> = Set(),
   longest_name: Size = 0,
   section_start: Size = 0,
   subtotal_start: Size = 0,
   total_lines: Map<Level, Size> = Map(),
+  // The units of the answers that the line being read mentions.
   measures: Map<Size, Measure> = Map(),
 }
 
@@ -26,18 +29,19 @@ pub fn key_of(tokens: [Token]) -> Text { tokens.map(token => token.text).join(" 
 
 // A name that's given again means the newer line from there on.
 pub fn Scope.define(edit self, name: Name) {
-  words = tokenize(name.text)
-  if words.size > max_name_words { return }
+  tokens = tokenize(name.text)
+  if tokens.size > max_name_words { return }
 
-  @names[key_of(words)] = name
-  @longest_name = max(@longest_name, words.size)
+  @names[key_of(tokens)] = name
+  if tokens.first() is some(first) { @first_words.add(first.text) }
+  @longest_name = max(@longest_name, tokens.size)
 }
 
 pub fn Scope.all_names(self) -> List<Name> { @names.values() }
 
 // The longest name that begins at a token.
 pub fn Scope.name_at(self, tokens: [Token], at: Size) -> Phrase<Name>? {
-  for end in reverse at + 1..=min(at + @longest_name, tokens.size) {
+  for end in reverse at + 1..=@furthest_name_end(tokens, at) {
     if @names.get(key_of(tokens[at..end])) is some(name) {
       return Phrase { value: name, next: end }
     }
@@ -46,6 +50,24 @@ pub fn Scope.name_at(self, tokens: [Token], at: Size) -> Phrase<Name>? {
   none
 }
 
+fn Scope.furthest_name_end(self, tokens: [Token], at: Size) -> Size {
+  if @first_words.has(text_at(tokens, at)) { min(at + @longest_name, tokens.size) } else { at }
+}
+
+// The lines whose names are among some tokens, and the latest totals if those speak of a total.
+pub fn Scope.lines_mentioned(self, tokens: [Token]) -> List<Size> {
+  speaks_of_total = tokens.any(token => words.total(token.text) is not none)
+  var lines: List<Size> = if speaks_of_total { @total_lines.values() } else { [] }
+  for at in 0..tokens.size {
+    for end in at + 1..=@furthest_name_end(tokens, at) {
+      if @names.get(key_of(tokens[at..end])) is some(name) { lines.push(name.line) }
+    }
+  }
+
+  lines
+}
+
+pub fn Scope.forget_measures(edit self) { @measures.clear() }
 pub fn Scope.note_measure(edit self, line: Size, measure: Measure) { @measures[line] = measure }
 pub fn Scope.measure_of_line(self, line: Size) -> Measure? { @measures.get(line) }
 

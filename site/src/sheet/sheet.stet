@@ -1,4 +1,5 @@
 // Works out a whole note, from the top down.
+import ../amounts/measure { Measure }
 import ../reading/formula { Formula }
 import ../reading/lines { Line, read_line }
 import ../reading/scope { Scope }
@@ -111,13 +112,13 @@ pub fn calculate(note: Str) -> List<Row> {
   // Once a line has been read, nothing but the answers that it depends on can change its own.
   claim every number, row in result { row.is_decided_by_inputs(result[..number]) }
 
-  var rows = List<Row>(), scope = Scope()
+  var rows = List<Row>(), scope = Scope(), measures = Map<Size, Measure>()
   for text in note.split('\n') {
     invariant every number, done in rows { done.follows_from(rows[..number]) }
     invariant every number, done in rows { done.is_decided_by_inputs(rows[..number]) }
 
-    row = work_out(read_line(text, rows.size, edit scope), rows)
-    if row.outcome is :answered(answer) { scope.note_measure(rows.size, answer.quantity.measure) }
+    row = work_out(read_line(text, rows.size, edit scope, measures: measures), rows)
+    if row.outcome is :answered(answer) { measures[rows.size] = answer.quantity.measure }
     rows.push(row)
   }
 
