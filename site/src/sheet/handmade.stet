@@ -1,4 +1,5 @@
 // Decides which lines a total that was written by hand already contains.
+import ../amounts/measure { Sort }
 import ../amounts/number { Number }
 import ../amounts/quantity { Quantity }
 import ../reading/lines { Line }
@@ -7,9 +8,39 @@ import ./contents { Contents }
 import ./sheet { Row }
 import ./totals { Entry, Sum }
 
+// Whether it takes in each line of its range that's in its units and isn't built on a total. It
+// needn't if it has the label of an earlier total, since it may be that one over again.
+pub spec fn covers_its_costs(
+  contents: Contents,
+  sort: Sort,
+  line: Line,
+  above: [Row],
+  first_line: Size,
+) -> Bool {
+  (not line.subject.is_empty() and any row in above {
+    row.line.subject == line.subject and row.outcome is :answered(_)
+  }) or covers_costs_from(contents, sort, above, first_line)
+}
+
+spec fn covers_costs_from(contents: Contents, sort: Sort, above: [Row], first_line: Size) -> Bool {
+  every number in first_line..above.size {
+    if is_plain_cost(above[number], sort) { contents.totaled.has(number) }
+  }
+}
+
+spec fn is_plain_cost(row: Row, sort: Sort) -> Bool {
+  row.outcome is :answered(cost)
+    and cost.quantity.measure.sort() == sort
+    and not cost.derivation().builds_on(sort)
+}
+
 // It contains the lines above it, as any total does. With no lines of its own, it either repeats
 // what's been totaled already or begins a bill.
 pub fn handmade_contents(line: Line, answer: Answer, above: [Row], first_line: Size) -> Contents {
+  spec sort = answer.quantity.measure.sort()
+  claim answer.derivation().builds_on(sort)
+    or covers_its_costs(result, sort, line, above, first_line)
+
   own = answer.makeup.contents_for(answer.quantity.measure)
   if not own.totaled.is_empty() { return own }
 
@@ -46,8 +77,16 @@ fn Handmade.as_repeat_by_subject(self) -> Contents? {
 }
 
 fn Handmade.as_total_from(self, first_line: Size) -> Contents? {
+  spec sort = @amount.measure.sort()
+  claim covers_costs_from(result else Contents {}, sort, @above, first_line)
+
   var contents = Contents { form: :reworked }
-  for part in @entries_between(first_line, @above.size) {
+  for line in first_line..@above.size {
+    invariant every done in first_line..line {
+      if is_plain_cost(@above[done], sort) { contents.totaled.has(done) }
+    }
+
+    part = @entry(line) else continue
     if not part.restates_lines_from(@section_start) { contents.count(part.line, part.contents) }
   }
 
@@ -126,6 +165,10 @@ fn Handmade.is_total(self, line: Size) -> Bool {
 
 // Only the lines that measure what this total does have a bearing on it.
 fn Handmade.entry(self, line: Size) -> Entry? {
+  claim if line < @above.size and is_plain_cost(@above[line], @amount.measure.sort()) {
+    result is some(entry) and entry.line == line and entry.contents.form == :extended
+  }
+
   input = try @above[line].input(line)
   if not input.answer.quantity.measure.belongs_with(@amount.measure) { return none }
   input.entry_for(@amount.measure)

@@ -5,7 +5,7 @@ import ../reading/lines { Line, read_line }
 import ../reading/scope { Scope }
 import ./derivation { Operand }
 import ./evaluation { Problem, Trail, evaluate, follows }
-import ./handmade { handmade_contents }
+import ./handmade { covers_its_costs, handmade_contents }
 import ./totals { Input, are_in_order }
 import ./answer { Answer }
 
@@ -62,18 +62,20 @@ pub spec fn inputs_to(formula: Formula, above: [Row]) -> List<Input> {
 spec fn Row.follows_from(self, above: [Row]) -> Bool {
   :answered(answer) = @outcome else return true
   :calculation(formula) = @line.content else return false
-  derivation = match answer.derivation() {
-    :typed_total(_, _, inner) | :second_cost(inner) => inner
-    else => answer.derivation()
-  }
+  (quantity, derivation) = (answer.quantity, answer.derivation())
+  inputs = inputs_to(formula, above)
 
-  (answer.derivation() is :typed_total(_, _, _)) == (@line.stands_for_lines_from is not none)
-    and (answer.derivation() is not :second_cost(_) or @line.name is not none)
-    and follows(
-      Operand { quantity: answer.quantity, derivation },
-      formula,
-      inputs_to(formula, above),
-    )
+  if @line.stands_for_lines_from is some(first_line) {
+    sort = quantity.measure.sort()
+    derivation is :typed_total(measure, contents, inner)
+      and measure == quantity.measure
+      and (inner.builds_on(sort) or covers_its_costs(contents, sort, @line, above, first_line))
+      and follows(Operand { quantity, derivation: inner }, formula, inputs)
+  } else if derivation is :second_cost(inner) {
+    @line.name is not none and follows(Operand { quantity, derivation: inner }, formula, inputs)
+  } else {
+    follows(answer.as_operand(), formula, inputs)
+  }
 }
 
 pub spec fn Row.is_decided_by_inputs(self, above: [Row]) -> Bool {
