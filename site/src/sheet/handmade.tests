@@ -110,3 +110,10 @@ test "each cost is counted once, and each total by hand that's passed over is fl
   expect left_out(calculate(note)[lines.size]).size
     == passed_over + jottings.count(jotting => jotting == :share)
 }
+
+// README.md asks the owner about this.
+test "a typed total isn't known to repeat sections that have a broken line" {
+  rest = "# Packing, $40, # Summary, Truck total: $200, move total: $240, total"
+  expect ending("# Truck, $120, $80, {rest}") == "$240"
+  expect ending("# Truck, $120, $80 +, {rest}") == "$440"
+}
