@@ -41,17 +41,6 @@ pub spec fn Figure.shows(self, number: Number) -> Bool {
 proof fn spells_any_form(figure: Figure, number: Number, top: Int, bottom: Int) {
   require figure.spells(number.top(), number.bottom()) and number.equals(top, bottom) and bottom > 0
   claim figure.spells(top, bottom)
-
-  own = top_of(figure.text) * number.bottom() - number.top() * bottom_of(figure.text)
-  error = top_of(figure.text) * bottom - top * bottom_of(figure.text)
-  prove error * number.bottom() == own * bottom
-  errors_are_alike(own, number.bottom(), error, bottom)
-}
-
-proof fn errors_are_alike(own: Int, own_bottom: Int, error: Int, bottom: Int) {
-  require own_bottom > 0 and bottom > 0 and error * own_bottom == own * bottom
-  claim if own == 0 { error == 0 }
-  claim if -own_bottom <= 2 * own <= own_bottom { -bottom <= 2 * error <= bottom }
 }
 
 // A number's first five digits, where `exponent` is the place of the first.
@@ -86,11 +75,9 @@ pub fn fixed(count: Number, places: Size) -> Figure {
   text = if places == 0 { "{whole}" } else { "{whole}.{digits[point..]}" }
   is_exact = Number.decimal(rounded, places) == count
 
+  // The text reads as the rounded digits, over ten to the power of `places`.
   prove digits_of(digits[point..]) == digits[point..]
-  prove digits_of(text) == digits
-  prove text.find('.') == if places == 0 { none } else { some(whole.size) }
-  prove bottom_of(text) == big.power(10, places)
-  prove is_numeral(text)
+  prove digits_of(text) == digits and bottom_of(text) == big.power(10, places)
   Figure { text, is_exact }
 }
 
@@ -100,7 +87,6 @@ fn padded(number: big.Integer, width: Int) -> Text {
   claim value_of_digits(result, 10) == number.value()
 
   digits = number.decimal()
-  proof decimal_back(number.value())
   proof leading_zeros_add_nothing(width - digits.char_count(), digits)
   digits.pad_start(width, fill: '0')
 }

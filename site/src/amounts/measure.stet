@@ -38,10 +38,7 @@ proof fn degree_scales(terms: [Term], raised: [Term], exponent: Int, base: Base)
   claim degree_of(raised, base) == exponent * degree_of(terms, base)
 
   last = terms.size - 1
-  if last >= 0 {
-    degree_scales(terms[..last], raised[..last], exponent, base)
-    prove raised[last].degree(base) == exponent * terms[last].degree(base)
-  }
+  if last >= 0 { degree_scales(terms[..last], raised[..last], exponent, base) }
 }
 
 pub fn Measure.without(self, unit: Unit) -> Measure {
@@ -119,10 +116,6 @@ proof fn sorts_go_by_degrees(a: Measure, b: Measure) {
   }
 
   prove every base: Base {
-    a.sort().degrees[Int(base)] == (a.degree(base), a.degree_above_line(base))
-  }
-
-  prove every base: Base {
     b.sort().degrees[Int(base)] == (b.degree(base), b.degree_above_line(base))
   }
 }
@@ -150,10 +143,22 @@ pub proof fn units_belong_with_their_kind(a: Unit, b: Unit) {
 
 // Whether this is a rate for each of what `other` measures, as dollars per day is for weeks.
 pub fn Measure.is_per(self, other: Measure) -> Bool {
+  claim if other.terms is [amount]
+      and amount.power == 1
+      and (every term in @terms { term.power >= -1 }) {
+    result == any term in @terms {
+      term.power == -1 and term.unit != :item and term.unit.kind == amount.unit.kind
+    }
+  }
+
   @terms.any(below => below.power < 0 and other.uses_up(below))
 }
 
 fn Measure.uses_up(self, below: Term) -> Bool {
+  claim if @terms is [own] and own.power == 1 and below.power == -1 {
+    result == (below.unit != :item and below.unit.kind == own.unit.kind)
+  }
+
   if below.unit == :item { return @is_count() }
   base = below.unit.kind.base
   @dimension_above_line(base) == -below.power_of(base)
@@ -189,7 +194,6 @@ pub fn Measure.times(self, other: Measure) -> Measure {
   var terms = @terms, merged = List<Kind>()
   factors = other.terms.sorted_by(term => @terms.map(own => own.distance(term)).min() else 0)
   for done, term in factors {
-    invariant terms.size >= @terms.size
     invariant every at, own in @terms { terms[at].unit == own.unit }
     invariant every base: Base {
       degree_of(terms, base) == @degree(base) + degree_of(factors[..done], base)
@@ -205,11 +209,7 @@ pub fn Measure.times(self, other: Measure) -> Measure {
     }
   }
 
-  prove every base: Base { degree_of(factors, base) == other.degree(base) }
-  prove every base: Base { degree_of(terms, base) == @degree(base) + other.degree(base) }
-  product = Measure { terms: terms.filter(term => term.power != 0) }
-  prove every base: Base { product.degree(base) == degree_of(terms, base) }
-  product.without_canceled_lengths()
+  Measure { terms: terms.filter(term => term.power != 0) }.without_canceled_lengths()
 }
 
 fn Term.cancels(self, other: Term) -> Bool {
@@ -253,6 +253,7 @@ pub fn Measure.size(self) -> Number {
   for at, term in @terms {
     spec so_far = exact_size(@terms[..at])
 
+    // The running product is exact, though it may be in lower terms.
     invariant size.equals(so_far.0, so_far.1)
 
     spec before = size

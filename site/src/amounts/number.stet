@@ -57,9 +57,6 @@ pub proof fn multiplies_in_any_form(
     and b.equals(second.0, second.1)
   claim product.equals(first.0 * second.0, first.1 * second.1)
 
-  prove (a.top() * first.1) * (b.top() * second.1)
-    == (first.0 * a.bottom()) * (second.0 * b.bottom())
-
   cancels(
     product.top() * (first.1 * second.1),
     first.0 * second.0 * product.bottom(),

@@ -97,8 +97,8 @@ pub fn Answer.of_total(sum: Sum, counted: [Entry], inputs: [Input]) -> Answer {
 
   measure = sum.quantity.measure
   var makeup = makeup_of(counted, inputs)
-  spec derivation = Derivation.total(measure, parts_of(counted))
   spec parts = parts_of(counted)
+  spec derivation = Derivation.total(measure, parts)
   prove every at, entry in counted {
     parts[at].line == entry.line and identical(parts[at].derivation, entry.derivation)
   }
@@ -114,7 +114,6 @@ pub fn Answer.of_total(sum: Sum, counted: [Entry], inputs: [Input]) -> Answer {
   }
 
   makeup.make_total(measure, sum.contents)
-  prove makeup.has(measure.sort())
   Answer { quantity: sum.quantity, makeup, steps: proof_only(derivation) }
 }
 

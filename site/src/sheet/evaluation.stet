@@ -106,11 +106,7 @@ fn add_up(total: Total, inputs: [Input], edit trail: Trail) -> Answer {
   proof tally.counts_once(covered, measure)
   proof tally.counts_every_cost(covered, total.first_line, measure)
   prove counts_only_its_own(parts_of(tally.counted), inputs, total.first_line, measure.sort())
-  prove every input in inputs {
-    input.line < total.first_line or any other in covered { identical(other, input) }
-  }
 
-  prove leaves_out_no_cost(parts_of(tally.counted), inputs, total.first_line, measure.sort())
   Answer.of_total(sum, tally.counted, inputs)
 }
 

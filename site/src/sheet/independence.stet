@@ -44,7 +44,6 @@ proof fn keeps_its_answer(before: [Row], after: [Row], number: Int) {
     prove every source in 0..number {
       feed_alike(formula, source, before[source], after[source])
     } by {
-      depends_by_line_alone(formula, source, before[source], after[source])
       if is_untouched(before, after, source) { keeps_its_answer(before, after, source) }
     }
 
@@ -61,12 +60,6 @@ spec fn feed_alike(formula: Formula, source: Int, was: Row, now: Row) -> Bool {
         and now.shows(was.outcome)
         and (was.outcome is not :answered(_) or identical(was.outcome, now.outcome))
     }
-}
-
-proof fn depends_by_line_alone(formula: Formula, source: Int, was: Row, now: Row) {
-  claim if identical(was.line, now.line) {
-    depends_on(formula, source, was) == depends_on(formula, source, now)
-  }
 }
 
 proof fn has_same_inputs(formula: Formula, before: [Row], after: [Row]) {

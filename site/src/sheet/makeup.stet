@@ -44,7 +44,6 @@ pub fn Makeup.new() -> Makeup { Makeup {} }
 pub fn Makeup.is_built_on_a_total(self) -> Bool {
   claim result == any sort: Sort { @has(sort) }
 
-  prove every aspect in @aspects { @has(aspect.measure.sort()) }
   not @aspects.is_empty()
 }
 
@@ -125,14 +124,12 @@ pub fn Makeup.plus(self, other: Makeup) -> Makeup {
   for done, Aspect { measure, contents } in @aspects {
     invariant aspects.size == done
       and every at, aspect in aspects { identical(aspect.measure, @aspects[at].measure) }
-    invariant every aspect in aspects { aspect.is_sum_of(self, other) }
 
     aspects.push(Aspect { measure, contents: contents.plus(other.contents_for(measure)) })
   }
 
   own = Contents { named: @named }
   for done, Aspect { measure, contents } in other.aspects {
-    invariant are_distinct(aspects)
     invariant every sort: Sort {
       has_sort(aspects, sort) == (@has(sort) or has_sort(other.aspects[..done], sort))
     }
@@ -140,7 +137,6 @@ pub fn Makeup.plus(self, other: Makeup) -> Makeup {
     invariant every aspect in aspects { aspect.is_sum_of(self, other) }
 
     if @is_built_on_total_of(measure) { continue }
-    prove not has_sort(aspects, measure.sort())
     aspects.push(Aspect { measure, contents: own.plus(contents) })
   }
 
@@ -158,14 +154,9 @@ pub fn Makeup.build_on(edit self, line: Size, part: Makeup) {
 
   for done, Aspect { measure, contents } in part.aspects {
     invariant every sort: Sort {
-      @has(sort) == ((old self).has(sort) or has_sort(part.aspects[..done], sort))
-    }
-
-    invariant every sort: Sort {
       @has_built_on(old self, line, part, sort, has_sort(part.aspects[..done], sort))
     }
 
-    prove not has_sort(part.aspects[..done], measure.sort())
     @count(measure, line, contents)
   }
 }
@@ -199,5 +190,4 @@ fn Makeup.count(edit self, measure: Measure, line: Size, inside: Contents) {
   }
 
   @aspects[at].contents.count(line, inside)
-  prove identical(@seen_by(measure.sort()), @aspects[at].contents)
 }

@@ -59,6 +59,7 @@ pub spec fn inputs_to(formula: Formula, above: [Row]) -> List<Input> {
   }
 }
 
+// Whether its answer, if it has one, is what its formula makes of the answers above it.
 spec fn Row.follows_from(self, above: [Row]) -> Bool {
   :answered(answer) = @outcome else return true
   :calculation(formula) = @line.content else return false
@@ -78,6 +79,7 @@ spec fn Row.follows_from(self, above: [Row]) -> Bool {
   }
 }
 
+// Whether its line and the answers that it depends on are enough to give its outcome.
 pub spec fn Row.is_decided_by_inputs(self, above: [Row]) -> Bool {
   formula = match @line.content {
     :prose | :heading => return @outcome is :blank
@@ -116,9 +118,6 @@ pub fn calculate(note: Str) -> List<Row> {
 
   var rows = List<Row>(), scope = Scope(), measures = Map<Size, Measure>()
   for text in note.split('\n') {
-    invariant every number, done in rows { done.follows_from(rows[..number]) }
-    invariant every number, done in rows { done.is_decided_by_inputs(rows[..number]) }
-
     row = work_out(read_line(text, rows.size, edit scope, measures: measures), rows)
     if row.outcome is :answered(answer) { measures[rows.size] = answer.quantity.measure }
     rows.push(row)

@@ -314,7 +314,6 @@ pub proof fn Tally.counts_once(self, inputs: [Input], measure: Measure) {
   claim counts_nothing_twice(parts_of(@counted), measure.sort())
 
   (parts, sort) = (parts_of(@counted), measure.sort())
-  prove every entry in @counted { entry.derivation.bears_out(entry.contents, sort) }
   prove every first, one in parts {
     every second, other in parts {
       if first != second { are_apart(one, other, sort) }
@@ -344,7 +343,4 @@ pub proof fn Tally.counts_every_cost(self, inputs: [Input], first_line: Size, me
   }
 
   claim leaves_out_no_cost(parts_of(@counted), inputs, first_line, measure.sort())
-
-  prove every entry in @counted { entry.derivation.bears_out(entry.contents, measure.sort()) }
-  prove every at, entry in @counted { identical(parts_of(@counted)[at], entry.as_part()) }
 }
