@@ -24,11 +24,15 @@ It's a web page with no server, written in Stet. Stet's pages are experimental, 
 ## Open questions
 
 - **Are euros another kind of thing than dollars?** For now they are, as they are for `+`. So after a total in euros and `total at 1.10 dollars per euro`, `total in dollars` counts that line, and a bare `total` is still the euros.
+- **Should a total wait for a broken line in another section?** Two rules pull apart here. Under `# Summary`, `Truck total: $200` and `move total: $240` total $240, because the second matches the sections above. While a line up there is broken it matches nothing, so it's a cost, and they total $440. Waiting would instead blank any bill of two typed totals whenever a line above is half typed. For now it doesn't wait.
+- **Is a discount's own line a cost?** For now it is. So `$100`, `subtotal`, `discount = 10% of subtotal` and `subtotal - discount` total $100, and not $90. Write `subtotal - 10%`.
+- **Is `deposit = rent + $200` a new cost if the rent is itself `flat + parking`?** For now it's counted in the rent's place, as `all in = both + $20` should be, and the margin says that the rent was skipped.
 
 ## Totals
 
 - **A total over mixed units adds the money,** and says in the margin how many lines it skipped. Failing that it prefers rates of money, then other units, other rates, plain numbers and percentages. Between two of one rank, such as miles and hours or dollars and euros, it has no answer until you write `total in hours`.
 - **A part of a subtotal is a new cost,** as `8% of subtotal` and `subtotal * 0.5` are. `subtotal + 8%` and `subtotal - $20` are counted in the subtotal's place. `total / 3`, `subtotal * 1.08` and `budget - total` are skipped, and the margin says so.
+- **A share of a total never takes that total's place.** If a subtotal has `Truck total / 2` in it, a total that covers both `subtotal + 8%` and the truck's own lines has no answer, and names two lines that overlap.
 - **A line is skipped for being built on a total only if that total measures what's being totaled,** whether you typed it or the page worked it out. So a total of money counts each cost that's built on a total of miles, hours, weight, plain numbers or dollars a month, as if that were any other name. What's built on a total of money stays so through other units and their totals, so after `daily = total / 3 days`, `daily * 7 days` is skipped.
 - **Some lines that use a name are new costs.** `12 * price` and `deposit = rent + $200` are counted as well as the lines that they name, so write a unit price as `$3 each` to keep it out of a total. `price + 8%`, `both = van + fuel` and an unnamed `rent + $200` are counted in place of the lines that they name.
 - **"Total" or "subtotal" anywhere before a line's own amount makes it a total written by hand,** as in `truck total: $200` or `total so far $240`. A later total counts the lines above it instead, and says in the margin that it skipped it. After the amount, as in `hotel $258 total`, the word leaves the line a cost. So does one that speaks of another line, as in `tax on the total: $16`.
@@ -47,27 +51,39 @@ It's a web page with no server, written in Stet. Stet's pages are experimental, 
 
 ## The rules, and what's proved
 
-The proofs begin once a line has been read. Reading, which covers digits, units, names and which words count, is only tested, and so is writing an answer out. No proof rules out a panic.
+The proofs begin once a line has been read, with one exception below. Reading, which covers digits, units, names, which words count, where a total's range begins and which lines are typed totals, is only tested. No proof rules out a panic. It's proved that each answer is what its line's formula makes of the answers above it.
 
 **Decimal amounts add up exactly.** Every amount is a fraction, and an answer that's rounded for the margin begins with ≈.
-- Proved: adding, multiplying, negating and inverting numbers is exact. So is adding or subtracting an amount, and a total is the exact sum of the lines that it counts.
-- Only tested: percentages, rates, powers, conversions and the size of each unit.
+- Proved: adding, subtracting, multiplying and dividing amounts is exact, and a total is the exact sum of the lines that it counts.
+- Proved of percentages: `+ 8%`, `- 8%` and `8% off` change an amount by exactly that share and keep its units. `8% of` and `as % of` are exact too.
+- Proved of rates: with "at", a rate of one unit per another kind multiplies an amount of what it's for, and divides an amount of what it gives, as in `3 hours at 60 mph` and `180 miles at 60 mph`. "For" multiplies.
+- Proved of conversions: one keeps the amount and what it measures, and never fails between two units of a kind. `rent per week` keeps a monthly rate, and temperatures follow F = 9/5 C + 32. The number that's shown is the amount over the size of its units.
+- Proved of writing: without ≈, the sign, digits, point and exponent read back as exactly that number. With ≈, they're off by at most half of the last place shown.
+- Only tested: the size of each unit, including that 1% is a hundredth; powers and "rounded"; "at" with a bare price, an area, several units or a rate such as hours a day; and in writing, the units' names, where commas go, how many places are kept, and that an exact figure has no ≈.
 
 **Quantities that don't belong together are never added.**
-- Proved: `+`, `-` and totals succeed only if the amounts measure the same thing, except that a percentage may be added to anything or taken from it. Two single units belong together just when the table of units gives them the same kind, and none belongs with a plain number.
-- Only tested: that table, and the units that a product or a quotient ends up with.
+- Proved: `+`, `-`, "off" and totals succeed only if the amounts measure the same thing, except that a percentage may be added to anything or taken from it. Two single units belong together just when the table of units gives them the same kind, and none belongs with a plain number.
+- Proved: a product or a quotient has the right powers of length, time, each currency and so on.
+- Only tested: that table, which unit of a kind a product is shown in, whether hours a day cancel, and when "each" and % drop out.
 
 **A broken line blanks only the answers that depend on it.** A line depends on those that it names. A total depends on every line in its range except other totals.
 - Proved: a line is held up if, and only if, it depends on a line that's broken or held up.
-- Only tested: that every other line keeps the very answer that it had, on generated notes.
+- Proved: however lines are changed, a line keeps the very answer that it had if it and the lines that feed it are read as before, and any typed total among those stands for the same lines.
+- Proved of reading: given the same names and totals above it, a line is read as before, and leaves the same names and totals, unless a line that it mentions has changed its units or lost its answer.
+- Only tested: finding the lines that it mentions, that a line which mentions a broken one waits or keeps its answer, and those two proofs taken together over a whole note.
+- A broken line can still reach further in two ways. A typed total may stop matching, as in the open question above. And a line that waits for a name's units may be taken for a total, or give a name, when it otherwise wouldn't, or the reverse. So while `size` is broken, the subtotal after `truck total: size at $40 a day` waits too.
 
-**A total never counts a subtotal twice, whether the page worked it out or you typed it.** Each answer carries a record of the lines that it contains, for each kind of total that it's built on.
-- Proved, going by those records: a total never counts a line along with one that contains it, nor two lines that share part of a subtotal, nor a subtotal of its own lines. It leaves out no ordinary line in its units unless that overlaps a line that it counted. Its choice of lines fails only if two of them overlap.
-- Only tested: keeping those records, finding where a section begins, and telling which lines are totals written by hand and what they contain. Totals on generated notes are compared with a plain sum.
+The next two rules are proved of every total that has an answer, going by how each line was really worked out. The code goes by a record in each answer, and that record is proved true.
 
-**A total never leaves out a cost because it was worked out from a total of some other kind of thing.**
-- Proved, going by the same records: a total counts each line in its units that's built on no total of that kind, unless a counted line contains it, or it contains a counted line by name.
-- Only tested: recording which kinds of total a line is built on, and choosing the units of a total that doesn't give them.
+**A total never counts a subtotal twice, whether the page worked it out or you typed it.**
+- Proved: a total counts only lines of its own range and kind. It never counts a line along with one that's built on a total of it, nor two lines that are built on totals of the same line. A part such as `8% of subtotal` is a new cost, and isn't built on the subtotal in that sense. Nor does it count `price` along with an unnamed `price + 8%`.
+- Proved: a typed total stands for each ordinary cost of its kind in its range, unless it's built on such a total itself, or an earlier total has its label.
+- Only tested: what else a typed total stands for or repeats, which the proofs take as given, and whether a named line such as `deposit = rent` or `both = van + fuel` is a new cost.
+
+**A total never leaves out a cost, even one that was worked out from a total of some other kind of thing.**
+- Proved: each cost of its kind in its range is counted, or is added whole into a line that's counted. So `12 * price` and `total / 2` never stand in for their lines.
+- A cost there is any line that's built on no total of that kind, a part of a total such as `8% of subtotal`, or one total with something added or taken off, such as `subtotal + 8%`. That leaves out what's added to a typed total that has lines of its own.
+- Only tested: choosing the units of a total that doesn't give them, and that a total has an answer whenever it should. Its choice of lines is proved to fail only if two of their records overlap. Totals on generated notes are compared with a plain sum.
 
 **A size never multiplies a price that's for a different kind of unit.**
 - Proved: with "at", an amount in one unit goes with a price per one unit if, and only if, the two units measure the same thing. Money and percentages aren't sizes.
@@ -82,7 +98,7 @@ It's also proved that saving or deleting a note leaves the notebook's other note
 - Numbers are written like 1,234.50. `3,50` and `1 200` are refused. Dates, times and phone numbers in their usual forms are passed over.
 - Numbers can be in words, as in `twenty-one days`, `a hundred and five dollars`, `two thirds of $1800`, `a quarter of $1800`, `two and a half hours` or `a day and a half`. "And a quarter" is read wherever "and a half" is. Two numbers that don't make one, as in `two fifty dollars`, are refused. "One way" is only words, as "one-way" is.
 - "A dozen" is twelve, and "half a dozen" or "a half dozen" is six. A price such as `$4 a dozen` is for twelve only if its line also counts in dozens, as in `half a dozen eggs at $4 a dozen`. Otherwise it's for each, as `$4 a box` is.
-- "A" or "an" and a unit, straight before "at" and a price, mean one of that unit, so `a week at $40 a day` is $280. They don't where they say how often, as in `once a week`, `a few hours a day` or `2 hours of cleaning a week`. A name is such a price only if it's a rate, since in `a night at hotel` it may be a place. While the name's line is broken, this one waits for it.
+- "A" or "an" and a unit, straight before "at" and a price, mean one of that unit, so `a week at $40 a day` is $280. They don't where they say how often, as in `once a week`, `a few hours a day` or `2 hours of cleaning a week`. A name is such a price only if it's a rate, since in `a night at hotel` it may be a place. While the name's line is broken, this one waits for it, unless it reads the same either way, as `a night at hotel $120` does.
 - Straight after a number, `'` means feet and `"` inches, curly or straight, unless it closes a quotation or is an apostrophe within a word.
 - A sign such as `*` with an unknown word beside it breaks its line. A word such as "at", "for" or "plus" is ignored if it has nothing to work on.
 - If a line has several unconnected amounts, money wins, so `2 pizzas $30` is $30. Two amounts of money break the line.
@@ -105,6 +121,8 @@ It's all in site/src. The first three folders have no vars or views.
 | editor | The paper, the margin, completion and the bar that shows the working |
 | notes | Saving, listing and sharing notes |
 | guide | The Guide |
+
+Three files in sheet are only for proofs. derivation.stet says how an amount was worked out, fair_totals.stet what a total has to be, and independence.stet what a broken line leaves alone.
 
 The page uses Stet's look, icons, combobox, dialog, menus, toasts, tooltips and the file button from uploads. It leaves out these parts:
 
