@@ -1,4 +1,6 @@
-import ../helpers { expect_answers }
+import ../helpers { expect_answers, last_answer }
+import ./explaining { left_out }
+import ./sheet { calculate }
 
 test "a total doesn't add back a discount that was taken away" {
   start = """
@@ -34,4 +36,86 @@ test "a deposit that's taken away is still a cost, unlike a coupon" {
     total => $1,200
     grand total => $1,950
     """)
+}
+
+test "only a discount's name keeps it out of a total" {
+  word = each("discount", "coupon", "voucher", "rebate", "refund", "REFUND") + each("", "s")
+  for name in ["{word}", "Store {word} (May)", "mail-in-{word}", "{word}_2"] {
+    expect last_answer("sofa: $800\n{name}: $50\nsofa - {name}\ntotal") == "$750"
+  }
+
+  for name in ["deposit", "{word}ed price", "non{word}"] {
+    expect last_answer("sofa: $800\n{name}: $50\nsofa - {name}\ntotal") == "$800"
+  }
+}
+
+// ITEM is $800 and CUT is $50. `comes_to` leaves out CUT's own line, and a comma parts the lines.
+table Use      | lines: Str                                    | comes_to: Int | takes_it_away: Bool {
+  minus        | "ITEM - CUT"                                  | 750           | true
+  in_words     | "ITEM less the CUT"                           | 750           | true
+  less         | "less CUT"                                    | 750           | true
+  negated      | "-CUT"                                        | 750           | true
+  off          | "CUT off ITEM"                                | 750           | true
+  in_a_sum     | "ITEM - ($5 + CUT) + $20"                     | 765           | true
+  twice        | "ITEM - 2 * CUT"                              | 700           | true
+  rounded      | "ITEM - (CUT rounded) rounded"                | 750           | true
+  marked_up    | "net = ITEM - CUT, net + 10%"                 | 825           | true
+  paired       | "net = ITEM - CUT, rug: $9, both = net + rug" | 759           | true
+  unused       | "ask about it"                                | 800           | false
+  only_a_share | "ITEM - 10% of CUT"                           | 795           | false
+}
+
+data Purchase { is_discount: Bool, use: Use, sequel: Sequel }
+type Sequel = nothing | subtotal | added_to | typed_total | heading
+
+test "a total is its costs less its discounts, and flags each discount that it skips" (
+  first: Purchase,
+  rest: List<Purchase>,
+) {
+  var lines = List<Text>(), skipped = List<Size>(), sum = 0
+  for at, Purchase { is_discount, use, sequel } in [first] + rest {
+    (item, cut) = ("item{at}", if is_discount { "coupon n{at}" } else { "deposit n{at}" })
+    lines.push("{item}: $800")
+    if is_discount and use.takes_it_away { skipped.push(lines.size) } else { sum += 50 }
+    lines.push("{cut}: $50")
+    for line in use.lines.split_text(", ") {
+      lines.push(line.replace("ITEM", item).replace("CUT", cut))
+    }
+
+    sum += use.comes_to + if sequel == :added_to { 3 } else { 0 }
+    match sequel {
+      :nothing => {}
+      :subtotal => lines.push("subtotal")
+      :added_to => lines.extend(["subtotal", "subtotal + $3"])
+      :typed_total => lines.push("job{at} total: $1")
+      :heading => lines.push("# Next")
+    }
+  }
+
+  note = "{lines.join("\n")}\ngrand total"
+  expect last_answer(note) == "${sum.with_commas()}"
+  flagged = left_out(calculate(note)[lines.size]).map(skip => skip.line)
+  expect skipped.all(line => flagged.has(line))
+}
+
+// A comma parts the lines.
+fn ending(lines: Str) -> Text { last_answer(lines.replace(", ", "\n")) }
+
+test "every kind of total leaves out the discount, and a typed one is matched without it" {
+  use = Use.all[each(0..Use.all.size)]
+  due = use.comes_to + if use.takes_it_away { 0 } else { 50 }
+  bill = "# Sofa, ITEM: $800, CUT: $50, {use.lines}".replace("CUT", "coupon")
+  for (rest, more) in [
+    ("subtotal", 0),
+    ("total in dollars", 0),
+    ("total + $7", 7),
+    ("subtotal, total: DUE, total + $7, grand total", 7),
+    ("$7, tape total: $7, seat total: DUE, total", 7),
+    ("subtotal, $7, subtotal, move total: BOTH, move total + $1, total", 8),
+    ("# Summary, Sofa total: DUE, grand total", 0),
+    ("# Tape, $7, # Summary, move total: BOTH, move total + $1, grand total", 8),
+  ] {
+    typed = rest.replace("DUE", "${due}").replace("BOTH", "${due + 7}")
+    expect (typed, ending("{bill}, {typed}")) == (typed, "${due + more}")
+  }
 }
