@@ -25,7 +25,6 @@ It's a web page with no server, written in Stet. Stet's pages are experimental, 
 
 - **Are euros another kind of thing than dollars?** For now they are, as they are for `+`. So after a total in euros and `total at 1.10 dollars per euro`, `total in dollars` counts that line, and a bare `total` is still the euros.
 - **Should a total wait for a broken line in another section?** Two rules pull apart here. Under `# Summary`, `Truck total: $200` and `move total: $240` total $240, because the second matches the sections above. While a line up there is broken it matches nothing, so it's a cost, and they total $440. Waiting would instead blank any bill of two typed totals whenever a line above is half typed. For now it doesn't wait.
-- **Is a discount's own line a cost?** For now it is. So `$100`, `subtotal`, `discount = 10% of subtotal` and `subtotal - discount` total $100, and not $90. Write `subtotal - 10%`.
 - **Is `deposit = rent + $200` a new cost if the rent is itself `flat + parking`?** For now it's counted in the rent's place, as `all in = both + $20` should be, and the margin says that the rent was skipped.
 
 ## Totals
@@ -35,6 +34,10 @@ It's a web page with no server, written in Stet. Stet's pages are experimental, 
 - **A share of a total never takes that total's place.** If a subtotal has `Truck total / 2` in it, a total that covers both `subtotal + 8%` and the truck's own lines has no answer, and names two lines that overlap.
 - **A line is skipped for being built on a total only if that total measures what's being totaled,** whether you typed it or the page worked it out. So a total of money counts each cost that's built on a total of miles, hours, weight, plain numbers or dollars a month, as if that were any other name. What's built on a total of money stays so through other units and their totals, so after `daily = total / 3 days`, `daily * 7 days` is skipped.
 - **Some lines that use a name are new costs.** `12 * price` and `deposit = rent + $200` are counted as well as the lines that they name, so write a unit price as `$3 each` to keep it out of a total. `price + 8%`, `both = van + fuel` and an unnamed `rent + $200` are counted in place of the lines that they name.
+- **A discount that's taken away isn't added back.** A line is a discount if its name has the word discount, coupon, voucher, rebate or refund, or its plural, in any case. If a total of any kind counts a line that takes one away by its name, with a minus, "less" or "off", it skips the discount's own line and says so in the margin. `less 2 * coupon` takes the coupon away, but `less 10% of coupon` doesn't. Taking away `discounts = coupon + voucher` takes all three.
+  - Any other name stays a cost when it's taken away, since a deposit and its balance make the whole price.
+  - So does a discount that nothing above the total takes away. A subtotal straight after `coupon: $50` has that $50 in it, and `subtotal - coupon` only takes it out again. Put the coupon below the subtotal, or write `less coupon`.
+  - It also stays a cost if the total skips the line that takes it away, as it does `(subtotal - coupon) / 2`.
 - **"Total" or "subtotal" anywhere before a line's own amount makes it a total written by hand,** as in `truck total: $200` or `total so far $240`. A later total counts the lines above it instead, and says in the margin that it skipped it. After the amount, as in `hotel $258 total`, the word leaves the line a cost. So does one that speaks of another line, as in `tax on the total: $16`.
   - The dash in `truck total - $200` is a minus, as in `subtotal - $20`. Write `truck total: $200` for a total by hand.
   - A total written by hand stands for the lines back to the last total of any kind, whether or not it matches them. A "total" that's of nothing in particular, such as `total so far`, stands for the section. What's built on it, such as `truck total + 8%`, is skipped with it.
@@ -73,7 +76,7 @@ The proofs begin once a line has been read, with one exception below. Reading, w
 - Only tested: finding the lines that it mentions, that a line which mentions a broken one waits or keeps its answer, and those two proofs taken together over a whole note.
 - A broken line can still reach further in two ways. A typed total may stop matching, as in the open question above. And a line that waits for a name's units may be taken for a total, or give a name, when it otherwise wouldn't, or the reverse. So while `size` is broken, the subtotal after `truck total: size at $40 a day` waits too.
 
-The next two rules are proved of every total that has an answer, going by how each line was really worked out. The code goes by a record in each answer, and that record is proved true.
+The next three rules are proved of every total that has an answer, going by how each line was really worked out. The code goes by a record in each answer, and that record is proved true.
 
 **A total never counts a subtotal twice, whether the page worked it out or you typed it.**
 - Proved: a total counts only lines of its own range and kind. It never counts a line along with one that's built on a total of it, nor two lines that are built on totals of the same line. A part such as `8% of subtotal` is a new cost, and isn't built on the subtotal in that sense. Nor does it count `price` along with an unnamed `price + 8%`.
@@ -81,9 +84,13 @@ The next two rules are proved of every total that has an answer, going by how ea
 - Only tested: what else a typed total stands for or repeats, which the proofs take as given, and whether a named line such as `deposit = rent` or `both = van + fuel` is a new cost.
 
 **A total never leaves out a cost, even one that was worked out from a total of some other kind of thing.**
-- Proved: each cost of its kind in its range is counted, or is added whole into a line that's counted. So `12 * price` and `total / 2` never stand in for their lines.
+- Proved: each cost of its kind in its range is counted, or is added whole into a line that's counted, or is a discount that such a line takes away. So `12 * price` and `total / 2` never stand in for their lines.
 - A cost there is any line that's built on no total of that kind, a part of a total such as `8% of subtotal`, or one total with something added or taken off, such as `subtotal + 8%`. That leaves out what's added to a typed total that has lines of its own.
 - Only tested: choosing the units of a total that doesn't give them, and that a total has an answer whenever it should. Its choice of lines is proved to fail only if two of their records overlap. Totals on generated notes are compared with a plain sum.
+
+**A total never adds back a discount that one of its lines took away.**
+- Proved: a total never counts a discount along with a later line that takes it away, or that names a line which does.
+- Only tested: which names are discounts, that one stays out when the line that took it away is counted only by way of `subtotal + 8%`, and that a typed total is matched without it.
 
 **A size never multiplies a price that's for a different kind of unit.**
 - Proved: with "at", an amount in one unit goes with a price per one unit if, and only if, the two units measure the same thing. Money and percentages aren't sizes.

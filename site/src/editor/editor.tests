@@ -72,6 +72,13 @@ test "a total says in the margin that it passed over those written by hand" {
   expect working(tab)[2] == "From lines 1, 2, 4 and 6. Skips lines 3 and 5 (totaled by hand)."
 }
 
+test "a total says in the margin that it skipped a discount" {
+  tab = open_with("sofa $1000\nsubtotal\ndiscount: 10% of subtotal\nsubtotal - discount\ntotal")
+  tab.hover(answer(5))
+  expect margin(tab)[4] == "$900" and tab.texts(css(".skips")) == ["skips 1 line"]
+  expect working(tab)[2] == "From line 4. Skips line 3 (discount taken off)."
+}
+
 test "a total lights up the costs that were built on a total of miles, and skips only the miles" {
   tab = open_with("""
     hire $120

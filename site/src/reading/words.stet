@@ -131,6 +131,10 @@ pub fn qualifies_total(word: Str) -> Bool {
   word is "with" | "without" | "including" | "incl" | "excluding" | "before" | "after" | "per"
 }
 
+pub fn is_discount(word: Str) -> Bool {
+  (word.strip_suffix("s") else word) is "discount" | "coupon" | "voucher" | "rebate" | "refund"
+}
+
 // Whether a word can come between an operator and its amount, as in "at about $4".
 pub fn is_filler(word: Str) -> Bool {
   word is "the" | "a" | "an" | "my" | "our" | "another" | "only" | "just" | "about" | "around"

@@ -4,16 +4,19 @@ import ../amounts/quantity { Quantity }
 import ../reading/formula { Change, Operator }
 import ./contents { Contents }
 import ./derivation { Derivation, Operand, is_share_factor }
+import ./discounts { Discounts }
 import ./makeup { Makeup }
 import ./totals { Entry, Input, Sum, are_in_order, input_at, is_total_of, parts_of }
 
 pub type Answer {
   pub readonly quantity: Quantity,
   pub readonly makeup: Makeup,
+  pub readonly discounts: Discounts = Discounts {},
   steps: ProofOnly<Derivation>,
 }
-  // The record is true to how the amount was worked out.
+  // The records are true to how the amount was worked out.
   claim @steps.is_recorded_in(@makeup)
+  claim @steps.has_discounts(@discounts)
 
 Answer is Equal {
   fn equals(self, other: Answer) -> Bool { @quantity == other.quantity and @makeup == other.makeup }
@@ -29,11 +32,12 @@ pub fn Answer.new(take quantity: Quantity) -> Answer {
   Answer { quantity, makeup: Makeup(), steps: proof_only(:written) }
 }
 
-pub fn Answer.by_name(self, line: Size) -> Answer {
+pub fn Answer.by_name(self, line: Size, is_discount: Bool) -> Answer {
   Answer {
     quantity: @quantity,
     makeup: @makeup.by_name(line),
-    steps: proof_only(:name(line, @steps)),
+    discounts: @discounts.by_name(line, is_discount),
+    steps: proof_only(:name(line, is_discount, @steps)),
   }
 }
 
@@ -41,6 +45,7 @@ pub fn Answer.changed(self, change: Change, take quantity: Quantity) -> Answer {
   Answer {
     quantity,
     makeup: if change == :negate { @makeup.reworked() } else { @makeup },
+    discounts: if change == :negate { @discounts.negated() } else { @discounts },
     steps: proof_only(:changed(@as_operand(), change)),
   }
 }
@@ -49,6 +54,7 @@ pub fn Answer.combined(self, operator: Operator, other: Answer, take quantity: Q
   Answer {
     quantity,
     makeup: makeup_after(operator, self, other),
+    discounts: discounts_after(operator, self, other),
     steps: proof_only(:operation(@as_operand(), operator, other.as_operand())),
   }
 }
@@ -74,6 +80,21 @@ fn is_rate_of(factor: Answer, whole: Answer) -> Bool {
   claim result == (is_share_factor(factor.quantity) and whole.steps.builds_on(none))
 
   factor.quantity.is_share() and whole.makeup.is_built_on_a_total()
+}
+
+fn discounts_after(operator: Operator, left: Answer, right: Answer) -> Discounts {
+  claim Derivation.operation(left.as_operand(), operator, right.as_operand()).has_discounts(result)
+
+  (first, second) = (left.discounts, right.discounts)
+  match operator {
+    :plus => first.plus(second)
+    :minus => first.plus(second.negated())
+    :off => second.plus(first.negated())
+    // "less 2 * coupon" takes the coupon away, but "less 5% of after discount" leaves that line be.
+    :times | :of | :at if not left.quantity.is_share() and not right.quantity.is_share() =>
+      first.plus(second)
+    else => Discounts { taken: first.taken.union(second.taken) }
+  }
 }
 
 pub fn Answer.make_typed_total(edit self, take contents: Contents) {

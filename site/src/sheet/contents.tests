@@ -104,9 +104,8 @@ test "a total has the tax, however that's written" {
   expect ending("{start}, {tax}, tape $5, {each("total", "grand total")}") == "$113"
 }
 
-// README.md asks the owner about both of these.
-test "a discount's own line is a cost, and a line that adds to a sum of names replaces it" {
-  expect ending("$100, subtotal, discount = 10% of subtotal, subtotal - discount, total") == "$100"
+test "a discount's own line isn't a cost, and a line that adds to a sum of names replaces it" {
+  expect ending("$100, subtotal, discount = 10% of subtotal, subtotal - discount, total") == "$90"
   expect ending("flat: $900, parking: $100, rent = flat + parking, deposit = rent + $200, total")
     == "$1,200"
 }

@@ -1,14 +1,15 @@
 // How an amount was really worked out, down to the amounts that were written. It exists only in
-// proofs, which hold each answer's Makeup to it.
+// proofs, which hold each answer's records to it.
 import ../amounts/measure { Measure, Sort }
 import ../amounts/quantity { Quantity }
 import ../reading/formula { Change, Operator }
 import ./contents { Contents }
+import ./discounts { Discounts }
 import ./makeup { Makeup }
 
 pub spec type Derivation =
   | written
-  | name(line: Size, Derivation)
+  | name(line: Size, is_discount: Bool, Derivation)
   | total(Measure, List<Part>)
   | changed(Operand, Change)
   | operation(Operand, Operator, Operand)
@@ -27,7 +28,7 @@ pub spec data Part { line: Size, quantity: Quantity, derivation: Derivation }
 pub spec fn Derivation.builds_on(self, sort: Sort?) -> Bool {
   match self {
     :written => false
-    :name(_, inner) | :second_cost(inner) => inner.builds_on(sort)
+    :name(_, _, inner) | :second_cost(inner) => inner.builds_on(sort)
     :changed(inner, _) => inner.derivation.builds_on(sort)
     :total(measure, parts) => is_of(measure, sort)
       or any part in parts { part.derivation.builds_on(sort) }
@@ -53,7 +54,7 @@ pub spec fn is_share_factor(factor: Quantity) -> Bool {
 // divided or taken away.
 pub spec fn Derivation.adds(self, line: Size) -> Bool {
   match self {
-    :name(named, inner) => named == line or inner.adds(line)
+    :name(named, _, inner) => named == line or inner.adds(line)
     :second_cost(inner) => inner.adds(line)
     :changed(inner, change) => change != :negate and inner.derivation.adds(line)
     :total(_, parts) => any part in parts { part.line == line or part.derivation.adds(line) }
@@ -68,7 +69,7 @@ pub spec fn Derivation.adds(self, line: Size) -> Bool {
 pub spec fn Derivation.totals(self, sort: Sort, line: Size) -> Bool {
   @builds_on(sort) and match self {
     :written => false
-    :name(_, inner) | :second_cost(inner) => inner.totals(sort, line)
+    :name(_, _, inner) | :second_cost(inner) => inner.totals(sort, line)
     :changed(inner, _) => inner.derivation.totals(sort, line)
     :total(measure, parts) => any part in parts {
       (measure.sort() == sort and part.line == line) or part.derivation.totals(sort, line)
@@ -86,7 +87,7 @@ pub spec fn Derivation.totals(self, sort: Sort, line: Size) -> Bool {
 // Whether it adds a line by names alone, as "price + 8%" and "both = van + fuel" do.
 pub spec fn Derivation.replaces(self, line: Size) -> Bool {
   match self {
-    :name(named, inner) => named == line or inner.replaces(line)
+    :name(named, _, inner) => named == line or inner.replaces(line)
     :changed(inner, change) => change != :negate and inner.derivation.replaces(line)
     :operation(left, operator, right) => (operator is :plus | :minus
         and left.derivation.replaces(line))
@@ -98,7 +99,7 @@ pub spec fn Derivation.replaces(self, line: Size) -> Bool {
 // Whether it's one total of this sort, perhaps with other things added to it or taken off it.
 pub spec fn Derivation.has_total_intact(self, sort: Sort) -> Bool {
   match self {
-    :name(_, inner) | :second_cost(inner) => inner.has_total_intact(sort)
+    :name(_, _, inner) | :second_cost(inner) => inner.has_total_intact(sort)
     :changed(inner, change) => change != :negate and inner.derivation.has_total_intact(sort)
     :total(measure, _) => measure.sort() == sort
     :typed_total(measure, contents, _) => measure.sort() == sort and contents.form != :reworked
@@ -124,6 +125,37 @@ pub spec fn Derivation.is_cost(self, sort: Sort) -> Bool {
   }
 }
 
+// Whether it adds a discount by that discount's name, once or several times over.
+pub spec fn Derivation.adds_discount(self, line: Size) -> Bool {
+  match self {
+    :name(named, is_discount, inner) => is_discount and (named == line or inner.adds_discount(line))
+    :second_cost(inner) | :typed_total(_, _, inner) => inner.adds_discount(line)
+    :changed(inner, change) => change != :negate and inner.derivation.adds_discount(line)
+    :operation(left, operator, right) => {
+      is_multiple = operator is :times | :of | :at
+        and not is_share_factor(left.quantity)
+        and not is_share_factor(right.quantity)
+      ((is_multiple or operator is :plus | :minus) and left.derivation.adds_discount(line))
+        or ((is_multiple or operator is :plus | :off) and right.derivation.adds_discount(line))
+    }
+    :written | :total(_, _) => false
+  }
+}
+
+// Whether it takes a discount away, or names a line that does.
+pub spec fn Derivation.takes_away(self, line: Size) -> Bool {
+  match self {
+    :name(_, _, inner) | :second_cost(inner) | :typed_total(_, _, inner) => inner.takes_away(line)
+    :changed(inner, change) => inner.derivation.takes_away(line)
+      or (change == :negate and inner.derivation.adds_discount(line))
+    :operation(left, operator, right) => left.derivation.takes_away(line)
+      or right.derivation.takes_away(line)
+      or (operator == :minus and right.derivation.adds_discount(line))
+      or (operator == :off and left.derivation.adds_discount(line))
+    :written | :total(_, _) => false
+  }
+}
+
 // Whether a record tells a total of this sort the truth.
 pub spec fn Derivation.bears_out(self, contents: Contents, sort: Sort) -> Bool {
   (every line: Size {
@@ -143,4 +175,9 @@ pub spec fn Derivation.is_recorded_in(self, makeup: Makeup) -> Bool {
   @builds_on(none) == (any sort: Sort { makeup.has(sort) })
     and (every sort: Sort { makeup.has(sort) == @builds_on(sort) })
     and every sort: Sort { @bears_out(makeup.seen_by(sort), sort) }
+}
+
+pub spec fn Derivation.has_discounts(self, discounts: Discounts) -> Bool {
+  (every line: Size { discounts.added.has(line) == @adds_discount(line) })
+    and every line: Size { discounts.taken.has(line) == @takes_away(line) }
 }

@@ -109,8 +109,7 @@ test "every kind of total leaves out the discount, and a typed one is matched wi
     ("subtotal", 0),
     ("total in dollars", 0),
     ("total + $7", 7),
-    ("subtotal, total: DUE, total + $7, grand total", 7),
-    ("$7, tape total: $7, seat total: DUE, total", 7),
+    ("subtotal, seat total: DUE, $7, grand total", 7),
     ("subtotal, $7, subtotal, move total: BOTH, move total + $1, total", 8),
     ("# Summary, Sofa total: DUE, grand total", 0),
     ("# Tape, $7, # Summary, move total: BOTH, move total + $1, grand total", 8),
@@ -118,4 +117,17 @@ test "every kind of total leaves out the discount, and a typed one is matched wi
     typed = rest.replace("DUE", "${due}").replace("BOTH", "${due + 7}")
     expect (typed, ending("{bill}, {typed}")) == (typed, "${due + more}")
   }
+}
+
+test ending {
+  "sofa $800, coupon: $50, subtotal, less coupon, total"                                  => "$750"
+  "sofa: $800, coupon: $50, sofa - coupon, coupon: $20, total"                            => "$770"
+  "$800, coupon: $50, voucher: $20, discounts = coupon + voucher, less discounts, total"  => "$730"
+  "$800, lamp: $30, rug: $20, refund = lamp + rug, less refund, total"                    => "$800"
+  "sofa: $800, coupon: $50, after coupon: sofa - coupon, less 10% of after coupon, total" => "$675"
+  "$800, subtotal, discount: 10%, subtotal - discount, total"                             => "$720"
+  "$80, coupon: $5, less coupon, $7, tape total: $7, seat total: $75, total"              => "$82"
+  // README.md gives these two as limits.
+  "sofa $800, coupon: $50, subtotal, subtotal - coupon, total"                            => "$800"
+  "sofa $800, subtotal, coupon: $50, (subtotal - coupon) / 2, total"                      => "$850"
 }

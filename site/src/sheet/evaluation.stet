@@ -5,6 +5,7 @@ import ../reading/formula { Change, Formula, Operator, Total }
 import ../reading/runs { Mistake }
 import ./answer { Answer }
 import ./derivation { Operand, Part }
+import ./discounts { is_discount_name }
 import ./fair_totals {
   counts_nothing_twice, counts_only_its_own, is_among, is_fair_total, leaves_out_no_cost,
 }
@@ -27,8 +28,9 @@ pub spec fn follows(worked: Operand, formula: Formula, inputs: [Input]) -> Bool 
   Operand { quantity, derivation } = worked
   match formula {
     :amount(written) => derivation is :written and quantity == written
-    :name(line, _) => derivation is :name(named, inner)
+    :name(line, text) => derivation is :name(named, is_discount, inner)
       and named == line
+      and is_discount == is_discount_name(text)
       and is_among(Part { line, quantity, derivation: inner }, inputs)
     :total(total) => derivation is :total(measure, parts)
       and measure == quantity.measure
@@ -69,9 +71,9 @@ fn answer_to(formula: Formula, inputs: [Input], edit trail: Trail) -> Answer {
 
   answer = match formula {
     :amount(quantity) => Answer(quantity)
-    :name(line, _) => {
+    :name(line, text) => {
       trail.sources.add(line)
-      input_at(line, inputs).answer.by_name(line)
+      input_at(line, inputs).answer.by_name(line, is_discount_name(text))
     }
     :total(total) => add_up(total, inputs, edit trail)
     :changed(inner, change) => {
@@ -105,6 +107,7 @@ fn add_up(total: Total, inputs: [Input], edit trail: Trail) -> Answer {
   sum = tally.sum(measure)
   proof tally.counts_once(covered, measure)
   proof tally.counts_every_cost(covered, total.first_line, measure)
+  proof tally.adds_no_discount_back(covered, measure)
   prove counts_only_its_own(parts_of(tally.counted), inputs, total.first_line, measure.sort())
 
   Answer.of_total(sum, tally.counted, inputs)

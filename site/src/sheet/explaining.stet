@@ -145,6 +145,7 @@ fn reason_text(reason: Reason) -> Text {
     :reworked => "worked out from a total"
     :handmade => "totaled by hand"
     :unlike => "other units"
+    :discount => "discount taken off"
     :inside(line) => "already in line {line + 1}"
   }
 }

@@ -17,6 +17,7 @@ pub spec fn is_fair_total(
     and counts_only_its_own(parts, inputs, first_line, sort)
     and counts_nothing_twice(parts, sort)
     and leaves_out_no_cost(parts, inputs, first_line, sort)
+    and adds_back_no_discount(parts)
 }
 
 // The sum of some lines' amounts, as a fraction that's never reduced.
@@ -63,7 +64,7 @@ pub spec fn are_apart(one: Part, other: Part, sort: Sort) -> Bool {
     }
 }
 
-// Each cost is counted, or else it's added into a line that is.
+// Each cost is included, unless it's a discount that an included line takes away.
 pub spec fn leaves_out_no_cost(
   parts: [Part],
   inputs: [Input],
@@ -74,7 +75,22 @@ pub spec fn leaves_out_no_cost(
     if input.line >= first_line
         and input.answer.quantity.measure.sort() == sort
         and input.answer.derivation().is_cost(sort) {
-      any part in parts { part.line == input.line or part.derivation.adds(input.line) }
+      includes(parts, input.line) or any other in inputs {
+        other.answer.derivation().takes_away(input.line) and includes(parts, other.line)
+      }
+    }
+  }
+}
+
+// Whether a line is counted, or else is added into a line that is.
+pub spec fn includes(parts: [Part], line: Size) -> Bool {
+  any part in parts { part.line == line or part.derivation.adds(line) }
+}
+
+pub spec fn adds_back_no_discount(parts: [Part]) -> Bool {
+  every part in parts {
+    every later in parts {
+      if part.line < later.line { not later.derivation.takes_away(part.line) }
     }
   }
 }

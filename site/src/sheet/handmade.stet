@@ -95,7 +95,7 @@ fn Handmade.as_total_from(self, first_line: Size) -> Contents? {
 
 // Several totals in a row can share out the costs above them.
 fn Handmade.as_rest_of_last_costs(self) -> Contents? {
-  var rest = @amount.size, contents = Contents { form: :reworked }
+  var rest = @amount.size, contents = Contents { form: :reworked }, taken = Set<Size>()
   for line in reverse @section_start..@above.size {
     entry = @entry(line) else continue
     if @is_total(line) and not contents.totaled.is_empty() { break }
@@ -104,8 +104,9 @@ fn Handmade.as_rest_of_last_costs(self) -> Contents? {
     restates = entry.restates_lines_from(@section_start)
     if entry.is_handmade and not (restates and entry.contents.form == :same) {
       rest = rest.plus(entry.quantity.size)
-    } else if not restates {
+    } else if not restates and not taken.has(line) {
       rest = rest.plus(entry.quantity.size.negated())
+      taken.add_all(entry.discounts_taken)
       contents.count(line, entry.contents)
     }
   }
@@ -183,9 +184,11 @@ fn Handmade.entries_between(self, start: Size, end: Size) -> List<Entry> {
 // What some lines come to, if there are any. A real total also compares each pair of lines for an
 // overlap, which is too slow to do for every total that's written by hand.
 fn Handmade.total_between(self, start: Size, end: Size) -> Sum? {
-  var size = Number(0), contents = Contents { form: :same }
+  var size = Number(0), contents = Contents { form: :same }, taken = Set<Size>()
   for entry in reverse @entries_between(start, end) {
-    if entry.restates_lines_from(start) or contents.holds(entry.line) { continue }
+    if entry.restates_lines_from(start) or taken.has(entry.line) { continue }
+    taken.add_all(entry.discounts_taken)
+    if contents.holds(entry.line) { continue }
     size = size.plus(entry.quantity.size)
     contents.count(entry.line, entry.contents)
   }

@@ -5,7 +5,9 @@ import ../amounts/quantity { Quantity }
 import ./answer { Answer }
 import ./contents { Contents }
 import ./derivation { Derivation, Part }
-import ./fair_totals { are_apart, counts_nothing_twice, exact_sum, leaves_out_no_cost }
+import ./fair_totals {
+  adds_back_no_discount, are_apart, counts_nothing_twice, exact_sum, leaves_out_no_cost,
+}
 
 // A line that has an answer. It `is_handmade` if it's a total that was written by hand.
 pub data Input { line: Size, answer: Answer, is_handmade: Bool = false }
@@ -30,6 +32,7 @@ pub data Entry {
   line: Size,
   quantity: Quantity,
   contents: Contents,
+  discounts_taken: Set<Size> = Set(),
   derivation: ProofOnly<Derivation> = proof_only(:written),
   is_handmade: Bool = false,
 }
@@ -39,6 +42,7 @@ pub spec fn Entry.is_for(self, input: Input, measure: Measure) -> Bool {
     and @quantity == input.answer.quantity
     and identical(@derivation, input.answer.derivation())
     and identical(@contents, input.answer.makeup.seen_by(measure.sort()))
+    and identical(@discounts_taken, input.answer.discounts.taken)
 }
 
 pub fn Input.entry_for(self, measure: Measure) -> Entry {
@@ -49,6 +53,7 @@ pub fn Input.entry_for(self, measure: Measure) -> Entry {
     line: @line,
     quantity: @answer.quantity,
     contents,
+    discounts_taken: @answer.discounts.taken,
     derivation: proof_only(@answer.derivation()),
     is_handmade: @is_handmade,
   }
@@ -63,6 +68,7 @@ pub type Reason =
   | reworked      // It was worked out from a total of lines that are counted.
   | handmade      // It's a total that was written by hand, which may not match its lines.
   | unlike        // It measures something else.
+  | discount      // It's a discount that a counted line takes away.
   | inside(Size)  // That other line includes it by name.
 
 pub data Skip { line: Size, reason: Reason }
@@ -87,8 +93,29 @@ pub type Tally { pub readonly counted: List<Entry> = [], pub readonly skipped: L
     every first in 0..second { not are_doubled(@counted[first], @counted[second]) }
   }
 
-pub spec fn Tally.has_all_of(self, line: Size) -> Bool {
-  any entry in @counted { entry.line == line or entry.contents.has_all_of(line) }
+pub fn Tally.has_all_of(self, line: Size) -> Bool {
+  @counted.any(entry => entry.line == line or entry.contents.has_all_of(line))
+}
+
+// Whether a line is a discount, and the tally has an input that takes it away.
+pub spec fn Tally.takes_away(self, line: Size, inputs: [Input]) -> Bool {
+  any input in inputs {
+    input.answer.discounts.taken.has(line) and @has_all_of(input.line)
+  }
+}
+
+spec fn is_taken_by(entries: [Entry], tally: Tally, line: Size) -> Bool {
+  any entry in entries {
+    entry.discounts_taken.has(line) and tally.has_all_of(entry.line)
+  }
+}
+
+pub spec fn Tally.has_no_taken_discount(self) -> Bool {
+  every entry in @counted {
+    every later in @counted {
+      if entry.line < later.line { not later.discounts_taken.has(entry.line) }
+    }
+  }
 }
 
 // Whether it only restates a total of lines that this total will count for itself.
@@ -98,11 +125,15 @@ pub fn Entry.restates_lines_from(self, first_line: Size) -> Bool {
 
 // `inputs` are the lines from `first_line` on.
 pub fn tally_of(inputs: [Input], first_line: Size, measure: Measure) -> Tally {
+  proved require are_in_order(inputs)
+  claim if succeeds { result.has_no_taken_discount() }
+
   // No line is left out for being built on a total of some other kind.
   claim if succeeds {
     every input in inputs {
       if measure.belongs_with(input.answer.quantity.measure)
-          and not input.answer.makeup.is_built_on_total_of(measure) {
+          and not input.answer.makeup.is_built_on_total_of(measure)
+          and not result.takes_away(input.line, inputs) {
         any counted in result.counted {
           counted.line == input.line
             or counted.contents.holds(input.line)
@@ -122,7 +153,7 @@ pub fn tally_of(inputs: [Input], first_line: Size, measure: Measure) -> Tally {
     every input in inputs {
       if input.answer.quantity.measure.sort() == measure.sort()
           and input.answer.derivation().is_cost(measure.sort()) {
-        result.has_all_of(input.line)
+        result.has_all_of(input.line) or result.takes_away(input.line, inputs)
       }
     }
   }
@@ -142,6 +173,12 @@ pub fn tally_of(inputs: [Input], first_line: Size, measure: Measure) -> Tally {
 // `entries` are the lines from `first_line` on. They're taken from the bottom up, so that a line
 // is counted in place of those that it contains.
 fn choose(entries: [Entry], first_line: Size, measure: Measure) -> Tally {
+  proved require every later in 0..entries.size {
+    every earlier in 0..later { entries[earlier].line < entries[later].line }
+  }
+
+  claim if succeeds { result.has_no_taken_discount() }
+
   // Only the section's own lines are counted, and never a subtotal of them.
   claim if succeeds {
     every entry in result.counted {
@@ -151,11 +188,12 @@ fn choose(entries: [Entry], first_line: Size, measure: Measure) -> Tally {
     }
   }
 
-  // An ordinary line in the right units is counted, unless a counted line already has it.
+  // An ordinary line in the right units is counted, unless a counted line has it or takes it away.
   claim if succeeds {
     every entry in entries {
       if entry.contents.totaled.is_empty() and measure.belongs_with(entry.quantity.measure) {
-        any counted in result.counted { are_doubled(counted, entry) }
+        is_taken_by(entries, result, entry.line)
+          or any counted in result.counted { are_doubled(counted, entry) }
       }
     }
   }
@@ -164,7 +202,7 @@ fn choose(entries: [Entry], first_line: Size, measure: Measure) -> Tally {
   claim if succeeds {
     every entry in entries {
       if entry.contents.form == :extended and entry.quantity.measure.sort() == measure.sort() {
-        result.has_all_of(entry.line)
+        result.has_all_of(entry.line) or is_taken_by(entries, result, entry.line)
       }
     }
   }
@@ -176,18 +214,28 @@ fn choose(entries: [Entry], first_line: Size, measure: Measure) -> Tally {
     }
   }
 
-  var tally = Tally {}
+  var tally = Tally {}, taken = Set<Size>()
   for at, entry in reverse entries {
     invariant every counted in tally.counted {
       any later in at..entries.size { identical(entries[later], counted) }
+    }
+
+    invariant every line in taken { is_taken_by(entries, tally, line) }
+    invariant every counted in tally.counted {
+      every line in counted.discounts_taken { taken.has(line) }
     }
 
     if entry.restates_lines_from(first_line) {
       tally.skip(entry, if entry.contents.form == :same { :repeat } else { :reworked })
     } else if not measure.belongs_with(entry.quantity.measure) {
       tally.skip(entry, :unlike)
+    } else if taken.has(entry.line) {
+      tally.skip(entry, :discount)
     } else {
       tally.count_once(entry)
+      if not entry.discounts_taken.is_empty() and tally.has_all_of(entry.line) {
+        taken.add_all(entry.discounts_taken)
+      }
     }
   }
 
@@ -338,9 +386,18 @@ pub proof fn Tally.counts_every_cost(self, inputs: [Input], first_line: Size, me
   require every input in inputs {
     if input.answer.quantity.measure.sort() == measure.sort()
         and input.answer.derivation().is_cost(measure.sort()) {
-      @has_all_of(input.line)
+      @has_all_of(input.line) or @takes_away(input.line, inputs)
     }
   }
 
   claim leaves_out_no_cost(parts_of(@counted), inputs, first_line, measure.sort())
+}
+
+pub proof fn Tally.adds_no_discount_back(self, inputs: [Input], measure: Measure) {
+  require @has_no_taken_discount()
+  require every entry in @counted {
+    any input in inputs { entry.is_for(input, measure) }
+  }
+
+  claim adds_back_no_discount(parts_of(@counted))
 }
