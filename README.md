@@ -51,6 +51,9 @@ It's a web page with no server, written in Stet. Stet's pages are experimental, 
 - **With a bare price, a weight or a volume still multiplies.** That's right for `12 gallons gas at $3.80`, but `750 ml wine at $12` is $9,000. Leave out the "at".
 - **A bare number can't be told from a count,** so `Motel 6 at $79 a night` multiplies by 6, and `2 bedroom flat at $900 a month` by 2. Sizes such as `10x10 unit` and `5x8 trailer` are bare too, and multiply by 100 and by 40. Put a colon after the description, as in `Motel 6: $79 a night` or `10x10 unit: $89 a month`. The 55 of `55 in TV` is bare too, like the 5 of `5 in stock`, so write `55 inch`.
 - A bare number that a size parts from its price counts only if a plural follows it, as in `2 trucks, 26 ft, at $40 a day` or `2 x 26 ft trucks at $40 a day`. `10 x 10 ft unit at $89 a month` breaks, and asks for `10 ft x 10 ft`.
+- **A line that multiplies a price breaks if it would ignore a count before that price,** as `2 movers, 4 hours at $35 an hour` would. Write `2 movers x 4 hours at $35 an hour` to multiply, or `2 movers: 4 hours at $120 an hour` to describe. A count here is a number with a plural after it that isn't a unit, such as "two men" or "3 people". Two words may come between them, as in "2 big strong men".
+  - A line that multiplies no price still ignores its count, so `2 pizzas $30` is $30. So does one that only takes a part of a price or changes its currency, as `3 people, 20% tip on $45` does.
+  - A number with no plural is still ignored, as in `Motel 6, 3 nights at $79 a night` or `crew of 2, 4 hours at $35 an hour`. Plurals are told by their spelling, so `Motel 6 Dallas` looks like a count.
 
 ## The rules, and what's proved
 

@@ -63,6 +63,15 @@ test "a size dims with the ignored words, and a doubtful one says what to write"
   expect ["“55 inch TV $400”", "“30 ft of rope at $2”"].all(way => working(tab)[1].contains(way))
 }
 
+test "a line that would drop a count shows both ways out" {
+  tab = open_with("2 movers, 4 hours at $35 an hour\ntotal")
+  expect margin(tab) == ["each or all?", "needs line 1"]
+  tab.hover(answer(1))
+  for way in ["“2 movers x 4 hours at $35 an hour”", "“2 movers: 4 hours at $120 an hour”"] {
+    expect working(tab)[1].contains(way)
+  }
+}
+
 test "a total says in the margin that it passed over those written by hand" {
   tab = open_with(
     "hire $120\nfuel $80\ntruck total: $200\nboxes $40\ntotal so far $240\nhotel $258 total\ntotal"

@@ -12,12 +12,16 @@ test "a line that would drop a count breaks, and a total under it waits" {
 }
 
 test last_answer {
-  "2 movers x 4 hours at $35 an hour"       => "$280"
-  "2 movers for 4 hours at $35 an hour"     => "$280"
-  "2 movers: 4 hours at $120 an hour"       => "$480"
-  "Motel 6, 3 nights at $79 a night"        => "$237"
-  "2 movers, 4 hours $280"                  => "$280"
-  "4 hours at $35 an hour to move 20 boxes" => "$140"
+  "2 movers x 4 hours at $35 an hour"        => "$280"
+  "2 movers for 4 hours at $35 an hour"      => "$280"
+  "2 movers: 4 hours at $120 an hour"        => "$480"
+  "Motel 6, 3 nights at $79 a night"         => "$237"
+  "$280 (2 movers, 4 hours at $35 an hour)"  => "$280"
+  "2 trips a day, 30 miles at $1 a mile"     => "broken"
+  "a dozen vans, 3 days at $40"              => "broken"
+  "2 men, 26 ft van at $40 a day for 3 days" => "broken"
+  "2 movers, 4 hours $280"                   => "$280"
+  "4 hours at $35 an hour to move 20 boxes"  => "$140"
 }
 
 const names = "rate = $35 an hour\nfee = $35\nshift = 4 hours\ntip = 20%\nmovers: $1\n2 men: $1\n"

@@ -1,4 +1,5 @@
 // Finds the one calculation in a stretch of prose.
+import ./counts { drops_a_count }
 import ./formula { Formula }
 import ./parser { parse }
 import ./meanings { pieces_of }
@@ -28,6 +29,10 @@ pub fn find(tokens: [Token], scope: Scope, is_equation: Bool) -> Found? {
   if found is none and is_equation {
     word = pieces.first_where(piece => piece.is_word()) else fail Mistake.unfinished("=")
     fail Mistake.unknown_name(word.first.text)
+  }
+
+  if found is some(used) and drops_a_count(used.formula, used.marks, pieces, tokens, scope) {
+    fail Mistake.dropped_count
   }
 
   found

@@ -16,6 +16,7 @@ pub type Mistake =
   | size_or_quantity
   | pack_or_quantity
   | count_or_side
+  | dropped_count
   | size_times_price(price: Measure, size: Measure)
   | too_long
 

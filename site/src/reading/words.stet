@@ -161,6 +161,18 @@ pub fn is_plural(word: Str) -> Bool {
     and word is not "as" | "has" | "was" | "gas" | "its"
 }
 
+// Whether a word makes the number before it a count, as a plural does unless it's a unit.
+pub fn names_several_things(word: Str) -> Bool {
+  match word {
+    "taxis" | "skis" | "menus" | "staff" | "teeth" | "geese" | "mice" | "oxen" => true
+    "costs" | "needs" | "takes" | "wants" | "says" | "does" | "comes" | "includes" => false
+    "ramen" | "specimen" | "regimen" | "lumen" => false
+    else => (is_plural(word) or ["men", "people", "children"].any(end => word.ends_with(end)))
+      and measure(word) is none
+      and denominator(word) is none
+  }
+}
+
 pub fn is_month(word: Str) -> Bool {
   word.size >= 3
     and months.any(month => month == word or (word.size <= 4 and month.starts_with(word)))

@@ -93,6 +93,10 @@ fn mistake_trouble(mistake: Mistake) -> Trouble {
       "size or count?",
       "For a size, give each side its unit, as in “10 ft x 10 ft”. For a count, write “2 trucks at $40 a day”.",
     )
+    :dropped_count => trouble(
+      "each or all?",
+      "Is the price for each of them? To multiply, write “2 movers x 4 hours at $35 an hour”. To describe, write “2 movers: 4 hours at $120 an hour”.",
+    )
     :size_times_price(price, size) => refusal_trouble(:not_a_rate(price, size))
     :too_long => trouble("too long", "This is too much for one line. Split it into several.")
   }
