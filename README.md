@@ -48,6 +48,7 @@ It's a web page with no server, written in Stet. Stet's pages are experimental, 
 - Where a price names its unit, an amount before it in another kind of unit is ignored and dimmed, so `26 ft truck at $40 a day for 3 days` is $120. That goes for names and for `*` too. An amount that the line turns into the price's unit still counts, as in `420 miles at 10 mpg at $3.80 a gallon`. A size that can't be left out, as in `$40 a day * 26 ft`, breaks the line.
 - Where a price names no unit, or only "each", a length or an area with a noun straight after it breaks the line. Write `55 inch TV $400` for a size, and `30 ft of rope at $2` or `30 ft rope at $2 a foot` for a quantity.
 - Where a price is for "each", or for a word that the page doesn't know, a weight or a volume with a noun straight after it breaks the line too, as in `750 ml wine at $12 a bottle`. Write `750 ml wine $12` for a size, and `5 lb nails at $3 a lb` for a quantity. Other amounts multiply such a price, as in `500 kWh at $0.30 a unit`.
+- **Where a times sign would leave money times a unit, the price is for one of that unit.** So `3 days x $40` and `$40 * 3 days` are $120, as they are with "at", and `3 days x 8 hours x $35` is $840. That goes for names and inside a sum too. Units that cancel still do, as in `$900 * 12 days / 30 days`, and what could be a size still breaks the line, in either order. A product that's left a rate keeps all its units, so write `8 hours a day x $35 an hour`.
 - **With a bare price, a weight or a volume still multiplies.** That's right for `12 gallons gas at $3.80`, but `750 ml wine at $12` is $9,000. Leave out the "at".
 - **A bare number can't be told from a count,** so `Motel 6 at $79 a night` multiplies by 6, and `2 bedroom flat at $900 a month` by 2. Sizes such as `10x10 unit` and `5x8 trailer` are bare too, and multiply by 100 and by 40. Put a colon after the description, as in `Motel 6: $79 a night` or `10x10 unit: $89 a month`. The 55 of `55 in TV` is bare too, like the 5 of `5 in stock`, so write `55 inch`.
 - A bare number that a size parts from its price counts only if a plural follows it, as in `2 trucks, 26 ft, at $40 a day` or `2 x 26 ft trucks at $40 a day`. `10 x 10 ft unit at $89 a month` breaks, and asks for `10 ft x 10 ft`.
@@ -69,8 +70,8 @@ The proofs begin once a line has been read, with one exception below. Reading, w
 
 **Quantities that don't belong together are never added.**
 - Proved: `+`, `-`, "off" and totals succeed only if the amounts measure the same thing, except that a percentage may be added to anything or taken from it. Two single units belong together just when the table of units gives them the same kind, and none belongs with a plain number.
-- Proved: a product or a quotient has the right powers of length, time, each currency and so on.
-- Only tested: that table, which unit of a kind a product is shown in, whether hours a day cancel, and when "each" and % drop out.
+- Proved: a product or a quotient has the right powers of length, time, each currency and so on. The exception is money times a unit, which a line with a times sign never has for its answer. It becomes the same figure in that currency.
+- Only tested: that table, which unit of a kind a product is shown in, whether hours a day cancel, at which step a product becomes plain money, and when "each" and % drop out.
 
 **A broken line blanks only the answers that depend on it.** A line depends on those that it names. A total depends on every line in its range except other totals.
 - Proved: a line is held up if, and only if, it depends on a line that's broken or held up.

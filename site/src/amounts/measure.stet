@@ -173,6 +173,21 @@ pub fn Measure.is_size_beside(self, price: Measure) -> Bool {
     and not price.is_per(self)
 }
 
+// As in dollars times days, whether or not the dollars are for "each".
+pub fn Measure.is_money_times_unit(self) -> Bool {
+  @terms.count(term => term.unit.kind.is_money) == 1
+    and @terms.any(term => term.power > 0 and not term.unit.kind.is_money)
+    and @terms.all(term => if term.unit.kind.is_money {
+      term.power == 1
+    } else {
+      term.power > 0 or term.unit == :item
+    })
+}
+
+pub fn Measure.has_units_of(self, other: Measure) -> Bool {
+  @terms.all(term => other.terms.has(term)) and other.terms.all(term => @terms.has(term))
+}
+
 pub fn Measure.is_length_or_area(self) -> Bool { not @is_rate() and @dimension(:length) is 1 | 2 }
 
 pub fn Measure.is_weight_or_volume(self) -> Bool {
@@ -190,8 +205,9 @@ pub fn Measure.times(self, other: Measure) -> Measure {
   if @is_plain() { return other }
   if other.is_plain() { return self }
 
-  // Only the best pair of each kind merges, so hours per day times days per week is still a rate.
-  var terms = @terms, merged = List<Kind>()
+  // Of each kind, only the best pair's side of the line merges, so hours per day times days per
+  // week is still a rate.
+  var terms = @terms, merged = List<(Kind, Bool)>()
   factors = other.terms.sorted_by(term => @terms.map(own => own.distance(term)).min() else 0)
   for done, term in factors {
     invariant every at, own in @terms { terms[at].unit == own.unit }
@@ -199,11 +215,10 @@ pub fn Measure.times(self, other: Measure) -> Measure {
       degree_of(terms, base) == @degree(base) + degree_of(factors[..done], base)
     }
 
-    at = @terms.find_where(own => own.cancels(term))
-      else @terms.find_where(own => own.unit.kind == term.unit.kind)
-    if at is some(partner) and not merged.has(term.unit.kind) {
+    at = term.partner_among(terms[..@terms.size])
+    if at is some(partner) and not merged.has((term.unit.kind, term.power < 0)) {
       terms[partner].power += term.power
-      merged.push(term.unit.kind)
+      merged.push((term.unit.kind, term.power > 0))
     } else {
       terms.push(term)
     }
@@ -212,8 +227,21 @@ pub fn Measure.times(self, other: Measure) -> Measure {
   Measure { terms: terms.filter(term => term.power != 0) }.without_canceled_lengths()
 }
 
+fn Term.partner_among(self, terms: [Term]) -> Size? {
+  claim if result is some(at) { at < terms.size and terms[at].unit.kind == @unit.kind }
+
+  terms.find_where(other => other.distance(self) == 0)
+    else terms.find_where(other => other.cancels(self))
+    else terms.find_where(other => other.merges_with(self))
+}
+
 fn Term.cancels(self, other: Term) -> Bool {
   @unit.kind == other.unit.kind and @power * other.power < 0
+}
+
+// Days times hours stay as they're written, so that a price can be for one of each.
+fn Term.merges_with(self, other: Term) -> Bool {
+  @unit == other.unit or (@unit.kind == other.unit.kind and (@unit.kind != :time or @power < 0))
 }
 
 // Terms that are closer make a better pair to merge.

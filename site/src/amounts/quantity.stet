@@ -106,6 +106,14 @@ pub fn Quantity.times(self, other: Quantity) -> Quantity {
   }
 }
 
+// Takes the money in a product such as "3 days x $40" to be the price of one of its units.
+pub fn Quantity.as_cost(self) -> Quantity {
+  claim result.has_count(@count())
+  claim result.measure.terms == @measure.terms.filter(term => term.unit.kind.is_money)
+
+  Quantity(@count(), Measure { terms: @measure.terms.filter(term => term.unit.kind.is_money) })
+}
+
 pub fn Quantity.over(self, divisor: Quantity) -> Quantity {
   claim succeeds == (divisor.size.top() != 0)
   claim if succeeds { @is_product_of(result, divisor) }

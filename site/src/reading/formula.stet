@@ -46,6 +46,15 @@ pub fn Formula.names(self, line: Size) -> Bool {
   }
 }
 
+pub fn Formula.has_times_sign(self) -> Bool {
+  match self {
+    :amount(_) | :name(_, _) | :total(_) => false
+    :changed(inner, _) => inner.has_times_sign()
+    :operation(left, operator, right) =>
+      operator == :times or left.has_times_sign() or right.has_times_sign()
+  }
+}
+
 // Says how a line was understood, with brackets wherever the order could be in doubt.
 pub fn Formula.text(self) -> Text {
   match self {

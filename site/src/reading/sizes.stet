@@ -129,7 +129,7 @@ fn Product.refuse_doubtful_sizes(self, line: [Piece]) {
       if @has_bare_side(at) and not @has_plural_after(factor.span(), line) {
         fail Mistake.count_or_side
       }
-    } else if at < @price
+    } else if at != @price
         and not price.without(:item).is_rate()
         and has_noun_after(factor.span(), line)
         and not @converts(at) {

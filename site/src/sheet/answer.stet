@@ -97,6 +97,8 @@ fn discounts_after(operator: Operator, left: Answer, right: Answer) -> Discounts
   }
 }
 
+pub fn Answer.set_quantity(edit self, take quantity: Quantity) { @quantity = quantity }
+
 pub fn Answer.make_typed_total(edit self, take contents: Contents) {
   @steps = proof_only(:typed_total(@quantity.measure, contents, @steps))
   @makeup.make_total(@quantity.measure, contents)

@@ -23,8 +23,16 @@ pub type Problem =
 // The lines that fed an answer, and those that its totals passed over.
 pub data Trail { sources: Set<Size> = Set(), skipped: List<Skip> = [] }
 
-// Whether an amount and its derivation are just what a formula makes of these lines.
-pub spec fn follows(worked: Operand, formula: Formula, inputs: [Input]) -> Bool {
+// Whether an amount and its derivation are just what a whole formula makes of these lines.
+pub spec fn is_answer_to(worked: Operand, formula: Formula, inputs: [Input]) -> Bool {
+  any quantity: Quantity {
+    follows(Operand { quantity, derivation: worked.derivation }, formula, inputs)
+      and worked.quantity == settled(quantity, formula)
+  }
+}
+
+// The same for a part of a formula, whose product isn't settled yet.
+spec fn follows(worked: Operand, formula: Formula, inputs: [Input]) -> Bool {
   Operand { quantity, derivation } = worked
   match formula {
     :amount(written) => derivation is :written and quantity == written
@@ -39,13 +47,13 @@ pub spec fn follows(worked: Operand, formula: Formula, inputs: [Input]) -> Bool 
     :changed(first, change) => derivation is :changed(inner, made)
       and made == change
       and follows(inner, first, inputs)
-      and apply_change(change, inner.quantity) returns due
+      and apply_change(change, inner.quantity, formula) returns due
       and quantity == due
     :operation(first, operator, second) => derivation is :operation(left, used, right)
       and used == operator
       and follows(left, first, inputs)
       and follows(right, second, inputs)
-      and apply(operator, left.quantity, right.quantity) returns due
+      and apply_within(formula, operator, left.quantity, right.quantity) returns due
       and quantity == due
   }
 }
@@ -53,9 +61,14 @@ pub spec fn follows(worked: Operand, formula: Formula, inputs: [Input]) -> Bool 
 // `inputs` has to have each line that the formula names.
 pub fn evaluate(formula: Formula, inputs: [Input], edit trail: Trail) -> Answer {
   proved require are_in_order(inputs)
-  claim if succeeds { follows(result.as_operand(), formula, inputs) }
+  claim if succeeds { is_answer_to(result.as_operand(), formula, inputs) }
 
-  answer_to(formula, inputs, edit trail) catch failure {
+  // A times sign never leaves an answer in money times a unit.
+  claim if succeeds and formula.has_times_sign() {
+    not result.quantity.measure.is_money_times_unit()
+  }
+
+  var answer = answer_to(formula, inputs, edit trail) catch failure {
     match failure {
       Refusal(refusal) => fail Problem.refused(refusal)
       Overlap(overlap) => fail Problem.overlap(overlap)
@@ -63,6 +76,9 @@ pub fn evaluate(formula: Formula, inputs: [Input], edit trail: Trail) -> Answer 
       Problem(problem) => fail problem
     }
   }
+
+  answer.set_quantity(settled(answer.quantity, formula))
+  answer
 }
 
 fn answer_to(formula: Formula, inputs: [Input], edit trail: Trail) -> Answer {
@@ -78,12 +94,12 @@ fn answer_to(formula: Formula, inputs: [Input], edit trail: Trail) -> Answer {
     :total(total) => add_up(total, inputs, edit trail)
     :changed(inner, change) => {
       before = answer_to(inner, inputs, edit trail)
-      before.changed(change, apply_change(change, before.quantity))
+      before.changed(change, apply_change(change, before.quantity, formula))
     }
     :operation(first, operator, second) => {
       left = answer_to(first, inputs, edit trail)
       right = answer_to(second, inputs, edit trail)
-      left.combined(operator, right, apply(operator, left.quantity, right.quantity))
+      left.combined(operator, right, apply_within(formula, operator, left.quantity, right.quantity))
     }
   }
 
@@ -113,10 +129,30 @@ fn add_up(total: Total, inputs: [Input], edit trail: Trail) -> Answer {
   Answer.of_total(sum, tally.counted, inputs)
 }
 
-fn apply_change(change: Change, quantity: Quantity) -> Quantity {
+// A product such as "3 days x $40" keeps its days while they may still cancel, as they do in
+// "$900 * 12 days / 30 days". After that it's plain money.
+fn settled(quantity: Quantity, formula: Formula) -> Quantity {
+  is_cost = quantity.measure.is_money_times_unit() and formula.has_times_sign()
+  if is_cost { quantity.as_cost() } else { quantity }
+}
+
+fn apply_within(formula: Formula, operator: Operator, left: Quantity, right: Quantity) -> Quantity {
+  may_still_cancel = match operator {
+    :times | :of | :at | :lasting => true
+    :over | :split => not (left.measure.terms is [only] and only.unit.kind.is_money)
+    :plus | :minus | :off =>
+      left.measure.has_units_of(right.measure) or left.is_percentage() or right.is_percentage()
+    :power | :as_percent_of => false
+  }
+
+  if may_still_cancel { return apply(operator, left, right) }
+  apply(operator, settled(left, formula), settled(right, formula))
+}
+
+fn apply_change(change: Change, quantity: Quantity, formula: Formula) -> Quantity {
   match change {
     :negate => quantity.negated()
-    :convert(measure) => quantity.converted_to(measure)
+    :convert(measure) => settled(quantity, formula).converted_to(measure)
     :round(rounding) => quantity.rounded(rounding)
   }
 }

@@ -60,6 +60,7 @@ test last_answer {
   "$900 * 12 days * 100 sq ft / 30 days / 500 sq ft" => "$72"
   "$900 * 12 days * 8 hours / 30 days / 24 hours"   => "$120"
   "$900 * 12 days * 8 hours / (30 days * 24 hours)" => "$120"
+  "$900 * 8 hours * 7 days / (2 weeks * 24 hours)"  => "$150"
   "$40 a day x 2 weeks"                             => "$560"
   "$400 x 55 inch TV"                               => "broken"
   "$12 a bottle x 750 ml wine"                      => "broken"

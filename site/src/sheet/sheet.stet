@@ -4,7 +4,7 @@ import ../reading/formula { Formula }
 import ../reading/lines { Line, read_line }
 import ../reading/scope { Scope }
 import ./derivation { Operand }
-import ./evaluation { Problem, Trail, evaluate, follows }
+import ./evaluation { Problem, Trail, evaluate, is_answer_to }
 import ./handmade { covers_its_costs, handmade_contents }
 import ./totals { Input, are_in_order }
 import ./answer { Answer }
@@ -71,11 +71,12 @@ spec fn Row.follows_from(self, above: [Row]) -> Bool {
     derivation is :typed_total(measure, contents, inner)
       and measure == quantity.measure
       and (inner.builds_on(sort) or covers_its_costs(contents, sort, @line, above, first_line))
-      and follows(Operand { quantity, derivation: inner }, formula, inputs)
+      and is_answer_to(Operand { quantity, derivation: inner }, formula, inputs)
   } else if derivation is :second_cost(inner) {
-    @line.name is not none and follows(Operand { quantity, derivation: inner }, formula, inputs)
+    @line.name is not none
+      and is_answer_to(Operand { quantity, derivation: inner }, formula, inputs)
   } else {
-    follows(answer.as_operand(), formula, inputs)
+    is_answer_to(answer.as_operand(), formula, inputs)
   }
 }
 
