@@ -1,3 +1,4 @@
+import random
 import ../helpers { answers, last_answer }
 
 // A semicolon parts the lines.
@@ -27,4 +28,58 @@ test "a line waits if it can't be told whether one above is a total, or gives a 
   )
   expect ending(lines.replace("?", mended)) == due
   expect ending(lines.replace("?", slip)) == "waiting"
+}
+
+// The amounts are chosen so that typed totals often match.
+const jottings: List<Text> = [
+  "# Truck", "# Packing", "# Summary", "# Next", "$20", "hire: $20", "hire + $20", "20 miles",
+  "subtotal", "total", "grand total", "total in miles", "total / 2", "subtotal + $20",
+  "10% of subtotal",
+  "Truck total: $20", "Truck total $20", "Packing total: $20", "move total: $40", "move total: $60",
+  "subtotal: $20", "Total $40", "total so far $40", "total distance = 20 miles",
+  "Truck total", "Packing total", "move total", "move total + 10%", "total distance at $1 a mile",
+  "hire total = hire + 10%", "coupon: $20", "less coupon",
+  "van total: size at $20 a day for 1 day", "total, size at $20 a day for 1 day",
+  "stay total: a week at hotel, 2 * hotel", "plan: book a night at hotel", "plan: a day at rate",
+  "again: plan", "2 days, plan, $20 a day", "2 days, again, $20 a day", "plan total $20",
+  "total (a night at hotel)", "2 vans, 3 days at rate",
+]
+
+type Picks = List<u8> where it.size <= 16
+
+fn expect_no_figure_to_change(picks: [u8]) {
+  start: List<Text> = ["size = 26 ft", "hotel: $20", "rate = $20 a day"]
+  lines = start + picks.map(pick => jottings[pick % jottings.size])
+  before = answers(lines.join("\n"))
+
+  for broken, text in lines {
+    for slip in [
+      "{text} +",
+      "{text} 3,5",
+      text.replace("20", "2,0"),
+      text.replace("hire +", "hir +"),
+    ] {
+      if slip == text { continue }
+      edited = lines[..broken] + [slip] + lines[broken + 1..]
+      after = answers(edited.join("\n"))
+      if after[broken] != "broken" or before[broken] == "" { continue }
+
+      for number, now in after {
+        if now is "" | "broken" | "waiting" or now == before[number] { continue }
+        panic("{before[number]} became {now} in: {edited[..=number].join("; ")}")
+      }
+    }
+  }
+}
+
+test "while any line is broken, every other answer is as it was or blank" (picks: Picks) {
+  expect_no_figure_to_change(picks)
+}
+
+test "that goes for hundreds of long notes too" {
+  set_time_limit(120s)
+  var rng = random.new(each(1, 2, 3, 4))
+  for _ in 0..100 {
+    expect_no_figure_to_change(List.filled_by(12, _ => u8(rng.below(jottings.size))))
+  }
 }
