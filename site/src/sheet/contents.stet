@@ -8,12 +8,14 @@ pub type Form =
   | reworked  // It's some other use of them, such as "total / 3" or "budget - total".
 
 // `totaled` are the lines that came by way of a total, and `named` are those that came by name.
-// `scaled` are the totaled lines that it may not have exactly once, as in "total / 3".
+// `scaled` are the totaled lines that it may not have exactly once, as in "total / 3". If there's a
+// `doubt`, the rest is only a guess until that line has an answer.
 pub data Contents {
   totaled: Set<Size> = Set(),
   scaled: Set<Size> = Set(),
   named: Set<Size> = Set(),
   form: Form = :extended,
+  doubt: Size? = none,
 }
 
 pub fn Contents.holds(self, line: Size) -> Bool { @totaled.has(line) or @named.has(line) }
@@ -52,6 +54,7 @@ pub fn Contents.by_name(self, line: Size) -> Contents {
     scaled: @scaled,
     named: @named,
     form: if @form == :reworked { :reworked } else { :same },
+    doubt: @doubt,
   }
 }
 
@@ -81,6 +84,7 @@ pub fn Contents.plus(self, other: Contents) -> Contents {
     totaled,
     named: union(@named, other.named),
     form: if is_reworked { :reworked } else { :extended },
+    doubt: @doubt else other.doubt,
   }
 }
 
@@ -97,7 +101,7 @@ pub fn Contents.reworked(self) -> Contents {
   claim result.is_reworking_of(self)
 
   if @totaled.is_empty() { return Contents {} }
-  Contents { totaled: @totaled, scaled: @totaled, form: :reworked }
+  Contents { totaled: @totaled, scaled: @totaled, form: :reworked, doubt: @doubt }
 }
 
 pub spec fn Contents.has_counted(self, before: Contents, line: Size, inside: Contents) -> Bool {
@@ -119,6 +123,7 @@ pub fn Contents.count(edit self, line: Size, inside: Contents) {
   for held in inside.totaled { @totaled.add(held) }
   for held in inside.scaled { @scaled.add(held) }
   for held in inside.named { @named.add(held) }
+  @doubt = @doubt else inside.doubt
 }
 
 fn union(take lines: Set<Size>, more: Set<Size>) -> Set<Size> {

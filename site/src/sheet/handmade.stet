@@ -1,4 +1,5 @@
 // Decides which lines a total that was written by hand already contains.
+import unicode
 import ../amounts/measure { Sort }
 import ../amounts/number { Number }
 import ../amounts/quantity { Quantity }
@@ -44,15 +45,30 @@ pub fn handmade_contents(line: Line, answer: Answer, above: [Row], first_line: S
   own = answer.makeup.contents_for(answer.quantity.measure)
   if not own.totaled.is_empty() { return own }
 
-  // Other sections are tried last, so that a broken line there can't change this section's total.
-  total = Handmade(line.subject, answer.quantity, above)
-  total.as_repeat_by_subject()
-    else total.as_total_from(first_line)
-    else total.as_rest_of_last_costs()
-    else total.as_repeat_by_amount()
-    else total.as_repeat_of_section()
-    else total.as_repeat_of_all_sections()
-    else Contents { ..own, totaled: Set.of([above.size]) }
+  found = Handmade(line.subject, answer.quantity, above).contents(first_line) catch doubt {
+    return contents_in_doubt(doubt, above, first_line)
+  }
+
+  found else Contents { ..own, totaled: Set.of([above.size]) }
+}
+
+// What a total stands for turns on this line, which has no answer.
+data Doubt { line: Size }
+
+// A later total only has to know whether it could stand for any line in that total's range, so
+// this goes back just as far as the last line with a calculation, or to `first_line`.
+fn contents_in_doubt(doubt: Doubt, above: [Row], first_line: Size) -> Contents {
+  claim every line in first_line..above.size {
+    above[line].outcome is :blank or result.totaled.has(line)
+  }
+
+  last = above.find_last_where(row => row.outcome is not :blank) else first_line
+  var totaled: Set<Size> = Set.of([above.size])
+  for line in min(first_line, last)..above.size {
+    if above[line].outcome is not :blank { totaled.add(line) }
+  }
+
+  Contents { totaled, doubt: doubt.line }
 }
 
 type Handmade { subject: Str, amount: read Quantity, above: [Row], section_start: Size }
@@ -62,13 +78,21 @@ fn Handmade.new(subject: Str, amount: Quantity, above: [Row]) -> Handmade {
   Handmade { subject, amount, above, section_start: heading.map(line => line + 1) else 0 }
 }
 
+// Other sections are tried last, so that a broken line there matters as seldom as it can.
+fn Handmade.contents(self, first_line: Size) -> Contents? {
+  @as_repeat_by_subject()
+    else @as_total_from(first_line)
+    else @as_rest_of_last_costs()
+    else @as_repeat_by_amount()
+    else @as_repeat_of_section()
+    else @as_repeat_of_all_sections()
+}
+
 fn Handmade.as_repeat_by_subject(self) -> Contents? {
   if @subject.is_empty() { return none }
 
   for line in reverse @section_start..@above.size {
-    if @above[line].line.subject == @subject
-        and @entry(line) is some(same)
-        and @equals(same.quantity) {
+    if @may_share_subject(@above[line]) and @entry(line) is some(same) and @equals(same.quantity) {
       return same.contents.by_name(line)
     }
   }
@@ -76,9 +100,19 @@ fn Handmade.as_repeat_by_subject(self) -> Contents? {
   none
 }
 
+// A line with no answer may not have been told to be a total yet.
+fn Handmade.may_share_subject(self, row: Row) -> Bool {
+  row.line.subject == @subject
+    or (row.lacks_answer()
+      and not row.is_total()
+      and unicode.lower(row.line.text).contains("total"))
+}
+
 fn Handmade.as_total_from(self, first_line: Size) -> Contents? {
   spec sort = @amount.measure.sort()
-  claim covers_costs_from(result else Contents {}, sort, @above, first_line)
+  claim if succeeds {
+    covers_costs_from(result else Contents {}, sort, @above, first_line)
+  }
 
   var contents = Contents { form: :reworked }
   for line in first_line..@above.size {
@@ -164,15 +198,24 @@ fn Handmade.is_total(self, line: Size) -> Bool {
   @above[line].is_total() or @above[line].line.stands_for_lines_from is not none
 }
 
-// Only the lines that measure what this total does have a bearing on it.
+// Only the lines that measure what this total does have a bearing on it. Every line is looked at
+// by way of this, which fails if the line isn't settled yet.
 fn Handmade.entry(self, line: Size) -> Entry? {
   claim if line < @above.size and is_plain_cost(@above[line], @amount.measure.sort()) {
-    result is some(entry) and entry.line == line and entry.contents.form == :extended
+    fails or (result is some(entry) and entry.line == line and entry.contents.form == :extended)
   }
 
-  input = try @above[line].input(line)
+  // A total that breaks, such as one with nothing to add, isn't a missing amount.
+  row = @above[line]
+  if row.outcome is :waiting(_) or (row.lacks_answer() and not row.is_total()) {
+    fail Doubt { line }
+  }
+
+  input = try row.input(line)
   if not input.answer.quantity.measure.belongs_with(@amount.measure) { return none }
-  input.entry_for(@amount.measure)
+  entry = input.entry_for(@amount.measure)
+  if entry.contents.doubt is some(cause) { fail Doubt { line: cause } }
+  entry
 }
 
 fn Handmade.entries_between(self, start: Size, end: Size) -> List<Entry> {

@@ -111,9 +111,8 @@ test "each cost is counted once, and each total by hand that's passed over is fl
     == passed_over + jottings.count(jotting => jotting == :share)
 }
 
-// README.md asks the owner about this.
-test "a typed total isn't known to repeat sections that have a broken line" {
+test "a total waits while a typed total may repeat sections that have a broken line" {
   rest = "# Packing, $40, # Summary, Truck total: $200, move total: $240, total"
   expect ending("# Truck, $120, $80, {rest}") == "$240"
-  expect ending("# Truck, $120, $80 +, {rest}") == "$440"
+  expect ending("# Truck, $120, $80 +, {rest}") == "waiting"
 }

@@ -30,6 +30,18 @@ test "a line waits if it can't be told whether one above is a total, or gives a 
   expect ending(lines.replace("?", slip)) == "waiting"
 }
 
+test "a total that a broken line elsewhere can't change keeps its answer" {
+  start = "# Truck; $200; # Packing; $40; # Food; $9 +; # Rest"
+  for (lines, due) in [
+    ("Truck total: $200; Packing total: $40; total", "$240"),
+    ("see the quote; movers total: $300; $5; total", "$305"),
+    ("$120; $80; van total: $200; $7; tape total: $7; total", "$207"),
+    ("$120; total distance = 40 miles; total distance at $2 a mile; total", "$200"),
+  ] {
+    expect ending("{start}; {lines}") == due
+  }
+}
+
 // The amounts are chosen so that typed totals often match.
 const jottings: List<Text> = [
   "# Truck", "# Packing", "# Summary", "# Next", "$20", "hire: $20", "hire + $20", "20 miles",

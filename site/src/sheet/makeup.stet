@@ -61,6 +61,11 @@ pub fn Makeup.contents_for(self, measure: Measure) -> Contents {
   aspect.contents
 }
 
+// The kinds of total that can't be sure of its contents.
+pub fn Makeup.measures_in_doubt(self) -> List<Measure> {
+  @aspects.filter(aspect => aspect.contents.doubt is not none).map(aspect => aspect.measure)
+}
+
 // Makes it the makeup of a total that measures this, and has these contents.
 pub fn Makeup.make_total(edit self, measure: Measure, take contents: Contents) {
   claim every sort: Sort {

@@ -6,7 +6,7 @@ import ../reading/scope { Scope }
 import ./derivation { Operand }
 import ./evaluation { Problem, Trail, evaluate, is_answer_to }
 import ./handmade { covers_its_costs, handmade_contents }
-import ./totals { Input, are_in_order }
+import ./totals { Input, are_in_order, doubt_about }
 import ./answer { Answer }
 
 pub type Outcome =
@@ -42,6 +42,11 @@ pub spec fn depends_on_a_broken_line(line: Line, above: [Row]) -> Bool {
   line.content is :calculation(formula) and any number in 0..above.size {
     depends_on(formula, number, above[number]) and above[number].outcome is :broken(_) | :waiting(_)
   }
+}
+
+// Whether it totals a line that's built on a typed total whose lines aren't known yet.
+pub spec fn is_in_doubt(line: Line, above: [Row]) -> Bool {
+  line.content is :calculation(formula) and doubt_in(formula, inputs_to(formula, above)) is not none
 }
 
 // The answers that a formula depends on.
@@ -104,12 +109,20 @@ pub spec fn Row.shows(self, outcome: Outcome) -> Bool {
   }
 }
 
+spec fn Row.waits_with_cause(self, above: [Row]) -> Bool {
+  if @outcome is :waiting(line) { line < above.size and above[line].lacks_answer() }
+}
+
 pub fn calculate(note: Str) -> List<Row> {
-  // A broken line holds up the lines that depend on it, and no others.
+  // A broken line holds up the lines that depend on it, and the totals that it puts in doubt.
   claim every number in 0..result.size {
     (result[number].outcome is :waiting(_))
-      == depends_on_a_broken_line(result[number].line, result[..number])
+      == (depends_on_a_broken_line(result[number].line, result[..number])
+        or is_in_doubt(result[number].line, result[..number]))
   }
+
+  // A line only ever waits for one that has no answer.
+  claim every number, row in result { row.waits_with_cause(result[..number]) }
 
   // Each answer is what its formula makes of the answers above it, and so each total is fair.
   claim every number, row in result { row.follows_from(result[..number]) }
@@ -128,7 +141,9 @@ pub fn calculate(note: Str) -> List<Row> {
 }
 
 fn work_out(take line: Line, above: [Row]) -> Row {
-  claim (result.outcome is :waiting(_)) == depends_on_a_broken_line(result.line, above)
+  claim (result.outcome is :waiting(_))
+    == (depends_on_a_broken_line(result.line, above) or is_in_doubt(result.line, above))
+  claim result.waits_with_cause(above)
   claim result.follows_from(above) and result.is_decided_by_inputs(above)
 
   formula = match line.content {
@@ -148,6 +163,10 @@ fn work_out(take line: Line, above: [Row]) -> Row {
   }
 
   var (outcome, trail) = outcome_of(line, formula, inputs)
+  if outcome is :waiting(doubt) and not above[doubt].lacks_answer() {
+    panic("only a line with no answer leaves a doubt")
+  }
+
   if edit outcome is :answered(answer) and line.stands_for_lines_from is some(first_line) {
     contents = handmade_contents(line, answer, above, first_line)
     answer.make_typed_total(contents)
@@ -158,15 +177,26 @@ fn work_out(take line: Line, above: [Row]) -> Row {
 
 fn outcome_of(line: Line, formula: Formula, inputs: [Input]) -> (Outcome, Trail) {
   proved require are_in_order(inputs)
-  claim result.0 is :answered(_) | :broken(_)
+  claim result.0 is not :blank
+  claim (result.0 is :waiting(_)) == (doubt_in(formula, inputs) is not none)
 
   var trail = Trail {}
+  if doubt_in(formula, inputs) is some(doubt) { return (:waiting(doubt), trail) }
   var answer = evaluate(formula, inputs, edit trail) catch problem {
     return (:broken(problem), trail)
   }
 
   if may_be_second_cost(line) { answer.make_second_cost() }
   (:answered(answer), trail)
+}
+
+fn doubt_in(formula: Formula, inputs: [Input]) -> Size? {
+  match formula {
+    :amount(_) | :name(_, _) => none
+    :total(total) => doubt_about(total, inputs)
+    :changed(inner, _) => doubt_in(inner, inputs)
+    :operation(left, _, right) => doubt_in(left, inputs) else doubt_in(right, inputs)
+  }
 }
 
 // "deposit = rent + $200" is paid as well as the rent, unlike "price + 8%" or "both = van + fuel".

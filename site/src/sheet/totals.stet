@@ -2,6 +2,7 @@
 import ../amounts/measure { Measure, Sort }
 import ../amounts/number { Number }
 import ../amounts/quantity { Quantity }
+import ../reading/formula { Total }
 import ./answer { Answer }
 import ./contents { Contents }
 import ./derivation { Derivation, Part }
@@ -289,6 +290,33 @@ pub fn main_measure(inputs: [Input], first_line: Size) -> Measure? {
   }
 
   first
+}
+
+// A line with no answer that could change a total, by changing what a typed total stands for.
+pub fn doubt_about(total: Total, inputs: [Input]) -> Size? {
+  first_line = total.first_line
+  covered = inputs[inputs.partition_point(input => input.line < first_line)..]
+  for input in covered {
+    for measure in input.answer.makeup.measures_in_doubt() {
+      if not may_count(total, measure, covered) { continue }
+
+      // With nothing in range that it could repeat, a line is counted whatever it stands for.
+      contents = input.answer.makeup.contents_for(measure)
+      may_repeat = contents.totaled.any(line => first_line <= line < input.line)
+        or covered.count(other => other.answer.makeup.is_built_on_total_of(measure)) > 1
+      if may_repeat { return contents.doubt }
+    }
+  }
+
+  none
+}
+
+fn may_count(total: Total, measure: Measure, covered: [Input]) -> Bool {
+  if total.measure is some(given) { return given.belongs_with(measure) }
+  not covered.any(input => {
+    own = input.answer.quantity.measure
+    priority(own) > priority(measure) and not input.restates(own, total.first_line)
+  })
 }
 
 fn Input.restates(self, measure: Measure, first_line: Size) -> Bool {
