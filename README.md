@@ -24,7 +24,6 @@ It's a web page with no server, written in Stet. Stet's pages are experimental, 
 ## Open questions
 
 - **Are euros another kind of thing than dollars?** For now they are, as they are for `+`. So after a total in euros and `total at 1.10 dollars per euro`, `total in dollars` counts that line, and a bare `total` is still the euros.
-- **Should a total wait for a broken line in another section?** Two rules pull apart here. Under `# Summary`, `Truck total: $200` and `move total: $240` total $240, because the second matches the sections above. While a line up there is broken it matches nothing, so it's a cost, and they total $440. Waiting would instead blank any bill of two typed totals whenever a line above is half typed. For now it doesn't wait.
 - **Is `deposit = rent + $200` a new cost if the rent is itself `flat + parking`?** For now it's counted in the rent's place, as `all in = both + $20` should be, and the margin says that the rent was skipped.
 
 ## Totals
@@ -73,12 +72,16 @@ The proofs begin once a line has been read, with one exception below. Reading, w
 - Proved: a product or a quotient has the right powers of length, time, each currency and so on. The exception is money times a unit, which a line with a times sign never has for its answer. It becomes the same figure in that currency.
 - Only tested: that table, which unit of a kind a product is shown in, whether hours a day cancel, at which step a product becomes plain money, and when "each" and % drop out.
 
-**A broken line blanks only the answers that depend on it.** A line depends on those that it names. A total depends on every line in its range except other totals.
-- Proved: a line is held up if, and only if, it depends on a line that's broken or held up.
+**A broken line blanks only the answers that depend on it.** A line depends on those that it names. A total depends on every line in its range except other totals. The next rule gives the other ways to depend on a line.
+- Proved: a line is held up if, and only if, it depends on a line that's broken or held up, or it has a total that's in doubt. That the line it waits for has no answer is checked on every call. Which totals are in doubt is only tested.
 - Proved: however lines are changed, a line keeps the very answer that it had if it and the lines that feed it are read as before, and any typed total among those stands for the same lines.
 - Proved of reading: given the same names and totals above it, a line is read as before, and leaves the same names and totals, unless a line that it mentions has changed its units or lost its answer.
 - Only tested: finding the lines that it mentions, that a line which mentions a broken one waits or keeps its answer, and those two proofs taken together over a whole note.
-- A broken line can still reach further in two ways. A typed total may stop matching, as in the open question above. And a line that waits for a name's units may be taken for a total, or give a name, when it otherwise wouldn't, or the reverse. So while `size` is broken, the subtotal after `truck total: size at $40 a day` waits too.
+
+**While a cost's line is broken, every other answer is either as it was or blank.** So a total waits whenever a broken line could change it, even from another section.
+- A typed total keeps its own figure, but is in doubt if a broken line could decide what it stands for or repeats. A total that covers it, or covers a line that's built on it, then waits, even in a plain bill of typed totals. It doesn't wait if it's of another kind of thing, or if nothing in its range could be repeated.
+- A line with no answer may or may not turn out to be a total, or to give a name. Whatever would differ waits for it. So while `size` is broken, the subtotal after `truck total: size at $40 a day` waits, and after `total +` under `# Truck`, so does a later `Truck total`.
+- This rule is only tested, by breaking each line of generated notes. A line that was already waiting for a second, garbled line can on rare occasions get an answer.
 
 The next three rules are proved of every total that has an answer, going by how each line was really worked out. The code goes by a record in each answer, and that record is proved true.
 

@@ -118,14 +118,30 @@ pub fn heading_in(line: Str) -> Str? {
 
 fn read_calculation(text: Str, tokens: [Token], number: Size, edit scope: Scope) -> Line {
   (label, body) = split_label(tokens)
-  var line = read_body(text, body, scope, not label.is_empty() and tokens[label.size].text == "=")
-  if line.content == :prose { return line }
+  is_equation = not label.is_empty() and tokens[label.size].text == "="
 
-  note_any_total(edit line, label, opening(body, line), number, edit scope)
+  // What follows an = is the person's own answer, as in "2 + 2 = 4".
+  question = body[..(body.find_where(token => token.text == "=") else body.size)]
+  var line = read_question(text, question, scope, is_equation)
+  rivals = rivals_to(line, question, scope, is_equation)
+  if line.content == :prose and rivals.is_empty() { return line }
+
+  may_be_prose = line.content == :prose or rivals.any(rival => rival.line.content == :prose)
+  is_doubtful = not rivals.is_empty() or could_become_anything(line)
+  if is_doubtful {
+    for reading in [line] + rivals.map(rival => rival.line) {
+      scope.note_doubtful_total(likely_level(reading, label, question, scope) else continue, number)
+    }
+  }
+
+  if rivals.first() is some(rival) { line.wait_for(rival.awaited) }
+  if not is_doubtful or level_named(label, scope) is not none {
+    note_any_total(edit line, label, opening(body, line), number, edit scope)
+  }
 
   if label.last() is some(last) {
     span = label[0].span.through(last.span)
-    name = Name { text: text[span.start..span.end], line: number }
+    name = Name { text: text[span.start..span.end], line: number, is_doubtful: may_be_prose }
     line.marks.insert(0, Mark { span, role: :label })
     line.name = name.text
     if words.total(key_of(label)) is none { scope.define(name) }
@@ -134,20 +150,77 @@ fn read_calculation(text: Str, tokens: [Token], number: Size, edit scope: Scope)
   line
 }
 
-// What follows an = is the person's own answer, as in "2 + 2 = 4".
-fn read_body(text: Str, body: [Token], scope: Scope, is_equation: Bool) -> Line {
-  question = body[..(body.find_where(token => token.text == "=") else body.size)]
-  line = read_question(text, question, scope, is_equation)
-  prices = missing_prices(question, scope)
-  price = prices.first() else return line
-  if line.content is :calculation(formula) and formula.names(price) { return line }
+// Another way that a line may be read, once the `awaited` line has an answer.
+data Rival { line: Line, awaited: Size }
 
-  // It's a guess that a name with no answer is a price. If that matters, as it does in "a week at
-  // hotel $90 a night", the line has to wait for the name.
-  var unpriced = copy scope
-  for missing in prices { unpriced.note_measure(missing, Measure {}) }
-  if read_question(text, question, unpriced, is_equation).content == line.content { return line }
-  Line { ..line, content: :calculation(:name(price, "line {price + 1}")) }
+fn rivals_to(line: Line, question: [Token], scope: Scope, is_equation: Bool) -> List<Rival> {
+  other_scopes(line, question, scope)
+    .map(((other, awaited)) => Rival {
+      line: read_question(line.text, question, other, is_equation),
+      awaited,
+    })
+    .filter(rival => rival.line.content != line.content)
+}
+
+// A size, a price for some other unit, and a price for each.
+const stand_ins: List<Measure> = [
+  Measure(:celsius),
+  Measure(:dollar).per(Measure(:celsius)),
+  Measure(:dollar).per(Measure(:item)),
+]
+
+// What a line's scope may turn out to be, each with the line that will settle it.
+fn other_scopes(line: Line, question: [Token], scope: Scope) -> List<(Scope, Size)> {
+  var others = List<(Scope, Size)>()
+
+  // It's a guess that a name with no answer is a price in "a week at hotel $90 a night".
+  prices = missing_prices(question, scope)
+  if prices is [first, ..] { others.push((scope.supposing(prices, Measure {}), first)) }
+
+  names = scope.doubtful_names_among(question)
+  if names is [first, ..] { others.push((scope.without(names), first.line)) }
+
+  // The brackets in "2 days (size at $20 a day)" pass for a remark until their units are known.
+  open = question.find_where(token => token.text == "(") else return others
+  asides = scope.names_among(question[open..])
+    .map(name => name.line)
+    .filter(named => scope.measure_of_line(named) is none and not line.names(named))
+  if asides is [first, ..] {
+    for measure in stand_ins { others.push((scope.supposing(asides, measure), first)) }
+  }
+
+  others
+}
+
+fn Line.names(self, line: Size) -> Bool {
+  @content is :calculation(formula) and formula.names(line)
+}
+
+fn Line.wait_for(edit self, awaited: Size) {
+  if not @names(awaited) {
+    @content = :calculation(:name(awaited, "line {awaited + 1}"))
+  }
+}
+
+// A broken line may be mended into a total or a cost, but "$200 +" already has its own amount.
+fn could_become_anything(line: Line) -> Bool {
+  :mistake(mistake) = line.content else return false
+  not (mistake is :unfinished("+" | "-") and line.marks is [first, _] and first.role == :amount)
+}
+
+// The kind of total that a line would be if it were read this way, or mended. It's none for
+// "subtotal + 8% +", which can only be a use of one.
+fn likely_level(line: Line, label: [Token], question: [Token], scope: Scope) -> Level? {
+  match line.content {
+    :calculation(:total(total)) => total.level
+    :calculation(_) if label.is_empty() => level_named(opening(question, line), scope)
+    :mistake(_) => {
+      pieces = pieces_of(question, Scope()).filter(piece => piece.meaning != :word)
+      :operand(:total(total)) = try pieces.first()?.meaning else return none
+      if pieces is [_, sign, _, ..] and sign.is_sign() { none } else { total.level }
+    }
+    else => none
+  }
 }
 
 fn read_question(text: Str, question: [Token], scope: Scope, is_equation: Bool) -> Line {

@@ -8,7 +8,8 @@ import ./words
 // A longer label is a sentence, and looking for it at every word would be slow.
 const max_name_words = 10
 
-pub data Name { text: Text, line: Size }
+// It `is_doubtful` if it may turn out not to be a name, once its line has an answer.
+pub data Name { text: Text, line: Size, is_doubtful: Bool = false }
 
 pub type Scope {
   pub readonly heading: Text = "",
@@ -18,6 +19,9 @@ pub type Scope {
   section_start: Size = 0,
   subtotal_start: Size = 0,
   total_lines: Map<Level, Size> = Map(),
+  // The lines that may turn out not to be totals.
+  doubtful_totals: Set<Size> = Set(),
+  has_doubtful_names: Bool = false,
   // The units of the answers that the line being read mentions.
   measures: Map<Size, Measure> = Map(),
 }
@@ -32,9 +36,17 @@ pub fn Scope.define(edit self, name: Name) {
   tokens = tokenize(name.text)
   if tokens.size > max_name_words { return }
 
-  @names[key_of(tokens)] = name
+  key = key_of(tokens)
+  is_doubtful = name.is_doubtful and @names.get(key)?.is_doubtful != false
+  @names[key] = Name { ..name, is_doubtful }
+  @has_doubtful_names = @has_doubtful_names or is_doubtful
   if tokens.first() is some(first) { @first_words.add(first.text) }
   @longest_name = max(@longest_name, tokens.size)
+}
+
+pub fn Scope.without(take self, names: [Name]) -> Scope {
+  for name in names { _ = @names.swap_remove(key_of(tokenize(name.text))) }
+  self
 }
 
 pub fn Scope.all_names(self) -> List<Name> { @names.values() }
@@ -57,19 +69,33 @@ fn Scope.furthest_name_end(self, tokens: [Token], at: Size) -> Size {
 // The lines whose names are among some tokens, and the latest totals if those speak of a total.
 pub fn Scope.lines_mentioned(self, tokens: [Token]) -> List<Size> {
   speaks_of_total = tokens.any(token => words.total(token.text) is not none)
-  var lines: List<Size> = if speaks_of_total { @total_lines.values() } else { [] }
+  totals: List<Size> = if speaks_of_total { @total_lines.values() } else { [] }
+  totals + @names_among(tokens).map(name => name.line)
+}
+
+pub fn Scope.doubtful_names_among(self, tokens: [Token]) -> List<Name> {
+  if @has_doubtful_names { @names_among(tokens).filter(name => name.is_doubtful) } else { [] }
+}
+
+pub fn Scope.names_among(self, tokens: [Token]) -> List<Name> {
+  var found = List<Name>()
   for at in 0..tokens.size {
     for end in at + 1..=@furthest_name_end(tokens, at) {
-      if @names.get(key_of(tokens[at..end])) is some(name) { lines.push(name.line) }
+      if @names.get(key_of(tokens[at..end])) is some(name) { found.push(name) }
     }
   }
 
-  lines
+  found
 }
 
 pub fn Scope.forget_measures(edit self) { @measures.clear() }
 pub fn Scope.note_measure(edit self, line: Size, measure: Measure) { @measures[line] = measure }
 pub fn Scope.measure_of_line(self, line: Size) -> Measure? { @measures.get(line) }
+
+pub fn Scope.supposing(take self, lines: [Size], measure: Measure) -> Scope {
+  for line in lines { @note_measure(line, measure) }
+  self
+}
 
 // The kind of units that a formula will have, where that's plain without working it out.
 pub fn Scope.measure_of(self, formula: Formula) -> Measure? {
@@ -108,12 +134,19 @@ pub fn Scope.begin_section(edit self, heading: Str, line: Size) {
 // Once its section is over, the total under "# Packing" is called "Packing total".
 fn Scope.section_total(self) -> Name? {
   if @heading.is_empty() { return none }
-  Name { text: "{@heading} total", line: try @total_line(:section) }
+  line = try @total_line(:section)
+  Name { text: "{@heading} total", line, is_doubtful: @doubtful_totals.has(line) }
 }
 
 pub fn Scope.note_total(edit self, level: Level, line: Size) {
   @total_lines[level] = line
   @end_subtotal(line)
+}
+
+// Whatever would refer to the line if it's a total, or cover it if it isn't, will wait for it.
+pub fn Scope.note_doubtful_total(edit self, level: Level, line: Size) {
+  @total_lines[level] = line
+  @doubtful_totals.add(line)
 }
 
 pub fn Scope.end_subtotal(edit self, line: Size) { @subtotal_start = line + 1 }

@@ -22,6 +22,8 @@ test "a line waits if it can't be told whether one above is a total, or gives a 
       "",
       "$80",
     ),
+    ("size = 26 ft?; 2 days (size at $20 a day)", " +", "", "$40"),
+    ("rate = $5 a day?; $20 (rate * 26 ft)", " +", "", "broken"),
     ("sofa: $500; sofa total = sof? + 8%; $5; subtotal", "", "a", "$545"),
     ("# Truck; Truck total $200?; # Summary; $5; Truck total", " +", "", "$200"),
     ("# Truck; $200; total?; # Summary; Truck total; $5; total", " +", "", "$205"),
@@ -36,6 +38,9 @@ test "a total that a broken line elsewhere can't change keeps its answer" {
     ("Truck total: $200; Packing total: $40; total", "$240"),
     ("see the quote; movers total: $300; $5; total", "$305"),
     ("$120; $80; van total: $200; $7; tape total: $7; total", "$207"),
+    ("van total: $200 +; $7; subtotal", "$7"),
+    ("$100; subtotal; subtotal + 8% +; 10% of subtotal", "$10"),
+    ("rate: $40 a day +; van: a week at rate; # More; van $50 (3 at rate); total", "$50"),
     ("$120; total distance = 40 miles; total distance at $2 a mile; total", "$200"),
   ] {
     expect ending("{start}; {lines}") == due
@@ -54,7 +59,7 @@ const jottings: List<Text> = [
   "van total: size at $20 a day for 1 day", "total, size at $20 a day for 1 day",
   "stay total: a week at hotel, 2 * hotel", "plan: book a night at hotel", "plan: a day at rate",
   "again: plan", "2 days, plan, $20 a day", "2 days, again, $20 a day", "plan total $20",
-  "total (a night at hotel)", "2 vans, 3 days at rate",
+  "total (a night at hotel)", "2 vans, 3 days at rate", "2 days (size at $20 a day)",
 ]
 
 type Picks = List<u8> where it.size <= 16
@@ -77,8 +82,8 @@ fn expect_no_figure_to_change(picks: [u8]) {
       if after[broken] != "broken" or before[broken] == "" { continue }
 
       for number, now in after {
-        if now is "" | "broken" | "waiting" or now == before[number] { continue }
-        panic("{before[number]} became {now} in: {edited[..=number].join("; ")}")
+        if now is "" | "broken" | "waiting" { continue }
+        expect (slip, lines[number], now) == (slip, lines[number], before[number])
       }
     }
   }
