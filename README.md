@@ -21,18 +21,15 @@ It's a web page with no server, written in Stet. Stet's pages are experimental, 
     stet prove
     stet release        # writes the site to site/dist
 
-## Open questions
-
-- **Are euros another kind of thing than dollars?** For now they are, as they are for `+`. So after a total in euros and `total at 1.10 dollars per euro`, `total in dollars` counts that line, and a bare `total` is still the euros.
-- **Is `deposit = rent + $200` a new cost if the rent is itself `flat + parking`?** For now it's counted in the rent's place, as `all in = both + $20` should be, and the margin says that the rent was skipped.
-
 ## Totals
 
 - **A total over mixed units adds the money,** and says in the margin how many lines it skipped. Failing that it prefers rates of money, then other units, other rates, plain numbers and percentages. Between two of one rank, such as miles and hours or dollars and euros, it has no answer until you write `total in hours`.
+- **Euros are another kind of thing than dollars,** as they are for `+`. So after a total in euros and `total at 1.10 dollars per euro`, `total in dollars` counts that line, and a bare `total` is still the euros.
 - **A part of a subtotal is a new cost,** as `8% of subtotal` and `subtotal * 0.5` are. `subtotal + 8%` and `subtotal - $20` are counted in the subtotal's place. `total / 3`, `subtotal * 1.08` and `budget - total` are skipped, and the margin says so.
 - **A share of a total never takes that total's place.** If a subtotal has `Truck total / 2` in it, a total that covers both `subtotal + 8%` and the truck's own lines has no answer, and names two lines that overlap.
 - **A line is skipped for being built on a total only if that total measures what's being totaled,** whether you typed it or the page worked it out. So a total of money counts each cost that's built on a total of miles, hours, weight, plain numbers or dollars a month, as if that were any other name. What's built on a total of money stays so through other units and their totals, so after `daily = total / 3 days`, `daily * 7 days` is skipped.
 - **Some lines that use a name are new costs.** `12 * price` and `deposit = rent + $200` are counted as well as the lines that they name, so write a unit price as `$3 each` to keep it out of a total. `price + 8%`, `both = van + fuel` and an unnamed `rent + $200` are counted in place of the lines that they name.
+- **A line that adds an amount to a sum of names is counted in that sum's place,** as `all in = both + $20` is. So is `deposit = rent + $200` if the rent is itself `flat + parking`, and the margin says that the rent was skipped.
 - **A discount that's taken away isn't added back.** A line is a discount if its name has the word discount, coupon, voucher, rebate or refund, or its plural, in any case. If a total of any kind counts a line that takes one away by its name, with a minus, "less" or "off", it skips the discount's own line and says so in the margin. `less 2 * coupon` takes the coupon away, but `less 10% of coupon` doesn't. Taking away `discounts = coupon + voucher` takes all three.
   - Any other name stays a cost when it's taken away, since a deposit and its balance make the whole price.
   - So does a discount that nothing above the total takes away. A subtotal straight after `coupon: $50` has that $50 in it, and `subtotal - coupon` only takes it out again. Put the coupon below the subtotal, or write `less coupon`.
@@ -40,7 +37,7 @@ It's a web page with no server, written in Stet. Stet's pages are experimental, 
 - **"Total" or "subtotal" anywhere before a line's own amount makes it a total written by hand,** as in `truck total: $200` or `total so far $240`. A later total counts the lines above it instead, and says in the margin that it skipped it. After the amount, as in `hotel $258 total`, the word leaves the line a cost. So does one that speaks of another line, as in `tax on the total: $16`.
   - The dash in `truck total - $200` is a minus, as in `subtotal - $20`. Write `truck total: $200` for a total by hand.
   - A total written by hand stands for the lines back to the last total of any kind, whether or not it matches them. A "total" that's of nothing in particular, such as `total so far`, stands for the section. What's built on it, such as `truck total + 8%`, is skipped with it.
-  - With no lines of its own it's a cost, unless it repeats something: a total in its section with the same label and amount, an earlier section by its heading and amount, the last total, the section so far, all of several sections, or what's left of the last costs. Two with different labels are never one just because their amounts match. A bare `subtotal:` has no label to differ by.
+  - With no lines of its own it's a cost, unless it repeats something: a total in its section with the same label and amount, an earlier section by its heading and amount, the last total, the section so far, all of several sections, or what's left of the last costs. Two with different labels are never one just because their amounts match. A bare `subtotal:` has no label to differ by. What's left of the last costs isn't recognized if one of them replaces another by name, as `sofa - $50` does.
 
 ## Sizes and counts
 
