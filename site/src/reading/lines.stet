@@ -175,10 +175,14 @@ fn other_scopes(line: Line, question: [Token], scope: Scope) -> List<(Scope, Siz
 
   // It's a guess that a name with no answer is a price in "a week at hotel $90 a night".
   prices = missing_prices(question, scope)
-  if prices is [first, ..] { others.push((scope.supposing(prices, Measure {}), first)) }
+  if prices is [first, ..] {
+    others.push((scope.narrowed_to(question).supposing(prices, Measure {}), first))
+  }
 
   names = scope.doubtful_names_among(question)
-  if names is [first, ..] { others.push((scope.without(names), first.line)) }
+  if names is [first, ..] {
+    others.push((scope.narrowed_to(question).without(names), first.line))
+  }
 
   // The brackets in "2 days (size at $20 a day)" pass for a remark until their units are known.
   open = question.find_where(token => token.text == "(") else return others
@@ -186,7 +190,9 @@ fn other_scopes(line: Line, question: [Token], scope: Scope) -> List<(Scope, Siz
     .map(name => name.line)
     .filter(named => scope.measure_of_line(named) is none and not line.names(named))
   if asides is [first, ..] {
-    for measure in stand_ins { others.push((scope.supposing(asides, measure), first)) }
+    for measure in stand_ins {
+      others.push((scope.narrowed_to(question).supposing(asides, measure), first))
+    }
   }
 
   others

@@ -44,6 +44,14 @@ pub fn Scope.define(edit self, name: Name) {
   @longest_name = max(@longest_name, tokens.size)
 }
 
+// It reads these tokens just as the whole scope does, and is quick to make however long the note
+// is.
+pub fn Scope.narrowed_to(self, tokens: [Token]) -> Scope {
+  var narrow = Scope { ..self, names: Map(), first_words: Set(), doubtful_totals: Set() }
+  for name in @names_among(tokens) { narrow.define(name) }
+  narrow
+}
+
 pub fn Scope.without(take self, names: [Name]) -> Scope {
   for name in names { _ = @names.swap_remove(key_of(tokenize(name.text))) }
   self
