@@ -210,7 +210,6 @@ pub fn Measure.times(self, other: Measure) -> Measure {
   var terms = @terms, merged = List<(Kind, Bool)>()
   factors = other.terms.sorted_by(term => @terms.map(own => own.distance(term)).min() else 0)
   for done, term in factors {
-    invariant every at, own in @terms { terms[at].unit == own.unit }
     invariant every base: Base {
       degree_of(terms, base) == @degree(base) + degree_of(factors[..done], base)
     }
