@@ -175,6 +175,16 @@ pub fn Measure.is_size_beside(self, price: Measure) -> Bool {
 
 // As in dollars times days, whether or not the dollars are for "each".
 pub fn Measure.is_money_times_unit(self) -> Bool {
+  claim if result {
+    @terms.size > 1
+      and @has_money()
+      and every term in @terms { term.power > 0 or term.unit == :item }
+  }
+
+  claim if @terms is [first, second] and (first.power, second.power) == (1, 1) {
+    result == (first.unit.kind.is_money != second.unit.kind.is_money)
+  }
+
   @terms.count(term => term.unit.kind.is_money) == 1
     and @terms.any(term => term.power > 0 and not term.unit.kind.is_money)
     and @terms.all(term => if term.unit.kind.is_money {

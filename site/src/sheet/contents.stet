@@ -24,7 +24,9 @@ pub fn Contents.totals_whole(self, line: Size) -> Bool {
   @totaled.has(line) and not @scaled.has(line)
 }
 
-pub fn Contents.has_all_of(self, line: Size) -> Bool { @totals_whole(line) or @named.has(line) }
+pub spec fn Contents.has_all_of(self, line: Size) -> Bool {
+  @totals_whole(line) or @named.has(line)
+}
 
 pub fn Contents.overlaps(self, other: Contents) -> Bool {
   @totaled.any(line => other.totaled.has(line))

@@ -25,6 +25,8 @@ pub data Trail { sources: Set<Size> = Set(), skipped: List<Skip> = [] }
 
 // Whether an amount and its derivation are just what a whole formula makes of these lines.
 pub spec fn is_answer_to(worked: Operand, formula: Formula, inputs: [Input]) -> Bool {
+  opaque
+
   any quantity: Quantity {
     follows(Operand { quantity, derivation: worked.derivation }, formula, inputs)
       and worked.quantity == settled(quantity, formula)
@@ -132,11 +134,18 @@ fn add_up(total: Total, inputs: [Input], edit trail: Trail) -> Answer {
 // A product such as "3 days x $40" keeps its days while they may still cancel, as they do in
 // "$900 * 12 days / 30 days". After that it's plain money.
 fn settled(quantity: Quantity, formula: Formula) -> Quantity {
+  claim result == quantity
+    or (quantity.measure.is_money_times_unit() and result == quantity.as_cost())
+
   is_cost = quantity.measure.is_money_times_unit() and formula.has_times_sign()
   if is_cost { quantity.as_cost() } else { quantity }
 }
 
 fn apply_within(formula: Formula, operator: Operator, left: Quantity, right: Quantity) -> Quantity {
+  claim if not left.measure.is_money_times_unit() and not right.measure.is_money_times_unit() {
+    if apply(operator, left, right) returns due { succeeds and result == due } else { fails }
+  }
+
   may_still_cancel = match operator {
     :times | :of | :at | :lasting => true
     :over | :split => not (left.measure.terms is [only] and only.unit.kind.is_money)

@@ -94,8 +94,8 @@ pub type Tally { pub readonly counted: List<Entry> = [], pub readonly skipped: L
     every first in 0..second { not are_doubled(@counted[first], @counted[second]) }
   }
 
-pub fn Tally.has_all_of(self, line: Size) -> Bool {
-  @counted.any(entry => entry.line == line or entry.contents.has_all_of(line))
+pub spec fn Tally.has_all_of(self, line: Size) -> Bool {
+  any entry in @counted { entry.line == line or entry.contents.has_all_of(line) }
 }
 
 // Whether a line is a discount, and the tally has an input that takes it away.
@@ -234,13 +234,21 @@ fn choose(entries: [Entry], first_line: Size, measure: Measure) -> Tally {
       tally.skip(entry, :discount)
     } else {
       tally.count_once(entry)
-      if not entry.discounts_taken.is_empty() and tally.has_all_of(entry.line) {
+      if not entry.discounts_taken.is_empty() and tally.includes(entry.line) {
         taken.add_all(entry.discounts_taken)
       }
     }
   }
 
   tally
+}
+
+fn Tally.includes(self, line: Size) -> Bool {
+  @counted.any(
+    entry => entry.line == line
+      or entry.contents.totals_whole(line)
+      or entry.contents.named.has(line)
+  )
 }
 
 fn Tally.skip(edit self, entry: Entry, reason: Reason) {
