@@ -33,7 +33,7 @@ It's a web page with no server, written in Stet. Stet's pages are experimental, 
 - **A discount that's taken away isn't added back.** A line is a discount if its name has the word discount, coupon, voucher, rebate or refund, or its plural, in any case. If a total of any kind counts a line that takes one away by its name, with a minus, "less" or "off", it skips the discount's own line and says so in the margin. `less 2 * coupon` takes the coupon away, but `less 10% of coupon` doesn't. Taking away `discounts = coupon + voucher` takes all three.
   - Any other name stays a cost when it's taken away, since a deposit and its balance make the whole price.
   - So does a discount that nothing above the total takes away. A subtotal straight after `coupon: $50` has that $50 in it, and `subtotal - coupon` only takes it out again. Put the coupon below the subtotal, or write `less coupon`.
-  - It also stays a cost if the total skips the line that takes it away, as it does `(subtotal - coupon) / 2`.
+  - It also stays a cost if the total skips the line that takes it away, as it does `(subtotal - coupon) / 2`, or `subtotal - coupon` where the subtotal was typed under its own lines. `less coupon` works there too.
 - **"Total" or "subtotal" anywhere before a line's own amount makes it a total written by hand,** as in `truck total: $200` or `total so far $240`. A later total counts the lines above it instead, and says in the margin that it skipped it. After the amount, as in `hotel $258 total`, the word leaves the line a cost. So does one that speaks of another line, as in `tax on the total: $16`.
   - The dash in `truck total - $200` is a minus, as in `subtotal - $20`. Write `truck total: $200` for a total by hand.
   - A total written by hand stands for the lines back to the last total of any kind, whether or not it matches them. A "total" that's of nothing in particular, such as `total so far`, stands for the section. What's built on it, such as `truck total + 8%`, is skipped with it.
