@@ -122,3 +122,8 @@ test "a size isn't taken for a count because of how its unit is spelled" {
   expect last_answer("100 {each("sq. ft.", "sq-ft", "square-foot")} unit at $89 a month")
     == "$89/month"
 }
+
+test "a power can come between a change and a price" {
+  expect last_answer("side = 2.6\nside rounded ^ 2 * $3") == "$27"
+  expect last_answer("300 cm in m ^ 2 at $3 per m²") == "$27"
+}
