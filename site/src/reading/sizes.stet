@@ -53,14 +53,14 @@ fn ends_product(piece: Piece, is_first: Bool) -> Bool {
   }
 }
 
-// This is none unless there's a price to multiply, and the units of every factor are known.
+// This is none unless there's a price to multiply, and the units of every factor are known. After a
+// change such as "rounded", the pieces begin with an operator, and have no first factor.
 fn product_of(pieces: [Piece], scope: Scope) -> Product? {
-  if pieces.size < 3 { return none }
+  if pieces.size < 3 or pieces[0].meaning is :operator(_) { return none }
 
   var factors = List<Factor>(), start: Size = 0
   for end in 0..=pieces.size {
     if end < pieces.size and not is_link(pieces[end]) { continue }
-    if end == start { return none }
     measure = try scope.measure_of(parse(pieces[start..end], scope))
     factors.push(Factor { link: pieces[..start].last(), pieces: pieces[start..end], measure })
     start = end + 1
