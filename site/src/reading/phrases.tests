@@ -1,4 +1,5 @@
 import ../amounts/writing { amount_text }
+import ../helpers { expect_answers }
 import ./tokens { tokenize }
 
 // The amount that a line begins with, and then what's left of the line.
@@ -43,4 +44,16 @@ test "rates" {
   expect amount("60mph") == "60 mi/hour"
   expect amount("$90/people") == "$90 | /people"
   expect amount("$90 / peple") == "$90 | / peple"
+}
+
+test "a caret straight after a unit raises the unit, and not its number" {
+  expect_answers("""
+    20 m^2 => 20 m²
+    20 m^2 at $30 per m^2 => $600
+    400 sq ft in m^2 => ≈ 37.16 m²
+    9.8 m/s^2 => 9.8 m/s²
+    (20 m)^2 => 400 m²
+    20 m ^ 2 => 400 m²
+    $1,000 * 105%^2 => $1,102.50
+    """)
 }
