@@ -1,5 +1,5 @@
 import ../amounts/writing { amount_text }
-import ../helpers { expect_answers }
+import ../helpers { expect_answers, last_answer }
 import ./tokens { tokenize }
 
 // The amount that a line begins with, and then what's left of the line.
@@ -56,4 +56,13 @@ test "a caret straight after a unit raises the unit, and not its number" {
     20 m ^ 2 => 400 m²
     $1,000 * 105%^2 => $1,102.50
     """)
+}
+
+test "a length with a caret is the same as one with a raised digit, wherever it is" {
+  (caret, raised) = each(("^2", "²"), ("^3", "³"))
+  line = each("7 _", "7_ + 2_", "$3/_", "7 _ at $3 per _", "7 _ in _ * $3", "7 _\ntotal in _")
+  for unit in Unit.all.filter(unit => unit.kind == :length) {
+    due = last_answer(line.replace("_", "{unit.one}{raised}"))
+    expect due != "broken" and last_answer(line.replace("_", "{unit.one}{caret}")) == due
+  }
 }
