@@ -195,7 +195,16 @@ fn read_unit(tokens: [Token], at: Size) -> Phrase<Measure>? {
   }
 
   if word is "degree" | "degrees" | "°" { return read_unit(tokens, at + 1) }
-  Phrase { value: try words.measure(word), next: at + 1 }
+  measure = try words.measure(word)
+  exponent = exponent_after(tokens, at) else return Phrase { value: measure, next: at + 1 }
+  Phrase { value: measure.power(exponent), next: at + 3 }
+}
+
+// The 2 of "20 m^2" is only the unit's, but that of "105%^2" is the whole amount's.
+fn exponent_after(tokens: [Token], at: Size) -> Int? {
+  [unit, caret, digit, ..] = tokens[at..] else return none
+  is_tight = unit.kind == :word and caret.text == "^" and unit.span.touches(caret.span)
+  if is_tight and digit.text.size == 1 { digit.text.to_int() } else { none }
 }
 
 // Adds each "a day", "per hour" or "each" that follows some units.

@@ -50,7 +50,7 @@ test "a caret straight after a unit raises the unit, and not its number" {
   expect_answers("""
     20 m^2 => 20 m²
     20 m^2 at $30 per m^2 => $600
-    400 sq ft in m^2 => ≈ 37.16 m²
+    400 sq ft in m^2 => 37.161216 m²
     9.8 m/s^2 => 9.8 m/s²
     (20 m)^2 => 400 m²
     20 m ^ 2 => 400 m²
