@@ -75,3 +75,12 @@ test "a click lands on the line that's drawn there, even below lines that wrap" 
   tab.press("0")
   expect margin(tab)[9..] == ["70", "1", "1"]
 }
+
+test "Enter leaves a finished line alone, though its last word is in a name" {
+  set_time_limit(120s)
+  note = each("# Truck\n$100\ntotal\n# Rest\n$5\n$500 - total", "Day 1: $20\ntruck $40/day")
+  tab = open_with(note)
+  expect offered(tab).size == 1
+  tab.press("enter")
+  expect tab.value("Note") == "{note}\n"
+}
