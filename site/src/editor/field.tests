@@ -1,5 +1,6 @@
 import test_tabs { BrowserTab, css, wait }
 import ../helpers { margin, open_with }
+import ../reading/tokens { tokenize }
 
 with test_tabs
 
@@ -83,4 +84,24 @@ test "Enter leaves a finished line alone, though its last word is in a name" {
   expect offered(tab).size == 1
   tab.press("enter")
   expect tab.value("Note") == "{note}\n"
+}
+
+// Each ends in a word that isn't a name: a total, a unit, a thing, a remark or prose.
+const finished_lines: List<Text> = [
+  "$9 - total", "2 * subtotal", "left = total", "$35/hour", "60 km/h", "$3/box", "$40 - paid",
+  "($9 + $1)/day", "ask about van/truck",
+]
+
+test "whatever names there are, Enter never changes a line that can be read" {
+  set_time_limit(120s)
+  form = each("_ fee", "my _", "_s")
+  tab = open_with("")
+  for line in finished_lines {
+    word = tokenize(line).last()?.text else panic("a line has a word")
+    note = "{form.replace("_", word)}: 2 * 3\n$1\n{line}"
+    tab.type("Note", note)
+    expect offered(tab).size == 1
+    tab.press("enter")
+    expect tab.value("Note") == "{note}\n"
+  }
 }
