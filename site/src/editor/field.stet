@@ -24,6 +24,7 @@ pub view Field(
   live above: Text = text[..@line_start]
   live before: Text = @head[@line_start..]
   live after: Text = text[@head.size..].cut('\n').0
+  live is_unreadable = rows[@above.bytes.count(byte => byte == '\n')].line.content is :mistake(_)
 
   live names = names_after(@above)
   live offers = offers_for(@before, @after, @names)
@@ -47,9 +48,10 @@ pub view Field(
     _ = document.exec_command(:insert_text, offer.name.text)
   }
 
-  // After a word of prose, Enter begins a new line even if the word could be a name.
+  // Enter begins a new line after prose, or after a line that can be read as it is, even if its
+  // last word could be finished as a name.
   fn press(key: KeyEvent) {
-    is_wanted = @has_used_arrows or @offers.first()?.is_expected == true
+    is_wanted = @has_used_arrows or (@is_unreadable and @offers.first()?.is_expected == true)
     if key.key == "Enter" and not is_wanted { return @list.close() }
     if @list.press(key) and key.key is "ArrowUp" | "ArrowDown" { @has_used_arrows = true }
   }
