@@ -113,6 +113,7 @@ It's also proved that saving or deleting a note leaves the notebook's other note
 - A caret straight after a unit raises only the unit, so `20 m^2` is 20 m². Write `(20 m)^2` to square the amount.
 - Straight after a number, `'` means feet and `"` inches, curly or straight, unless it closes a quotation or is an apostrophe within a word.
 - A sign such as `*` with an unknown word beside it breaks its line. A word such as "at", "for" or "plus" is ignored if it has nothing to work on.
+- `$800 with a 20% discount` is $640, as it is with "20% off". Any other discount that "with", "and" or "plus" would add breaks its line, as in `$800 and $50 off` or `sofa with coupon`. Write "less" to take it off, or `+` to add it.
 - If a line has several unconnected amounts, money wins, so `2 pizzas $30` is $30. Two amounts of money break the line.
 - A dash and a space at the start of a line are a bullet. For a negative amount, write `-$20` or `less $20`.
 - A price range such as `$400-$600` breaks its line, and asks for one figure. The dash subtracts if it has a space beside it, if the second amount is no larger, or in a longer chain of minuses.

@@ -1,14 +1,11 @@
 // Finds a count that a line would drop. In "2 movers, 4 hours at $35 an hour", there's no telling
 // whether the price is for each mover or for the crew.
 import ./formula { Formula, Operator }
-import ./phrases { read_amount }
+import ./phrases { noun_among, read_amount }
 import ./piece { Mark, Piece }
 import ./scope { Scope }
 import ./tokens { Token }
 import ./words
-
-// As in "2 big strong men".
-const max_describing_words = 2
 
 // `pieces` are the whole line's, and `marks` say which of them are in the formula.
 pub fn drops_a_count(
@@ -79,12 +76,5 @@ fn is_count(piece: Piece, tokens: [Token], scope: Scope) -> Bool {
 
   // "2 trips a day" is read as one amount.
   if tokens[start..number.next].any(token => words.names_several_things(token.text)) { return true }
-
-  for passed, token in tokens[number.next..] {
-    if words.names_several_things(token.text) { return true }
-    describes = token.kind == :word and words.may_name_a_thing(token.text)
-    if passed == max_describing_words or not describes { break }
-  }
-
-  false
+  noun_among(tokens[number.next..], words.names_several_things) is not none
 }

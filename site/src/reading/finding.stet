@@ -5,6 +5,7 @@ import ./parser { parse }
 import ./meanings { pieces_of }
 import ./piece { Mark, Piece }
 import ./ranges { has_price_range }
+import ./reductions { with_discounts_taken_off }
 import ./runs { Mistake, runs_in }
 import ./scope { Scope }
 import ./sizes { without_sizes }
@@ -101,7 +102,7 @@ fn find_among(pieces: [Piece], scope: Scope, is_equation: Bool) -> Found? {
   }
 
   earlier = all_runs[..all_runs.count(run => run[0].span.start < best[0].span.start)]
-  used = without_sizes(best, earlier, pieces, scope)
+  used = without_sizes(with_discounts_taken_off(best), earlier, pieces, scope)
 
   // A count and a size aren't one number in "two 26 ft trucks".
   has_count_before = used[0].span.start < best[0].span.start

@@ -7,6 +7,7 @@ import ./dozens { price_dozens_singly }
 import ./formula { Total }
 import ./phrases { Phrase, read_amount, read_measure, read_period, read_unit_and_a_part }
 import ./piece { Mark, Meaning, Piece, Role }
+import ./reductions { discount_word_beside }
 import ./scope { Scope }
 import ./tokens { Token, text_at }
 import ./words
@@ -17,9 +18,11 @@ pub fn pieces_of(tokens: [Token], scope: Scope) -> List<Piece> {
     phrase = meaning_at(tokens, at, pieces, scope)
     span = tokens[at].span.through(tokens[phrase.next - 1].span)
     marks: List<Mark> = [Mark { span, role: role_of(phrase.value) }]
-    pieces.push(Piece { meaning: phrase.value, first: tokens[at], span, marks })
+    is_amount = phrase.value is :operand(:amount(_))
+    discount_word = if is_amount { discount_word_beside(tokens, at, phrase.next) } else { none }
+    pieces.push(Piece { meaning: phrase.value, first: tokens[at], span, marks, discount_word })
     is_factor = tokens[at].text is "half" | "twice" and phrase.next == at + 1
-    if is_factor and phrase.value is :operand(:amount(_)) {
+    if is_factor and is_amount {
       pieces.push(Piece { meaning: :operator(:of), first: tokens[at], span, marks: [] })
     }
 

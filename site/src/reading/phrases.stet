@@ -263,6 +263,20 @@ pub fn read_rate(tokens: [Token], at: Size) -> Phrase<Measure>? {
   if is_item { Phrase { value: Measure(:item), next: at + 2 } } else { none }
 }
 
+// As in "2 big strong men".
+const max_describing_words = 2
+
+// Finds what an amount is of in the tokens after it, if that's one of the words that are wanted.
+pub fn noun_among(tokens: [Token], is_wanted: fn(Str) -> Bool) -> Text? {
+  for passed, token in tokens {
+    if is_wanted(token.text) { return token.text }
+    describes = token.kind == :word and words.may_name_a_thing(token.text)
+    if passed == max_describing_words or not describes { break }
+  }
+
+  none
+}
+
 fn is_noun(tokens: [Token], at: Size) -> Bool {
   tokens.get(at) is some(token)
     and token.kind == :word

@@ -19,7 +19,14 @@ pub type Role = amount | name | total | operator | label | heading | comment
 pub data Mark { span: Span, role: Role }
 
 // `first` is the piece's first token. A pair of brackets becomes one piece, with many marks.
-pub data Piece { meaning: Meaning, first: Token, span: Span, marks: List<Mark> }
+pub data Piece {
+  meaning: Meaning,
+  first: Token,
+  span: Span,
+  marks: List<Mark>,
+  // The word that makes an amount a discount, as in "$50 coupon".
+  discount_word: Text? = none,
+}
 
 pub fn Piece.is_word(self) -> Bool { @meaning == :word and @first.kind == :word }
 

@@ -17,6 +17,7 @@ pub type Mistake =
   | pack_or_quantity
   | count_or_side
   | dropped_count
+  | added_discount
   | size_times_price(price: Measure, size: Measure)
   | too_long
 

@@ -1,4 +1,5 @@
 // The English that the notepad knows, apart from the names of units. All of it is in lower case.
+import unicode
 import ../amounts/measure { Measure }
 import ../amounts/number { Number }
 import ../amounts/unit { Unit }
@@ -133,6 +134,15 @@ pub fn qualifies_total(word: Str) -> Bool {
 
 pub fn is_discount(word: Str) -> Bool {
   (word.strip_suffix("s") else word) is "discount" | "coupon" | "voucher" | "rebate" | "refund"
+}
+
+pub fn is_discount_name(name: Str) -> Bool {
+  var letters = ""
+  for char in name.chars {
+    letters.push_char(if unicode.is_letter(char) { unicode.lower_char(char) } else { ' ' })
+  }
+
+  letters.words().list().any(is_discount)
 }
 
 // Whether a word can come between an operator and its amount, as in "at about $4".

@@ -3,9 +3,9 @@ import ../amounts/measure { Measure, Sort }
 import ../amounts/quantity { Quantity, Refusal }
 import ../reading/formula { Change, Formula, Operator, Total }
 import ../reading/runs { Mistake }
+import ../reading/words { is_discount_name }
 import ./answer { Answer }
 import ./derivation { Operand, Part }
-import ./discounts { is_discount_name }
 import ./fair_totals {
   counts_nothing_twice, counts_only_its_own, is_among, is_fair_total, leaves_out_no_cost,
 }

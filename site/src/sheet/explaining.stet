@@ -97,6 +97,10 @@ fn mistake_trouble(mistake: Mistake) -> Trouble {
       "each or all?",
       "Is the price for each of them? To multiply, write “2 movers x 4 hours at $35 an hour”. To describe, write “2 movers: 4 hours at $120 an hour”.",
     )
+    :added_discount => trouble(
+      "add or take off?",
+      "This would add a discount. Write “less” before it to take it off, or + to add it.",
+    )
     :size_times_price(price, size) => refusal_trouble(:not_a_rate(price, size))
     :too_long => trouble("too long", "This is too much for one line. Split it into several.")
   }
