@@ -1,0 +1,1 @@
+// Checks that each price in a line can be read.
