@@ -1,4 +1,4 @@
-import ../helpers { expect_answers }
+import ../helpers { expect_answers, last_answer }
 
 test "a cost isn't lost for what's written around it" {
   expect_answers("""
@@ -9,5 +9,53 @@ test "a cost isn't lost for what's written around it" {
     total => $245
     dinner $50pp => broken
     total => waiting
+    """)
+}
+
+const descriptions: List<Text> = [
+  "truck",
+  "gas + tolls",
+  "gas/tolls",
+  "kids' beds",
+  "“big” box",
+  "deposit?",
+  "box #1",
+  "tip 15%",
+  "deposit (50%)",
+  "W-2 copies",
+  "- [ ] boxes",
+  "🚚",
+  "🚚 truck",
+  "truck: 3 days",
+  "note: rent",
+  "see https://example.com/a-total/26?size=3&by=4",
+  "HTTP://example.com",
+  "www.example.com/3/4",
+  "sofa (https://example.com/2)",
+]
+
+test "a total counts a price, however it's described" {
+  joint = each(" ", ": ", " = ", " -> ")
+  for description in descriptions {
+    line = "{description}{joint}$80"
+    expect (line, last_answer("$1\n{line} // or $9\ntotal")) == (line, "$81")
+  }
+}
+
+test "a total waits for a price that runs into a word" {
+  price = each("$", "€", "£") + each("50", "1.20", "1,200")
+  for ending in ["pp", "ea", "ish", "B", "pm", "-paid", "-a-day", ":30"] {
+    line = each("_", "van _ for 3 days", "van = _").replace("_", "{price}{ending}")
+    expect (line, last_answer("{line}\ntotal")) == (line, "waiting")
+  }
+}
+
+test "a person's own answer is still ignored" {
+  expect_answers("""
+    van: $40 => $40
+    3 x $40 = $99 => $120
+    van * 2 = $99 => $80
+    €50 = $55 => €50
+    = $99
     """)
 }
