@@ -2,7 +2,7 @@
 import unicode
 import ../reading/lines { heading_in }
 import ../reading/scope { Name, key_of }
-import ../reading/tokens { Token, text_at, tokenize }
+import ../reading/tokens { Token, cut_comment, text_at, tokenize }
 import ../reading/words
 
 const max_offers = 8
@@ -18,7 +18,8 @@ pub fn offers_for(before: Str, after: Str, names: [Name]) -> List<Offer> {
     and last.kind != :sign
     and last.span.end == before.size
     and unicode.split_prefix_where(after, unicode.is_word_char).0.is_empty()
-  if not is_at_word_end or before.contains("//") or heading_in(before) is not none { return [] }
+  is_in_comment = cut_comment(before).1 is not none
+  if not is_at_word_end or is_in_comment or heading_in(before) is not none { return [] }
 
   var offers = names.filter_map(name => offer_of(name, tokens))
   offers.sort_by(offer => (-offer.typed_size, not is_begun(offer, before), -offer.name.line))

@@ -4,6 +4,7 @@ import ./formula { Formula }
 import ./parser { parse }
 import ./meanings { pieces_of }
 import ./piece { Mark, Piece }
+import ./prices { refuse_odd_prices }
 import ./ranges { has_price_range }
 import ./reductions { with_discounts_taken_off }
 import ./runs { Mistake, runs_in }
@@ -19,6 +20,7 @@ pub data Found { formula: Formula, marks: List<Mark> }
 
 // This is none if the tokens are only prose.
 pub fn find(tokens: [Token], scope: Scope, is_equation: Bool) -> Found? {
+  refuse_odd_prices(tokens)
   pieces = pieces_of(tokens, scope)
   if not is_equation and not pieces.any(piece => piece.meaning is :operand(_) | :bad_number) {
     return none

@@ -10,7 +10,7 @@ import ./meanings { pieces_of }
 import ./piece { Mark }
 import ./runs { Mistake }
 import ./scope { Name, Scope, key_of }
-import ./tokens { Span, Token, tokenize }
+import ./tokens { Span, Token, cut_comment, tokenize }
 import ./words
 
 pub type Content = prose | heading | calculation(Formula) | mistake(Mistake)
@@ -73,7 +73,7 @@ pub fn is_read_alike(
   proof_only(if agree { identical(was, now) and identical(first, second) })
 }
 
-fn tokens_of(text: Str) -> List<Token> { tokenize(text.cut_text("//").0) }
+fn tokens_of(text: Str) -> List<Token> { tokenize(cut_comment(text).0) }
 
 fn measures_of(lines: [Size], measures: Map<Size, Measure>) -> List<(Size, Measure?)> {
   lines.map(line => (line, measures.get(line)))
@@ -88,7 +88,7 @@ fn read_knowing(
 ) -> (Line, Scope) {
   for (line, measure) in known { scope.note_measure(line, measure else continue) }
 
-  (written, comment) = text.cut_text("//")
+  (written, comment) = cut_comment(text)
   var line = if heading_in(written) is some(heading) {
     scope.begin_section(heading, number)
     Line {
@@ -120,17 +120,18 @@ fn read_calculation(text: Str, tokens: [Token], number: Size, edit scope: Scope)
   (label, body) = split_label(tokens)
   is_equation = not label.is_empty() and tokens[label.size].text == "="
 
-  // What follows an = is the person's own answer, as in "2 + 2 = 4".
-  question = body[..(body.find_where(token => token.text == "=") else body.size)]
-  var line = read_question(text, question, scope, is_equation)
-  rivals = rivals_to(line, question, scope, is_equation)
+  var line = read_body(text, body, scope, is_equation)
+  rivals = rivals_to(line, body, scope, is_equation)
   if line.content == :prose and rivals.is_empty() { return line }
 
   may_be_prose = line.content == :prose or rivals.any(rival => rival.line.content == :prose)
   is_doubtful = not rivals.is_empty() or could_become_anything(line)
   if is_doubtful {
     for reading in [line] + rivals.map(rival => rival.line) {
-      scope.note_doubtful_total(likely_level(reading, label, question, scope) else continue, number)
+      scope.note_doubtful_total(
+        likely_level(reading, label, question_in(body), scope) else continue,
+        number,
+      )
     }
   }
 
@@ -153,10 +154,10 @@ fn read_calculation(text: Str, tokens: [Token], number: Size, edit scope: Scope)
 // Another way that a line may be read, once the `awaited` line has an answer.
 data Rival { line: Line, awaited: Size }
 
-fn rivals_to(line: Line, question: [Token], scope: Scope, is_equation: Bool) -> List<Rival> {
-  other_scopes(line, question, scope)
+fn rivals_to(line: Line, body: [Token], scope: Scope, is_equation: Bool) -> List<Rival> {
+  other_scopes(line, body, scope)
     .map(((other, awaited)) => Rival {
-      line: read_question(line.text, question, other, is_equation),
+      line: read_body(line.text, body, other, is_equation),
       awaited,
     })
     .filter(rival => rival.line.content != line.content)
@@ -170,28 +171,28 @@ const stand_ins: List<Measure> = [
 ]
 
 // What a line's scope may turn out to be, each with the line that will settle it.
-fn other_scopes(line: Line, question: [Token], scope: Scope) -> List<(Scope, Size)> {
+fn other_scopes(line: Line, body: [Token], scope: Scope) -> List<(Scope, Size)> {
   var others = List<(Scope, Size)>()
 
   // It's a guess that a name with no answer is a price in "a week at hotel $90 a night".
-  prices = missing_prices(question, scope)
+  prices = missing_prices(body, scope)
   if prices is [first, ..] {
-    others.push((scope.narrowed_to(question).supposing(prices, Measure {}), first))
+    others.push((scope.narrowed_to(body).supposing(prices, Measure {}), first))
   }
 
-  names = scope.doubtful_names_among(question)
+  names = scope.doubtful_names_among(body)
   if names is [first, ..] {
-    others.push((scope.narrowed_to(question).without(names), first.line))
+    others.push((scope.narrowed_to(body).without(names), first.line))
   }
 
   // The brackets in "2 days (size at $20 a day)" pass for a remark until their units are known.
-  open = question.find_where(token => token.text == "(") else return others
-  asides = scope.names_among(question[open..])
+  open = body.find_where(token => token.text == "(") else return others
+  asides = scope.names_among(body[open..])
     .map(name => name.line)
     .filter(named => scope.measure_of_line(named) is none and not line.names(named))
   if asides is [first, ..] {
     for measure in stand_ins {
-      others.push((scope.narrowed_to(question).supposing(asides, measure), first))
+      others.push((scope.narrowed_to(body).supposing(asides, measure), first))
     }
   }
 
@@ -228,6 +229,32 @@ fn likely_level(line: Line, label: [Token], question: [Token], scope: Scope) -> 
     else => none
   }
 }
+
+fn question_in(body: [Token]) -> [Token] {
+  body[..(body.find_where(token => token.text == "=") else body.size)]
+}
+
+// What follows an = is the person's own answer in "2 + 2 = 4", and so is "= $80" on a line by
+// itself. But in "gas + tolls = $80" and "box #1 = $5", what's before the = only describes it.
+fn read_body(text: Str, body: [Token], scope: Scope, is_equation: Bool) -> Line {
+  question = question_in(body)
+  line = read_question(text, question, scope, is_equation)
+  if question.size == body.size or text.trim().starts_with("=") { return line }
+
+  rest = body[question.size + 1..]
+  only_describes = line.content == :prose
+    or (line.content is :calculation(_)
+      and not line.uses_other_lines()
+      and not has_money(question)
+      and has_money(rest))
+  if only_describes { read_question(text, rest, scope, is_equation) } else { line }
+}
+
+fn has_money(tokens: [Token]) -> Bool {
+  tokens.any(token => words.measure(token.text)?.has_money() == true)
+}
+
+fn Line.uses_other_lines(self) -> Bool { @marks.any(mark => mark.role is :name | :total) }
 
 fn read_question(text: Str, question: [Token], scope: Scope, is_equation: Bool) -> Line {
   found = find(question, scope, is_equation) catch mistake {
@@ -322,9 +349,8 @@ fn reach_of(caption: [Token], subject: Str) -> Level {
 
 // What "price + 8%" and "van + fuel" contain is known from their names, whatever they're called.
 fn gives_own_amount(line: Line) -> Bool {
-  uses_other_lines = line.marks.any(mark => mark.role is :name | :total)
-  :calculation(formula) = line.content else return not uses_other_lines
-  not uses_other_lines or formula is :name(_, _) or adds_written_amount(formula)
+  :calculation(formula) = line.content else return not line.uses_other_lines()
+  not line.uses_other_lines() or formula is :name(_, _) or adds_written_amount(formula)
 }
 
 fn adds_written_amount(formula: Formula) -> Bool {

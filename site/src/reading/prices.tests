@@ -8,6 +8,7 @@ test "a cost isn't lost for what's written around it" {
     https://example.com/trucks/26 $40 => $40
     total => $245
     dinner $50pp => broken
+    $10:30 => broken
     total => waiting
     """)
 }
@@ -44,7 +45,7 @@ test "a total counts a price, however it's described" {
 
 test "a total waits for a price that runs into a word" {
   price = each("$", "€", "£") + each("50", "1.20", "1,200")
-  for ending in ["pp", "ea", "ish", "B", "pm", "-paid", "-a-day", ":30"] {
+  for ending in ["pp", "ea", "ish", "B", "pm", "-paid", "-a-day"] {
     line = each("_", "van _ for 3 days", "van = _").replace("_", "{price}{ending}")
     expect (line, last_answer("{line}\ntotal")) == (line, "waiting")
   }
@@ -57,5 +58,6 @@ test "a person's own answer is still ignored" {
     van * 2 = $99 => $80
     €50 = $55 => €50
     = $99
+    $900 -> $800 => broken
     """)
 }

@@ -10,6 +10,7 @@ pub type Mistake =
   | unknown_name(Text)
   | unfinished(sign: Text)
   | bad_number(Text)
+  | odd_price(Text)
   | unmatched_bracket
   | unrelated_amounts
   | price_range

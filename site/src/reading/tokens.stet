@@ -8,7 +8,8 @@ pub data Span { start: Size, end: Size }
 
 pub type TokenKind = word | number | sign
 
-// `text` is in lower case, and spells out a mark for feet or inches.
+// `text` is in lower case, spells out a mark for feet or inches, and has only the start of a web
+// address.
 pub data Token { kind: TokenKind, text: Text, span: Span }
 
 pub fn Span.through(self, last: Span) -> Span { Span { start: @start, end: last.end } }
@@ -21,7 +22,7 @@ pub fn tokenize(line: Str) -> List<Token> {
   while char_at(line, start) is some(first) {
     rest = line[start..]
     (kind, size) = next_token(rest, first, tokens.last()?.kind)
-    text = unicode.lower(unicode.trim(rest[..size]))
+    text = address_start(rest) else unicode.lower(unicode.trim(rest[..size]))
     if not text.is_empty() {
       add_token(edit tokens, Token { kind, text, span: Span { start, end: start + size } })
     }
@@ -52,12 +53,43 @@ fn next_token(text: Str, first: Char, previous: TokenKind?) -> (TokenKind, Size)
     return number_token(text, previous == :word)
   }
 
+  if address_start(text) is not none { return (:word, address_size(text)) }
   if previous == :number and unit_before_digits(text) is some(size) { return (:word, size) }
   if first is 'x' | 'X' and is_digit_at(text, 1) { return (:word, 1) }
   if first == '°' { return (:word, "°".size + word_size(text["°".size..])) }
   if unicode.is_letter(first) or first == '_' { return (:word, word_size(text)) }
-  (:sign, "{first}".size)
+
+  // An arrow isn't a minus.
+  (:sign, if text.starts_with("->") { 2 } else { "{first}".size })
 }
+
+// A line, and what follows the // in it that isn't part of a web address.
+pub fn cut_comment(line: Str) -> (Str, Str?) {
+  var from: Size = 0
+  while line[from..].bytes.find_bytes("//") is some(found) {
+    at = from + found
+    before = line.bytes[max(at - "https:".size, 0)..at].lower_ascii()
+    if not (before.ends_with("http:") or before.ends_with("https:")) {
+      return (line[..at], line[at + 2..])
+    }
+
+    from = at + address_size(line[at..])
+  }
+
+  (line, none)
+}
+
+const address_starts: List<Text> = ["https://", "http://", "www."]
+
+fn address_start(text: Str) -> Text? {
+  address_starts.first_where(start => text.first_bytes(start.size).equals_no_case_ascii(start))
+}
+
+fn address_size(text: Str) -> Size {
+  unicode.split_prefix_where(text, char => not ends_an_address(char)).0.size
+}
+
+fn ends_an_address(char: Char) -> Bool { char is '(' | ')' or unicode.trim("{char}").is_empty() }
 
 // Digits that aren't an amount, as in 10:30, 3rd or 26-foot, are read as a word.
 fn number_token(text: Str, follows_word: Bool) -> (TokenKind, Size) {

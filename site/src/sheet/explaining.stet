@@ -72,6 +72,10 @@ fn mistake_trouble(mistake: Mistake) -> Trouble {
     :unknown_name(word) => trouble("unknown name", "Nothing above this line is called “{word}”.")
     :unfinished(sign) => trouble("unfinished", "Something has to come after the {sign} sign.")
     :bad_number(text) => trouble("odd number", "Can’t read “{text}”. Write numbers like 1,234.50.")
+    :odd_price(text) => trouble(
+      "odd price",
+      "Can’t read “{text}”. Write the price in full, and put a comma before the words after it.",
+    )
     :unmatched_bracket => trouble("unfinished", "A bracket is missing its partner.")
     :unrelated_amounts => trouble(
       "which amount?",
