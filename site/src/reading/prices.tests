@@ -61,3 +61,12 @@ test "a person's own answer is still ignored" {
     $900 -> $800 => broken
     """)
 }
+
+test "the words after a price don't multiply it" {
+  expect_answers("""
+    $5 M&Ms => broken
+    $15 K cups => broken
+    eggs $4 dozen => broken
+    $5, M&Ms => $5
+    """)
+}
