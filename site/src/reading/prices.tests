@@ -70,3 +70,20 @@ test "the words after a price don't multiply it" {
     $5, M&Ms => $5
     """)
 }
+
+test "no letter that begins the next words changes a price" {
+  // "A" is left out, since "$5 a cup" is a rate.
+  for letter in "bcdefghijklmnopqrstuvwxyz".chars {
+    for thing in ["{letter} cups", "{letter}&Ms", "{letter} & S", "{letter}-cups"] {
+      answer = last_answer("$5 {thing}")
+      if answer != "broken" { expect (thing, answer) == (thing, "$5") }
+    }
+  }
+}
+
+test "thousands and millions are still read" {
+  price = each("$2m", "$2M", "$2 M", "$2 million", "$2000k", "$2000 K", "$2000 thousand")
+  expect last_answer(each("house _", "_ for the house", "_ + $0", "(_)").replace("_", price))
+    == "$2,000,000"
+  expect last_answer(each("$2M house", "$2 million house")) == "$2,000,000"
+}
