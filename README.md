@@ -116,7 +116,8 @@ It's also proved that saving or deleting a note leaves the notebook's other note
 - `$800 with a 20% discount` is $640, as it is with "20% off". Any other discount that "with", "and" or "plus" would add breaks its line, as in `$800 and $50 off` or `sofa with coupon`. Write "less" to take it off, or `+` to add it.
 - If a line has several unconnected amounts, money wins, so `2 pizzas $30` is $30. Two amounts of money break the line.
 - What follows an `=` after a calculation is your own answer, and is ignored, as in `3 x $40 = $120`. After a description it's the line's amount, as in `gas + tolls = $80` or `box #1 = $5`.
-- A price that runs into a word, such as `$50pp` or `$40-ish`, breaks its line. A web address is only a word, and its `//` begins no comment.
+- A price that runs into a word, such as `$50pp` or `$40-ish`, breaks its line. So does one whose next word may or may not scale it, as in `$5 M&Ms`, `$2 M house` or `$4 dozen`. Write `$5, M&Ms` or `$2M house`.
+- A web address is only a word, and its `//` begins no comment.
 - A dash and a space at the start of a line are a bullet. For a negative amount, write `-$20` or `less $20`.
 - A price range such as `$400-$600` breaks its line, and asks for one figure. The dash subtracts if it has a space beside it, if the second amount is no larger, or in a longer chain of minuses.
 - Inside a calculation, `subtotal` and `total` mean the latest such line in the section, if there is one. Later sections can call the total under `# Packing` by the name `Packing total`. A line such as `subtotal: $30` is treated as a subtotal.

@@ -1,7 +1,8 @@
-// Checks that each price in a line can be read, so that none is passed over as a word.
+// Checks that each price in a line can be read, so that none is lost or changed by the next word.
 import ../amounts/unit { Unit }
 import ./runs { Mistake }
 import ./tokens { Token }
+import ./words
 
 pub fn refuse_odd_prices(tokens: [Token]) {
   for at in 0..tokens.size {
@@ -10,8 +11,23 @@ pub fn refuse_odd_prices(tokens: [Token]) {
       and Unit.spelled(sign.text)?.is_currency() == true
       and sign.span.touches(figure.span)
       and figure.text[0].is_digit()
+    if not is_price { continue }
 
     // Digits that run into a word, as in "$50pp", are one word with it.
-    if is_price and figure.kind == :word { fail Mistake.odd_price("{sign.text}{figure.text}") }
+    if figure.kind == :word { fail Mistake.odd_price("{sign.text}{figure.text}") }
+    if has_doubtful_scale(tokens[at + 1..]) {
+      fail Mistake.odd_price("{sign.text}{figure.text} {tokens[at + 2].text}")
+    }
+  }
+}
+
+// The letter is millions in "$2 M house", but not in "$5 M&Ms". "$4 dozen" isn't $48.
+fn has_doubtful_scale(tokens: [Token]) -> Bool {
+  match tokens {
+    [_, scale, ..] if scale.text == "dozen" => true
+    [figure, scale, next, ..] => scale.text is "k" | "m"
+      and not figure.span.touches(scale.span)
+      and (next.text == "&" or (next.kind == :word and words.may_name_a_thing(next.text)))
+    else => false
   }
 }
