@@ -66,3 +66,15 @@ test "a length with a caret is the same as one with a raised digit, wherever it 
     expect due != "broken" and last_answer(line.replace("_", "{unit.one}{caret}")) == due
   }
 }
+
+test "a price can be for several of a unit" {
+  expect_answers("""
+    500 g at $2 per 100 g => $10
+    1 kg at $2/100g => $20
+    $50 per 100 miles for 420 miles => $210
+    600 km at 8 L/100km at €1.80 a liter => €86.40
+    $20 every 2 weeks for 8 weeks => $80
+    $900 * 12 days/30 days => $360
+    $900 * 12 days/100 days => $108
+    """)
+}
