@@ -57,10 +57,31 @@ fn finish_amount(
     if part is none { units } else { Phrase { ..units, next: units.next + 3 } },
     is_name,
   )
-  with_smaller_parts(tokens, Phrase {
-    value: Quantity(part.map(extra => count.plus(extra)) else count, measure.value),
-    next: measure.next,
-  })
+  number = part.map(extra => count.plus(extra)) else count
+  if per_several(tokens, number, measure, is_name) is some(rate) { return rate }
+  with_smaller_parts(tokens, Phrase { value: Quantity(number, measure.value), next: measure.next })
+}
+
+// Reads the rest of "$20 every 2 weeks" or "8 L/100 km". Any other slash is left to divide, as it
+// does in "12 days/100 days" and "$120/3 days".
+fn per_several(
+  tokens: [Token],
+  number: Number,
+  units: Phrase<Measure>,
+  is_name: fn(Size) -> Bool,
+) -> Phrase<Quantity>? {
+  [link, first, ..] = tokens[units.next..] else return none
+  is_per_hundred = link.text == "/" and first.text == "100" and link.span.touches(first.span)
+  if units.value.is_plain() or not (link.text is "per" | "every" or is_per_hundred) { return none }
+
+  several = try read_count(tokens, units.next + 1)
+  below = try read_unit(tokens, several.next)
+  cancels =
+    below.value.terms.any(term => units.value.terms.any(own => own.unit.kind == term.unit.kind))
+  if cancels or is_preposition(tokens, several.next) { return none }
+
+  rate = with_rates(tokens, Phrase { ..below, value: units.value.per(below.value) }, is_name)
+  Phrase { value: Quantity(try number.over(several.value), rate.value), next: rate.next }
 }
 
 // Reads "and a half" or "and a quarter". That's of something else in "3 days and a half hour",

@@ -83,8 +83,9 @@ test "a price for several of any unit is the same as that price for one" {
   line = each("300 U at _", "_ for 300 U", "300 U, _", "$5 + 300 U x _", "300 U at _ a day")
   way = each("$200 per 100 U", "$6 every 3 U", "$200/100 U", "20 dollars per ten U")
   for unit in Unit.all.filter(unit => unit.kind is :length | :area | :volume | :mass | :energy) {
-    due = last_answer(line.replace("_", "$2 per U").replace("U", unit.many))
-    several = line.replace("_", way).replace("U", unit.many)
+    name = if unit == :inch { "inches" } else { unit.many }
+    due = last_answer(line.replace("_", "$2 per U").replace("U", name))
+    several = line.replace("_", way).replace("U", name)
     expect (several, last_answer(several)) == (several, due)
   }
 }
