@@ -35,3 +35,13 @@ test "a space, a longer chain or a plain number makes it a minus" {
   ) == "-$2"
   expect last_answer("4-6") == "-2"
 }
+
+test "a range or a ratio isn't worked out as a sum" {
+  expect_answers("""
+    movers between $400 and $600 => broken
+    $400 split 50/50 => broken
+    $400 split 60-40 => broken
+    $400 split (60-40) => $20
+    between us, $400 and $600 => $1,000
+    """)
+}
