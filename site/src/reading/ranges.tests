@@ -45,3 +45,19 @@ test "a range or a ratio isn't worked out as a sum" {
     between us, $400 and $600 => $1,000
     """)
 }
+
+test "no wording of a range of prices gives a figure" {
+  form = each("$N", "N euros", "$N an hour", "about $N")
+  range = each("between A and B", "from A to B", "A to B", "A or B", "A up to B")
+    .replace("A", form.replace("N", "400"))
+    .replace("B", form.replace("N", "600"))
+  line = each("_", "movers: _", "2 movers, _, ask Sam", "_ + 8%", "x = (_) * 2")
+  expect last_answer(line.replace("_", range)) == "broken"
+}
+
+test "no ratio is taken for a number of shares" {
+  first = each(50, 60, 30)
+  ratio = "{first}{each("/", "-", "–")}{100 - first}"
+  line = each("$400 split _", "$400 + 8% split _ with Sam", "split $400 by _", "$400 split up _")
+  expect last_answer(line.replace("_", ratio)) == "broken"
+}
