@@ -5,7 +5,7 @@ import ./parser { parse }
 import ./meanings { pieces_of }
 import ./piece { Mark, Piece }
 import ./prices { refuse_odd_prices }
-import ./ranges { has_price_range }
+import ./ranges { has_price_range, has_range_in_words, has_split_by_ratio }
 import ./reductions { with_discounts_taken_off }
 import ./runs { Mistake, runs_in }
 import ./scope { Scope }
@@ -95,6 +95,8 @@ fn find_among(pieces: [Piece], scope: Scope, is_equation: Bool) -> Found? {
     and pieces.any(piece => piece.is_word() and not words.is_filler(piece.first.text))
   all_runs = runs_in(pieces, is_equation)
   if all_runs.any(run => has_price_range(run)) { fail Mistake.price_range }
+  if has_range_in_words(pieces) { fail Mistake.range_in_words }
+  if all_runs.any(run => has_split_by_ratio(run)) { fail Mistake.ratio }
 
   runs = all_runs.filter(run => not (is_sentence and is_only_words(run)))
   best = try runs.max_by(weight)

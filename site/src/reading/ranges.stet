@@ -1,5 +1,30 @@
-// Tells a range of prices, such as $400-$600, from a subtraction.
+// Tells a range of prices, such as $400-$600, or a ratio, such as 50/50, from arithmetic.
 import ./piece { Piece }
+import ./words
+
+// As in "between $400 and $600".
+pub fn has_range_in_words(line: [Piece]) -> Bool {
+  pieces = line.filter(piece => not words.is_filler(piece.first.text))
+  for at in 0..pieces.size {
+    [between, low, link, high, ..] = pieces[at..] else break
+    are_prices = [low, high].all(piece => piece.measure()?.has_money() == true)
+    if between.first.text == "between" and link.first.text == "and" and are_prices { return true }
+  }
+
+  false
+}
+
+// As in "$400 split 60/40".
+pub fn has_split_by_ratio(run: [Piece]) -> Bool {
+  for at in 0..run.size {
+    [split, first, sign, second, ..] = run[at..] else break
+    is_tight = first.span.touches(sign.span) and sign.span.touches(second.span)
+    is_ratio = is_tight and sign.meaning is :operator(:over | :minus) and second.is_plain()
+    if split.meaning == :operator(:split) and first.is_plain() and is_ratio { return true }
+  }
+
+  false
+}
 
 pub fn has_price_range(run: [Piece]) -> Bool {
   for at in 0..run.size {

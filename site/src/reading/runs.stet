@@ -14,6 +14,8 @@ pub type Mistake =
   | unmatched_bracket
   | unrelated_amounts
   | price_range
+  | range_in_words
+  | ratio
   | size_or_quantity
   | pack_or_quantity
   | count_or_side

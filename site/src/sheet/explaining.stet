@@ -85,6 +85,11 @@ fn mistake_trouble(mistake: Mistake) -> Trouble {
       "which figure?",
       "This is a range of prices. Give one figure, or put spaces around the dash to subtract.",
     )
+    :range_in_words => trouble("which figure?", "This is a range of prices. Give one figure.")
+    :ratio => trouble(
+      "which share?",
+      "Say which share you mean, as in “60% of $400” or “$400 split 2 ways”.",
+    )
     :size_or_quantity => trouble(
       "size or quantity?",
       "For a size, give just the price, as in “55 inch TV $400”. For a quantity, write “30 ft of rope at $2” or “30 ft rope at $2 a foot”.",
