@@ -1,3 +1,4 @@
+import ../helpers { expect_answers }
 import ./scope { Name }
 import ./tokens { tokenize }
 
@@ -23,3 +24,13 @@ expect meanings("truck per day") == ["truck", "<units>"]
 expect meanings("grand total in hours") == ["grand total in hours"]
 expect meanings("total as a % of x") == ["total", "<as_percent_of>", "x"]
 expect meanings("bread 3,50") == ["bread", "<bad number>"]
+
+test "w/ means with, unless w is a name" {
+  expect_answers("""
+    dinner $120 w/ 10% tip => $132
+    dinner $120 w/10% tip => $132
+    dinner $120 w/o 10% tip => $120
+    w = 8 => 8
+    w/2 => 4
+    """)
+}
