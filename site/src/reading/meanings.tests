@@ -1,4 +1,4 @@
-import ../helpers { expect_answers }
+import ../helpers { expect_answers, last_answer }
 import ./scope { Name }
 import ./tokens { tokenize }
 
@@ -33,4 +33,14 @@ test "w/ means with, unless w is a name" {
     w = 8 => 8
     w/2 => 4
     """)
+}
+
+test "a line is the same with w/ and w/o as with the words in full" {
+  (short, full) = each(("w/ ", "with "), ("W/", "with "), ("w/o ", "without "))
+  start = each("$120", "sofa", "3 nights at $40", "van", "2 rooms")
+  for rest in ["10% tip", "10% off", "tax", "2 beds", "$5 fee", "a view", "a view $5", "3 days"] {
+    note = "sofa: $120\ntax: 8%\n{start} _{rest}"
+    expect (rest, last_answer(note.replace("_", short)))
+      == (rest, last_answer(note.replace("_", full)))
+  }
 }
