@@ -113,7 +113,7 @@ It's also proved that saving or deleting a note leaves the notebook's other note
 - A rate can be for several of a unit, as in `$2 per 100 g`, `8 L/100 km` or `$20 every 2 weeks`. With a slash, that's only for 100, and any other number divides all that's before it.
 - A caret straight after a unit raises only the unit, so `20 m^2` is 20 m². Write `(20 m)^2` to square the amount.
 - Straight after a number, `'` means feet and `"` inches, curly or straight, unless it closes a quotation or is an apostrophe within a word.
-- A sign such as `*` with an unknown word beside it breaks its line. A word such as "at", "for" or "plus" is ignored if it has nothing to work on.
+- A sign such as `*` with an unknown word beside it breaks its line. A word such as "at", "for" or "plus" is ignored if it has nothing to work on. `w/` is "with".
 - `$800 with a 20% discount` is $640, as it is with "20% off". Any other discount that "with", "and" or "plus" would add breaks its line, as in `$800 and $50 off` or `sofa with coupon`. Write "less" to take it off, or `+` to add it.
 - If a line has several unconnected amounts, money wins, so `2 pizzas $30` is $30. Two amounts of money break the line.
 - What follows an `=` after a calculation is your own answer, and is ignored, as in `3 x $40 = $120`. After a description it's the line's amount, as in `gas + tolls = $80` or `box #1 = $5`.

@@ -45,7 +45,7 @@ fn Gap.suits(self, word: Str) -> Bool {
     "for" => @right.is_rate() or (@left.any(piece => piece.may_be_rate()) and not @right.is_money())
     "of" => @left.last() is some(share) and share.may_be_share()
     "between" | "among" => @right.is_plain() or @right.has_unknown_units()
-    "with" => @right.is_percentage() or @is_between_names()
+    "with" | "w" => @right.is_percentage() or @is_between_names()
     "on" => @left.last()?.is_percentage() == true or @is_between_names()
     "by" => @right.has_units(measure => measure.dimension(:length) == 1)
     else => true

@@ -86,6 +86,7 @@ fn meaning_at(tokens: [Token], at: Size, earlier: [Piece], scope: Scope) -> Phra
     else bare_share_at(tokens, at, scope)
     else percent_of_at(tokens, at)
     else suffix_at(tokens, at, previous)
+    else short_with_at(tokens, at)
     else operator_at(tokens, at)
     else meant(lone_meaning(token), at + 1)
 }
@@ -168,6 +169,17 @@ fn suffix_at(tokens: [Token], at: Size, previous: Meaning) -> Phrase<Meaning>? {
   if read_period(tokens, at) is some(period) { return meant(:units(period.value), period.next) }
   units = try read_measure(tokens, at)
   meant(:units(units.value), units.next)
+}
+
+// The slash in "w/" and "w/o" doesn't divide.
+fn short_with_at(tokens: [Token], at: Size) -> Phrase<Meaning>? {
+  [letter, slash, ..] = tokens[at..] else return none
+  if letter.text != "w" or slash.text != "/" or not letter.span.touches(slash.span) { return none }
+  if text_at(tokens, at + 2) == "o" {
+    meant(:word, at + 3)
+  } else {
+    meant(:operator(:plus), at + 2)
+  }
 }
 
 fn operator_at(tokens: [Token], at: Size) -> Phrase<Meaning>? {
