@@ -384,3 +384,13 @@ test "every order of operators and changes is worked out or refused" {
   lines = sequels.flat_map(second => sequels.map(third => "{start} {second} {third}"))
   for row in calculate(lines.join("\n")) { expect row.outcome is :answered(_) | :broken(_) }
 }
+
+test "another section's total is never this one's" {
+  expect_answers("""
+    # Truck
+    hire $120 => $120
+    # Packing
+    boxes $40 => $40
+    Truck total / 2 => broken
+    """)
+}
