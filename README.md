@@ -121,7 +121,7 @@ It's also proved that saving or deleting a note leaves the notebook's other note
 - A web address is only a word, and its `//` begins no comment.
 - A dash and a space at the start of a line are a bullet. For a negative amount, write `-$20` or `less $20`.
 - A price range such as `$400-$600` or `between $400 and $600` breaks its line, and asks for one figure. So does a ratio, as in `$400 split 60/40`. The dash subtracts if it has a space beside it, if the second amount is no larger, or in a longer chain of minuses.
-- Inside a calculation, `subtotal` and `total` mean the latest such line in the section, if there is one. Later sections can call the total under `# Packing` by the name `Packing total`. A line such as `subtotal: $30` is treated as a subtotal.
+- Inside a calculation, `subtotal` and `total` mean the latest such line in the section, if there is one. Later sections can call the total under `# Packing` by the name `Packing total`. That breaks if the section has no total line, or if its heading has more to it, as `# Packing (2 days)` does. A line such as `subtotal: $30` is treated as a subtotal.
 - Enter takes an offered name once you've used the arrows, or after a sign in a line that can't be read without it. Otherwise it begins a new line.
 - A name can have 10 words, a line about 250 amounts, a number about 2,400 digits, and an opened file 100 kB. Powers have to be whole numbers.
 - The whole note is worked out at each key. That took about 25 ms for 115 lines, and 100 ms for 500.

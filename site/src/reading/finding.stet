@@ -34,11 +34,21 @@ pub fn find(tokens: [Token], scope: Scope, is_equation: Bool) -> Found? {
     fail Mistake.unknown_name(word.first.text)
   }
 
-  if found is some(used) and drops_a_count(used.formula, used.marks, pieces, tokens, scope) {
-    fail Mistake.dropped_count
-  }
+  used = try found
+  if drops_a_count(used.formula, used.marks, pieces, tokens, scope) { fail Mistake.dropped_count }
+  refuse_other_sections(used.marks, tokens, scope)
+  used
+}
 
-  found
+// Where "Truck total" isn't a name, it would be wrong to give the total of some later section.
+fn refuse_other_sections(marks: [Mark], tokens: [Token], scope: Scope) {
+  for mark in marks {
+    if mark.role != :total { continue }
+    at = tokens.partition_point(token => token.span.start < mark.span.start)
+    if tokens[at].text == "total" and scope.past_heading_ending(tokens[..at]) is some(heading) {
+      fail Mistake.no_total_under(heading)
+    }
+  }
 }
 
 // Replaces each pair of brackets by one piece, from the inside out.

@@ -8,6 +8,7 @@ import ./piece { Piece }
 
 pub type Mistake =
   | unknown_name(Text)
+  | no_total_under(heading: Text)
   | unfinished(sign: Text)
   | bad_number(Text)
   | odd_price(Text)

@@ -13,6 +13,8 @@ pub data Name { text: Text, line: Size, is_doubtful: Bool = false }
 
 pub type Scope {
   pub readonly heading: Text = "",
+  // The headings of the sections that are over, by their first few words.
+  past_headings: Map<Text, Text> = Map(),
   names: Map<Text, Name> = Map(),
   first_words: Set<Text> = Set(),
   longest_name: Size = 0,
@@ -133,10 +135,28 @@ pub fn Scope.measure_of(self, formula: Formula) -> Measure? {
 
 pub fn Scope.begin_section(edit self, heading: Str, line: Size) {
   if @section_total() is some(name) { @define(name) }
+  @past_headings[short_key_of(@heading)] = @heading
+  _ = @past_headings.swap_remove(short_key_of(heading))
   @heading = heading
   @section_start = line + 1
   @subtotal_start = line + 1
   @total_lines.retain((level, _) => level == :grand)
+}
+
+// This is "truck hire" for "1. Truck hire (3 days)".
+fn short_key_of(heading: Str) -> Text {
+  tokens = tokenize(heading)
+  rest = tokens[(tokens.find_where(token => token.kind == :word) else tokens.size)..]
+  key_of(rest[..(rest.find_where(token => token.kind == :sign) else rest.size)])
+}
+
+// The heading of an earlier section, if some tokens end by calling it that.
+pub fn Scope.past_heading_ending(self, tokens: [Token]) -> Text? {
+  for start in max(tokens.size - max_name_words, 0)..tokens.size {
+    if @past_headings.get(key_of(tokens[start..])) is some(heading) { return heading }
+  }
+
+  none
 }
 
 // Once its section is over, the total under "# Packing" is called "Packing total".

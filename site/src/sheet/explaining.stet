@@ -70,6 +70,10 @@ fn problem_trouble(problem: Problem) -> Trouble {
 fn mistake_trouble(mistake: Mistake) -> Trouble {
   match mistake {
     :unknown_name(word) => trouble("unknown name", "Nothing above this line is called “{word}”.")
+    :no_total_under(heading) => trouble(
+      "which total?",
+      "To use that section’s total, give it a line that says “total”, and write “{heading} total” here.",
+    )
     :unfinished(sign) => trouble("unfinished", "Something has to come after the {sign} sign.")
     :bad_number(text) => trouble("odd number", "Can’t read “{text}”. Write numbers like 1,234.50.")
     :odd_price(text) => trouble(
