@@ -116,3 +116,7 @@ test "a total waits while a typed total may repeat sections that have a broken l
   expect ending("# Truck, $120, $80, {rest}") == "$240"
   expect ending("# Truck, $120, $80 +, {rest}") == "waiting"
 }
+
+test "a typed total isn't counted again if one of its lines replaces another" {
+  expect ending("sofa: $800, sofa - $50, $7, tape total: $7, seat total: $750, total") == "$757"
+}
