@@ -120,3 +120,29 @@ test "a total waits while a typed total may repeat sections that have a broken l
 test "a typed total isn't counted again if one of its lines replaces another" {
   expect ending("sofa: $800, sofa - $50, $7, tape total: $7, seat total: $750, total") == "$757"
 }
+
+// Each comes to $750.
+const bills: List<Text> = [
+  "$700, $50",
+  "sofa: $800, sofa - $50",
+  "sofa: $600, sofa + 25%",
+  "sofa: $750, sofa",
+  "sofa: $700, rug: $50, both = sofa + rug",
+  "sofa: $800, coupon: $50, sofa - coupon",
+  "sofa: $500, rug: $100, both = sofa + rug, both + 25%",
+]
+
+test "a total is the same whichever way the lines under its typed totals are worked out" {
+  (rest, due) = each(
+    ("$7, tape total: $7, seat total: $750", "$757"),
+    ("$7, seat total: $750, tape total: $7", "$757"),
+    ("$7, $9, rope total: $9, tape total: $7, seat total: $750", "$766"),
+    ("$7, tape total: $7, seat total: $750, seat total / 2", "$757"),
+    ("$7, tape total: $7, bed total: $800", "$1,557"),
+    ("subtotal, seat total: $750", "$750"),
+    ("subtotal, seat total: $750, seat total + $7", "$757"),
+  )
+  for bill in bills {
+    expect (bill, ending("{bill}, {rest}, total")) == (bill, due)
+  }
+}
