@@ -127,9 +127,10 @@ fn Handmade.as_total_from(self, first_line: Size) -> Contents? {
   if contents.totaled.is_empty() { none } else { contents }
 }
 
-// Several totals in a row can share out the costs above them.
+// Several totals in a row can share out the costs above them. One that has them all to itself is
+// their total over again, so a line that adds to it can be counted in their place.
 fn Handmade.as_rest_of_last_costs(self) -> Contents? {
-  var rest = @amount.size, contents = Contents { form: :reworked }, taken = Set<Size>()
+  var rest = @amount.size, contents = Contents { form: :same }, taken = Set<Size>()
   for line in reverse @section_start..@above.size {
     entry = @entry(line) else continue
     if @is_total(line) and not contents.totaled.is_empty() { break }
@@ -138,9 +139,11 @@ fn Handmade.as_rest_of_last_costs(self) -> Contents? {
     restates = entry.restates_lines_from(@section_start)
     if entry.is_handmade and not (restates and entry.contents.form == :same) {
       rest = rest.plus(entry.quantity.size)
+      contents.form = :reworked
     } else if not restates and not taken.has(line) {
-      rest = rest.plus(entry.quantity.size.negated())
       taken.add_all(entry.discounts_taken)
+      if contents.holds(line) { continue }
+      rest = rest.plus(entry.quantity.size.negated())
       contents.count(line, entry.contents)
     }
   }
