@@ -147,3 +147,8 @@ test "a total is the same whichever way the lines under its typed totals are wor
     expect (bill, ending("{bill}, {rest}, total")) == (bill, due)
   }
 }
+
+test "a total that's written as a sum of names isn't counted again" {
+  lines = "hire: $120, fuel: $80, truck total = hire + fuel, my half: truck total / 2, total"
+  expect ending(lines) == "$200"
+}
