@@ -152,3 +152,32 @@ test "a total that's written as a sum of names isn't counted again" {
   lines = "hire: $120, fuel: $80, truck total = hire + fuel, my half: truck total / 2, total"
   expect ending(lines) == "$200"
 }
+
+test "however a line that's called a total gets its amount, what's made of it isn't a new cost" {
+  (lines, sum) = each(
+    ("$120, $80, truck total: $200", 200),
+    ("hire: $120, $80, truck total = hire + $80", 200),
+    ("hire: $120, fuel: $80, truck total = hire + fuel", 200),
+    ("hire: $120, $5, fuel: $80, truck total: hire and fuel", 205),
+    ("hire: $160, truck total = hire + 25%", 200),
+    ("rate = $40 a day, truck total = rate for 5 days", 200),
+    ("$120, $80, truck total: total", 200),
+  )
+  (use, extra) = each(
+    ("truck total", 0),
+    ("truck total / 2", 0),
+    ("truck total split 3 ways", 0),
+    ("with tax = truck total * 1.08", 0),
+    ("$500 - truck total", 0),
+    ("tip: 10% of truck total", 20),
+  )
+  expect ending("{lines}, {use}, $7, total") == "${sum + extra + 7}"
+}
+
+test "a total that's a sum of names stands for no other line, and can be added to" {
+  start = "coffee: $4, soup: $6, $1, pie: $9, Monday total = coffee + soup"
+  expect ending("{start}, subtotal") == "$20"
+  expect ending("{start}, Monday total + 10%, total") == "$21"
+  expect ending("{start}, Tuesday total = coffee + pie, total") == "$24"
+  expect ending("{start}, day total: $20, total") == "$20"
+}
