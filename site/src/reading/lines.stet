@@ -24,6 +24,8 @@ pub data Line {
   marks: List<Mark> = [],
   // For a total that was worked out by hand, as in "subtotal: $30", the first line that it covers.
   stands_for_lines_from: Size? = none,
+  // Such a total may cover no range, but only what it names, as "truck total = hire + fuel" does.
+  is_total_of_names: Bool = false,
   // For a heading or a total, what it's of.
   subject: Text = "",
 }
@@ -326,12 +328,16 @@ fn note_any_total(
     line.subject = subject_of(caption)
     line.stands_for_lines_from = scope.total(level).first_line
     scope.note_total(level, number)
-  } else if (calls_it("total", caption, scope) or calls_it("subtotal", caption, scope))
-      and gives_own_amount(line) {
+  } else if calls_it("total", caption, scope) or calls_it("subtotal", caption, scope) {
     // A later calculation doesn't mean this line by a bare "total" or "subtotal".
-    line.subject = subject_of(caption)
-    line.stands_for_lines_from = scope.total(reach_of(caption, line.subject)).first_line
-    scope.end_subtotal(number)
+    if line.gives_own_amount() {
+      line.subject = subject_of(caption)
+      line.stands_for_lines_from = scope.total(reach_of(caption, line.subject)).first_line
+      scope.end_subtotal(number)
+    } else {
+      line.stands_for_lines_from = number
+      line.is_total_of_names = true
+    }
   }
 }
 
@@ -348,9 +354,9 @@ fn reach_of(caption: [Token], subject: Str) -> Level {
 }
 
 // What "price + 8%" and "van + fuel" contain is known from their names, whatever they're called.
-fn gives_own_amount(line: Line) -> Bool {
-  :calculation(formula) = line.content else return not line.uses_other_lines()
-  not line.uses_other_lines() or formula is :name(_, _) or adds_written_amount(formula)
+fn Line.gives_own_amount(self) -> Bool {
+  :calculation(formula) = @content else return not @uses_other_lines()
+  not @uses_other_lines() or formula is :name(_, _) or adds_written_amount(formula)
 }
 
 fn adds_written_amount(formula: Formula) -> Bool {

@@ -45,11 +45,14 @@ pub fn handmade_contents(line: Line, answer: Answer, above: [Row], first_line: S
   own = answer.makeup.contents_for(answer.quantity.measure)
   if not own.totaled.is_empty() { return own }
 
+  as_cost = Contents { ..own, totaled: Set.of([above.size]) }
+  if line.is_total_of_names and first_line == above.size { return as_cost }
+
   found = Handmade(line.subject, answer.quantity, above).contents(first_line) catch doubt {
     return contents_in_doubt(doubt, above, first_line)
   }
 
-  found else Contents { ..own, totaled: Set.of([above.size]) }
+  found else as_cost
 }
 
 // What a total stands for turns on this line, which has no answer.

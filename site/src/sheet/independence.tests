@@ -60,6 +60,7 @@ const jottings: List<Text> = [
   "stay total: a week at hotel, 2 * hotel", "plan: book a night at hotel", "plan: a day at rate",
   "again: plan", "2 days, plan, $20 a day", "2 days, again, $20 a day", "plan total $20",
   "total (a night at hotel)", "2 vans, 3 days at rate", "2 days (size at $20 a day)",
+  "hire total / 2", "gas/tolls = $20", "(plan) = $20", "hire with 10% discount",
 ]
 
 type Picks = List<u8> where it.size <= 16
