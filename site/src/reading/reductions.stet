@@ -7,10 +7,20 @@ import ./words
 
 // The word that makes a discount of the amount from `start` to `end`, such as "coupon" or "off".
 pub fn discount_word_beside(tokens: [Token], start: Size, end: Size) -> Text? {
-  before = text_at(tokens, if text_at(tokens, start - 1) == "of" { start - 2 } else { start - 1 })
-  if words.is_discount(before) { return before }
+  before = if text_at(tokens, start - 1) == "of" { start - 2 } else { start - 1 }
+  if words.is_discount(text_at(tokens, before)) {
+    is_aside = [1, 2].any(back => sets_aside(text_at(tokens, before - back)))
+    if not is_aside { return text_at(tokens, before) }
+  }
+
   if text_at(tokens, end) == "off" { return "off" }
-  noun_among(tokens[end..], words.is_discount)
+  noun = try noun_among(tokens[end..], word => words.is_discount(word) or sets_aside(word))
+  if sets_aside(noun) { none } else { noun }
+}
+
+// The 8% isn't the discount in "8% tax after discount".
+fn sets_aside(word: Str) -> Bool {
+  word is "after" | "before" | "without" | "including" | "excluding" | "on" | "no" | "pre" | "post"
 }
 
 // A percentage is taken off. A sum of money could go either way, since a voucher may be a gift that

@@ -50,3 +50,9 @@ test "other things are still added, and so are discounts to each other" {
     ask about the coupon and voucher
     """)
 }
+
+test "a tax is still added if a discount is only mentioned beside it" {
+  aside = each("after", "before", "without", "on", "no", "post") + each(" ", " store ") + "discount"
+  tax = each("10% _", "10% tax _", "tax _ 10%", "$80 _").replace("_", aside)
+  expect last_answer("$800 plus {tax}") == "$880"
+}
