@@ -21,6 +21,17 @@ It's a web page with no server, written in Stet. Stet's pages are experimental, 
     stet prove
     stet release        # writes the site to site/dist
 
+## Open questions
+
+Each of these can show a figure that its writer didn't mean.
+
+1. **Should a typed subtotal that matches its lines work as `subtotal` does?** `sofa $800`, `lamp $200`, `subtotal: $1000`, `discount: $100`, `subtotal - discount` total $1,100, not $900. With `subtotal + 8%` there, the tax is skipped. Changing that would end the rule that what's built on a typed total is skipped with it.
+2. **Should typed totals in a row share out the lines above them, until they come to more?** `$750`, `$7`, `$9`, `rope total: $9`, `tape total: $7`, `seat total: $750` total $773, not $766, because the middle one is taken for a new cost. The other rule would sometimes skip a real cost.
+3. **Should a discount on a line of its own be taken off?** Under `sofa $800`, `$50 off` makes the total $850, as `coupon: $50` does, and `less 10%` is skipped. A coupon above its subtotal is added into it.
+4. **Should a sum of names be a subtotal, even if it isn't called one?** After `both = van + fuel`, `both / 2` is a new cost. And `sofa + 8%` and `sofa + 10%` are both counted, so the sofa is in the total twice.
+5. **Should a total wait for a typed one that's far from its lines?** Under `truck $120`, `Total Wine $30` is a typed total, and is skipped.
+6. **Should these lines break?** `3 nights for 2 people at $90 a night` ignores the nights, and is $180 a night. `hotel ($258), 3 nights` is 3 nights. `$50 CAD + $20 USD` is $70. `68°F - 50°F in celsius` converts the difference as a temperature, and is about -7.78°C, not 10.
+
 ## Totals
 
 - **A total over mixed units adds the money,** and says in the margin how many lines it skipped. Failing that it prefers rates of money, then other units, other rates, plain numbers and percentages. Between two of one rank, such as miles and hours or dollars and euros, it has no answer until you write `total in hours`.
@@ -85,13 +96,13 @@ The proofs begin once a line has been read, with one exception below. Reading, w
 The next three rules are proved of every total that has an answer, going by how each line was really worked out. The code goes by a record in each answer, and that record is proved true.
 
 **A total never counts a subtotal twice, whether the page worked it out or you typed it.**
-- Proved: a total counts only lines of its own range and kind. It never counts a line along with one that's built on a total of it, nor two lines that are built on totals of the same line. A part such as `8% of subtotal` is a new cost, and isn't built on the subtotal in that sense. Nor does it count `price` along with an unnamed `price + 8%`.
+- Proved: a total counts only lines of its own range and kind. It never counts a line along with one that's built on a total of it, nor two lines that are built on totals of the same line. A part such as `8% of subtotal` is a new cost, and isn't built on the subtotal in that sense. Nor does it count `price` along with an unnamed `price + 8%`, though it may count two lines that each add to `price`.
 - Proved: a typed total stands for each ordinary cost of its kind in its range, unless it's built on such a total itself, or an earlier total has its label.
 - Only tested: what else a typed total stands for or repeats, which the proofs take as given, and whether a named line such as `deposit = rent` or `both = van + fuel` is a new cost.
 
 **A total never leaves out a cost, even one that was worked out from a total of some other kind of thing.**
 - Proved: each cost of its kind in its range is counted, or is added whole into a line that's counted, or is a discount that such a line takes away. So `12 * price` and `total / 2` never stand in for their lines.
-- A cost there is any line that's built on no total of that kind, a part of a total such as `8% of subtotal`, or one total with something added or taken off, such as `subtotal + 8%`. That leaves out what's added to a typed total that has lines of its own.
+- A cost there is any line that's built on no total of that kind, a part of a total such as `8% of subtotal`, or one total with something added or taken off, such as `subtotal + 8%`. That leaves out what's added to a typed total that has lines of its own, and any line whose price wasn't read as money.
 - Only tested: choosing the units of a total that doesn't give them, and that a total has an answer whenever it should. Its choice of lines is proved to fail only if two of their records overlap. Totals on generated notes are compared with a plain sum.
 
 **A total never adds back a discount that one of its lines took away.**
@@ -117,7 +128,7 @@ It's also proved that saving or deleting a note leaves the notebook's other note
 - Straight after a number, `'` means feet and `"` inches, curly or straight, unless it closes a quotation or is an apostrophe within a word.
 - A sign such as `*` with an unknown word beside it breaks its line. A word such as "at", "for" or "plus" is ignored if it has nothing to work on. `w/` is "with".
 - `$800 with a 20% discount` is $640, as it is with "20% off". Any other discount that "with", "and" or "plus" would add breaks its line, as in `$800 and $50 off` or `sofa with coupon`. Write "less" to take it off, or `+` to add it.
-- If a line has several unconnected amounts, money wins, so `2 pizzas $30` is $30. Two amounts of money break the line.
+- If a line has several unconnected amounts, money wins, so `2 pizzas $30` is $30. One in brackets is a remark, and never wins over another. Two amounts of money break the line.
 - What follows an `=` after a calculation is your own answer, and is ignored, as in `3 x $40 = $120`. After a description it's the line's amount, as in `gas + tolls = $80` or `box #1 = $5`.
 - A price that runs into a word, such as `$50pp` or `$40-ish`, breaks its line. So does one whose next word may or may not scale it, as in `$5 M&Ms`, `$2 M house` or `$4 dozen`. Write `$5, M&Ms` or `$2M house`.
 - A web address is only a word, and its `//` begins no comment.
@@ -126,7 +137,7 @@ It's also proved that saving or deleting a note leaves the notebook's other note
 - Inside a calculation, `subtotal` and `total` mean the latest such line in the section, if there is one. Later sections can call the total under `# Packing` by the name `Packing total`. That breaks if the section has no total line, or if its heading has more to it, as `# Packing (2 days)` does. A line such as `subtotal: $30` is treated as a subtotal.
 - Enter takes an offered name once you've used the arrows, or after a sign in a line that can't be read without it. Otherwise it begins a new line.
 - A name can have 10 words, a line about 250 amounts, a number about 2,400 digits, and an opened file 100 kB. Powers have to be whole numbers.
-- The whole note is worked out at each key. That took about 25 ms for 115 lines, and 100 ms for 500.
+- The whole note is worked out at each key. That took about 25 ms for 115 lines, and 100 ms for 500. A section with a running `total` after each of a thousand costs takes seconds.
 
 ## The code
 
