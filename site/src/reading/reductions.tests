@@ -56,3 +56,24 @@ test "a tax is still added if a discount is only mentioned beside it" {
   tax = each("10% _", "10% tax _", "tax _ 10%", "$80 _").replace("_", aside)
   expect last_answer("$800 plus {tax}") == "$880"
 }
+
+test "an amount that's only said to be off is negative" {
+  expect_answers("""
+    sofa $800 => $800
+    $50 off => -$50
+    lamp $200 => $200
+    coupon: $20 off => -$20
+    train $30 off peak => $30
+    total => $960
+    """)
+  expect_answers("""
+    sofa: $800 => $800
+    coupon: $50 off => -$50
+    sofa + coupon => $750
+    sofa - coupon => broken
+    less coupon => broken
+    $50 off $800 => $750
+    $800 - $50 off => $750
+    less $50 off => -$50
+    """)
+}
