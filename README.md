@@ -27,7 +27,6 @@ Each of these can show a figure that its writer didn't mean.
 
 1. **Should a typed subtotal that matches its lines work as `subtotal` does?** `sofa $800`, `lamp $200`, `subtotal: $1000`, `discount: $100`, `subtotal - discount` total $1,100, not $900. With `subtotal + 8%` there, the tax is skipped. Changing that would end the rule that what's built on a typed total is skipped with it.
 2. **Should typed totals in a row share out the lines above them, until they come to more?** `$750`, `$7`, `$9`, `rope total: $9`, `tape total: $7`, `seat total: $750` total $773, not $766, because the middle one is taken for a new cost. The other rule would sometimes skip a real cost.
-3. **Should a discount on a line of its own be taken off?** Under `sofa $800`, `$50 off` makes the total $850, as `coupon: $50` does, and `less 10%` is skipped. A coupon above its subtotal is added into it.
 4. **Should a sum of names be a subtotal, even if it isn't called one?** After `both = van + fuel`, `both / 2` is a new cost. And `sofa + 8%` and `sofa + 10%` are both counted, so the sofa is in the total twice.
 5. **Should a total wait for a typed one that's far from its lines?** Under `truck $120`, `Total Wine $30` is a typed total, and is skipped.
 6. **Should these lines break?** `3 nights for 2 people at $90 a night` ignores the nights, and is $180 a night. `hotel ($258), 3 nights` is 3 nights. `$50 CAD + $20 USD` is $70. `68°F - 50°F in celsius` converts the difference as a temperature, and is about -7.78°C, not 10.
@@ -45,6 +44,9 @@ Each of these can show a figure that its writer didn't mean.
   - Any other name stays a cost when it's taken away, since a deposit and its balance make the whole price.
   - So does a discount that nothing above the total takes away. A subtotal straight after `coupon: $50` has that $50 in it, and `subtotal - coupon` only takes it out again. Put the coupon below the subtotal, or write `less coupon`.
   - It also stays a cost if the total skips the line that takes it away, as it does `(subtotal - coupon) / 2`, or `subtotal - coupon` where the subtotal was typed under its own lines. `less coupon` works there too.
+- **`$50 off` is negative.** That's so if a line's only amount is money and a closing "off" comes straight after it, named or not. A line that takes it away by name breaks, so write `sofa + coupon` after `coupon: $50 off`. That goes for a name that only adds such lines too.
+  - With more words after it, as in `train $30 off peak`, the "off" is ignored. So it is after a rate, or beside a second amount, as in `2 pizzas $5 off`.
+  - `coupon: $50` is a cost until it's taken away, and a total skips a percentage on its own line, such as `10% off` or `less 10%`.
 - **"Total" or "subtotal" anywhere before a line's own amount makes it a total written by hand,** as in `truck total: $200` or `total so far $240`. A later total counts the lines above it instead, and says in the margin that it skipped it. After the amount, as in `hotel $258 total`, the word leaves the line a cost. So does one that speaks of another line, as in `tax on the total: $16`.
   - The dash in `truck total - $200` is a minus, as in `subtotal - $20`. Write `truck total: $200` for a total by hand.
   - A total written by hand stands for the lines back to the last total of any kind, whether or not it matches them. A "total" that's of nothing in particular, such as `total so far`, stands for the section. What's built on it, such as `truck total + 8%`, is skipped with it.

@@ -51,8 +51,7 @@ fn multiplies(left: Formula, operator: Operator, right: Formula, scope: Scope) -
     // "$100 at $4 a gallon" divides, and "€50 at 1.10 dollars per euro" converts.
     :at => not (has_money(left, scope) and has_money(right, scope))
     // "20% of" and "half of" only take a part.
-    :of => scope.measure_of(left)?.is_just(:percent) != true
-      and not (left is :amount(factor) and factor.is_share())
+    :of => not scope.is_share(left)
     else => false
   }
 }

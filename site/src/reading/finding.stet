@@ -3,6 +3,7 @@ import ./counts { drops_a_count }
 import ./formula { Formula }
 import ./parser { parse }
 import ./meanings { pieces_of }
+import ./negatives { with_sign_settled }
 import ./piece { Mark, Piece }
 import ./prices { refuse_odd_prices }
 import ./ranges { has_price_range, has_range_in_words, has_split_by_ratio }
@@ -16,7 +17,8 @@ import ./words
 // A formula can nest as deeply as it's long, and this many pieces still fit on a browser's stack.
 const max_pieces = 500
 
-pub data Found { formula: Formula, marks: List<Mark> }
+// It `is_off` if it's negative for being written as "$50 off", or only adds such lines.
+pub data Found { formula: Formula, marks: List<Mark>, is_off: Bool = false }
 
 // This is none if the tokens are only prose.
 pub fn find(tokens: [Token], scope: Scope, is_equation: Bool) -> Found? {
@@ -37,7 +39,7 @@ pub fn find(tokens: [Token], scope: Scope, is_equation: Bool) -> Found? {
   used = try found
   if drops_a_count(used.formula, used.marks, pieces, tokens, scope) { fail Mistake.dropped_count }
   refuse_other_sections(used.marks, tokens, scope)
-  used
+  with_sign_settled(used, pieces, scope)
 }
 
 // Where "Truck total" isn't a name, it would be wrong to give the total of some later section.

@@ -4,7 +4,7 @@ import unicode
 import ../amounts/measure { Measure }
 import ./articles { missing_prices }
 import ./captions { calls_it, subject_of }
-import ./finding { find }
+import ./finding { Found, find }
 import ./formula { Formula, Level }
 import ./meanings { pieces_of }
 import ./piece { Mark }
@@ -28,6 +28,8 @@ pub data Line {
   is_total_of_names: Bool = false,
   // For a heading or a total, what it's of.
   subject: Text = "",
+  // Whether it's negative already, as "$50 off" is.
+  is_off: Bool = false,
 }
 
 // The names that a line after these could use.
@@ -141,6 +143,8 @@ fn read_calculation(text: Str, tokens: [Token], number: Size, edit scope: Scope)
   if not is_doubtful or level_named(label, scope) is not none {
     note_any_total(edit line, label, opening(body, line), number, edit scope)
   }
+
+  if line.is_off { scope.note_off(number) }
 
   if label.last() is some(last) {
     span = label[0].span.through(last.span)
@@ -263,8 +267,8 @@ fn read_question(text: Str, question: [Token], scope: Scope, is_equation: Bool) 
     return Line { text, content: :mistake(mistake), marks: likely_marks(question, scope) }
   }
 
-  calculation = found else return Line { text }
-  Line { text, content: :calculation(calculation.formula), marks: calculation.marks }
+  Found { formula, marks, is_off } = found else return Line { text }
+  Line { text, content: :calculation(formula), marks, is_off }
 }
 
 // A line keeps its colors while it's half typed.

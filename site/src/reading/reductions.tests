@@ -23,9 +23,10 @@ test "however words join a discount to a price, it's taken off, asked about or p
   price = each("$800", "sofa", "2 chairs at $400", "$700 + $100")
   link = each("with", "and", "plus", ", with", "less")
 
-  // Where nothing joins a name to a sum of money, only the money is read.
-  unjoined = if price == "sofa" { "$80" } else { "$800" }
   for reduction in reductions {
+    // Where nothing joins a name to a sum of money, only the money is read.
+    alone = if reduction == "$80 off" { "-$80" } else { "$80" }
+    unjoined = if price == "sofa" { alone } else { "$800" }
     answer = last_answer("{names}\nto pay = {price} {link} {reduction}")
     expect (reduction, answer is "$720" | "broken" or answer == unjoined) == (reduction, true)
   }

@@ -22,6 +22,7 @@ pub type Mistake =
   | count_or_side
   | dropped_count
   | added_discount
+  | already_negative
   | size_times_price(price: Measure, size: Measure)
   | too_long
 

@@ -24,6 +24,8 @@ pub type Scope {
   // The lines that may turn out not to be totals.
   doubtful_totals: Set<Size> = Set(),
   has_doubtful_names: Bool = false,
+  // The lines that are negative for being written as "$50 off".
+  off_lines: Set<Size> = Set(),
   // The units of the answers that the line being read mentions.
   measures: Map<Size, Measure> = Map(),
 }
@@ -98,6 +100,9 @@ pub fn Scope.names_among(self, tokens: [Token]) -> List<Name> {
   found
 }
 
+pub fn Scope.note_off(edit self, line: Size) { @off_lines.add(line) }
+pub fn Scope.is_off(self, line: Size) -> Bool { @off_lines.has(line) }
+
 pub fn Scope.forget_measures(edit self) { @measures.clear() }
 pub fn Scope.note_measure(edit self, line: Size, measure: Measure) { @measures[line] = measure }
 pub fn Scope.measure_of_line(self, line: Size) -> Measure? { @measures.get(line) }
@@ -131,6 +136,12 @@ pub fn Scope.measure_of(self, formula: Formula) -> Measure? {
       }
     }
   }
+}
+
+// Whether multiplying by it takes only a part, as "20%" and "half" do.
+pub fn Scope.is_share(self, factor: Formula) -> Bool {
+  @measure_of(factor)?.is_just(:percent) == true
+    or (factor is :amount(written) and written.is_share())
 }
 
 pub fn Scope.begin_section(edit self, heading: Str, line: Size) {

@@ -114,6 +114,10 @@ fn mistake_trouble(mistake: Mistake) -> Trouble {
       "add or take off?",
       "This would add a discount. Write “less” before it to take it off, or + to add it.",
     )
+    :already_negative => trouble(
+      "already negative",
+      "This takes away an amount that’s already negative, as “$50 off” is. Write + before its name, or let a total count it.",
+    )
     :size_times_price(price, size) => refusal_trouble(:not_a_rate(price, size))
     :too_long => trouble("too long", "This is too much for one line. Split it into several.")
   }

@@ -38,3 +38,5 @@ test "a line with no answer says why" {
   expect detail("a = 1 / 0\na") == "This depends on line 1, which has no answer yet."
   expect detail("€20 at 1.10 dollars per euro") is none
 }
+
+expect detail("coupon: $50 off\nless coupon")?.contains("already negative") == true
