@@ -16,3 +16,60 @@ test "different dollars aren't added" {
     total in CAD => C$50
     """)
 }
+
+table Currency | code: Str | sign: Str {
+  american     | "USD"     | "$"
+  canadian     | "CAD"     | "C$"
+  australian   | "AUD"     | "A$"
+  new_zealand  | "NZD"     | "NZ$"
+  mexican      | "MXN"     | "MX$"
+  euro         | "EUR"     | "€"
+  sterling     | "GBP"     | "£"
+}
+
+// Each is 50 of a currency.
+const ways: List<Text> = [
+  "SIGN50", "50 SIGN", "50 CODE", "CODE 50", "$50 CODE", "$50CODE", "CODE $50", "CODE$50",
+  "50$ CODE", "50 dollars CODE", "fifty dollars CODE", "$0.05k CODE", "5000 cents CODE",
+  "SIGN50 CODE", "CODE SIGN50", "CODE $50 CODE", "CODE $50 dollars", "$25 CODE a day for 2 days",
+  "$25 a day CODE for 2 days", "CODE 25 dollars a day for 2 days",
+]
+
+fn Currency.fifty(self, way: Str) -> Text { way.replace("SIGN", @sign).replace("CODE", @code) }
+
+test "however a currency is written, the margin shows it, and it's added only to its own kind" {
+  currency = Currency.all[each(0..Currency.all.size)]
+  for way in ways {
+    fifty = currency.fifty(way)
+    expect (fifty, last_answer("hotel {fifty}")) == (fifty, "{currency.sign}50")
+
+    for other in Currency.all {
+      due = if other == currency { "{currency.sign}70" } else { "broken" }
+      for note in ["{fifty} + 20 {other.code}", "{fifty}\n{other.sign}20\ntotal"] {
+        expect (note, last_answer(note)) == (note, due)
+      }
+    }
+  }
+}
+
+test "a code is never ignored beside money of another currency" {
+  line = each("€50 CAD", "CAD €50", "C$50 USD", "USD $50 CAD", "50 USD CAD", "CAD fifty dollars")
+  expect last_answer(line) == "broken"
+}
+
+test last_answer {
+  "Plan C $50"          => "$50"
+  "a $50 coupon"        => "$50"
+  "US$50"               => "$50"
+  "CA$50 + c$5"         => "C$55"
+  "AU$50"               => "A$50"
+  "CAD software $50"    => "$50"
+  "$90 CAD 3 nights"    => "C$90"
+  "refund CAD -$50"     => "-C$50"
+  "50 CAD $37"          => "broken"
+  "C$50pp"              => "broken"
+  "$50 in CAD"          => "broken"
+  "$50 CAD off"         => "-C$50"
+  "cad = 2\nCAD $50"    => "C$50"
+  "$2 at $1.35 CAD/USD" => "C$2.70"
+}
