@@ -18,6 +18,10 @@ pub type Base =
   | sterling
   | yen
   | rupees
+  | cad
+  | aud
+  | nzd
+  | mxn
 
 // Units of one kind can stand in for each other. An area is a length to the power 2.
 pub table Kind | base: Base  | power: Int | is_money: Bool {
@@ -37,6 +41,10 @@ pub table Kind | base: Base  | power: Int | is_money: Bool {
   sterling     | :sterling   | 1          | true
   yen          | :yen        | 1          | true
   rupees       | :rupees     | 1          | true
+  cad          | :cad        | 1          | true
+  aud          | :aud        | 1          | true
+  nzd          | :nzd        | 1          | true
+  mxn          | :mxn        | 1          | true
 }
 
 // Each size is exact, and is in meters, grams, seconds, bytes or watt hours. A year is 365 days,
@@ -93,6 +101,10 @@ pub table Unit  | kind: Kind  | size: Str             | one: Str | many: Str | s
   sterling      | :sterling   | "1"                   | "£"      | "£"       | "£ gbp quid"
   yen           | :yen        | "1"                   | "¥"      | "¥"       | "¥ jpy yen"
   rupee         | :rupees     | "1"                   | "₹"      | "₹"       | "₹ inr rupee"
+  cad           | :cad        | "1"                   | "C$"     | "C$"      | "c$ ca$ cad"
+  aud           | :aud        | "1"                   | "A$"     | "A$"      | "a$ au$ aud"
+  nzd           | :nzd        | "1"                   | "NZ$"    | "NZ$"     | "nz$ nzd"
+  mxn           | :mxn        | "1"                   | "MX$"    | "MX$"     | "mx$ mxn"
 }
 
 pub proof fn percent_is_alone_of_its_kind() {

@@ -98,6 +98,7 @@ fn long_name(term: Term) -> Text {
     :foot => "feet"
     :celsius | :fahrenheit => term.unit.one
     :sterling | :yen => term.unit.name
+    :cad | :aud | :nzd | :mxn => term.unit.name.upper_ascii()
     else => "{term.unit.name.replace("_", " ")}s"
   }
 }

@@ -30,7 +30,7 @@ table Currency | code: Str | sign: Str {
 // Each is 50 of a currency.
 const ways: List<Text> = [
   "SIGN50", "50 SIGN", "50 CODE", "CODE 50", "$50 CODE", "$50CODE", "CODE $50", "CODE$50",
-  "50$ CODE", "50 dollars CODE", "fifty dollars CODE", "$0.05k CODE", "5000 cents CODE",
+  "50$ CODE", "50 dollars CODE", "fifty dollars CODE", "$0.05k CODE",
   "SIGN50 CODE", "CODE SIGN50", "CODE $50 CODE", "CODE $50 dollars", "$25 CODE a day for 2 days",
   "$25 a day CODE for 2 days", "CODE 25 dollars a day for 2 days",
 ]
@@ -68,6 +68,8 @@ test last_answer {
   "refund CAD -$50"     => "-C$50"
   "50 CAD $37"          => "broken"
   "C$50pp"              => "broken"
+  "5000 cents CAD"      => "C$50"
+  "5000 cents USD"      => "5,000 cents"
   "$50 in CAD"          => "broken"
   "$50 CAD off"         => "-C$50"
   "cad = 2\nCAD $50"    => "C$50"

@@ -1,5 +1,6 @@
 // Finds the one calculation in a stretch of prose.
 import ./counts { drops_a_count }
+import ./currencies { refuse_stray_codes }
 import ./formula { Formula }
 import ./parser { parse }
 import ./meanings { pieces_of }
@@ -29,6 +30,7 @@ pub fn find(tokens: [Token], scope: Scope, is_equation: Bool) -> Found? {
   }
 
   if pieces.count(piece => piece.meaning != :word) > max_pieces { fail Mistake.too_long }
+  refuse_stray_codes(pieces)
 
   found = find_among(without_brackets(pieces, scope, is_equation), scope, is_equation)
   if found is none and is_equation {

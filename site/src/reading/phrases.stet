@@ -3,6 +3,7 @@ import ../amounts/measure { Measure }
 import ../amounts/number { Number }
 import ../amounts/quantity { Quantity }
 import ../amounts/unit { Unit }
+import ./currencies { code_after, coded, in_currency }
 import ./numerals { read_numeral }
 import ./tokens { Token, text_at }
 import ./words
@@ -20,7 +21,8 @@ pub fn read_amount(tokens: [Token], at: Size, is_name: fn(Size) -> Bool) -> Phra
   if is_a_dozen and is_name(count.next - 1) { return none }
 
   units = if currency is some(unit) {
-    is_repeated = Unit.spelled(text_at(tokens, count.next)) == unit
+    word = text_at(tokens, count.next)
+    is_repeated = (Unit.spelled(word) == unit and coded(word) is none) or word == "dollars"
     Phrase { value: Measure(unit), next: if is_repeated { count.next + 1 } else { count.next } }
   } else if is_preposition(tokens, count.next) {
     Phrase { value: Measure {}, next: count.next }
@@ -28,7 +30,15 @@ pub fn read_amount(tokens: [Token], at: Size, is_name: fn(Size) -> Bool) -> Phra
     read_unit(tokens, count.next) else Phrase { value: Measure {}, next: count.next }
   }
 
-  finish_amount(tokens, count.value, units, is_name)
+  // A code can come before the rest of a rate or after it, as in "$90 a night CAD".
+  if code_after(tokens, at, units.next, units.value) is some(code) {
+    rest = finish_amount(tokens, count.value, Phrase { ..units, next: units.next + 1 }, is_name)
+    return Phrase { ..rest, value: in_currency(rest.value, code) }
+  }
+
+  amount = finish_amount(tokens, count.value, units, is_name)
+  code = code_after(tokens, at, amount.next, amount.value.measure) else return amount
+  Phrase { value: in_currency(amount.value, code), next: amount.next + 1 }
 }
 
 // Reads "a day and a half" or "hour and a quarter", which have no number.

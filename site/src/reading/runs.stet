@@ -12,6 +12,7 @@ pub type Mistake =
   | unfinished(sign: Text)
   | bad_number(Text)
   | odd_price(Text)
+  | two_currencies
   | unmatched_bracket
   | unrelated_amounts
   | price_range

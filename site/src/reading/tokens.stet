@@ -1,5 +1,6 @@
 // Splits a line into words, numbers and signs.
 import unicode
+import ./currencies { dollar_sign_after }
 import ./quotes { with_marks_as_units }
 import ./words
 
@@ -33,11 +34,16 @@ pub fn tokenize(line: Str) -> List<Token> {
   with_marks_as_units(tokens)
 }
 
-// "One way" is a single word, as "one-way" is, so that its "one" is never a number.
+// "One way" is a single word, as "one-way" is, so that its "one" is never a number. "C$" and
+// "CAD $" are each a single sign.
 fn add_token(edit tokens: List<Token>, take token: Token) {
   if token.text == "way" and tokens.last() is some(last) and last.text == "one" {
     span = last.span.through(token.span)
     tokens[tokens.size - 1] = Token { kind: :word, text: "one way", span }
+  } else if token.text == "$" and dollar_sign_after(tokens, token) is some((text, joined)) {
+    span = (tokens.get(tokens.size - joined)?.span else token.span).through(token.span)
+    tokens.truncate(tokens.size - joined)
+    tokens.push(Token { kind: :sign, text, span })
   } else {
     tokens.push(token)
   }

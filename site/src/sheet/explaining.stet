@@ -80,6 +80,10 @@ fn mistake_trouble(mistake: Mistake) -> Trouble {
       "odd price",
       "Can’t read “{text}”. Write the price in full, and put a comma before the words after it.",
     )
+    :two_currencies => trouble(
+      "which currency?",
+      "This gives one amount two currencies. Write it as “C$50”, “$50 CAD” or “50 CAD”.",
+    )
     :unmatched_bracket => trouble("unfinished", "A bracket is missing its partner.")
     :unrelated_amounts => trouble(
       "which amount?",

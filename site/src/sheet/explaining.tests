@@ -40,3 +40,10 @@ test "a line with no answer says why" {
 }
 
 expect detail("coupon: $50 off\nless coupon")?.contains("already negative") == true
+
+test "different dollars are mixed units, and the way out can be typed as it's given" {
+  expect trouble_with(last_row(each("$50 CAD + $20 USD", "C$50 + $20", "$50 AUD + $20 NZD")))?.brief
+    == "mixed units"
+  expect detail("hotel $50 CAD\nlunch $20\ntotal")
+    == "Can’t total CAD with dollars. Say which to count, as in “total in CAD”."
+}
