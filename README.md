@@ -29,7 +29,7 @@ Each of these can show a figure that its writer didn't mean.
 2. **Should typed totals in a row share out the lines above them, until they come to more?** `$750`, `$7`, `$9`, `rope total: $9`, `tape total: $7`, `seat total: $750` total $773, not $766, because the middle one is taken for a new cost. The other rule would sometimes skip a real cost.
 4. **Should a sum of names be a subtotal, even if it isn't called one?** After `both = van + fuel`, `both / 2` is a new cost. And `sofa + 8%` and `sofa + 10%` are both counted, so the sofa is in the total twice.
 5. **Should a total wait for a typed one that's far from its lines?** Under `truck $120`, `Total Wine $30` is a typed total, and is skipped.
-6. **Should these lines break?** `3 nights for 2 people at $90 a night` ignores the nights, and is $180 a night. `hotel ($258), 3 nights` is 3 nights. `68°F - 50°F in celsius` converts the difference as a temperature, and is about -7.78°C, not 10.
+6. **Should these lines break?** `hotel ($258), 3 nights` is 3 nights. `68°F - 50°F in celsius` converts the difference as a temperature, and is about -7.78°C, not 10.
 
 ## Totals
 
@@ -66,6 +66,7 @@ Each of these can show a figure that its writer didn't mean.
 - **A line that multiplies a price breaks if it would ignore a count before that price,** as `2 movers, 4 hours at $35 an hour` would. Write `2 movers x 4 hours at $35 an hour` to multiply, or `2 movers: 4 hours at $120 an hour` to describe. A count here is a number with a plural after it that isn't a unit, such as "two men" or "3 people". Two words may come between them, as in "2 big strong men".
   - A line that multiplies no price still ignores its count, so `2 pizzas $30` is $30. So does one that only takes a part of a price or changes its currency, as `3 people, 20% tip on $45` does.
   - A number with no plural is still ignored, as in `Motel 6, 3 nights at $79 a night` or `crew of 2, 4 hours at $35 an hour`. Plurals are told by their spelling, so `Motel 6 Dallas` looks like a count.
+- **A line that multiplies a price breaks if it's left with a rate, and would ignore an amount of what that rate is per,** as `3 nights for 2 people at $90 a night` would. Write `3 nights x 2 people at $90 a night` to multiply, or `2 people: 3 nights at $90 a night` to describe. The amount can be a name, and any length of time goes with a price for each night. With no such amount, `hotel for 2 people at $90 a night` is $180 a night.
 
 ## The rules, and what's proved
 

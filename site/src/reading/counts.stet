@@ -30,6 +30,10 @@ pub fn drops_a_count(
   false
 }
 
+pub fn multiplies_a_price(formula: Formula, scope: Scope) -> Bool {
+  multiplied_prices(formula, false, scope)?.has(true) == true
+}
+
 // For each operand, from left to right, whether it's a price that gets multiplied. This is none if
 // a name has no answer, since the line then waits for it.
 fn multiplied_prices(formula: Formula, is_multiplied: Bool, scope: Scope) -> List<Bool>? {

@@ -1,6 +1,7 @@
 // Finds the one calculation in a stretch of prose.
 import ./counts { drops_a_count }
 import ./currencies { refuse_stray_codes }
+import ./extents { drops_an_extent }
 import ./formula { Formula }
 import ./parser { parse }
 import ./meanings { pieces_of }
@@ -40,6 +41,7 @@ pub fn find(tokens: [Token], scope: Scope, is_equation: Bool) -> Found? {
 
   used = try found
   if drops_a_count(used.formula, used.marks, pieces, tokens, scope) { fail Mistake.dropped_count }
+  if drops_an_extent(used.formula, used.marks, pieces, scope) { fail Mistake.dropped_extent }
   refuse_other_sections(used.marks, tokens, scope)
   with_sign_settled(used, pieces, scope)
 }

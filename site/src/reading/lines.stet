@@ -4,6 +4,7 @@ import unicode
 import ../amounts/measure { Measure }
 import ./articles { missing_prices }
 import ./captions { calls_it, subject_of }
+import ./extents { rate_left_by }
 import ./finding { Found, find }
 import ./formula { Formula, Level }
 import ./meanings { pieces_of }
@@ -191,11 +192,20 @@ fn other_scopes(line: Line, body: [Token], scope: Scope) -> List<(Scope, Size)> 
     others.push((scope.narrowed_to(body).without(names), first.line))
   }
 
+  // The name in "stay for 2 people at $90 a night" may turn out to be the nights.
+  ignored = line.unanswered_names_ignored(body, scope)
+  if ignored is [first, ..]
+      and line.content is :calculation(formula)
+      and rate_left_by(formula, scope) is some(rate) {
+    for term in rate.terms.filter(term => term.power < 0) {
+      extent = Measure(term.unit, power: -term.power)
+      others.push((scope.narrowed_to(body).supposing(ignored, extent), first))
+    }
+  }
+
   // The brackets in "2 days (size at $20 a day)" pass for a remark until their units are known.
   open = body.find_where(token => token.text == "(") else return others
-  asides = scope.names_among(body[open..])
-    .map(name => name.line)
-    .filter(named => scope.measure_of_line(named) is none and not line.names(named))
+  asides = line.unanswered_names_ignored(body[open..], scope)
   if asides is [first, ..] {
     for measure in stand_ins {
       others.push((scope.narrowed_to(body).supposing(asides, measure), first))
@@ -203,6 +213,12 @@ fn other_scopes(line: Line, body: [Token], scope: Scope) -> List<(Scope, Size)> 
   }
 
   others
+}
+
+fn Line.unanswered_names_ignored(self, tokens: [Token], scope: Scope) -> List<Size> {
+  scope.names_among(tokens)
+    .map(name => name.line)
+    .filter(named => scope.measure_of_line(named) is none and not @names(named))
 }
 
 fn Line.names(self, line: Size) -> Bool {

@@ -22,6 +22,7 @@ pub type Mistake =
   | pack_or_quantity
   | count_or_side
   | dropped_count
+  | dropped_extent
   | added_discount
   | already_negative
   | size_times_price(price: Measure, size: Measure)

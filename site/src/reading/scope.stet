@@ -1,5 +1,7 @@
 // What a line can refer to: the names above it, and the totals of its section.
 import ../amounts/measure { Measure }
+import ../amounts/number { Number }
+import ../amounts/quantity { Quantity }
 import ./formula { Formula, Level, Total }
 import ./phrases { Phrase }
 import ./tokens { Token, text_at, tokenize }
@@ -136,6 +138,26 @@ pub fn Scope.measure_of(self, formula: Formula) -> Measure? {
       }
     }
   }
+}
+
+// The same, even where it takes working out whether an "at" multiplies or divides.
+pub fn Scope.worked_measure_of(self, formula: Formula) -> Measure? {
+  match formula {
+    :changed(inner, change) => @measure_of(:changed(:amount(try @one_of(inner)), change))
+    :operation(first, operator, second) => {
+      (left, right) = (try @one_of(first), try @one_of(second))
+      if operator == :at {
+        return (left.at(right) catch _ { return none }).measure
+      }
+
+      @measure_of(:operation(:amount(left), operator, :amount(right)))
+    }
+    else => @measure_of(formula)
+  }
+}
+
+fn Scope.one_of(self, formula: Formula) -> Quantity? {
+  Quantity { size: Number(1), measure: try @worked_measure_of(formula) }
 }
 
 // Whether multiplying by it takes only a part, as "20%" and "half" do.

@@ -114,6 +114,10 @@ fn mistake_trouble(mistake: Mistake) -> Trouble {
       "each or all?",
       "Is the price for each of them? To multiply, write “2 movers x 4 hours at $35 an hour”. To describe, write “2 movers: 4 hours at $120 an hour”.",
     )
+    :dropped_extent => trouble(
+      "multiply or not?",
+      "This would ignore an amount that the price is for. To multiply, write “3 nights x 2 people at $90 a night”. To describe, write “2 people: 3 nights at $90 a night”.",
+    )
     :added_discount => trouble(
       "add or take off?",
       "This would add a discount. Write “less” before it to take it off, or + to add it.",

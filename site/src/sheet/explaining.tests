@@ -47,3 +47,8 @@ test "different dollars are mixed units, and the way out can be typed as it's gi
   expect detail("hotel $50 CAD\nlunch $20\ntotal")
     == "Can’t total CAD with dollars. Say which to count, as in “total in CAD”."
 }
+
+test "a line that would drop its nights shows how to multiply and how to describe" {
+  way = each("3 nights x 2 people at $90 a night", "2 people: 3 nights at $90 a night")
+  expect detail("3 nights for 2 people at $90 a night")?.contains("“{way}”") == true
+}
