@@ -29,7 +29,7 @@ Each of these can show a figure that its writer didn't mean.
 2. **Should typed totals in a row share out the lines above them, until they come to more?** `$750`, `$7`, `$9`, `rope total: $9`, `tape total: $7`, `seat total: $750` total $773, not $766, because the middle one is taken for a new cost. The other rule would sometimes skip a real cost.
 4. **Should a sum of names be a subtotal, even if it isn't called one?** After `both = van + fuel`, `both / 2` is a new cost. And `sofa + 8%` and `sofa + 10%` are both counted, so the sofa is in the total twice.
 5. **Should a total wait for a typed one that's far from its lines?** Under `truck $120`, `Total Wine $30` is a typed total, and is skipped.
-6. **Should these lines break?** `hotel ($258), 3 nights` is 3 nights. `68°F - 50°F in celsius` converts the difference as a temperature, and is about -7.78°C, not 10.
+6. **Should these lines break?** `hotel ($258), 3 nights` is 3 nights.
 
 ## Totals
 
@@ -123,6 +123,7 @@ It's also proved that saving or deleting a note leaves the notebook's other note
 - Currencies never convert by themselves. Give a rate, as in `€50 at 1.10 dollars per euro`. "Pounds" are a weight, so write `£` or `GBP` for the money.
 - CAD, AUD, NZD and MXN are each a currency of their own, and the margin shows them as `C$`, `A$`, `NZ$` and `MX$`, which you can write too. A code straight before or after an amount gives its currency, as in `CAD $50`, `$50 CAD` or `$50 EUR`. A bare `$` is USD, even beside `(CAD)` or "Canadian". A code that contradicts its amount, as in `€50 CAD`, breaks the line. Between two bare numbers it goes with the second, so `90 CAD 3 nights` needs a comma.
 - A year is 365 days and a month is a twelfth of that. Gallons, cups and tons are American, and a kilobyte is 1,000 bytes.
+- A line that subtracts one temperature from another and converts the result to the other scale breaks, as `68°F - 50°F in celsius` does. Convert each one first. A name is always converted as a temperature, even after `gap = 68°F - 50°F`.
 - Numbers are written like 1,234.50. `3,50` and `1 200` are refused. Dates, times and phone numbers in their usual forms are passed over.
 - Numbers can be in words, as in `twenty-one days`, `a hundred and five dollars`, `two thirds of $1800`, `a quarter of $1800`, `two and a half hours` or `a day and a half`. "And a quarter" is read wherever "and a half" is. Two numbers that don't make one, as in `two fifty dollars`, are refused. "One way" is only words, as "one-way" is.
 - "A dozen" is twelve, and "half a dozen" or "a half dozen" is six. A price such as `$4 a dozen` is for twelve only if its line also counts in dozens, as in `half a dozen eggs at $4 a dozen`. Otherwise it's for each, as `$4 a box` is.

@@ -13,6 +13,7 @@ import ./reductions { with_discounts_taken_off }
 import ./runs { Mistake, runs_in }
 import ./scope { Scope }
 import ./sizes { without_sizes }
+import ./temperatures { converts_a_difference }
 import ./tokens { Token }
 import ./words
 
@@ -42,6 +43,7 @@ pub fn find(tokens: [Token], scope: Scope, is_equation: Bool) -> Found? {
   used = try found
   if drops_a_count(used.formula, used.marks, pieces, tokens, scope) { fail Mistake.dropped_count }
   if drops_an_extent(used.formula, used.marks, pieces, scope) { fail Mistake.dropped_extent }
+  if converts_a_difference(used.formula, scope) { fail Mistake.converted_difference }
   refuse_other_sections(used.marks, tokens, scope)
   with_sign_settled(used, pieces, scope)
 }

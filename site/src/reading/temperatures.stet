@@ -1,1 +1,40 @@
 // A gap of 18°F is one of 10°C, but a temperature of 18°F is below freezing.
+import ../amounts/measure { Measure }
+import ./formula { Formula }
+import ./scope { Scope }
+
+pub fn converts_a_difference(formula: Formula, scope: Scope) -> Bool {
+  match formula {
+    :amount(_) | :name(_, _) | :total(_) => false
+    :changed(inner, change) => converts_a_difference(inner, scope)
+      or (change is :convert(scale)
+        and other_scale(scale) is some(other)
+        and has_difference(inner, other, scope))
+    :operation(left, _, right) =>
+      converts_a_difference(left, scope) or converts_a_difference(right, scope)
+  }
+}
+
+fn other_scale(scale: Measure) -> Measure? {
+  if scale.is_just(:celsius) { return Measure(:fahrenheit) }
+  if scale.is_just(:fahrenheit) { Measure(:celsius) } else { none }
+}
+
+fn has_difference(formula: Formula, scale: Measure, scope: Scope) -> Bool {
+  match formula {
+    :amount(_) | :name(_, _) | :total(_) => false
+    :changed(inner, _) => has_difference(inner, scale, scope)
+    :operation(left, operator, right) => {
+      subtracts = operator is :minus | :off or (operator == :plus and right is :changed(_, :negate))
+      (subtracts and are_temperatures([left, right], scale, scope))
+        or has_difference(left, scale, scope)
+        or has_difference(right, scale, scope)
+    }
+  }
+}
+
+// A total's units aren't known here, but only a temperature can be taken from a temperature.
+fn are_temperatures(sides: [Formula], scale: Measure, scope: Scope) -> Bool {
+  known = sides.filter_map(side => scope.worked_measure_of(side))
+  not known.is_empty() and known.all(measure => measure == scale)
+}

@@ -28,11 +28,12 @@ test "however a difference is written, it isn't turned into the other scale" {
 }
 
 test last_answer {
-  "-40°F in celsius"        => "-40°C"
-  "-50°F + 10°F in celsius" => "-40°C"
-  "50°F + 18°F in celsius"  => "20°C"
-  "100°F - 32% in celsius"  => "20°C"
-  "(100 - 32) F in celsius" => "20°C"
-  "68°F in celsius - 5°C"   => "15°C"
-  "(68°F - 50°F) per hour"  => "18°F/hour"
+  "(68°F in celsius) - (50°F in celsius)" => "10°C"
+  "-40°F in celsius"                      => "-40°C"
+  "-50°F + 10°F in celsius"               => "-40°C"
+  "50°F + 18°F in celsius"                => "20°C"
+  "100°F - 32% in celsius"                => "20°C"
+  "(100 - 32) F in celsius"               => "20°C"
+  "68°F in celsius - 5°C"                 => "15°C"
+  "(68°F - 50°F) per hour"                => "18°F/hour"
 }

@@ -126,6 +126,10 @@ fn mistake_trouble(mistake: Mistake) -> Trouble {
       "already negative",
       "This takes away an amount that’s already negative, as “$50 off” is. Write + before its name, or let a total count it.",
     )
+    :converted_difference => trouble(
+      "can’t convert",
+      "A difference can’t be converted as a temperature. Convert each one first, as in “(68°F in celsius) - (50°F in celsius)”.",
+    )
     :size_times_price(price, size) => refusal_trouble(:not_a_rate(price, size))
     :too_long => trouble("too long", "This is too much for one line. Split it into several.")
   }
