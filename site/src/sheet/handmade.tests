@@ -181,3 +181,12 @@ test "a total that's a sum of names stands for no other line, and can be added t
   expect ending("{start}, Tuesday total = coffee + pie, total") == "$24"
   expect ending("{start}, day total: $20, total") == "$20"
 }
+
+test "a sum of names is a subtotal, even if it isn't called one" {
+  start = "van: $100, fuel: $50, both = van + fuel"
+  expect ending("{start}, both / 2, total") == "$150"
+  expect ending("{start}, my share: both / 2, tip: 10% of both, total") == "$165"
+  expect ending(
+    "van: $100, fuel: $50, boxes: $40, monday = van + fuel, tuesday = van + boxes, total"
+  ) == "$290"
+}
