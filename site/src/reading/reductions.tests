@@ -118,7 +118,7 @@ test "what's already negative is never taken away, which would add it" {
     start = "sofa: $800\n{negative}\n"
     for use in [
       "sofa - IT", "sofa less the IT", "less IT", "-IT", "IT off sofa", "sofa - ($5 + IT)",
-      "sofa - 2 * IT", "sofa - (IT rounded)", "(sofa minus IT) / 2",
+      "sofa - 2 * IT", "less 2 * IT", "-2 x IT", "sofa - (IT rounded)", "(sofa minus IT) / 2",
     ] {
       expect (use, last_answer((start + use).replace("IT", name))) == (use, "broken")
     }

@@ -58,6 +58,7 @@ table Use      | lines: Str                                    | comes_to: Int |
   off          | "CUT off ITEM"                                | 750           | true
   in_a_sum     | "ITEM - ($5 + CUT) + $20"                     | 765           | true
   twice        | "ITEM - 2 * CUT"                              | 700           | true
+  less_twice   | "less 2 * CUT"                                | 700           | true
   rounded      | "ITEM - (CUT rounded) rounded"                | 750           | true
   marked_up    | "net = ITEM - CUT, net + 10%"                 | 825           | true
   paired       | "net = ITEM - CUT, rug: $9, both = net + rug" | 759           | true
@@ -121,6 +122,7 @@ test "every kind of total leaves out the discount, and a typed one is matched wi
 
 test ending {
   "sofa $800, coupon: $50, subtotal, less coupon, total"                                  => "$750"
+  "sofa $800, coupon: $50, less 2 * coupon, total"                                        => "$700"
   "sofa: $800, coupon: $50, sofa - coupon, coupon: $20, total"                            => "$770"
   "$800, coupon: $50, voucher: $20, discounts = coupon + voucher, less discounts, total"  => "$730"
   "$800, lamp: $30, rug: $20, refund = lamp + rug, less refund, total"                    => "$800"
