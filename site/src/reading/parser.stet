@@ -2,6 +2,7 @@
 import ./formula { Formula, Operator }
 import ./piece { Piece }
 import ./scope { Scope }
+import ./words
 
 type Parser { run: [Piece], scope: read Scope, at: Size = 0 }
 
@@ -31,10 +32,22 @@ fn Parser.continued(edit self, take start: Formula, least: Int) -> Formula {
     @at += 1
     right =
       @expression(if operator == :power { operator.precedence } else { operator.precedence + 1 })
-    left = :operation(left, operator, right)
+    left = @joined(left, operator, right)
   }
 
   left
+}
+
+// "Less 2 * coupon" takes two coupons away, where -2 times a coupon would only be a new amount.
+fn Parser.joined(self, take left: Formula, operator: Operator, take right: Formula) -> Formula {
+  if operator is :times | :of | :at
+      and left is :changed(factor, :negate)
+      and right is :name(line, name)
+      and (words.is_discount_name(name) or @scope.is_off(line)) {
+    return :changed(:operation(factor, operator, right), :negate)
+  }
+
+  :operation(left, operator, right)
 }
 
 fn Parser.operand(edit self) -> Formula {
