@@ -190,3 +190,47 @@ test "a sum of names is a subtotal, even if it isn't called one" {
     "van: $100, fuel: $50, boxes: $40, monday = van + fuel, tuesday = van + boxes, total"
   ) == "$290"
 }
+
+test "whatever a sum of names is called, what's built on it comes to the same" {
+  name = each("both", "both total", "the refund", "discounts total")
+  sum = each("van + fuel", "van and fuel", "(van + tolls) + gas", "pair + gas", "base + markup")
+  parts = match sum {
+    "van + fuel" | "van and fuel" => "van: $100, fuel: $50"
+    "base + markup" => "markup: 25%, base: $120"
+    "pair + gas" => "van: $100, tolls: $20, gas: $30, pair = van + tolls"
+    else => "van: $100, tolls: $20, gas: $30"
+  }
+
+  for (use, due) in [
+    ("IT", 150),
+    ("IT / 2", 150),
+    ("2 * IT", 150),
+    ("IT + IT", 150),
+    ("$500 - IT", 150),
+    ("half = IT split 2 ways, half + $5", 150),
+    ("daily = IT / 3 days, daily * 7 days", 150),
+    ("10% of IT", 165),
+    ("IT + 10%", 165),
+    ("all in = IT - $20, all in / 2", 130),
+    ("# Next, IT / 2", 150),
+  ] {
+    note = "{parts}, IT = {sum}, {use}, $7, grand total".replace("IT", name)
+    expect (note, ending(note)) == (note, "${due + 7}")
+  }
+}
+
+test "a sum of discounts is still taken away, whatever it's called" {
+  name = each("discounts", "total discount")
+  start = "sofa: $800, subtotal, coupon: $50, voucher: $20, IT = coupon + voucher"
+  for (use, due) in [
+    ("less IT", "$730"),
+    ("sofa - IT", "$730"),
+    ("IT off sofa", "$730"),
+    ("subtotal - IT", "$730"),
+    ("less 2 * IT", "$660"),
+    ("net = sofa - IT, net + 10%", "$803"),
+    ("less IT, total, total + 10%", "$803"),
+  ] {
+    expect (use, ending("{start}, {use}, total".replace("IT", name))) == (use, due)
+  }
+}
