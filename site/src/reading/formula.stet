@@ -46,6 +46,12 @@ pub fn Formula.names(self, line: Size) -> Bool {
   }
 }
 
+pub fn Formula.is_sum_of_names(self) -> Bool {
+  self is :operation(left, :plus, right)
+    and (left is :name(_, _) or left.is_sum_of_names())
+    and (right is :name(_, _) or right.is_sum_of_names())
+}
+
 pub fn Formula.has_times_sign(self) -> Bool {
   match self {
     :amount(_) | :name(_, _) | :total(_) => false

@@ -27,6 +27,8 @@ pub data Line {
   stands_for_lines_from: Size? = none,
   // Such a total may cover no range, but only what it names, as "truck total = hire + fuel" does.
   is_total_of_names: Bool = false,
+  // "both = van + fuel" is one too, though nothing calls it that.
+  is_called_total: Bool = false,
   // For a heading or a total, what it's of.
   subject: Text = "",
   // Whether it's negative already, as "$50 off" is.
@@ -345,20 +347,29 @@ fn note_any_total(
     line.subject = subject_of(if is_captioned { caption } else { start })
     scope.note_total(total.level, number)
   } else if level_named(if label.is_empty() { start } else { label }, scope) is some(level) {
+    line.is_called_total = true
     line.subject = subject_of(caption)
     line.stands_for_lines_from = scope.total(level).first_line
     scope.note_total(level, number)
   } else if calls_it("total", caption, scope) or calls_it("subtotal", caption, scope) {
+    line.is_called_total = true
+
     // A later calculation doesn't mean this line by a bare "total" or "subtotal".
     if line.gives_own_amount() {
       line.subject = subject_of(caption)
       line.stands_for_lines_from = scope.total(reach_of(caption, line.subject)).first_line
       scope.end_subtotal(number)
     } else {
-      line.stands_for_lines_from = number
-      line.is_total_of_names = true
+      line.make_total_of_names(number)
     }
+  } else if line.content is :calculation(formula) and formula.is_sum_of_names() {
+    line.make_total_of_names(number)
   }
+}
+
+fn Line.make_total_of_names(edit self, number: Size) {
+  @stands_for_lines_from = number
+  @is_total_of_names = true
 }
 
 // The kind of total that some words call their line, if it takes the place of the page's own.

@@ -44,7 +44,7 @@ pub fn Answer.by_name(self, line: Size, is_discount: Bool) -> Answer {
 pub fn Answer.changed(self, change: Change, take quantity: Quantity) -> Answer {
   Answer {
     quantity,
-    makeup: if change == :negate { @makeup.reworked() } else { @makeup },
+    makeup: if change == :negate { @makeup_taken_away() } else { @makeup },
     discounts: if change == :negate { @discounts.negated() } else { @discounts },
     steps: proof_only(:changed(@as_operand(), change)),
   }
@@ -70,11 +70,13 @@ fn makeup_after(operator: Operator, left: Answer, right: Answer) -> Makeup {
   (first, second) = (left.makeup, right.makeup)
   match operator {
     :plus => first.plus(second)
-    :minus => first.plus(second.reworked())
-    :off => second.plus(first.reworked())
+    :minus => first.plus(right.makeup_taken_away())
+    :off => second.plus(left.makeup_taken_away())
     else => first.plus(second).reworked()
   }
 }
+
+fn Answer.makeup_taken_away(self) -> Makeup { @makeup.taken_away(@discounts.added) }
 
 fn is_rate_of(factor: Answer, whole: Answer) -> Bool {
   claim result == (is_share_factor(factor.quantity) and whole.steps.builds_on(none))

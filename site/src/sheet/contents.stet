@@ -106,6 +106,16 @@ pub fn Contents.reworked(self) -> Contents {
   Contents { totaled: @totaled, scaled: @totaled, form: :reworked, doubt: @doubt }
 }
 
+// The contents after it's subtracted. A total of just these discounts is no subtotal of costs, so
+// the line that takes it away is still counted.
+pub fn Contents.taken_away(self, discounts: Set<Size>) -> Contents {
+  claim result.is_reworking_of(self)
+
+  var contents = @reworked()
+  if @totaled.all(line => discounts.has(line)) { contents.form = :extended }
+  contents
+}
+
 pub spec fn Contents.has_counted(self, before: Contents, line: Size, inside: Contents) -> Bool {
   (every held: Size {
     @totaled.has(held) == (before.totaled.has(held) or held == line or inside.totaled.has(held))

@@ -88,6 +88,7 @@ pub spec fn Derivation.totals(self, sort: Sort, line: Size) -> Bool {
 pub spec fn Derivation.replaces(self, line: Size) -> Bool {
   match self {
     :name(named, _, inner) => named == line or inner.replaces(line)
+    :typed_total(_, contents, inner) => contents.holds(line) and inner.replaces(line)
     :changed(inner, change) => change != :negate and inner.derivation.replaces(line)
     :operation(left, operator, right) => (operator is :plus | :minus
         and left.derivation.replaces(line))

@@ -41,6 +41,11 @@ pub fn handmade_contents(line: Line, answer: Answer, above: [Row], first_line: S
   spec sort = answer.quantity.measure.sort()
   claim answer.derivation().builds_on(sort)
     or covers_its_costs(result, sort, line, above, first_line)
+  claim if line.is_total_of_names and first_line == above.size {
+    every named: Size {
+      if answer.derivation().replaces(named) { result.holds(named) }
+    }
+  }
 
   own = answer.makeup.contents_for(answer.quantity.measure)
   if not own.totaled.is_empty() { return own }
@@ -140,7 +145,7 @@ fn Handmade.as_rest_of_last_costs(self) -> Contents? {
     if @above[line].is_total() and not @above[line].line.subject.is_empty() { break }
 
     restates = entry.restates_lines_from(@section_start)
-    if entry.is_handmade and not (restates and entry.contents.form == :same) {
+    if @above[line].line.is_called_total and not (restates and entry.contents.form == :same) {
       rest = rest.plus(entry.quantity.size)
       contents.form = :reworked
     } else if not restates and not taken.has(line) {
@@ -201,7 +206,7 @@ fn Handmade.as_repeat_of_all_sections(self) -> Contents? {
 fn Handmade.equals(self, other: Quantity) -> Bool { @amount.size == other.size }
 
 fn Handmade.is_total(self, line: Size) -> Bool {
-  @above[line].is_total() or @above[line].line.stands_for_lines_from is not none
+  @above[line].is_total() or @above[line].line.is_called_total
 }
 
 // Only the lines that measure what this total does have a bearing on it. Every line is looked at

@@ -214,6 +214,9 @@ test "whatever a sum of names is called, what's built on it comes to the same" {
     ("all in = IT - $20, all in / 2", 130),
     ("# Next, IT / 2", 150),
   ] {
+    // That takes a discount away, which the next test is for.
+    if use == "$500 - IT" and not name.starts_with("both") { continue }
+
     note = "{parts}, IT = {sum}, {use}, $7, grand total".replace("IT", name)
     expect (note, ending(note)) == (note, "${due + 7}")
   }

@@ -100,6 +100,13 @@ pub fn Makeup.reworked(self) -> Makeup {
   @map(contents => contents.reworked())
 }
 
+pub fn Makeup.taken_away(self, discounts: Set<Size>) -> Makeup {
+  claim every sort: Sort { result.has(sort) == @has(sort) }
+  claim every sort: Sort { result.seen_by(sort).is_reworking_of(@seen_by(sort)) }
+
+  @map(contents => contents.taken_away(discounts))
+}
+
 // Changes the contents for every kind of total.
 fn Makeup.map(self, change: fn(Contents) -> Contents) -> Makeup {
   Makeup {

@@ -76,6 +76,9 @@ spec fn Row.follows_from(self, above: [Row]) -> Bool {
     derivation is :typed_total(measure, contents, inner)
       and measure == quantity.measure
       and (inner.builds_on(sort) or covers_its_costs(contents, sort, @line, above, first_line))
+      and (not @line.is_total_of_names or first_line != above.size or every line: Size {
+        if inner.replaces(line) { derivation.replaces(line) }
+      })
       and is_answer_to(Operand { quantity, derivation: inner }, formula, inputs)
   } else if derivation is :second_cost(inner) {
     @line.name is not none
