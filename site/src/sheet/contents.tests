@@ -109,3 +109,7 @@ test "a discount's own line isn't a cost, and a line that adds to a sum of names
   expect ending("flat: $900, parking: $100, rent = flat + parking, deposit = rent + $200, total")
     == "$1,200"
 }
+
+test "a total has no answer if two lines would each take the sofa's place" {
+  expect ending("sofa: $800, sofa + 8%, sofa + 10%, total") == "broken"
+}
