@@ -113,3 +113,46 @@ test "a discount's own line isn't a cost, and a line that adds to a sum of names
 test "a total has no answer if two lines would each take the sofa's place" {
   expect ending("sofa: $800, sofa + 8%, sofa + 10%, total") == "broken"
 }
+
+// Each is counted in the sofa's place. Its N is changed for each use, and it adds `extra` dollars.
+table Variant   | lines: Str                                  | extra: Int | is_sum: Bool {
+  again         | "sofa"                                      | 0          | false
+  converted     | "sofa in dollars"                           | 0          | false
+  taxed         | "sofa + 10%"                                | 80         | false
+  taxed_by_name | "taxN: 10%, sofa + taxN"                    | 80         | false
+  reduced       | "$50 off sofa"                              | -50        | false
+  twice_changed | "dueN = sofa + 10%, dueN + 10%"             | 168        | false
+  subtotaled    | "subtotal, sofa + 10%, subtotal, subtotal + $1" | 81     | false
+  paired        | "rugN: $9, bothN = sofa + rugN"             | 9          | true
+  unnamed_pair  | "rugN: $9, sofa + rugN"                     | 9          | true
+  pair_added_to | "rugN: $9, bothN = sofa + rugN, bothN + $1" | 10         | true
+}
+
+test "a cost is in a total just once, unless two sums of names share it" {
+  (first, second) = (Variant.all[each(0..Variant.all.size)], Variant.all[each(0..Variant.all.size)])
+  (one, other) = (first.lines.replace("N", "1"), second.lines.replace("N", "2"))
+  expect ending("sofa: $800, {one}, total") == "${800 + first.extra}"
+
+  both = "${(1600 + first.extra + second.extra).with_commas()}"
+  expect ending("sofa: $800, {one}, # Next, {other}, grand total")
+    == if first.is_sum and second.is_sum { both } else { "broken" }
+
+  // Neither takes the place of a line that the total doesn't cover.
+  expect ending("sofa: $800, # Next, {one}, {other}, total") == both
+}
+
+test "two lines can share a name that neither is counted in place of" {
+  lines = each(
+    "tax: 10%, sofa: $800, rug: $200, sofa + tax, rug + tax",
+    "coupon: $50, sofa: $900, rug: $300, sofa - coupon, rug - coupon",
+    "rent: $300, deposit = rent, last = rent + $200",
+    "price: $100, 4 * price, 6 * price",
+    "sofa: $1100, 3 miles, far: 2 miles, far + 1 mile, far + 2 miles",
+  )
+  expect ending("{lines}, total") == "$1,100"
+}
+
+test "a line that adds to a subtotal has taken the place of the lines in it" {
+  other = each("sofa + 10%", "both = sofa + rug")
+  expect ending("sofa: $800, rug: $9, subtotal, subtotal + 8%, {other}, total") == "broken"
+}
