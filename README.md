@@ -27,7 +27,6 @@ Each of these can show a figure that its writer didn't mean.
 
 1. **Should a typed subtotal that matches its lines work as `subtotal` does?** `sofa $800`, `lamp $200`, `subtotal: $1000`, `discount: $100`, `subtotal - discount` total $1,100, not $900. With `subtotal + 8%` there, the tax is skipped. Changing that would end the rule that what's built on a typed total is skipped with it.
 2. **Should typed totals in a row share out the lines above them, until they come to more?** `$750`, `$7`, `$9`, `rope total: $9`, `tape total: $7`, `seat total: $750` total $773, not $766, because the middle one is taken for a new cost. The other rule would sometimes skip a real cost.
-4. **Should a sum of names be a subtotal, even if it isn't called one?** `sofa + 8%` and `sofa + 10%` are both counted, so the sofa is in the total twice.
 5. **Should a total wait for a typed one that's far from its lines?** Under `truck $120`, `Total Wine $30` is a typed total, and is skipped.
 6. **Should these lines break?** `hotel ($258), 3 nights` is 3 nights.
 
@@ -40,6 +39,9 @@ Each of these can show a figure that its writer didn't mean.
 - **A line is skipped for being built on a total only if that total measures what's being totaled,** whether you typed it or the page worked it out. So a total of money counts each cost that's built on a total of miles, hours, weight, plain numbers or dollars a month, as if that were any other name. What's built on a total of money stays so through other units and their totals, so after `daily = total / 3 days`, `daily * 7 days` is skipped.
 - **A line that only adds names is a subtotal, whatever it's called.** `both = van + fuel` is counted in place of its lines, and what's built on it is treated as it is with `subtotal`. So `both / 2` is skipped, and `10% of both` is a new cost. A sum of discounts can still be taken away.
 - **Some lines that use a name are new costs.** `12 * price` and `deposit = rent + $200` are counted as well as the lines that they name, so write a unit price as `$3 each` to keep it out of a total. `price + 8%` and an unnamed `rent + $200` are counted in place of the lines that they name.
+- **If two lines would each be counted in the same line's place, the total has no answer, and names both,** as it does under `sofa: $800`, `sofa + 8%` and `sofa + 10%`. A name on a line by itself takes its line's place too, and `subtotal + 8%` takes that of each line in the subtotal.
+  - Two sums of names that share a line are both counted, as `monday = van + fuel` and `tuesday = van + boxes` are. That doesn't go for `sofa + tax` if the tax is a percentage, or for two sums that share a subtotal.
+  - Nothing takes the place of a line that the total doesn't cover, so a later section can use a name as often as it likes.
 - **A line that adds an amount to a sum of names is counted in that sum's place,** as `all in = both + $20` is. So is `deposit = rent + $200` if the rent is itself `flat + parking`, and the margin says that the rent was skipped.
 - **A discount that's taken away isn't added back.** A line is a discount if its name has the word discount, coupon, voucher, rebate or refund, or its plural, in any case. If a total of any kind counts a line that takes one away by its name, with a minus, "less" or "off", it skips the discount's own line and says so in the margin. `less 2 * coupon` takes the coupon away, but `less 10% of coupon` doesn't. Taking away `discounts = coupon + voucher` takes all three.
   - Any other name stays a cost when it's taken away, since a deposit and its balance make the whole price.

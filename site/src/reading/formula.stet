@@ -37,12 +37,12 @@ pub type Formula =
 
 pub type Change = negate | convert(Measure) | round(Round)
 
-pub fn Formula.names(self, line: Size) -> Bool {
+pub fn Formula.named_lines(self) -> List<Size> {
   match self {
-    :amount(_) | :total(_) => false
-    :name(named, _) => named == line
-    :changed(inner, _) => inner.names(line)
-    :operation(left, _, right) => left.names(line) or right.names(line)
+    :amount(_) | :total(_) => []
+    :name(line, _) => [line]
+    :changed(inner, _) => inner.named_lines()
+    :operation(left, _, right) => left.named_lines() + right.named_lines()
   }
 }
 

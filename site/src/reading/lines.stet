@@ -224,7 +224,7 @@ fn Line.unanswered_names_ignored(self, tokens: [Token], scope: Scope) -> List<Si
 }
 
 fn Line.names(self, line: Size) -> Bool {
-  @content is :calculation(formula) and formula.names(line)
+  @content is :calculation(formula) and formula.named_lines().has(line)
 }
 
 fn Line.wait_for(edit self, awaited: Size) {

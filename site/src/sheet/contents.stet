@@ -8,12 +8,14 @@ pub type Form =
   | reworked  // It's some other use of them, such as "total / 3" or "budget - total".
 
 // `totaled` are the lines that came by way of a total, and `named` are those that came by name.
-// `scaled` are the totaled lines that it may not have exactly once, as in "total / 3". If there's a
-// `doubt`, the rest is only a guess until that line has an answer.
+// `scaled` are the totaled lines that it may not have exactly once, as in "total / 3", and `summed`
+// are the named lines that are in a sum of names. If there's a `doubt`, the rest is only a guess
+// until that line has an answer.
 pub data Contents {
   totaled: Set<Size> = Set(),
   scaled: Set<Size> = Set(),
   named: Set<Size> = Set(),
+  summed: Set<Size> = Set(),
   form: Form = :extended,
   doubt: Size? = none,
 }
@@ -55,6 +57,7 @@ pub fn Contents.by_name(self, line: Size) -> Contents {
     totaled: union(@totaled, Set.of([line])),
     scaled: @scaled,
     named: @named,
+    summed: @summed,
     form: if @form == :reworked { :reworked } else { :same },
     doubt: @doubt,
   }
@@ -85,6 +88,7 @@ pub fn Contents.plus(self, other: Contents) -> Contents {
     scaled: if is_doubled { totaled } else { union(@scaled, other.scaled) },
     totaled,
     named: union(@named, other.named),
+    summed: union(@summed, other.summed),
     form: if is_reworked { :reworked } else { :extended },
     doubt: @doubt else other.doubt,
   }
@@ -135,6 +139,7 @@ pub fn Contents.count(edit self, line: Size, inside: Contents) {
   for held in inside.totaled { @totaled.add(held) }
   for held in inside.scaled { @scaled.add(held) }
   for held in inside.named { @named.add(held) }
+  for held in inside.summed { @summed.add(held) }
   @doubt = @doubt else inside.doubt
 }
 

@@ -10,13 +10,14 @@ import ./fair_totals {
   counts_nothing_twice, counts_only_its_own, is_among, is_fair_total, leaves_out_no_cost,
 }
 import ./totals {
-  Input, Mixture, Overlap, Skip, are_in_order, input_at, main_measure, parts_of, tally_of,
+  Input, Mixture, Overlap, Rivalry, Skip, are_in_order, input_at, main_measure, parts_of, tally_of,
 }
 
 pub type Problem =
   | misread(Mistake)
   | refused(Refusal)
   | overlap(Overlap)
+  | rivalry(Rivalry)
   | mixture(Mixture)
   | nothing_to_total
 
@@ -74,6 +75,7 @@ pub fn evaluate(formula: Formula, inputs: [Input], edit trail: Trail) -> Answer 
     match failure {
       Refusal(refusal) => fail Problem.refused(refusal)
       Overlap(overlap) => fail Problem.overlap(overlap)
+      Rivalry(rivalry) => fail Problem.rivalry(rivalry)
       Mixture(mixture) => fail Problem.mixture(mixture)
       Problem(problem) => fail problem
     }

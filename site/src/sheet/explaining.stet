@@ -5,7 +5,7 @@ import ../amounts/writing { measure_name }
 import ../reading/runs { Mistake }
 import ./evaluation { Problem }
 import ./sheet { Row }
-import ./totals { Mixture, Reason, Skip }
+import ./totals { Mixture, Reason, Rivalry, Skip }
 
 // How a line stands to the answer that's being pointed at.
 pub type Part = answer | source | indirect_source | left_out | bystander
@@ -62,6 +62,10 @@ fn problem_trouble(problem: Problem) -> Trouble {
     :overlap(overlap) => trouble(
       "counts twice",
       "Lines {overlap.earlier + 1} and {overlap.later + 1} both include the same subtotal, so they can’t both be counted.",
+    )
+    :rivalry(Rivalry { earlier, later, shared }) => trouble(
+      "counts twice",
+      "Lines {earlier + 1} and {later + 1} would each be counted in place of line {shared + 1}. Put // before the one that you don’t mean.",
     )
     :nothing_to_total => trouble("nothing to add", "There’s nothing above this for it to add up.")
   }

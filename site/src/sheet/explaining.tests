@@ -52,3 +52,7 @@ test "a line that would drop its nights shows how to multiply and how to describ
   way = each("3 nights x 2 people at $90 a night", "2 people: 3 nights at $90 a night")
   expect detail("3 nights for 2 people at $90 a night")?.contains("“{way}”") == true
 }
+
+expect detail("sofa: $800\nsofa + 8%\nsofa + 10%\ntotal")
+    ?.starts_with("Lines 2 and 3 would each be counted in place of line 1.")
+  == true

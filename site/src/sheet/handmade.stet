@@ -3,6 +3,7 @@ import unicode
 import ../amounts/measure { Sort }
 import ../amounts/number { Number }
 import ../amounts/quantity { Quantity }
+import ../reading/formula { Formula }
 import ../reading/lines { Line }
 import ./answer { Answer }
 import ./contents { Contents }
@@ -47,7 +48,11 @@ pub fn handmade_contents(line: Line, answer: Answer, above: [Row], first_line: S
     }
   }
 
-  own = answer.makeup.contents_for(answer.quantity.measure)
+  var own = answer.makeup.contents_for(answer.quantity.measure)
+  if line.content is :calculation(formula) and adds_only_amounts(formula, above) {
+    own.summed = own.named
+  }
+
   if not own.totaled.is_empty() { return own }
 
   as_cost = Contents { ..own, totaled: Set.of([above.size]) }
@@ -58,6 +63,13 @@ pub fn handmade_contents(line: Line, answer: Answer, above: [Row], first_line: S
   }
 
   found else as_cost
+}
+
+// Whether it's a sum of names. "sofa + tax" is another way to write "sofa + 8%".
+fn adds_only_amounts(formula: Formula, above: [Row]) -> Bool {
+  formula.is_sum_of_names() and not formula.named_lines().any(line => {
+    above[line].outcome is :answered(named) and named.quantity.is_percentage()
+  })
 }
 
 // What a total stands for turns on this line, which has no answer.

@@ -160,7 +160,8 @@ test "two sections can use one name without their totals overlapping" {
     Monday total => $5
     Tuesday total => $8
     total => $13
-    grand total => $13
+    // This covers the first line too, and three lines would take its place.
+    grand total => broken
     """)
 }
 

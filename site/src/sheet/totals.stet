@@ -77,6 +77,9 @@ pub data Skip { line: Size, reason: Reason }
 // Two lines build on one subtotal, so no choice between them would be right.
 pub data Overlap { earlier: Size, later: Size }
 
+// Two lines would each be counted in the place of the `shared` one.
+pub data Rivalry { earlier: Size, later: Size, shared: Size }
+
 // A section has two kinds of amount, with nothing to say which the total is of.
 pub data Mixture { first: Measure, second: Measure }
 
@@ -168,7 +171,29 @@ pub fn tally_of(inputs: [Input], first_line: Size, measure: Measure) -> Tally {
   }
 
   prove every at, input in inputs { entries[at].is_for(input, measure) }
-  choose(entries, first_line, measure)
+  tally = choose(entries, first_line, measure)
+  tally.refuse_rivals(entries, measure)
+  tally
+}
+
+// Only two sums of names may share one of a total's own lines.
+fn Tally.refuse_rivals(self, entries: [Entry], measure: Measure) {
+  var holders = Map<Size, List<Size>>()
+  for at, entry in @counted {
+    for line in entry.contents.named.union(entry.contents.totaled) {
+      holders.get_or_insert(line, []).push(at)
+    }
+  }
+
+  for shared in entries {
+    rivals = holders.get(shared.line) else continue
+    if rivals.size < 2 or not measure.belongs_with(shared.quantity.measure) { continue }
+
+    one = rivals.first_where(at => not @counted[at].contents.summed.has(shared.line)) else continue
+    other = if one == rivals[0] { rivals[1] } else { rivals[0] }
+    (first, second) = (@counted[one].line, @counted[other].line)
+    fail Rivalry { earlier: min(first, second), later: max(first, second), shared: shared.line }
+  }
 }
 
 // `entries` are the lines from `first_line` on. They're taken from the bottom up, so that a line
