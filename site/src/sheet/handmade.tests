@@ -237,3 +237,17 @@ test "a sum of discounts is still taken away, whatever it's called" {
     expect (use, ending("{start}, {use}, total".replace("IT", name))) == (use, due)
   }
 }
+
+test "tax and a discount on a typed subtotal are counted, if it matches its lines" {
+  bill = "lamp $200, subtotal: $1000"
+  rest = "discount: $100, after discount: subtotal - discount, tax: 8% of after discount, total"
+  expect ending("sofa $800, {bill}, {rest}") == "$972"
+  expect ending("sofa $850, {bill}, {rest}") == "broken"
+  expect ending("sofa $850, {bill}, total") == "$1,050"
+
+  truck = "# Truck, hire: $120, fuel: $80, {each("truck total: $200", "truck total = hire + fuel")}"
+  uses = "truck total + 8%, truck total / 2, total"
+  expect ending("{truck}, {uses}") == "$216"
+  expect ending("{truck}, {uses}, # Packing, boxes $40, grand total") == "$256"
+  expect ending("hire: $120, fuel: $80, subtotal = hire + fuel, subtotal + 8%, total") == "$216"
+}
