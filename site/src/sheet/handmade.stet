@@ -10,8 +10,9 @@ import ./contents { Contents }
 import ./sheet { Row }
 import ./totals { Entry, Sum }
 
-// Whether it takes in each line of its range that's in its units and isn't built on a total. It
-// needn't if it has the label of an earlier total, since it may be that one over again.
+// Whether it takes in each line of its range that's in its units and isn't built on a total, in
+// such a way that a line which adds to it is a cost. It needn't if it has the label of an earlier
+// total, since it may be that one over again.
 pub spec fn covers_its_costs(
   contents: Contents,
   sort: Sort,
@@ -26,7 +27,9 @@ pub spec fn covers_its_costs(
 
 spec fn covers_costs_from(contents: Contents, sort: Sort, above: [Row], first_line: Size) -> Bool {
   every number in first_line..above.size {
-    if is_plain_cost(above[number], sort) { contents.totaled.has(number) }
+    if is_plain_cost(above[number], sort) {
+      contents.totaled.has(number) and contents.form != :reworked
+    }
   }
 }
 

@@ -251,3 +251,70 @@ test "tax and a discount on a typed subtotal are counted, if it matches its line
   expect ending("{truck}, {uses}, # Packing, boxes $40, grand total") == "$256"
   expect ending("hire: $120, fuel: $80, subtotal = hire + fuel, subtotal + 8%, total") == "$216"
 }
+
+// What's built on IT, and whether that adds to it or takes from it.
+const sequels: List<(Text, Bool)> = [
+  ("IT + 8%", true),
+  ("$5 + IT", true),
+  ("$20 off IT", true),
+  ("IT + 8% rounded", true),
+  ("tax: 8% of IT, due = IT + tax", true),
+  ("rebate: $100, net = IT - rebate, 8% of net", true),
+  ("again = IT, again - 10%", true),
+  ("total with tax = IT + 8%", true),
+  ("# Next, IT + $5", true),
+  ("IT", false),
+  ("8% of IT", false),
+  ("IT / 2", false),
+  ("IT + IT", false),
+  ("$2000 - IT", false),
+  ("(IT + $50) / 2", false),
+  ("# Next, IT, $5", false),
+]
+
+test "a typed total works as the page's own if it matches, and else nothing can be added to it" {
+  heading = each("", "# Seat, ", "$3, # Seat, ")
+  (bill, last) = (bills[each(0..bills.size)], each("total", "grand total"))
+  for (sequel, adds_to_it) in sequels {
+    rest = "{sequel.replace("IT", "seat total")}, tape $7, {last}"
+    due = ending("{heading}{bill}, seat total: subtotal, {rest}")
+    expect due != "broken"
+    expect (rest, ending("{heading}{bill}, seat total: $750, {rest}")) == (rest, due)
+    expect (rest, ending("{heading}{bill}, seat total: $700, {rest}") == "broken")
+      == (rest, adds_to_it)
+  }
+}
+
+test "a total that only adds names stands for just those, under any heading or label" {
+  (heading, label) = each(
+    ("# Van", "truck total"),
+    ("# Truck", "truck total"),
+    ("# Truck", "subtotal"),
+    ("# Truck", "total"),
+  )
+  start = "{heading}, hire: $120, tolls: $10, fuel: $80, {label} = hire + fuel"
+  expect ending("{start}, total") == "$210"
+  expect ending("{start}, {label} + 10%, {label} / 2, total") == "$230"
+}
+
+test "a running total of names isn't counted along with the subtotal in it" {
+  lines = "hire: $120, fuel: $80, subtotal = hire + fuel, box: $40, total = hire + fuel + box"
+  expect ending("{lines}, total") == "$240"
+  expect ending("tolls $10, {lines}, total + $1, total") == "$251"
+}
+
+test "a typed total is never counted in place of lines that it doesn't come to" {
+  lines = each(
+    "$120, $80, van total: $150, # B, van total, $40, subtotal + 10%",
+    "sofa: $800, sofa + 8%, sofa + 10%, subtotal: $1744, subtotal + $5",
+    "$100, subtotal, subtotal + 8%, subtotal + 9%, total: $217, total + $5",
+  )
+  expect ending("{lines}, grand total") == "broken"
+}
+
+test "a typed total isn't compared with the page's totals among its lines" {
+  expect ending("# A, $100, # B, grand total, $5, total: $5, total + $1, grand total") == "$106"
+  expect ending(
+    "# A, $100, total, # B, A total / 2, $5, # C, $1, grand total: $106, grand total + $1, grand total"
+  ) == "$107"
+}
