@@ -25,7 +25,6 @@ It's a web page with no server, written in Stet. Stet's pages are experimental, 
 
 Each of these can show a figure that its writer didn't mean.
 
-1. **Should a typed subtotal that matches its lines work as `subtotal` does?** `sofa $800`, `lamp $200`, `subtotal: $1000`, `discount: $100`, `subtotal - discount` total $1,100, not $900. With `subtotal + 8%` there, the tax is skipped. Changing that would end the rule that what's built on a typed total is skipped with it.
 2. **Should typed totals in a row share out the lines above them, until they come to more?** `$750`, `$7`, `$9`, `rope total: $9`, `tape total: $7`, `seat total: $750` total $773, not $766, because the middle one is taken for a new cost. The other rule would sometimes skip a real cost.
 5. **Should a total wait for a typed one that's far from its lines?** Under `truck $120`, `Total Wine $30` is a typed total, and is skipped.
 6. **Should these lines break?** `hotel ($258), 3 nights` is 3 nights.
@@ -46,14 +45,16 @@ Each of these can show a figure that its writer didn't mean.
 - **A discount that's taken away isn't added back.** A line is a discount if its name has the word discount, coupon, voucher, rebate or refund, or its plural, in any case. If a total of any kind counts a line that takes one away by its name, with a minus, "less" or "off", it skips the discount's own line and says so in the margin. `less 2 * coupon` takes the coupon away, but `less 10% of coupon` doesn't. Taking away `discounts = coupon + voucher` takes all three.
   - Any other name stays a cost when it's taken away, since a deposit and its balance make the whole price.
   - So does a discount that nothing above the total takes away. A subtotal straight after `coupon: $50` has that $50 in it, and `subtotal - coupon` only takes it out again. Put the coupon below the subtotal, or write `less coupon`.
-  - It also stays a cost if the total skips the line that takes it away, as it does `(subtotal - coupon) / 2`, or `subtotal - coupon` where the subtotal was typed under its own lines. `less coupon` works there too.
+  - It also stays a cost if the total skips the line that takes it away, as it does `(subtotal - coupon) / 2`.
 - **`$50 off` is negative.** That's so if a line's only amount is money and a closing "off" comes straight after it, named or not. A line that takes it away by name breaks, so write `sofa + coupon` after `coupon: $50 off`. That goes for a name that only adds such lines too.
   - With more words after it, as in `train $30 off peak`, the "off" is ignored. So it is after a rate, or beside a second amount, as in `2 pizzas $5 off`.
   - `coupon: $50` is a cost until it's taken away, and a total skips a percentage on its own line, such as `10% off` or `less 10%`.
 - **"Total" or "subtotal" anywhere before a line's own amount makes it a total written by hand,** as in `truck total: $200` or `total so far $240`. A later total counts the lines above it instead, and says in the margin that it skipped it. After the amount, as in `hotel $258 total`, the word leaves the line a cost. So does one that speaks of another line, as in `tax on the total: $16`.
   - The dash in `truck total - $200` is a minus, as in `subtotal - $20`. Write `truck total: $200` for a total by hand.
-  - A total written by hand stands for the lines back to the last total of any kind, whether or not it matches them. A "total" that's of nothing in particular, such as `total so far`, stands for the section. What's built on it, such as `truck total + 8%`, is skipped with it.
-  - One that's made of names, such as `truck total = hire + fuel`, stands for just the lines that it adds, and is counted in their place. What's built on it is treated as it is with `subtotal`.
+  - A total written by hand stands for the lines back to the last total of any kind, whether or not it matches them. A "total" that's of nothing in particular, such as `total so far`, stands for the section.
+  - **If it comes to exactly its lines, what's built on it is treated as it is with `subtotal`,** under any heading. So `truck total + 8%` is counted in their place, and `truck total / 2` is skipped.
+  - **If it doesn't, a total that covers a line which adds to it or takes from it has no answer, and gives both figures.** Otherwise a total counts its lines, whatever it says, and nothing that's built on it takes their place.
+  - One that's made of names, such as `truck total = hire + fuel`, stands for just the lines that it adds, and is counted in their place. What's built on it is treated as it is with `subtotal`. One that's called `subtotal` or `total`, or `truck total` under `# Truck`, is skipped and its lines are counted. It's compared with all the lines that it stands under, unless it only adds names.
   - With no lines of its own it's a cost, unless it repeats something: a total in its section with the same label and amount, an earlier section by its heading and amount, the last total, the section so far, all of several sections, or what's left of the last costs. Two with different labels are never one just because their amounts match. A bare `subtotal:` has no label to differ by.
   - Of three or more typed totals in a row that share out the lines above them, the middle ones are taken for new costs. Put each total under its own lines.
 

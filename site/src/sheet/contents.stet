@@ -1,11 +1,16 @@
 // Tracks which earlier lines an amount already contains, so that a total doesn't count them again.
 // One record is for totals of one kind, such as those of miles, and knows of no others.
+import ../amounts/quantity { Quantity }
 
 // How an amount stands to the totals that it came from.
 pub type Form =
   | same      // It's one of them over again, perhaps in other units.
   | extended  // It adds to them, as "subtotal + 8%" does, and can be counted in their place.
   | reworked  // It's some other use of them, such as "total / 3" or "budget - total".
+
+// The total that's typed on this line isn't what's `due` from its lines. That's none while it's in
+// doubt. It `is_added_to` by an amount that adds to it or takes from it.
+pub data Mismatch { line: Size, typed: Quantity, due: Quantity?, is_added_to: Bool = false }
 
 // `totaled` are the lines that came by way of a total, and `named` are those that came by name.
 // `scaled` are the totaled lines that it may not have exactly once, as in "total / 3", and `summed`
@@ -18,6 +23,7 @@ pub data Contents {
   summed: Set<Size> = Set(),
   form: Form = :extended,
   doubt: Size? = none,
+  mismatch: Mismatch? = none,
 }
 
 pub fn Contents.holds(self, line: Size) -> Bool { @totaled.has(line) or @named.has(line) }
@@ -60,6 +66,7 @@ pub fn Contents.by_name(self, line: Size) -> Contents {
     summed: @summed,
     form: if @form == :reworked { :reworked } else { :same },
     doubt: @doubt,
+    mismatch: @mismatch.map(own => Mismatch { ..own, is_added_to: false }),
   }
 }
 
@@ -91,7 +98,29 @@ pub fn Contents.plus(self, other: Contents) -> Contents {
     summed: union(@summed, other.summed),
     form: if is_reworked { :reworked } else { :extended },
     doubt: @doubt else other.doubt,
+    mismatch: @mismatch_after_adding(other, is_doubled),
   }
+}
+
+// Nothing new is added by a total of the same lines, as in "truck total + packing total".
+fn Contents.mismatch_after_adding(self, other: Contents, is_doubled: Bool) -> Mismatch? {
+  mismatch = try (@mismatch_added_to() else other.mismatch else @mismatch)
+  Mismatch {
+    ..mismatch,
+    is_added_to: mismatch.is_added_to or not is_doubled or mismatch.due is none,
+  }
+}
+
+pub fn Contents.mismatch_added_to(self) -> Mismatch? {
+  if @mismatch?.is_added_to == true { @mismatch } else { none }
+}
+
+// Whether it's a total over again, and can be trusted to be.
+pub fn Contents.is_repeat(self) -> Bool { @form == :same and @mismatch is none }
+
+// The contents of a typed total that stands for these lines, but can never take their place.
+pub fn Contents.mismatched(self, mismatch: Mismatch?) -> Contents {
+  Contents { ..self, scaled: @totaled, mismatch }
 }
 
 pub spec fn Contents.is_reworking_of(self, inside: Contents) -> Bool {

@@ -10,7 +10,8 @@ import ./fair_totals {
   counts_nothing_twice, counts_only_its_own, is_among, is_fair_total, leaves_out_no_cost,
 }
 import ./totals {
-  Input, Mixture, Overlap, Rivalry, Skip, are_in_order, input_at, main_measure, parts_of, tally_of,
+  Dispute, Input, Mixture, Overlap, Rivalry, Skip, are_in_order, input_at, main_measure, parts_of,
+  tally_of,
 }
 
 pub type Problem =
@@ -18,6 +19,7 @@ pub type Problem =
   | refused(Refusal)
   | overlap(Overlap)
   | rivalry(Rivalry)
+  | dispute(Dispute)
   | mixture(Mixture)
   | nothing_to_total
 
@@ -76,6 +78,7 @@ pub fn evaluate(formula: Formula, inputs: [Input], edit trail: Trail) -> Answer 
       Refusal(refusal) => fail Problem.refused(refusal)
       Overlap(overlap) => fail Problem.overlap(overlap)
       Rivalry(rivalry) => fail Problem.rivalry(rivalry)
+      Dispute(dispute) => fail Problem.dispute(dispute)
       Mixture(mixture) => fail Problem.mixture(mixture)
       Problem(problem) => fail problem
     }

@@ -1,11 +1,11 @@
 // Says where an answer came from, or why a line has none.
 import ../amounts/measure { Measure }
 import ../amounts/quantity { Refusal }
-import ../amounts/writing { measure_name }
+import ../amounts/writing { amount_text, measure_name }
 import ../reading/runs { Mistake }
 import ./evaluation { Problem }
 import ./sheet { Row }
-import ./totals { Mixture, Reason, Rivalry, Skip }
+import ./totals { Dispute, Mixture, Reason, Rivalry, Skip }
 
 // How a line stands to the answer that's being pointed at.
 pub type Part = answer | source | indirect_source | left_out | bystander
@@ -67,6 +67,13 @@ fn problem_trouble(problem: Problem) -> Trouble {
       "counts twice",
       "Lines {earlier + 1} and {later + 1} would each be counted in place of line {shared + 1}. Put // before the one that you don’t mean.",
     )
+    :dispute(Dispute { line, mismatch }) => {
+      due = mismatch.due else panic("a total waits for a typed one that's in doubt")
+      trouble(
+        "totals differ",
+        "Line {line + 1} builds on line {mismatch.line + 1}, which says {amount_text(mismatch.typed)}, but its lines come to {amount_text(due)}.",
+      )
+    }
     :nothing_to_total => trouble("nothing to add", "There’s nothing above this for it to add up.")
   }
 }

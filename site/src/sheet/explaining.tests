@@ -56,3 +56,6 @@ test "a line that would drop its nights shows how to multiply and how to describ
 expect detail("sofa: $800\nsofa + 8%\nsofa + 10%\ntotal")
     ?.starts_with("Lines 2 and 3 would each be counted in place of line 1.")
   == true
+
+expect detail("sofa $850\nlamp $200\nsubtotal: $1000\nsubtotal + 8%\ntotal")
+  == "Line 4 builds on line 3, which says $1,000, but its lines come to $1,050."

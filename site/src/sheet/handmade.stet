@@ -6,13 +6,13 @@ import ../amounts/quantity { Quantity }
 import ../reading/formula { Formula }
 import ../reading/lines { Line }
 import ./answer { Answer }
-import ./contents { Contents }
+import ./contents { Contents, Mismatch }
 import ./sheet { Row }
-import ./totals { Entry, Sum }
+import ./totals { Entry, Sum, sum_of }
 
 // Whether it takes in each line of its range that's in its units and isn't built on a total, in
 // such a way that a line which adds to it is a cost. It needn't if it has the label of an earlier
-// total, since it may be that one over again.
+// total, since it may be that one over again, or if it names the lines that it adds.
 pub spec fn covers_its_costs(
   contents: Contents,
   sort: Sort,
@@ -22,7 +22,9 @@ pub spec fn covers_its_costs(
 ) -> Bool {
   (not line.subject.is_empty() and any row in above {
     row.line.subject == line.subject and row.outcome is :answered(_)
-  }) or covers_costs_from(contents, sort, above, first_line)
+  })
+    or (line.content is :calculation(formula) and formula.is_sum_of_names())
+    or covers_costs_from(contents, sort, above, first_line)
 }
 
 spec fn covers_costs_from(contents: Contents, sort: Sort, above: [Row], first_line: Size) -> Bool {
@@ -52,20 +54,29 @@ pub fn handmade_contents(line: Line, answer: Answer, above: [Row], first_line: S
   }
 
   var own = answer.makeup.contents_for(answer.quantity.measure)
-  if line.content is :calculation(formula) and adds_only_amounts(formula, above) {
-    own.summed = own.named
-  }
-
+  is_sum = line.content is :calculation(formula) and adds_only_amounts(formula, above)
+  if is_sum { own.summed = own.named }
   if not own.totaled.is_empty() { return own }
 
   as_cost = Contents { ..own, totaled: Set.of([above.size]) }
   if line.is_total_of_names and first_line == above.size { return as_cost }
 
-  found = Handmade(line.subject, answer.quantity, above).contents(first_line) catch doubt {
-    return contents_in_doubt(doubt, above, first_line)
+  handmade = Handmade(line.subject, answer.quantity, above)
+  found = handmade.contents_in_section(first_line) catch doubt {
+    mismatch = handmade.mismatch(none)
+    return Contents { ..contents_in_doubt(doubt, above, first_line), mismatch }
   }
 
-  found else as_cost
+  // "subtotal = hire + fuel" needn't be of every line above it.
+  if is_sum and found?.mismatch is not none { return Contents { totaled: own.named, form: :same } }
+
+  // Other sections are tried last, so that a broken line there matters as seldom as it can.
+  (found
+      else handmade.as_repeat_of_section()
+      else handmade.as_repeat_of_all_sections()
+      else as_cost) catch doubt {
+    contents_in_doubt(doubt, above, first_line)
+  }
 }
 
 // Whether it's a sum of names. "sofa + tax" is another way to write "sofa + 8%".
@@ -101,14 +112,14 @@ fn Handmade.new(subject: Str, amount: Quantity, above: [Row]) -> Handmade {
   Handmade { subject, amount, above, section_start: heading.map(line => line + 1) else 0 }
 }
 
-// Other sections are tried last, so that a broken line there matters as seldom as it can.
-fn Handmade.contents(self, first_line: Size) -> Contents? {
-  @as_repeat_by_subject()
-    else @as_total_from(first_line)
-    else @as_rest_of_last_costs()
-    else @as_repeat_by_amount()
-    else @as_repeat_of_section()
-    else @as_repeat_of_all_sections()
+fn Handmade.contents_in_section(self, first_line: Size) -> Contents? {
+  repeat = @as_repeat_by_subject()
+  if repeat is some(same) and same.mismatch is none { return repeat }
+
+  // An earlier total that didn't match isn't held against one that does.
+  own = @as_total_from(first_line)
+  if own?.is_repeat() == true { return own }
+  repeat else own else @as_rest_of_last_costs() else @as_repeat_by_amount()
 }
 
 fn Handmade.as_repeat_by_subject(self) -> Contents? {
@@ -137,41 +148,73 @@ fn Handmade.as_total_from(self, first_line: Size) -> Contents? {
     covers_costs_from(result else Contents {}, sort, @above, first_line)
   }
 
-  var contents = Contents { form: :reworked }
+  var contents = Contents { form: :same }, parts = List<Entry>()
   for line in first_line..@above.size {
     invariant every done in first_line..line {
-      if is_plain_cost(@above[done], sort) { contents.totaled.has(done) }
+      if is_plain_cost(@above[done], sort) {
+        contents.totaled.has(done)
+          and any part in parts { part.line == done and part.contents.form == :extended }
+      }
     }
 
+    invariant contents.form == :same and every part in parts { part.line < line }
+
     part = @entry(line) else continue
-    if not part.restates_lines_from(@section_start) { contents.count(part.line, part.contents) }
+    if part.restates_lines_from(@section_start) { continue }
+    contents.count(part.line, part.contents)
+    parts.push(part)
   }
 
-  if contents.totaled.is_empty() { none } else { contents }
+  if parts.is_empty() { return none }
+
+  // A grand total of earlier sections is one of its lines only if it has no others.
+  if parts.any(part => not @above[part.line].is_total()) {
+    parts.retain(part => part.contents.form == :extended or not @above[part.line].is_total())
+  }
+
+  due = sum_of(parts, first_line, @amount.measure) else return contents.mismatched(none)
+  if not @equals(due.quantity) { return contents.mismatched(@mismatch(due.quantity)) }
+
+  // It has the discounts that its lines took away, and the lines that others replaced, too.
+  var matched = Contents { ..due.contents, form: :same }
+  for part in parts {
+    if part.contents.form == :extended { matched.totaled.add(part.line) }
+  }
+
+  matched
 }
 
 // Several totals in a row can share out the costs above them. One that has them all to itself is
 // their total over again, so a line that adds to it can be counted in their place.
 fn Handmade.as_rest_of_last_costs(self) -> Contents? {
-  var rest = @amount.size, contents = Contents { form: :same }, taken = Set<Size>()
+  var typed = @amount.size, due = Number(0), is_shared = false
+  var contents = Contents { form: :same }, taken = Set<Size>()
   for line in reverse @section_start..@above.size {
     entry = @entry(line) else continue
     if @is_total(line) and not contents.totaled.is_empty() { break }
     if @above[line].is_total() and not @above[line].line.subject.is_empty() { break }
 
-    restates = entry.restates_lines_from(@section_start)
-    if @above[line].line.is_called_total and not (restates and entry.contents.form == :same) {
-      rest = rest.plus(entry.quantity.size)
-      contents.form = :reworked
-    } else if not restates and not taken.has(line) {
+    if @above[line].line.is_called_total and not @only_repeats(entry) {
+      typed = typed.plus(entry.quantity.size)
+      is_shared = true
+    } else if not entry.restates_lines_from(@section_start) and not taken.has(line) {
       taken.add_all(entry.discounts_taken)
       if contents.holds(line) { continue }
-      rest = rest.plus(entry.quantity.size.negated())
+      due = due.plus(entry.quantity.size)
       contents.count(line, entry.contents)
     }
   }
 
-  if rest.to_int() == 0 and not contents.totaled.is_empty() { contents } else { none }
+  if typed != due or contents.totaled.is_empty() { return none }
+  if not is_shared { return contents }
+  contents.mismatched(@mismatch(Quantity { size: due, measure: @amount.measure }))
+}
+
+// Whether a typed total has no lines of its own, and is some total of this section over again.
+fn Handmade.only_repeats(self, total: Entry) -> Bool {
+  total.contents.is_repeat()
+    and total.restates_lines_from(@section_start)
+    and not total.restates_lines_from(@above[total.line].line.stands_for_lines_from else total.line)
 }
 
 // It matches the last total, or the section so far, and no total of something else explains that.
@@ -219,6 +262,10 @@ fn Handmade.as_repeat_of_all_sections(self) -> Contents? {
 }
 
 fn Handmade.equals(self, other: Quantity) -> Bool { @amount.size == other.size }
+
+fn Handmade.mismatch(self, take due: Quantity?) -> Mismatch {
+  Mismatch { line: @above.size, typed: @amount, due }
+}
 
 fn Handmade.is_total(self, line: Size) -> Bool {
   @above[line].is_total() or @above[line].line.is_called_total

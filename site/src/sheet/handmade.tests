@@ -318,3 +318,12 @@ test "a typed total isn't compared with the page's totals among its lines" {
     "# A, $100, total, # B, A total / 2, $5, # C, $1, grand total: $106, grand total + $1, grand total"
   ) == "$107"
 }
+
+test "a total that matches its lines can be added to, though an earlier one like it didn't" {
+  lines = "# Truck, $120, truck total: $200, $80, truck total: $200, truck total + 8%, total"
+  expect ending(lines) == "$216"
+}
+
+test "a typed total that matches its lines doesn't make the next one a repeat of them" {
+  expect ending("$120, $80, truck total: $200, packing total: $200, total") == "$400"
+}

@@ -32,12 +32,19 @@ test "a line waits if it can't be told whether one above is a total, or gives a 
   expect ending(lines.replace("?", slip)) == "waiting"
 }
 
+test "a total waits if it covers a line that adds to a typed one which may not match" {
+  lines = "# Truck; $120; $80?; truck total: $250; # Next; truck total + $5; total"
+  expect ending(lines.replace("?", "")) == "broken"
+  expect ending(lines.replace("?", " +")) == "waiting"
+}
+
 test "a total that a broken line elsewhere can't change keeps its answer" {
   start = "# Truck; $200; # Packing; $40; # Food; $9 +; # Rest"
   for (lines, due) in [
     ("Truck total: $200; Packing total: $40; total", "$240"),
     ("see the quote; movers total: $300; $5; total", "$305"),
     ("$120; $80; van total: $200; $7; tape total: $7; total", "$207"),
+    ("movers total: $300; # Summary; movers total + $5; total", "$305"),
     ("van total: $200 +; $7; subtotal", "$7"),
     ("$100; subtotal; subtotal + 8% +; 10% of subtotal", "$10"),
     ("rate: $40 a day +; van: a week at rate; # More; van $50 (3 at rate); total", "$50"),
@@ -61,6 +68,8 @@ const jottings: List<Text> = [
   "again: plan", "2 days, plan, $20 a day", "2 days, again, $20 a day", "plan total $20",
   "total (a night at hotel)", "2 vans, 3 days at rate", "2 days (size at $20 a day)",
   "hire total / 2", "gas/tolls = $20", "(plan) = $20", "hire with 10% discount",
+  "Truck total + $20", "both = hire + hotel", "both + 10%", "subtotal = hire + hotel", "$20 off",
+  "coupon: $20 off", "size, 2 vans at rate",
 ]
 
 type Picks = List<u8> where it.size <= 16

@@ -4,7 +4,7 @@ import ../amounts/number { Number }
 import ../amounts/quantity { Quantity }
 import ../reading/formula { Total }
 import ./answer { Answer }
-import ./contents { Contents }
+import ./contents { Contents, Mismatch }
 import ./derivation { Derivation, Part }
 import ./fair_totals {
   adds_back_no_discount, are_apart, counts_nothing_twice, exact_sum, leaves_out_no_cost,
@@ -79,6 +79,9 @@ pub data Overlap { earlier: Size, later: Size }
 
 // Two lines would each be counted in the place of the `shared` one.
 pub data Rivalry { earlier: Size, later: Size, shared: Size }
+
+// This line adds to a typed total that doesn't match its lines, or takes from it.
+pub data Dispute { line: Size, mismatch: Mismatch }
 
 // A section has two kinds of amount, with nothing to say which the total is of.
 pub data Mixture { first: Measure, second: Measure }
@@ -171,9 +174,33 @@ pub fn tally_of(inputs: [Input], first_line: Size, measure: Measure) -> Tally {
   }
 
   prove every at, input in inputs { entries[at].is_for(input, measure) }
+  refuse_mismatches(entries, measure)
   tally = choose(entries, first_line, measure)
   tally.refuse_rivals(entries, measure)
   tally
+}
+
+// What a total would make of some lines, if it had an answer.
+pub fn sum_of(entries: [Entry], first_line: Size, measure: Measure) -> Sum? {
+  proved require every later in 0..entries.size {
+    every earlier in 0..later { entries[earlier].line < entries[later].line }
+  }
+
+  {
+    tally = choose(entries, first_line, measure)
+    tally.refuse_rivals(entries, measure)
+    tally.sum(measure)
+  } catch _ {
+    none
+  }
+}
+
+// There's no telling whether a line that adds to a typed total means its figure or its lines.
+fn refuse_mismatches(entries: [Entry], measure: Measure) {
+  for entry in entries {
+    mismatch = entry.contents.mismatch_added_to() else continue
+    if measure.belongs_with(entry.quantity.measure) { fail Dispute { line: entry.line, mismatch } }
+  }
 }
 
 // Only two sums of names may share one of a total's own lines.
@@ -252,7 +279,7 @@ fn choose(entries: [Entry], first_line: Size, measure: Measure) -> Tally {
     }
 
     if entry.restates_lines_from(first_line) {
-      tally.skip(entry, if entry.contents.form == :same { :repeat } else { :reworked })
+      tally.skip(entry, if entry.contents.is_repeat() { :repeat } else { :reworked })
     } else if not measure.belongs_with(entry.quantity.measure) {
       tally.skip(entry, :unlike)
     } else if taken.has(entry.line) {
@@ -300,7 +327,7 @@ fn Entry.covers(self, earlier: Entry) -> Reason? {
   if @contents.totals_whole(earlier.line) { return :repeat }
   if @contents.named.has(earlier.line) { return :inside(@line) }
 
-  is_part = earlier.contents.form == :same
+  is_part = earlier.contents.is_repeat()
     and @contents.form != :reworked
     and earlier.contents.totaled.all(line => @contents.totaled.has(line))
     and not @contents.scaled.any(line => earlier.contents.totals_whole(line))
@@ -333,11 +360,12 @@ pub fn doubt_about(total: Total, inputs: [Input]) -> Size? {
     for measure in input.answer.makeup.measures_in_doubt() {
       if not may_count(total, measure, covered) { continue }
 
-      // With nothing in range that it could repeat, a line is counted whatever it stands for.
+      // With nothing in range that it could repeat, a line is counted whatever it stands for,
+      // unless it adds to a typed total that may not match.
       contents = input.answer.makeup.contents_for(measure)
       may_repeat = contents.totaled.any(line => first_line <= line < input.line)
         or covered.count(other => other.answer.makeup.is_built_on_total_of(measure)) > 1
-      if may_repeat { return contents.doubt }
+      if may_repeat or contents.mismatch_added_to() is not none { return contents.doubt }
     }
   }
 
