@@ -136,8 +136,7 @@ test "a total is the same whichever way the lines under its typed totals are wor
   (rest, due) = each(
     ("$7, tape total: $7, seat total: $750", "$757"),
     ("$7, seat total: $750, tape total: $7", "$757"),
-    // The tape is counted twice here, which README.md puts to the owner.
-    ("$7, $9, rope total: $9, tape total: $7, seat total: $750", "$773"),
+    ("$7, $9, rope total: $9, tape total: $7, seat total: $750", "$766"),
     ("$7, tape total: $7, seat total: $750, seat total / 2", "$757"),
     ("$7, tape total: $7, bed total: $800", "$1,557"),
     ("subtotal, seat total: $750", "$750"),
@@ -326,4 +325,12 @@ test "a total that matches its lines can be added to, though an earlier one like
 
 test "a typed total that matches its lines doesn't make the next one a repeat of them" {
   expect ending("$120, $80, truck total: $200, packing total: $200, total") == "$400"
+}
+
+test "typed totals in a row that share out the lines above them aren't new costs" {
+  lines = "hire $120, fuel $80, boxes $40, cleaner $150"
+  row = "truck total: $200, packing total: $40, cleaning total: $150"
+  expect ending("{lines}, {row}, total") == "$390"
+  expect ending("{lines}, {row}, move total: $390, total") == "$390"
+  expect ending("{lines}, {row}, movers total: $600, total") == "$990"
 }
