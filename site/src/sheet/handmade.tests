@@ -334,3 +334,45 @@ test "typed totals in a row that share out the lines above them aren't new costs
   expect ending("{lines}, {row}, move total: $390, total") == "$390"
   expect ending("{lines}, {row}, movers total: $600, total") == "$990"
 }
+
+// Small amounts often match each other, or some of the others together.
+type Share = u8 where 1 <= it <= 4
+type Shares = List<Share> where 2 <= it.size <= 6
+
+test "however many typed totals share out some lines, the total is that of the lines" (
+  shares: Shares,
+) {
+  costs = shares.map(share => "${share - 1}, $1").join(", ")
+  sum = shares.sum(share => Int(share))
+  for label in ["job N total:", "subtotal:", "job total", "// next, job N total ="] {
+    row = List.filled_by(shares.size, at => "{label.replace("N", "{at}")} ${shares[at]}").join(", ")
+    for (lines, more) in [
+      ("COSTS, ROW", 0),
+      ("COSTS, subtotal, ROW", 0),
+      ("COSTS, ROW, tape $7", 7),
+      ("COSTS, ROW, move total: ${sum}", 0),
+      ("COSTS, ROW, movers total: $600", 600),
+      ("$50, old total: $50, COSTS, ROW", 50),
+      ("# Job 1, ${shares[1]}, # Next, COSTS, ROW", 0),
+      ("a: $2, b: $3, pair total = a + b, COSTS, extra total: $5, ROW", 5),
+    ] {
+      note = lines.replace("COSTS", costs).replace("ROW", row)
+      expect (note, ending("{note}, total")) == (note, "${sum + more}")
+    }
+  }
+}
+
+const shared_out = "$200, $40, $150, truck total: $200, packing total: $40, cleaning total: $150"
+
+test "what's built on one of those is no cost, and nothing can be added to it" {
+  name = each("truck total", "packing total", "cleaning total")
+  expect ending("{shared_out}, {name} / 2, total") == "$390"
+  expect ending("{shared_out}, all = truck total + packing total + cleaning total, total") == "$390"
+  expect ending("{shared_out}, {name} + 8%, total") == "broken"
+  expect ending("{shared_out}, # Next, {name}, subtotal + 8%, grand total") == "broken"
+}
+
+test "a row that doesn't come to its lines still has costs in it" {
+  expect ending("$200, $40, $150, a total: $200, b total: $40, c total: $151, total") == "$581"
+  expect ending("a total: $200, b total: $40, c total: $150, total") == "$390"
+}

@@ -38,6 +38,13 @@ test "a total waits if it covers a line that adds to a typed one which may not m
   expect ending(lines.replace("?", " +")) == "waiting"
 }
 
+test "a typed total is in doubt while a later one in its row is broken" {
+  row = "$200; $40; $150; a total: $200; b total: $40; {each("c total: $150?", "c total $150?")}"
+  lines = "{row}; # Next; b total + $5; total"
+  expect ending(lines.replace("?", "")) == "broken"
+  expect ending(lines.replace("?", each(" +", " / 0"))) == "waiting"
+}
+
 test "a total that a broken line elsewhere can't change keeps its answer" {
   start = "# Truck; $200; # Packing; $40; # Food; $9 +; # Rest"
   for (lines, due) in [
