@@ -21,14 +21,6 @@ It's a web page with no server, written in Stet. Stet's pages are experimental, 
     stet prove
     stet release        # writes the site to site/dist
 
-## Open questions
-
-Each of these can show a figure that its writer didn't mean.
-
-2. **Should typed totals in a row share out the lines above them, until they come to more?** `$750`, `$7`, `$9`, `rope total: $9`, `tape total: $7`, `seat total: $750` total $773, not $766, because the middle one is taken for a new cost. The other rule would sometimes skip a real cost.
-5. **Should a total wait for a typed one that's far from its lines?** Under `truck $120`, `Total Wine $30` is a typed total, and is skipped.
-6. **Should these lines break?** `hotel ($258), 3 nights` is 3 nights.
-
 ## Totals
 
 - **A total over mixed units adds the money,** and says in the margin how many lines it skipped. Failing that it prefers rates of money, then other units, other rates, plain numbers and percentages. Between two of one rank, such as miles and hours or dollars and euros, it has no answer until you write `total in hours`.
@@ -56,7 +48,8 @@ Each of these can show a figure that its writer didn't mean.
   - **If it doesn't, a total that covers a line which adds to it or takes from it has no answer, and gives both figures.** Otherwise a total counts its lines, whatever it says, and nothing that's built on it takes their place.
   - One that's made of names, such as `truck total = hire + fuel`, stands for just the lines that it adds, and is counted in their place. What's built on it is treated as it is with `subtotal`. One that's called `subtotal` or `total`, or `truck total` under `# Truck`, is skipped and its lines are counted. It's compared with all the lines that it stands under, unless it only adds names.
   - With no lines of its own it's a cost, unless it repeats something: a total in its section with the same label and amount, an earlier section by its heading and amount, the last total, the section so far, all of several sections, or what's left of the last costs. Two with different labels are never one just because their amounts match. A bare `subtotal:` has no label to differ by.
-  - Of three or more typed totals in a row that share out the lines above them, the middle ones are taken for new costs. Put each total under its own lines.
+  - **Where typed totals in a row, counted from the first, come to exactly the lines above them, none of those is a new cost.** Only words and blank lines may come between them. Any after those, or in a row that doesn't come to its lines, go by the rule above. Each is compared with all the lines that they share, so to add tax to one, put it under its own lines.
+  - It's a typed total however far it is from its lines, so `Total Wine $30` is skipped under `truck $120`. Write `$30 at Total Wine`.
 
 ## Sizes and counts
 
@@ -137,7 +130,7 @@ It's also proved that saving or deleting a note leaves the notebook's other note
 - Straight after a number, `'` means feet and `"` inches, curly or straight, unless it closes a quotation or is an apostrophe within a word.
 - A sign such as `*` with an unknown word beside it breaks its line. A word such as "at", "for" or "plus" is ignored if it has nothing to work on. `w/` is "with".
 - `$800 with a 20% discount` is $640, as it is with "20% off". Any other discount that "with", "and" or "plus" would add breaks its line, as in `$800 and $50 off` or `sofa with coupon`. Write "less" to take it off, or `+` to add it.
-- If a line has several unconnected amounts, money wins, so `2 pizzas $30` is $30. One in brackets is a remark, and never wins over another. Two amounts of money break the line.
+- If a line has several unconnected amounts, money wins, so `2 pizzas $30` is $30. One in brackets is a remark, and never wins over another, so `hotel ($258), 3 nights` is 3 nights. Two amounts of money break the line.
 - What follows an `=` after a calculation is your own answer, and is ignored, as in `3 x $40 = $120`. After a description it's the line's amount, as in `gas + tolls = $80` or `box #1 = $5`.
 - A price that runs into a word, such as `$50pp` or `$40-ish`, breaks its line. So does one whose next word may or may not scale it, as in `$5 M&Ms`, `$2 M house` or `$4 dozen`. Write `$5, M&Ms` or `$2M house`.
 - A web address is only a word, and its `//` begins no comment.

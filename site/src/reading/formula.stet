@@ -52,6 +52,15 @@ pub fn Formula.is_sum_of_names(self) -> Bool {
     and (right is :name(_, _) or right.is_sum_of_names())
 }
 
+pub fn Formula.has_total(self) -> Bool {
+  match self {
+    :amount(_) | :name(_, _) => false
+    :total(_) => true
+    :changed(inner, _) => inner.has_total()
+    :operation(left, _, right) => left.has_total() or right.has_total()
+  }
+}
+
 pub fn Formula.has_times_sign(self) -> Bool {
   match self {
     :amount(_) | :name(_, _) | :total(_) => false

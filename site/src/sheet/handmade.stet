@@ -42,8 +42,14 @@ spec fn is_plain_cost(row: Row, sort: Sort) -> Bool {
 }
 
 // It contains the lines above it, as any total does. With no lines of its own, it either repeats
-// what's been totaled already or begins a bill.
-pub fn handmade_contents(line: Line, answer: Answer, above: [Row], first_line: Size) -> Contents {
+// what's been totaled already or begins a bill. `below` is the rest of its row, if that's known.
+pub fn handmade_contents(
+  line: Line,
+  answer: Answer,
+  above: [Row],
+  below: [Row],
+  first_line: Size,
+) -> Contents {
   spec sort = answer.quantity.measure.sort()
   claim answer.derivation().builds_on(sort)
     or covers_its_costs(result, sort, line, above, first_line)
@@ -62,7 +68,7 @@ pub fn handmade_contents(line: Line, answer: Answer, above: [Row], first_line: S
   if line.is_total_of_names and first_line == above.size { return as_cost }
 
   handmade = Handmade(line.subject, answer.quantity, above)
-  found = handmade.contents_in_section(first_line) catch doubt {
+  found = handmade.contents_in_section(first_line, below) catch doubt {
     mismatch = handmade.mismatch(none)
     return Contents { ..contents_in_doubt(doubt, above, first_line), mismatch }
   }
@@ -108,18 +114,21 @@ fn contents_in_doubt(doubt: Doubt, above: [Row], first_line: Size) -> Contents {
 type Handmade { subject: Str, amount: read Quantity, above: [Row], section_start: Size }
 
 fn Handmade.new(subject: Str, amount: Quantity, above: [Row]) -> Handmade {
-  heading = above.find_last_where(row => row.line.content == :heading)
-  Handmade { subject, amount, above, section_start: heading.map(line => line + 1) else 0 }
+  Handmade { subject, amount, above, section_start: section_start_of(above) }
 }
 
-fn Handmade.contents_in_section(self, first_line: Size) -> Contents? {
+fn section_start_of(rows: [Row]) -> Size {
+  rows.find_last_where(row => row.line.content == :heading).map(line => line + 1) else 0
+}
+
+fn Handmade.contents_in_section(self, first_line: Size, below: [Row]) -> Contents? {
   repeat = @as_repeat_by_subject()
   if repeat is some(same) and same.mismatch is none { return repeat }
 
   // An earlier total that didn't match isn't held against one that does.
   own = @as_total_from(first_line)
   if own?.is_repeat() == true { return own }
-  repeat else own else @as_rest_of_last_costs() else @as_repeat_by_amount()
+  repeat else own else @as_share_of_last_costs(below) else @as_repeat_by_amount()
 }
 
 fn Handmade.as_repeat_by_subject(self) -> Contents? {
@@ -184,37 +193,122 @@ fn Handmade.as_total_from(self, first_line: Size) -> Contents? {
   matched
 }
 
-// Several totals in a row can share out the costs above them. One that has them all to itself is
-// their total over again, so a line that adds to it can be counted in their place.
-fn Handmade.as_rest_of_last_costs(self) -> Contents? {
-  var typed = @amount.size, due = Number(0), is_shared = false
-  var contents = Contents { form: :same }, taken = Set<Size>()
+// The last costs above a line, and the typed totals that have come since, from the bottom up.
+data LastCosts { costs: Sum, totals: List<Entry> }
+
+fn Handmade.last_costs(self) -> LastCosts? {
+  var size = Number(0), contents = Contents { form: :same }
+  var totals = List<Entry>(), taken = Set<Size>()
   for line in reverse @section_start..@above.size {
+    if @above[line].line.is_called_total and contents.totaled.is_empty() {
+      totals.push(@entry_even_in_doubt(line) else continue)
+      continue
+    }
+
     entry = @entry(line) else continue
     if @is_total(line) and not contents.totaled.is_empty() { break }
     if @above[line].is_total() and not @above[line].line.subject.is_empty() { break }
 
-    if @above[line].line.is_called_total and not @only_repeats(entry) {
-      typed = typed.plus(entry.quantity.size)
-      is_shared = true
-    } else if not entry.restates_lines_from(@section_start) and not taken.has(line) {
+    if not entry.restates_lines_from(@section_start) and not taken.has(line) {
       taken.add_all(entry.discounts_taken)
       if contents.holds(line) { continue }
-      due = due.plus(entry.quantity.size)
+      size = size.plus(entry.quantity.size)
       contents.count(line, entry.contents)
     }
   }
 
-  if typed != due or contents.totaled.is_empty() { return none }
-  if not is_shared { return contents }
-  contents.mismatched(@mismatch(Quantity { size: due, measure: @amount.measure }))
+  if contents.totaled.is_empty() { return none }
+  LastCosts {
+    costs: Sum { quantity: Quantity { size, measure: @amount.measure }, contents },
+    totals,
+  }
+}
+
+// Several totals in a row can share out the costs above them. One that has them all to itself is
+// their total over again, so a line that adds to it can be counted in their place.
+fn Handmade.as_share_of_last_costs(self, below: [Row]) -> Contents? {
+  last = try @last_costs()
+  if last.totals.is_empty() and @equals(last.costs.quantity) { return last.costs.contents }
+  if @lines_shared_out(last, below) is some(lines) { return @share_of(lines) }
+
+  // Failing that, it may be the rest of them if the totals that only repeat another are left out.
+  shares = last.totals.filter(total => not @only_repeats(total.line))
+  if @added_to(shares) != last.costs.quantity.size { return none }
+  if shares.is_empty() { last.costs.contents } else { @share_of(last.costs) }
+}
+
+// The lines that this total's row comes to, counted from its first as far as this one or further.
+fn Handmade.lines_shared_out(self, last: LastCosts, below: [Row]) -> Sum? {
+  // The first total's own lines may not be the last costs, if there's some other total among them.
+  var candidates: List<Sum> = [last.costs]
+  if last.totals.last() is some(first) and first.contents.mismatch?.due is some(due) {
+    candidates.push(Sum { quantity: due, contents: first.contents })
+  }
+
+  var typed = @added_to(last.totals)
+  for at, row in below {
+    if candidates.any(lines => lines.quantity.size == typed) { break }
+    if row.lacks_answer() { fail Doubt { line: @above.size + 1 + at } }
+    :answered(next) = row.outcome else continue
+    if next.quantity.measure.belongs_with(@amount.measure) {
+      typed = typed.plus(next.quantity.size)
+    }
+  }
+
+  candidates.first_where(lines => lines.quantity.size == typed)
+}
+
+fn Handmade.added_to(self, totals: [Entry]) -> Number {
+  var size = @amount.size
+  for total in totals { size = size.plus(total.quantity.size) }
+  size
+}
+
+// There's no telling which of the lines are its own.
+fn Handmade.share_of(self, lines: Sum) -> Contents {
+  lines.contents.mismatched(@mismatch(lines.quantity))
+}
+
+// A typed total passes for a cost until its row turns out to share out the lines above it, or has
+// a broken line that might. This is the first such total, if the last of these rows does either.
+pub fn first_to_reconsider(rows: [Row]) -> Size? {
+  last = rows.size - 1
+  if not is_in_a_row(rows[last]) { return none }
+
+  before = try rows[..last].find_last_where(
+    row => row.line.content != :prose and (row.lacks_answer() or not is_in_a_row(row))
+  )
+  if rows[before].line.content == :heading or rows[before + 1..last].is_empty() { return none }
+
+  if rows[last].outcome is :answered(answer) {
+    handmade = Handmade(rows[last].line.subject, answer.quantity, rows[..last])
+    _ = try (handmade.lines_shared_out(try handmade.last_costs(), []) catch _ { return none })
+  }
+
+  section_start = section_start_of(rows)
+  for line in before + 1..last {
+    input = rows[line].input(line) else continue
+    total = input.entry_for(input.answer.quantity.measure)
+    if not rows[line].line.is_total_of_names and not total.restates_lines_from(section_start) {
+      return line
+    }
+  }
+
+  none
+}
+
+// No amount in a row depends on what the others stand for.
+fn is_in_a_row(row: Row) -> Bool {
+  not (row.line.content is :calculation(formula) and formula.has_total())
+    and (row.line.is_called_total or row.lacks_answer())
 }
 
 // Whether a typed total has no lines of its own, and is some total of this section over again.
-fn Handmade.only_repeats(self, total: Entry) -> Bool {
+fn Handmade.only_repeats(self, line: Size) -> Bool {
+  total = @entry(line) else return false
   total.contents.is_repeat()
     and total.restates_lines_from(@section_start)
-    and not total.restates_lines_from(@above[total.line].line.stands_for_lines_from else total.line)
+    and not total.restates_lines_from(@above[line].line.stands_for_lines_from else line)
 }
 
 // It matches the last total, or the section so far, and no total of something else explains that.
@@ -271,13 +365,20 @@ fn Handmade.is_total(self, line: Size) -> Bool {
   @above[line].is_total() or @above[line].line.is_called_total
 }
 
-// Only the lines that measure what this total does have a bearing on it. Every line is looked at
-// by way of this, which fails if the line isn't settled yet.
+// Only the lines that measure what this total does have a bearing on it. This fails if the line
+// isn't settled yet.
 fn Handmade.entry(self, line: Size) -> Entry? {
   claim if line < @above.size and is_plain_cost(@above[line], @amount.measure.sort()) {
     fails or (result is some(entry) and entry.line == line and entry.contents.form == :extended)
   }
 
+  entry = try @entry_even_in_doubt(line)
+  if entry.contents.doubt is some(cause) { fail Doubt { line: cause } }
+  entry
+}
+
+// A typed total's amount is its own, whatever it turns out to stand for.
+fn Handmade.entry_even_in_doubt(self, line: Size) -> Entry? {
   // A total that breaks, such as one with nothing to add, isn't a missing amount.
   row = @above[line]
   if row.outcome is :waiting(_) or (row.lacks_answer() and not row.is_total()) {
@@ -286,9 +387,7 @@ fn Handmade.entry(self, line: Size) -> Entry? {
 
   input = try row.input(line)
   if not input.answer.quantity.measure.belongs_with(@amount.measure) { return none }
-  entry = input.entry_for(@amount.measure)
-  if entry.contents.doubt is some(cause) { fail Doubt { line: cause } }
-  entry
+  input.entry_for(@amount.measure)
 }
 
 fn Handmade.entries_between(self, start: Size, end: Size) -> List<Entry> {

@@ -45,6 +45,12 @@ test "a typed total is in doubt while a later one in its row is broken" {
   expect ending(lines.replace("?", each(" +", " / 0"))) == "waiting"
 }
 
+test "a broken line in another section doesn't unsettle a row that shares out its lines" {
+  row = "# Food; $9 +; # Move; $200; $40; $150; a total: $200; b total: $40; c total: $150"
+  expect ending("{row}; total") == "$390"
+  expect ending("{row}; # Next; b total + $5; total") == "broken"
+}
+
 test "a total that a broken line elsewhere can't change keeps its answer" {
   start = "# Truck; $200; # Packing; $40; # Food; $9 +; # Rest"
   for (lines, due) in [

@@ -5,7 +5,7 @@ import ../reading/lines { Line, read_line }
 import ../reading/scope { Scope }
 import ./derivation { Operand }
 import ./evaluation { Problem, Trail, evaluate, is_answer_to }
-import ./handmade { covers_its_costs, handmade_contents }
+import ./handmade { covers_its_costs, first_to_reconsider, handmade_contents }
 import ./totals { Input, are_in_order, doubt_about }
 import ./answer { Answer }
 
@@ -135,15 +135,21 @@ pub fn calculate(note: Str) -> List<Row> {
 
   var rows = List<Row>(), scope = Scope(), measures = Map<Size, Measure>()
   for text in note.split('\n') {
-    row = work_out(read_line(text, rows.size, edit scope, measures: measures), rows)
+    row = work_out(read_line(text, rows.size, edit scope, measures: measures), rows, [])
     if row.outcome is :answered(answer) { measures[rows.size] = answer.quantity.measure }
     rows.push(row)
+
+    first = first_to_reconsider(rows) else continue
+    totals = copy rows[first..]
+    rows.truncate(first)
+    for at, total in totals { rows.push(work_out(total.line, rows, totals[at + 1..])) }
   }
 
   rows
 }
 
-fn work_out(take line: Line, above: [Row]) -> Row {
+// `below` are the typed totals that follow in a row, as they were first worked out.
+fn work_out(take line: Line, above: [Row], below: [Row]) -> Row {
   claim (result.outcome is :waiting(_))
     == (depends_on_a_broken_line(result.line, above) or is_in_doubt(result.line, above))
   claim result.waits_with_cause(above)
@@ -171,7 +177,7 @@ fn work_out(take line: Line, above: [Row]) -> Row {
   }
 
   if edit outcome is :answered(answer) and line.stands_for_lines_from is some(first_line) {
-    contents = handmade_contents(line, answer, above, first_line)
+    contents = handmade_contents(line, answer, above, below, first_line)
     answer.make_typed_total(contents)
   }
 
