@@ -376,3 +376,15 @@ test "a row that doesn't come to its lines still has costs in it" {
   expect ending("$200, $40, $150, a total: $200, b total: $40, c total: $151, total") == "$581"
   expect ending("a total: $200, b total: $40, c total: $150, total") == "$390"
 }
+
+test "a total that's made of names can be one of such a row, wherever it comes" {
+  lines = "rate = $40 a day, hire: $120, fuel: $80, $40, $150"
+  truck = "truck total = {each("hire + fuel", "rate for 5 days", "2.5 * fuel")}"
+  (packing, cleaning) = ("packing total: $40", "cleaning total: $150")
+  row = each(
+    "{truck}, {packing}, {cleaning}",
+    "{packing}, {truck}, {cleaning}",
+    "{packing}, {cleaning}, {truck}",
+  )
+  expect ending("{lines}, {row}, total") == "$390"
+}
