@@ -105,10 +105,8 @@ pub fn Contents.plus(self, other: Contents) -> Contents {
 // Nothing new is added by a total of the same lines, as in "truck total + packing total".
 fn Contents.mismatch_after_adding(self, other: Contents, is_doubled: Bool) -> Mismatch? {
   mismatch = try (@mismatch_added_to() else other.mismatch else @mismatch)
-  Mismatch {
-    ..mismatch,
-    is_added_to: mismatch.is_added_to or not is_doubled or mismatch.due is none,
-  }
+  may_add = not is_doubled or (@doubt else other.doubt) is not none
+  Mismatch { ..mismatch, is_added_to: mismatch.is_added_to or may_add }
 }
 
 pub fn Contents.mismatch_added_to(self) -> Mismatch? {

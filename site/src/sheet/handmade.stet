@@ -65,12 +65,18 @@ pub fn handmade_contents(
   if not own.totaled.is_empty() { return own }
 
   as_cost = Contents { ..own, totaled: Set.of([above.size]) }
-  if line.is_total_of_names and first_line == above.size { return as_cost }
-
   handmade = Handmade(line.subject, answer.quantity, above)
+  if line.is_total_of_names and first_line == above.size {
+    if is_sum or not line.is_called_total { return as_cost }
+    share = handmade.as_one_of_a_row(below) catch doubt {
+      some(handmade.with_match_in_doubt(doubt, first_line))
+    }
+
+    return Contents { ..share else as_cost, named: own.named }
+  }
+
   found = handmade.contents_in_section(first_line, below) catch doubt {
-    mismatch = handmade.mismatch(none)
-    return Contents { ..contents_in_doubt(doubt, above, first_line), mismatch }
+    return handmade.with_match_in_doubt(doubt, first_line)
   }
 
   // "subtotal = hire + fuel" needn't be of every line above it.
@@ -115,6 +121,11 @@ type Handmade { subject: Str, amount: read Quantity, above: [Row], section_start
 
 fn Handmade.new(subject: Str, amount: Quantity, above: [Row]) -> Handmade {
   Handmade { subject, amount, above, section_start: section_start_of(above) }
+}
+
+// A doubt in its own section leaves open whether it matches its lines, too.
+fn Handmade.with_match_in_doubt(self, doubt: Doubt, first_line: Size) -> Contents {
+  Contents { ..contents_in_doubt(doubt, @above, first_line), mismatch: @mismatch(none) }
 }
 
 fn section_start_of(rows: [Row]) -> Size {
@@ -237,6 +248,18 @@ fn Handmade.as_share_of_last_costs(self, below: [Row]) -> Contents? {
   if shares.is_empty() { last.costs.contents } else { @share_of(last.costs) }
 }
 
+// A total of names, such as "truck total = rate for 5 days", stands for the costs above it only
+// along with other typed totals.
+fn Handmade.as_one_of_a_row(self, below: [Row]) -> Contents? {
+  follows_one =
+    @above.last_where(row => row.line.content != :prose) is some(row) and is_in_a_row(row)
+  if below.is_empty() and not follows_one { return none }
+
+  last = try @last_costs()
+  if last.totals.is_empty() and @equals(last.costs.quantity) { return none }
+  @share_of(try @lines_shared_out(last, below))
+}
+
 // The lines that this total's row comes to, counted from its first as far as this one or further.
 fn Handmade.lines_shared_out(self, last: LastCosts, below: [Row]) -> Sum? {
   // The first total's own lines may not be the last costs, if there's some other total among them.
@@ -282,16 +305,19 @@ pub fn first_to_reconsider(rows: [Row]) -> Size? {
 
   if rows[last].outcome is :answered(answer) {
     handmade = Handmade(rows[last].line.subject, answer.quantity, rows[..last])
-    _ = try (handmade.lines_shared_out(try handmade.last_costs(), []) catch _ { return none })
+    may_end_it = (handmade.lines_shared_out(try handmade.last_costs(), []) is not none) catch _ {
+      true
+    }
+
+    if not may_end_it { return none }
   }
 
   section_start = section_start_of(rows)
   for line in before + 1..last {
     input = rows[line].input(line) else continue
     total = input.entry_for(input.answer.quantity.measure)
-    if not rows[line].line.is_total_of_names and not total.restates_lines_from(section_start) {
-      return line
-    }
+    is_settled = total.contents.mismatch is not none or not total.contents.summed.is_empty()
+    if not is_settled and not total.restates_lines_from(section_start) { return line }
   }
 
   none

@@ -33,7 +33,11 @@ test "a line waits if it can't be told whether one above is a total, or gives a 
 }
 
 test "a total waits if it covers a line that adds to a typed one which may not match" {
-  lines = "# Truck; $120; $80?; truck total: $250; # Next; truck total + $5; total"
+  lines = each(
+    "# Truck; $120; $80?; truck total: $250; # Next; truck total + $5; total",
+    "$9?; # A; $60; a total: $20; # B; b total: $40; # C; a total + b total; total",
+    "fee: $9; # A; $1?; a total: $1; $58; b total = 2 * fee; c total: $40; # B; b total + $5; total",
+  )
   expect ending(lines.replace("?", "")) == "broken"
   expect ending(lines.replace("?", " +")) == "waiting"
 }
