@@ -25,16 +25,18 @@ fn has_difference(formula: Formula, scale: Measure, scope: Scope) -> Bool {
     :amount(_) | :name(_, _) | :total(_) => false
     :changed(inner, _) => has_difference(inner, scale, scope)
     :operation(left, operator, right) => {
-      subtracts = operator is :minus | :off or (operator == :plus and right is :changed(_, :negate))
-      (subtracts and are_temperatures([left, right], scale, scope))
-        or has_difference(left, scale, scope)
-        or has_difference(right, scale, scope)
+      is_difference = match (operator, right is :changed(_, :negate)) {
+        (:minus, _) | (:plus, true) => takes_degrees(right, left, scale, scope)
+        (:off, _) => takes_degrees(left, right, scale, scope)
+        else => false
+      }
+
+      is_difference or has_difference(left, scale, scope) or has_difference(right, scale, scope)
     }
   }
 }
 
-// A total's units aren't known here, but only a temperature can be taken from a temperature.
-fn are_temperatures(sides: [Formula], scale: Measure, scope: Scope) -> Bool {
-  known = sides.filter_map(side => scope.worked_measure_of(side))
-  not known.is_empty() and known.all(measure => measure == scale)
+// A total's units aren't known here, so what it's taken from has to tell.
+fn takes_degrees(taken: Formula, whole: Formula, scale: Measure, scope: Scope) -> Bool {
+  (scope.worked_measure_of(taken) else scope.worked_measure_of(whole)) == scale
 }

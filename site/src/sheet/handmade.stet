@@ -205,14 +205,14 @@ fn Handmade.as_total_from(self, first_line: Size) -> Contents? {
 }
 
 // The last costs above a line, and the typed totals that have come since, from the bottom up.
-data LastCosts { costs: Sum, totals: List<Entry> }
+data LastCosts { costs: Sum, totals: List<Size> }
 
 fn Handmade.last_costs(self) -> LastCosts? {
   var size = Number(0), contents = Contents { form: :same }
-  var totals = List<Entry>(), taken = Set<Size>()
+  var totals = List<Size>(), taken = Set<Size>()
   for line in reverse @section_start..@above.size {
     if @above[line].line.is_called_total and contents.totaled.is_empty() {
-      totals.push(@entry_even_in_doubt(line) else continue)
+      if @answer_on(line) is not none { totals.push(line) }
       continue
     }
 
@@ -243,7 +243,7 @@ fn Handmade.as_share_of_last_costs(self, below: [Row]) -> Contents? {
   if @lines_shared_out(last, below) is some(lines) { return @share_of(lines) }
 
   // Failing that, it may be the rest of them if the totals that only repeat another are left out.
-  shares = last.totals.filter(total => not @only_repeats(total.line))
+  shares = last.totals.filter(total => not @only_repeats(total))
   if @added_to(shares) != last.costs.quantity.size { return none }
   if shares.is_empty() { last.costs.contents } else { @share_of(last.costs) }
 }
@@ -264,8 +264,9 @@ fn Handmade.as_one_of_a_row(self, below: [Row]) -> Contents? {
 fn Handmade.lines_shared_out(self, last: LastCosts, below: [Row]) -> Sum? {
   // The first total's own lines may not be the last costs, if there's some other total among them.
   var candidates: List<Sum> = [last.costs]
-  if last.totals.last() is some(first) and first.contents.mismatch?.due is some(due) {
-    candidates.push(Sum { quantity: due, contents: first.contents })
+  if last.totals.last() is some(line) and @answer_on(line) is some(first) {
+    contents = first.makeup.contents_for(@amount.measure)
+    if contents.mismatch?.due is some(due) { candidates.push(Sum { quantity: due, contents }) }
   }
 
   var typed = @added_to(last.totals)
@@ -281,9 +282,12 @@ fn Handmade.lines_shared_out(self, last: LastCosts, below: [Row]) -> Sum? {
   candidates.first_where(lines => lines.quantity.size == typed)
 }
 
-fn Handmade.added_to(self, totals: [Entry]) -> Number {
+fn Handmade.added_to(self, totals: [Size]) -> Number {
   var size = @amount.size
-  for total in totals { size = size.plus(total.quantity.size) }
+  for line in totals {
+    if @answer_on(line) is some(total) { size = size.plus(total.quantity.size) }
+  }
+
   size
 }
 
@@ -398,22 +402,22 @@ fn Handmade.entry(self, line: Size) -> Entry? {
     fails or (result is some(entry) and entry.line == line and entry.contents.form == :extended)
   }
 
-  entry = try @entry_even_in_doubt(line)
+  _ = try @answer_on(line)
+  entry = (try @above[line].input(line)).entry_for(@amount.measure)
   if entry.contents.doubt is some(cause) { fail Doubt { line: cause } }
   entry
 }
 
-// A typed total's amount is its own, whatever it turns out to stand for.
-fn Handmade.entry_even_in_doubt(self, line: Size) -> Entry? {
+// This doesn't mind a doubt, since a typed total's amount is its own whatever it stands for.
+fn Handmade.answer_on(self, line: Size) -> read Answer? {
   // A total that breaks, such as one with nothing to add, isn't a missing amount.
   row = @above[line]
   if row.outcome is :waiting(_) or (row.lacks_answer() and not row.is_total()) {
     fail Doubt { line }
   }
 
-  input = try row.input(line)
-  if not input.answer.quantity.measure.belongs_with(@amount.measure) { return none }
-  input.entry_for(@amount.measure)
+  :answered(answer) = row.outcome else return none
+  if answer.quantity.measure.belongs_with(@amount.measure) { answer } else { none }
 }
 
 fn Handmade.entries_between(self, start: Size, end: Size) -> List<Entry> {

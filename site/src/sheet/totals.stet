@@ -180,19 +180,42 @@ pub fn tally_of(inputs: [Input], first_line: Size, measure: Measure) -> Tally {
   tally
 }
 
-// What a total would make of some lines, if it had an answer.
+// What a total would make of some lines of its own kind, if it had an answer.
 pub fn sum_of(entries: [Entry], first_line: Size, measure: Measure) -> Sum? {
   proved require every later in 0..entries.size {
     every earlier in 0..later { entries[earlier].line < entries[later].line }
   }
 
-  {
-    tally = choose(entries, first_line, measure)
+  // Choosing compares each pair of lines, so it's kept to those that have to do with another.
+  var linked = Set<Size>()
+  for entry in entries {
+    for line in entry.contents.totaled { linked.add(line) }
+    for line in entry.contents.named { linked.add(line) }
+    for line in entry.discounts_taken { linked.add(line) }
+  }
+
+  var sum = {
+    tally = choose(entries.filter(entry => not entry.is_alone(linked)), first_line, measure)
     tally.refuse_rivals(entries, measure)
     tally.sum(measure)
   } catch _ {
-    none
+    return none
   }
+
+  for entry in entries {
+    if not entry.is_alone(linked) { continue }
+    sum.quantity.size = sum.quantity.size.plus(entry.quantity.size)
+    sum.contents.count(entry.line, entry.contents)
+  }
+
+  sum
+}
+
+fn Entry.is_alone(self, linked: Set<Size>) -> Bool {
+  not linked.has(@line)
+    and @contents.totaled.is_empty()
+    and @contents.named.is_empty()
+    and @discounts_taken.is_empty()
 }
 
 // There's no telling whether a line that adds to a typed total means its figure or its lines.
