@@ -20,11 +20,14 @@ pub spec fn covers_its_costs(
   above: [Row],
   first_line: Size,
 ) -> Bool {
-  (not line.subject.is_empty() and any row in above {
-    row.line.subject == line.subject and row.outcome is :answered(_)
-  })
+  repeats_a_label(line.subject, above)
     or (line.content is :calculation(formula) and formula.is_sum_of_names())
     or covers_costs_from(contents, sort, above, first_line)
+}
+
+spec fn repeats_a_label(subject: Str, above: [Row]) -> Bool {
+  not subject.is_empty()
+    and any row in above { row.line.subject == subject and row.outcome is :answered(_) }
 }
 
 spec fn covers_costs_from(contents: Contents, sort: Sort, above: [Row], first_line: Size) -> Bool {
@@ -133,6 +136,11 @@ fn section_start_of(rows: [Row]) -> Size {
 }
 
 fn Handmade.contents_in_section(self, first_line: Size, below: [Row]) -> Contents? {
+  claim if succeeds {
+    repeats_a_label(@subject, @above)
+      or covers_costs_from(result else Contents {}, @amount.measure.sort(), @above, first_line)
+  }
+
   repeat = @as_repeat_by_subject()
   if repeat is some(same) and same.mismatch is none { return repeat }
 
@@ -168,40 +176,42 @@ fn Handmade.as_total_from(self, first_line: Size) -> Contents? {
     covers_costs_from(result else Contents {}, sort, @above, first_line)
   }
 
-  var contents = Contents { form: :same }, parts = List<Entry>()
+  var parts = List<Entry>(), costs = Set<Size>()
   for line in first_line..@above.size {
     invariant every done in first_line..line {
-      if is_plain_cost(@above[done], sort) {
-        contents.totaled.has(done)
-          and any part in parts { part.line == done and part.contents.form == :extended }
-      }
+      if is_plain_cost(@above[done], sort) { costs.has(done) and not parts.is_empty() }
     }
 
-    invariant contents.form == :same and every part in parts { part.line < line }
+    invariant every later, part in parts {
+      part.line < line and every earlier in 0..later { parts[earlier].line < part.line }
+    }
 
     part = @entry(line) else continue
     if part.restates_lines_from(@section_start) { continue }
-    contents.count(part.line, part.contents)
+    if part.contents.form == :extended { costs.add(line) }
     parts.push(part)
   }
 
   if parts.is_empty() { return none }
 
   // A grand total of earlier sections is one of its lines only if it has no others.
-  if parts.any(part => not @above[part.line].is_total()) {
-    parts.retain(part => part.contents.form == :extended or not @above[part.line].is_total())
+  has_others = parts.any(part => not @above[part.line].is_total())
+  own = parts.filter(part => not (has_others and @above[part.line].is_total()))
+  due = sum_of(own, first_line, @amount.measure)
+  contents = if due is some(sum) and @equals(sum.quantity) {
+    sum.contents
+  } else {
+    all_of(parts).mismatched(due.map(sum => @mismatch(sum.quantity)))
   }
 
-  due = sum_of(parts, first_line, @amount.measure) else return contents.mismatched(none)
-  if not @equals(due.quantity) { return contents.mismatched(@mismatch(due.quantity)) }
+  // It also stands for the lines that others replace, and the discounts that they take away.
+  Contents { ..contents, totaled: contents.totaled.union(costs), form: :same }
+}
 
-  // It has the discounts that its lines took away, and the lines that others replaced, too.
-  var matched = Contents { ..due.contents, form: :same }
-  for part in parts {
-    if part.contents.form == :extended { matched.totaled.add(part.line) }
-  }
-
-  matched
+fn all_of(parts: [Entry]) -> Contents {
+  var contents = Contents { form: :same }
+  for part in parts { contents.count(part.line, part.contents) }
+  contents
 }
 
 // The last costs above a line, and the typed totals that have come since, from the bottom up.

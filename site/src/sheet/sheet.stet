@@ -188,6 +188,15 @@ fn outcome_of(line: Line, formula: Formula, inputs: [Input]) -> (Outcome, Trail)
   proved require are_in_order(inputs)
   claim result.0 is not :blank
   claim (result.0 is :waiting(_)) == (doubt_in(formula, inputs) is not none)
+  claim if result.0 is :answered(answer) {
+    if answer.derivation() is :second_cost(inner) {
+      line.name is not none
+        and line.stands_for_lines_from is none
+        and is_answer_to(Operand { quantity: answer.quantity, derivation: inner }, formula, inputs)
+    } else {
+      is_answer_to(answer.as_operand(), formula, inputs)
+    }
+  }
 
   var trail = Trail {}
   if doubt_in(formula, inputs) is some(doubt) { return (:waiting(doubt), trail) }
