@@ -88,6 +88,35 @@ test "a total says in the margin that it skipped a discount" {
   expect working(tab)[2] == "From line 4. Skips line 3 (discount taken off)."
 }
 
+test "a total gives both figures of a typed subtotal, and has its answer once they match" {
+  rest = "lamp $200\nsubtotal: $1000\nsubtotal + 8%\n$50 off\ntotal"
+  tab = open_with("sofa $850\n{rest}")
+  tab.hover(answer(6))
+  expect margin(tab) == ["$850", "$200", "$1,000", "$1,080", "-$50", "totals differ"]
+  expect working(tab)[1]
+    == "Line 4 builds on line 3, which says $1,000, but its lines come to $1,050."
+  tab.type("Note", "sofa $800\n{rest}")
+  expect margin(tab)[5] == "$1,030"
+}
+
+test "the margin shows which dollars an amount is in, and why a line has no answer" {
+  tab = open_with("""
+    hotel $50 CAD
+    sofa: A$800
+    sofa + 8%
+    sofa + 10%
+    total in AUD
+    coupon: $50 off
+    less coupon
+    3 nights for 2 people at $90 a night
+    68°F - 50°F in celsius
+    """)
+  expect margin(tab) == [
+    "C$50", "A$800", "A$864", "A$880", "counts twice", "-$50", "already negative",
+    "multiply or not?", "can’t convert",
+  ]
+}
+
 test "a total lights up the costs that were built on a total of miles, and skips only the miles" {
   tab = open_with("""
     hire $120
