@@ -32,8 +32,8 @@ It's a web page with no server, written in Stet. Stet's pages are experimental, 
 - **Some lines that use a name are new costs.** `12 * price` and `deposit = rent + $200` are counted as well as the lines that they name, so write a unit price as `$3 each` to keep it out of a total. `price + 8%` and an unnamed `rent + $200` are counted in place of the lines that they name.
 - **If two lines would each be counted in the same line's place, the total has no answer, and names both,** as it does under `sofa: $800`, `sofa + 8%` and `sofa + 10%`. A name on a line by itself takes its line's place too, and `subtotal + 8%` takes that of each line in the subtotal.
   - Two sums of names that share a line are both counted, as `monday = van + fuel` and `tuesday = van + boxes` are. That doesn't go for `sofa + tax` if the tax is a percentage, or for two sums that share a subtotal.
-  - Nothing takes the place of a line that the total doesn't cover, so a later section can use a name as often as it likes.
-- **A line that adds an amount to a sum of names is counted in that sum's place,** as `all in = both + $20` is. So is `deposit = rent + $200` if the rent is itself `flat + parking`, and the margin says that the rent was skipped.
+  - Nothing takes the place of a line that the total doesn't cover, so a later section's total can count a name several times, though a grand total can't.
+- **A line that adds an amount to a sum of names is counted in that sum's place,** as `all in = both + $20` is. So is `deposit = rent + $200` if the rent is itself `flat + parking`, and the margin says that the rent was skipped. `12 * rent` is then skipped too, though `rent * 12 months` is a cost if the rent is a rate.
 - **A discount that's taken away isn't added back.** A line is a discount if its name has the word discount, coupon, voucher, rebate or refund, or its plural, in any case. If a total of any kind counts a line that takes one away by its name, with a minus, "less" or "off", it skips the discount's own line and says so in the margin. `less 2 * coupon` takes the coupon away, but `less 10% of coupon` doesn't. Taking away `discounts = coupon + voucher` takes all three.
   - Any other name stays a cost when it's taken away, since a deposit and its balance make the whole price.
   - So does a discount that nothing above the total takes away. A subtotal straight after `coupon: $50` has that $50 in it, and `subtotal - coupon` only takes it out again. Put the coupon below the subtotal, or write `less coupon`.
@@ -46,7 +46,7 @@ It's a web page with no server, written in Stet. Stet's pages are experimental, 
   - A total written by hand stands for the lines back to the last total of any kind, whether or not it matches them. A "total" that's of nothing in particular, such as `total so far`, stands for the section.
   - **If it comes to exactly its lines, what's built on it is treated as it is with `subtotal`,** under any heading. So `truck total + 8%` is counted in their place, and `truck total / 2` is skipped.
   - **If it doesn't, a total that covers a line which adds to it or takes from it has no answer, and gives both figures.** Otherwise a total counts its lines, whatever it says, and nothing that's built on it takes their place.
-  - One that's made of names, such as `truck total = hire + fuel`, stands for just the lines that it adds, and is counted in their place. What's built on it is treated as it is with `subtotal`. One that's called `subtotal` or `total`, or `truck total` under `# Truck`, is skipped and its lines are counted. It's compared with all the lines that it stands under, unless it only adds names.
+  - One that's made of names, such as `truck total = hire + fuel`, stands for just the lines that it adds, and is counted in their place. What's built on it is treated as it is with `subtotal`. If it's called `subtotal` or `total`, or `truck total` under `# Truck`, that's so only where it just adds names. With any other formula it's compared with the lines above it, as a typed figure is, so `subtotal = hire + 25%` is skipped.
   - With no lines of its own it's a cost, unless it repeats something: a total in its section with the same label and amount, an earlier section by its heading and amount, the last total, the section so far, all of several sections, or what's left of the last costs. Two with different labels are never one just because their amounts match. A bare `subtotal:` has no label to differ by.
   - **Where typed totals in a row, counted from the first, come to exactly the lines above them, none of those is a new cost.** Only words and blank lines may come between them. Any after those, or in a row that doesn't come to its lines, go by the rule above. Each is compared with all the lines that they share, so to add tax to one, put it under its own lines.
   - It's a typed total however far it is from its lines, so `Total Wine $30` is skipped under `truck $120`. Write `$30 at Total Wine`.
@@ -80,30 +80,30 @@ The proofs begin once a line has been read, with one exception below. Reading, w
 **Quantities that don't belong together are never added.**
 - Proved: `+`, `-`, "off" and totals succeed only if the amounts measure the same thing, except that a percentage may be added to anything or taken from it. Two single units belong together just when the table of units gives them the same kind, and none belongs with a plain number.
 - Proved: a product or a quotient has the right powers of length, time, each currency and so on. The exception is money times a unit, which a line with a times sign never has for its answer. It becomes the same figure in that currency.
-- Only tested: that table, which unit of a kind a product is shown in, whether hours a day cancel, at which step a product becomes plain money, and when "each" and % drop out.
+- Only tested: that table, which currency a `$` is read as, which unit of a kind a product is shown in, whether hours a day cancel, at which step a product becomes plain money, and when "each" and % drop out.
 
 **A broken line blanks only the answers that depend on it.** A line depends on those that it names. A total depends on every line in its range except other totals. The next rule gives the other ways to depend on a line.
 - Proved: a line is held up if, and only if, it depends on a line that's broken or held up, or it has a total that's in doubt. That the line it waits for has no answer is checked on every call. Which totals are in doubt is only tested.
-- Proved: however lines are changed, a line keeps the very answer that it had if it and the lines that feed it are read as before, and any typed total among those stands for the same lines.
+- Proved: however lines are changed, a line keeps the very answer that it had if it and the lines that feed it are read as before, and any typed total or sum of names among those stands for the same lines.
 - Proved of reading: given the same names and totals above it, a line is read as before, and leaves the same names and totals, unless a line that it mentions has changed its units or lost its answer.
 - Only tested: finding the lines that it mentions, that a line which mentions a broken one waits or keeps its answer, and those two proofs taken together over a whole note.
 
 **While a cost's line is broken, every other answer is either as it was or blank.** So a total waits whenever a broken line could change it, even from another section.
-- A typed total keeps its own figure, but is in doubt if a broken line could decide what it stands for or repeats. A total that covers it, or covers a line that's built on it, then waits, even in a plain bill of typed totals. It doesn't wait if it's of another kind of thing, or if nothing in its range could be repeated.
+- A typed total keeps its own figure, but is in doubt if a broken line could decide what it stands for or repeats. A total that covers it, or covers a line that's built on it, then waits, even in a plain bill of typed totals. It doesn't wait if it's of another kind of thing, or if nothing in its range could be repeated and no line there adds to a typed total that may not match. A broken line straight after a typed total may be the rest of its row.
 - A line with no answer may or may not turn out to be a total, or to give a name. Whatever would differ waits for it. So while `size` is broken, the subtotal after `truck total: size at $40 a day` waits, and after `total +` under `# Truck`, so does a later `Truck total`.
 - This rule is only tested, by breaking each line of generated notes. A line that was already waiting for a second, garbled line can on rare occasions get an answer.
 
 The next three rules are proved of every total that has an answer, going by how each line was really worked out. The code goes by a record in each answer, and that record is proved true.
 
 **A total never counts a subtotal twice, whether the page worked it out or you typed it.**
-- Proved: a total counts only lines of its own range and kind. It never counts a line along with one that's built on a total of it, nor two lines that are built on totals of the same line. A part such as `8% of subtotal` is a new cost, and isn't built on the subtotal in that sense. Nor does it count `price` along with an unnamed `price + 8%`, though it may count two lines that each add to `price`.
-- Proved: a typed total stands for each ordinary cost of its kind in its range, unless it's built on such a total itself, or an earlier total has its label.
-- Only tested: what else a typed total stands for or repeats, which the proofs take as given, and whether a named line such as `deposit = rent` or `both = van + fuel` is a new cost.
+- Proved: a total counts only lines of its own range and kind. It never counts a line along with one that's built on a total of it, nor two lines that are built on totals of the same line. A part such as `8% of subtotal` is a new cost, and isn't built on the subtotal in that sense. Nor does it count `price` along with an unnamed `price + 8%`, or `van` along with `both = van + fuel`.
+- Proved: a typed total stands for each ordinary cost of its kind in its range, unless it's built on such a total itself, it only adds names, or an earlier total has its label.
+- Only tested: what else a typed total stands for or repeats, which the proofs take as given, including whether it matches its lines or shares them with its row. So are which lines are sums of names, whether a named line such as `deposit = rent` is a new cost, and that two lines never take the same line's place.
 
 **A total never leaves out a cost, even one that was worked out from a total of some other kind of thing.**
 - Proved: each cost of its kind in its range is counted, or is added whole into a line that's counted, or is a discount that such a line takes away. So `12 * price` and `total / 2` never stand in for their lines.
-- A cost there is any line that's built on no total of that kind, a part of a total such as `8% of subtotal`, or one total with something added or taken off, such as `subtotal + 8%`. That leaves out what's added to a typed total that has lines of its own, and any line whose price wasn't read as money.
-- Only tested: choosing the units of a total that doesn't give them, and that a total has an answer whenever it should. Its choice of lines is proved to fail only if two of their records overlap. Totals on generated notes are compared with a plain sum.
+- A cost there is any line that's built on no total of that kind, a part of a total such as `8% of subtotal`, or one total with something added or taken off, such as `subtotal + 8%`. That total can be a typed one, if it's proved above to stand for some cost. For other typed totals and sums of names it's only tested. A line whose price wasn't read as money is no cost.
+- Only tested: choosing the units of a total that doesn't give them, and that a total has an answer whenever it should. Its choice of lines is proved to fail only if two of their records overlap, but the checks for a typed total that doesn't match and for two lines in one place can refuse it too. Totals on generated notes are compared with a plain sum.
 
 **A total never adds back a discount that one of its lines took away.**
 - Proved: a total never counts a discount along with a later line that takes it away, or that names a line which does.
