@@ -11,6 +11,7 @@ A notepad that finds the arithmetic in ordinary lines, and shows the answers in 
 - Put a name before `:` or `=`, and use it on any later line. Names are offered as you type, and Tab takes one.
 - `#` begins a section and `//` a comment. `total` adds up the section so far, `subtotal` goes back to the last total of any kind, and `grand total` goes back to the top.
 - Convert with `in`, `to` or `as`, and write percentages as `$80 + 8%`, `15% off $60` or `8% of subtotal`.
+- Give a quote as a range, such as `$400-$600` or `3 to 4 hours`, and the least and the most are carried to the total.
 - Point at an answer, tap it or Tab to it. The lines that fed it light up, the words that were ignored fade, and the bar below shows how the line was read.
 - Notes are saved in the browser as you type. The page's Guide has more examples.
 
@@ -50,6 +51,19 @@ It's a web page with no server, written in Stet. Stet's pages are experimental, 
   - With no lines of its own it's a cost, unless it repeats something: a total in its section with the same label and amount, an earlier section by its heading and amount, the last total, the section so far, all of several sections, or what's left of the last costs. Two with different labels are never one just because their amounts match. A bare `subtotal:` has no label to differ by.
   - **Where typed totals in a row, counted from the first, come to exactly the lines above them, none of those is a new cost.** Only words and blank lines may come between them. Any after those, or in a row that doesn't come to its lines, go by the rule above. Each is compared with all the lines that they share, so to add tax to one, put it under its own lines.
   - It's a typed total however far it is from its lines, so `Total Wine $30` is skipped under `truck $120`. Write `$30 at Total Wine`.
+
+## Ranges
+
+- **A range is two written amounts, the smaller first,** joined by "to", by "between … and", or by a hyphen or an en dash with no spaces. Between two prices, an en dash may have spaces.
+  - Units that are written once go for both ends, as in `$400-600`, `3-4 hours`, `10-15%` and `$3.50 to $4 a gallon`. So does a closing "k" or "thousand", if the first end stays the smaller, so `$1-2k` begins at $1,000 and `$500-2k` at $500.
+  - Ends in different units of one kind are shown in the first's. Ends of different kinds break the line.
+  - A dash between bare numbers makes a range only before a plural, as in `20-30 boxes`.
+- **These are no ranges:** a spaced hyphen, a second amount that's no larger, a dash within arithmetic that has no spaces, dates, times, phone numbers, a bare number before a price (`room 2-$90`), and a price before a count (`$20 to 30 people`).
+- **A range goes wherever one amount can,** and the rules for sizes, counts, discounts and broken lines treat it as one. It's read before any sign, so `$1000 - $400-$600` is $400–$600.
+- **Each step gives the least and the most that its two sides allow.** Adding or taking off a percentage is one step. Dividing by a range that includes zero breaks the line, and so does a range as an exponent.
+- **A range that comes into a line twice may leave the answer wider than it need be, but never narrower.** After `movers: $400-$600` and `discount: 10% of movers`, `movers - discount` is $340–$560, where `movers - 10%` is $360–$540.
+- **A total's low end is the sum of its lines' low ends, and its high end the sum of their high ends.** A single figure counts in both. A typed total matches or repeats something only if both ends agree, so a single figure never matches a range.
+- The margin shows `$400–$600`, `3–4 hours` or `10–15%`, with "to" in place of the dash if an end is negative. Equal ends show as one figure, and one ≈ at the start says that an end was rounded.
 
 ## Sizes and counts
 
@@ -135,7 +149,7 @@ It's also proved that saving or deleting a note leaves the notebook's other note
 - A price that runs into a word, such as `$50pp` or `$40-ish`, breaks its line. So does one whose next word may or may not scale it, as in `$5 M&Ms`, `$2 M house` or `$4 dozen`. Write `$5, M&Ms` or `$2M house`.
 - A web address is only a word, and its `//` begins no comment.
 - A dash and a space at the start of a line are a bullet. For a negative amount, write `-$20` or `less $20`.
-- A price range such as `$400-$600` or `between $400 and $600` breaks its line, and asks for one figure. So does a ratio, as in `$400 split 60/40`. The dash subtracts if it has a space beside it, if the second amount is no larger, or in a longer chain of minuses.
+- A ratio breaks its line, as in `$400 split 60/40`. So do `between $600 and $400` and `$20+$5-$10`, which look like ranges and aren't. In a longer chain of minuses, such as `$1000-$400-$600`, each dash subtracts.
 - Inside a calculation, `subtotal` and `total` mean the latest such line in the section, if there is one. Later sections can call the total under `# Packing` by the name `Packing total`. That breaks if the section has no total line, or if its heading has more to it, as `# Packing (2 days)` does. A line such as `subtotal: $30` is treated as a subtotal.
 - Enter takes an offered name once you've used the arrows, or after a sign in a line that can't be read without it. Otherwise it begins a new line.
 - A name can have 10 words, a line about 250 amounts, a number about 2,400 digits, and an opened file 100 kB. Powers have to be whole numbers.
