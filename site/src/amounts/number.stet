@@ -26,6 +26,10 @@ pub spec fn Number.is_increase_of(self, whole: Number, top: Int, bottom: Int) ->
   @equals(whole.top() * (bottom + top), whole.bottom() * bottom)
 }
 
+pub spec fn Number.is_at_most(self, other: Number) -> Bool {
+  @top() * other.bottom() <= other.top() * @bottom()
+}
+
 // A sum is the same whichever way its first part is written as a fraction.
 pub proof fn adds_to_any_form(sum: Number, a: Number, b: Number, top: Int, bottom: Int) {
   require sum.is_sum_of(a, b) and a.equals(top, bottom)
@@ -198,7 +202,11 @@ pub fn Number.magnitude(self) -> Number {
   if @is_negative() { @negated() } else { self }
 }
 
-pub fn Number.is_below(self, other: Number) -> Bool { @plus(other.negated()).is_negative() }
+pub fn Number.is_below(self, other: Number) -> Bool {
+  claim result == not other.is_at_most(self)
+
+  @numerator.mul(other.denominator).compare(other.numerator.mul(@denominator)) < 0
+}
 
 // Whether it's strictly between -1 and 1.
 pub fn Number.is_fraction(self) -> Bool { @numerator.abs().compare(@denominator) < 0 }
