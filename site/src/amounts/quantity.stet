@@ -1,39 +1,44 @@
 // Arithmetic on amounts that have units.
 import ./measure { Measure }
 import ./number { Number }
+import ./range { End, Range }
 import ./unit { Base, percent_is_alone_of_its_kind }
 
 // Past these, a line such as 9^9^9 would freeze the page. Thirty years of monthly interest fit.
 const max_bits = 8192
 const max_unit_power = 9
 
-// `size` is in base units, so two quantities that belong together can be added as they are.
-pub data Quantity { size: Number, measure: Measure = Measure {} }
+// `size` is the least and the most that it could be. It's in base units, so two quantities that
+// belong together can be added as they are.
+pub data Quantity { size: Range, measure: Measure = Measure {} }
 
 pub type Refusal =
   | cant_add(Measure, Measure)
   | cant_convert(Measure, Measure)
   | not_a_rate(Measure, Measure)
   | divided_by_zero
+  | may_divide_by_zero
   | odd_power
+  | range_as_power
   | too_large
 
 // Whether it's exactly this many of its own units.
-pub spec fn Quantity.has_count(self, count: Number) -> Bool {
-  @size.is_product_of(count, @measure.size())
+pub spec fn Quantity.has_count(self, count: Range) -> Bool {
+  @size.is_multiple_of(count, @measure.size())
 }
 
-pub fn Quantity.new(count: Number, measure: Measure) -> Quantity {
+pub fn Quantity.new(count: Range, measure: Measure) -> Quantity {
   claim result.measure == measure and result.has_count(count)
 
-  Quantity { size: count.times(measure.size()), measure }
+  Quantity { size: count.scaled(measure.size()), measure }
 }
 
 // How many of its own units it is.
-pub fn Quantity.count(self) -> Number {
+pub fn Quantity.count(self) -> Range {
   claim @has_count(result)
 
-  @size.over(@measure.size()) else panic("no unit's size is zero")
+  unit = @measure.size()
+  @size.map(end => end.over(unit) else panic("no unit's size is zero"))
 }
 
 pub fn Quantity.is_percentage(self) -> Bool { @measure.is_just(:percent) }
@@ -69,9 +74,7 @@ pub fn Quantity.increased_by(self, other: Quantity) -> Quantity {
   }
 
   claim if other.is_percentage() and not @is_percentage() {
-    succeeds
-      and result.measure == @measure
-      and result.size.is_increase_of(@size, other.size.top(), other.size.bottom())
+    succeeds and result.measure == @measure and result.size.is_increase_of(@size, other.size)
   }
 
   if other.is_percentage() and not @is_percentage() {
@@ -92,18 +95,26 @@ pub spec fn Quantity.is_product_of(self, a: Quantity, b: Quantity) -> Bool {
   }
 }
 
+// The same for a divided by b.
+pub spec fn Quantity.is_quotient_of(self, a: Quantity, b: Quantity) -> Bool {
+  @size.is_quotient_of(a.size, b.size) and every base: Base {
+    base is :percent | :item
+      or a.measure.degree(base) == @measure.degree(base) + b.measure.degree(base)
+  }
+}
+
 pub fn Quantity.times(self, other: Quantity) -> Quantity {
   claim result.is_product_of(self, other)
 
-  (left, right) = (@bare().measure, other.bare().measure)
-  product = left.times(right)
+  Quantity { size: @size.times(other.size), measure: measure_of_product(@measure, other.measure) }
+}
+
+fn measure_of_product(left: Measure, right: Measure) -> Measure {
+  product = left.without(:percent).times(right.without(:percent))
 
   // A count uses up a price's "each", so 12 times $3 each is $36.
-  is_counted = @measure.is_count() or other.measure.is_count() or product.dimension(:item) > 0
-  Quantity {
-    size: @size.times(other.size),
-    measure: if is_counted { product.without(:item) } else { product },
-  }
+  is_counted = left.is_count() or right.is_count() or product.dimension(:item) > 0
+  if is_counted { product.without(:item) } else { product }
 }
 
 // Takes the money in a product such as "3 days x $40" to be the price of one of its units.
@@ -115,15 +126,16 @@ pub fn Quantity.as_cost(self) -> Quantity {
 }
 
 pub fn Quantity.over(self, divisor: Quantity) -> Quantity {
-  claim succeeds == (divisor.size.top() != 0)
-  claim if succeeds { @is_product_of(result, divisor) }
+  claim succeeds == not divisor.size.has_zero()
+  claim if succeeds { result.is_quotient_of(self, divisor) }
 
-  size = divisor.size.inverse() else fail Refusal.divided_by_zero
-  if divisor.measure.is_plain() {
-    return Quantity { size: @size.times(size), measure: @measure }
-  }
+  size = @size.over(divisor.size) else fail refusal_to_divide_by(divisor.size)
+  if divisor.measure.is_plain() { return Quantity { size, measure: @measure } }
+  Quantity { size, measure: measure_of_product(@measure, divisor.measure.power(-1)) }
+}
 
-  @times(Quantity { size, measure: divisor.measure.power(-1) })
+fn refusal_to_divide_by(divisor: Range) -> Refusal {
+  if divisor.is_single() { :divided_by_zero } else { :may_divide_by_zero }
 }
 
 // What "at" means. "3 hours at 60 mph" multiplies, but "180 miles at 60 mph" has to divide. In
@@ -152,8 +164,8 @@ pub fn Quantity.at(self, rate: Quantity) -> Quantity {
       and given.unit.kind != per.unit.kind {
     if own.unit.kind == per.unit.kind {
       succeeds and result.is_product_of(self, rate)
-    } else if own.unit.kind == given.unit.kind and rate.size.top() != 0 {
-      succeeds and @is_product_of(result, rate)
+    } else if own.unit.kind == given.unit.kind and not rate.size.has_zero() {
+      succeeds and result.is_quotient_of(self, rate)
     }
   }
 
@@ -197,17 +209,21 @@ pub fn Quantity.lasting(self, extent: Quantity) -> Quantity {
 
 pub fn Quantity.raised_to(self, exponent: Quantity) -> Quantity {
   if not exponent.measure.is_plain() { fail Refusal.odd_power }
-  power = exponent.size.to_int() else fail Refusal.odd_power
+  if not exponent.size.is_single() { fail Refusal.range_as_power }
+  power = exponent.size.low.to_int() else fail Refusal.odd_power
   limit = max_bits / max(@size.bit_length() - 1, 1)
   if not (-limit <= power <= limit) { fail Refusal.too_large }
 
-  size = @size.power(power) else fail Refusal.divided_by_zero
+  size = @size.power(power) else fail refusal_to_divide_by(@size)
   Quantity { size, measure: @bare().measure.power(power) }
 }
 
 // F = 9/5 C + 32
-pub spec fn is_same_heat(celsius: Number, fahrenheit: Number) -> Bool {
-  fahrenheit.equals(9 * celsius.top() + 160 * celsius.bottom(), 5 * celsius.bottom())
+pub spec fn is_same_heat(celsius: Range, fahrenheit: Range) -> Bool {
+  every end: End {
+    degrees = celsius.at(end)
+    fahrenheit.at(end).equals(9 * degrees.top() + 160 * degrees.bottom(), 5 * degrees.bottom())
+  }
 }
 
 // The same amount in other units. A plain number just takes the units, unless they're percent.
@@ -272,7 +288,7 @@ fn Quantity.for_each(self, period: Measure) -> Quantity {
   Quantity(@count(), Measure { terms: @measure.terms + period.terms })
 }
 
-fn Quantity.temperature_in(self, scale: Measure) -> Number? {
+fn Quantity.temperature_in(self, scale: Measure) -> Range? {
   claim if @measure.is_just(:celsius) and scale.is_just(:fahrenheit) {
     result is some(degrees) and is_same_heat(@size, degrees)
   }
@@ -281,14 +297,18 @@ fn Quantity.temperature_in(self, scale: Measure) -> Number? {
     result is some(degrees) and is_same_heat(degrees, @size)
   }
 
-  if @measure.is_just(:celsius) and scale.is_just(:fahrenheit) { return @size.rescaled(9, 160, 5) }
+  if @measure.is_just(:celsius) and scale.is_just(:fahrenheit) {
+    return @size.map(end => end.rescaled(9, 160, 5))
+  }
 
-  if @measure.is_just(:fahrenheit) and scale.is_just(:celsius) { return @size.rescaled(5, -160, 9) }
+  if @measure.is_just(:fahrenheit) and scale.is_just(:celsius) {
+    return @size.map(end => end.rescaled(5, -160, 9))
+  }
 
   none
 }
 
 // Rounds to a whole number of its own units.
 pub fn Quantity.rounded(self, rounding: Round) -> Quantity {
-  Quantity(Number.decimal(@count().digits(0, rounding: rounding), 0), @measure)
+  Quantity(@count().map(end => Number.decimal(end.digits(0, rounding: rounding), 0)), @measure)
 }

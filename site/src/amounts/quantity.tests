@@ -1,14 +1,14 @@
 import ./unit { Unit }
 
 fn amount(count: Str, unit: Unit) -> Quantity {
-  Quantity(Number.parse(count) else panic("not a number"), Measure(unit))
+  Quantity(Range(Number.parse(count) else panic("not a number")), Measure(unit))
 }
 
 fn rate(count: Int, above: Unit, below: Unit) -> Quantity {
-  Quantity(Number(count), Measure(above).per(Measure(below)))
+  Quantity(Range(Number(count)), Measure(above).per(Measure(below)))
 }
 
-fn plain(count: Int) -> Quantity { Quantity { size: Number(count) } }
+fn plain(count: Int) -> Quantity { Quantity { size: Range(Number(count)) } }
 
 expect amount("1", :kilometer).plus(amount("250", :meter)) == amount("1.25", :kilometer)
 expect amount("5", :mile).plus(amount("3", :hour)) fails :cant_add(_, _)
@@ -34,6 +34,22 @@ expect amount("1", :mile).converted_to(Measure(:hour)) fails :cant_convert(_, _)
 expect amount("100", :celsius).converted_to(Measure(:fahrenheit)) == amount("212", :fahrenheit)
 expect amount("50", :fahrenheit).converted_to(Measure(:celsius)) == amount("10", :celsius)
 expect amount("2.1", :gallon).rounded(:ceiling) == amount("3", :gallon)
+
+fn between(low: Int, high: Int, measure: Measure = Measure {}) -> Quantity {
+  Quantity(Range.between(Number(low), Number(high)), measure)
+}
+
+test "the most fuel comes from the least mileage, which mustn't be zero" {
+  (distance, mpg) = (amount("420", :mile), Measure(:mile).per(Measure(:gallon)))
+  expect distance.at(between(6, 10, measure: mpg)) == between(42, 70, measure: Measure(:gallon))
+  expect distance.at(between(-1, 10, measure: mpg)) fails :may_divide_by_zero
+}
+
+expect plain(2).raised_to(between(2, 3)) fails :range_as_power
+expect between(-1, 1).raised_to(plain(-2)) fails :may_divide_by_zero
+
+expect between(50, 68, measure: Measure(:fahrenheit)).converted_to(Measure(:celsius))
+  == between(10, 20, measure: Measure(:celsius))
 
 test "converting there and back loses nothing" (count: i32, from: Unit, to: Unit) {
   start = amount("{count}", from)

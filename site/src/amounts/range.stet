@@ -5,6 +5,12 @@ import ./number { Number }
 pub type Range { pub readonly low: Number, pub readonly high: Number }
   claim @low.is_at_most(@high)
 
+pub spec type End = low | high
+
+pub spec fn Range.at(self, end: End) -> Number {
+  if end == :low { @low } else { @high }
+}
+
 pub spec fn Range.has(self, figure: Number) -> Bool {
   @low.is_at_most(figure) and figure.is_at_most(@high)
 }
@@ -35,6 +41,12 @@ spec fn Range.is_span_of(
 
 pub spec fn Range.is_sum_of(self, a: Range, b: Range) -> Bool {
   @low.is_sum_of(a.low, b.low) and @high.is_sum_of(a.high, b.high)
+}
+
+// Whether its ends are those of `count`, each times `factor`.
+pub spec fn Range.is_multiple_of(self, count: Range, factor: Number) -> Bool {
+  (@low.is_product_of(count.low, factor) and @high.is_product_of(count.high, factor))
+    or (@low.is_product_of(count.high, factor) and @high.is_product_of(count.low, factor))
 }
 
 pub spec fn Range.is_product_of(self, a: Range, b: Range) -> Bool {

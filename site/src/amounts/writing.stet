@@ -8,19 +8,47 @@ import ./quantity { Quantity }
 const max_zeros = 20
 
 pub fn amount_text(quantity: Quantity) -> Text {
-  // All that's written is a figure that shows the count, with its ≈, its sign and its units.
-  claim any figure: Figure {
-    about = if figure.is_exact { "" } else { "≈ " }
-    sign = if quantity.count().top() < 0 { "-" } else { "" }
-    figure.shows(quantity.count().magnitude())
-      and result == "{about}{sign}{with_units(figure.written(), quantity.measure)}"
+  // All that's written is a figure that shows each end of the count, the low one first, with its
+  // sign and its units, and a ≈ if either is rounded. Ends that would read alike are written once.
+  claim any low: Figure {
+    any high: Figure {
+      (count, measure) = (quantity.count(), quantity.measure)
+      about = if low.is_exact and high.is_exact { "" } else { "≈ " }
+      low_sign = if count.low.top() < 0 { "-" } else { "" }
+      high_sign = if count.high.top() < 0 { "-" } else { "" }
+      joint = if count.low.top() < 0 { " to " } else { "–" }
+      last = "{high_sign}{with_units(high.written(), measure)}"
+      low.shows(count.low.magnitude())
+        and high.shows(count.high.magnitude())
+        and if low_sign == high_sign and low.written() == high.written() {
+          result == "{about}{last}"
+        } else {
+          result == "{about}{low_sign}{currency_sign(measure)}{low.written()}{joint}{last}"
+        }
+    }
   }
 
   (count, measure) = (quantity.count(), quantity.measure)
-  figure = figure_for(count.magnitude(), measure)
-  about = if figure.is_exact { "" } else { "≈ " }
-  sign = if count.is_negative() { "-" } else { "" }
-  "{about}{sign}{with_units(figure.written(), measure)}"
+  high = figure_for(count.high.magnitude(), measure)
+  low = if count.is_single() { high } else { figure_for(count.low.magnitude(), measure) }
+  about = if low.is_exact and high.is_exact { "" } else { "≈ " }
+  last = "{sign_of(count.high)}{with_units(high.written(), measure)}"
+  if sign_of(count.low) == sign_of(count.high) and low.written() == high.written() {
+    return "{about}{last}"
+  }
+
+  joint = if count.low.is_negative() { " to " } else { "–" }
+  "{about}{sign_of(count.low)}{currency_sign(measure)}{low.written()}{joint}{last}"
+}
+
+fn sign_of(count: Number) -> Str {
+  if count.is_negative() { "-" } else { "" }
+}
+
+// What goes before each figure of an amount, as "$" does.
+fn currency_sign(measure: Measure) -> Text {
+  [only] = measure.terms.filter(term => term.power > 0) else return ""
+  if only.power == 1 and only.unit.is_currency() { only.unit.one } else { "" }
 }
 
 // Names what a measure measures, for a sentence such as "miles can't be added to hours".

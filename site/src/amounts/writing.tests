@@ -1,7 +1,13 @@
+import ./range { Range }
 import ./unit { Unit }
 
 fn written(count: Str, measure: Measure = Measure {}) -> Text {
-  amount_text(Quantity(Number.parse(count) else panic("not a number"), measure))
+  written_range(count, count, measure)
+}
+
+fn written_range(low: Str, high: Str, measure: Measure) -> Text {
+  ends = [low, high].map(end => Number.parse(end) else panic("not a number"))
+  amount_text(Quantity(Range.between(ends[0], ends[1]), measure))
 }
 
 test "money has its sign first, and cents only if it needs them" {
@@ -34,11 +40,29 @@ test "other units follow the number" {
   expect written("8.25", measure: Measure(:percent)) == "8.25%"
 }
 
+test "a range has its low end first, and other units than money only once" {
+  dollars = Measure(:dollar)
+  expect written_range("400", "600", dollars) == "$400–$600"
+  expect written_range("3.5", "4", dollars.per(Measure(:gallon))) == "$3.50–$4/gal"
+  expect written_range("3", "4", Measure(:hour)) == "3–4 hours"
+  expect written_range("10", "15", Measure(:percent)) == "10–15%"
+  expect written_range("-56", "184", dollars) == "-$56 to $184"
+  expect written_range("-50", "-20", dollars) == "-$50 to -$20"
+  expect written_range("-5", "5", Measure(:celsius)) == "-5 to 5°C"
+}
+
+test "one ≈ says that either end was rounded" {
+  dollars = Measure(:dollar)
+  expect written_range("25", "33.333", dollars) == "≈ $25–$33.33"
+  expect written_range("25.001", "33", dollars) == "≈ $25.00–$33"
+  expect written_range("25.5", "25.501", dollars) == "≈ $25.50"
+}
+
 expect measure_name(Measure(:mile).per(Measure(:hour))) == "miles per hour"
 
 test "what's written without ≈ reads back as the same number" (top: i32, bottom: u16) {
   count = Number(top).over(Number(bottom)) else return
-  text = amount_text(Quantity { size: count })
+  text = amount_text(Quantity { size: Range(count) })
   expect (Number.parse(text.replace("≈ ", "").replace(",", "")) == count)
     == not text.starts_with("≈")
 }

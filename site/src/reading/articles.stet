@@ -3,6 +3,7 @@
 import ../amounts/measure { Measure }
 import ../amounts/number { Number }
 import ../amounts/quantity { Quantity }
+import ../amounts/range { Range }
 import ./phrases { Phrase, read_amount, read_measure, read_period }
 import ./piece { Piece }
 import ./scope { Scope }
@@ -20,7 +21,7 @@ pub fn one_unit_at(tokens: [Token], at: Size, earlier: [Piece], scope: Scope) ->
     if is_name or says_how_often(earlier, units.value, price) { return none }
   }
 
-  Phrase { value: Quantity(Number(1), units.value), next: units.next }
+  Phrase { value: Quantity(Range(Number(1)), units.value), next: units.next }
 }
 
 // The lines that would be the price in "a week at rate", but have no answer to tell that by.

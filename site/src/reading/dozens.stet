@@ -1,6 +1,7 @@
 // A price for a dozen is read as one for each of something, like a price for a box.
 import ../amounts/number { Number }
 import ../amounts/quantity { Quantity }
+import ../amounts/range { Range }
 import ./piece { Piece }
 import ./tokens { Token }
 
@@ -21,7 +22,7 @@ pub fn price_dozens_singly(edit pieces: List<Piece>, tokens: [Token]) {
   if not has_count { return }
   for at in prices {
     if edit pieces[at].meaning is :operand(:amount(price)) {
-      price.size = price.size.over(Number(12)) else panic("12 isn't zero")
+      price.size = price.size.over(Range(Number(12))) else panic("12 isn't zero")
     }
   }
 }

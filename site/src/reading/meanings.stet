@@ -2,6 +2,7 @@
 import ../amounts/measure { Measure }
 import ../amounts/number { Number }
 import ../amounts/quantity { Quantity }
+import ../amounts/range { Range }
 import ./articles { one_unit_at }
 import ./dozens { price_dozens_singly }
 import ./formula { Total }
@@ -104,8 +105,8 @@ fn lone_meaning(token: Token) -> Meaning {
   match token.text {
     "(" => :open
     ")" => :close
-    "half" => :operand(:amount(Quantity { size: Number(1).halved() }))
-    "twice" => :operand(:amount(Quantity { size: Number(2) }))
+    "half" => :operand(:amount(Quantity { size: Range(Number(1).halved()) }))
+    "twice" => :operand(:amount(Quantity { size: Range(Number(2)) }))
     else => if token.kind == :number { :bad_number } else { :word }
   }
 }
@@ -121,7 +122,7 @@ fn bare_share_at(tokens: [Token], at: Size, scope: Scope) -> Phrase<Meaning>? {
   if is_in_a_series or not has_whole { return none }
 
   size = try Number(try words.denominator(tokens[at].text)).inverse()
-  meant(:operand(:amount(Quantity { size })), at + 1)
+  meant(:operand(:amount(Quantity { size: Range(size) })), at + 1)
 }
 
 fn total_at(tokens: [Token], at: Size, scope: Scope) -> Phrase<Meaning>? {

@@ -2,6 +2,7 @@
 import ../amounts/measure { Measure }
 import ../amounts/number { Number }
 import ../amounts/quantity { Quantity }
+import ../amounts/range { Range }
 import ../amounts/unit { Unit }
 import ./currencies { code_after, coded, in_currency }
 import ./numerals { read_numeral }
@@ -67,7 +68,7 @@ fn finish_amount(
     if part is none { units } else { Phrase { ..units, next: units.next + 3 } },
     is_name,
   )
-  number = part.map(extra => count.plus(extra)) else count
+  number = Range(part.map(extra => count.plus(extra)) else count)
   if per_several(tokens, number, measure, is_name) is some(rate) { return rate }
   with_smaller_parts(tokens, Phrase { value: Quantity(number, measure.value), next: measure.next })
 }
@@ -76,7 +77,7 @@ fn finish_amount(
 // does in "12 days/100 days" and "$120/3 days".
 fn per_several(
   tokens: [Token],
-  number: Number,
+  number: Range,
   units: Phrase<Measure>,
   is_name: fn(Size) -> Bool,
 ) -> Phrase<Quantity>? {
@@ -91,7 +92,7 @@ fn per_several(
   if cancels or is_preposition(tokens, several.next) { return none }
 
   rate = with_rates(tokens, Phrase { ..below, value: units.value.per(below.value) }, is_name)
-  Phrase { value: Quantity(try number.over(several.value), rate.value), next: rate.next }
+  Phrase { value: Quantity(try number.over(Range(several.value)), rate.value), next: rate.next }
 }
 
 // Reads "and a half" or "and a quarter". That's of something else in "3 days and a half hour",
@@ -122,7 +123,7 @@ fn with_smaller_parts(tokens: [Token], take start: Phrase<Quantity>) -> Phrase<Q
       and read_unit(tokens, count.next) is some(units) {
     is_smaller = units.value.size().over(whole.value.measure.size())?.is_fraction() == true
     if not is_smaller or read_rate(tokens, units.next) is not none { break }
-    sum = (copy whole.value).plus(Quantity(count.value, units.value)) catch _ { break }
+    sum = (copy whole.value).plus(Quantity(Range(count.value), units.value)) catch _ { break }
     whole = Phrase { value: sum, next: units.next }
   }
 

@@ -51,6 +51,9 @@ fn are_rising_prices(first: Piece, second: Piece) -> Bool {
   if not low.measure.has_money() or not high.measure.has_money() { return false }
 
   // In "$40-$60 an hour", the units are only written once.
-  if not low.measure.belongs_with(high.measure) { return low.count().is_below(high.count()) }
-  low.size.is_below(high.size)
+  if not low.measure.belongs_with(high.measure) {
+    return low.count().low.is_below(high.count().low)
+  }
+
+  low.size.low.is_below(high.size.low)
 }

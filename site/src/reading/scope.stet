@@ -2,6 +2,7 @@
 import ../amounts/measure { Measure }
 import ../amounts/number { Number }
 import ../amounts/quantity { Quantity }
+import ../amounts/range { Range }
 import ./formula { Formula, Level, Total }
 import ./phrases { Phrase }
 import ./tokens { Token, text_at, tokenize }
@@ -157,7 +158,7 @@ pub fn Scope.worked_measure_of(self, formula: Formula) -> Measure? {
 }
 
 fn Scope.one_of(self, formula: Formula) -> Quantity? {
-  Quantity { size: Number(1), measure: try @worked_measure_of(formula) }
+  Quantity { size: Range(Number(1)), measure: try @worked_measure_of(formula) }
 }
 
 // Whether multiplying by it takes only a part, as "20%" and "half" do.

@@ -1,4 +1,5 @@
 import ../amounts/number { Number }
+import ../amounts/range { Range }
 import ../helpers { expect_answers, last_answer }
 import ./sheet { calculate }
 
@@ -61,7 +62,7 @@ fn expect_each_cost_once(jottings: [Jotting]) {
 
   outcome = calculate("{lines.join("\n")}\ngrand total")[lines.size].outcome
   if outcome is :answered(total) {
-    expect total.quantity.size == Number.parse(sum)
+    expect total.quantity.size == Number.parse(sum).map(figure => Range(figure))
   } else {
     // It takes two uses of one total, of which one adds to it, to leave no right answer.
     uses = jottings.count(jotting => jotting is :extended(_) | :halved(_) | :doubled(_))

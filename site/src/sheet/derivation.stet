@@ -44,9 +44,11 @@ pub spec fn Derivation.builds_on(self, sort: Sort?) -> Bool {
 
 spec fn is_of(measure: Measure, sort: Sort?) -> Bool { sort is none or sort == measure.sort() }
 
-// A percentage or a plain number that's between -1 and 1.
+// A percentage or a plain number that's between -1 and 1, at both of its ends.
 pub spec fn is_share_factor(factor: Quantity) -> Bool {
-  -factor.size.bottom() < factor.size.top() < factor.size.bottom()
+  (low, high) = (factor.size.low, factor.size.high)
+  -low.bottom() < low.top() < low.bottom()
+    and -high.bottom() < high.top() < high.bottom()
     and every term in factor.measure.terms { term.unit == :percent }
 }
 

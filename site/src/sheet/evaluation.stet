@@ -184,11 +184,9 @@ fn apply(operator: Operator, left: Quantity, right: Quantity) -> Quantity {
   // A percentage is of the amount that it's added to or taken from.
   claim if operator is :plus | :minus | :off {
     (whole, share) = if operator == :off { (right, left) } else { (left, right) }
-    top = if operator == :plus { share.size.top() } else { -share.size.top() }
+    added = if operator == :plus { share.size } else { share.size.negated() }
     if share.is_percentage() and not whole.is_percentage() {
-      succeeds
-        and result.measure == whole.measure
-        and result.size.is_increase_of(whole.size, top, share.size.bottom())
+      succeeds and result.measure == whole.measure and result.size.is_increase_of(whole.size, added)
     }
   }
 
@@ -198,12 +196,14 @@ fn apply(operator: Operator, left: Quantity, right: Quantity) -> Quantity {
   }
 
   claim if operator is :times | :of { succeeds and result.is_product_of(left, right) }
-  claim if operator is :over | :split and right.size.top() != 0 {
-    succeeds and left.is_product_of(result, right)
+  claim if operator is :over | :split and not right.size.has_zero() {
+    succeeds and result.is_quotient_of(left, right)
   }
 
+  claim if operator is :over | :split | :as_percent_of and right.size.has_zero() { fails }
+
   claim if operator == :as_percent_of and succeeds {
-    result.is_percentage() and left.size.is_product_of(result.size, right.size)
+    result.is_percentage() and result.size.is_quotient_of(left.size, right.size)
   }
 
   claim if operator == :at and left.at(right) returns answer { succeeds and result == answer }

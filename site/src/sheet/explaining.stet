@@ -161,7 +161,9 @@ fn refusal_trouble(refusal: Refusal) -> Trouble {
       "To go with {measure_name(extent)}, this needs a matching rate, but it has {measure_name(rate)}.",
     )
     :divided_by_zero => trouble("divides by 0", "Nothing can be divided by zero.")
+    :may_divide_by_zero => trouble("divides by 0", "This divides by a range that includes zero.")
     :odd_power => trouble("odd power", "A power has to be a plain whole number.")
+    :range_as_power => trouble("odd power", "A power has to be one number, and not a range.")
     :too_large => trouble("too large", "This is too large to work out exactly.")
   }
 }

@@ -2,6 +2,7 @@
 // records that the code goes by.
 import ../amounts/measure { Sort }
 import ../amounts/quantity { Quantity }
+import ../amounts/range { End, Range }
 import ./derivation { Part }
 import ./totals { Input }
 
@@ -13,20 +14,26 @@ pub spec fn is_fair_total(
   first_line: Size,
 ) -> Bool {
   sort = total.measure.sort()
-  total.size.equals(exact_sum(parts).0, exact_sum(parts).1)
+  is_exact_sum(total.size, parts)
     and counts_only_its_own(parts, inputs, first_line, sort)
     and counts_nothing_twice(parts, sort)
     and leaves_out_no_cost(parts, inputs, first_line, sort)
     and adds_back_no_discount(parts)
 }
 
-// The sum of some lines' amounts, as a fraction that's never reduced.
-pub spec fn exact_sum(parts: [Part]) -> (Int, Int) {
+// Its low end is the sum of the lines' low ends, and its high end the sum of their high ends.
+pub spec fn is_exact_sum(total: Range, parts: [Part]) -> Bool {
+  (low, high) = (exact_sum(parts, :low), exact_sum(parts, :high))
+  total.low.equals(low.0, low.1) and total.high.equals(high.0, high.1)
+}
+
+// The sum of one end of some lines' amounts, as a fraction that's never reduced.
+pub spec fn exact_sum(parts: [Part], end: End) -> (Int, Int) {
   claim result.1 > 0
 
   last = parts.last() else return (0, 1)
-  (top, bottom) = exact_sum(parts[..parts.size - 1])
-  size = last.quantity.size
+  (top, bottom) = exact_sum(parts[..parts.size - 1], end)
+  size = last.quantity.size.at(end)
   (top * size.bottom() + size.top() * bottom, bottom * size.bottom())
 }
 

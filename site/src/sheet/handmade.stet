@@ -3,6 +3,7 @@ import unicode
 import ../amounts/measure { Sort }
 import ../amounts/number { Number }
 import ../amounts/quantity { Quantity }
+import ../amounts/range { Range }
 import ../reading/formula { Formula }
 import ../reading/lines { Line }
 import ./answer { Answer }
@@ -218,7 +219,7 @@ fn all_of(parts: [Entry]) -> Contents {
 data LastCosts { costs: Sum, totals: List<Size> }
 
 fn Handmade.last_costs(self) -> LastCosts? {
-  var size = Number(0), contents = Contents { form: :same }
+  var size = Range(Number(0)), contents = Contents { form: :same }
   var totals = List<Size>(), taken = Set<Size>()
   for line in reverse @section_start..@above.size {
     if @above[line].line.is_called_total and contents.totaled.is_empty() {
@@ -292,7 +293,7 @@ fn Handmade.lines_shared_out(self, last: LastCosts, below: [Row]) -> Sum? {
   candidates.first_where(lines => lines.quantity.size == typed)
 }
 
-fn Handmade.added_to(self, totals: [Size]) -> Number {
+fn Handmade.added_to(self, totals: [Size]) -> Range {
   var size = @amount.size
   for line in totals {
     if @answer_on(line) is some(total) { size = size.plus(total.quantity.size) }
@@ -439,7 +440,7 @@ fn Handmade.entries_between(self, start: Size, end: Size) -> List<Entry> {
 // What some lines come to, if there are any. A real total also compares each pair of lines for an
 // overlap, which is too slow to do for every total that's written by hand.
 fn Handmade.total_between(self, start: Size, end: Size) -> Sum? {
-  var size = Number(0), contents = Contents { form: :same }, taken = Set<Size>()
+  var size = Range(Number(0)), contents = Contents { form: :same }, taken = Set<Size>()
   for entry in reverse @entries_between(start, end) {
     if entry.restates_lines_from(start) or taken.has(entry.line) { continue }
     taken.add_all(entry.discounts_taken)

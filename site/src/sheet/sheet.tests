@@ -1,6 +1,7 @@
 import ../amounts/measure { Measure }
 import ../amounts/number { Number }
 import ../amounts/quantity { Quantity }
+import ../amounts/range { Range }
 import ../amounts/unit { Unit }
 import ../amounts/writing { amount_text }
 import ../helpers { answers, expect_answers, last_answer }
@@ -366,7 +367,7 @@ test "an exact answer that's typed back in is the same amount, in the same units
     }
 
     for measure in measures {
-      amount = Quantity(count, measure)
+      amount = Quantity(Range(count), measure)
       text = amount_text(amount)
       expect (text, calculate(text)[0].input(0)?.answer.quantity) == (text, some(amount))
     }

@@ -2,12 +2,14 @@
 import ../amounts/measure { Measure, Sort }
 import ../amounts/number { Number }
 import ../amounts/quantity { Quantity }
+import ../amounts/range { Range }
 import ../reading/formula { Total }
 import ./answer { Answer }
 import ./contents { Contents, Mismatch }
 import ./derivation { Derivation, Part }
 import ./fair_totals {
-  adds_back_no_discount, are_apart, counts_nothing_twice, exact_sum, leaves_out_no_cost,
+  adds_back_no_discount, are_apart, counts_nothing_twice, exact_sum, is_exact_sum,
+  leaves_out_no_cost,
 }
 
 // A line that has an answer. It `is_handmade` if it's a total that was written by hand.
@@ -435,9 +437,7 @@ pub spec fn is_total_of(contents: Contents, entries: [Entry]) -> Bool {
 }
 
 pub fn Tally.sum(self, measure: Measure) -> Sum {
-  claim if succeeds {
-    result.quantity.size.equals(exact_sum(parts_of(@counted)).0, exact_sum(parts_of(@counted)).1)
-  }
+  claim if succeeds { is_exact_sum(result.quantity.size, parts_of(@counted)) }
 
   claim if succeeds {
     every entry in @counted { result.quantity.measure.belongs_with(entry.quantity.measure) }
@@ -447,18 +447,21 @@ pub fn Tally.sum(self, measure: Measure) -> Sum {
     result.quantity.measure == measure and is_total_of(result.contents, @counted)
   }
 
-  var quantity = Quantity { size: Number(0), measure }, contents = Contents { form: :same }
+  var quantity = Quantity { size: Range(Number(0)), measure }, contents = Contents { form: :same }
   for at, entry in @counted {
-    spec so_far = exact_sum(parts_of(@counted)[..at])
+    spec low = exact_sum(parts_of(@counted)[..at], :low)
+    spec high = exact_sum(parts_of(@counted)[..at], :high)
 
     // The running total is the exact sum so far, though it may be in lower terms.
-    invariant quantity.size.equals(so_far.0, so_far.1)
+    invariant quantity.size.low.equals(low.0, low.1) and quantity.size.high.equals(high.0, high.1)
 
     invariant is_total_of(contents, @counted[..at])
 
     spec before = quantity.size
     quantity = quantity.plus(entry.quantity)
-    proof number.adds_to_any_form(quantity.size, before, entry.quantity.size, so_far.0, so_far.1)
+    spec added = entry.quantity.size
+    proof number.adds_to_any_form(quantity.size.low, before.low, added.low, low.0, low.1)
+    proof number.adds_to_any_form(quantity.size.high, before.high, added.high, high.0, high.1)
     contents.count(entry.line, entry.contents)
   }
 

@@ -2,7 +2,7 @@ import ../amounts/unit { Unit }
 import ./answer { Answer }
 
 fn entry(line: Size, count: Int, contents: Contents = Contents {}, unit: Unit = :dollar) -> Entry {
-  Entry { line, quantity: Quantity(Number(count), Measure(unit)), contents }
+  Entry { line, quantity: Quantity(Range(Number(count)), Measure(unit)), contents }
 }
 
 fn subtotal_of(lines: [Size]) -> Contents { Contents { totaled: Set.of(lines), form: :same } }
@@ -14,7 +14,7 @@ fn counted_lines(entries: [Entry], first_line: Size = 0) -> List<Size> {
 test "a total counts the lines, and not their subtotal" {
   entries = [entry(0, 10), entry(1, 20), entry(2, 30, contents: subtotal_of([0, 1])), entry(3, 5)]
   total = choose(entries, 0, Measure(:dollar)).sum(Measure(:dollar))
-  expect total.quantity.size == Number(35) and total.contents == subtotal_of([0, 1, 3])
+  expect total.quantity.size == Range(Number(35)) and total.contents == subtotal_of([0, 1, 3])
 }
 
 test "a line that adds to a subtotal is counted in its place, and a multiple of one isn't" {
@@ -43,7 +43,7 @@ test "two lines that both add to one subtotal have no total" {
 }
 
 fn input(line: Size, count: Int, unit: Unit = :dollar) -> Input {
-  Input { line, answer: Answer(Quantity(Number(count), Measure(unit))) }
+  Input { line, answer: Answer(Quantity(Range(Number(count)), Measure(unit))) }
 }
 
 test "a total is of money if there is any, and never picks between miles and hours" {
