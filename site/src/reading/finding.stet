@@ -27,9 +27,8 @@ pub data Found { formula: Formula, marks: List<Mark>, is_off: Bool = false }
 pub fn find(tokens: [Token], scope: Scope, is_equation: Bool) -> Found? {
   refuse_odd_prices(tokens)
   pieces = pieces_of(tokens, scope)
-  if not is_equation and not pieces.any(piece => piece.meaning is :operand(_) | :bad_number) {
-    return none
-  }
+  has_amount = pieces.any(piece => piece.meaning is :operand(_) | :bad_number | :bad_range(_))
+  if not is_equation and not has_amount { return none }
 
   if pieces.count(piece => piece.meaning != :word) > max_pieces { fail Mistake.too_long }
   refuse_stray_codes(pieces)

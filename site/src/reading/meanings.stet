@@ -8,6 +8,7 @@ import ./dozens { price_dozens_singly }
 import ./formula { Total }
 import ./phrases { Phrase, read_amount, read_measure, read_period, read_unit_and_a_part }
 import ./piece { Mark, Meaning, Piece, Role }
+import ./ranges { may_have_range, range_at }
 import ./reductions { discount_word_beside }
 import ./scope { Scope }
 import ./tokens { Token, text_at }
@@ -15,8 +16,10 @@ import ./words
 
 pub fn pieces_of(tokens: [Token], scope: Scope) -> List<Piece> {
   var pieces = List<Piece>(), at: Size = 0
+  has_joint = may_have_range(tokens)
   while at < tokens.size {
-    phrase = meaning_at(tokens, at, pieces, scope)
+    range = if has_joint { range_at(tokens, at, pieces, scope) } else { none }
+    phrase = range else meaning_at(tokens, at, pieces, scope)
     span = tokens[at].span.through(tokens[phrase.next - 1].span)
     marks: List<Mark> = [Mark { span, role: role_of(phrase.value) }]
     is_amount = phrase.value is :operand(:amount(_))
@@ -95,7 +98,7 @@ fn meaning_at(tokens: [Token], at: Size, earlier: [Piece], scope: Scope) -> Phra
 fn meant(meaning: Meaning, next: Size) -> Phrase<Meaning> { Phrase { value: meaning, next } }
 
 // As in "3 March", "March 3, 2027" or "9 am".
-fn is_date_or_time(tokens: [Token], at: Size, next: Size) -> Bool {
+pub fn is_date_or_time(tokens: [Token], at: Size, next: Size) -> Bool {
   (before, after) = (text_at(tokens, at - 1), text_at(tokens, next))
   is_year = before == "," and tokens[at].text.size == 4 and words.is_month(text_at(tokens, at - 3))
   is_year or words.is_month(before) or words.is_month(after) or after is "am" | "pm"

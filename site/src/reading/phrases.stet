@@ -12,33 +12,58 @@ import ./words
 // What was read, and the position of the token after it.
 pub data Phrase<T> { value: T, next: Size }
 
+// What an amount begins with, which is its number and any currency's sign.
+pub data Lead { start: Size, currency: Unit?, count: Number, next: Size }
+
 // `is_name` says whether a name begins at a position, so that "$90/people" divides by it.
 pub fn read_amount(tokens: [Token], at: Size, is_name: fn(Size) -> Bool) -> Phrase<Quantity>? {
-  currency = leading_currency(tokens, at)
-  count = try (if currency is none { read_count(tokens, at) } else { read_money(tokens, at + 1) })
+  lead = try read_lead(tokens, at)
 
   // "Half a dozen rolls" may be half of a line that's called "dozen rolls".
-  is_a_dozen = tokens[at].text is "a" | "half" and tokens[count.next - 1].text == "dozen"
-  if is_a_dozen and is_name(count.next - 1) { return none }
+  is_a_dozen = tokens[at].text is "a" | "half" and tokens[lead.next - 1].text == "dozen"
+  if is_a_dozen and is_name(lead.next - 1) { return none }
 
-  units = if currency is some(unit) {
-    word = text_at(tokens, count.next)
+  read_rest(tokens, at, Range(lead.count), read_units(tokens, lead), is_name)
+}
+
+pub fn read_lead(tokens: [Token], at: Size) -> Lead? {
+  currency = leading_currency(tokens, at)
+  count = try (if currency is none { read_count(tokens, at) } else { read_money(tokens, at + 1) })
+  Lead { start: at, currency, count: count.value, next: count.next }
+}
+
+// An amount's units, as far as any rate.
+pub fn read_units(tokens: [Token], lead: Lead) -> Phrase<Measure> {
+  if lead.currency is some(unit) {
+    word = text_at(tokens, lead.next)
     is_repeated = (Unit.spelled(word) == unit and coded(word) is none) or word == "dollars"
-    Phrase { value: Measure(unit), next: if is_repeated { count.next + 1 } else { count.next } }
-  } else if is_preposition(tokens, count.next) {
-    Phrase { value: Measure {}, next: count.next }
+    Phrase { value: Measure(unit), next: if is_repeated { lead.next + 1 } else { lead.next } }
+  } else if is_preposition(tokens, lead.next) {
+    Phrase { value: Measure {}, next: lead.next }
   } else {
-    read_unit(tokens, count.next) else Phrase { value: Measure {}, next: count.next }
+    read_unit(tokens, lead.next) else Phrase { value: Measure {}, next: lead.next }
   }
+}
 
+// Reads what follows the units of the amount at `start`. Unless it `has_parts`, nothing is added
+// for an "and a half" or for the "30 min" of "1 hour 30 min".
+pub fn read_rest(
+  tokens: [Token],
+  start: Size,
+  count: Range,
+  units: Phrase<Measure>,
+  is_name: fn(Size) -> Bool,
+  has_parts: Bool = true,
+) -> Phrase<Quantity> {
   // A code can come before the rest of a rate or after it, as in "$90 a night CAD".
-  if code_after(tokens, at, units.next, units.value) is some(code) {
-    rest = finish_amount(tokens, count.value, Phrase { ..units, next: units.next + 1 }, is_name)
+  if code_after(tokens, start, units.next, units.value) is some(code) {
+    rest =
+      finish_amount(tokens, count, Phrase { ..units, next: units.next + 1 }, is_name, has_parts)
     return Phrase { ..rest, value: in_currency(rest.value, code) }
   }
 
-  amount = finish_amount(tokens, count.value, units, is_name)
-  code = code_after(tokens, at, amount.next, amount.value.measure) else return amount
+  amount = finish_amount(tokens, count, units, is_name, has_parts)
+  code = code_after(tokens, start, amount.next, amount.value.measure) else return amount
   Phrase { value: in_currency(amount.value, code), next: amount.next + 1 }
 }
 
@@ -53,14 +78,15 @@ pub fn read_unit_and_a_part(
 
   units = try read_unit(tokens, start)
   if part_after(tokens, units) is none { return none }
-  finish_amount(tokens, Number(1), units, is_name)
+  finish_amount(tokens, Range(Number(1)), units, is_name, true)
 }
 
 fn finish_amount(
   tokens: [Token],
-  count: Number,
+  count: Range,
   units: Phrase<Measure>,
   is_name: fn(Size) -> Bool,
+  has_parts: Bool,
 ) -> Phrase<Quantity> {
   part = part_after(tokens, units)
   measure = with_rates(
@@ -68,9 +94,10 @@ fn finish_amount(
     if part is none { units } else { Phrase { ..units, next: units.next + 3 } },
     is_name,
   )
-  number = Range(part.map(extra => count.plus(extra)) else count)
+  number = if has_parts and part is some(extra) { count.plus(Range(extra)) } else { count }
   if per_several(tokens, number, measure, is_name) is some(rate) { return rate }
-  with_smaller_parts(tokens, Phrase { value: Quantity(number, measure.value), next: measure.next })
+  amount = Phrase { value: Quantity(number, measure.value), next: measure.next }
+  if has_parts { with_smaller_parts(tokens, amount) } else { amount }
 }
 
 // Reads the rest of "$20 every 2 weeks" or "8 L/100 km". Any other slash is left to divide, as it

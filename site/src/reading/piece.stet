@@ -1,6 +1,7 @@
 // A word or a phrase of a line, with what it could mean.
 import ../amounts/measure { Measure }
 import ./formula { Change, Formula, Operator }
+import ./runs { Mistake }
 import ./tokens { Span, Token }
 
 pub type Meaning =
@@ -11,6 +12,7 @@ pub type Meaning =
   | open
   | close
   | bad_number
+  | bad_range(Mistake)
   | word
 
 pub type Role = amount | name | total | operator | label | heading | comment

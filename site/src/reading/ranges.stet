@@ -1,6 +1,128 @@
-// Tells a range of prices, such as $400-$600, or a ratio, such as 50/50, from arithmetic.
-import ./piece { Piece }
+// Reads a range, such as $400-$600 or "3 to 4 hours", as one amount. Tells it from arithmetic, from
+// a ratio such as 50/50, and from a date.
+import ../amounts/number { Number }
+import ../amounts/quantity { Quantity }
+import ./ends { End, read_end }
+import ./meanings { is_date_or_time }
+import ./phrases { Phrase, noun_among }
+import ./piece { Meaning, Piece }
+import ./scope { Scope }
+import ./tokens { Token, text_at }
 import ./words
+
+// What comes between the ends. An en dash with a space beside it is `spaced`.
+type Joint = word | dash | spaced
+
+// `earlier` are the pieces before the token.
+pub fn range_at(tokens: [Token], at: Size, earlier: [Piece], scope: Scope) -> Phrase<Meaning>? {
+  if scope.name_at(tokens, at) is not none { return none }
+
+  first = try read_end(tokens, at, scope)
+  joint = try joint_after(first, tokens)
+  if scope.name_at(tokens, joint.next) is not none { return none }
+  written = try read_end(tokens, joint.next, scope)
+  if not may_be_ends(first, joint.value, written, tokens) { return none }
+
+  second = written.after(first, tokens, scope)
+  if joint.value != :word and is_in_arithmetic(tokens, at, second.next, earlier) { return none }
+
+  low = first.amount_beside(second, tokens, scope)
+  high = second.amount_beside(first, tokens, scope)
+  scale = if first.scale(tokens) < second.scale(tokens) { second.scale(tokens) } else { 1 }
+  Phrase { value: try range_between(low, joint.value, high, scale), next: second.next }
+}
+
+// Most lines have no joint, and needn't be tried for a range at each token.
+pub fn may_have_range(tokens: [Token]) -> Bool {
+  tokens.any(token => token.text is "to" | "-" | "–")
+}
+
+fn joint_after(first: End, tokens: [Token]) -> Phrase<Joint>? {
+  [before, link, after, ..] = tokens[first.next - 1..] else return none
+  is_tight = before.span.touches(link.span) and link.span.touches(after.span)
+  match link.text {
+    "to" => Phrase { value: :word, next: past_hedges(tokens, first.next + 1) }
+    "-" | "–" if is_tight => Phrase { value: :dash, next: first.next + 1 }
+    "–" => Phrase { value: :spaced, next: first.next + 1 }
+    else => none
+  }
+}
+
+fn past_hedges(tokens: [Token], start: Size) -> Size {
+  var at = start
+  while words.is_hedge(text_at(tokens, at)) { at += 1 }
+  at
+}
+
+fn may_be_ends(first: End, joint: Joint, second: End, tokens: [Token]) -> Bool {
+  if joint == :spaced {
+    return first.units.value.has_money() and second.units.value.has_money()
+  }
+
+  if is_a_date(first, tokens) or is_a_date(second, tokens) { return false }
+
+  // As in "room 2-$90".
+  if not second.is_bare() { return not first.is_bare() or second.lead.currency is none }
+
+  // As in "$20 to 30 people".
+  after = tokens[second.lead.next..]
+  is_count = noun_after(after, words.names_several_things) is not none
+  if not first.is_bare() { return not is_count }
+
+  // Bare numbers need a plural, or else a period as in "2-3 a day".
+  is_count or second.amount.measure.is_rate() or joint == :word
+}
+
+fn is_a_date(end: End, tokens: [Token]) -> Bool {
+  end.amount.measure.is_plain() and is_date_or_time(tokens, end.lead.start, end.next)
+}
+
+// The boxes aren't what's counted in "$50-80 on boxes".
+fn noun_after(tokens: [Token], is_wanted: fn(Str) -> Bool) -> Text? {
+  noun = try noun_among(tokens, word => is_wanted(word) or words.begins_a_remark(word))
+  if words.begins_a_remark(noun) { none } else { noun }
+}
+
+// Whether a sign touches either side of what's from `start` to `end`, as in 12*40-500.
+fn is_in_arithmetic(tokens: [Token], start: Size, end: Size, earlier: [Piece]) -> Bool {
+  if tokens[end - 1..] is [last, sign, ..] and last.span.touches(sign.span) and is_sign(sign) {
+    return true
+  }
+
+  [sign, first, ..] = tokens[max(start - 1, 0)..=start] else return false
+  if not sign.span.touches(first.span) or not is_sign(sign) { return false }
+
+  // The sign is only punctuation in "movers-$400-$600" and "w/$20-$30 tip".
+  if earlier.last()?.span != sign.span { return false }
+  not (earlier[..earlier.size - 1].last() is some(word)
+    and word.is_word()
+    and word.span.touches(sign.span))
+}
+
+fn is_sign(token: Token) -> Bool {
+  (token.kind == :sign or token.text == "x")
+    and words.operator(token.text) is some(operator)
+    and operator != :at
+}
+
+// `scale` is that of a closing "k". This is none if the second amount is no larger.
+fn range_between(low: Quantity, joint: Joint, high: Quantity, scale: Int) -> Meaning? {
+  if not low.measure.belongs_with(high.measure) {
+    // The dash subtracts in "$5-10%", and any other mixture breaks as a subtraction would.
+    is_mixed = joint == :word or (low.measure.has_money() and high.measure.has_money())
+    if not is_mixed or not low.count().low.is_below(high.count().low) { return none }
+    return :bad_range(:mixed_ends(low.measure, high.measure))
+  }
+
+  if not low.size.low.is_below(high.size.low) { return none }
+
+  scaled = low.size.scaled(Number(scale))
+  is_scaled = low.measure == high.measure and scaled.low.is_below(high.size.low)
+  :operand(:amount(Quantity {
+    ..low,
+    size: high.size.joined(if is_scaled { scaled } else { low.size }),
+  }))
+}
 
 // As in "between $400 and $600".
 pub fn has_range_in_words(line: [Piece]) -> Bool {
@@ -26,6 +148,7 @@ pub fn has_split_by_ratio(run: [Piece]) -> Bool {
   false
 }
 
+// Whether a dash that's within arithmetic could as well make a range, as in $20+$5-$10.
 pub fn has_price_range(run: [Piece]) -> Bool {
   for at in 0..run.size {
     [low, dash, high, ..] = run[at..] else break

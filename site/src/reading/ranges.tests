@@ -1,12 +1,10 @@
 import ../helpers { expect_answers, last_answer }
-import ../sheet/explaining { trouble_with }
-import ../sheet/sheet { calculate }
 
-test "a price range breaks its line, and holds up only the total" {
+test "a price range is one amount, which a total counts" {
   expect_answers("""
-    movers $400-$600 => broken
+    movers $400-$600 => $400–$600
     tape $4 => $4
-    total => waiting
+    total => $404–$604
     $400 - $600 => -$200
     $600-$400 => $200
     $100-$20-$30 => $50
@@ -23,7 +21,8 @@ test "an unspaced dash between prices is a range if they rise, and otherwise sub
   tight = line.replace("_", "{low}{dash}{high}")
   spaced = last_answer(line.replace("_", "{low} {dash} {high}"))
   if first < second {
-    expect trouble_with(calculate(tight)[0])?.detail.contains("one figure") == true
+    in_words = last_answer(line.replace("_", "{low} to {high}"))
+    expect last_answer(tight) == in_words and (in_words.contains("–") or in_words.contains(" to "))
   } else {
     expect last_answer(tight) == spaced
   }
@@ -31,9 +30,10 @@ test "an unspaced dash between prices is a range if they rise, and otherwise sub
 
 test "a space, a longer chain or a plain number makes it a minus" {
   expect last_answer(
-    each("$4 -$6", "$4- $6", "$4−$6", "$1-$2-$1", "$4-$1-$5", "$4 - $1-$5", "($4)-($6)")
+    each("$4 -$6", "$4- $6", "$4−$6", "$1-$2-$1", "$4-$1-$5", "$4 -$1-$5", "($4)-($6)")
   ) == "-$2"
   expect last_answer("4-6") == "-2"
+  expect last_answer("$4 - $1-$5") == "-$1 to $3"
 }
 
 test "a range or a ratio isn't worked out as a sum" {
@@ -46,13 +46,21 @@ test "a range or a ratio isn't worked out as a sum" {
     """)
 }
 
-test "no wording of a range of prices gives a figure" {
+test "no wording of a range of prices gives just one figure" {
   form = each("$N", "N euros", "$N an hour", "about $N")
-  range = each("between A and B", "from A to B", "A to B", "A or B", "A up to B")
-    .replace("A", form.replace("N", "400"))
-    .replace("B", form.replace("N", "600"))
+  (wording, is_read) = each(
+    ("between A and B", false),
+    ("from A to B", true),
+    ("A to B", true),
+    ("A or B", false),
+    ("A up to B", false),
+  )
+
+  (low, high) = (form.replace("N", "400"), form.replace("N", "600"))
   line = each("_", "movers: _", "2 movers, _, ask Sam", "_ + 8%", "x = (_) * 2")
-  expect last_answer(line.replace("_", range)) == "broken"
+  (least, most) = (last_answer(line.replace("_", low)), last_answer(line.replace("_", high)))
+  expect last_answer(line.replace("_", wording.replace("A", low).replace("B", high)))
+    == if is_read { "{least.replace("/hour", "")}–{most}" } else { "broken" }
 }
 
 test "no ratio is taken for a number of shares" {
@@ -60,4 +68,67 @@ test "no ratio is taken for a number of shares" {
   ratio = "{first}{each("/", "-", "–")}{100 - first}"
   line = each("$400 split _", "$400 + 8% split _ with Sam", "split $400 by _", "$400 split up _")
   expect last_answer(line.replace("_", ratio)) == "broken"
+}
+
+test "a range is joined by “to” or a dash" {
+  line = each(
+    "$400-$600",
+    "$400-600",
+    "$400–$600",
+    "$400 – $600",
+    "400 to 600 dollars",
+    "from $400 to $600",
+  )
+  expect last_answer(line) == "$400–$600"
+}
+
+test "a range goes wherever one amount can" {
+  expect_answers("""
+    5-10 miles in km => 8.04672–16.09344 km
+    50-68°F in celsius => 10–20°C
+    2 to 3 hours at $90 an hour => $180–$270
+    420 miles at 8-10 mpg at $3.50 to $4 a gallon => $147–$210
+    20-30 large boxes at $2 each => $40–$60
+    $600 split 2-3 ways => $200–$300
+    $100 split 3 to 4 ways => ≈ $25–$33.33
+    20-26 ft truck at $40 a day for 3 days => $120
+    $800 with a 10-20% discount => $640–$720
+    $20-$50 off => -$50 to -$20
+    $50-80 on boxes => $50–$80
+    movers-$400-$600 => $400–$600
+    $1000 - $400-$600 => $400–$600
+    ($400-$600)/2 => $200–$300
+    2.2 to 3.1 gallons rounded up => 3–4 gal
+    3-4 hours + 10-20 miles => broken
+    $100 / (0 to 2) => broken
+    2 ^ (2 to 3) => broken
+    (2 to 3) ^ 2 => 4–9
+    """)
+}
+
+test "what is no range is read as it always was" {
+  expect_answers("""
+    $1000-$400-$600 => $0
+    3-10 => -7
+    12*40-500 => -20
+    $5-10% => $4.50
+    $100-200 miles at $0.30 a mile => $40
+    $20 to 30 people => $20
+    5 miles to 10 big stores => 5 mi
+    June 3 to 5, hotel $258 => $258
+    parking $20 to 30 June => $20
+    9am to 5pm parking $20 => $20
+    9 to 11 am => 9
+    2027-01-08
+    call 555-867-5309
+    $400-€600 => broken
+    3 miles to 4 hours => broken
+    $600 to $400 => broken
+    $20+$5-$10 => broken
+    $400 split 40-60 => broken
+    $400 split 40-60 between friends => broken
+    room 2-$90 => broken
+    room 2 to $90 => $90
+    Day 1 – 200 miles => broken
+    """)
 }

@@ -15,6 +15,7 @@ pub type Mistake =
   | two_currencies
   | unmatched_bracket
   | unrelated_amounts
+  | mixed_ends(Measure, Measure)
   | price_range
   | range_in_words
   | ratio
@@ -48,6 +49,7 @@ pub fn runs_in(pieces: [Piece], is_equation: Bool) -> List<List<Piece>> {
       :operator(_) => gatherer.add_operator(at)
       :change(_) | :units(_) => gatherer.add_suffix(at)
       :bad_number => fail Mistake.bad_number(piece.first.text)
+      :bad_range(mistake) => fail mistake
       :word | :open | :close => {}
     }
   }

@@ -147,8 +147,15 @@ pub fn is_discount_name(name: Str) -> Bool {
 
 // Whether a word can come between an operator and its amount, as in "at about $4".
 pub fn is_filler(word: Str) -> Bool {
-  word is "the" | "a" | "an" | "my" | "our" | "another" | "only" | "just" | "about" | "around"
-    | "roughly" | "~"
+  word is "the" | "a" | "an" | "my" | "our" | "another" | "only" | "just" or is_hedge(word)
+}
+
+pub fn is_hedge(word: Str) -> Bool { word is "about" | "around" | "roughly" | "~" }
+
+// Whether a word after a number shows that no later noun is what the number counts.
+pub fn begins_a_remark(word: Str) -> Bool {
+  word is "on" | "between" | "among" | "depending" | "depends" | "including" | "incl" | "excluding"
+    | "without" | "before" | "after" | "if" | "unless" | "until" | "toward" | "towards"
 }
 
 pub fn is_vague_count(word: Str) -> Bool {

@@ -100,9 +100,11 @@ fn mistake_trouble(mistake: Mistake) -> Trouble {
       "which amount?",
       "Nothing says how these amounts go together. Join them with a sign such as +, or put // before a remark.",
     )
+    :mixed_ends(low, high) =>
+      trouble("mixed units", "A range can’t go from {measure_name(low)} to {measure_name(high)}.")
     :price_range => trouble(
       "which figure?",
-      "This is a range of prices. Give one figure, or put spaces around the dash to subtract.",
+      "Put brackets around a range of prices, or spaces around the dash to subtract.",
     )
     :range_in_words => trouble("which figure?", "This is a range of prices. Give one figure.")
     :ratio => trouble(

@@ -1,0 +1,81 @@
+// Reads the ends of a range, and gives both the units that are written once, as in "$40-60 a day".
+import ../amounts/measure { Measure }
+import ../amounts/number { Number }
+import ../amounts/quantity { Quantity }
+import ../amounts/range { Range }
+import ./currencies { coded }
+import ./phrases { Lead, Phrase, read_lead, read_rest, read_units }
+import ./scope { Scope }
+import ./tokens { Token, text_at }
+import ./words
+
+// An amount as it's written. `units` are those before any rate, and `next` is the token after it.
+pub data End { lead: Lead, units: Phrase<Measure>, amount: Quantity, next: Size }
+
+pub fn read_end(tokens: [Token], at: Size, scope: Scope) -> End? {
+  lead = try read_lead(tokens, at)
+  End(tokens, lead, read_units(tokens, lead), scope)
+}
+
+fn End.new(tokens: [Token], take lead: Lead, take units: Phrase<Measure>, scope: Scope) -> End {
+  amount = read_rest(
+    tokens,
+    lead.start,
+    Range(lead.count),
+    units,
+    from => scope.name_at(tokens, from) is not none,
+  )
+  End { lead, units, amount: amount.value, next: amount.next }
+}
+
+pub fn End.is_bare(self) -> Bool { @units.value.is_plain() }
+
+// The second end is read as if the first's units were written on it too, unless it has its own. So
+// the "each" of "$2-3 each" is part of a price.
+pub fn End.after(take self, first: End, tokens: [Token], scope: Scope) -> End {
+  (own, other) = (@lead, first.lead)
+  is_in_millions = other.currency is not none
+    and own.currency is none
+    and text_at(tokens, own.next) == "m"
+    and tokens[own.next - 1].span.touches(tokens[own.next].span)
+  if is_in_millions {
+    lead = Lead { ..own, count: own.count.times(Number(1_000_000)), next: own.next + 1 }
+    return End(tokens, lead, Phrase { ..first.units, next: lead.next }, scope)
+  }
+
+  has_only_a_code = own.currency is none
+    and first.units.value.is_just(:dollar)
+    and coded(text_at(tokens, own.next)) is not none
+  has_bare_dollar_sign = tokens[own.start].text == "$" and tokens[other.start].text.ends_with("$")
+  if not (@is_bare() or has_only_a_code or has_bare_dollar_sign) { return self }
+
+  next = if has_only_a_code { own.next } else { @units.next }
+  End(tokens, own, Phrase { ..first.units, next }, scope)
+}
+
+// Its amount, with any units, rate or currency code that only the other end has.
+pub fn End.amount_beside(self, other: End, tokens: [Token], scope: Scope) -> Quantity {
+  own = @amount.measure
+  if own.is_rate() or (@has_code(tokens) and other.has_code(tokens)) { return @amount }
+
+  measure = if own.is_plain() { other.units.value } else { own }
+  units = Phrase { value: measure, next: other.units.next }
+  read_rest(
+    tokens,
+    other.lead.start,
+    @amount.count(),
+    units,
+    from => scope.name_at(tokens, from) is not none,
+    has_parts: false,
+  ).value
+}
+
+fn End.has_code(self, tokens: [Token]) -> Bool {
+  tokens[@lead.start..@next].any(token => coded(token.text) is not none)
+}
+
+// What the last word of its number multiplies by, as the "k" of "2k" does.
+pub fn End.scale(self, tokens: [Token]) -> Int {
+  word = tokens[@lead.next - 1].text
+  words.multiplier(if word == "m" { "million" } else { word }) else 1
+}
