@@ -4,8 +4,9 @@ import ../amounts/measure { Measure }
 import ../amounts/number { Number }
 import ../amounts/quantity { Quantity }
 import ../amounts/range { Range }
-import ./phrases { Phrase, read_amount, read_measure, read_period }
+import ./phrases { Phrase, read_measure, read_period }
 import ./piece { Piece }
+import ./ranges { read_amount_or_range }
 import ./scope { Scope }
 import ./tokens { Token, text_at }
 import ./words
@@ -54,7 +55,7 @@ fn price_after(tokens: [Token], link: Size, scope: Scope) -> Measure? {
   first = if named is some(line) {
     Phrase { value: scope.measure_of_line(line.value) else return Measure {}, next: line.next }
   } else {
-    amount = try read_amount(tokens, at, _ => false)
+    amount = try read_amount_or_range(tokens, at)
     Phrase { value: amount.value.measure, next: amount.next }
   }
 

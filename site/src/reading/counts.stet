@@ -1,8 +1,9 @@
 // Finds a count that a line would drop. In "2 movers, 4 hours at $35 an hour", there's no telling
 // whether the price is for each mover or for the crew.
 import ./formula { Formula, Operator }
-import ./phrases { noun_among, read_amount }
+import ./phrases { noun_among }
 import ./piece { Mark, Piece }
+import ./ranges { read_amount_or_range }
 import ./scope { Scope }
 import ./tokens { Token }
 import ./words
@@ -74,7 +75,7 @@ fn has_money(formula: Formula, scope: Scope) -> Bool {
 fn is_count(piece: Piece, tokens: [Token], scope: Scope) -> Bool {
   start = tokens.partition_point(token => token.span.start < piece.span.start)
   if piece.meaning is not :operand(_) and scope.name_at(tokens, start) is none { return false }
-  number = read_amount(tokens, start, _ => false) else return false
+  number = read_amount_or_range(tokens, start) else return false
   if not number.value.measure.is_count() { return false }
 
   // "2 trips a day" is read as one amount.

@@ -8,15 +8,16 @@ import ./tokens { Token }
 // Dozens are counted in ones, so beside them such a price has to be for one too. Otherwise "half a
 // dozen eggs at $4 a dozen" would be $24.
 pub fn price_dozens_singly(edit pieces: List<Piece>, tokens: [Token]) {
-  var prices = List<Size>(), has_count = false
+  var prices = Set<Size>(), has_count = false
   for token in tokens {
     if not token.text.ends_with("dozen") { continue }
 
     at = pieces.partition_point(piece => piece.span.end < token.span.end)
     measure = pieces[at].measure() else continue
     if measure.is_count() { has_count = true }
-    is_per_dozen = token.text == "dozen" and pieces[at].span.end == token.span.end
-    if measure.has_money() and measure.is_rate() and is_per_dozen { prices.push(at) }
+    ends_price = pieces[at].span.end == token.span.end or pieces[at].is_range()
+    is_per_dozen = token.text == "dozen" and ends_price
+    if measure.has_money() and measure.is_rate() and is_per_dozen { prices.add(at) }
   }
 
   if not has_count { return }

@@ -315,9 +315,7 @@ fn split_label(tokens: [Token]) -> ([Token], [Token]) {
 
 fn is_label(label: [Token], body: [Token]) -> Bool {
   if not label.any(token => token.kind == :word) { return false }
-  if label.any(token => token.kind == :sign and token.text is not "&" | "," | "(" | ")" | ".") {
-    return false
-  }
+  if label.any(token => token.kind == :sign and not may_be_in_label(token, label)) { return false }
 
   // These ask for an answer, as "Total:" and "5 miles in km =" do.
   not (body.is_empty()
@@ -326,6 +324,13 @@ fn is_label(label: [Token], body: [Token]) -> Bool {
         or words.is_conversion(token.text)
         or words.total(token.text) is not none
     ))
+}
+
+// "2-3 movers:" describes its line, as "2 movers:" does.
+fn may_be_in_label(sign: Token, label: [Token]) -> Bool {
+  if sign.text is not "-" | "–" { return sign.text is "&" | "," | "(" | ")" | "." }
+  pieces_of(label, Scope())
+    .any(piece => piece.is_range() and piece.span.start < sign.span.start < piece.span.end)
 }
 
 // What comes before a line's calculation begins.

@@ -8,7 +8,7 @@ import ./dozens { price_dozens_singly }
 import ./formula { Total }
 import ./phrases { Phrase, read_amount, read_measure, read_period, read_unit_and_a_part }
 import ./piece { Mark, Meaning, Piece, Role }
-import ./ranges { may_have_range, range_at }
+import ./ranges { may_have_range, range_at, read_amount_or_range }
 import ./reductions { discount_word_beside }
 import ./scope { Scope }
 import ./tokens { Token, text_at }
@@ -121,7 +121,7 @@ fn bare_share_at(tokens: [Token], at: Size, scope: Scope) -> Phrase<Meaning>? {
   before = text_at(tokens, at - 1)
   is_in_a_series = words.is_ordinal(before) or before is "the" | "this" | "last" | "next" | "each"
   has_whole = scope.name_at(tokens, at + 2) is not none
-    or read_amount(tokens, at + 2, _ => false)?.value.measure.is_plain() == false
+    or read_amount_or_range(tokens, at + 2)?.value.measure.is_plain() == false
   if is_in_a_series or not has_whole { return none }
 
   size = try Number(try words.denominator(tokens[at].text)).inverse()

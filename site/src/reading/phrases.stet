@@ -6,7 +6,7 @@ import ../amounts/range { Range }
 import ../amounts/unit { Unit }
 import ./currencies { code_after, coded, in_currency }
 import ./numerals { read_numeral }
-import ./tokens { Token, text_at }
+import ./tokens { Token, is_tight_dash, text_at }
 import ./words
 
 // What was read, and the position of the token after it.
@@ -112,14 +112,14 @@ fn per_several(
   is_per_hundred = link.text == "/" and first.text == "100" and link.span.touches(first.span)
   if units.value.is_plain() or not (link.text is "per" | "every" or is_per_hundred) { return none }
 
-  several = try read_count(tokens, units.next + 1)
+  several = try read_counts(tokens, units.next + 1)
   below = try read_unit(tokens, several.next)
   cancels =
     below.value.terms.any(term => units.value.terms.any(own => own.unit.kind == term.unit.kind))
   if cancels or is_preposition(tokens, several.next) { return none }
 
   rate = with_rates(tokens, Phrase { ..below, value: units.value.per(below.value) }, is_name)
-  Phrase { value: Quantity(try number.over(Range(several.value)), rate.value), next: rate.next }
+  Phrase { value: Quantity(try number.over(several.value), rate.value), next: rate.next }
 }
 
 // Reads "and a half" or "and a quarter". That's of something else in "3 days and a half hour",
@@ -146,11 +146,11 @@ fn units_of_whole(tokens: [Token], at: Size) -> Measure? {
 // Adds the rest of "5 ft 10 in" or "1 hour 30 min".
 fn with_smaller_parts(tokens: [Token], take start: Phrase<Quantity>) -> Phrase<Quantity> {
   var whole = start
-  while read_count(tokens, whole.next) is some(count)
+  while read_counts(tokens, whole.next) is some(count)
       and read_unit(tokens, count.next) is some(units) {
     is_smaller = units.value.size().over(whole.value.measure.size())?.is_fraction() == true
     if not is_smaller or read_rate(tokens, units.next) is not none { break }
-    sum = (copy whole.value).plus(Quantity(Range(count.value), units.value)) catch _ { break }
+    sum = (copy whole.value).plus(Quantity(count.value, units.value)) catch _ { break }
     whole = Phrase { value: sum, next: units.next }
   }
 
@@ -189,6 +189,19 @@ fn read_count(tokens: [Token], at: Size) -> Phrase<Number>? {
   }
 
   count
+}
+
+// A number within an amount can be a range, as in "$60 every 2-3 weeks" or "5 ft 8-10 in".
+fn read_counts(tokens: [Token], at: Size) -> Phrase<Range>? {
+  low = try read_count(tokens, at)
+  if tokens[low.next - 1..] is [before, joint, after, ..]
+      and (joint.text == "to" or is_tight_dash(before, joint, after))
+      and read_count(tokens, low.next + 1) is some(high)
+      and low.value.is_below(high.value) {
+    return Phrase { value: Range.between(low.value, high.value), next: high.next }
+  }
+
+  Phrase { value: Range(low.value), next: low.next }
 }
 
 // Reads what follows a currency's sign.

@@ -54,6 +54,10 @@ pub fn Piece.is_plain(self) -> Bool { @has_units(measure => measure.is_plain()) 
 pub fn Piece.is_percentage(self) -> Bool { @has_units(measure => measure.is_just(:percent)) }
 pub fn Piece.is_rate(self) -> Bool { @has_units(measure => measure.is_rate()) }
 
+pub fn Piece.is_range(self) -> Bool {
+  @meaning is :operand(:amount(quantity)) and not quantity.size.is_single()
+}
+
 pub fn Piece.is_money(self) -> Bool {
   @has_units(measure => measure.has_money()) and not @is_rate()
 }

@@ -18,11 +18,20 @@ pub fn refuse_odd_prices(tokens: [Token]) {
     if has_doubtful_scale(tokens[at + 1..]) {
       fail Mistake.odd_price("{sign.text}{figure.text} {tokens[at + 2].text}")
     }
+
+    if tokens[at + 2..] is [joint, high, ..] and joint.text is "to" | "-" | "–" and is_loose(high) {
+      fail Mistake.odd_price(high.text)
+    }
   }
 }
 
+// The high end of "$40-50pp" would be lost. Other such words are no prices, as in "$20 to 5th Ave".
+fn is_loose(figure: Token) -> Bool {
+  figure.text[0].is_digit() and ["pp", "ea", "ish"].any(ending => figure.text.ends_with(ending))
+}
+
 // The letter is millions in "$2 M house", but not in "$5 M&Ms". "$4 dozen" isn't $48.
-fn has_doubtful_scale(tokens: [Token]) -> Bool {
+pub fn has_doubtful_scale(tokens: [Token]) -> Bool {
   match tokens {
     [_, scale, ..] if scale.text == "dozen" => true
     [figure, scale, next, ..] => scale.text is "k" | "m"

@@ -4,10 +4,11 @@ import ../amounts/number { Number }
 import ../amounts/quantity { Quantity }
 import ./ends { End, read_end }
 import ./meanings { is_date_or_time }
-import ./phrases { Phrase, noun_among }
+import ./phrases { Phrase, noun_among, read_amount }
 import ./piece { Meaning, Piece }
+import ./prices { has_doubtful_scale }
 import ./scope { Scope }
-import ./tokens { Token, text_at }
+import ./tokens { Token, is_tight_dash, text_at }
 import ./words
 
 // What comes between the ends. An en dash with a space beside it is `spaced`.
@@ -29,7 +30,28 @@ pub fn range_at(tokens: [Token], at: Size, earlier: [Piece], scope: Scope) -> Ph
   low = first.amount_beside(second, tokens, scope)
   high = second.amount_beside(first, tokens, scope)
   scale = if first.scale(tokens) < second.scale(tokens) { second.scale(tokens) } else { 1 }
-  Phrase { value: try range_between(low, joint.value, high, scale), next: second.next }
+  range = try range_between(low, joint.value, high, scale)
+
+  // "$4-5 dozen" is no clearer than "$5 dozen".
+  figure = tokens[joint.next..]
+  is_odd =
+    first.lead.currency is not none and figure[0].kind == :number and has_doubtful_scale(figure)
+  meaning: Meaning = if is_odd {
+    :bad_range(:odd_price("{figure[0].text} {figure[1].text}"))
+  } else {
+    range
+  }
+
+  Phrase { value: meaning, next: second.next }
+}
+
+// Reads an amount of either kind, whatever names there are.
+pub fn read_amount_or_range(tokens: [Token], at: Size) -> Phrase<Quantity>? {
+  if range_at(tokens, at, [], Scope()) is some(range) and range.value is :operand(:amount(amount)) {
+    return Phrase { value: amount, next: range.next }
+  }
+
+  read_amount(tokens, at, _ => false)
 }
 
 // Most lines have no joint, and needn't be tried for a range at each token.
@@ -39,10 +61,9 @@ pub fn may_have_range(tokens: [Token]) -> Bool {
 
 fn joint_after(first: End, tokens: [Token]) -> Phrase<Joint>? {
   [before, link, after, ..] = tokens[first.next - 1..] else return none
-  is_tight = before.span.touches(link.span) and link.span.touches(after.span)
   match link.text {
     "to" => Phrase { value: :word, next: past_hedges(tokens, first.next + 1) }
-    "-" | "–" if is_tight => Phrase { value: :dash, next: first.next + 1 }
+    _ if is_tight_dash(before, link, after) => Phrase { value: :dash, next: first.next + 1 }
     "–" => Phrase { value: :spaced, next: first.next + 1 }
     else => none
   }

@@ -1,4 +1,5 @@
 import ../helpers { expect_answers, last_answer }
+import ../sheet/sheet { calculate }
 
 test "a price range is one amount, which a total counts" {
   expect_answers("""
@@ -131,4 +132,82 @@ test "what is no range is read as it always was" {
     room 2 to $90 => $90
     Day 1 – 200 miles => broken
     """)
+}
+
+test "the rules for counts, sizes and prices take a range for one amount" {
+  expect_answers("""
+    2-3 movers, 4 hours at $35 an hour => broken
+    two to three big men, 4 hours at $35 an hour => broken
+    2-3 pizzas $30 => $30
+    3-4 nights for 2 people at $90 a night => broken
+    2-3 trucks, 20-26 ft, at $40 a day => $80–$120/day
+    50-55 inch TV at $400 => broken
+    a week at 40-60 dollars a day => $280–$420
+    third of 600-900 dollars => $200–$300
+    2-3 dozen eggs at $4-5 a dozen => $8–$15
+    2 dozen eggs at $4 a dozen to $5 a dozen => $8–$10
+    $60 every 2-3 weeks => $20–$30/week
+    1 hour 30 to 45 min at $60 an hour => $90–$105
+    $800 and $20-$50 off => broken
+    $4 to 5 dozen => broken
+    $40-50pp => broken
+    $40 to 50-ish => broken
+    2-3 movers: 4 hours at $120 an hour => $480
+    2-3 movers + 10% => $528
+    2-3 movers, 4 hours at $35 an hour => broken
+    """)
+}
+
+// Each N stands for a figure.
+const sentences: List<Text> = [
+  "N trucks at $40 a day",
+  "N ft truck at $40 a day",
+  "N ft rope at $2",
+  "N ft of rope at $2",
+  "N ml wine at $12 a bottle",
+  "N movers, 4 hours at $35 an hour",
+  "2 movers, N hours at $35 an hour",
+  "N nights, $120 a night",
+  "2 rooms for N nights at $90 a night",
+  "N days x $40",
+  "$N * 3 days",
+  "N coffees a day at $4 each for a week",
+  "$800 with N% off",
+  "$800 with a $N coupon",
+  "less $N",
+  "N% off $60",
+  "$N off",
+  "train $N off peak",
+  "2 pizzas $N off",
+  "coupon of $N and $800",
+  "a week at $N a day",
+  "hotel ($N), 3 nights",
+  "Truck - $N",
+  "$N - booked online",
+  "$N +",
+  "$N and $100",
+  "$N or $100",
+  "N°F - 1°F in celsius",
+  "total $N",
+  "gas + tolls = $N",
+  "3 x $40 = $N",
+  "$N as % of $100",
+  "€N at 1.10 dollars per euro",
+  "€N CAD",
+  "$N CAD",
+]
+
+test "whatever the sentence, a range gives what its two ends give" {
+  sentence = sentences[each(0..sentences.size)]
+  (low, high) = (last_answer(sentence.replace("N", "4")), last_answer(sentence.replace("N", "8")))
+  both = calculate(sentence.replace("N", each("4-8", "4 to 8")))[0]
+  if low == "broken" or high == "broken" {
+    expect both.lacks_answer()
+    return
+  }
+
+  ends = ["4", "8"].filter_map(end => calculate(sentence.replace("N", end))[0].input(0))
+  expect ends is [one, other]
+    and both.input(0)?.answer.quantity.size
+      == one.answer.quantity.size.joined(other.answer.quantity.size)
 }
