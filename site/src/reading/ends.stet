@@ -4,7 +4,7 @@ import ../amounts/number { Number }
 import ../amounts/quantity { Quantity }
 import ../amounts/range { Range }
 import ./currencies { coded }
-import ./phrases { Lead, Phrase, read_lead, read_rest, read_units }
+import ./phrases { Lead, Phrase, noun_among, read_lead, read_rest, read_units }
 import ./scope { Scope }
 import ./tokens { Token, text_at }
 import ./words
@@ -29,6 +29,22 @@ fn End.new(tokens: [Token], take lead: Lead, take units: Phrase<Measure>, scope:
 }
 
 pub fn End.is_bare(self) -> Bool { @units.value.is_plain() }
+
+// Whether a plural follows its number, as in "30 large boxes". "Times" is none in "3-10 times 2".
+pub fn End.is_count(self, tokens: [Token], scope: Scope) -> Bool {
+  next = @lead.next + 1
+  is_factor = text_at(tokens, @lead.next) == "times"
+    and (read_lead(tokens, next) is not none
+      or scope.name_at(tokens, next) is not none
+      or text_at(tokens, next) == "(")
+  not is_factor and @has_noun(tokens, words.names_several_things)
+}
+
+// The boxes aren't what the number is of in "$50-80 on boxes".
+pub fn End.has_noun(self, tokens: [Token], is_wanted: fn(Str) -> Bool) -> Bool {
+  noun = noun_among(tokens[@lead.next..], word => is_wanted(word) or words.begins_a_remark(word))
+  noun is some(word) and not words.begins_a_remark(word)
+}
 
 // The second end is read as if the first's units were written on it too, unless it has its own. So
 // the "each" of "$2-3 each" is part of a price.

@@ -1,10 +1,10 @@
-// Reads a range, such as $400-$600 or "3 to 4 hours", as one amount. Tells it from arithmetic, from
-// a ratio such as 50/50, and from a date.
+// Reads a range, such as $400-$600 or "3 to 4 hours", as one amount. Tells that, or a ratio such
+// as 50/50, from arithmetic.
 import ../amounts/number { Number }
 import ../amounts/quantity { Quantity }
 import ./ends { End, read_end }
-import ./meanings { is_date_or_time }
-import ./phrases { Phrase, noun_among, read_amount }
+import ./lookalikes { are_dates, is_a_date_or_time }
+import ./phrases { Phrase, read_amount }
 import ./piece { Meaning, Piece }
 import ./prices { has_doubtful_scale }
 import ./scope { Scope }
@@ -22,7 +22,7 @@ pub fn range_at(tokens: [Token], at: Size, earlier: [Piece], scope: Scope) -> Ph
   joint = try joint_after(first, tokens)
   if scope.name_at(tokens, joint.next) is not none { return none }
   written = try read_end(tokens, joint.next, scope)
-  if not may_be_ends(first, joint.value, written, tokens) { return none }
+  if not may_be_ends(first, joint.value, written, tokens, scope) { return none }
 
   second = written.after(first, tokens, scope)
   if joint.value != :word and is_in_arithmetic(tokens, at, second.next, earlier) { return none }
@@ -75,33 +75,25 @@ fn past_hedges(tokens: [Token], start: Size) -> Size {
   at
 }
 
-fn may_be_ends(first: End, joint: Joint, second: End, tokens: [Token]) -> Bool {
+fn may_be_ends(first: End, joint: Joint, second: End, tokens: [Token], scope: Scope) -> Bool {
   if joint == :spaced {
     return first.units.value.has_money() and second.units.value.has_money()
   }
 
-  if is_a_date(first, tokens) or is_a_date(second, tokens) { return false }
+  if is_a_date_or_time(first, tokens) or is_a_date_or_time(second, tokens) { return false }
 
   // As in "room 2-$90".
   if not second.is_bare() { return not first.is_bare() or second.lead.currency is none }
 
-  // As in "$20 to 30 people".
-  after = tokens[second.lead.next..]
-  is_count = noun_after(after, words.names_several_things) is not none
+  // As in "$20 to 30 people" or "$20 to 45 Elm Street".
+  is_count = second.is_count(tokens, scope)
+  if second.has_noun(tokens, words.is_street) { return false }
   if not first.is_bare() { return not is_count }
 
-  // Bare numbers need a plural, or else a period as in "2-3 a day".
-  is_count or second.amount.measure.is_rate() or joint == :word
-}
-
-fn is_a_date(end: End, tokens: [Token]) -> Bool {
-  end.amount.measure.is_plain() and is_date_or_time(tokens, end.lead.start, end.next)
-}
-
-// The boxes aren't what's counted in "$50-80 on boxes".
-fn noun_after(tokens: [Token], is_wanted: fn(Str) -> Bool) -> Text? {
-  noun = try noun_among(tokens, word => is_wanted(word) or words.begins_a_remark(word))
-  if words.begins_a_remark(noun) { none } else { noun }
+  // With a dash, bare numbers need a plural, or else a period as in "2-3 a day".
+  is_count
+    or second.amount.measure.is_rate()
+    or (joint == :word and not are_dates(first, second, tokens))
 }
 
 // Whether a sign touches either side of what's from `start` to `end`, as in 12*40-500.

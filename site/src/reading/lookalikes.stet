@@ -1,0 +1,46 @@
+// Tells a range from the dates, times and phone numbers that are written like one.
+import ./currencies { coded }
+import ./ends { End, read_end }
+import ./meanings { is_date_or_time }
+import ./scope { Scope }
+import ./tokens { Token, text_at }
+
+pub fn is_a_date_or_time(end: End, tokens: [Token]) -> Bool {
+  if not end.amount.measure.is_plain() { return false }
+
+  (digits, after) = (tokens[end.lead.start].text, tokens[end.next..])
+  is_date_or_time(tokens, end.lead.start, end.next)
+    or (digits.size > 1 and digits[0] == '0' and digits[1].is_digit())
+    or (text_at(after, 0), text_at(after, 1), text_at(after, 2)) is (
+      "o'clock" | "o’clock" | "noon",
+      _,
+      _,
+    )
+      | ("a" | "p", ".", "m")
+      | ("in", "the", "morning" | "afternoon" | "evening")
+}
+
+// Whether two bare numbers are years, or the middle of two dates as in "1/8 to 12/1".
+pub fn are_dates(first: End, second: End, tokens: [Token]) -> Bool {
+  (is_year(tokens[first.lead.start]) and is_year(tokens[second.lead.start]))
+    or (tokens[second.next - 1..] is [month, slash, day, ..]
+      and slash.text == "/"
+      and month.span.touches(slash.span)
+      and day.kind == :number)
+}
+
+fn is_year(token: Token) -> Bool { token.text.to_int() is some(1900..=2099) }
+
+// After a word, 800-1200 is a phone number unless it has units, or is round figures of something.
+// A time has to be in round figures too, because of "call 555-1234 nights".
+pub fn is_no_phone_number(before: Token, tokens: [Token]) -> Bool {
+  [low, _, high, ..] = tokens else return false
+  end = read_end(tokens, 2, Scope()) else return false
+  if high.text.starts_with("0") { return false }
+  if coded(before.text) is not none { return true }
+
+  measure = end.amount.measure
+  is_round = low.text.ends_with("0") and high.text.ends_with("0")
+  if measure.is_plain() { return is_round and end.is_count(tokens, Scope()) }
+  is_round or not (measure.is_count() or measure.dimension(:time) == 1)
+}
