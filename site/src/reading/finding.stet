@@ -155,6 +155,10 @@ fn has_split_number(pieces: [Piece], used: [Piece]) -> Bool {
 
 fn may_be_one_number(first: Piece, second: Piece) -> Bool {
   if first.measure() is none or second.measure() is none { return false }
+
+  // A word parts them in "$50 from 200 to 300 people".
+  if second.span.start != second.first.span.start { return false }
+
   if second.first.kind == :number {
     is_thousands = second.first.text.cut('.').0.size == 3
     return first.is_plain() or is_thousands or first.span.touches(second.span)

@@ -8,7 +8,7 @@ import ./dozens { price_dozens_singly }
 import ./formula { Total }
 import ./phrases { Phrase, read_amount, read_measure, read_period, read_unit_and_a_part }
 import ./piece { Mark, Meaning, Piece, Role }
-import ./ranges { may_have_range, range_at, read_amount_or_range }
+import ./ranges { first_figure_in, may_have_range, range_at, read_amount_or_range }
 import ./reductions { discount_word_beside }
 import ./scope { Scope }
 import ./tokens { Token, text_at }
@@ -24,7 +24,8 @@ pub fn pieces_of(tokens: [Token], scope: Scope) -> List<Piece> {
     marks: List<Mark> = [Mark { span, role: role_of(phrase.value) }]
     is_amount = phrase.value is :operand(:amount(_))
     discount_word = if is_amount { discount_word_beside(tokens, at, phrase.next) } else { none }
-    pieces.push(Piece { meaning: phrase.value, first: tokens[at], span, marks, discount_word })
+    first = if range is none { tokens[at] } else { first_figure_in(tokens[at..]) }
+    pieces.push(Piece { meaning: phrase.value, first, span, marks, discount_word })
     is_factor = tokens[at].text is "half" | "twice" and phrase.next == at + 1
     if is_factor and is_amount {
       pieces.push(Piece { meaning: :operator(:of), first: tokens[at], span, marks: [] })

@@ -20,7 +20,8 @@ pub type Role = amount | name | total | operator | label | heading | comment
 // A stretch of a line that means something.
 pub data Mark { span: Span, role: Role }
 
-// `first` is the piece's first token. A pair of brackets becomes one piece, with many marks.
+// `first` is the piece's first token, after any word that opens a range. A pair of brackets becomes
+// one piece, with many marks.
 pub data Piece {
   meaning: Meaning,
   first: Token,

@@ -14,10 +14,38 @@ import ./words
 // What comes between the ends. An en dash with a space beside it is `spaced`.
 type Joint = word | dash | spaced
 
-// `earlier` are the pieces before the token.
+// `earlier` are the pieces before the token. A range takes in the word that opens it, so that
+// nothing comes between it and an operator in "$45 x between 3 and 4 hours".
 pub fn range_at(tokens: [Token], at: Size, earlier: [Piece], scope: Scope) -> Phrase<Meaning>? {
   if scope.name_at(tokens, at) is not none { return none }
+  if tokens[at].text is not "between" | "from" { return range_from(tokens, at, earlier, scope) }
 
+  start = past_hedges(tokens, at + 1)
+  if start == tokens.size or scope.name_at(tokens, start) is not none { return none }
+  range = try range_from(tokens, start, [], scope)
+
+  // "Between" divides before one number, and so it does in "$600 between 2-3 people".
+  may_divide = tokens[at].text == "between"
+    and range.value is :operand(:amount(amount))
+    and amount.measure.is_plain()
+  has_and = tokens[start..range.next].any(token => token.text == "and")
+  if may_divide and (not has_and or may_be_shared_out(earlier)) { none } else { range }
+}
+
+// The token that a range's first end begins with.
+pub fn first_figure_in(range: [Token]) -> Token {
+  range.first_where(
+    token => token.text is not "between" | "from" and not words.is_hedge(token.text)
+  ) else panic("a range has an end")
+}
+
+// As in "$600 between 2 and 3 people", but not "tape $12, between 2 and 3 rolls".
+fn may_be_shared_out(earlier: [Piece]) -> Bool {
+  last = earlier.last_where(piece => not piece.is_word()) else return false
+  last.meaning is :operand(_) | :close | :operator(:split) and not last.is_rate()
+}
+
+fn range_from(tokens: [Token], at: Size, earlier: [Piece], scope: Scope) -> Phrase<Meaning>? {
   first = try read_end(tokens, at, scope)
   joint = try joint_after(first, tokens)
   if scope.name_at(tokens, joint.next) is not none { return none }
@@ -56,17 +84,25 @@ pub fn read_amount_or_range(tokens: [Token], at: Size) -> Phrase<Quantity>? {
 
 // Most lines have no joint, and needn't be tried for a range at each token.
 pub fn may_have_range(tokens: [Token]) -> Bool {
-  tokens.any(token => token.text is "to" | "-" | "–")
+  tokens.any(token => token.text is "to" | "between" | "-" | "–")
 }
 
 fn joint_after(first: End, tokens: [Token]) -> Phrase<Joint>? {
   [before, link, after, ..] = tokens[first.next - 1..] else return none
   match link.text {
     "to" => Phrase { value: :word, next: past_hedges(tokens, first.next + 1) }
+    "and" if follows_between(tokens[..first.lead.start]) => Phrase {
+      value: :word,
+      next: past_hedges(tokens, first.next + 1),
+    }
     _ if is_tight_dash(before, link, after) => Phrase { value: :dash, next: first.next + 1 }
     "–" => Phrase { value: :spaced, next: first.next + 1 }
     else => none
   }
+}
+
+fn follows_between(before: [Token]) -> Bool {
+  before.last_where(token => not words.is_hedge(token.text))?.text == "between"
 }
 
 fn past_hedges(tokens: [Token], start: Size) -> Size {
@@ -137,7 +173,7 @@ fn range_between(low: Quantity, joint: Joint, high: Quantity, scale: Int) -> Mea
   }))
 }
 
-// As in "between $400 and $600".
+// As in "between $600 and $400", which is neither a range nor a sum.
 pub fn has_range_in_words(line: [Piece]) -> Bool {
   pieces = line.filter(piece => not words.is_filler(piece.first.text))
   for at in 0..pieces.size {

@@ -39,7 +39,8 @@ test "a space, a longer chain or a plain number makes it a minus" {
 
 test "a range or a ratio isn't worked out as a sum" {
   expect_answers("""
-    movers between $400 and $600 => broken
+    movers between $400 and $600 => $400–$600
+    movers between $600 and $400 => broken
     $400 split 50/50 => broken
     $400 split 60-40 => broken
     $400 split (60-40) => $20
@@ -50,7 +51,7 @@ test "a range or a ratio isn't worked out as a sum" {
 test "no wording of a range of prices gives just one figure" {
   form = each("$N", "N euros", "$N an hour", "about $N")
   (wording, is_read) = each(
-    ("between A and B", false),
+    ("between A and B", true),
     ("from A to B", true),
     ("A to B", true),
     ("A or B", false),
@@ -210,4 +211,25 @@ test "whatever the sentence, a range gives what its two ends give" {
   expect ends is [one, other]
     and both.input(0)?.answer.quantity.size
       == one.answer.quantity.size.joined(other.answer.quantity.size)
+}
+
+test "“between” and “from” are part of the range that they open" {
+  expect_answers("""
+    between $400 and $600 => $400–$600
+    between about two hundred and three hundred dollars => $200–$300
+    $45 x between 3 and 4 hours => $135–$180
+    $2 each for between 20 and 30 boxes => $40–$60
+    12 boxes at from $2 to $3 => $24–$36
+    between 20 and 30 boxes => 20–30
+    between 2 and 3 movers, 4 hours at $35 an hour => broken
+    $50 from 200 to 300 people => $50
+    tape $12, between 2 and 3 rolls => $12
+    between 3 miles and 4 hours => broken
+    """)
+}
+
+test "“between” still shares an amount out" {
+  line = each("$600 split _", "split $600 _", "$600 split evenly _", "$600 shared _")
+  ways = each("between 2 and 3 people", "between 2-3 people", "between 2 to 3")
+  expect last_answer(line.replace("_", ways)) == "$200–$300"
 }

@@ -106,7 +106,7 @@ fn mistake_trouble(mistake: Mistake) -> Trouble {
       "which figure?",
       "Put brackets around a range of prices, or spaces around the dash to subtract.",
     )
-    :range_in_words => trouble("which figure?", "This is a range of prices. Give one figure.")
+    :range_in_words => trouble("which figure?", "A range needs the smaller price first.")
     :ratio => trouble(
       "which share?",
       "Say which share you mean, as in “60% of $400” or “$400 split 2 ways”.",
