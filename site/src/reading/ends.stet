@@ -12,10 +12,30 @@ import ./words
 // An amount as it's written. `units` are those before any rate, and `next` is the token after it.
 pub data End { lead: Lead, units: Phrase<Measure>, amount: Quantity, next: Size }
 
-pub fn read_end(tokens: [Token], at: Size, scope: Scope) -> End? {
-  lead = try read_lead(tokens, at)
+pub fn read_end(tokens: [Token], at: Size, scope: Scope, is_first: Bool = false) -> End? {
+  number = read_lead(tokens, at, borrows_units: is_first)
+  lead = try (with_article(tokens, at, number) else number)
   End(tokens, lead, read_units(tokens, lead), scope)
 }
+
+// Reads all but the unit of "an hour", "half an hour" or "a quarter of an hour".
+fn with_article(tokens: [Token], at: Size, number: Lead?) -> Lead? {
+  (count, article) = if number is some(share) {
+    is_share = share.currency is none and share.count.is_fraction()
+    if not is_share or text_at(tokens, share.next) != "of" { return none }
+    (share.count, share.next + 1)
+  } else if text_at(tokens, at) == "half" {
+    (Number(1).halved(), at + 1)
+  } else {
+    (Number(1), at)
+  }
+
+  if text_at(tokens, article) is not "a" | "an" { return none }
+  lead = Lead { start: at, currency: none, count, next: article + 1 }
+  if read_units(tokens, lead).value.is_plain() { none } else { lead }
+}
+
+pub fn End.has_article(self, tokens: [Token]) -> Bool { tokens[@lead.next - 1].text is "a" | "an" }
 
 fn End.new(tokens: [Token], take lead: Lead, take units: Phrase<Measure>, scope: Scope) -> End {
   amount = read_rest(

@@ -59,3 +59,20 @@ test "a currency's code goes for both ends, unless each has its own" {
     $400-C$600 => broken
     """)
 }
+
+test "an end can be a fraction, or one of a unit" {
+  expect_answers("""
+    1/2 to 3 hours => 0.5–3 hours
+    1/2-3/4 cup => 0.5–0.75 cups
+    1 1/2 to 2 hours => 1.5–2 hours
+    $600/2 to 3 people => $200–$300
+    $30/2 to 3 => $10–$15
+    30 min to an hour at $90 an hour => $45–$90
+    half an hour to an hour and a half => 0.5–1.5 hours
+    a week to 10 days at $40 a day => $280–$400
+    5 min to a day care => 5 min
+    1.10 dollars to a euro => $1.10
+    a quarter of an hour to 2 hours => 0.25–2 hours
+    away 1/8 to 10 => 0.125
+    """)
+}

@@ -1,4 +1,5 @@
 // Tells a range from the dates, times and phone numbers that are written like one.
+import ../amounts/unit { Unit }
 import ./currencies { coded }
 import ./ends { End, read_end }
 import ./meanings { is_date_or_time }
@@ -20,13 +21,20 @@ pub fn is_a_date_or_time(end: End, tokens: [Token]) -> Bool {
       | ("in", "the", "morning" | "afternoon" | "evening")
 }
 
-// Whether two bare numbers are years, or the middle of two dates as in "1/8 to 12/1".
+// Whether two bare numbers are years, or are in dates such as "1/8 to 10" and "1/8 to 12/1".
 pub fn are_dates(first: End, second: End, tokens: [Token]) -> Bool {
   (is_year(tokens[first.lead.start]) and is_year(tokens[second.lead.start]))
-    or (tokens[second.next - 1..] is [month, slash, day, ..]
-      and slash.text == "/"
-      and month.span.touches(slash.span)
-      and day.kind == :number)
+    or [first.next - 3, second.next - 1].any(at => begins_month_and_day(tokens, at))
+}
+
+fn begins_month_and_day(tokens: [Token], at: Int) -> Bool {
+  at >= 0
+    and tokens[at..] is [month, slash, day, ..]
+    and month.text.to_int() is some(1..=31)
+    and slash.text == "/"
+    and month.span.touches(slash.span)
+    and day.kind == :number
+    and Unit.spelled(text_at(tokens, at - 1))?.is_currency() != true
 }
 
 fn is_year(token: Token) -> Bool { token.text.to_int() is some(1900..=2099) }

@@ -26,9 +26,15 @@ pub fn read_amount(tokens: [Token], at: Size, is_name: fn(Size) -> Bool) -> Phra
   read_rest(tokens, at, Range(lead.count), read_units(tokens, lead), is_name)
 }
 
-pub fn read_lead(tokens: [Token], at: Size) -> Lead? {
+// If it `borrows_units`, as the first end of "1/2 to 1 cup" does, a fraction needs none of its own.
+pub fn read_lead(tokens: [Token], at: Size, borrows_units: Bool = false) -> Lead? {
   currency = leading_currency(tokens, at)
-  count = try (if currency is none { read_count(tokens, at) } else { read_money(tokens, at + 1) })
+  count = try if currency is none {
+    read_count(tokens, at, borrows_units: borrows_units)
+  } else {
+    read_money(tokens, at + 1)
+  }
+
   Lead { start: at, currency, count: count.value, next: count.next }
 }
 
@@ -178,13 +184,13 @@ fn is_preposition(tokens: [Token], at: Size) -> Bool {
     and (next.text == "%" or (next.kind == :word and not words.is_link(next.text)))
 }
 
-fn read_count(tokens: [Token], at: Size) -> Phrase<Number>? {
+fn read_count(tokens: [Token], at: Size, borrows_units: Bool = false) -> Phrase<Number>? {
   token = try tokens.get(at)
-  if read_fraction(tokens, at) is some(fraction) { return fraction }
+  if read_fraction(tokens, at, borrows_units) is some(fraction) { return fraction }
 
   digits: Number? = if token.kind == :number { try read_number(token) } else { none }
   count = try read_numeral(tokens, at, digits)
-  if read_fraction(tokens, count.next) is some(part) and part.value.is_fraction() {
+  if read_fraction(tokens, count.next, borrows_units) is some(part) and part.value.is_fraction() {
     return Phrase { ..part, value: count.value.plus(part.value) }
   }
 
@@ -214,15 +220,19 @@ fn read_money(tokens: [Token], at: Size) -> Phrase<Number>? {
 }
 
 // Reads ½, or the 1/2 of "1/2 cup". With no unit after it, 1/2 is left to be a division.
-fn read_fraction(tokens: [Token], at: Size) -> Phrase<Number>? {
+fn read_fraction(tokens: [Token], at: Size, borrows_units: Bool) -> Phrase<Number>? {
   if words.fraction(text_at(tokens, at)) is some((top, bottom)) {
     return Phrase { value: try Number(top).over(Number(bottom)), next: at + 1 }
   }
 
   [above, slash, below, ..] = tokens[at..] else return none
   is_tight = slash.text == "/" and above.span.touches(slash.span) and slash.span.touches(below.span)
-  if not is_tight or read_unit(tokens, at + 3) is none { return none }
-  Phrase { value: try (try read_number(above)).over(try read_number(below)), next: at + 3 }
+  if not is_tight { return none }
+
+  has_unit = read_unit(tokens, at + 3) is not none
+  if not has_unit and not borrows_units { return none }
+  value = try (try read_number(above)).over(try read_number(below))
+  if has_unit or value.is_fraction() { Phrase { value, next: at + 3 } } else { none }
 }
 
 // Commas have to group the digits in threes, since "3,50" could mean several things.

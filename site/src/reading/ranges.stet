@@ -46,11 +46,15 @@ fn may_be_shared_out(earlier: [Piece]) -> Bool {
 }
 
 fn range_from(tokens: [Token], at: Size, earlier: [Piece], scope: Scope) -> Phrase<Meaning>? {
-  first = try read_end(tokens, at, scope)
+  first = try read_end(tokens, at, scope, is_first: true)
   joint = try joint_after(first, tokens)
   if scope.name_at(tokens, joint.next) is not none { return none }
   written = try read_end(tokens, joint.next, scope)
   if not may_be_ends(first, joint.value, written, tokens, scope) { return none }
+
+  // The hour belongs to what's before it in "half of an hour" and "($30 + $10) an hour".
+  is_taken = earlier.last()?.meaning is some(:operand(_) | :close | :operator(:of))
+  if is_taken and first.has_article(tokens) { return none }
 
   second = written.after(first, tokens, scope)
   if joint.value != :word and is_in_arithmetic(tokens, at, second.next, earlier) { return none }
@@ -117,6 +121,15 @@ fn may_be_ends(first: End, joint: Joint, second: End, tokens: [Token], scope: Sc
   }
 
   if is_a_date_or_time(first, tokens) or is_a_date_or_time(second, tokens) { return false }
+
+  // "An hour" is an end in "30 min to an hour", but "a day" isn't in "5 min to a day care".
+  if first.has_article(tokens) or second.has_article(tokens) {
+    is_described = tokens.get(second.next) is some(next)
+      and next.kind == :word
+      and words.may_name_a_thing(next.text)
+    return first.units.value.belongs_with(second.units.value)
+      and not (second.has_article(tokens) and is_described)
+  }
 
   // As in "room 2-$90".
   if not second.is_bare() { return not first.is_bare() or second.lead.currency is none }
