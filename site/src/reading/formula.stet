@@ -76,6 +76,7 @@ pub fn Formula.text(self) -> Text {
     :amount(quantity) => amount_text(quantity)
     :name(_, text) => text
     :total(total) => total.level.text + (total.measure.map(conversion_text) else "")
+    :changed(:amount(range), :negate) if not range.size.is_single() => "−({amount_text(range)})"
     :changed(inner, :negate) => "−{inner.bracketed_below(Operator.power.precedence)}"
     :changed(inner, :convert(measure)) => inner.text() + conversion_text(measure)
     :changed(inner, :round(:ceiling)) => "{inner.text()} rounded up"
@@ -97,6 +98,9 @@ fn Formula.bracketed_below(self, precedence: Int) -> Text {
   is_looser = match self {
     :operation(_, operator, _) => operator.precedence < precedence
     :changed(_, _) => true
+    // A power or a minus would seem to be just one end's.
+    :amount(quantity) => not quantity.size.is_single()
+      and (precedence > Operator.power.precedence or quantity.size.low.is_negative())
     else => false
   }
 

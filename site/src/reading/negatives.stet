@@ -11,6 +11,8 @@ pub fn with_sign_settled(take found: Found, pieces: [Piece], scope: Scope) -> Fo
 
   off = closing_off(pieces)
   match found.formula {
+    // "-$50 to -$20 off" is negative already, as "-$20 off" is.
+    :amount(range) if range.size.low.is_negative() => Found { ..found, is_off: off is not none }
     :amount(_) if off is some(word) => Found {
       formula: :changed(found.formula, :negate),
       marks: (found.marks + word.marks).sorted_by(mark => mark.span.start),

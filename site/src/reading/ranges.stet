@@ -32,10 +32,10 @@ pub fn range_at(tokens: [Token], at: Size, earlier: [Piece], scope: Scope) -> Ph
   if may_divide and (not has_and or may_be_shared_out(earlier)) { none } else { range }
 }
 
-// The token that a range's first end begins with.
+// The token that a range's first end begins with, after any minus.
 pub fn first_figure_in(range: [Token]) -> Token {
   range.first_where(
-    token => token.text is not "between" | "from" and not words.is_hedge(token.text)
+    token => token.text is not "between" | "from" | "-" | "−" and not words.is_hedge(token.text)
   ) else panic("a range has an end")
 }
 
@@ -46,35 +46,59 @@ fn may_be_shared_out(earlier: [Piece]) -> Bool {
 }
 
 fn range_from(tokens: [Token], at: Size, earlier: [Piece], scope: Scope) -> Phrase<Meaning>? {
-  first = try read_end(tokens, at, scope, is_first: true)
-  joint = try joint_after(first, tokens)
-  if scope.name_at(tokens, joint.next) is not none { return none }
-  written = try read_end(tokens, joint.next, scope)
-  if not may_be_ends(first, joint.value, written, tokens, scope) { return none }
+  start = if is_minus_on_figure(tokens, at) and can_only_negate(tokens[at], earlier) {
+    at + 1
+  } else {
+    at
+  }
+
+  first = try read_end(tokens, start, scope, is_first: true)
+  joint = try joint_after(first, tokens[..at], tokens)
 
   // The hour belongs to what's before it in "half of an hour" and "($30 + $10) an hour".
   is_taken = earlier.last()?.meaning is some(:operand(_) | :close | :operator(:of))
   if is_taken and first.has_article(tokens) { return none }
 
+  // Beside a dash, a minus is arithmetic, as in -$20-$50.
+  restart = if is_minus_on_figure(tokens, joint.next) { joint.next + 1 } else { joint.next }
+  if joint.value != :word and (start > at or restart > joint.next) { return none }
+  if scope.name_at(tokens, restart) is not none { return none }
+
+  written = try read_end(tokens, restart, scope)
+  if not may_be_ends(first, joint.value, written, tokens, scope) { return none }
+
   second = written.after(first, tokens, scope)
   if joint.value != :word and is_in_arithmetic(tokens, at, second.next, earlier) { return none }
 
-  low = first.amount_beside(second, tokens, scope)
-  high = second.amount_beside(first, tokens, scope)
+  low = signed(first.amount_beside(second, tokens, scope), start > at)
+  high = signed(second.amount_beside(first, tokens, scope), restart > joint.next)
   scale = if first.scale(tokens) < second.scale(tokens) { second.scale(tokens) } else { 1 }
   range = try range_between(low, joint.value, high, scale)
+  Phrase { value: odd_price_in(first, tokens[restart..]) else range, next: second.next }
+}
 
-  // "$4-5 dozen" is no clearer than "$5 dozen".
-  figure = tokens[joint.next..]
-  is_odd =
-    first.lead.currency is not none and figure[0].kind == :number and has_doubtful_scale(figure)
-  meaning: Meaning = if is_odd {
-    :bad_range(:odd_price("{figure[0].text} {figure[1].text}"))
-  } else {
-    range
+fn is_minus_on_figure(tokens: [Token], at: Size) -> Bool {
+  tokens[at..] is [minus, next, ..] and minus.text is "-" | "−" and minus.span.touches(next.span)
+}
+
+// The minus subtracts in "$90 -$20 to $50", and is only a dash in "truck-$400 to $600".
+fn can_only_negate(minus: Token, earlier: [Piece]) -> Bool {
+  if earlier.last() is some(word) and word.is_word() and word.span.touches(minus.span) {
+    return false
   }
 
-  Phrase { value: meaning, next: second.next }
+  earlier.last_where(piece => piece.meaning != :word)?.meaning is none | some(:open | :operator(_))
+}
+
+fn signed(take amount: Quantity, is_negative: Bool) -> Quantity {
+  if is_negative { amount.negated() } else { amount }
+}
+
+// "$4-5 dozen" is no clearer than "$5 dozen".
+fn odd_price_in(first: End, second: [Token]) -> Meaning? {
+  is_price = first.lead.currency is not none and second[0].kind == :number
+  if not is_price or not has_doubtful_scale(second) { return none }
+  :bad_range(:odd_price("{second[0].text} {second[1].text}"))
 }
 
 // Reads an amount of either kind, whatever names there are.
@@ -91,11 +115,11 @@ pub fn may_have_range(tokens: [Token]) -> Bool {
   tokens.any(token => token.text is "to" | "between" | "-" | "–")
 }
 
-fn joint_after(first: End, tokens: [Token]) -> Phrase<Joint>? {
+fn joint_after(first: End, opening: [Token], tokens: [Token]) -> Phrase<Joint>? {
   [before, link, after, ..] = tokens[first.next - 1..] else return none
   match link.text {
     "to" => Phrase { value: :word, next: past_hedges(tokens, first.next + 1) }
-    "and" if follows_between(tokens[..first.lead.start]) => Phrase {
+    "and" if follows_between(opening) => Phrase {
       value: :word,
       next: past_hedges(tokens, first.next + 1),
     }

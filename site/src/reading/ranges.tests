@@ -233,3 +233,32 @@ test "“between” still shares an amount out" {
   ways = each("between 2 and 3 people", "between 2-3 people", "between 2 to 3")
   expect last_answer(line.replace("_", ways)) == "$200–$300"
 }
+
+test "a minus that has nothing to subtract from belongs to its end" {
+  expect_answers("""
+    -$56 to $184 => -$56 to $184
+    -$50 to -$20 => -$50 to -$20
+    -$50 to -$20 off => -$50 to -$20
+    low of -5 to 10°C in fahrenheit => 23–50°F
+    between -5 and 5 => -5 to 5
+    $100 + -$20 to $50 => $80–$150
+    $100 -$20 to $50 => $50–$80
+    truck-$400 to $600 => $400–$600
+    less $20 to $50 => -$50 to -$20
+    -$20-$50 => -$70
+    (-2 to 3) ^ 2 => 0–9
+    $100 / (-1 to 2) => broken
+    """)
+}
+
+fn reading(line: Str) -> Text {
+  if calculate(line)[0].line.content is :calculation(formula) { formula.text() } else { "" }
+}
+
+test reading {
+  "$1000 - $400-600"   => "$1,000 − $400–$600"
+  "3 to 4 days x $40"  => "3–4 days × $40"
+  "$20-$50 off"        => "−($20–$50)"
+  "2 * (-$50 to -$20)" => "2 × (-$50 to -$20)"
+  "(2 to 3) ^ 2"       => "(2–3) ^ 2"
+}
