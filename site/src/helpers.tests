@@ -11,6 +11,22 @@ pub fn open_with(note: Str) -> BrowserTab {
 // What the margin shows beside each line.
 pub fn margin(tab: BrowserTab) -> List<Text> { tab.texts(css(".line .result")) }
 
+pub const quoted_move = """
+  # Truck
+  truck hire at 40 dollars a day for 3-4 days
+  fuel: 420 miles at 8-10 mpg at $3.50 to $4 a gallon
+  total
+  # Movers
+  loading: 2 movers x 3 to 4 hours at $45 an hour
+  tip: 10-15% of loading
+  20-30 boxes at $2 each
+  tape $12
+  total
+  grand total
+  grand total / 2
+  $800 - grand total
+  """
+
 // Each line is followed by "=>" and its answer, or by nothing if it has no calculation.
 pub fn expect_answers(annotated: Str) {
   note = annotated.lines().map(line => line.cut_text("=>").0.trim()).join("\n")

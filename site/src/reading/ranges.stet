@@ -17,7 +17,7 @@ type Joint = word | dash | spaced
 // `earlier` are the pieces before the token. A range takes in the word that opens it, so that
 // nothing comes between it and an operator in "$45 x between 3 and 4 hours".
 pub fn range_at(tokens: [Token], at: Size, earlier: [Piece], scope: Scope) -> Phrase<Meaning>? {
-  if scope.name_at(tokens, at) is not none { return none }
+  if at == tokens.size or scope.name_at(tokens, at) is not none { return none }
   if tokens[at].text is not "between" | "from" { return range_from(tokens, at, earlier, scope) }
 
   start = past_hedges(tokens, at + 1)

@@ -262,3 +262,8 @@ test reading {
   "2 * (-$50 to -$20)" => "2 × (-$50 to -$20)"
   "(2 to 3) ^ 2"       => "(2–3) ^ 2"
 }
+
+test "a line can stop where a range or a price might begin" {
+  expect last_answer(each("a week at", "third of", "between", "from about", "to -")) == ""
+  expect last_answer(each("$4 to", "between $4 and", "from $4 to about")) == "$4"
+}

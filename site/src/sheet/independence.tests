@@ -86,7 +86,8 @@ const jottings: List<Text> = [
   "total (a night at hotel)", "2 vans, 3 days at rate", "2 days (size at $20 a day)",
   "hire total / 2", "gas/tolls = $20", "(plan) = $20", "hire with 10% discount",
   "Truck total + $20", "both = hire + hotel", "both + 10%", "subtotal = hire + hotel", "$20 off",
-  "coupon: $20 off", "size, 2 vans at rate",
+  "coupon: $20 off", "size, 2 vans at rate", "$20-$40", "Truck total: $20 to $40",
+  "hire + between $20 and $40", "2-3 vans, 3 days at rate",
 ]
 
 type Picks = List<u8> where it.size <= 16
