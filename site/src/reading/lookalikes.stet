@@ -41,11 +41,16 @@ fn is_year(token: Token) -> Bool { token.text.to_int() is some(1900..=2099) }
 
 // After a word, 800-1200 is a phone number unless it has units, or is round figures of something.
 // A time has to be in round figures too, because of "call 555-1234 nights".
-pub fn is_no_phone_number(before: Token, tokens: [Token]) -> Bool {
+pub fn is_no_phone_number(earlier: [Token], tokens: [Token]) -> Bool {
   [low, _, high, ..] = tokens else return false
   end = read_end(tokens, 2, Scope()) else return false
-  if high.text.starts_with("0") { return false }
-  if coded(before.text) is not none { return true }
+  if high.text.starts_with("0") or text_at(tokens, 3) == "in" { return false }
+
+  // The code is the range's in "USD 800-1200", but not in "$90 USD 555-1234".
+  code = earlier.size - 1
+  if coded(earlier[code].text) is not none and earlier[..code].last()?.kind != :number {
+    return true
+  }
 
   measure = end.amount.measure
   is_round = low.text.ends_with("0") and high.text.ends_with("0")

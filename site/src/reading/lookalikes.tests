@@ -17,6 +17,8 @@ test "a range that's shaped like a phone number is told by what's around it" {
     call 555-1234 in the morning
     call 555-1234 a day ahead
     call 550-0120 weekdays
+    call 555-1234 in 30 min => 30 min
+    deposit $90 USD 555-1234 => $90
     Bob 555-1234 $20 => $20
     """)
 }

@@ -27,7 +27,7 @@ pub fn tokenize(line: Str) -> List<Token> {
   var tokens = List<Token>(), start: Size = 0
   while char_at(line, start) is some(first) {
     rest = line[start..]
-    (kind, size) = next_token(rest, first, tokens.last())
+    (kind, size) = next_token(rest, first, tokens)
     text = address_start(rest) else unicode.lower(unicode.trim(rest[..size]))
     if not text.is_empty() {
       add_token(edit tokens, Token { kind, text, span: Span { start, end: start + size } })
@@ -59,14 +59,14 @@ pub fn text_at(tokens: [Token], at: Int) -> Str {
   if 0 <= at < tokens.size { tokens[at].text } else { "" }
 }
 
-fn next_token(text: Str, first: Char, previous: read Token?) -> (TokenKind, Size) {
+fn next_token(text: Str, first: Char, earlier: [Token]) -> (TokenKind, Size) {
+  previous = earlier.last()?.kind
   if first.is_digit() or (first == '.' and is_digit_at(text, 1)) {
-    follows_word = previous is some(word) and word.kind == :word and not begins_range(text, word)
-    return number_token(text, follows_word)
+    return number_token(text, previous == :word and not begins_range(text, earlier))
   }
 
   if address_start(text) is not none { return (:word, address_size(text)) }
-  if previous?.kind == :number and unit_before_digits(text) is some(size) { return (:word, size) }
+  if previous == :number and unit_before_digits(text) is some(size) { return (:word, size) }
   if first is 'x' | 'X' and is_digit_at(text, 1) { return (:word, 1) }
   if first == '°' { return (:word, "°".size + word_size(text["°".size..])) }
   if unicode.is_letter(first) or first == '_' { return (:word, word_size(text)) }
@@ -147,9 +147,9 @@ fn is_time_date_or_phone(code: Str, follows_word: Bool) -> Bool {
 // These hold a phone number and the few words after it.
 const phone_context_bytes = 40
 
-fn begins_range(text: Str, before: Token) -> Bool {
+fn begins_range(text: Str, earlier: [Token]) -> Bool {
   text[..digits_size(text, ":/-")].split('-').list().map(part => part.size) is [3, 4]
-    and is_no_phone_number(before, tokenize(text.first_bytes(phone_context_bytes)))
+    and is_no_phone_number(earlier, tokenize(text.first_bytes(phone_context_bytes)))
 }
 
 // The size of a run of digits, which may have one of `separators` before any digit.
