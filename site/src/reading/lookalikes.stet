@@ -57,3 +57,11 @@ pub fn is_no_phone_number(earlier: [Token], tokens: [Token]) -> Bool {
   if measure.is_plain() { return is_round and end.is_count(tokens, Scope()) }
   is_round or not (measure.is_count() or measure.dimension(:time) == 1)
 }
+
+// "Three-four hours" is a range, but "seven-thirty" is a time and "two-fifty dollars" one price.
+// `tokens` begin with the second number.
+pub fn is_range_in_words(low: Int, high: Int, tokens: [Token]) -> Bool {
+  end = read_end(tokens, 0, Scope()) else return false
+  if end.amount.measure.has_money() and low < 10 <= high { return false }
+  low < high and (not end.is_bare() or end.is_count(tokens, Scope()))
+}

@@ -45,3 +45,14 @@ test "“times” is no plural where it multiplies" {
     3-10 times at $2 => $6–$20
     """)
 }
+
+test "a hyphen can join numbers in words" {
+  expect_answers("""
+    three-four hours at $90 an hour => $270–$360
+    Twenty-thirty boxes at $2 => $40–$60
+    two-three hundred dollars => $200–$300
+    twenty-one days => 21 days
+    taxi at seven-thirty $25 => $25
+    two-fifty dollars
+    """)
+}

@@ -1,7 +1,7 @@
 // Splits a line into words, numbers and signs.
 import unicode
 import ./currencies { dollar_sign_after }
-import ./lookalikes { is_no_phone_number }
+import ./lookalikes { is_no_phone_number, is_range_in_words }
 import ./quotes { with_marks_as_units }
 import ./words
 
@@ -69,7 +69,9 @@ fn next_token(text: Str, first: Char, earlier: [Token]) -> (TokenKind, Size) {
   if previous == :number and unit_before_digits(text) is some(size) { return (:word, size) }
   if first is 'x' | 'X' and is_digit_at(text, 1) { return (:word, 1) }
   if first == '°' { return (:word, "°".size + word_size(text["°".size..])) }
-  if unicode.is_letter(first) or first == '_' { return (:word, word_size(text)) }
+  if unicode.is_letter(first) or first == '_' {
+    return (:word, low_end_size(text) else word_size(text))
+  }
 
   // An arrow isn't a minus.
   (:sign, if text.starts_with("->") { 2 } else { "{first}".size })
@@ -144,12 +146,20 @@ fn is_time_date_or_phone(code: Str, follows_word: Bool) -> Bool {
     or (follows_word and (dashed is [3, 4] or slashed is [1 | 2, 1 | 2, 2]))
 }
 
-// These hold a phone number and the few words after it.
-const phone_context_bytes = 40
+// These hold what may be a range, and the few words after it.
+const context_bytes = 40
 
 fn begins_range(text: Str, earlier: [Token]) -> Bool {
   text[..digits_size(text, ":/-")].split('-').list().map(part => part.size) is [3, 4]
-    and is_no_phone_number(earlier, tokenize(text.first_bytes(phone_context_bytes)))
+    and is_no_phone_number(earlier, tokenize(text.first_bytes(context_bytes)))
+}
+
+// Finds the "three" of "three-four hours".
+fn low_end_size(text: Str) -> Size? {
+  (first, some(second)) = text[..word_size(text)].cut('-') else return none
+  (low, high) = (try words.number(first.lower_ascii()), try words.number(second.lower_ascii()))
+  rest = text[first.size + 1..].first_bytes(context_bytes)
+  if is_range_in_words(low, high, tokenize(rest)) { first.size } else { none }
 }
 
 // The size of a run of digits, which may have one of `separators` before any digit.
