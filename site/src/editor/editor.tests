@@ -1,5 +1,5 @@
 import test_tabs { BrowserTab, css, wait }
-import ../helpers { margin, open_with }
+import ../helpers { margin, open_with, quoted_move }
 
 with test_tabs
 
@@ -169,4 +169,46 @@ test "a long line or a long answer doesn't push the page sideways or the lines o
   [long, short, wrapped] = tab.bounding_boxes(css(".line")) else panic("there are three lines")
   expect long.height == short.height and wrapped.height > short.height
   expect not tab.overflows_horizontally(css("html"))
+}
+
+test "pointing treats a range as one amount, and dims neither of its ends" {
+  set_time_limit(120s)
+  tab = open_with(quoted_move)
+  tab.hover(answer(7))
+  expect lines_in(tab, "source") == ["6"]
+  expect tab.texts(css("[data-part=answer] [data-role=amount]")) == ["10-15%"]
+  expect tab.texts(css("[data-part=answer] [data-role=ignored]")).filter(text => text != "")
+    == [":"]
+  expect working(tab) == ["Line 7", "10–15% of loading = $27–$54", "From line 6."]
+  expect margin(tab)[9..] == ["$349–$486", "$616–$856", "$308–$428", "-$56 to $184"]
+}
+
+test "a range that can't be worked out says why" {
+  tab = open_with("3 miles to 4 hours\n$100 / (0 to 2)\n2 ^ (2 to 3)")
+  expect margin(tab) == ["mixed units", "divides by 0", "odd power"]
+  tab.hover(answer(1))
+  expect working(tab)[1] == "A range can’t go from miles to hours."
+}
+
+test "both ends of a long range are whole, and within their own line's margin" {
+  set_time_limit(120s)
+  tab = open_with("""
+    movers $12,400.50 to $16,900.75
+    5-10 miles in km
+    total
+    $800 - total
+    total / 7
+    """)
+  tab.resize(each(360, 1200), 700)
+  expect margin(tab)[0] == "$12,400.50–$16,900.75"
+  for line in 1..=5 {
+    row = ".line:nth-child({line})"
+    (room, ends) =
+      (tab.bounding_box(css("{row} .margin")), tab.bounding_boxes(css("{row} .range span")))
+    expect ends.size == 2 and not tab.overflows_horizontally(css("{row} .range"))
+    for end in ends {
+      expect room.x <= end.x and end.x + end.width <= room.x + room.width
+      expect room.y <= end.y and end.y + end.height <= room.y + room.height and end.height >= 10
+    }
+  }
 }

@@ -35,7 +35,7 @@
 
 .line:has([data-role=heading]) { box-shadow: inset 0 -1px color-mix(in srgb, var(--ink) 35%, transparent) }
 
-/* An answer never wraps, since a taller row would put the lines out of step with the textarea. */
+/* An answer never makes its row taller, which would put the lines out of step with the textarea. */
 .margin { position: relative }
 
 .margin button {
@@ -63,6 +63,23 @@
 .broken { color: var(--problem) }
 .skips { color: var(--operator); font-size: 0.75rem; line-height: 1 }
 .sums .figure { font-weight: 700 }
+
+/* A range shrinks to fit, and then wraps between its ends into two small lines within its row.
+   --whole counts its characters, and --half those of its longer end. */
+.figure.range {
+  --room: calc(var(--margin) - 2 * var(--edge) - var(--beside, 0rem));
+  --fit: calc(var(--room) / 0.64);
+
+  align-content: center;
+  height: var(--line);
+  font-size: max(min(0.75rem, var(--fit) / var(--half)), min(var(--largest, 1em), var(--fit) / var(--whole)));
+  line-height: calc(var(--line) / 2);
+  text-align: right;
+  white-space: normal;
+}
+
+.range span { white-space: nowrap }
+.skips + .range { --beside: 5.5rem }
 
 .sums .margin {
   background: linear-gradient(var(--answer) 0 0) right var(--edge) top / 5.5rem 1px no-repeat;
@@ -106,9 +123,11 @@
 @media (max-width: 40rem) {
   .figure { font-size: 0.9375rem }
   .figure.long { font-size: 0.75rem }
+  .figure.range { --largest: 0.9375rem }
   .margin button { gap: 0.25rem }
 
   /* There's only room for a mark here, and a tap shows the rest. */
   .skips { font-size: 0 }
+  .skips + .range { --beside: 0.75rem }
   .skips::before { content: "*"; font-size: 1rem }
 }

@@ -51,7 +51,18 @@ view Result(row: Row) {
     if skips > 0 {
       <small class="skips">"skips {skips.with_noun("line", "lines")} "</small>
     }
-    <span class="result figure" class.long={figure.char_count() > 11}>{figure}</span>
+    joint = if figure.contains("–") { "–" } else { " to " }
+    if figure.cut_text(joint) is (low, some(high)) {
+      <span
+        class="result figure range"
+        style.--whole={figure.char_count()}
+        style.--half={max(low.char_count() + joint.char_count(), high.char_count())}
+      >
+        <span>{low}</span>{joint}<span>{high}</span>
+      </span>
+    } else {
+      <span class="result figure" class.long={figure.char_count() > 11}>{figure}</span>
+    }
   } else if trouble_with(row) is some(trouble) {
     <span class="result trouble" class.broken={row.outcome is :broken(_)}>{trouble.brief}</span>
   }

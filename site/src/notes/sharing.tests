@@ -1,5 +1,5 @@
 import test_tabs { BrowserTab, css, open_tab }
-import ../helpers { margin, open_with }
+import ../helpers { margin, open_with, quoted_move }
 
 with test_tabs
 
@@ -15,6 +15,13 @@ test "a note is copied with its answers, and that copy still works as a note" {
   expect tab.copied() == "tea: $3  // $3\ntea * 2  // $6"
   tab.type("Note", tab.copied() else "")
   expect margin(tab) == ["$3", "$6"]
+}
+
+test "a range is copied with both of its ends" {
+  tab = open_with(quoted_move)
+  tab.click("More")
+  tab.click("Copy with answers")
+  expect (tab.copied() else "").lines()[10].words().list() == ["grand", "total", "//", "$616–$856"]
 }
 
 test "a note is downloaded as it was typed" {
