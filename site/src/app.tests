@@ -6,8 +6,9 @@ with test_tabs
 
 test "a first visit shows the cost of a move" {
   expect open_tab("/").texts(css(".line .figure")) == [
-    "420 mi", "8%", "7 hours", "$120", "$159.60", "$280", "$559.60", "$44.40", "$30.60", "$75",
-    "$6", "$81", "$640.60", "$320.30",
+    "420 mi", "8%", "7 hours", "$120", "$159.60–$199.50", "$210–$280", "$200–$350",
+    "$689.60–$949.50", "$44.40", "$30.60", "$75", "$6", "$81", "$770.60–$1,030.50",
+    "$385.30–$515.25",
   ]
 }
 
@@ -26,7 +27,7 @@ test "a note of 500 lines follows a key" {
   tab.paste("Note", "{examples.moving.repeat(22)}grand total + $")
   tab.press("1")
   tab.press("0")
-  expect margin(tab).last() == "$14,103.20"
+  expect margin(tab).last() == "$16,963.20–$22,681"
 }
 
 test "the longest lines and the largest numbers don't stop the page" {

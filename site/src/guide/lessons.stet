@@ -31,6 +31,16 @@ pub const all: List<Lesson> = [
       """,
   },
   Lesson {
+    title: "Give a range",
+    advice: "Put the smaller amount first, then “to” or a dash with no spaces. Answers and totals give the least and the most.",
+    example: """
+      piano $200 to $350
+      3-4 hours at $90 an hour
+      tip between $40 and $60
+      total
+      """,
+  },
+  Lesson {
     title: "Convert units",
     advice: "There’s length, area, volume, weight, time, temperature, data and energy.",
     example: """

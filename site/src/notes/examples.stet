@@ -9,8 +9,9 @@ pub const moving = """
 
   # Truck
   truck hire at 40 dollars a day for 3 days
-  fuel: distance at 10 mpg at $3.80 a gallon
-  2 movers at $35 an hour for 4 hours
+  fuel: distance at 8-10 mpg at $3.80 a gallon
+  2 movers at $35 an hour for 3 to 4 hours
+  piano $200-$350
   total
 
   # Packing
