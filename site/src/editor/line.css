@@ -70,6 +70,7 @@
   --room: calc(var(--margin) - 2 * var(--edge) - var(--beside, 0rem));
   --fit: calc(var(--room) / 0.64);
 
+  align-self: start;
   align-content: center;
   height: var(--line);
   font-size: max(min(0.75rem, var(--fit) / var(--half)), min(var(--largest, 1em), var(--fit) / var(--whole)));
@@ -80,6 +81,7 @@
 
 .range span { white-space: nowrap }
 .skips + .range { --beside: 5.5rem }
+.skips:has(+ .range) { line-height: var(--line) }
 
 .sums .margin {
   background: linear-gradient(var(--answer) 0 0) right var(--edge) top / 5.5rem 1px no-repeat;
