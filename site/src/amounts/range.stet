@@ -1,6 +1,9 @@
 // Exact arithmetic on the least and the most that something could be. A single figure is a range
 // whose ends are equal.
+import ./fraction { Fraction, fraction_of }
 import ./number { Number }
+
+part proofs/range
 
 pub type Range { pub readonly low: Number, pub readonly high: Number }
   claim @low.is_at_most(@high)
@@ -11,30 +14,30 @@ pub spec fn Range.at(self, end: End) -> Number {
   if end == :low { @low } else { @high }
 }
 
-pub spec fn Range.has(self, figure: Number) -> Bool {
-  @low.is_at_most(figure) and figure.is_at_most(@high)
+spec fn Range.least(self) -> Fraction { fraction_of(@low) }
+spec fn Range.most(self) -> Fraction { fraction_of(@high) }
+spec fn Range.ends(self) -> [Fraction] { [@least(), @most()] }
+
+pub spec fn Range.has(self, figure: Fraction) -> Bool {
+  @least().is_at_most(figure) and figure.is_at_most(@most())
 }
 
-spec fn Range.ends(self) -> [Number] { [@low, @high] }
-
-// Whether it's just the least and the most that can come of a figure from `a` and one from `b`.
-// `is_outcome` is given an outcome, and then the two figures.
+// Whether it's just the least and the most that a step can make of a figure in `a` and one in `b`.
+// So it has every outcome, and each of its ends is one.
 spec fn Range.is_span_of(
   self,
   a: Range,
   b: Range,
-  is_outcome: fn(Number, Number, Number) -> Bool,
+  step: fn(Fraction, Fraction) -> Fraction,
 ) -> Bool {
-  (every x: Number {
-    every y: Number {
-      every outcome: Number {
-        if a.has(x) and b.has(y) and is_outcome(outcome, x, y) { @has(outcome) }
-      }
+  (every x: Fraction {
+    every y: Fraction {
+      if a.has(x) and b.has(y) { @has(step(x, y)) }
     }
   })
     and every end in @ends() {
       any x in a.ends() {
-        any y in b.ends() { is_outcome(end, x, y) }
+        end.equals(step(x, b.least())) or end.equals(step(x, b.most()))
       }
     }
 }
@@ -51,18 +54,18 @@ pub spec fn Range.is_multiple_of(self, count: Range, factor: Number) -> Bool {
 
 pub spec fn Range.is_product_of(self, a: Range, b: Range) -> Bool {
   opaque
-  @is_span_of(a, b, (product, x, y) => product.is_product_of(x, y))
+  @is_span_of(a, b, (x, y) => x.times(y))
 }
 
 pub spec fn Range.is_quotient_of(self, a: Range, b: Range) -> Bool {
   opaque
-  @is_span_of(a, b, (quotient, x, y) => x.is_product_of(quotient, y))
+  @is_span_of(a, b, (x, y) => x.times(y.inverse()))
 }
 
 // Whether this is `whole` with a share of it added.
 pub spec fn Range.is_increase_of(self, whole: Range, share: Range) -> Bool {
   opaque
-  @is_span_of(whole, share, (sum, x, y) => sum.is_increase_of(x, y.top(), y.bottom()))
+  @is_span_of(whole, share, (x, y) => x.times(y.plus_one()))
 }
 
 pub fn Range.new(figure: Number) -> Range { Range { low: figure, high: figure } }
@@ -95,12 +98,23 @@ pub fn Range.map(self, change: fn(Number) -> Number) -> Range {
   if @is_single() { Range(low) } else { Range.between(low, change(@high)) }
 }
 
+pub spec fn Range.is_join_of(self, a: Range, b: Range) -> Bool {
+  @has(a.least())
+    and @has(a.most())
+    and @has(b.least())
+    and @has(b.most())
+    and (@low == a.low or @low == b.low)
+    and (@high == a.high or @high == b.high)
+}
+
 // The least range that has both.
 pub fn Range.joined(self, other: Range) -> Range {
-  Range.between(
-    if other.low.is_below(@low) { other.low } else { @low },
-    if @high.is_below(other.high) { other.high } else { @high },
-  )
+  claim result.is_join_of(self, other)
+
+  Range {
+    low: if other.low.is_below(@low) { other.low } else { @low },
+    high: if @high.is_below(other.high) { other.high } else { @high },
+  }
 }
 
 pub fn Range.plus(self, other: Range) -> Range {
@@ -108,24 +122,47 @@ pub fn Range.plus(self, other: Range) -> Range {
 
   low = @low.plus(other.low)
   if @is_single() and other.is_single() { return Range(low) }
-  Range { low, high: @high.plus(other.high) }
+
+  high = @high.plus(other.high)
+  proof sum_has_ends_in_order(low, high, self, other)
+  Range { low, high }
 }
 
-pub fn Range.negated(self) -> Range { Range { low: @high.negated(), high: @low.negated() } }
+pub fn Range.negated(self) -> Range {
+  claim result.low.equals(-@high.top(), @high.bottom())
+  claim result.high.equals(-@low.top(), @low.bottom())
 
-pub fn Range.scaled(self, factor: Number) -> Range { @map(end => end.times(factor)) }
+  Range { low: @high.negated(), high: @low.negated() }
+}
+
+pub fn Range.scaled(self, factor: Number) -> Range {
+  claim result.is_multiple_of(self, factor)
+
+  @map(end => end.times(factor))
+}
 
 pub fn Range.times(self, other: Range) -> Range {
   claim result.is_product_of(self, other)
 
   by_low = @scaled(other.low)
-  if other.is_single() { by_low } else { by_low.joined(@scaled(other.high)) }
+  if other.is_single() {
+    proof by_low.spans_products(self, other, by_low, by_low)
+    return by_low
+  }
+
+  by_high = @scaled(other.high)
+  product = by_low.joined(by_high)
+  proof product.spans_products(self, other, by_low, by_high)
+  product
 }
 
 pub fn Range.increased_by(self, share: Range) -> Range {
   claim result.is_increase_of(self, share)
 
-  @times(share.plus(Range(Number(1))))
+  factor = share.plus(Range(Number(1)))
+  sum = @times(factor)
+  proof sum.spans_increases(self, share, factor)
+  sum
 }
 
 // One divided by this range, which is none if that could be zero.
@@ -140,7 +177,10 @@ pub fn Range.over(self, divisor: Range) -> Range? {
   claim (result is none) == divisor.has_zero()
   claim if result is some(quotient) { quotient.is_quotient_of(self, divisor) }
 
-  @times(try divisor.inverse())
+  inverse = try divisor.inverse()
+  quotient = @times(inverse)
+  proof quotient.spans_quotients(self, divisor, inverse)
+  quotient
 }
 
 // This is none for a negative power of what could be zero.
