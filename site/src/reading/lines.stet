@@ -315,7 +315,7 @@ fn split_label(tokens: [Token]) -> ([Token], [Token]) {
 
 fn is_label(label: [Token], body: [Token]) -> Bool {
   if not label.any(token => token.kind == :word) { return false }
-  if label.any(token => token.kind == :sign and not may_be_in_label(token, label)) { return false }
+  if not has_only_signs_of_a_label(label) { return false }
 
   // These ask for an answer, as "Total:" and "5 miles in km =" do.
   not (body.is_empty()
@@ -327,10 +327,16 @@ fn is_label(label: [Token], body: [Token]) -> Bool {
 }
 
 // "2-3 movers:" describes its line, as "2 movers:" does.
-fn may_be_in_label(sign: Token, label: [Token]) -> Bool {
-  if sign.text is not "-" | "–" { return sign.text is "&" | "," | "(" | ")" | "." }
-  pieces_of(label, Scope())
-    .any(piece => piece.is_range() and piece.span.start < sign.span.start < piece.span.end)
+fn has_only_signs_of_a_label(label: [Token]) -> Bool {
+  signs =
+    label.filter(token => token.kind == :sign and token.text is not "&" | "," | "(" | ")" | ".")
+  if signs.is_empty() { return true }
+  if signs.any(sign => sign.text is not "-" | "–") { return false }
+
+  pieces = pieces_of(label, Scope())
+  signs.all(
+    sign => pieces[pieces.partition_point(piece => piece.span.end < sign.span.end)].is_range()
+  )
 }
 
 // What comes before a line's calculation begins.
