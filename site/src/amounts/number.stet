@@ -21,11 +21,6 @@ pub spec fn Number.is_product_of(self, a: Number, b: Number) -> Bool {
   @equals(a.top() * b.top(), a.bottom() * b.bottom())
 }
 
-// Whether this is `whole` with the share top / bottom of it added.
-pub spec fn Number.is_increase_of(self, whole: Number, top: Int, bottom: Int) -> Bool {
-  @equals(whole.top() * (bottom + top), whole.bottom() * bottom)
-}
-
 pub spec fn Number.is_at_most(self, other: Number) -> Bool {
   @top() * other.bottom() <= other.top() * @bottom()
 }
@@ -34,18 +29,6 @@ pub spec fn Number.is_at_most(self, other: Number) -> Bool {
 pub proof fn adds_to_any_form(sum: Number, a: Number, b: Number, top: Int, bottom: Int) {
   require sum.is_sum_of(a, b) and a.equals(top, bottom)
   claim sum.equals(top * b.bottom() + b.top() * bottom, bottom * b.bottom())
-}
-
-pub proof fn adds_a_share(sum: Number, whole: Number, part: Number, share: Number) {
-  require sum.is_sum_of(whole, part) and part.is_product_of(whole, share)
-  claim sum.is_increase_of(whole, share.top(), share.bottom())
-
-  adds_to_any_form(sum, part, whole, whole.top() * share.top(), whole.bottom() * share.bottom())
-  cancels(
-    sum.top() * (whole.bottom() * share.bottom()),
-    whole.top() * (share.bottom() + share.top()) * sum.bottom(),
-    whole.bottom(),
-  )
 }
 
 // A product is the same whichever way its factors are written as fractions.
@@ -135,15 +118,6 @@ pub fn Number.times(self, other: Number) -> Number {
   claim result.equals(@top() * other.top(), @bottom() * other.bottom())
 
   reduced(@numerator.mul(other.numerator), @denominator.mul(other.denominator))
-}
-
-pub fn Number.increased_by(self, share: Number) -> Number {
-  claim result.is_increase_of(self, share.top(), share.bottom())
-
-  part = @times(share)
-  sum = @plus(part)
-  proof adds_a_share(sum, self, part, share)
-  sum
 }
 
 // One divided by this number, which is none for zero.
