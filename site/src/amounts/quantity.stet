@@ -297,13 +297,9 @@ fn Quantity.temperature_in(self, scale: Measure) -> Range? {
     result is some(degrees) and is_same_heat(degrees, @size)
   }
 
-  if @measure.is_just(:celsius) and scale.is_just(:fahrenheit) {
-    return @size.map(end => end.rescaled(9, 160, 5))
-  }
+  if @measure.is_just(:celsius) and scale.is_just(:fahrenheit) { return @size.rescaled(9, 160, 5) }
 
-  if @measure.is_just(:fahrenheit) and scale.is_just(:celsius) {
-    return @size.map(end => end.rescaled(5, -160, 9))
-  }
+  if @measure.is_just(:fahrenheit) and scale.is_just(:celsius) { return @size.rescaled(5, -160, 9) }
 
   none
 }

@@ -5,17 +5,22 @@ import ./number { Number }
 
 part proofs/range
 
-pub type Range { pub readonly low: Number, pub readonly high: Number }
-  claim @low.is_at_most(@high)
+// Most amounts are single figures and are copied often, so those keep only their low end.
+pub type Range { pub readonly low: Number, upper: Box<Number>? = none }
+  claim @low.is_at_most(@high())
+
+pub fn Range.high(self) -> read Number {
+  if @upper is some(end) { end.value } else { @low }
+}
 
 pub spec type End = low | high
 
 pub spec fn Range.at(self, end: End) -> Number {
-  if end == :low { @low } else { @high }
+  if end == :low { @low } else { @high() }
 }
 
 spec fn Range.least(self) -> Fraction { fraction_of(@low) }
-spec fn Range.most(self) -> Fraction { fraction_of(@high) }
+spec fn Range.most(self) -> Fraction { fraction_of(@high()) }
 spec fn Range.ends(self) -> [Fraction] { [@least(), @most()] }
 
 pub spec fn Range.has(self, figure: Fraction) -> Bool {
@@ -43,13 +48,13 @@ spec fn Range.is_span_of(
 }
 
 pub spec fn Range.is_sum_of(self, a: Range, b: Range) -> Bool {
-  @low.is_sum_of(a.low, b.low) and @high.is_sum_of(a.high, b.high)
+  @low.is_sum_of(a.low, b.low) and @high().is_sum_of(a.high(), b.high())
 }
 
 // Whether its ends are those of `count`, each times `factor`.
 pub spec fn Range.is_multiple_of(self, count: Range, factor: Number) -> Bool {
-  (@low.is_product_of(count.low, factor) and @high.is_product_of(count.high, factor))
-    or (@low.is_product_of(count.high, factor) and @high.is_product_of(count.low, factor))
+  (@low.is_product_of(count.low, factor) and @high().is_product_of(count.high(), factor))
+    or (@low.is_product_of(count.high(), factor) and @high().is_product_of(count.low, factor))
 }
 
 pub spec fn Range.is_product_of(self, a: Range, b: Range) -> Bool {
@@ -68,34 +73,37 @@ pub spec fn Range.is_increase_of(self, whole: Range, share: Range) -> Bool {
   @is_span_of(whole, share, (x, y) => x.times(y.plus_one()))
 }
 
-pub fn Range.new(figure: Number) -> Range { Range { low: figure, high: figure } }
+pub fn Range.new(figure: Number) -> Range { Range { low: figure } }
+
+fn ordered(take low: Number, take high: Number) -> Range {
+  proved require low.is_at_most(high)
+  claim result.low == low and result.high() == high
+
+  if low == high { Range { low } } else { Range { low, upper: Box.of(high) } }
+}
 
 // The ends may come in either order.
 pub fn Range.between(take one: Number, take other: Number) -> Range {
-  if other.is_below(one) {
-    Range { low: other, high: one }
-  } else {
-    Range { low: one, high: other }
-  }
+  if other.is_below(one) { ordered(other, one) } else { ordered(one, other) }
 }
 
-pub fn Range.is_single(self) -> Bool { @low == @high }
+pub fn Range.is_single(self) -> Bool { @upper is none }
 
 pub fn Range.has_zero(self) -> Bool {
-  claim result == (@low.top() <= 0 <= @high.top())
+  claim result == (@low.top() <= 0 <= @high().top())
 
-  (@low.is_negative() or @low.numerator.is_zero()) and not @high.is_negative()
+  (@low.is_negative() or @low.numerator.is_zero()) and not @high().is_negative()
 }
 
 // Whether all of it is strictly between -1 and 1.
-pub fn Range.is_fraction(self) -> Bool { @low.is_fraction() and @high.is_fraction() }
+pub fn Range.is_fraction(self) -> Bool { @low.is_fraction() and @high().is_fraction() }
 
-pub fn Range.bit_length(self) -> Int { max(@low.bit_length(), @high.bit_length()) }
+pub fn Range.bit_length(self) -> Int { max(@low.bit_length(), @high().bit_length()) }
 
 // Changes each end. That's only right for a change that never turns back between them.
 pub fn Range.map(self, change: fn(Number) -> Number) -> Range {
   low = change(@low)
-  if @is_single() { Range(low) } else { Range.between(low, change(@high)) }
+  if @is_single() { Range(low) } else { Range.between(low, change(@high())) }
 }
 
 pub spec fn Range.is_join_of(self, a: Range, b: Range) -> Bool {
@@ -104,17 +112,17 @@ pub spec fn Range.is_join_of(self, a: Range, b: Range) -> Bool {
     and @has(b.least())
     and @has(b.most())
     and (@low == a.low or @low == b.low)
-    and (@high == a.high or @high == b.high)
+    and (@high() == a.high() or @high() == b.high())
 }
 
 // The least range that has both.
 pub fn Range.joined(self, other: Range) -> Range {
   claim result.is_join_of(self, other)
 
-  Range {
-    low: if other.low.is_below(@low) { other.low } else { @low },
-    high: if @high.is_below(other.high) { other.high } else { @high },
-  }
+  ordered(
+    if other.low.is_below(@low) { other.low } else { @low },
+    if @high().is_below(other.high()) { other.high() } else { @high() },
+  )
 }
 
 pub fn Range.plus(self, other: Range) -> Range {
@@ -123,16 +131,16 @@ pub fn Range.plus(self, other: Range) -> Range {
   low = @low.plus(other.low)
   if @is_single() and other.is_single() { return Range(low) }
 
-  high = @high.plus(other.high)
+  high = @high().plus(other.high())
   proof sum_has_ends_in_order(low, high, self, other)
-  Range { low, high }
+  ordered(low, high)
 }
 
 pub fn Range.negated(self) -> Range {
-  claim result.low.equals(-@high.top(), @high.bottom())
-  claim result.high.equals(-@low.top(), @low.bottom())
+  claim result.low.equals(-@high().top(), @high().bottom())
+  claim result.high().equals(-@low.top(), @low.bottom())
 
-  Range { low: @high.negated(), high: @low.negated() }
+  ordered(@high().negated(), @low.negated())
 }
 
 pub fn Range.scaled(self, factor: Number) -> Range {
@@ -150,7 +158,7 @@ pub fn Range.times(self, other: Range) -> Range {
     return by_low
   }
 
-  by_high = @scaled(other.high)
+  by_high = @scaled(other.high())
   product = by_low.joined(by_high)
   proof product.spans_products(self, other, by_low, by_high)
   product
@@ -165,12 +173,26 @@ pub fn Range.increased_by(self, share: Range) -> Range {
   sum
 }
 
+// Multiplies by `factor`, adds `offset`, and then divides by `divisor`.
+pub fn Range.rescaled(self, factor: Int, offset: Int, divisor: Int) -> Range {
+  proved require factor > 0 and divisor > 0
+  claim every end: End {
+    figure = @at(end)
+    result.at(end)
+      .equals(factor * figure.top() + offset * figure.bottom(), divisor * figure.bottom())
+  }
+
+  (low, high) = (@low.rescaled(factor, offset, divisor), @high().rescaled(factor, offset, divisor))
+  proof @rescales_in_order(low, high, factor, offset, divisor)
+  ordered(low, high)
+}
+
 // One divided by this range, which is none if that could be zero.
 pub fn Range.inverse(self) -> Range? {
   claim (result is none) == @has_zero()
 
   if @has_zero() { return none }
-  Range { low: try @high.inverse(), high: try @low.inverse() }
+  ordered(try @high().inverse(), try @low.inverse())
 }
 
 pub fn Range.over(self, divisor: Range) -> Range? {

@@ -14,7 +14,7 @@ type Small = Int where -4 <= it <= 4
 fn figures_in(whole: Range) -> List<Number> {
   List
     .filled_by(17, at => Number(at - 8).halved())
-    .filter(figure => not figure.is_below(whole.low) and not whole.high.is_below(figure))
+    .filter(figure => not figure.is_below(whole.low) and not whole.high().is_below(figure))
 }
 
 // The least and the most of some outcomes, or none if any is missing.

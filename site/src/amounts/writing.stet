@@ -15,11 +15,11 @@ pub fn amount_text(quantity: Quantity) -> Text {
       (count, measure) = (quantity.count(), quantity.measure)
       about = if low.is_exact and high.is_exact { "" } else { "≈ " }
       low_sign = if count.low.top() < 0 { "-" } else { "" }
-      high_sign = if count.high.top() < 0 { "-" } else { "" }
+      high_sign = if count.high().top() < 0 { "-" } else { "" }
       joint = if count.low.top() < 0 { " to " } else { "–" }
       last = "{high_sign}{with_units(high.written(), measure)}"
       low.shows(count.low.magnitude())
-        and high.shows(count.high.magnitude())
+        and high.shows(count.high().magnitude())
         and if low_sign == high_sign and low.written() == high.written() {
           result == "{about}{last}"
         } else {
@@ -29,11 +29,11 @@ pub fn amount_text(quantity: Quantity) -> Text {
   }
 
   (count, measure) = (quantity.count(), quantity.measure)
-  high = figure_for(count.high.magnitude(), measure)
+  high = figure_for(count.high().magnitude(), measure)
   low = if count.is_single() { high } else { figure_for(count.low.magnitude(), measure) }
   about = if low.is_exact and high.is_exact { "" } else { "≈ " }
-  last = "{sign_of(count.high)}{with_units(high.written(), measure)}"
-  if sign_of(count.low) == sign_of(count.high) and low.written() == high.written() {
+  last = "{sign_of(count.high())}{with_units(high.written(), measure)}"
+  if sign_of(count.low) == sign_of(count.high()) and low.written() == high.written() {
     return "{about}{last}"
   }
 

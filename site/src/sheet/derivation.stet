@@ -46,7 +46,7 @@ spec fn is_of(measure: Measure, sort: Sort?) -> Bool { sort is none or sort == m
 
 // A percentage or a plain number that's between -1 and 1, at both of its ends.
 pub spec fn is_share_factor(factor: Quantity) -> Bool {
-  (low, high) = (factor.size.low, factor.size.high)
+  (low, high) = (factor.size.low, factor.size.high())
   -low.bottom() < low.top() < low.bottom()
     and -high.bottom() < high.top() < high.bottom()
     and every term in factor.measure.terms { term.unit == :percent }

@@ -24,7 +24,7 @@ pub spec fn is_fair_total(
 // Its low end is the sum of the lines' low ends, and its high end the sum of their high ends.
 pub spec fn is_exact_sum(total: Range, parts: [Part]) -> Bool {
   (low, high) = (exact_sum(parts, :low), exact_sum(parts, :high))
-  total.low.equals(low.0, low.1) and total.high.equals(high.0, high.1)
+  total.low.equals(low.0, low.1) and total.high().equals(high.0, high.1)
 }
 
 // The sum of one end of some lines' amounts, as a fraction that's never reduced.

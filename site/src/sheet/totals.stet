@@ -453,7 +453,7 @@ pub fn Tally.sum(self, measure: Measure) -> Sum {
     spec high = exact_sum(parts_of(@counted)[..at], :high)
 
     // The running total is the exact sum so far, though it may be in lower terms.
-    invariant quantity.size.low.equals(low.0, low.1) and quantity.size.high.equals(high.0, high.1)
+    invariant quantity.size.low.equals(low.0, low.1) and quantity.size.high().equals(high.0, high.1)
 
     invariant is_total_of(contents, @counted[..at])
 
@@ -461,7 +461,7 @@ pub fn Tally.sum(self, measure: Measure) -> Sum {
     quantity = quantity.plus(entry.quantity)
     spec added = entry.quantity.size
     proof number.adds_to_any_form(quantity.size.low, before.low, added.low, low.0, low.1)
-    proof number.adds_to_any_form(quantity.size.high, before.high, added.high, high.0, high.1)
+    proof number.adds_to_any_form(quantity.size.high(), before.high(), added.high(), high.0, high.1)
     contents.count(entry.line, entry.contents)
   }
 

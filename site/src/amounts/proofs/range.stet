@@ -24,7 +24,7 @@ proof fn sums_keep_order(a: Fraction, b: Fraction, c: Fraction, d: Fraction) {
 }
 
 proof fn sum_has_ends_in_order(low: Number, high: Number, a: Range, b: Range) {
-  require low.is_sum_of(a.low, b.low) and high.is_sum_of(a.high, b.high)
+  require low.is_sum_of(a.low, b.low) and high.is_sum_of(a.high(), b.high())
   claim low.is_at_most(high)
 
   sums_keep_order(a.least(), b.least(), a.most(), b.most())
@@ -34,6 +34,33 @@ proof fn sum_has_ends_in_order(low: Number, high: Number, a: Range, b: Range) {
     a.most().plus(b.most()),
     fraction_of(high),
   )
+}
+
+proof fn Range.rescales_in_order(
+  self,
+  low: Number,
+  high: Number,
+  factor: Int,
+  offset: Int,
+  divisor: Int,
+) {
+  spec less = Fraction {
+    top: factor * @low.top() + offset * @low.bottom(),
+    bottom: divisor * @low.bottom(),
+  }
+
+  spec more = Fraction {
+    top: factor * @high().top() + offset * @high().bottom(),
+    bottom: divisor * @high().bottom(),
+  }
+
+  require factor > 0 and divisor > 0
+  require low.equals(less.top, less.bottom) and high.equals(more.top, more.bottom)
+
+  claim low.is_at_most(high)
+
+  mul_monotonic(@low.top() * @high().bottom(), @high().top() * @low.bottom(), factor * divisor)
+  keeps_order(fraction_of(low), less, more, fraction_of(high))
 }
 
 // A negative factor turns the order round.
@@ -87,7 +114,7 @@ proof fn Range.has_multiples(self, multiple: Range, a: Range, factor: Number, x:
 }
 
 proof fn Range.spans_products(self, a: Range, b: Range, by_low: Range, by_high: Range) {
-  require by_low.is_multiple_of(a, b.low) and by_high.is_multiple_of(a, b.high)
+  require by_low.is_multiple_of(a, b.low) and by_high.is_multiple_of(a, b.high())
   require @is_join_of(by_low, by_high)
   claim @is_product_of(a, b)
 
@@ -97,12 +124,12 @@ proof fn Range.spans_products(self, a: Range, b: Range, by_low: Range, by_high: 
     }
   } by {
     @has_multiples(by_low, a, b.low, x)
-    @has_multiples(by_high, a, b.high, x)
+    @has_multiples(by_high, a, b.high(), x)
     @has_product(b, y, x)
   }
 
   by_low.ends_on_multiples(a, b.low)
-  by_high.ends_on_multiples(a, b.high)
+  by_high.ends_on_multiples(a, b.high())
   prove @least() == by_low.least() or @least() == by_high.least()
   prove @most() == by_low.most() or @most() == by_high.most()
 }
