@@ -79,13 +79,15 @@ pub fn End.after(take self, first: End, tokens: [Token], scope: Scope) -> End {
     return End(tokens, lead, Phrase { ..first.units, next: lead.next }, scope)
   }
 
-  has_only_a_code = own.currency is none
-    and first.units.value.is_just(:dollar)
-    and coded(text_at(tokens, own.next)) is not none
+  // Neither the code of "$400-600 CAD" nor the "in" of "$400-600 in 2027" is a unit of its own.
+  word = text_at(tokens, own.next)
+  has_no_unit = own.currency is none
+    and ((first.units.value.is_just(:dollar) and coded(word) is not none)
+      or (first.units.value.has_money() and word == "in"))
   has_bare_dollar_sign = tokens[own.start].text == "$" and tokens[other.start].text.ends_with("$")
-  if not (@is_bare() or has_only_a_code or has_bare_dollar_sign) { return self }
+  if not (@is_bare() or has_no_unit or has_bare_dollar_sign) { return self }
 
-  next = if has_only_a_code { own.next } else { @units.next }
+  next = if has_no_unit { own.next } else { @units.next }
   End(tokens, own, Phrase { ..first.units, next }, scope)
 }
 

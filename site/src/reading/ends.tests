@@ -7,6 +7,7 @@ test "units that are written once go for both ends" {
     10-15% => 10–15%
     $3.50 to $4 a gallon => $3.50–$4/gal
     $40/hr-$60 => $40–$60/hour
+    $400-600 in 2 payments => $400–$600
     $2-3 each => $2–$3 each
     $20-30 every 2 weeks => $10–$15/week
     8-10 L/100 km => 0.08–0.1 L/km
