@@ -56,14 +56,21 @@ It's a web page with no server, written in Stet. Stet's pages are experimental, 
 
 - **A range is two written amounts, the smaller first,** joined by "to", by "between … and", or by a hyphen or an en dash with no spaces. Between two prices, an en dash may have spaces.
   - Units that are written once go for both ends, as in `$400-600`, `3-4 hours`, `10-15%` and `$3.50 to $4 a gallon`. So does a closing "k" or "thousand", if the first end stays the smaller, so `$1-2k` begins at $1,000 and `$500-2k` at $500.
-  - Ends in different units of one kind are shown in the first's. Ends of different kinds break the line.
-  - A dash between bare numbers makes a range only before a plural, as in `20-30 boxes`.
+  - "Hundred", "dozen", "million" and a currency's code go for both ends in the same way, so `$400-$600 CAD` and `C$400-$600` are all CAD.
+  - Ends in different units of one kind are shown in the first's. Ends of different kinds break the line, even in `add 8% to $90`. The dash in `$5-10%` still subtracts.
+  - A dash between bare numbers makes a range only before a plural, as in `20-30 boxes`, or a period, as in `2-3 a day`.
+  - An end can be a fraction or one of a unit, as in `1/2 to 2 hours` or `30 min to an hour`. It can't be a name or a calculation.
+  - With "to" or "between", a minus that has nothing to subtract from is its own end's, so `-$56 to $184` means what it does in the margin. For a discount, write `$20-$50 off` or `less $20 to $50`.
 - **These are no ranges:** a spaced hyphen, a second amount that's no larger, a dash within arithmetic that has no spaces, dates, times, phone numbers, a bare number before a price (`room 2-$90`), and a price before a count (`$20 to 30 people`).
+  - A dash is within such arithmetic if a sign touches either end, so write `$400-$600 / 2` with spaces.
+  - After a word, `800-1200` is a phone number, unless it has a unit or is round figures before a plural. Two bare numbers from 1900 to 2099 are years, and one before "Street" or the like is an address.
+  - Bare numbers can't otherwise be told from a date or a time, so `open 9 to 11` is a range.
 - **A range goes wherever one amount can,** and the rules for sizes, counts, discounts and broken lines treat it as one. It's read before any sign, so `$1000 - $400-$600` is $400–$600.
 - **Each step gives the least and the most that its two sides allow.** Adding or taking off a percentage is one step. Dividing by a range that includes zero breaks the line, and so does a range as an exponent.
 - **A range that comes into a line twice may leave the answer wider than it need be, but never narrower.** After `movers: $400-$600` and `discount: 10% of movers`, `movers - discount` is $340–$560, where `movers - 10%` is $360–$540.
 - **A total's low end is the sum of its lines' low ends, and its high end the sum of their high ends.** A single figure counts in both. A typed total matches or repeats something only if both ends agree, so a single figure never matches a range.
-- The margin shows `$400–$600`, `3–4 hours` or `10–15%`, with "to" in place of the dash if an end is negative. Equal ends show as one figure, and one ≈ at the start says that an end was rounded.
+  - A range is a part of a subtotal only if all of it is. So `10-20% of subtotal` is a new cost, and `90-110% of subtotal` is skipped.
+- The margin shows `$400–$600`, `3–4 hours` or `10–15%`, with "to" in place of the dash if an end is negative. Ends that are equal, or that round alike, show as one figure, and one ≈ at the start says that an end was rounded. A long range takes two small lines.
 
 ## Sizes and counts
 
@@ -81,15 +88,21 @@ It's a web page with no server, written in Stet. Stet's pages are experimental, 
 
 ## The rules, and what's proved
 
-The proofs begin once a line has been read, with one exception below. Reading, which covers digits, units, names, which words count, where a total's range begins and which lines are typed totals, is only tested. No proof rules out a panic. It's proved that each answer is what its line's formula makes of the answers above it.
+The proofs begin once a line has been read, with one exception below. Reading, which covers digits, units, ranges, names, which words count, where a total's range begins and which lines are typed totals, is only tested. No proof rules out a panic. It's proved that each answer is what its line's formula makes of the answers above it.
 
 **Decimal amounts add up exactly.** Every amount is a fraction, and an answer that's rounded for the margin begins with ≈.
-- Proved: adding, subtracting, multiplying and dividing amounts is exact, and a total is the exact sum of the lines that it counts.
+- Proved: adding, subtracting, multiplying and dividing amounts is exact, and each end of a total is the exact sum of that end of the lines that it counts.
 - Proved of percentages: `+ 8%`, `- 8%` and `8% off` change an amount by exactly that share and keep its units. `8% of` and `as % of` are exact too.
 - Proved of rates: with "at", a rate of one unit per another kind multiplies an amount of what it's for, and divides an amount of what it gives, as in `3 hours at 60 mph` and `180 miles at 60 mph`. "For" multiplies.
 - Proved of conversions: one keeps the amount and what it measures, and never fails between two units of a kind. `rent per week` keeps a monthly rate, and temperatures follow F = 9/5 C + 32. The number that's shown is the amount over the size of its units.
-- Proved of writing: without ≈, the sign, digits, point and exponent read back as exactly that number. With ≈, they're off by at most half of the last place shown.
+- Proved of writing: without ≈, the sign, digits, point and exponent read back as exactly that number. With ≈, they're off by at most half of the last place shown. That goes for each end of a range, and the low one comes first.
 - Only tested: the size of each unit, including that 1% is a hundredth; powers and "rounded"; "at" with a bare price, an area, several units or a rate such as hours a day; and in writing, the units' names, where commas go, how many places are kept, and that an exact figure has no ≈.
+
+**Wherever the real figures fall within their ranges, a line's true amount is between the ends of its answer.**
+- Proved: no amount's low end is above its high end.
+- Proved of each step that adds, subtracts, multiplies, divides, or adds or takes off a percentage: its answer has every outcome that its two sides allow, and each of its ends is such an outcome. Dividing fails if the divisor includes zero. "At", "for" and conversions are proved of ranges in the cases above.
+- Only tested: powers and "rounded", and the steps taken together over a whole note. Generated notes are compared with the same notes with a figure from within each range.
+- This goes by the lines that a total chose. A real figure could make it choose others, as 90% would in `90-110% of subtotal`, or as one that happened to match a typed total would.
 
 **Quantities that don't belong together are never added.**
 - Proved: `+`, `-`, "off" and totals succeed only if the amounts measure the same thing, except that a percentage may be added to anything or taken from it. Two single units belong together just when the table of units gives them the same kind, and none belongs with a plain number.
@@ -161,14 +174,14 @@ It's all in site/src. The first three folders have no vars or views.
 
 | Folder | What it does |
 |-|-|
-| amounts | Exact numbers, units, and arithmetic on them |
+| amounts | Exact numbers, ranges, units, and arithmetic on them |
 | reading | Turns text into tokens, then pieces, then runs, and then a formula for each line |
 | sheet | Works out the formulas and totals, and explains the answers |
 | editor | The paper, the margin, completion and the bar that shows the working |
 | notes | Saving, listing and sharing notes |
 | guide | The Guide |
 
-Three files in sheet are only for proofs. derivation.stet says how an amount was worked out, fair_totals.stet what a total has to be, and independence.stet what a broken line leaves alone.
+Three files in sheet are only for proofs. derivation.stet says how an amount was worked out, fair_totals.stet what a total has to be, and independence.stet what a broken line leaves alone. So are fraction.stet and proofs/ in amounts, which show that the ends of a range are enough to go by.
 
 The page uses Stet's look, icons, combobox, dialog, menus, toasts, tooltips and the file button from uploads. It leaves out these parts:
 
