@@ -160,6 +160,8 @@ pub fn Range.times(self, other: Range) -> Range {
 
   by_high = @scaled(other.high())
   product = by_low.joined(by_high)
+
+  // Every other product lies between those of the ends.
   proof product.spans_products(self, other, by_low, by_high)
   product
 }

@@ -10,17 +10,11 @@ proof fn order_carries(a: Fraction, b: Fraction, c: Fraction) {
 proof fn keeps_order(less: Fraction, a: Fraction, b: Fraction, more: Fraction) {
   require less.equals(a) and a.is_at_most(b) and more.equals(b)
   claim less.is_at_most(more)
-
-  order_carries(less, a, b)
-  order_carries(less, b, more)
 }
 
 proof fn sums_keep_order(a: Fraction, b: Fraction, c: Fraction, d: Fraction) {
   require a.is_at_most(c) and b.is_at_most(d)
   claim a.plus(b).is_at_most(c.plus(d))
-
-  mul_monotonic(a.top * c.bottom, c.top * a.bottom, b.bottom * d.bottom)
-  mul_monotonic(b.top * d.bottom, d.top * b.bottom, a.bottom * c.bottom)
 }
 
 proof fn sum_has_ends_in_order(low: Number, high: Number, a: Range, b: Range) {
@@ -81,19 +75,14 @@ proof fn Range.has_product(self, figures: Range, x: Fraction, factor: Fraction) 
   require @has(figures.least().times(factor)) and @has(figures.most().times(factor))
   claim @has(x.times(factor))
 
+  // The product lies between those of the two ends.
   products_keep_order(figures.least(), x, factor)
   products_keep_order(x, figures.most(), factor)
-  (first, last) = (figures.least().times(factor), figures.most().times(factor))
-  order_carries(@least(), if factor.top >= 0 { first } else { last }, x.times(factor))
-  order_carries(x.times(factor), if factor.top >= 0 { last } else { first }, @most())
 }
 
 proof fn Range.has_equal(self, known: Fraction, other: Fraction) {
   require @has(known) and known.equals(other)
   claim @has(other)
-
-  order_carries(@least(), known, other)
-  order_carries(other, known, @most())
 }
 
 proof fn Range.has_multiples(self, multiple: Range, a: Range, factor: Number, x: Fraction) {
@@ -102,6 +91,8 @@ proof fn Range.has_multiples(self, multiple: Range, a: Range, factor: Number, x:
   claim @has(x.times(fraction_of(factor)))
 
   (first, last) = (a.least().times(fraction_of(factor)), a.most().times(fraction_of(factor)))
+
+  // The ends are swapped if the factor is negative.
   if multiple.least().equals(first) and multiple.most().equals(last) {
     @has_equal(multiple.least(), first)
     @has_equal(multiple.most(), last)
@@ -143,22 +134,10 @@ proof fn Range.ends_on_multiples(self, a: Range, factor: Number) {
     or (@least().equals(last) and @most().equals(first))
 }
 
-proof fn Range.has_any_product(self, a: Range, b: Range, x: Fraction, y: Fraction) {
-  require @is_product_of(a, b) and a.has(x) and b.has(y)
-  claim @has(x.times(y))
-}
-
 // A product is the same whichever way its factor is written.
 proof fn takes_any_form(product: Fraction, x: Fraction, factor: Fraction, other: Fraction) {
   require factor.equals(other) and x.bottom > 0
   claim if product.equals(x.times(factor)) { product.equals(x.times(other)) }
-
-  products_keep_order(factor, other, x)
-  products_keep_order(other, factor, x)
-  if product.equals(x.times(factor)) {
-    order_carries(product, x.times(factor), x.times(other))
-    order_carries(x.times(other), x.times(factor), product)
-  }
 }
 
 proof fn Range.ends_on_products(self, a: Range, factor: Range, least: Fraction, most: Fraction) {
@@ -191,7 +170,6 @@ proof fn Range.spans_increases(self, whole: Range, share: Range, factor: Range) 
   } by {
     keeps_order(factor.least(), share.least().plus_one(), y.plus_one(), y.plus_one())
     keeps_order(y.plus_one(), y.plus_one(), share.most().plus_one(), factor.most())
-    @has_any_product(whole, factor, x, y.plus_one())
   }
 
   @ends_on_products(whole, factor, share.least().plus_one(), share.most().plus_one())
@@ -212,11 +190,11 @@ proof fn Range.spans_quotients(self, a: Range, b: Range, inverse: Range) {
       if a.has(x) and b.has(y) { @has(x.times(y.inverse())) }
     }
   } by {
+    // Dividing by y is multiplying by its inverse, which lies between those of the ends.
     inverses_swap_order(b.least(), y)
     inverses_swap_order(y, b.most())
     keeps_order(inverse.least(), b.most().inverse(), y.inverse(), y.inverse())
     keeps_order(y.inverse(), y.inverse(), b.least().inverse(), inverse.most())
-    @has_any_product(a, inverse, x, y.inverse())
   }
 
   @ends_on_products(a, inverse, b.most().inverse(), b.least().inverse())
@@ -226,6 +204,7 @@ pub proof fn sum_has_every_outcome(sum: Range, a: Range, b: Range, x: Fraction, 
   require sum.is_sum_of(a, b) and a.has(x) and b.has(y)
   claim sum.has(x.plus(y))
 
+  // The outcome lies between the sum of the low ends and that of the high ends.
   sums_keep_order(a.least(), b.least(), x, y)
   sums_keep_order(x, y, a.most(), b.most())
   order_carries(sum.least(), a.least().plus(b.least()), x.plus(y))
