@@ -173,7 +173,9 @@ fn apply_change(change: Change, quantity: Quantity, formula: Formula) -> Quantit
 
 fn apply(operator: Operator, left: Quantity, right: Quantity) -> Quantity {
   // Apart from a percentage, only what belongs with an amount is added to it or taken from it.
-  claim if succeeds and operator is :plus | :minus and not right.is_percentage() {
+  claim if succeeds
+      and operator is :plus | :minus
+      and (not right.is_percentage() or left.is_percentage()) {
     left.measure.belongs_with(right.measure)
       and result.size.is_sum_of(
         left.size,
@@ -190,7 +192,7 @@ fn apply(operator: Operator, left: Quantity, right: Quantity) -> Quantity {
     }
   }
 
-  claim if succeeds and operator == :off and not left.is_percentage() {
+  claim if succeeds and operator == :off and (not left.is_percentage() or right.is_percentage()) {
     right.measure.belongs_with(left.measure)
       and result.size.is_sum_of(right.size, left.size.negated())
   }
