@@ -12,6 +12,7 @@ A notepad that finds the arithmetic in ordinary lines, and shows the answers in 
 - `#` begins a section and `//` a comment. `total` adds up the section so far, `subtotal` goes back to the last total of any kind, and `grand total` goes back to the top.
 - Convert with `in`, `to` or `as`, and write percentages as `$80 + 8%`, `15% off $60` or `8% of subtotal`.
 - Give a quote as a range, such as `$400-$600` or `3 to 4 hours`, and the least and the most are carried to the total.
+- Write `(not counted)` on a line that you won't pay, such as a budget. It keeps its answer and its name, and no total adds it.
 - Point at an answer, tap it or Tab to it. The lines that fed it light up, the words that were ignored fade, and the bar below shows how the line was read.
 - Notes are saved in the browser as you type. The page's Guide has more examples.
 
@@ -51,6 +52,19 @@ It's a web page with no server, written in Stet. Stet's pages are experimental, 
   - With no lines of its own it's a cost, unless it repeats something: a total in its section with the same label and amount, an earlier section by its heading and amount, the last total, the section so far, all of several sections, or what's left of the last costs. Two with different labels are never one just because their amounts match. A bare `subtotal:` has no label to differ by.
   - **Where typed totals in a row, counted from the first, come to exactly the lines above them, none of those is a new cost.** Only words and blank lines may come between them. Any after those, or in a row that doesn't come to its lines, go by the rule above. Each is compared with all the lines that they share, so to add tax to one, put it under its own lines.
   - It's a typed total however far it is from its lines, so `Total Wine $30` is skipped under `truck $120`. Write `$30 at Total Wine`.
+
+## Lines that aren't counted
+
+- **The mark is `(not counted)`,** in any case and with any spacing, anywhere in a line. In a comment or a heading, or without its brackets, it's only words.
+- **A marked line is no cost.** No total adds it, takes its units from it or says that it skipped it, and a typed total is compared with its lines without it. Its answer is gray in the margin.
+  - So it takes no other line's place, and takes no discount away. Under `sofa: $800` and `sofa + 8% (not counted)`, the total is $800.
+- **Otherwise the line is read as if the mark had been deleted.** It has its answer and its name, so `box (not counted) price: $2` names `box price`.
+- **The mark is for its own line only.** After `piano: $200 (not counted)`, the lines `2 * piano`, `piano + 8%`, `both = van + piano` and `piano` are each counted. Mark `left = budget - van` too, or it's a cost.
+  - Nothing takes a marked line's place, so `piano + 8%` and `piano + 10%` are both counted.
+- **A marked total is still a total.** The next subtotal begins after it, and what's built on it is treated as it was, so `quote total / 2` is skipped and the margin says so.
+  - If it would have been counted but for its mark, a line that only names it is counted, as `movers: quote total` is.
+  - No other typed total goes by a marked one's figure. It can't be repeated, and it's no part of a row, though it may stand within one.
+- **No total waits for a marked line that's broken,** unless the line may be a total, as `quote total: $9,00 (not counted)` may. Then a subtotal that would cover it waits, and a typed total that it could affect is in doubt.
 
 ## Ranges
 
