@@ -12,6 +12,7 @@ import ./piece { Mark }
 import ./runs { Mistake }
 import ./scope { Name, Scope, key_of }
 import ./tokens { Span, Token, cut_comment, tokenize }
+import ./uncounted { without_not_counted }
 import ./words
 
 pub type Content = prose | heading | calculation(Formula) | mistake(Mistake)
@@ -33,6 +34,8 @@ pub data Line {
   subject: Text = "",
   // Whether it's negative already, as "$50 off" is.
   is_off: Bool = false,
+  // Whether it's marked "(not counted)".
+  is_uncounted: Bool = false,
 }
 
 // The names that a line after these could use.
@@ -50,11 +53,15 @@ pub fn read_line(
   edit scope: Scope,
   measures: Map<Size, Measure> = Map(),
 ) -> Line {
-  tokens = tokens_of(text)
+  rest = without_not_counted(text)
+  tokens = tokens_of(rest.text)
   known = measures_of(scope.lines_mentioned(tokens), measures)
-  (line, next) = read_knowing(text, tokens, number, replace(edit scope, Scope()), known)
+  (line, next) = read_knowing(rest.text, tokens, number, replace(edit scope, Scope()), known)
   scope = next
-  line
+  if rest.cuts.is_empty() { return line }
+
+  marks = rest.marks_on_line(line.marks)
+  Line { ..line, text, marks, is_uncounted: line.content != :heading }
 }
 
 // If the lines that it mentions have the same units, a line is read the same, and it leaves the
@@ -71,7 +78,7 @@ pub fn is_read_alike(
   var first = copy scope, second = copy scope
   was = read_line(text, number, edit first, measures: before)
   now = read_line(text, number, edit second, measures: after)
-  mentioned = scope.lines_mentioned(tokens_of(text))
+  mentioned = scope.lines_mentioned(tokens_of(without_not_counted(text).text))
   spec agree = every line in mentioned { identical(before.get(line), after.get(line)) }
   prove if agree {
     identical(measures_of(mentioned, before), measures_of(mentioned, after))

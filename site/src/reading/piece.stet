@@ -15,7 +15,7 @@ pub type Meaning =
   | bad_range(Mistake)
   | word
 
-pub type Role = amount | name | total | operator | label | heading | comment
+pub type Role = amount | name | total | operator | label | heading | comment | uncounted
 
 // A stretch of a line that means something.
 pub data Mark { span: Span, role: Role }

@@ -183,7 +183,7 @@ const vocabulary: List<Text> = [
   "$4", "€5", "8%", "days", "miles", "°C", "a day", "each", "+", "-", "*", "/", "^", "(", ")", "=",
   "//", "at", "for", "of", "off", "and", "in", "per", "as % of", "less", "half", "rounded", "split",
   "subtotal", "total", "grand total", "A total", "one", "way", "dozen", "a dozen", "and a quarter",
-  "a week at", "to", "between", "from", "–", "k", "$4-9", "an hour",
+  "a week at", "to", "between", "from", "–", "k", "$4-9", "an hour", "(not counted)",
 ]
 
 test "any jumble of known words has a row for each line, with its marks in order" (
