@@ -27,6 +27,20 @@ pub const quoted_move = """
   $800 - grand total
   """
 
+pub const budgeted_move = """
+  # Move
+  budget: $3000 (not counted)
+  # Truck
+  van at $40 a day for 3 days
+  fuel $150-$200
+  total
+  # Movers
+  movers $500
+  total
+  grand total
+  budget - grand total
+  """
+
 // Each line is followed by "=>" and its answer, or by nothing if it has no calculation.
 pub fn expect_answers(annotated: Str) {
   note = annotated.lines().map(line => line.cut_text("=>").0.trim()).join("\n")

@@ -10,7 +10,7 @@ import ./fair_totals {
   counts_nothing_twice, counts_only_its_own, is_among, is_fair_total, leaves_out_no_cost,
 }
 import ./totals {
-  Dispute, Input, Mixture, Overlap, Rivalry, Skip, are_in_order, input_at, main_measure, parts_of,
+  Dispute, Input, Mixture, Overlap, Rivalry, Skip, are_in_order, covered_by, input_at, main_measure, parts_of,
   tally_of,
 }
 
@@ -118,7 +118,7 @@ fn add_up(total: Total, inputs: [Input], edit trail: Trail) -> Answer {
   proved require are_in_order(inputs)
   claim if succeeds { follows(result.as_operand(), :total(total), inputs) }
 
-  covered = inputs.filter(input => input.line >= total.first_line)
+  covered = covered_by(total, inputs)
   measure =
     total.measure else main_measure(covered, total.first_line) else fail Problem.nothing_to_total
   tally = tally_of(covered, total.first_line, measure)

@@ -16,6 +16,7 @@ pub spec fn is_fair_total(
   sort = total.measure.sort()
   is_exact_sum(total.size, parts)
     and counts_only_its_own(parts, inputs, first_line, sort)
+    and counts_no_marked_line(parts, inputs)
     and counts_nothing_twice(parts, sort)
     and leaves_out_no_cost(parts, inputs, first_line, sort)
     and adds_back_no_discount(parts)
@@ -56,6 +57,14 @@ pub spec fn is_among(part: Part, inputs: [Input]) -> Bool {
   }
 }
 
+pub spec fn counts_no_marked_line(parts: [Part], inputs: [Input]) -> Bool {
+  every input in inputs {
+    if input.is_uncounted {
+      every part in parts { part.line != input.line }
+    }
+  }
+}
+
 pub spec fn counts_nothing_twice(parts: [Part], sort: Sort) -> Bool {
   every first, one in parts {
     every second, other in parts { first == second or are_apart(one, other, sort) }
@@ -71,7 +80,8 @@ pub spec fn are_apart(one: Part, other: Part, sort: Sort) -> Bool {
     }
 }
 
-// Each cost is included, unless it's a discount that an included line takes away.
+// Each cost is included, unless it's a discount that an included line takes away. A line that's
+// marked as not counted is no cost.
 pub spec fn leaves_out_no_cost(
   parts: [Part],
   inputs: [Input],
@@ -80,6 +90,7 @@ pub spec fn leaves_out_no_cost(
 ) -> Bool {
   every input in inputs {
     if input.line >= first_line
+        and not input.is_uncounted
         and input.answer.quantity.measure.sort() == sort
         and input.answer.derivation().is_cost(sort) {
       includes(parts, input.line) or any other in inputs {

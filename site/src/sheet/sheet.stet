@@ -23,16 +23,18 @@ pub fn Row.is_total(self) -> Bool { @line.content is :calculation(:total(_)) }
 pub fn Row.input(self, line: Size) -> Input? {
   :answered(answer) = @outcome else return none
   is_handmade = @line.stands_for_lines_from is not none
-  Input { line, answer, is_handmade }
+  Input { line, answer, is_handmade, is_uncounted: @line.is_uncounted }
 }
 
 // A formula depends on the lines that it names, and on those that its totals range over, apart
-// from other totals.
+// from other totals and lines that are marked as not counted.
 pub spec fn depends_on(formula: Formula, number: Int, row: Row) -> Bool {
   match formula {
     :amount(_) => false
     :name(line, _) => line == number
-    :total(total) => total.first_line <= number and row.line.content is not :calculation(:total(_))
+    :total(total) => total.first_line <= number
+      and row.line.content is not :calculation(:total(_))
+      and not row.line.is_uncounted
     :changed(inner, _) => depends_on(inner, number, row)
     :operation(left, _, right) => depends_on(left, number, row) or depends_on(right, number, row)
   }
@@ -58,7 +60,8 @@ pub spec fn inputs_to(formula: Formula, above: [Row]) -> List<Input> {
   line = above.size - 1
   earlier = inputs_to(formula, above[..line])
   if depends_on(formula, line, row) and row.outcome is :answered(answer) {
-    earlier + [Input { line, answer, is_handmade: row.line.stands_for_lines_from is not none }]
+    is_handmade = row.line.stands_for_lines_from is not none
+    earlier + [Input { line, answer, is_handmade, is_uncounted: row.line.is_uncounted }]
   } else {
     earlier
   }
@@ -233,7 +236,7 @@ fn needs(formula: Formula, number: Size, row: Row) -> Bool {
   match formula {
     :amount(_) => false
     :name(line, _) => line == number
-    :total(total) => total.first_line <= number and not row.is_total()
+    :total(total) => total.first_line <= number and not row.is_total() and not row.line.is_uncounted
     :changed(inner, _) => needs(inner, number, row)
     :operation(left, _, right) => needs(left, number, row) or needs(right, number, row)
   }

@@ -12,8 +12,13 @@ import ./fair_totals {
   leaves_out_no_cost,
 }
 
-// A line that has an answer. It `is_handmade` if it's a total that was written by hand.
-pub data Input { line: Size, answer: Answer, is_handmade: Bool = false }
+// A line that has an answer. It `is_handmade` if it's a total that was written by hand. One that
+// `is_uncounted` is there only for its name, as the budget is in "budget - total".
+pub data Input { line: Size, answer: Answer, is_handmade: Bool = false, is_uncounted: Bool = false }
+
+pub fn covered_by(total: Total, inputs: [Input]) -> List<Input> {
+  inputs.filter(input => input.line >= total.first_line and not input.is_uncounted)
+}
 
 // The inputs are in order.
 pub fn input_at(line: Size, inputs: [Input]) -> read Input {
@@ -379,8 +384,9 @@ pub fn main_measure(inputs: [Input], first_line: Size) -> Measure? {
 
 // A line with no answer that could change a total, by changing what a typed total stands for.
 pub fn doubt_about(total: Total, inputs: [Input]) -> Size? {
-  first_line = total.first_line
-  covered = inputs[inputs.partition_point(input => input.line < first_line)..]
+  if inputs.all(input => input.answer.makeup.measures_in_doubt().is_empty()) { return none }
+
+  (first_line, covered) = (total.first_line, covered_by(total, inputs))
   for input in covered {
     for measure in input.answer.makeup.measures_in_doubt() {
       if not may_count(total, measure, covered) { continue }
