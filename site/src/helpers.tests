@@ -61,7 +61,7 @@ pub fn last_answer(note: Str) -> Text {
 
 pub fn answers(note: Str) -> List<Text> { calculate(note).map(answer_of) }
 
-fn answer_of(row: Row) -> Text {
+pub fn answer_of(row: Row) -> Text {
   match row.outcome {
     :blank => ""
     :answered(answer) => amount_text(answer.quantity)

@@ -27,8 +27,9 @@ pub spec fn covers_its_costs(
 }
 
 spec fn repeats_a_label(subject: Str, above: [Row]) -> Bool {
-  not subject.is_empty()
-    and any row in above { row.line.subject == subject and row.outcome is :answered(_) }
+  not subject.is_empty() and any row in above {
+    row.line.subject == subject and row.outcome is :answered(_) and not is_set_aside(row)
+  }
 }
 
 spec fn covers_costs_from(contents: Contents, sort: Sort, above: [Row], first_line: Size) -> Bool {
@@ -41,6 +42,7 @@ spec fn covers_costs_from(contents: Contents, sort: Sort, above: [Row], first_li
 
 spec fn is_plain_cost(row: Row, sort: Sort) -> Bool {
   row.outcome is :answered(cost)
+    and not row.line.is_uncounted
     and cost.quantity.measure.sort() == sort
     and not cost.derivation().builds_on(sort)
 }
@@ -102,6 +104,10 @@ fn adds_only_amounts(formula: Formula, above: [Row]) -> Bool {
   })
 }
 
+// No typed total goes by a marked line's figure. The page's own totals have only that of their
+// lines.
+fn is_set_aside(row: Row) -> Bool { row.line.is_uncounted and not row.is_total() }
+
 // What a total stands for turns on this line, which has no answer.
 data Doubt { line: Size }
 
@@ -109,17 +115,19 @@ data Doubt { line: Size }
 // this goes back just as far as the last line with a calculation, or to `first_line`.
 fn contents_in_doubt(doubt: Doubt, above: [Row], first_line: Size) -> Contents {
   claim every line in first_line..above.size {
-    above[line].outcome is :blank or result.totaled.has(line)
+    above[line].outcome is :blank or is_set_aside(above[line]) or result.totaled.has(line)
   }
 
-  last = above.find_last_where(row => row.outcome is not :blank) else first_line
+  last = above.find_last_where(may_be_covered) else first_line
   var totaled: Set<Size> = Set.of([above.size])
   for line in min(first_line, last)..above.size {
-    if above[line].outcome is not :blank { totaled.add(line) }
+    if may_be_covered(above[line]) { totaled.add(line) }
   }
 
   Contents { totaled, doubt: doubt.line }
 }
+
+fn may_be_covered(row: Row) -> Bool { row.outcome is not :blank and not is_set_aside(row) }
 
 type Handmade { subject: Str, amount: read Quantity, above: [Row], section_start: Size }
 
@@ -188,7 +196,7 @@ fn Handmade.as_total_from(self, first_line: Size) -> Contents? {
     }
 
     part = @entry(line) else continue
-    if part.restates_lines_from(@section_start) { continue }
+    if part.restates_lines_from(@section_start) or @above[line].line.is_uncounted { continue }
     if part.contents.form == :extended { costs.add(line) }
     parts.push(part)
   }
@@ -227,6 +235,10 @@ fn Handmade.last_costs(self) -> LastCosts? {
       continue
     }
 
+    // They begin after the last total of their kind, even one that's marked.
+    may_end = @above[line].line.is_called_total and is_set_aside(@above[line])
+    if may_end and @answer_even_if_marked(line) is not none { break }
+
     entry = @entry(line) else continue
     if @is_total(line) and not contents.totaled.is_empty() { break }
     if @above[line].is_total() and not @above[line].line.subject.is_empty() { break }
@@ -262,8 +274,7 @@ fn Handmade.as_share_of_last_costs(self, below: [Row]) -> Contents? {
 // A total of names, such as "truck total = rate for 5 days", stands for the costs above it only
 // along with other typed totals.
 fn Handmade.as_one_of_a_row(self, below: [Row]) -> Contents? {
-  follows_one =
-    @above.last_where(row => row.line.content != :prose) is some(row) and is_in_a_row(row)
+  follows_one = @above.last_where(row => not is_passed_over(row)) is some(row) and is_in_a_row(row)
   if below.is_empty() and not follows_one { return none }
 
   last = try @last_costs()
@@ -283,6 +294,7 @@ fn Handmade.lines_shared_out(self, last: LastCosts, below: [Row]) -> Sum? {
   var typed = @added_to(last.totals)
   for at, row in below {
     if candidates.any(lines => lines.quantity.size == typed) { break }
+    if is_passed_over(row) { continue }
     if row.lacks_answer() { fail Doubt { line: @above.size + 1 + at } }
     :answered(next) = row.outcome else continue
     if next.quantity.measure.belongs_with(@amount.measure) {
@@ -311,10 +323,10 @@ fn Handmade.share_of(self, lines: Sum) -> Contents {
 // a broken line that might. This is the first such total, if the last of these rows does either.
 pub fn first_to_reconsider(rows: [Row]) -> Size? {
   last = rows.size - 1
-  if not is_in_a_row(rows[last]) { return none }
+  if is_passed_over(rows[last]) or not is_in_a_row(rows[last]) { return none }
 
   before = try rows[..last].find_last_where(
-    row => row.line.content != :prose and (row.lacks_answer() or not is_in_a_row(row))
+    row => not is_passed_over(row) and (row.lacks_answer() or not is_in_a_row(row))
   )
   if rows[before].line.content == :heading or rows[before + 1..last].is_empty() { return none }
 
@@ -329,6 +341,7 @@ pub fn first_to_reconsider(rows: [Row]) -> Size? {
 
   section_start = section_start_of(rows)
   for line in before + 1..last {
+    if is_passed_over(rows[line]) { continue }
     input = rows[line].input(line) else continue
     total = input.entry_for(input.answer.quantity.measure)
     is_settled = total.contents.mismatch is not none or not total.contents.summed.is_empty()
@@ -340,8 +353,16 @@ pub fn first_to_reconsider(rows: [Row]) -> Size? {
 
 // No amount in a row depends on what the others stand for.
 fn is_in_a_row(row: Row) -> Bool {
-  not (row.line.content is :calculation(formula) and formula.has_total())
-    and (row.line.is_called_total or row.lacks_answer())
+  not has_a_total(row) and (row.line.is_called_total or row.lacks_answer())
+}
+
+// Whether it can come between the typed totals of a row, and be no part of that row.
+fn is_passed_over(row: Row) -> Bool {
+  row.line.content == :prose or (is_set_aside(row) and not has_a_total(row))
+}
+
+fn has_a_total(row: Row) -> Bool {
+  row.line.content is :calculation(formula) and formula.has_total()
 }
 
 // Whether a typed total has no lines of its own, and is some total of this section over again.
@@ -421,6 +442,11 @@ fn Handmade.entry(self, line: Size) -> Entry? {
 
 // This doesn't mind a doubt, since a typed total's amount is its own whatever it stands for.
 fn Handmade.answer_on(self, line: Size) -> read Answer? {
+  if is_set_aside(@above[line]) { return none }
+  @answer_even_if_marked(line)
+}
+
+fn Handmade.answer_even_if_marked(self, line: Size) -> read Answer? {
   // A total that breaks, such as one with nothing to add, isn't a missing amount.
   row = @above[line]
   if row.outcome is :waiting(_) or (row.lacks_answer() and not row.is_total()) {

@@ -1,4 +1,5 @@
-import ../helpers { answers, budgeted_move, last_answer }
+import random
+import ../helpers { answer_of, answers, budgeted_move, last_answer }
 import ./explaining { left_out }
 import ./sheet { calculate }
 
@@ -72,4 +73,108 @@ test "no total waits for a marked line that's broken, though a line that names i
   slip = each("$3000 +", "$3,00", "$3000 / 0")
   expect shown("budget: {slip} NC; van $120; subtotal; total; grand total; budget - total")
     == "broken; $120; $120; $120; $120; waiting"
+}
+
+test "a typed total is compared with its lines without a marked one" {
+  lines = "van $120; insurance $45 NC; fuel $80; subtotal: IT; subtotal + 8%; total"
+  expect shown(lines.replace("IT", "$200")) == "$120; $45; $80; $200; $216; $216"
+  expect ending(lines.replace("IT", "$245")) == "broken"
+}
+
+test "a typed total with only a marked line above it is a cost" {
+  expect ending("Allied $900 NC; movers total: $650; $5; total") == "$655"
+  expect ending("Allied $900 NC; movers total: $900; $5; total") == "$905"
+  expect ending("# A; $100; # B; grand total NC; movers total: $70; grand total") == "$170"
+}
+
+test "a typed total repeats an earlier section without its marked lines" {
+  expect ending("# Truck; $120; piano $200 NC; # Summary; Truck total: $120; grand total") == "$120"
+}
+
+test "typed totals in a row share out their lines, wherever a marked one comes" {
+  marked = each("piano $200 NC", "piano $2,00 NC", "quote total: $150 NC", "subtotal: $40 NC")
+  lines: List<Text> = ["$200; $40; $150", "a total: $200", "b total: $40", "c total: $150"]
+  for at in 0..=lines.size {
+    note = (lines[..at] + [marked] + lines[at..]).join("; ")
+    expect (note, ending("{note}; total")) == (note, "$390")
+  }
+}
+
+test "no typed total repeats a marked one, or goes by its figure" {
+  figure = each("$200", "$40", "$900")
+  expect ending("quote total: {figure} NC; quote total: $200; total") == "$200"
+  expect ending("$120; $80; Allied total: {figure} NC; truck total: $200; total") == "$200"
+  expect ending("$200; $40; a total: $200; b total: $200; c total: {figure} NC; total") == "$440"
+}
+
+test "a marked total still parts the costs above it from those of the next typed totals" {
+  total = each("old total: $50", "old total: $9", "subtotal")
+  expect ending("$50; {total} NC; $200; $40; subtotal; a total: $200; b total: $40; total")
+    == "$290"
+}
+
+test "a total that the page works out can still be repeated, though it's marked" {
+  expect ending("$120; $80; Truck subtotal NC; $40; subtotal; Truck total: $200; total") == "$240"
+}
+
+// A marked line that nothing names. Its figure is where the ? is.
+const asides: List<Text> = [
+  "piano ?", "spare: ?", "? off", "hire + ?", "hire - ?", "? a day", "spare voucher: ?",
+]
+
+const marked_totals: List<Text> = [
+  "quote total: ?",
+  "quote total ?",
+  "van total: ?",
+  "spare total = hire + ?",
+  "total / 2 + ?",
+]
+
+// The amounts are chosen so that typed totals often match.
+const jottings: List<Text> = [
+  "# Truck", "# Summary", "$20", "$20", "$40", "hire: $20", "hire + $20", "hire", "20 miles", "",
+  "subtotal", "total", "grand total", "total / 2", "subtotal + $20", "10% of subtotal",
+  "Truck total: $20", "van total: $20", "a total: $20", "b total: $20", "move total: $40",
+  "move total: $60", "subtotal: $20", "Total $40", "move total + 10%", "a total + $20",
+  "coupon: $20", "less coupon", "both = hire + hire", "c total = 2 * hire", "$20 +", "$20-$40",
+]
+
+fn jotted(edit rng: random.Rng) -> List<Text> {
+  ["hire: $20"] + List.filled_by(9, _ => jottings[rng.below(jottings.size)]) + ["grand total"]
+}
+
+// What the margin says beside some lines, when a marked one is put in among them.
+fn margin_around(marked: Str, at: Size, lines: [Text]) -> List<(Text, Size)> {
+  note = (lines[..at] + [note_of(marked)] + lines[at..]).join("\n")
+  var margin = List<(Text, Size)>()
+  for number, row in calculate(note) {
+    if number != at { margin.push((answer_of(row), left_out(row).size)) }
+  }
+
+  margin
+}
+
+test "a marked cost that nothing names might as well be a blank line" {
+  set_time_limit(120s)
+  var rng = random.new(each(1, 2, 3))
+  for _ in 0..1000 {
+    (lines, at) = (jotted(edit rng), 1 + rng.below(10))
+    marked = asides[rng.below(asides.size)].replace("?", ["$20", "€40", "$2,0"][rng.below(3)])
+    expect (lines, at, margin_around("{marked} NC", at, lines))
+      == (lines, at, margin_around("", at, lines))
+  }
+}
+
+test "changing the figure on a marked total that nothing names changes no other answer" {
+  set_time_limit(120s)
+  var rng = random.new(each(1, 2, 3))
+  for _ in 0..500 {
+    (lines, at) = (jotted(edit rng), 1 + rng.below(10))
+    marked = "{marked_totals[rng.below(marked_totals.size)]} NC"
+    due = margin_around(marked.replace("?", "$999"), at, lines)
+    for figure in ["$20", "$40", "$20 to $40"] {
+      expect (lines, at, marked, margin_around(marked.replace("?", figure), at, lines))
+        == (lines, at, marked, due)
+    }
+  }
 }
