@@ -13,6 +13,10 @@ pub fn calls_it(word: Str, caption: [Token], scope: Scope) -> Bool {
   false
 }
 
+pub fn calls_it_a_total(caption: [Token], scope: Scope) -> Bool {
+  calls_it("total", caption, scope) or calls_it("subtotal", caption, scope)
+}
+
 // The total in "tax on the total" or "my share of truck total" is some other line.
 fn is_about_another(caption: [Token], at: Size, scope: Scope) -> Bool {
   link = caption[..at].find_last_where(token => token.text is "on" | "of") else return false

@@ -3,7 +3,7 @@
 import unicode
 import ../amounts/measure { Measure }
 import ./articles { missing_prices }
-import ./captions { calls_it, subject_of }
+import ./captions { calls_it, calls_it_a_total, subject_of }
 import ./extents { rate_left_by }
 import ./finding { Found, find }
 import ./formula { Formula, Level }
@@ -36,6 +36,8 @@ pub data Line {
   is_off: Bool = false,
   // Whether it's marked "(not counted)".
   is_uncounted: Bool = false,
+  // Whether it could turn out to be a total that ends a subtotal, if it has no answer yet.
+  may_be_total: Bool = false,
 }
 
 // The names that a line after these could use.
@@ -142,10 +144,11 @@ fn read_calculation(text: Str, tokens: [Token], number: Size, edit scope: Scope)
   is_doubtful = not rivals.is_empty() or could_become_anything(line)
   if is_doubtful {
     for reading in [line] + rivals.map(rival => rival.line) {
-      scope.note_doubtful_total(
-        likely_level(reading, label, question_in(body), scope) else continue,
-        number,
-      )
+      level = likely_level(reading, label, question_in(body), scope)
+      if level is some(likely) { scope.note_doubtful_total(likely, number) }
+      if level is not none or calls_it_a_total(label + opening(body, reading), scope) {
+        line.may_be_total = true
+      }
     }
   }
 
@@ -361,7 +364,7 @@ fn note_any_total(
 ) {
   caption = label + start
   if line.content is :calculation(:total(total)) {
-    is_captioned = calls_it("total", label, scope) or calls_it("subtotal", label, scope)
+    is_captioned = calls_it_a_total(label, scope)
     line.subject = subject_of(if is_captioned { caption } else { start })
     scope.note_total(total.level, number)
   } else if level_named(if label.is_empty() { start } else { label }, scope) is some(level) {
@@ -369,7 +372,7 @@ fn note_any_total(
     line.subject = subject_of(caption)
     line.stands_for_lines_from = scope.total(level).first_line
     scope.note_total(level, number)
-  } else if calls_it("total", caption, scope) or calls_it("subtotal", caption, scope) {
+  } else if calls_it_a_total(caption, scope) {
     line.is_called_total = true
 
     // A later calculation doesn't mean this line by a bare "total" or "subtotal".
@@ -378,6 +381,8 @@ fn note_any_total(
       line.stands_for_lines_from = scope.total(reach_of(caption, line.subject)).first_line
       scope.end_subtotal(number)
     } else {
+      // In "truck total: size at $40 a day", the name may be a size that leaves it its own amount.
+      line.may_be_total = true
       line.make_total_of_names(number)
     }
   } else if line.content is :calculation(formula) and formula.is_sum_of_names() {

@@ -106,7 +106,9 @@ fn adds_only_amounts(formula: Formula, above: [Row]) -> Bool {
 
 // No typed total goes by a marked line's figure. The page's own totals have only that of their
 // lines.
-fn is_set_aside(row: Row) -> Bool { row.line.is_uncounted and not row.is_total() }
+fn is_set_aside(row: Row) -> Bool {
+  row.line.is_uncounted and not row.is_total() and not row.may_be_total()
+}
 
 // What a total stands for turns on this line, which has no answer.
 data Doubt { line: Size }
@@ -358,7 +360,10 @@ fn is_in_a_row(row: Row) -> Bool {
 
 // Whether it can come between the typed totals of a row, and be no part of that row.
 fn is_passed_over(row: Row) -> Bool {
-  row.line.content == :prose or (is_set_aside(row) and not has_a_total(row))
+  if not is_set_aside(row) { return row.line.content == :prose }
+
+  may_get_a_total = row.lacks_answer() and row.line.marks.any(mark => mark.role == :total)
+  not (has_a_total(row) or may_get_a_total)
 }
 
 fn has_a_total(row: Row) -> Bool {

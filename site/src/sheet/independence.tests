@@ -92,9 +92,11 @@ const jottings: List<Text> = [
 
 type Picks = List<u8> where it.size <= 16
 
-fn expect_no_figure_to_change(picks: [u8]) {
+// `marked` are the lines that aren't counted.
+fn expect_no_figure_to_change(picks: [u8], marked: [Int] = []) {
   start: List<Text> = ["size = 26 ft", "hotel: $20", "rate = $20 a day"]
-  lines = start + picks.map(pick => jottings[pick % jottings.size])
+  var lines = start + picks.map(pick => jottings[pick % jottings.size])
+  for line in marked { lines[line] += " (not counted)" }
   before = answers(lines.join("\n"))
 
   for broken, text in lines {
@@ -111,7 +113,7 @@ fn expect_no_figure_to_change(picks: [u8]) {
 
       for number, now in after {
         if now is "" | "broken" | "waiting" { continue }
-        expect (slip, lines[number], now) == (slip, lines[number], before[number])
+        expect (edited, number, now) == (edited, number, before[number])
       }
     }
   }
@@ -126,5 +128,14 @@ test "that goes for hundreds of long notes too" {
   var rng = random.new(each(1, 2, 3, 4))
   for _ in 0..100 {
     expect_no_figure_to_change(List.filled_by(12, _ => u8(rng.below(jottings.size))))
+  }
+}
+
+test "and for notes with lines that aren't counted" {
+  set_time_limit(120s)
+  var rng = random.new(each(1, 2, 3, 4))
+  for _ in 0..100 {
+    picks = List.filled_by(12, _ => u8(rng.below(jottings.size)))
+    expect_no_figure_to_change(picks, marked: List.filled_by(4, _ => rng.below(15)))
   }
 }

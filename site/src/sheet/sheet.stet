@@ -19,6 +19,7 @@ pub data Row { line: Line, outcome: Outcome, trail: Trail = Trail {} }
 
 pub fn Row.lacks_answer(self) -> Bool { @outcome is :broken(_) | :waiting(_) }
 pub fn Row.is_total(self) -> Bool { @line.content is :calculation(:total(_)) }
+pub fn Row.may_be_total(self) -> Bool { @line.may_be_total and @lacks_answer() }
 
 pub fn Row.input(self, line: Size) -> Input? {
   :answered(answer) = @outcome else return none
@@ -27,14 +28,18 @@ pub fn Row.input(self, line: Size) -> Input? {
 }
 
 // A formula depends on the lines that it names, and on those that its totals range over, apart
-// from other totals and lines that are marked as not counted.
+// from other totals and lines that are marked as not counted. A subtotal does depend on a marked
+// line with no answer that may be a total, since it would begin after that.
 pub spec fn depends_on(formula: Formula, number: Int, row: Row) -> Bool {
   match formula {
     :amount(_) => false
     :name(line, _) => line == number
     :total(total) => total.first_line <= number
       and row.line.content is not :calculation(:total(_))
-      and not row.line.is_uncounted
+      and (not row.line.is_uncounted
+        or (total.level == :subtotal
+          and row.line.may_be_total
+          and row.outcome is :broken(_) | :waiting(_)))
     :changed(inner, _) => depends_on(inner, number, row)
     :operation(left, _, right) => depends_on(left, number, row) or depends_on(right, number, row)
   }
@@ -236,7 +241,9 @@ fn needs(formula: Formula, number: Size, row: Row) -> Bool {
   match formula {
     :amount(_) => false
     :name(line, _) => line == number
-    :total(total) => total.first_line <= number and not row.is_total() and not row.line.is_uncounted
+    :total(total) => total.first_line <= number
+      and not row.is_total()
+      and (not row.line.is_uncounted or (total.level == :subtotal and row.may_be_total()))
     :changed(inner, _) => needs(inner, number, row)
     :operation(left, _, right) => needs(left, number, row) or needs(right, number, row)
   }

@@ -75,6 +75,18 @@ test "no total waits for a marked line that's broken, though a line that names i
     == "broken; $120; $120; $120; $120; waiting"
 }
 
+test "a subtotal waits for a marked line that may be a total, and a section's total doesn't" {
+  lines = each("quote total: $9?00", "quote total $9?00", "quote total: size at $40 a day")
+  note = "size = 2?6 ft; # A; $100; {lines} NC; $5; subtotal; total"
+  expect shown(note.replace("?", "")).ends_with("$5; $5; $105")
+  expect shown(note.replace("?", ",")).ends_with("$5; waiting; $105")
+}
+
+test "a subtotal doesn't wait for a marked line that only uses a total" {
+  use = each("budget - total", "budget - total +", "total / 2 +")
+  expect ending("budget: $3000 NC; $5 +; total; left: {use} NC; $7; subtotal") == "$7"
+}
+
 test "a typed total is compared with its lines without a marked one" {
   lines = "van $120; insurance $45 NC; fuel $80; subtotal: IT; subtotal + 8%; total"
   expect shown(lines.replace("IT", "$200")) == "$120; $45; $80; $200; $216; $216"
@@ -98,6 +110,12 @@ test "typed totals in a row share out their lines, wherever a marked one comes" 
     note = (lines[..at] + [marked] + lines[at..]).join("; ")
     expect (note, ending("{note}; total")) == (note, "$390")
   }
+}
+
+test "a marked line that totals part of a row ends it, and leaves it in doubt while it's broken" {
+  row = "$200; $40; $150; a total: $200; b total: $40; total / 2? NC; c total: $150; total"
+  expect ending(row.replace("?", "")) == ending(row.replace("? NC", ""))
+  expect ending(row.replace("?", " +")) == "waiting"
 }
 
 test "no typed total repeats a marked one, or goes by its figure" {
