@@ -32,10 +32,10 @@ pub fn Answer.new(take quantity: Quantity) -> Answer {
   Answer { quantity, makeup: Makeup(), steps: proof_only(:written) }
 }
 
-pub fn Answer.by_name(self, line: Size, is_discount: Bool) -> Answer {
+pub fn Answer.by_name(self, line: Size, is_discount: Bool, is_uncounted: Bool) -> Answer {
   Answer {
     quantity: @quantity,
-    makeup: @makeup.by_name(line),
+    makeup: @makeup.by_name(line, is_uncounted: is_uncounted),
     discounts: @discounts.by_name(line, is_discount),
     steps: proof_only(:name(line, is_discount, @steps)),
   }

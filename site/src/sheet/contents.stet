@@ -55,10 +55,16 @@ pub spec fn Contents.is_name_for(self, line: Size, inside: Contents) -> Bool {
 }
 
 // The contents of a name for the line that has these.
-pub fn Contents.by_name(self, line: Size) -> Contents {
+pub fn Contents.by_name(self, line: Size, is_uncounted: Bool = false) -> Contents {
   claim result.is_name_for(line, self)
 
   if @totaled.is_empty() { return Contents { named: union(@named, Set.of([line])) } }
+
+  // No total has a marked line already, so its name is as much a cost as the line would have been.
+  if is_uncounted {
+    return Contents { ..self, totaled: union(@totaled, Set.of([line])) }
+  }
+
   Contents {
     totaled: union(@totaled, Set.of([line])),
     scaled: @scaled,

@@ -96,7 +96,8 @@ fn answer_to(formula: Formula, inputs: [Input], edit trail: Trail) -> Answer {
     :amount(quantity) => Answer(quantity)
     :name(line, text) => {
       trail.sources.add(line)
-      input_at(line, inputs).answer.by_name(line, is_discount_name(text))
+      named = input_at(line, inputs)
+      named.answer.by_name(line, is_discount_name(text), named.is_uncounted)
     }
     :total(total) => add_up(total, inputs, edit trail)
     :changed(inner, change) => {

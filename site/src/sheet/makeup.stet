@@ -86,11 +86,11 @@ pub fn Makeup.make_total(edit self, measure: Measure, take contents: Contents) {
   }
 }
 
-pub fn Makeup.by_name(self, line: Size) -> Makeup {
+pub fn Makeup.by_name(self, line: Size, is_uncounted: Bool = false) -> Makeup {
   claim every sort: Sort { result.has(sort) == @has(sort) }
   claim every sort: Sort { result.seen_by(sort).is_name_for(line, @seen_by(sort)) }
 
-  @map(contents => contents.by_name(line))
+  @map(contents => contents.by_name(line, is_uncounted: is_uncounted))
 }
 
 pub fn Makeup.reworked(self) -> Makeup {

@@ -63,6 +63,26 @@ test "a cost that's worked out from a marked line is still a cost" {
   expect ending("piano: $200 NC; van: $120; {lines}; total") == due
 }
 
+test "a line that only names a marked total is a cost, if that total would have been one" {
+  quotes = "# Quotes; Allied total: $900 NC; Mayflower total: $650 NC"
+  expect shown("{quotes}; # Move; movers: Mayflower total; van $120; total; grand total")
+    == "; $900; $650; ; $650; $120; $770; $770"
+  expect ending("$100; subtotal; insured: subtotal + $45 NC; insured; total") == "$145"
+  expect ending("van: $120; piano: $200 NC; both = van + piano NC; both; total") == "$320"
+}
+
+test "what's built on a marked total never counts its lines twice" {
+  total = each("both = van + fuel", "both: subtotal")
+  (use, due) = each(("both", "$200"), ("both / 2", "$200"), ("both + 10%", "$220"))
+  expect ending("van: $120; fuel: $80; {total} NC; {use}; total") == due
+  expect ending("$120; $80; subtotal: $190; taxed: subtotal + 8% NC; taxed; total") == "broken"
+}
+
+test "a total says that it skips what's reworked from a marked total, as it does from any" {
+  rows = calculate(note_of("quote total: $900 NC; quote total / 2; van $120; total"))
+  expect answer_of(rows[3]) == "$120" and left_out(rows[3]).map(skip => skip.line) == [1]
+}
+
 test "a marked total is still where the next subtotal begins, and what “subtotal” means" {
   total = each("subtotal", "subtotal: $100")
   expect shown("$100; {total} NC; 10% of subtotal; $5; subtotal; total")
