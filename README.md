@@ -63,7 +63,7 @@ It's a web page with no server, written in Stet. Stet's pages are experimental, 
   - Nothing takes a marked line's place, so `piano + 8%` and `piano + 10%` are both counted.
 - **A marked total is still a total.** The next subtotal begins after it, and what's built on it is treated as it was, so `quote total / 2` is skipped and the margin says so.
   - If it would have been counted but for its mark, a line that only names it is counted, as `movers: quote total` is.
-  - No other typed total goes by a marked one's figure. It can't be repeated, and it's no part of a row, though it may stand within one.
+  - No other typed total goes by a marked one's figure. It can't be repeated. In a row of typed totals it stands for any run of lines that the others leave exactly, so marking one doesn't make costs of the rest.
 - **No total waits for a marked line that's broken,** unless the line may be a total, as `quote total: $9,00 (not counted)` may. Then a subtotal that would cover it waits, and a typed total that it could affect is in doubt.
 
 ## Ranges

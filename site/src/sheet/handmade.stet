@@ -110,6 +110,8 @@ fn is_set_aside(row: Row) -> Bool {
   row.line.is_uncounted and not row.is_total() and not row.may_be_total()
 }
 
+fn is_marked_total(row: Row) -> Bool { row.line.is_called_total and is_set_aside(row) }
+
 // What a total stands for turns on this line, which has no answer.
 data Doubt { line: Size }
 
@@ -226,20 +228,23 @@ fn all_of(parts: [Entry]) -> Contents {
 }
 
 // The last costs above a line, and the typed totals that have come since, from the bottom up.
-data LastCosts { costs: Sum, totals: List<Size> }
+// `totals` leaves out any that's marked, and `running` is what the costs come to after each.
+data LastCosts { costs: Sum, totals: List<Size>, has_marked_total: Bool, running: List<Range> }
 
 fn Handmade.last_costs(self) -> LastCosts? {
   var size = Range(Number(0)), contents = Contents { form: :same }
   var totals = List<Size>(), taken = Set<Size>()
+  var has_marked_total = false, running: List<Range> = [size]
   for line in reverse @section_start..@above.size {
+    if is_marked_total(@above[line]) and @answer_even_if_marked(line) is not none {
+      if not contents.totaled.is_empty() { break }
+      has_marked_total = true
+    }
+
     if @above[line].line.is_called_total and contents.totaled.is_empty() {
       if @answer_on(line) is not none { totals.push(line) }
       continue
     }
-
-    // They begin after the last total of their kind, even one that's marked.
-    may_end = @above[line].line.is_called_total and is_set_aside(@above[line])
-    if may_end and @answer_even_if_marked(line) is not none { break }
 
     entry = @entry(line) else continue
     if @is_total(line) and not contents.totaled.is_empty() { break }
@@ -249,6 +254,7 @@ fn Handmade.last_costs(self) -> LastCosts? {
       taken.add_all(entry.discounts_taken)
       if contents.holds(line) { continue }
       size = size.plus(entry.quantity.size)
+      running.push(size)
       contents.count(line, entry.contents)
     }
   }
@@ -257,7 +263,20 @@ fn Handmade.last_costs(self) -> LastCosts? {
   LastCosts {
     costs: Sum { quantity: Quantity { size, measure: @amount.measure }, contents },
     totals,
+    has_marked_total,
+    running,
   }
+}
+
+// Whether they come to `typed` without some run of them, which a marked total could stand for.
+fn LastCosts.leave_one_run(self, typed: Range) -> Bool {
+  var starts = Set<Range>()
+  for sum in @running {
+    if starts.has(typed.plus(sum)) { return true }
+    starts.add(@costs.quantity.size.plus(sum))
+  }
+
+  false
 }
 
 // Several totals in a row can share out the costs above them. One that has them all to itself is
@@ -276,7 +295,9 @@ fn Handmade.as_share_of_last_costs(self, below: [Row]) -> Contents? {
 // A total of names, such as "truck total = rate for 5 days", stands for the costs above it only
 // along with other typed totals.
 fn Handmade.as_one_of_a_row(self, below: [Row]) -> Contents? {
-  follows_one = @above.last_where(row => not is_passed_over(row)) is some(row) and is_in_a_row(row)
+  previous = try @above.find_last_where(row => not is_passed_over(row))
+  follows_one = is_in_a_row(@above[previous])
+  if follows_one and @above[previous].lacks_answer() { fail Doubt { line: previous } }
   if below.is_empty() and not follows_one { return none }
 
   last = try @last_costs()
@@ -293,18 +314,23 @@ fn Handmade.lines_shared_out(self, last: LastCosts, below: [Row]) -> Sum? {
     if contents.mismatch?.due is some(due) { candidates.push(Sum { quantity: due, contents }) }
   }
 
-  var typed = @added_to(last.totals)
+  var typed = @added_to(last.totals), has_marked_total = last.has_marked_total
   for at, row in below {
     if candidates.any(lines => lines.quantity.size == typed) { break }
+    if has_marked_total and last.leave_one_run(typed) { break }
     if is_passed_over(row) { continue }
     if row.lacks_answer() { fail Doubt { line: @above.size + 1 + at } }
     :answered(next) = row.outcome else continue
-    if next.quantity.measure.belongs_with(@amount.measure) {
+    if not next.quantity.measure.belongs_with(@amount.measure) { continue }
+    if is_marked_total(row) {
+      has_marked_total = true
+    } else {
       typed = typed.plus(next.quantity.size)
     }
   }
 
-  candidates.first_where(lines => lines.quantity.size == typed)
+  if candidates.first_where(lines => lines.quantity.size == typed) is some(lines) { return lines }
+  if has_marked_total and last.leave_one_run(typed) { last.costs } else { none }
 }
 
 fn Handmade.added_to(self, totals: [Size]) -> Range {
@@ -333,7 +359,14 @@ pub fn first_to_reconsider(rows: [Row]) -> Size? {
   if rows[before].line.content == :heading or rows[before + 1..last].is_empty() { return none }
 
   if rows[last].outcome is :answered(answer) {
-    handmade = Handmade(rows[last].line.subject, answer.quantity, rows[..last])
+    // A marked total is looked at from below, so that its figure isn't added.
+    nothing = Quantity { size: Range(Number(0)), measure: answer.quantity.measure }
+    handmade = if is_marked_total(rows[last]) {
+      Handmade("", nothing, rows)
+    } else {
+      Handmade(rows[last].line.subject, answer.quantity, rows[..last])
+    }
+
     may_end_it = (handmade.lines_shared_out(try handmade.last_costs(), []) is not none) catch _ {
       true
     }
@@ -343,7 +376,7 @@ pub fn first_to_reconsider(rows: [Row]) -> Size? {
 
   section_start = section_start_of(rows)
   for line in before + 1..last {
-    if is_passed_over(rows[line]) { continue }
+    if is_set_aside(rows[line]) { continue }
     input = rows[line].input(line) else continue
     total = input.entry_for(input.answer.quantity.measure)
     is_settled = total.contents.mismatch is not none or not total.contents.summed.is_empty()
@@ -363,7 +396,7 @@ fn is_passed_over(row: Row) -> Bool {
   if not is_set_aside(row) { return row.line.content == :prose }
 
   may_get_a_total = row.lacks_answer() and row.line.marks.any(mark => mark.role == :total)
-  not (has_a_total(row) or may_get_a_total)
+  not (row.line.is_called_total or has_a_total(row) or may_get_a_total)
 }
 
 fn has_a_total(row: Row) -> Bool {

@@ -132,10 +132,27 @@ test "typed totals in a row share out their lines, wherever a marked one comes" 
   }
 }
 
+test "marking one typed total of a row doesn't make costs of the others, whatever its figure" {
+  costs = each("$120; $80; $40; $150", "$120; $80; $40; $150; subtotal")
+  (marked, figure) = (each(0..3), each("$200", "$40", "$150", "$999"))
+  var row: List<Text> = ["a total: $200", "b total: $40", "c total: $150"]
+  row[marked] = "{row[marked].cut(':').0}: {figure} NC"
+  expect ending("{costs}; {row.join("; ")}; total") == "$390"
+  expect ending("{costs}; {row.join("; ")}; movers total: $600; total") == "$990"
+}
+
+test "a quote that's typed as a total is a cost, after one that was turned down" {
+  expect ending("van $120; Allied total: $900 NC; Mayflower total: $650; total") == "$770"
+}
+
 test "a marked line that totals part of a row ends it, and leaves it in doubt while it's broken" {
   row = "$200; $40; $150; a total: $200; b total: $40; total / 2? NC; c total: $150; total"
   expect ending(row.replace("?", "")) == ending(row.replace("? NC", ""))
   expect ending(row.replace("?", " +")) == "waiting"
+
+  named = "hire: $20; $40; a total: $20 NC; total / 2? NC; b total = 2 * hire; total"
+  expect ending(named.replace("?", "")) == "$100"
+  expect ending(named.replace("?", " +")) == "waiting"
 }
 
 test "no typed total repeats a marked one, or goes by its figure" {
