@@ -1,5 +1,5 @@
 import test_tabs { BrowserTab, css, wait }
-import ../helpers { margin, open_with, quoted_move }
+import ../helpers { budgeted_move, margin, open_with, quoted_move }
 
 with test_tabs
 
@@ -211,4 +211,23 @@ test "both ends of a long range are whole, and within their own line's margin" {
       expect room.y <= end.y and end.y + end.height <= room.y + room.height and end.height >= 10
     }
   }
+}
+
+test "a marked line's answer is set apart, and is lit only by the lines that name it" {
+  set_time_limit(120s)
+  tab = open_with(budgeted_move)
+  tab.resize(each(360, 1200), 700)
+  expect tab.texts(css(".uncounted .figure")) == ["$3,000"] and tab.count(css(".skips")) == 0
+  expect not tab.overflows_horizontally(css("html"))
+
+  tab.hover(answer(2))
+  expect tab.texts(css("[data-part=answer] [data-role=uncounted]")) == ["(not counted)"]
+  expect tab.texts(css("[data-part=answer] [data-role=ignored]")).filter(text => text != "")
+    == [":"]
+  expect working(tab) == ["Line 2", "$3,000", "Totals don’t count this line."]
+
+  tab.hover(answer(10))
+  expect lines_in(tab, "source") == ["4", "5", "8"] and lines_in(tab, "bystander").has("2")
+  tab.hover(answer(11))
+  expect lines_in(tab, "source") == ["2", "10"]
 }

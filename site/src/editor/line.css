@@ -32,6 +32,7 @@
 [data-role=amount] { color: var(--amount) }
 [data-role=operator] { color: var(--operator) }
 [data-role=comment] { color: var(--pencil) }
+[data-role=uncounted] { color: var(--operator) }
 
 .line:has([data-role=heading]) { box-shadow: inset 0 -1px color-mix(in srgb, var(--ink) 35%, transparent) }
 
@@ -63,6 +64,7 @@
 .broken { color: var(--problem) }
 .skips { color: var(--operator); font-size: 0.75rem; line-height: 1 }
 .sums .figure { font-weight: 700 }
+.uncounted .figure { color: var(--pencil); font-weight: 400 }
 
 /* A range shrinks to fit, and then wraps between its ends into two small lines within its row.
    --whole counts its characters, and --half those of its longer end. */
@@ -92,6 +94,11 @@
 [data-part=source] { background: color-mix(in srgb, var(--highlighter) 42%, transparent) }
 [data-part=indirect_source] { background: color-mix(in srgb, var(--highlighter) 18%, transparent) }
 [data-part=left_out] .figure { color: var(--pencil); text-decoration: line-through }
+/* Pencil alone would be hard to read on a line that's lit. */
+.uncounted:is([data-part=answer], [data-part$=source]) .figure {
+  color: light-dark(color-mix(in srgb, var(--pencil) 80%, var(--ink)), color-mix(in srgb, var(--pencil) 45%, var(--ink)));
+}
+
 [data-role=ignored] { transition: opacity 120ms }
 :is([data-part=answer], [data-part$=source]) [data-role=ignored] { opacity: 0.3 }
 

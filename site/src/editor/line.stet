@@ -15,7 +15,13 @@ pub view SheetLine(
   on.hover: Bool,
   on.select: Bool,
 ) {
-  <li class="line" class.sums={row.is_total()} class.threaded={is_threaded} data-part={part.name}>
+  <li
+    class="line"
+    class.sums={row.is_total()}
+    class.uncounted={row.line.is_uncounted}
+    class.threaded={is_threaded}
+    data-part={part.name}
+  >
     <span class="line-number" aria-hidden="true">"{number + 1}"</span>
     <div class="words" aria-hidden="true"><Words row={row}/></div>
     <div class="margin">

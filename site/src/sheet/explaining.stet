@@ -175,9 +175,11 @@ fn exchange_hint(first: Measure, second: Measure) -> Str {
   if are_currencies { " Give your own rate, as in “€20 at 1.10 dollars per euro”." } else { "" }
 }
 
-// A sentence for the lines that fed an answer, and one for each reason that lines were left out.
+// A sentence for a line's mark, one for the lines that fed its answer, and one for each reason that
+// lines were left out.
 pub fn account_of(row: Row) -> Text {
   var sentences = List<Text>(), lines_by_reason = Map<Reason, List<Size>>()
+  if row.line.is_uncounted { sentences.push("Totals don’t count this line.") }
   if not row.trail.sources.is_empty() { sentences.push("From {lines_text(sources_of(row))}.") }
 
   for skip in left_out(row) {

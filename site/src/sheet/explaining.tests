@@ -24,6 +24,9 @@ test "a total says what it counted and what it skipped" {
       + "Skips line 2 (other units). Skips line 6 (worked out from a total)."
 }
 
+expect account_of(last_row("sofa: $800\nsofa + 8% (not counted)"))
+  == "Totals don’t count this line. From line 1."
+
 test "a weight or a volume that could be a size says how to write either meaning" {
   way = each("750 ml wine $12", "5 lb of nails at $3", "5 lb nails at $3 a lb")
   expect detail("750 ml wine at $12 a bottle")?.contains("“{way}”") == true
