@@ -6,9 +6,9 @@ with test_tabs
 
 test "a first visit shows the cost of a move" {
   expect open_tab("/").texts(css(".line .figure")) == [
-    "420 mi", "8%", "7 hours", "$120", "$159.60–$199.50", "$210–$280", "$200–$350",
+    "$1,500", "420 mi", "8%", "7 hours", "$120", "$159.60–$199.50", "$210–$280", "$200–$350",
     "$689.60–$949.50", "$44.40", "$30.60", "$75", "$6", "$81", "$770.60–$1,030.50",
-    "$385.30–$515.25",
+    "$385.30–$515.25", "$469.50–$729.40",
   ]
 }
 

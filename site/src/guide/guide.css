@@ -21,3 +21,4 @@ ul {
 
 li { display: flex; justify-content: space-between; gap: 1rem; margin: 0; line-height: 1.625rem }
 samp { color: var(--answer); font: inherit; white-space: nowrap }
+.uncounted samp { color: var(--pencil) }

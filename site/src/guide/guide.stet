@@ -26,7 +26,7 @@ view LessonCard(lesson: Lesson) {
     <p>{lesson.advice}</p>
     <ul>
       for number, row in calculate(lesson.example) key number {
-        <li>
+        <li class.uncounted={row.line.is_uncounted}>
           <span><Words row={row}/></span>
           if row.outcome is :answered(answer) { <samp>{amount_text(answer.quantity)}</samp> }
         </li>

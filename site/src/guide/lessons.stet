@@ -83,4 +83,15 @@ pub const all: List<Lesson> = [
       grand total in hours
       """,
   },
+  Lesson {
+    title: "Leave a line out",
+    advice: "Write (not counted) on a budget or a quote that you turned down. It keeps its answer and its name, and no total adds it.",
+    example: """
+      budget: $1,000 (not counted)
+      Allied $900 (not counted)
+      Mayflower $650
+      total
+      budget - total
+      """,
+  },
 ]

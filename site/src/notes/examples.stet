@@ -3,6 +3,7 @@
 pub const moving = """
   # Moving to Portland
   // Change any number, or point at an answer to see what fed it.
+  budget: $1,500 (not counted)
   distance = 420 miles
   sales tax = 8%
   distance at 60 mph
@@ -25,6 +26,7 @@ pub const moving = """
   # All in
   grand total
   my share: grand total split 2 ways
+  left over: budget - grand total
 
   """
 

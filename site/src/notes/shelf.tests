@@ -104,7 +104,7 @@ test "on a phone, the notes are in a drawer" {
 test "a note opens at its top" {
   tab = open_tab("/")
   tab.resize(1100, 400)
-  tab.click(css(".line:nth-child(23) button"))
+  tab.click(css(".line:nth-child(24) button"))
   expect tab.bounding_box(css(".line:first-child")).y < 0.0
   choose(tab, "A weekend in Lisbon")
   expect tab.bounding_box(css(".line:first-child")).y > 50.0
