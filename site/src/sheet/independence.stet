@@ -44,7 +44,10 @@ proof fn keeps_its_answer(before: [Row], after: [Row], number: Int) {
     prove every source in 0..number {
       feed_alike(formula, source, before[source], after[source])
     } by {
-      if is_untouched(before, after, source) { keeps_its_answer(before, after, source) }
+      if is_untouched(before, after, source) {
+        keeps_its_answer(before, after, source)
+        depends_alike(formula, source, before[source], after[source])
+      }
     }
 
     has_same_inputs(formula, before[..number], after[..number])
@@ -60,6 +63,36 @@ spec fn feed_alike(formula: Formula, source: Int, was: Row, now: Row) -> Bool {
         and now.shows(was.outcome)
         and (was.outcome is not :answered(_) or identical(was.outcome, now.outcome))
     }
+}
+
+proof fn depends_alike(formula: Formula, source: Int, was: Row, now: Row) {
+  require identical(was.line, now.line) and now.shows(was.outcome)
+  claim depends_on(formula, source, was) == depends_on(formula, source, now)
+
+  match formula {
+    :amount(_) | :name(_, _) | :total(_) => {}
+    :changed(inner, _) => depends_alike(inner, source, was, now)
+    :operation(left, _, right) => {
+      depends_alike(left, source, was, now)
+      depends_alike(right, source, was, now)
+    }
+  }
+}
+
+// Unless it may turn out to be a total, a marked line feeds only the lines that name it. So by the
+// proof above, changing its figure can't reach a total in any other way.
+pub proof fn marked_line_feeds_only_by_name(formula: Formula, source: Size, row: Row) {
+  require row.line.is_uncounted and not row.may_be_total()
+  claim depends_on(formula, source, row) == formula.named_lines().has(source)
+
+  match formula {
+    :amount(_) | :name(_, _) | :total(_) => {}
+    :changed(inner, _) => marked_line_feeds_only_by_name(inner, source, row)
+    :operation(left, _, right) => {
+      marked_line_feeds_only_by_name(left, source, row)
+      marked_line_feeds_only_by_name(right, source, row)
+    }
+  }
 }
 
 proof fn has_same_inputs(formula: Formula, before: [Row], after: [Row]) {
