@@ -50,7 +50,7 @@ It's a web page with no server, written in Stet. Stet's pages are experimental, 
   - **If it doesn't, a total that covers a line which adds to it or takes from it has no answer, and gives both figures.** Otherwise a total counts its lines, whatever it says, and nothing that's built on it takes their place.
   - One that's made of names, such as `truck total = hire + fuel`, stands for just the lines that it adds, and is counted in their place. What's built on it is treated as it is with `subtotal`. If it's called `subtotal` or `total`, or `truck total` under `# Truck`, that's so only where it just adds names. With any other formula it's compared with the lines above it, as a typed figure is, so `subtotal = hire + 25%` is skipped.
   - With no lines of its own it's a cost, unless it repeats something: a total in its section with the same label and amount, an earlier section by its heading and amount, the last total, the section so far, all of several sections, or what's left of the last costs. Two with different labels are never one just because their amounts match. A bare `subtotal:` has no label to differ by.
-  - **Where typed totals in a row, counted from the first, come to exactly the lines above them, none of those is a new cost.** Only words and blank lines may come between them. Any after those, or in a row that doesn't come to its lines, go by the rule above. Each is compared with all the lines that they share, so to add tax to one, put it under its own lines.
+  - **Where typed totals in a row, counted from the first, come to exactly the lines above them, none of those is a new cost.** Only words, blank lines and marked lines may come between them. Any after those, or in a row that doesn't come to its lines, go by the rule above. Each is compared with all the lines that they share, so to add tax to one, put it under its own lines.
   - It's a typed total however far it is from its lines, so `Total Wine $30` is skipped under `truck $120`. Write `$30 at Total Wine`.
 
 ## Lines that aren't counted
@@ -63,8 +63,8 @@ It's a web page with no server, written in Stet. Stet's pages are experimental, 
   - Nothing takes a marked line's place, so `piano + 8%` and `piano + 10%` are both counted.
 - **A marked total is still a total.** The next subtotal begins after it, and what's built on it is treated as it was, so `quote total / 2` is skipped and the margin says so.
   - If it would have been counted but for its mark, a line that only names it is counted, as `movers: quote total` is.
-  - No other typed total goes by a marked one's figure. It can't be repeated. In a row of typed totals it stands for any run of lines that the others leave exactly, so marking one doesn't make costs of the rest.
-- **No total waits for a marked line that's broken,** unless the line may be a total, as `quote total: $9,00 (not counted)` may. Then a subtotal that would cover it waits, and a typed total that it could affect is in doubt.
+  - No other typed total goes by a marked one's figure. It can't be repeated. In a row of typed totals it stands for any run of lines that the others leave exactly, so marking one doesn't make costs of the rest. If they match by chance, the margin says that a line was skipped.
+- **No total waits for a marked line that's broken,** unless the line may be a total, as `quote total: $9,00 (not counted)` may. Then a subtotal that would cover it waits, and a typed total that it could affect is in doubt. A marked line that totals the lines above it, as `total / 2 (not counted)` can, ends a row of typed totals, and leaves that row in doubt while it's broken.
 
 ## Ranges
 
@@ -102,7 +102,7 @@ It's a web page with no server, written in Stet. Stet's pages are experimental, 
 
 ## The rules, and what's proved
 
-The proofs begin once a line has been read, with one exception below. Reading, which covers digits, units, ranges, names, which words count, where a total's range begins and which lines are typed totals, is only tested. No proof rules out a panic. It's proved that each answer is what its line's formula makes of the answers above it.
+The proofs begin once a line has been read, with one exception below. Reading, which covers digits, units, ranges, names, the mark `(not counted)`, which words count, where a total's range begins and which lines are typed totals, is only tested. No proof rules out a panic. It's proved that each answer is what its line's formula makes of the answers above it.
 
 **Decimal amounts add up exactly.** Every amount is a fraction, and an answer that's rounded for the margin begins with ≈.
 - Proved: adding, subtracting, multiplying and dividing amounts is exact, and each end of a total is the exact sum of that end of the lines that it counts.
@@ -123,7 +123,7 @@ The proofs begin once a line has been read, with one exception below. Reading, w
 - Proved: a product or a quotient has the right powers of length, time, each currency and so on. The exception is money times a unit, which a line with a times sign never has for its answer. It becomes the same figure in that currency.
 - Only tested: that table, which currency a `$` is read as, which unit of a kind a product is shown in, whether hours a day cancel, at which step a product becomes plain money, and when "each" and % drop out.
 
-**A broken line blanks only the answers that depend on it.** A line depends on those that it names. A total depends on every line in its range except other totals. The next rule gives the other ways to depend on a line.
+**A broken line blanks only the answers that depend on it.** A line depends on those that it names. A total depends on every line in its range except other totals and marked lines, though a subtotal depends on a marked line with no answer that may be a total. The next rule gives the other ways to depend on a line.
 - Proved: a line is held up if, and only if, it depends on a line that's broken or held up, or it has a total that's in doubt. That the line it waits for has no answer is checked on every call. Which totals are in doubt is only tested.
 - Proved: however lines are changed, a line keeps the very answer that it had if it and the lines that feed it are read as before, and any typed total or sum of names among those stands for the same lines.
 - Proved of reading: given the same names and totals above it, a line is read as before, and leaves the same names and totals, unless a line that it mentions has changed its units or lost its answer.
@@ -134,16 +134,21 @@ The proofs begin once a line has been read, with one exception below. Reading, w
 - A line with no answer may or may not turn out to be a total, or to give a name. Whatever would differ waits for it. So while `size` is broken, the subtotal after `truck total: size at $40 a day` waits, and after `total +` under `# Truck`, so does a later `Truck total`.
 - This rule is only tested, by breaking each line of generated notes. A line that was already waiting for a second, garbled line can on rare occasions get an answer.
 
-The next three rules are proved of every total that has an answer, going by how each line was really worked out. The code goes by a record in each answer, and that record is proved true.
+The next four rules are proved of every total that has an answer, going by how each line was really worked out. The code goes by a record in each answer, and that record is proved true.
+
+**A total never counts a marked line, and changing that line's figure changes no total unless another line names it.**
+- Proved: a marked line is never among those that a total counts, even if the total's own line names it, as `budget - total` does. A line that's counted can still add it by name.
+- Proved: a marked line that has an answer feeds only the lines that name it.
+- Only tested: that it has no say in the units of a total whose own line names it, that it's never said to be skipped, and that no typed total goes by its figure. In generated notes, a marked cost is compared with a blank line, and a marked total with the same total at other figures.
 
 **A total never counts a subtotal twice, whether the page worked it out or you typed it.**
 - Proved: a total counts only lines of its own range and kind. It never counts a line along with one that's built on a total of it, nor two lines that are built on totals of the same line. A part such as `8% of subtotal` is a new cost, and isn't built on the subtotal in that sense. Nor does it count `price` along with an unnamed `price + 8%`, or `van` along with `both = van + fuel`.
-- Proved: a typed total stands for each ordinary cost of its kind in its range, unless it's built on such a total itself, it only adds names, or an earlier total has its label.
+- Proved: a typed total stands for each ordinary, unmarked cost of its kind in its range, unless it's built on such a total itself, it only adds names, or an earlier total has its label.
 - Only tested: what else a typed total stands for or repeats, which the proofs take as given, including whether it matches its lines or shares them with its row. So are which lines are sums of names, whether a named line such as `deposit = rent` is a new cost, and that two lines never take the same line's place.
 
 **A total never leaves out a cost, even one that was worked out from a total of some other kind of thing.**
 - Proved: each cost of its kind in its range is counted, or is added whole into a line that's counted, or is a discount that such a line takes away. So `12 * price` and `total / 2` never stand in for their lines.
-- A cost there is any line that's built on no total of that kind, a part of a total such as `8% of subtotal`, or one total with something added or taken off, such as `subtotal + 8%`. That total can be a typed one, if it's proved above to stand for some cost. For other typed totals and sums of names it's only tested. A line whose price wasn't read as money is no cost.
+- A cost there is any line that's built on no total of that kind, a part of a total such as `8% of subtotal`, or one total with something added or taken off, such as `subtotal + 8%`. That total can be a typed one, if it's proved above to stand for some cost. For other typed totals and sums of names it's only tested. A marked line is no cost, and nor is one whose price wasn't read as money. That a line which only names a marked total is counted is only tested.
 - Only tested: choosing the units of a total that doesn't give them, and that a total has an answer whenever it should. Its choice of lines is proved to fail only if two of their records overlap, but the checks for a typed total that doesn't match and for two lines in one place can refuse it too. Totals on generated notes are compared with a plain sum.
 
 **A total never adds back a discount that one of its lines took away.**
