@@ -10,8 +10,8 @@ import ./fair_totals {
   counts_nothing_twice, counts_only_its_own, is_among, is_fair_total, leaves_out_no_cost,
 }
 import ./totals {
-  Dispute, Input, Mixture, Overlap, Rivalry, Skip, are_in_order, covered_by, input_at, main_measure, parts_of,
-  tally_of,
+  Dispute, Input, Mixture, Overlap, Rivalry, Skip, are_in_order, covered_by, input_at, main_measure,
+  parts_of, tally_of,
 }
 
 pub type Problem =

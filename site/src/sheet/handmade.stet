@@ -395,6 +395,7 @@ fn is_in_a_row(row: Row) -> Bool {
 fn is_passed_over(row: Row) -> Bool {
   if not is_set_aside(row) { return row.line.content == :prose }
 
+  // A line's own total would count the row's first totals, so it ends the row as it does unmarked.
   may_get_a_total = row.lacks_answer() and row.line.marks.any(mark => mark.role == :total)
   not (row.line.is_called_total or has_a_total(row) or may_get_a_total)
 }

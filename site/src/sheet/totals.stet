@@ -384,6 +384,7 @@ pub fn main_measure(inputs: [Input], first_line: Size) -> Measure? {
 
 // A line with no answer that could change a total, by changing what a typed total stands for.
 pub fn doubt_about(total: Total, inputs: [Input]) -> Size? {
+  // A doubt is rare, so the inputs are only copied if there is one.
   if inputs.all(input => input.answer.makeup.measures_in_doubt().is_empty()) { return none }
 
   (first_line, covered) = (total.first_line, covered_by(total, inputs))
