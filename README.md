@@ -102,57 +102,68 @@ It's a web page with no server, written in Stet. Stet's pages are experimental, 
 
 ## The rules, and what's proved
 
-The proofs begin once a line has been read, with one exception below. Reading, which covers digits, units, ranges, names, the mark `(not counted)`, which words count, where a total's range begins and which lines are typed totals, is only tested. No proof rules out a panic. It's proved that each answer is what its line's formula makes of the answers above it.
+Each rule is in bold, and under it is the part that's proved. A "typed total" is one that you wrote by hand, a total's "range" is the lines that it goes back over, and a line is "marked" if it says `(not counted)`. These gaps go for all of the rules:
+
+- **Reading a line is only tested,** with one exception below. That covers digits, signs, units, currencies, ranges, names, the mark, which words count, how far back a total goes, and which lines are typed totals or sums of names. A line that's misread gives a wrong answer and a wrong total, though every proof holds. REVIEWS.md has examples, and the bar under the note shows how a line was read.
+- **The proofs are about the answers that are given.** That a line or a total gets an answer whenever it should is only tested, and no proof rules out a panic.
+
+It's proved that each answer is what its line's formula makes of the answers above it. Two steps in that are only tested: that a leading minus, as in `-$20`, `less $20` or `$20 off`, makes its amount negative, and that `in km` and the like run the conversion that's proved below.
 
 **Decimal amounts add up exactly.** Every amount is a fraction, and an answer that's rounded for the margin begins with ≈.
 - Proved: adding, subtracting, multiplying and dividing amounts is exact, and each end of a total is the exact sum of that end of the lines that it counts.
 - Proved of percentages: `+ 8%`, `- 8%` and `8% off` change an amount by exactly that share and keep its units. `8% of` and `as % of` are exact too.
 - Proved of rates: with "at", a rate of one unit per another kind multiplies an amount of what it's for, and divides an amount of what it gives, as in `3 hours at 60 mph` and `180 miles at 60 mph`. "For" multiplies.
-- Proved of conversions: one keeps the amount and what it measures, and never fails between two units of a kind. `rent per week` keeps a monthly rate, and temperatures follow F = 9/5 C + 32. The number that's shown is the amount over the size of its units.
-- Proved of writing: without ≈, the sign, digits, point and exponent read back as exactly that number. With ≈, they're off by at most half of the last place shown. That goes for each end of a range, and the low one comes first.
-- Only tested: the size of each unit, including that 1% is a hundredth; powers and "rounded"; "at" with a bare price, an area, several units or a rate such as hours a day; and in writing, the units' names, where commas go, how many places are kept, and that an exact figure has no ≈.
+- Proved of conversions: converting keeps the amount and what it measures, and any unit converts to any other of its kind. `rent per week` keeps a monthly rate, and temperatures follow F = 9/5 C + 32. The number that's shown is the amount over the size of its units.
+- Proved of writing: without ≈, the sign, digits and point read back as exactly that number. With ≈, they're off by at most half of the last place shown. That goes for each end of a range, and the low one comes first.
+- Only tested: the size of each unit, including that 1% is a hundredth; powers and "rounded"; "at" with a bare price, an area, several units or a rate such as hours a day; and in writing, the units' names, exponents, where commas go, how many places are kept, and that an exact figure has no ≈.
 
 **Wherever the real figures fall within their ranges, a line's true amount is between the ends of its answer.**
 - Proved: no amount's low end is above its high end.
-- Proved of each step that adds, subtracts, multiplies, divides, or adds or takes off a percentage: its answer has every outcome that its two sides allow, and each of its ends is such an outcome. Dividing fails if the divisor includes zero. "At", "for" and conversions are proved of ranges in the cases above.
+- Proved of each step that adds, subtracts, multiplies, divides, or adds or takes off a percentage: its answer runs from exactly the least to exactly the most that its two sides allow. Dividing fails if the divisor includes zero. "At", "for" and conversions are proved of ranges in the cases above.
 - Only tested: powers and "rounded", and the steps taken together over a whole note. Generated notes are compared with the same notes with a figure from within each range.
-- This goes by the lines that a total chose. A real figure could make it choose others, as 90% would in `90-110% of subtotal`, or as one that happened to match a typed total would.
+- For a total, the rule holds only while it counts the same lines. A real figure could make it count others, as 90% would in `90-110% of subtotal`, or as one that happened to match a typed total would.
 
 **Quantities that don't belong together are never added.**
 - Proved: `+`, `-`, "off" and totals succeed only if the amounts measure the same thing, except that a percentage may be added to anything or taken from it. Two single units belong together just when the table of units gives them the same kind, and none belongs with a plain number.
 - Proved: a product or a quotient has the right powers of length, time, each currency and so on. The exception is money times a unit, which a line with a times sign never has for its answer. It becomes the same figure in that currency.
-- Only tested: that table, which currency a `$` is read as, which unit of a kind a product is shown in, whether hours a day cancel, at which step a product becomes plain money, and when "each" and % drop out.
+- Only tested: that table, which unit of a kind a product is shown in, whether hours a day cancel, at which step a product becomes plain money, and when "each" and % drop out.
+- A `$` that the page doesn't know, as in `HK$900` or `$900 SGD`, is read as US dollars and added to them.
 
 **A broken line blanks only the answers that depend on it.** A line depends on those that it names. A total depends on every line in its range except other totals and marked lines, though a subtotal depends on a marked line with no answer that may be a total. The next rule gives the other ways to depend on a line.
-- Proved: a line is held up if, and only if, it depends on a line that's broken or held up, or it has a total that's in doubt. That the line it waits for has no answer is checked on every call. Which totals are in doubt is only tested.
-- Proved: however lines are changed, a line keeps the very answer that it had if it and the lines that feed it are read as before, and any typed total or sum of names among those stands for the same lines.
+- Proved: a line waits if, and only if, it depends on a line that's broken or waiting, or it has a total that's in doubt, as the next rule explains. That the line it waits for has no answer is checked on every call.
+- Proved: editing other lines doesn't change a line's answer, so long as it and the lines that feed it are read as before. Any typed total or sum of names among those has to stand for the same lines, too.
 - Proved of reading: given the same names and totals above it, a line is read as before, and leaves the same names and totals, unless a line that it mentions has changed its units or lost its answer.
-- Only tested: finding the lines that it mentions, that a line which mentions a broken one waits or keeps its answer, and those two proofs taken together over a whole note.
+- Only tested: which totals are in doubt, finding the lines that a line mentions, that a line which mentions a broken one waits or keeps its answer, and those two proofs taken together over a whole note.
 
 **While a cost's line is broken, every other answer is either as it was or blank.** So a total waits whenever a broken line could change it, even from another section.
 - A typed total keeps its own figure, but is in doubt if a broken line could decide what it stands for or repeats. A total that covers it, or covers a line that's built on it, then waits, even in a plain bill of typed totals. It doesn't wait if it's of another kind of thing, or if nothing in its range could be repeated and no line there adds to a typed total that may not match. A broken line straight after a typed total may be the rest of its row.
 - A line with no answer may or may not turn out to be a total, or to give a name. Whatever would differ waits for it. So while `size` is broken, the subtotal after `truck total: size at $40 a day` waits, and after `total +` under `# Truck`, so does a later `Truck total`.
 - This rule is only tested, by breaking each line of generated notes. A line that was already waiting for a second, garbled line can on rare occasions get an answer.
 
-The next four rules are proved of every total that has an answer, going by how each line was really worked out. The code goes by a record in each answer, and that record is proved true.
+The next four rules are about totals, and share a gap. **Which lines a typed total stands for is mostly only tested,** and the proofs take it as given. That includes whether it matches its lines, shares them with other typed totals, repeats one, or is a new cost.
 
 **A total never counts a marked line, and changing that line's figure changes no total unless another line names it.**
 - Proved: a marked line is never among those that a total counts, even if the total's own line names it, as `budget - total` does. A line that's counted can still add it by name.
 - Proved: a marked line that has an answer feeds only the lines that name it.
-- Only tested: that it has no say in the units of a total whose own line names it, that it's never said to be skipped, and that no typed total goes by its figure. In generated notes, a marked cost is compared with a blank line, and a marked total with the same total at other figures.
+- Only tested: that its figure has no effect on what a typed total stands for, that it's never said to be skipped, and that it has no say in the units of a total whose own line names it. In generated notes, a marked cost is compared with a blank line, and a marked total with the same total at other figures.
 
 **A total never counts a subtotal twice, whether the page worked it out or you typed it.**
-- Proved: a total counts only lines of its own range and kind. It never counts a line along with one that's built on a total of it, nor two lines that are built on totals of the same line. A part such as `8% of subtotal` is a new cost, and isn't built on the subtotal in that sense. Nor does it count `price` along with an unnamed `price + 8%`, or `van` along with `both = van + fuel`.
-- Proved: a typed total stands for each ordinary, unmarked cost of its kind in its range, unless it's built on such a total itself, it only adds names, or an earlier total has its label.
-- Only tested: what else a typed total stands for or repeats, which the proofs take as given, including whether it matches its lines or shares them with its row. So are which lines are sums of names, whether a named line such as `deposit = rent` is a new cost, and that two lines never take the same line's place.
+- Proved: a total counts only lines of its own range and kind. It never counts a line along with one that's built on a total of it, such as `subtotal + 8%`, nor two lines that are built on totals of the same line.
+- Proved: it never counts `price` along with an unnamed `price + 8%`, or `van` along with `both = van + fuel`.
+- Proved: a typed total stands for each ordinary, unmarked cost of its kind in its range. That isn't proved if the typed total is made of names or of another total, or has an earlier total's label.
+- Only tested: whether a named line such as `deposit = rent` is a new cost, and that two lines never take the same line's place.
+- The rule doesn't cover a part of a total, which is a new cost. So `8% of subtotal`, `half of total` and `subtotal * 0.9` are each counted as well as their lines. So is a subtotal that isn't read as one, such as `$200 total`.
 
 **A total never leaves out a cost, even one that was worked out from a total of some other kind of thing.**
-- Proved: each cost of its kind in its range is counted, or is added whole into a line that's counted, or is a discount that such a line takes away. So `12 * price` and `total / 2` never stand in for their lines.
-- A cost there is any line that's built on no total of that kind, a part of a total such as `8% of subtotal`, or one total with something added or taken off, such as `subtotal + 8%`. That total can be a typed one, if it's proved above to stand for some cost. For other typed totals and sums of names it's only tested. A marked line is no cost, and nor is one whose price wasn't read as money. That a line which only names a marked total is counted is only tested.
-- Only tested: choosing the units of a total that doesn't give them, and that a total has an answer whenever it should. Its choice of lines is proved to fail only if two of their records overlap, but the checks for a typed total that doesn't match and for two lines in one place can refuse it too. Totals on generated notes are compared with a plain sum.
+- Proved: each cost of its kind in its range is counted, or is added whole into a line that's counted, or is a discount that such a line takes away. So `12 * price` and `total / 2` never stand in for their lines. That goes for these costs:
+  - An unmarked line that's built on no total of that kind.
+  - A part of a total, such as `8% of subtotal`.
+  - One total with something added or taken off, such as `subtotal + 8%`. If that total is typed, it has to be one that's proved above to stand for some cost.
+- Only tested: a line that adds to any other typed total or to a sum of names, a line that only names a marked total, and choosing the units of a total that doesn't give them. Totals on generated notes are compared with a plain sum.
+- The rule doesn't cover a line that multiplies a total or a sum of names, as `24 * kit` does after `kit = box + tape`. Nor does it cover a cost that's read as a typed total, such as `Total Wine $30`, or one whose price isn't read as money.
 
 **A total never adds back a discount that one of its lines took away.**
-- Proved: a total never counts a discount along with a later line that takes it away, or that names a line which does.
+- Proved: a total never counts a discount along with a later line that takes it away by its name, as `less coupon` does, or that names a line which does.
 - Only tested: which names are discounts, that one stays out when the line that took it away is counted only by way of `subtotal + 8%`, and that a typed total is matched without it.
 
 **A size never multiplies a price that's for a different kind of unit.**
