@@ -1,4 +1,4 @@
-import ../helpers { expect_answers }
+import ../helpers { expect_answers, last_answer }
 
 test "a span of days beside a month is a date" {
   expect_answers("""
@@ -6,4 +6,25 @@ test "a span of days beside a month is a date" {
     Jan 3-5 hotel - $270 => $270
     Jan 3-5
     """)
+}
+
+test "however a span of days is written, its line has the answer that it would have without it" {
+  joint = each("-", "–", "—", " - ", " – ", " to ", " through ")
+  date = each(
+    "Jan 3_5",
+    "December 24_31, 2027",
+    "Sept. 9_12, 2027",
+    "3_5 March",
+    "3_5 March 2027",
+    "May 1st_4",
+    "1_4th May",
+    "Jan 30_Feb 2",
+  ).replace("_", joint)
+  for line in [
+    "_", "_ - $270", "_: $270", "_ hotel at $90 a night", "hotel _ - $270", "hotel (_) - $270",
+    "hotel $270, _", "from _, 2 nights at $90 a night", "_ in Boston - $400-$600",
+  ] {
+    dated = line.replace("_", date)
+    expect (dated, last_answer(dated)) == (dated, last_answer(line.replace("_", "stay")))
+  }
 }

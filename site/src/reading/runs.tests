@@ -28,3 +28,30 @@ test "a minus stays one if it touches its amount, or follows a colon, an amount,
     """)
   expect last_answer("van: $120\n{each("van", "van (U-Haul)", "total", "total.")} - $20") == "$100"
 }
+
+const endings: List<Text> = [
+  "(U-Haul)", "(big (very))", "()", "[big]", "Inc.", "etc.,", "maybe?", "now!", "...", "“Big”",
+  "'Big'", "Joes'", "🚚", "March 3", "3 March", "March 3rd", "March 3, 2027", "3 March 2027",
+  "Jan 3-5", "(Jan 3-5)", "March 3.", "1/8/2027", "9 am", "to drop off", "moving on", "in dollars",
+]
+
+test "however a description ends, the dash after it is read as it is after a plain word" {
+  ending = endings[each(0..endings.size)]
+  dash = each(" - ", " – ", "- ")
+  for start in ["truck", "- truck", "Day 2: truck", "due = truck", "2 trucks"] {
+    // The last three go with a count, and are then no description.
+    if start == "2 trucks" and endings[endings.size - 3..].has(ending) { continue }
+
+    for price in ["$120", "$400-$600", "$40 each", "($100 + $20)", "$20 off", "hire"] {
+      note = "hire: $90\n{start} {ending}{dash}{price}"
+      due = last_answer("hire: $90\n{start} today{dash}{price}")
+      expect (note, last_answer(note)) == (note, due)
+    }
+  }
+}
+
+test "a cost is added to the total, whatever its description is made of" (picks: List<u8>) {
+  description = picks.map(pick => "van {endings[pick % endings.size]}").join(" ")
+  note = "fuel $80\ntruck {description} - $120\ntotal"
+  expect (note, last_answer(note)) == (note, "$200")
+}
