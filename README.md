@@ -179,6 +179,7 @@ It's also proved that saving or deleting a note leaves the notebook's other note
 - A year is 365 days and a month is a twelfth of that. Gallons, cups and tons are American, and a kilobyte is 1,000 bytes.
 - A line that subtracts one temperature from another and converts the result to the other scale breaks, as `68°F - 50°F in celsius` does. Convert each one first. A name is always converted as a temperature, even after `gap = 68°F - 50°F`.
 - Numbers are written like 1,234.50. `3,50` and `1 200` are refused. Dates, times and phone numbers in their usual forms are passed over.
+- A span of days beside a month is a date, as in `Jan 3-5`, `3 to 5 March` or `Jan 30-Feb 2`. Unless a dash with no spaces joins them, the second number is still an amount if it's no larger, or has a unit or a plural after it, so `March 3 - 5 boxes at $2` is $10. So it is between a spaced dash and a sign or "at", as in `March 3 - 4 x $20`.
 - Numbers can be in words, as in `twenty-one days`, `a hundred and five dollars`, `two thirds of $1800`, `a quarter of $1800`, `two and a half hours` or `a day and a half`. "And a quarter" is read wherever "and a half" is. Two numbers that don't make one, as in `two fifty dollars`, are refused. "One way" is only words, as "one-way" is.
 - "A dozen" is twelve, and "half a dozen" or "a half dozen" is six. A price such as `$4 a dozen` is for twelve only if its line also counts in dozens, as in `half a dozen eggs at $4 a dozen`. Otherwise it's for each, as `$4 a box` is.
 - "A" or "an" and a unit, straight before "at" and a price, mean one of that unit, so `a week at $40 a day` is $280. They don't where they say how often, as in `once a week`, `a few hours a day` or `2 hours of cleaning a week`. A name is such a price only if it's a rate, since in `a night at hotel` it may be a place. While the name's line is broken, this one waits for it, unless it reads the same either way, as `a night at hotel $120` does.
@@ -191,6 +192,10 @@ It's also proved that saving or deleting a note leaves the notebook's other note
 - What follows an `=` after a calculation is your own answer, and is ignored, as in `3 x $40 = $120`. After a description it's the line's amount, as in `gas + tolls = $80` or `box #1 = $5`.
 - A price that runs into a word, such as `$50pp` or `$40-ish`, breaks its line. So does one whose next word may or may not scale it, as in `$5 M&Ms`, `$2 M house` or `$4 dozen`. Write `$5, M&Ms` or `$2M house`.
 - A web address is only a word, and its `//` begins no comment.
+- A hyphen or an en dash with a space after it is only punctuation if just a description comes before it, whether that ends in a word, a bracket, punctuation or a date. So `truck (U-Haul) - $120`, `Acme Inc. - $120` and `2 vans - $120` are each $120.
+  - It's a minus if it touches its amount, as in `refund (lamp) -$50` and `truck (U-Haul)-$120`, or comes straight after a colon.
+  - It also subtracts from an amount, a name or a total, even one in the description. So `van $120 (U-Haul) - $20` is $100, and `hotel (3 nights) - $270` breaks. After `van: $120`, `fuel for the van - $80` is $40. Use a colon in place of such a dash.
+  - After `=`, or before a name or a total, the description may be a misspelled name, so the line breaks, as `budgt - van` does.
 - A dash and a space at the start of a line are a bullet. For a negative amount, write `-$20` or `less $20`.
 - A ratio breaks its line, as in `$400 split 60/40`. So do `between $600 and $400` and `$20+$5-$10`, which look like ranges and aren't. In a longer chain of minuses, such as `$1000-$400-$600`, each dash subtracts.
 - Inside a calculation, `subtotal` and `total` mean the latest such line in the section, if there is one. Later sections can call the total under `# Packing` by the name `Packing total`. That breaks if the section has no total line, or if its heading has more to it, as `# Packing (2 days)` does. A line such as `subtotal: $30` is treated as a subtotal.

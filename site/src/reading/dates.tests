@@ -28,3 +28,23 @@ test "however a span of days is written, its line has the answer that it would h
     expect (dated, last_answer(dated)) == (dated, last_answer(line.replace("_", "stay")))
   }
 }
+
+test "an amount that comes after a date isn't taken for the end of a span" {
+  expect_answers("""
+    March 3 - 5 boxes at $2 => $10
+    March 3 - 4 x $20 => $80
+    March 3 - 20 dollars => $20
+    March 3 - 5 nights at $90 a night => $450
+    March 3 - 2 hundred => 200
+    March 3 - 40 => 40
+    March 20 - 15 => 15
+    we move in May. 3-4 hours at $90 an hour => $270–$360
+    $20 - 25 March => broken
+    """)
+}
+
+test "a month that's also a name is still the month of a date" {
+  date = each("March 3", "3 March", "March 3-5", "3 to 5 March", "March 3, 2027")
+  expect last_answer("March: $500\n{date} - $40") == "$40"
+  expect last_answer("March: $500\nMarch - $40") == "$460"
+}

@@ -20,7 +20,7 @@ pub fn implied_operator(gap: Gap) -> Operator? {
   if right.is_per(left) { :at } else if left.is_per(right) { :lasting } else { none }
 }
 
-// `follows_noun` says whether a word comes just before the link, as in "2 rooms for".
+// `follows_noun` says whether a description comes just before the link, as in "2 rooms for".
 pub fn written_operator(link: Piece, gap: Gap, follows_noun: Bool) -> Operator? {
   :operator(operator) = link.meaning else panic("a link is an operator")
   is_count = follows_noun and gap.left is [only] and only.is_plain()

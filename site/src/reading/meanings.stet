@@ -45,11 +45,22 @@ pub fn pieces_of(tokens: [Token], scope: Scope) -> List<Piece> {
 // A name is only a word in "truck hire", "12 boxes" or "fuel $50".
 fn is_name_in_passing(pieces: [Piece], at: Size) -> Bool {
   if pieces[at].meaning is not :operand(:name(_, _)) { return false }
+  if is_month_of_date(pieces, at) { return true }
+
   before = pieces[..at].last()?.meaning else :open
   next = pieces.get(at + 1) else return before is :operand(_)
   before is :operand(_)
     or next.meaning is :operand(_)
     or (next.is_word() and before is not :operator(_))
+}
+
+// Even where March is a name, it's the month in "March 3 - $40".
+fn is_month_of_date(pieces: [Piece], at: Size) -> Bool {
+  words.is_month(pieces[at].first.text)
+    and pieces[at].span == pieces[at].first.span
+    and pieces[max(at - 1, 0)..min(at + 2, pieces.size)].any(
+      piece => piece.meaning == :word and piece.first.text[0].is_digit()
+    )
 }
 
 table role_of(meaning: Meaning) -> Role {

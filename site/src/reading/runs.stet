@@ -79,7 +79,7 @@ fn Gatherer.joint_before(self, at: Size) -> Piece? {
   if gap.is_discount() { return Piece { ..after[0], meaning: :operator(:minus) } }
 
   if @waiting is some(link)
-      and written_operator(@pieces[link], gap, @is_word(link - 1)) is some(operator) {
+      and written_operator(@pieces[link], gap, @follows_words(link)) is some(operator) {
     return Piece { ..@pieces[link], meaning: :operator(operator) }
   }
 
@@ -110,8 +110,9 @@ fn Gatherer.add_operator(edit self, at: Size) {
 
   if not @run.is_empty() {
     @waiting = at
-  } else if piece.is_sign() and @is_word(at - 1) and not @is_dash_before_amount(at) {
-    fail Mistake.unknown_name(@pieces[at - 1].first.text)
+  } else if piece.is_sign() and @follows_words(at) and not @is_dash_before_amount(at) {
+    word = @pieces[..at].last_where(earlier => earlier.is_word()) else @pieces[at - 1]
+    fail Mistake.unknown_name(word.first.text)
   }
 }
 
@@ -138,10 +139,32 @@ fn Gatherer.is_negation(self, at: Size) -> Bool {
   [minus, next, ..] = @pieces[at..] else return false
   if minus.meaning != :operator(:minus) or next.meaning is not :operand(_) { return false }
   if not @run.is_empty() { return @waiting == at - 1 }
-  if not @is_word(at - 1) { return true }
+  if not @follows_words(at) { return true }
 
   is_attached = minus.span.touches(next.span) and not @pieces[at - 1].span.touches(minus.span)
   not @is_equation and (is_attached or not minus.is_sign())
+}
+
+// Whether an operator comes straight after a word, or is a dash that's set off from its amount
+// after any other end of a description, as in "truck (U-Haul) - $120" and "March 3 - $40".
+fn Gatherer.follows_words(self, at: Size) -> Bool {
+  if @is_word(at - 1) { return true }
+  if at == 0 { return false }
+
+  [last, dash, next, ..] = @pieces[at - 1..] else return false
+  ends_description = match last.meaning {
+    :word => last.first.text is not ":" | "="
+    :operator(:minus) => false
+    // With no amount to work on, these are only words, as in "drop off" and "price in dollars".
+    :operator(_) | :change(_) => @run.is_empty() and last.first.kind == :word
+    else => false
+  }
+
+  ends_description
+    and dash.is_sign()
+    and dash.meaning == :operator(:minus)
+    and next.meaning is :operand(_)
+    and not dash.span.touches(next.span)
 }
 
 // As in "Truck - $120".

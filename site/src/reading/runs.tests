@@ -50,7 +50,10 @@ test "however a description ends, the dash after it is read as it is after a pla
   }
 }
 
-test "a cost is added to the total, whatever its description is made of" (picks: List<u8>) {
+// A line with hundreds of brackets is refused as too long.
+type Picks = List<u8> where it.size <= 40
+
+test "a cost is added to the total, whatever its description is made of" (picks: Picks) {
   description = picks.map(pick => "van {endings[pick % endings.size]}").join(" ")
   note = "fuel $80\ntruck {description} - $120\ntotal"
   expect (note, last_answer(note)) == (note, "$200")

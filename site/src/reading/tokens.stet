@@ -1,6 +1,7 @@
 // Splits a line into words, numbers and signs.
 import unicode
 import ./currencies { dollar_sign_after }
+import ./dates { with_spans_of_days_as_words }
 import ./lookalikes { is_no_phone_number, is_range_in_words }
 import ./quotes { with_marks_as_units }
 import ./words
@@ -36,7 +37,7 @@ pub fn tokenize(line: Str) -> List<Token> {
     start += size
   }
 
-  with_marks_as_units(tokens)
+  with_spans_of_days_as_words(with_marks_as_units(tokens))
 }
 
 // "One way" is a single word, as "one-way" is, so that its "one" is never a number. "C$" and
