@@ -31,3 +31,49 @@ test "“less than” and “less expensive” are only words" {
     less-than-truckload $400 => $400
     """)
 }
+
+// Each comes to $50, or to -$50 already.
+const fifties: List<Text> = [
+  "$50", "50 dollars back", "2 lamps at $25", "2 lamps $50", "2 x $25", "($30 + $20)", "$200 / 4",
+  "a week at $50 a week", "6.25% of subtotal", "6.25% of $800", "$49.60 rounded", "-$50", "$50 off",
+  "(-$50)", "2 x -$25",
+]
+
+const openings: List<Text> = [
+  "_ ", "_ the ", "_ our old trade-in ", "_: ", "_ trade-in: ", "_ trade-in = ", "_ trade-in - ",
+  "_ (see receipt), about ", "_ deposit of March 3: the ", "- _ the ", "2. _ a/b: ", "_ box #1 = ",
+]
+
+test "whatever comes before its amount, a deduction comes off the total once" {
+  opening = openings[each(0..openings.size)].replace("_", each("less", "Minus"))
+  for amount in fifties {
+    // The second line's label is no name for later ones to trip over.
+    for above in ["sofa $800", "sofa $900\nLess: $60\nMinus the: $40"] {
+      note = "{above}\nsubtotal\n{opening}{amount}"
+      expect (note, last_answer(note), last_answer("{note}\ntotal")) == (note, "-$50", "$750")
+    }
+  }
+}
+
+// Each gives IT, and with the bill's other $800 leaves $750 to pay once IT is deducted.
+const credits: List<Text> = [
+  "$800\nIT: $50",
+  "$800\nIT: -$50",
+  "$800\nIT = $10 - $60",
+  "$800\nIT: less $50",
+]
+
+test "whatever comes round its name, a discount is deducted once, even if it's negative already" {
+  line = each(
+    "less IT",
+    "less the IT",
+    "minus store IT",
+    "less the IT from Ikea",
+    "Less: IT",
+    "Less savings: the IT",
+  )
+  for credit in credits {
+    note = "{credit}\n{line}".replace("IT", "coupon")
+    expect (note, last_answer(note), last_answer("{note}\ntotal")) == (note, "-$50", "$750")
+  }
+}
