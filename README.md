@@ -40,7 +40,12 @@ It's a web page with no server, written in Stet. Stet's pages are experimental, 
   - Any other name stays a cost when it's taken away, since a deposit and its balance make the whole price.
   - So does a discount that nothing above the total takes away. A subtotal straight after `coupon: $50` has that $50 in it, and `subtotal - coupon` only takes it out again. Put the coupon below the subtotal, or write `less coupon`.
   - It also stays a cost if the total skips the line that takes it away, as it does `(subtotal - coupon) / 2`.
-- **`$50 off` is negative.** That's so if a line's only amount is money and a closing "off" comes straight after it, named or not. A line that takes it away by name breaks, so write `sofa + coupon` after `coupon: $50 off`. That goes for a name that only adds such lines too.
+- **A line that begins with "less" or "minus" is a deduction,** whatever words or colon come before its amount or name, as in `less the $200 deposit`, `Less trade-in: $100` and `less the coupon`. An amount or a name that's already negative stays negative.
+  - "Less than" and "less expensive" are only words. Any other such opening deducts, so `less scenic route $40` is -$40, and after `movers: $500`, so does the remark `less time with the movers`.
+  - All of a sum is deducted, as in `Less deposits: $100 + $50`, unless the word comes straight before it. Then it's a minus for just the first amount, so `less $100 + $50` is -$50.
+  - After a label, the word only counts straight before its amount, so `trade-in: less the $100` is a cost.
+  - With "total" before its amount, as in `Less total paid: $200`, it may add up other deductions. So it's a total written by hand, which a later total skips. Write `Less paid: $200`.
+- **`$50 off` is negative.** That's so if a line's only amount is money and a closing "off" comes straight after it, named or not. A line that takes it away by name breaks, as `sofa - coupon` and `less coupon` do, so write `sofa + coupon` after `coupon: $50 off`. That goes for a name that only adds such lines too. `less the coupon` is a deduction that's negative already, and so is -$50.
   - With more words after it, as in `train $30 off peak`, the "off" is ignored. So it is after a rate, or beside a second amount, as in `2 pizzas $5 off`.
   - `coupon: $50` is a cost until it's taken away, and a total skips a percentage on its own line, such as `10% off` or `less 10%`.
 - **"Total" or "subtotal" anywhere before a line's own amount makes it a total written by hand,** as in `truck total: $200` or `total so far $240`. A later total counts the lines above it instead, and says in the margin that it skipped it. After the amount, as in `hotel $258 total`, the word leaves the line a cost. So does one that speaks of another line, as in `tax on the total: $16`.

@@ -143,6 +143,26 @@ pub fn Range.negated(self) -> Range {
   ordered(@high().negated(), @low.negated())
 }
 
+// It's never positive. It's `whole` with its sign changed, or as it was if that's negative already.
+pub spec fn Range.is_deduction_of(self, whole: Range) -> Bool {
+  @high().top() <= 0
+    and (if whole.low.top() >= 0 {
+      @low.equals(-whole.high().top(), whole.high().bottom())
+        and @high().equals(-whole.low.top(), whole.low.bottom())
+    })
+    and if whole.low.top() < 0 and whole.high().top() <= 0 {
+      @low == whole.low and @high() == whole.high()
+    }
+}
+
+// Makes each of its figures negative, whichever side of zero it's on.
+pub fn Range.deducted(self) -> Range {
+  claim result.is_deduction_of(self)
+
+  if not @low.is_negative() { return @negated() }
+  if @high().is_negative() { self } else { Range.between(@joined(@negated()).low, Number(0)) }
+}
+
 pub fn Range.scaled(self, factor: Number) -> Range {
   claim result.is_multiple_of(self, factor)
 

@@ -40,8 +40,18 @@ const fifties: List<Text> = [
 ]
 
 const openings: List<Text> = [
-  "_ ", "_ the ", "_ our old trade-in ", "_: ", "_ trade-in: ", "_ trade-in = ", "_ trade-in - ",
-  "_ (see receipt), about ", "_ deposit of March 3: the ", "- _ the ", "2. _ a/b: ", "_ box #1 = ",
+  "_ ",
+  "_ the ",
+  "_ our old trade-in ",
+  "_: ",
+  "_ trade-in: ",
+  "_ trade-in = ",
+  "_ trade-in - ",
+  "_ (see receipt), about ",
+  "_ deposit of March 3: the ",
+  "- _ the ",
+  "2. _ a/b: ",
+  "_ gas + tolls = ",
 ]
 
 test "whatever comes before its amount, a deduction comes off the total once" {
@@ -77,3 +87,44 @@ test "whatever comes round its name, a discount is deducted once, even if it's n
     expect (note, last_answer(note), last_answer("{note}\ntotal")) == (note, "-$50", "$750")
   }
 }
+
+test "a deduction takes away all of its calculation, unless its word is the first amount's minus" {
+  expect_answers("""
+    Less deposits: $100 + $50 => -$150
+    less the $100 deposit and $50 fee => -$150
+    less $100 + $50 => -$50
+    minus 5 + 8 => 3
+    minus 5°C in F => 23°F
+    minus about 5°C in F => 23°F
+    """)
+}
+
+test "a deduction of a range that crosses zero has whatever the real figure would give" {
+  expect last_answer("less rebate -$5 to $20") == "-$20 to $0"
+  expect last_answer("less rebate -$20 to $5") == "-$20 to $0"
+}
+
+test "a deduction finds a name among words only if it has just one, and no amount" {
+  expect_answers("""
+    sofa: $800 => $800
+    coupon: $50 => $50
+    less the sofa deposit $200 => -$200
+    less the sofa coupon => broken
+    less stuff to move
+    Less trade-in: $100 => -$100
+    less trade-in => -$100
+    """)
+}
+
+test "a deduction that's called a total isn't counted on top of the deductions above it" {
+  typed = each("Less total: $30", "less the total $30", "less total $30")
+  expect last_answer("$800\nsubtotal\nless $10\nless the $20 rebate\n{typed}\ntotal") == "$770"
+}
+
+test "a section of deductions is still deducted where a later one names its total" {
+  note = "# Credits\nless deposit $200\ntotal\n# Bill\nsofa $800\nLess: Credits total"
+  expect last_answer(note) == "-$200"
+  expect last_answer("{note}\ngrand total") == "$600"
+}
+
+expect last_answer("less box #1 = $50") == "-$50"

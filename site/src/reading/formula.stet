@@ -35,7 +35,8 @@ pub type Formula =
   | changed(Formula, Change)
   | operation(Formula, Operator, Formula)
 
-pub type Change = negate | convert(Measure) | round(Round)
+// To `deduct` an amount is to negate it, unless it's negative already.
+pub type Change = negate | deduct | convert(Measure) | round(Round)
 
 pub fn Formula.named_lines(self) -> List<Size> {
   match self {
@@ -76,8 +77,10 @@ pub fn Formula.text(self) -> Text {
     :amount(quantity) => amount_text(quantity)
     :name(_, text) => text
     :total(total) => total.level.text + (total.measure.map(conversion_text) else "")
-    :changed(:amount(range), :negate) if not range.size.is_single() => "−({amount_text(range)})"
-    :changed(inner, :negate) => "−{inner.bracketed_below(Operator.power.precedence)}"
+    :changed(:amount(range), :deduct) if range.size.high().is_negative() => amount_text(range)
+    :changed(:amount(range), :negate | :deduct) if not range.size.is_single() =>
+      "−({amount_text(range)})"
+    :changed(inner, :negate | :deduct) => "−{inner.bracketed_below(Operator.power.precedence)}"
     :changed(inner, :convert(measure)) => inner.text() + conversion_text(measure)
     :changed(inner, :round(:ceiling)) => "{inner.text()} rounded up"
     :changed(inner, :round(:floor)) => "{inner.text()} rounded down"

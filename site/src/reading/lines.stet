@@ -4,6 +4,7 @@ import unicode
 import ../amounts/measure { Measure }
 import ./articles { missing_prices }
 import ./captions { calls_it, calls_it_a_total, subject_of }
+import ./deductions { deducting_word, find_deduction }
 import ./extents { rate_left_by }
 import ./finding { Found, find }
 import ./formula { Formula, Level }
@@ -132,12 +133,18 @@ pub fn heading_in(line: Str) -> Str? {
   unicode.trim(rest)
 }
 
+// What the start of a line says about how to read the rest.
+data Frame { is_equation: Bool, deducting_word: Token? }
+
 fn read_calculation(text: Str, tokens: [Token], number: Size, edit scope: Scope) -> Line {
   (label, body) = split_label(tokens)
-  is_equation = not label.is_empty() and tokens[label.size].text == "="
+  frame = Frame {
+    is_equation: not label.is_empty() and tokens[label.size].text == "=",
+    deducting_word: deducting_word(tokens),
+  }
 
-  var line = read_body(text, body, scope, is_equation)
-  rivals = rivals_to(line, body, scope, is_equation)
+  var line = read_body(text, body, scope, frame)
+  rivals = rivals_to(line, body, scope, frame)
   if line.content == :prose and rivals.is_empty() { return line }
 
   may_be_prose = line.content == :prose or rivals.any(rival => rival.line.content == :prose)
@@ -164,7 +171,12 @@ fn read_calculation(text: Str, tokens: [Token], number: Size, edit scope: Scope)
     name = Name { text: text[span.start..span.end], line: number, is_doubtful: may_be_prose }
     line.marks.insert(0, Mark { span, role: :label })
     line.name = name.text
-    if words.total(key_of(label)) is none { scope.define(name) }
+    key = key_of(label)
+    if words.total(key) is none and not words.is_deduction(key) { scope.define(name) }
+  } else if frame.deducting_word is some(word)
+      and line.marks.first() is some(first)
+      and word.span.end <= first.span.start {
+    line.marks.insert(0, Mark { span: word.span, role: :operator })
   }
 
   line
@@ -173,12 +185,9 @@ fn read_calculation(text: Str, tokens: [Token], number: Size, edit scope: Scope)
 // Another way that a line may be read, once the `awaited` line has an answer.
 data Rival { line: Line, awaited: Size }
 
-fn rivals_to(line: Line, body: [Token], scope: Scope, is_equation: Bool) -> List<Rival> {
+fn rivals_to(line: Line, body: [Token], scope: Scope, frame: Frame) -> List<Rival> {
   other_scopes(line, body, scope)
-    .map(((other, awaited)) => Rival {
-      line: read_body(line.text, body, other, is_equation),
-      awaited,
-    })
+    .map(((other, awaited)) => Rival { line: read_body(line.text, body, other, frame), awaited })
     .filter(rival => rival.line.content != line.content)
 }
 
@@ -270,9 +279,9 @@ fn question_in(body: [Token]) -> [Token] {
 
 // What follows an = is the person's own answer in "2 + 2 = 4", and so is "= $80" on a line by
 // itself. But in "gas + tolls = $80" and "box #1 = $5", what's before the = only describes it.
-fn read_body(text: Str, body: [Token], scope: Scope, is_equation: Bool) -> Line {
+fn read_body(text: Str, body: [Token], scope: Scope, frame: Frame) -> Line {
   question = question_in(body)
-  line = read_question(text, question, scope, is_equation)
+  line = read_question(text, question, scope, frame)
   if question.size == body.size or text.trim().starts_with("=") { return line }
 
   rest = body[question.size + 1..]
@@ -281,7 +290,7 @@ fn read_body(text: Str, body: [Token], scope: Scope, is_equation: Bool) -> Line 
       and not line.uses_other_lines()
       and not has_money(question)
       and has_money(rest))
-  if only_describes { read_question(text, rest, scope, is_equation) } else { line }
+  if only_describes { read_question(text, rest, scope, frame) } else { line }
 }
 
 fn has_money(tokens: [Token]) -> Bool {
@@ -290,13 +299,18 @@ fn has_money(tokens: [Token]) -> Bool {
 
 fn Line.uses_other_lines(self) -> Bool { @marks.any(mark => mark.role is :name | :total) }
 
-fn read_question(text: Str, question: [Token], scope: Scope, is_equation: Bool) -> Line {
-  found = find(question, scope, is_equation) catch mistake {
+fn read_question(text: Str, question: [Token], scope: Scope, frame: Frame) -> Line {
+  found = frame.find(question, scope) catch mistake {
     return Line { text, content: :mistake(mistake), marks: likely_marks(question, scope) }
   }
 
   Found { formula, marks, is_off } = found else return Line { text }
   Line { text, content: :calculation(formula), marks, is_off }
+}
+
+fn Frame.find(self, question: [Token], scope: Scope) -> Found? {
+  word = @deducting_word else return find(question, scope, @is_equation)
+  find_deduction(word, question, scope, @is_equation)
 }
 
 // A line keeps its colors while it's half typed.

@@ -58,7 +58,7 @@ fn Parser.operand(edit self) -> Formula {
   }
 
   :operand(written) = meaning else panic("a run has an operand after each operator")
-  formula = @total_line_for(written) else written
+  formula = if @run.size == 1 { written } else { total_line_for(written, @scope) else written }
   if @run.get(@at)?.meaning is some(:units(measure)) {
     @at += 1
     return :changed(formula, :convert(measure))
@@ -68,8 +68,8 @@ fn Parser.operand(edit self) -> Formula {
 }
 
 // "subtotal" by itself adds up afresh, but in "8% of subtotal" it means the subtotal above.
-fn Parser.total_line_for(self, formula: Formula) -> Formula? {
+pub fn total_line_for(formula: Formula, scope: Scope) -> Formula? {
   :total(total) = formula else return none
-  if @run.size == 1 or total.measure is not none { return none }
-  :name(try @scope.total_line(total.level), total.level.text)
+  if total.measure is not none { return none }
+  :name(try scope.total_line(total.level), total.level.text)
 }

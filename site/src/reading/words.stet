@@ -97,6 +97,8 @@ pub fn is_link(word: Str) -> Bool {
     or is_conversion(word)
 }
 
+pub fn is_deduction(word: Str) -> Bool { word is "less" | "minus" }
+
 pub fn is_conversion(word: Str) -> Bool { word is "in" | "to" | "into" | "as" }
 
 pub table operator(phrase: Str) -> Operator? {

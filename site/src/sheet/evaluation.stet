@@ -50,7 +50,7 @@ spec fn follows(worked: Operand, formula: Formula, inputs: [Input]) -> Bool {
       and (total.measure is none or total.measure == measure)
       and is_fair_total(quantity, parts, inputs, total.first_line)
     :changed(first, change) => derivation is :changed(inner, made)
-      and made == change
+      and made == effect_of(change, inner.quantity)
       and follows(inner, first, inputs)
       and apply_change(change, inner.quantity, formula) returns due
       and quantity == due
@@ -102,7 +102,8 @@ fn answer_to(formula: Formula, inputs: [Input], edit trail: Trail) -> Answer {
     :total(total) => add_up(total, inputs, edit trail)
     :changed(inner, change) => {
       before = answer_to(inner, inputs, edit trail)
-      before.changed(change, apply_change(change, before.quantity, formula))
+      after = apply_change(change, before.quantity, formula)
+      before.changed(effect_of(change, before.quantity), after)
     }
     :operation(first, operator, second) => {
       left = answer_to(first, inputs, edit trail)
@@ -164,9 +165,20 @@ fn apply_within(formula: Formula, operator: Operator, left: Quantity, right: Qua
   apply(operator, settled(left, formula), settled(right, formula))
 }
 
+// A deduction takes its amount away as a minus does. One that's negative already is only restated,
+// so a total counts "less the credit" in the credit's place.
+fn effect_of(change: Change, quantity: Quantity) -> Change {
+  if change == :deduct and not quantity.size.low.is_negative() { :negate } else { change }
+}
+
 fn apply_change(change: Change, quantity: Quantity, formula: Formula) -> Quantity {
+  claim if change == :deduct {
+    succeeds and result.measure == quantity.measure and result.size.is_deduction_of(quantity.size)
+  }
+
   match change {
     :negate => quantity.negated()
+    :deduct => Quantity { ..quantity, size: quantity.size.deducted() }
     :convert(measure) => settled(quantity, formula).converted_to(measure)
     :round(rounding) => quantity.rounded(rounding)
   }

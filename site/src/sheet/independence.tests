@@ -87,7 +87,8 @@ const jottings: List<Text> = [
   "hire total / 2", "gas/tolls = $20", "(plan) = $20", "hire with 10% discount",
   "Truck total + $20", "both = hire + hotel", "both + 10%", "subtotal = hire + hotel", "$20 off",
   "coupon: $20 off", "size, 2 vans at rate", "$20-$40", "Truck total: $20 to $40",
-  "hire + between $20 and $40", "2-3 vans, 3 days at rate",
+  "hire + between $20 and $40", "2-3 vans, 3 days at rate", "less the $20 deposit", "Less: hire",
+  "minus store coupon", "less 2 vans at rate", "Less total: $20",
 ]
 
 type Picks = List<u8> where it.size <= 16
