@@ -1,3 +1,4 @@
+import ../amounts/unit { Unit }
 import ../helpers { expect_answers, last_answer }
 
 test "dividing by a name divides, even if the name is also a unit" {
@@ -26,4 +27,28 @@ test "a unit is still a unit after per or a, in what's converted to, and where i
     rent: $1200 a month => $1,200/month
     rent / week => ≈ $276.16/week
     """)
+}
+
+const dividends: List<Text> = [
+  "cost", "2 * cost", "($200 + $100)", "total", "total km", "$300", "$200-$300", "$90 a night",
+  "12", "12 boxes", "12 big boxes", "10-20 boxes", "(4 + 8) km", "count km", "1 hour 30 min",
+  "an hour and a half", "2 x a week", "a week at cost", "third of 12", "less the cost",
+]
+
+test "dividing by a name gives the same answer, whatever it's called" {
+  set_time_limit(120s)
+  dividend = dividends[each(0..dividends.size)]
+  names = Unit.all.filter_map(unit => unit.spellings.words().list().last())
+    + ["days", "h", "sq ft", "mph", "days away", "a day", "100 km", "monthly", "box"]
+
+  for slash in [" / ", "/"] {
+    note = "cost = $300\ncount = 12\n$60\n6 km\nIT = 3\n{dividend}_IT"
+    due = last_answer(note.replace("_", " ÷ ").replace("IT", "people"))
+    for name in names {
+      // A name for a word of the dividend would change that too.
+      if dividend.contains(name) { continue }
+      line = note.replace("_", slash).replace("IT", name)
+      expect (line, last_answer(line)) == (line, due)
+    }
+  }
 }
