@@ -188,6 +188,7 @@ It's also proved that saving or deleting a note leaves the notebook's other note
 - Numbers can be in words, as in `twenty-one days`, `a hundred and five dollars`, `two thirds of $1800`, `a quarter of $1800`, `two and a half hours` or `a day and a half`. "And a quarter" is read wherever "and a half" is. Two numbers that don't make one, as in `two fifty dollars`, are refused. "One way" is only words, as "one-way" is.
 - "A dozen" is twelve, and "half a dozen" or "a half dozen" is six. A price such as `$4 a dozen` is for twelve only if its line also counts in dozens, as in `half a dozen eggs at $4 a dozen`. Otherwise it's for each, as `$4 a box` is.
 - "A" or "an" and a unit, straight before "at" and a price, mean one of that unit, so `a week at $40 a day` is $280. They don't where they say how often, as in `once a week`, `a few hours a day` or `2 hours of cleaning a week`. A name is such a price only if it's a rate, since in `a night at hotel` it may be a place. While the name's line is broken, this one waits for it, unless it reads the same either way, as `a night at hotel $120` does.
+- After a slash, a name that you've given is that name, even if it's also a unit, so after `days = 3`, `cost / days` divides by 3. After "per" or "a", and in what you convert to, it's still the unit, as in `cost per day` and `in km/h`.
 - A rate can be for several of a unit, as in `$2 per 100 g`, `8 L/100 km` or `$20 every 2 weeks`. With a slash, that's only for 100, and any other number divides all that's before it.
 - A caret straight after a unit raises only the unit, so `20 m^2` is 20 m². Write `(20 m)^2` to square the amount.
 - Straight after a number, `'` means feet and `"` inches, curly or straight, unless it closes a quotation or is an apostrophe within a word.

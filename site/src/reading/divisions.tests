@@ -43,7 +43,7 @@ test "dividing by a name gives the same answer, whatever it's called" {
 
   for slash in [" / ", "/"] {
     note = "cost = $300\ncount = 12\n$60\n6 km\nIT = 3\n{dividend}_IT"
-    due = last_answer(note.replace("_", " ÷ ").replace("IT", "people"))
+    due = last_answer(note.replace("_", slash.replace("/", "÷")).replace("IT", "people"))
     for name in names {
       // A name for a word of the dividend would change that too.
       if dividend.contains(name) { continue }

@@ -5,6 +5,7 @@ import ../amounts/measure { Measure }
 import ./articles { missing_prices }
 import ./captions { calls_it, calls_it_a_total, subject_of }
 import ./deductions { deducting_word, find_deduction }
+import ./divisions { with_divisions_by_names }
 import ./extents { rate_left_by }
 import ./finding { Found, find }
 import ./formula { Formula, Level }
@@ -299,7 +300,8 @@ fn has_money(tokens: [Token]) -> Bool {
 
 fn Line.uses_other_lines(self) -> Bool { @marks.any(mark => mark.role is :name | :total) }
 
-fn read_question(text: Str, question: [Token], scope: Scope, frame: Frame) -> Line {
+fn read_question(text: Str, written: [Token], scope: Scope, frame: Frame) -> Line {
+  question = with_divisions_by_names(written, scope)
   found = frame.find(question, scope) catch mistake {
     return Line { text, content: :mistake(mistake), marks: likely_marks(question, scope) }
   }

@@ -74,6 +74,9 @@ fn meaning_at(tokens: [Token], at: Size, earlier: [Piece], scope: Scope) -> Phra
   token = tokens[at]
   previous = earlier.last()?.meaning else :open
 
+  // A divisor's name wins even over an amount such as "a day".
+  if text_at(tokens, at - 1) == "÷" and named_at(tokens, at, scope) is some(name) { return name }
+
   if read_unit_and_a_part(tokens, at, from => scope.name_at(tokens, from) is not none)
       is some(amount) {
     return meant(:operand(:amount(amount.value)), amount.next)
@@ -85,9 +88,7 @@ fn meaning_at(tokens: [Token], at: Size, earlier: [Piece], scope: Scope) -> Phra
 
   // Even where x is a name, it multiplies in "3 x 4".
   is_link = words.is_link(token.text) and previous is :operand(_) | :close
-  if not is_link and scope.name_at(tokens, at) is some(name) {
-    return meant(:operand(:name(name.value.line, name.value.text)), name.next)
-  }
+  if not is_link and named_at(tokens, at, scope) is some(name) { return name }
 
   if read_amount(tokens, at, from => scope.name_at(tokens, from) is not none) is some(amount) {
     number_end = if token.kind == :word { amount.next } else { at + 1 }
@@ -108,6 +109,11 @@ fn meaning_at(tokens: [Token], at: Size, earlier: [Piece], scope: Scope) -> Phra
 }
 
 fn meant(meaning: Meaning, next: Size) -> Phrase<Meaning> { Phrase { value: meaning, next } }
+
+fn named_at(tokens: [Token], at: Size, scope: Scope) -> Phrase<Meaning>? {
+  name = try scope.name_at(tokens, at)
+  meant(:operand(:name(name.value.line, name.value.text)), name.next)
+}
 
 // As in "3 March", "March 3, 2027" or "9 am".
 pub fn is_date_or_time(tokens: [Token], at: Size, next: Size) -> Bool {
@@ -161,7 +167,7 @@ fn percent_of_at(tokens: [Token], at: Size) -> Phrase<Meaning>? {
   meant(:operator(:as_percent_of), units.next + 1)
 }
 
-fn conversion_at(tokens: [Token], at: Size) -> Phrase<Measure>? {
+pub fn conversion_at(tokens: [Token], at: Size) -> Phrase<Measure>? {
   if not words.is_conversion(text_at(tokens, at)) { return none }
   has_article = text_at(tokens, at) == "as" and text_at(tokens, at + 1) == "a"
   read_measure(tokens, if has_article { at + 2 } else { at + 1 })
@@ -188,7 +194,7 @@ fn suffix_at(tokens: [Token], at: Size, previous: Meaning) -> Phrase<Meaning>? {
 }
 
 // The slash in "w/" and "w/o" doesn't divide.
-fn short_with_at(tokens: [Token], at: Size) -> Phrase<Meaning>? {
+pub fn short_with_at(tokens: [Token], at: Size) -> Phrase<Meaning>? {
   [letter, slash, ..] = tokens[at..] else return none
   if letter.text != "w" or slash.text != "/" or not letter.span.touches(slash.span) { return none }
   if text_at(tokens, at + 2) == "o" {
