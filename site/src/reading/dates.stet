@@ -61,7 +61,7 @@ fn span_end(tokens: [Token], at: Size) -> Size? {
 // What could be a span's last day is an amount in "March 3 - 5 boxes" and "in May. 3-4 hours". If
 // it `is_joined` to its month, as in "Jan 3-5 night shift", only a price or a percentage is.
 fn is_an_amount(tokens: [Token], at: Size, is_joined: Bool) -> Bool {
-  end = read_end(tokens, at, Scope()) else return false
+  end = read_end(tokens, at) else return false
   measure = end.amount.measure
   if end.lead.next > at + 1 or measure.has_money() or measure.is_just(:percent) { return true }
   not is_joined and (not measure.is_plain() or end.is_count(tokens, Scope()))

@@ -12,6 +12,7 @@ test "dividing by a name divides, even if the name is also a unit" {
     """)
   expect last_answer("cost = $300\ndays = 3 +\ncost / days") == "waiting"
   expect last_answer("nights: 3\nhotel $270\ntotal\ntotal / nights") == "$90"
+  expect last_answer("people = 3\n$90/people") == "$30"
   expect last_answer("w = 4 m\nh = 2 m\n{each("w / h", "w/h")}") == "2"
 }
 

@@ -12,10 +12,10 @@ import ./words
 // An amount as it's written. `units` are those before any rate, and `next` is the token after it.
 pub data End { lead: Lead, units: Phrase<Measure>, amount: Quantity, next: Size }
 
-pub fn read_end(tokens: [Token], at: Size, scope: Scope, is_first: Bool = false) -> End? {
+pub fn read_end(tokens: [Token], at: Size, is_first: Bool = false) -> End? {
   number = read_lead(tokens, at, borrows_units: is_first)
   lead = try (with_article(tokens, at, number) else number)
-  End(tokens, lead, read_units(tokens, lead), scope)
+  End(tokens, lead, read_units(tokens, lead))
 }
 
 // Reads all but the unit of "an hour", "half an hour" or "a quarter of an hour".
@@ -37,14 +37,8 @@ fn with_article(tokens: [Token], at: Size, number: Lead?) -> Lead? {
 
 pub fn End.has_article(self, tokens: [Token]) -> Bool { tokens[@lead.next - 1].text is "a" | "an" }
 
-fn End.new(tokens: [Token], take lead: Lead, take units: Phrase<Measure>, scope: Scope) -> End {
-  amount = read_rest(
-    tokens,
-    lead.start,
-    Range(lead.count),
-    units,
-    from => scope.name_at(tokens, from) is not none,
-  )
+fn End.new(tokens: [Token], take lead: Lead, take units: Phrase<Measure>) -> End {
+  amount = read_rest(tokens, lead.start, Range(lead.count), units)
   End { lead, units, amount: amount.value, next: amount.next }
 }
 
@@ -68,7 +62,7 @@ pub fn End.has_noun(self, tokens: [Token], is_wanted: fn(Str) -> Bool) -> Bool {
 
 // The second end is read as if the first's units were written on it too, unless it has its own. So
 // the "each" of "$2-3 each" is part of a price.
-pub fn End.after(take self, first: End, tokens: [Token], scope: Scope) -> End {
+pub fn End.after(take self, first: End, tokens: [Token]) -> End {
   (own, other) = (@lead, first.lead)
   is_in_millions = other.currency is not none
     and own.currency is none
@@ -76,7 +70,7 @@ pub fn End.after(take self, first: End, tokens: [Token], scope: Scope) -> End {
     and tokens[own.next - 1].span.touches(tokens[own.next].span)
   if is_in_millions {
     lead = Lead { ..own, count: own.count.times(Number(1_000_000)), next: own.next + 1 }
-    return End(tokens, lead, Phrase { ..first.units, next: lead.next }, scope)
+    return End(tokens, lead, Phrase { ..first.units, next: lead.next })
   }
 
   // Neither the code of "$400-600 CAD" nor the "in" of "$400-600 in 2027" is a unit of its own.
@@ -88,24 +82,17 @@ pub fn End.after(take self, first: End, tokens: [Token], scope: Scope) -> End {
   if not (@is_bare() or has_no_unit or has_bare_dollar_sign) { return self }
 
   next = if has_no_unit { own.next } else { @units.next }
-  End(tokens, own, Phrase { ..first.units, next }, scope)
+  End(tokens, own, Phrase { ..first.units, next })
 }
 
 // Its amount, with any units, rate or currency code that only the other end has.
-pub fn End.amount_beside(self, other: End, tokens: [Token], scope: Scope) -> Quantity {
+pub fn End.amount_beside(self, other: End, tokens: [Token]) -> Quantity {
   own = @amount.measure
   if own.is_rate() or (@has_code(tokens) and other.has_code(tokens)) { return @amount }
 
   measure = if own.is_plain() { other.units.value } else { own }
   units = Phrase { value: measure, next: other.units.next }
-  read_rest(
-    tokens,
-    other.lead.start,
-    @amount.count(),
-    units,
-    from => scope.name_at(tokens, from) is not none,
-    has_parts: false,
-  ).value
+  read_rest(tokens, other.lead.start, @amount.count(), units, has_parts: false).value
 }
 
 fn End.has_code(self, tokens: [Token]) -> Bool {

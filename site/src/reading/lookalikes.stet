@@ -43,7 +43,7 @@ fn is_year(token: Token) -> Bool { token.text.to_int() is some(1900..=2099) }
 // A time has to be in round figures too, because of "call 555-1234 nights".
 pub fn is_no_phone_number(earlier: [Token], tokens: [Token]) -> Bool {
   [low, _, high, ..] = tokens else return false
-  end = read_end(tokens, 2, Scope()) else return false
+  end = read_end(tokens, 2) else return false
   if high.text.starts_with("0") or text_at(tokens, 3) == "in" { return false }
 
   // The code is the range's in "USD 800-1200", but not in "$90 USD 555-1234".
@@ -61,7 +61,7 @@ pub fn is_no_phone_number(earlier: [Token], tokens: [Token]) -> Bool {
 // "Three-four hours" is a range, but "seven-thirty" is a time and "two-fifty dollars" one price.
 // `tokens` begin with the second number.
 pub fn is_range_in_words(low: Int, high: Int, tokens: [Token]) -> Bool {
-  end = read_end(tokens, 0, Scope()) else return false
+  end = read_end(tokens, 0) else return false
   if end.amount.measure.has_money() and low < 10 <= high { return false }
   low < high and (not end.is_bare() or end.is_count(tokens, Scope()))
 }

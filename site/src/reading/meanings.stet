@@ -77,8 +77,7 @@ fn meaning_at(tokens: [Token], at: Size, earlier: [Piece], scope: Scope) -> Phra
   // A divisor's name wins even over an amount such as "a day".
   if text_at(tokens, at - 1) == "÷" and named_at(tokens, at, scope) is some(name) { return name }
 
-  if read_unit_and_a_part(tokens, at, from => scope.name_at(tokens, from) is not none)
-      is some(amount) {
+  if read_unit_and_a_part(tokens, at) is some(amount) {
     return meant(:operand(:amount(amount.value)), amount.next)
   }
 

@@ -15,7 +15,7 @@ pub data Phrase<T> { value: T, next: Size }
 // What an amount begins with, which is its number and any currency's sign.
 pub data Lead { start: Size, currency: Unit?, count: Number, next: Size }
 
-// `is_name` says whether a name begins at a position, so that "$90/people" divides by it.
+// `is_name` says whether a name begins at a position.
 pub fn read_amount(tokens: [Token], at: Size, is_name: fn(Size) -> Bool) -> Phrase<Quantity>? {
   lead = try read_lead(tokens, at)
 
@@ -23,7 +23,7 @@ pub fn read_amount(tokens: [Token], at: Size, is_name: fn(Size) -> Bool) -> Phra
   is_a_dozen = tokens[at].text is "a" | "half" and tokens[lead.next - 1].text == "dozen"
   if is_a_dozen and is_name(lead.next - 1) { return none }
 
-  read_rest(tokens, at, Range(lead.count), read_units(tokens, lead), is_name)
+  read_rest(tokens, at, Range(lead.count), read_units(tokens, lead))
 }
 
 // If it `borrows_units`, as the first end of "1/2 to 1 cup" does, a fraction needs none of its own.
@@ -58,62 +58,47 @@ pub fn read_rest(
   start: Size,
   count: Range,
   units: Phrase<Measure>,
-  is_name: fn(Size) -> Bool,
   has_parts: Bool = true,
 ) -> Phrase<Quantity> {
   // A code can come before the rest of a rate or after it, as in "$90 a night CAD".
   if code_after(tokens, start, units.next, units.value) is some(code) {
-    rest =
-      finish_amount(tokens, count, Phrase { ..units, next: units.next + 1 }, is_name, has_parts)
+    rest = finish_amount(tokens, count, Phrase { ..units, next: units.next + 1 }, has_parts)
     return Phrase { ..rest, value: in_currency(rest.value, code) }
   }
 
-  amount = finish_amount(tokens, count, units, is_name, has_parts)
+  amount = finish_amount(tokens, count, units, has_parts)
   code = code_after(tokens, start, amount.next, amount.value.measure) else return amount
   Phrase { value: in_currency(amount.value, code), next: amount.next + 1 }
 }
 
 // Reads "a day and a half" or "hour and a quarter", which have no number.
-pub fn read_unit_and_a_part(
-  tokens: [Token],
-  at: Size,
-  is_name: fn(Size) -> Bool,
-) -> Phrase<Quantity>? {
+pub fn read_unit_and_a_part(tokens: [Token], at: Size) -> Phrase<Quantity>? {
   start = if tokens[at].text is "a" | "an" { at + 1 } else { at }
   if text_at(tokens, start + 1) != "and" { return none }
 
   units = try read_unit(tokens, start)
   if part_after(tokens, units) is none { return none }
-  finish_amount(tokens, Range(Number(1)), units, is_name, true)
+  finish_amount(tokens, Range(Number(1)), units, true)
 }
 
 fn finish_amount(
   tokens: [Token],
   count: Range,
   units: Phrase<Measure>,
-  is_name: fn(Size) -> Bool,
   has_parts: Bool,
 ) -> Phrase<Quantity> {
   part = part_after(tokens, units)
-  measure = with_rates(
-    tokens,
-    if part is none { units } else { Phrase { ..units, next: units.next + 3 } },
-    is_name,
-  )
+  measure =
+    with_rates(tokens, if part is none { units } else { Phrase { ..units, next: units.next + 3 } })
   number = if has_parts and part is some(extra) { count.plus(Range(extra)) } else { count }
-  if per_several(tokens, number, measure, is_name) is some(rate) { return rate }
+  if per_several(tokens, number, measure) is some(rate) { return rate }
   amount = Phrase { value: Quantity(number, measure.value), next: measure.next }
   if has_parts { with_smaller_parts(tokens, amount) } else { amount }
 }
 
 // Reads the rest of "$20 every 2 weeks" or "8 L/100 km". Any other slash is left to divide, as it
 // does in "12 days/100 days" and "$120/3 days".
-fn per_several(
-  tokens: [Token],
-  number: Range,
-  units: Phrase<Measure>,
-  is_name: fn(Size) -> Bool,
-) -> Phrase<Quantity>? {
+fn per_several(tokens: [Token], number: Range, units: Phrase<Measure>) -> Phrase<Quantity>? {
   [link, first, ..] = tokens[units.next..] else return none
   is_per_hundred = link.text == "/" and first.text == "100" and link.span.touches(first.span)
   if units.value.is_plain() or not (link.text is "per" | "every" or is_per_hundred) { return none }
@@ -124,7 +109,7 @@ fn per_several(
     below.value.terms.any(term => units.value.terms.any(own => own.unit.kind == term.unit.kind))
   if cancels or is_preposition(tokens, several.next) { return none }
 
-  rate = with_rates(tokens, Phrase { ..below, value: units.value.per(below.value) }, is_name)
+  rate = with_rates(tokens, Phrase { ..below, value: units.value.per(below.value) })
   Phrase { value: Quantity(try number.over(several.value), rate.value), next: rate.next }
 }
 
@@ -165,7 +150,7 @@ fn with_smaller_parts(tokens: [Token], take start: Phrase<Quantity>) -> Phrase<Q
 
 // Reads units that have no number, such as "square feet" or "km per hour".
 pub fn read_measure(tokens: [Token], at: Size) -> Phrase<Measure>? {
-  with_rates(tokens, try read_unit(tokens, at), _ => false)
+  with_rates(tokens, try read_unit(tokens, at))
 }
 
 fn leading_currency(tokens: [Token], at: Size) -> Unit? {
@@ -290,17 +275,11 @@ fn exponent_after(tokens: [Token], at: Size) -> Int? {
 }
 
 // Adds each "a day", "per hour" or "each" that follows some units.
-fn with_rates(
-  tokens: [Token],
-  units: Phrase<Measure>,
-  is_name: fn(Size) -> Bool,
-) -> Phrase<Measure> {
+fn with_rates(tokens: [Token], units: Phrase<Measure>) -> Phrase<Measure> {
   var whole = copy units
   if units.value.is_plain() { whole = period_after_nouns(tokens, units.next) else whole }
 
-  while not (text_at(tokens, whole.next) == "/" and is_name(whole.next + 1)) {
-    rate = read_rate(tokens, whole.next) else break
-
+  while read_rate(tokens, whole.next) is some(rate) {
     // "4 each" and "12 monthly payments" are plain numbers.
     is_about_things = rate.value.is_just(:item) or words.period(tokens[whole.next].text) is not none
     if whole.value.is_plain() and is_about_things { break }

@@ -5,7 +5,7 @@ import ./tokens { tokenize }
 // The amount that a line begins with, and then what's left of the line.
 fn amount(line: Str) -> Text {
   found = tokenize(line)
-  phrase = read_amount(found, 0, at => text_at(found, at) == "people") else return "none"
+  phrase = read_amount(found, 0, _ => false) else return "none"
   rest = found.get(phrase.next) else return amount_text(phrase.value)
   "{amount_text(phrase.value)} | {line[rest.span.start..]}"
 }
@@ -42,7 +42,6 @@ test "rates" {
   expect amount(each("$3 each", "$3 a box", "$3 per box", "$3/box")) == "$3 each"
   expect amount(each("3 times a week", "3 runs per week", "3 long runs a week")) == "3/week"
   expect amount("60mph") == "60 mi/hour"
-  expect amount("$90/people") == "$90 | /people"
   expect amount("$90 / peple") == "$90 | / peple"
 }
 

@@ -52,7 +52,7 @@ fn range_from(tokens: [Token], at: Size, earlier: [Piece], scope: Scope) -> Phra
     at
   }
 
-  first = try read_end(tokens, start, scope, is_first: true)
+  first = try read_end(tokens, start, is_first: true)
   joint = try joint_after(first, tokens[..at], tokens)
 
   // The hour belongs to what's before it in "half of an hour" and "($30 + $10) an hour".
@@ -64,14 +64,14 @@ fn range_from(tokens: [Token], at: Size, earlier: [Piece], scope: Scope) -> Phra
   if joint.value != :word and (start > at or restart > joint.next) { return none }
   if scope.name_at(tokens, restart) is not none { return none }
 
-  written = try read_end(tokens, restart, scope)
+  written = try read_end(tokens, restart)
   if not may_be_ends(first, joint.value, written, tokens, scope) { return none }
 
-  second = written.after(first, tokens, scope)
+  second = written.after(first, tokens)
   if joint.value != :word and is_in_arithmetic(tokens, at, second.next, earlier) { return none }
 
-  low = signed(first.amount_beside(second, tokens, scope), start > at)
-  high = signed(second.amount_beside(first, tokens, scope), restart > joint.next)
+  low = signed(first.amount_beside(second, tokens), start > at)
+  high = signed(second.amount_beside(first, tokens), restart > joint.next)
   scale = if first.scale(tokens) < second.scale(tokens) { second.scale(tokens) } else { 1 }
   range = try range_between(low, joint.value, high, scale)
   Phrase { value: odd_price_in(first, tokens[restart..]) else range, next: second.next }
