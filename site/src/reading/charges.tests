@@ -26,3 +26,36 @@ test "otherwise at takes a part of a price" {
     $800 plus tax on bonds at 8% => $960
     """)
 }
+
+const prices: List<Text> = [
+  "$800", "$800 sofa", "2 chairs at $400", "$700 + $100", "($700 + $100)", "$90 a night",
+  "$90 a night for 3 nights", "$700-$900", "sofa", "subtotal", "$800 with 5% duty",
+]
+
+const nouns: List<Text> = [
+  "tax", "state sales tax", "tip on top", "tax/duty", "discount", "student discount", "refund",
+  "tax after discount", "VAT",
+]
+
+// VAT is a name too.
+const names = "VAT: 5%\nsofa: $800\nsubtotal in dollars\n"
+
+test "a percentage after its noun is read as it is before it" {
+  link = each("with", "w/", "and", "plus", "less", "minus", "including", "incl.", ", with")
+  price = prices[each(0..prices.size)]
+  for noun in nouns {
+    for (at, share) in [("at", "8%"), ("@", "10-20%"), ("at about", "8 percent")] {
+      line = "{price} {link} {noun} {at} {share}"
+      due = last_answer("{names}{price} {link} {share} {noun}")
+      expect (line, last_answer(names + line)) == (line, due)
+    }
+  }
+}
+
+test "with only a comma before its noun, a percentage never gives a figure" {
+  price = prices[each(0..prices.size)]
+  for noun in nouns {
+    line = "{price}, {noun} at 8%"
+    expect (line, last_answer(names + line)) == (line, "broken")
+  }
+}
