@@ -194,6 +194,9 @@ It's also proved that saving or deleting a note leaves the notebook's other note
 - Straight after a number, `'` means feet and `"` inches, curly or straight, unless it closes a quotation or is an apostrophe within a word.
 - A sign such as `*` with an unknown word beside it breaks its line. A word such as "at", "for" or "plus" is ignored if it has nothing to work on. `w/` is "with".
 - `$800 with a 20% discount` is $640, as it is with "20% off". Any other discount that "with", "and" or "plus" would add breaks its line, as in `$800 and $50 off` or `sofa with coupon`. Write "less" to take it off, or `+` to add it.
+- `$800 with tax at 8%` is read as `$800 with 8% tax`. That goes for a price that's followed by "with", "and", "plus", "less", "minus", "including" or "incl.", some words, and then "at" and a percentage. So `£800 including VAT at 20%` is £800. With a comma in place of the joining word, as in `$800, tax at 8%`, the line breaks, unless the percentage is a discount by itself, as in `$800, now at 20% off`.
+  - Otherwise "at" still takes a part of the price. `$1000 loan at 5%` is $50, but `$800 excluding tax at 8%` is $64 too, and `$800 on the card at 0% interest` is $0. So it does with a rate, as in `with interest at 5% a year`.
+  - After "and", "plus", "less" or "minus", a name is an amount of its own, as in `savings at 2% and bonds at 5%`. That doesn't go for a percentage, a discount, or a name that begins with tax, VAT, tip or interest.
 - If a line has several unconnected amounts, money wins, so `2 pizzas $30` is $30. One in brackets is a remark, and never wins over another, so `hotel ($258), 3 nights` is 3 nights. Two amounts of money break the line.
 - What follows an `=` after a calculation is your own answer, and is ignored, as in `3 x $40 = $120`. After a description it's the line's amount, as in `gas + tolls = $80` or `box #1 = $5`.
 - A price that runs into a word, such as `$50pp` or `$40-ish`, breaks its line. So does one whose next word may or may not scale it, as in `$5 M&Ms`, `$2 M house` or `$4 dozen`. Write `$5, M&Ms` or `$2M house`.

@@ -44,6 +44,9 @@ test "a percentage after its noun is read as it is before it" {
   link = each("with", "w/", "and", "plus", "less", "minus", "including", "incl.", ", with")
   price = prices[each(0..prices.size)]
   for noun in nouns {
+    // A name with a word straight after it is only a word, which leaves VAT the one amount here.
+    if price == "sofa" and link.starts_with("incl") and noun == "VAT" { continue }
+
     for (at, share) in [("at", "8%"), ("@", "10-20%"), ("at about", "8 percent")] {
       line = "{price} {link} {noun} {at} {share}"
       due = last_answer("{names}{price} {link} {share} {noun}")
@@ -58,4 +61,27 @@ test "with only a comma before its noun, a percentage never gives a figure" {
     line = "{price}, {noun} at 8%"
     expect (line, last_answer(names + line)) == (line, "broken")
   }
+}
+
+test "a tax or a discount that was named earlier doesn't replace the percentage" {
+  names_above = "tax: $64\ndiscount: $50\nsofa $800"
+  expect last_answer("{names_above} {each("with", "and", "plus")} tax at 8%") == "$864"
+  expect last_answer("{names_above} {each("less", "minus the")} discount at 20%") == "$640"
+}
+
+test "the percentage can be a name, and its noun can have several parts" {
+  expect_answers("""
+    rate: 8% => 8%
+    sofa: $800 => $800
+    $800 with tax at rate => $864
+    sofa with tax at rate => $864
+    $800 including tax at rate => $800
+    $800 with a discount at rate => broken
+    $800 with tax at 8% and tip at 20% => $1,036.80
+    £800 including delivery and VAT at 20% => £800
+    $800 including delivery plus tax at 8% => $864
+    $800 plus fees, tax at 8% => $864
+    $800 with cushions, tax at 8% => broken
+    $800, now at 20% off => $640
+    """)
 }

@@ -1,4 +1,5 @@
 // Finds the one calculation in a stretch of prose.
+import ./charges { with_charges_joined }
 import ./counts { drops_a_count }
 import ./currencies { refuse_stray_codes }
 import ./extents { drops_an_extent }
@@ -110,7 +111,7 @@ fn as_one_piece(group: [Piece], scope: Scope, is_equation: Bool) -> Piece {
 fn find_among(pieces: [Piece], scope: Scope, is_equation: Bool) -> Found? {
   is_sentence = not is_equation
     and pieces.any(piece => piece.is_word() and not words.is_filler(piece.first.text))
-  all_runs = runs_in(pieces, is_equation)
+  all_runs = runs_in(with_charges_joined(pieces, scope), is_equation)
   if all_runs.any(run => has_price_range(run)) { fail Mistake.price_range }
   if has_range_in_words(pieces) { fail Mistake.range_in_words }
   if all_runs.any(run => has_split_by_ratio(run)) { fail Mistake.ratio }

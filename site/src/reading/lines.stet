@@ -225,6 +225,13 @@ fn other_scopes(line: Line, body: [Token], scope: Scope) -> List<(Scope, Size)> 
     }
   }
 
+  // The name in "sofa with tax at rate" may turn out to be a percentage.
+  link = body.find_where(token => words.operator(token.text) == :at) else body.size
+  shares = line.unanswered_names_ignored(body[link..], scope)
+  if shares is [first, ..] {
+    others.push((scope.narrowed_to(body).supposing(shares, Measure(:percent)), first))
+  }
+
   // The brackets in "2 days (size at $20 a day)" pass for a remark until their units are known.
   open = body.find_where(token => token.text == "(") else return others
   asides = line.unanswered_names_ignored(body[open..], scope)

@@ -18,6 +18,16 @@ pub fn discount_word_beside(tokens: [Token], start: Size, end: Size) -> Text? {
   if sets_aside(noun) { none } else { noun }
 }
 
+// The same for a percentage that comes after its noun, as in "student discount at 10%".
+pub fn discount_word_in(noun: [Piece]) -> Text? {
+  for piece in noun {
+    if sets_aside(piece.first.text) { break }
+    if words.is_discount(piece.first.text) or is_discount(piece) { return piece.first.text }
+  }
+
+  none
+}
+
 // The 8% isn't the discount in "8% tax after discount".
 fn sets_aside(word: Str) -> Bool {
   word is "after" | "before" | "without" | "including" | "excluding" | "on" | "no" | "pre" | "post"
@@ -47,10 +57,7 @@ pub fn with_discounts_taken_off(take run: List<Piece>) -> List<Piece> {
   run
 }
 
-fn is_discount(piece: Piece) -> Bool {
-  match piece.meaning {
-    :operand(:name(_, name)) => words.is_discount_name(name)
-    :operand(:amount(_)) => piece.discount_word is not none
-    else => false
-  }
+pub fn is_discount(piece: Piece) -> Bool {
+  piece.discount_word is not none
+    or (piece.meaning is :operand(:name(_, name)) and words.is_discount_name(name))
 }

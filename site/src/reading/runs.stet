@@ -25,6 +25,7 @@ pub type Mistake =
   | dropped_count
   | dropped_extent
   | added_discount
+  | unjoined_percentage
   | already_negative
   | converted_difference
   | size_times_price(price: Measure, size: Measure)

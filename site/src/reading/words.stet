@@ -138,6 +138,8 @@ pub fn is_discount(word: Str) -> Bool {
   (word.strip_suffix("s") else word) is "discount" | "coupon" | "voucher" | "rebate" | "refund"
 }
 
+pub fn is_charge(word: Str) -> Bool { word is "tax" | "vat" | "tip" | "interest" }
+
 pub fn is_discount_name(name: Str) -> Bool {
   var letters = ""
   for char in name.chars {

@@ -135,6 +135,10 @@ fn mistake_trouble(mistake: Mistake) -> Trouble {
       "add or take off?",
       "This would add a discount. Write “less” before it to take it off, or + to add it.",
     )
+    :unjoined_percentage => trouble(
+      "add or not?",
+      "Say how the percentage goes with the price, as in “$800 with tax at 8%”, “$800 including tax at 8%” or “tax on $800 at 8%”.",
+    )
     :already_negative => trouble(
       "already negative",
       "This takes away an amount that’s already negative, as “$50 off” is. Write + before its name, or let a total count it.",

@@ -62,3 +62,9 @@ expect detail("sofa: $800\nsofa + 8%\nsofa + 10%\ntotal")
 
 expect detail("sofa $850\nlamp $200\nsubtotal: $1000\nsubtotal + 8%\ntotal")
   == "Line 4 builds on line 3, which says $1,000, but its lines come to $1,050."
+
+test "a percentage that only a comma joins to its price shows each way out" {
+  way = each("$800 with tax at 8%", "$800 including tax at 8%", "tax on $800 at 8%")
+  expect detail("sofa $800, tax at 8%")?.contains("“{way}”") == true
+  expect last_row(way).outcome is :answered(_)
+}

@@ -22,6 +22,7 @@ test "a line waits if it can't be told whether one above is a total, or gives a 
       "",
       "$80",
     ),
+    ("rate = 8%?; # A; sofa: $100; sofa with tax at rate; total", " +", "", "$108"),
     ("size = 26 ft?; 2 days (size at $20 a day)", " +", "", "$40"),
     ("rate = $5 a day?; $20 (rate * 26 ft)", " +", "", "broken"),
     ("sofa: $500; sofa total = sof? + 8%; $5; subtotal", "", "a", "$545"),
@@ -88,7 +89,8 @@ const jottings: List<Text> = [
   "Truck total + $20", "both = hire + hotel", "both + 10%", "subtotal = hire + hotel", "$20 off",
   "coupon: $20 off", "size, 2 vans at rate", "$20-$40", "Truck total: $20 to $40",
   "hire + between $20 and $40", "2-3 vans, 3 days at rate", "less the $20 deposit", "Less: hire",
-  "minus store coupon", "less 2 vans at rate", "Less total: $20",
+  "minus store coupon", "less 2 vans at rate", "Less total: $20", "tip: 20%",
+  "hire with tax at tip", "$20 plus tip at 20%", "$20 and hire at 20%", "hire, tax at tip",
 ]
 
 type Picks = List<u8> where it.size <= 16
