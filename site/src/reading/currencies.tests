@@ -75,3 +75,29 @@ test last_answer {
   "cad = 2\nCAD $50"    => "C$50"
   "$2 at $1.35 CAD/USD" => "C$2.70"
 }
+
+test "dollars that the page doesn't know aren't added to US dollars" {
+  expect_answers("""
+    hotel HK$900 => broken
+    van $120 => $120
+    total => waiting
+    """)
+  expect last_answer(each("R$50", "S$900", "$900 SGD", "SGD $900")) == "broken"
+}
+
+test "letters that the page knows, and capitals that are no currency's, leave a price as it is" {
+  expect_answers("""
+    US$900 => $900
+    USD$900 => $900
+    $900 USD => $900
+    C$900 => C$900
+    van $120 AAA => $120
+    TV $400 => $400
+    van$120 => $120
+    mop $12 => $12
+    3 X$40 => $120
+    5K$ => $5,000
+    900 SGD at $0.75 per SGD => $675
+    ask about HK$ cash
+    """)
+}
