@@ -1,4 +1,6 @@
 import ../helpers { expect_answers, last_answer }
+import ../sheet/explaining { trouble_with }
+import ../sheet/sheet { calculate }
 
 test "different dollars aren't added" {
   expect_answers("""
@@ -100,4 +102,34 @@ test "letters that the page knows, and capitals that are no currency's, leave a 
     900 SGD at $0.75 per SGD => $675
     ask about HK$ cash
     """)
+}
+
+fn expect_unknown_currency(price: Str) {
+  for line in ["_", "hotel: _", "hotel (Ibis) - _", "less the _", "$5 + _", "2 nights at _"] {
+    note = "{line.replace("_", price)}\nvan $120\ntotal"
+    rows = calculate(note)
+    expect (note, trouble_with(rows[0])?.brief, rows[2].outcome)
+      == (note, "unknown currency", :waiting(0))
+  }
+}
+
+type Letters = List<u8> where 1 <= it.size <= 4
+
+test "no capitals before a dollar sign leave it US dollars, unless they say so" (picks: Letters) {
+  letters = picks.map(pick => "{Char('A' + pick % 26)}").join("")
+  if letters is "US" | "C" | "CA" | "A" | "AU" | "NZ" | "MX" { return }
+  if coded(letters.lower_ascii()) is not none { return }
+
+  for way in ["_$900", "_$ 900", "-_$900", "900 _$", "_$400-$600", "$400-_$600", "room-_$9k"] {
+    if way == "900 _$" and letters is "K" | "X" { continue }
+    expect_unknown_currency(way.replace("_", letters))
+  }
+}
+
+test "however an unknown code stands beside dollars, they're never added to US dollars" {
+  code = each("SGD", "HKD", "BRL", "TWD", "CHF", "CNY", "ARS", "AED", "ZWG")
+  for way in ways + ["CODE -$50", "$40-$50 CODE", "$40-50CODE", "$40 CODE to $50", "C$50 CODE"] {
+    if way.contains("SIGN") or not (way.contains("$") or way.contains("dollars")) { continue }
+    expect_unknown_currency(way.replace("CODE", code))
+  }
 }
