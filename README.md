@@ -132,7 +132,8 @@ It's proved that each answer is what its line's formula makes of the answers abo
 - Proved: `+`, `-`, "off" and totals succeed only if the amounts measure the same thing, except that a percentage may be added to anything or taken from it. Two single units belong together just when the table of units gives them the same kind, and none belongs with a plain number.
 - Proved: a product or a quotient has the right powers of length, time, each currency and so on. The exception is money times a unit, which a line with a times sign never has for its answer. It becomes the same figure in that currency.
 - Only tested: that table, which unit of a kind a product is shown in, whether hours a day cancel, at which step a product becomes plain money, and when "each" and % drop out.
-- A `$` that the page doesn't know, as in `HK$900` or `$900 SGD`, is read as US dollars and added to them.
+- Only tested: that a `$` with another currency's capitals straight beside it breaks its line.
+- The rule doesn't cover a currency or a unit that the page takes for a word. So `₩90000` and `200 CHF` are plain numbers, and are added to each other.
 
 **A broken line blanks only the answers that depend on it.** A line depends on those that it names. A total depends on every line in its range except other totals and marked lines, though a subtotal depends on a marked line with no answer that may be a total. The next rule gives the other ways to depend on a line.
 - Proved: a line waits if, and only if, it depends on a line that's broken or waiting, or it has a total that's in doubt, as the next rule explains. That the line it waits for has no answer is checked on every call.
@@ -181,6 +182,7 @@ It's also proved that saving or deleting a note leaves the notebook's other note
 
 - Currencies never convert by themselves. Give a rate, as in `€50 at 1.10 dollars per euro`. "Pounds" are a weight, so write `£` or `GBP` for the money.
 - CAD, AUD, NZD and MXN are each a currency of their own, and the margin shows them as `C$`, `A$`, `NZ$` and `MX$`, which you can write too. A code straight before or after an amount gives its currency, as in `CAD $50`, `$50 CAD` or `$50 EUR`. A bare `$` is USD, even beside `(CAD)` or "Canadian". A code that contradicts its amount, as in `€50 CAD`, breaks the line. Between two bare numbers it goes with the second, so `90 CAD 3 nights` needs a comma.
+- Dollars that the page doesn't know break their line, as `HK$900` and `$900 SGD` do. That goes for any other capitals that touch the front of a `$`, and for a currency's standard code in capitals straight before or after such a price, even if it's also a word, as in `MOP $12`. Other letters are only words, so `TV $400` and `van $120 AAA` are US dollars, and so are `HK $900`, `hk$900`, `Mex$900` and `$900 (SGD)`.
 - A year is 365 days and a month is a twelfth of that. Gallons, cups and tons are American, and a kilobyte is 1,000 bytes.
 - A line that subtracts one temperature from another and converts the result to the other scale breaks, as `68°F - 50°F in celsius` does. Convert each one first. A name is always converted as a temperature, even after `gap = 68°F - 50°F`.
 - Numbers are written like 1,234.50. `3,50` and `1 200` are refused. Dates, times and phone numbers in their usual forms are passed over.

@@ -84,7 +84,7 @@ test "dollars that the page doesn't know aren't added to US dollars" {
     van $120 => $120
     total => waiting
     """)
-  expect last_answer(each("R$50", "S$900", "$900 SGD", "SGD $900")) == "broken"
+  expect last_answer(each("R$50", "S$900", "$900 SGD", "SGD $900", "90 cents SGD")) == "broken"
 }
 
 test "letters that the page knows, and capitals that are no currency's, leave a price as it is" {

@@ -3,6 +3,7 @@ import ./charges { with_charges_joined }
 import ./counts { drops_a_count }
 import ./currencies { refuse_stray_codes }
 import ./extents { drops_an_extent }
+import ./foreign { refuse_unknown_currencies }
 import ./formula { Formula }
 import ./parser { parse }
 import ./meanings { pieces_of }
@@ -26,8 +27,9 @@ pub data Found { formula: Formula, marks: List<Mark>, is_off: Bool = false }
 
 // This is none if the tokens are only prose.
 pub fn find(tokens: [Token], scope: Scope, is_equation: Bool) -> Found? {
-  refuse_odd_prices(tokens)
   pieces = pieces_of(tokens, scope)
+  refuse_unknown_currencies(tokens, pieces)
+  refuse_odd_prices(tokens)
   has_amount = pieces.any(piece => piece.meaning is :operand(_) | :bad_number | :bad_range(_))
   if not is_equation and not has_amount { return none }
 

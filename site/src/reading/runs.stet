@@ -13,6 +13,7 @@ pub type Mistake =
   | bad_number(Text)
   | odd_price(Text)
   | two_currencies
+  | unknown_currency(Text)
   | unmatched_bracket
   | unrelated_amounts
   | mixed_ends(Measure, Measure)

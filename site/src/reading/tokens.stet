@@ -12,8 +12,8 @@ pub data Span { start: Size, end: Size }
 pub type TokenKind = word | number | sign
 
 // `text` is in lower case, spells out a mark for feet or inches, and has only the start of a web
-// address.
-pub data Token { kind: TokenKind, text: Text, span: Span }
+// address. `capitals` are those that it was written with at its end.
+pub data Token { kind: TokenKind, text: Text, span: Span, capitals: Text = "" }
 
 pub fn Span.through(self, last: Span) -> Span { Span { start: @start, end: last.end } }
 pub fn Span.touches(self, next: Span) -> Bool { @end == next.start }
@@ -31,7 +31,13 @@ pub fn tokenize(line: Str) -> List<Token> {
     (kind, size) = next_token(rest, first, tokens)
     text = address_start(rest) else unicode.lower(unicode.trim(rest[..size]))
     if not text.is_empty() {
-      add_token(edit tokens, Token { kind, text, span: Span { start, end: start + size } })
+      capitals = unicode.split_suffix_where(rest[..size], unicode.is_upper).1
+      add_token(edit tokens, Token {
+        kind,
+        text,
+        span: Span { start, end: start + size },
+        capitals,
+      })
     }
 
     start += size

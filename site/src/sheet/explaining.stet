@@ -95,6 +95,10 @@ fn mistake_trouble(mistake: Mistake) -> Trouble {
       "which currency?",
       "This gives one amount two currencies. Write it as “C$50”, “$50 CAD” or “50 CAD”.",
     )
+    :unknown_currency(letters) => trouble(
+      "unknown currency",
+      "The currency “{letters}” is unknown here. Give this price in one that’s known, or if that’s only a word, write it in small letters.",
+    )
     :unmatched_bracket => trouble("unfinished", "A bracket is missing its partner.")
     :unrelated_amounts => trouble(
       "which amount?",

@@ -68,3 +68,6 @@ test "a percentage that only a comma joins to its price shows each way out" {
   expect detail("sofa $800, tax at 8%")?.contains("“{way}”") == true
   expect last_row(way).outcome is :answered(_)
 }
+
+expect detail("hotel HK$900")?.starts_with("The currency “HK$” is unknown") == true
+expect detail("hotel $900 SGD")?.starts_with("The currency “SGD” is unknown") == true
