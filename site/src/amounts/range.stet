@@ -160,7 +160,8 @@ pub fn Range.deducted(self) -> Range {
   claim result.is_deduction_of(self)
 
   if not @low.is_negative() { return @negated() }
-  if @high().is_negative() { self } else { Range.between(@joined(@negated()).low, Number(0)) }
+  zero = Number(0)
+  if zero.is_below(@high()) { Range.between(@joined(@negated()).low, zero) } else { self }
 }
 
 pub fn Range.scaled(self, factor: Number) -> Range {
