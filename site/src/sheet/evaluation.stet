@@ -50,7 +50,8 @@ spec fn follows(worked: Operand, formula: Formula, inputs: [Input]) -> Bool {
       and (total.measure is none or total.measure == measure)
       and is_fair_total(quantity, parts, inputs, total.first_line)
     :changed(first, change) => derivation is :changed(inner, made)
-      and made == effect_of(change, inner.quantity)
+      and made
+        == (if change == :deduct and inner.quantity.size.low.top() >= 0 { :negate } else { change })
       and follows(inner, first, inputs)
       and apply_change(change, inner.quantity, formula) returns due
       and quantity == due
