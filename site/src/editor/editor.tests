@@ -81,6 +81,30 @@ test "a total says in the margin that it passed over those written by hand" {
   expect working(tab)[2] == "From lines 1, 2, 4 and 6. Skips lines 3 and 5 (totaled by hand)."
 }
 
+test "a bill in ordinary wordings has the right total, and a deduction's word isn't dimmed" {
+  tab = open_with("""
+    truck (U-Haul) - $120
+    Jan 3-5 hotel - $270
+    sofa $800 with tax at 8%
+    less the $200 deposit
+    days = 2
+    total
+    total / days
+    """)
+  expect margin(tab) == ["$120", "$270", "$864", "-$200", "2", "$1,054", "$527"]
+  tab.hover(answer(4))
+  expect tab.texts(css("[data-part=answer] [data-role=ignored]")).filter(text => text != "")
+    == ["the", "deposit"]
+  expect working(tab) == ["Line 4", "−$200 = -$200", ""]
+}
+
+test "an unknown currency and an unjoined tax say what's wrong, and hold up the total" {
+  tab = open_with("hotel HK$900\nsofa $800, tax at 8%\nvan $120\ntotal")
+  expect margin(tab) == ["unknown currency", "add or not?", "$120", "needs line 1"]
+  tab.hover(answer(1))
+  expect working(tab)[1].contains("The currency “HK$” is unknown")
+}
+
 test "a total says in the margin that it skipped a discount" {
   tab = open_with("sofa $1000\nsubtotal\ndiscount: 10% of subtotal\nsubtotal - discount\ntotal")
   tab.hover(answer(5))
