@@ -49,6 +49,7 @@ It's a web page with no server, written in Stet. Stet's pages are experimental, 
   - With more words after it, as in `train $30 off peak`, the "off" is ignored. So it is after a rate, or beside a second amount, as in `2 pizzas $5 off`.
   - `coupon: $50` is a cost until it's taken away, and a total skips a percentage on its own line, such as `10% off` or `less 10%`.
 - **"Total" or "subtotal" anywhere before a line's own amount makes it a total written by hand,** as in `truck total: $200` or `total so far $240`. A later total counts the lines above it instead, and says in the margin that it skipped it. After the amount, as in `hotel $258 total`, the word leaves the line a cost. So does one that speaks of another line, as in `tax on the total: $16`.
+  - That's only so after money. Elsewhere "total" or "sum" is the section's total, even as an ordinary word, so `420 miles total`, `3 hours total at $90 an hour` and `lump sum - $400` all use it. A remark with such a word ends a subtotal too.
   - The dash in `truck total - $200` is a minus, as in `subtotal - $20`. Write `truck total: $200` for a total by hand.
   - A total written by hand stands for the lines back to the last total of any kind, whether or not it matches them. A "total" that's of nothing in particular, such as `total so far`, stands for the section.
   - **If it comes to exactly its lines, what's built on it is treated as it is with `subtotal`,** under any heading. So `truck total + 8%` is counted in their place, and `truck total / 2` is skipped.
@@ -65,6 +66,7 @@ It's a web page with no server, written in Stet. Stet's pages are experimental, 
   - So it takes no other line's place, and takes no discount away. Under `sofa: $800` and `sofa + 8% (not counted)`, the total is $800.
 - **Otherwise the line is read as if the mark had been deleted.** It has its answer and its name, so `box (not counted) price: $2` names `box price`.
 - **The mark is for its own line only.** After `piano: $200 (not counted)`, the lines `2 * piano`, `piano + 8%`, `both = van + piano` and `piano` are each counted. Mark `left = budget - van` too, or it's a cost.
+  - A multiple of a marked sum of names isn't counted, so `24 * kit` is skipped after `kit = box + tape (not counted)`.
   - Nothing takes a marked line's place, so `piano + 8%` and `piano + 10%` are both counted.
 - **A marked total is still a total.** The next subtotal begins after it, and what's built on it is treated as it was, so `quote total / 2` is skipped and the margin says so.
   - If it would have been counted but for its mark, a line that only names it is counted, as `movers: quote total` is.
@@ -80,10 +82,10 @@ It's a web page with no server, written in Stet. Stet's pages are experimental, 
   - A dash between bare numbers makes a range only before a plural, as in `20-30 boxes`, or a period, as in `2-3 a day`.
   - An end can be a fraction or one of a unit, as in `1/2 to 2 hours` or `30 min to an hour`. It can't be a name or a calculation.
   - With "to" or "between", a minus that has nothing to subtract from is its own end's, so `-$56 to $184` means what it does in the margin. For a discount, write `$20-$50 off` or `less $20 to $50`.
-- **These are no ranges:** a spaced hyphen, a second amount that's no larger, a dash within arithmetic that has no spaces, dates, times, phone numbers, a bare number before a price (`room 2-$90`), and a price before a count (`$20 to 30 people`).
+- **These are no ranges:** a spaced hyphen, a second amount that's no larger, a dash within arithmetic that has no spaces, the dates, times and phone numbers that the page knows, a bare number before a price (`room 2-$90`), and a price before a count (`$20 to 30 people`).
   - A dash is within such arithmetic if a sign touches either end, so write `$400-$600 / 2` with spaces.
   - After a word, `800-1200` is a phone number, unless it has a unit or is round figures before a plural. Two bare numbers from 1900 to 2099 are years, and one before "Street" or the like is an address.
-  - Bare numbers can't otherwise be told from a date or a time, so `open 9 to 11` is a range.
+  - Bare numbers can't otherwise be told from a date or a time, so `open 9 to 11` is a range. Nor can every destination be told from a high end, so `put $100 to 401k` and `taxi $30 to 221 Baker Drive` are ranges too.
 - **A range goes wherever one amount can,** and the rules for sizes, counts, discounts and broken lines treat it as one. It's read before any sign, so `$1000 - $400-$600` is $400–$600.
 - **Each step gives the least and the most that its two sides allow.** Adding or taking off a percentage is one step. Dividing by a range that includes zero breaks the line, and so does a range as an exponent.
 - **A range that comes into a line twice may leave the answer wider than it need be, but never narrower.** After `movers: $400-$600` and `discount: 10% of movers`, `movers - discount` is $340–$560, where `movers - 10%` is $360–$540.
@@ -109,10 +111,12 @@ It's a web page with no server, written in Stet. Stet's pages are experimental, 
 
 Each rule is in bold, and under it is the part that's proved. A "typed total" is one that you wrote by hand, a total's "range" is the lines that it goes back over, and a line is "marked" if it says `(not counted)`. These gaps go for all of the rules:
 
-- **Reading a line is only tested,** with one exception below. That covers digits, signs, units, currencies, ranges, names, the mark, which words count, how far back a total goes, and which lines are typed totals or sums of names. A line that's misread gives a wrong answer and a wrong total, though every proof holds. REVIEWS.md has examples, and the bar under the note shows how a line was read.
+- **Reading a line is only tested,** with one exception below. That covers digits, signs, dates, units, currencies, ranges, names, the mark, which words count, how far back a total goes, and which lines are typed totals or sums of names. A line that's misread gives a wrong answer and a wrong total, though every proof holds. REVIEWS.md has examples, and the bar under the note shows how a line was read.
 - **The proofs are about the answers that are given.** That a line or a total gets an answer whenever it should is only tested, and no proof rules out a panic.
 
-It's proved that each answer is what its line's formula makes of the answers above it. Two steps in that are only tested: that a leading minus, as in `-$20`, `less $20` or `$20 off`, makes its amount negative, and that `in km` and the like run the conversion that's proved below.
+It's proved that each answer is what its line's formula makes of the answers above it. Two steps in that are only tested: that a leading minus, as in `-$20` or `$20 off`, makes its amount negative, and that `in km` and the like run the conversion that's proved below.
+
+It's also proved that deducting an amount keeps its units and never leaves it positive. It changes just the sign, or nothing if the amount is negative already. Which lines are deductions, what each deducts, and the low end for a range that crosses zero are only tested.
 
 **Decimal amounts add up exactly.** Every amount is a fraction, and an answer that's rounded for the margin begins with ≈.
 - Proved: adding, subtracting, multiplying and dividing amounts is exact, and each end of a total is the exact sum of that end of the lines that it counts.
@@ -169,7 +173,7 @@ The next four rules are about totals, and share a gap. **Which lines a typed tot
 - The rule doesn't cover a line that multiplies a total or a sum of names, as `24 * kit` does after `kit = box + tape`. Nor does it cover a cost that's read as a typed total, such as `Total Wine $30`, or one whose price isn't read as money.
 
 **A total never adds back a discount that one of its lines took away.**
-- Proved: a total never counts a discount along with a later line that takes it away by its name, as `less coupon` does, or that names a line which does.
+- Proved: a total never counts a discount along with a later line that takes it away by its name, as `less coupon` does unless the coupon is negative already, or that names a line which does.
 - Only tested: which names are discounts, that one stays out when the line that took it away is counted only by way of `subtotal + 8%`, and that a typed total is matched without it.
 
 **A size never multiplies a price that's for a different kind of unit.**
@@ -181,36 +185,38 @@ It's also proved that saving or deleting a note leaves the notebook's other note
 ## Other things that you'll notice
 
 - Currencies never convert by themselves. Give a rate, as in `€50 at 1.10 dollars per euro`. "Pounds" are a weight, so write `£` or `GBP` for the money.
-- CAD, AUD, NZD and MXN are each a currency of their own, and the margin shows them as `C$`, `A$`, `NZ$` and `MX$`, which you can write too. A code straight before or after an amount gives its currency, as in `CAD $50`, `$50 CAD` or `$50 EUR`. A bare `$` is USD, even beside `(CAD)` or "Canadian". A code that contradicts its amount, as in `€50 CAD`, breaks the line. Between two bare numbers it goes with the second, so `90 CAD 3 nights` needs a comma.
+- CAD, AUD, NZD and MXN are each a currency of their own, and the margin shows them as `C$`, `A$`, `NZ$` and `MX$`, which you can write too. A code straight before or after an amount gives its currency, as in `CAD $50`, `$50 CAD` or `$50 EUR`. A bare `$` is USD, even beside `(CAD)` or "Canadian". One of the page's codes that contradicts its amount, as in `€50 CAD`, breaks the line. Between two bare numbers it goes with the second, so `90 CAD 3 nights` needs a comma.
 - Dollars that the page doesn't know break their line, as `HK$900` and `$900 SGD` do. That goes for any other capitals that touch the front of a `$`, and for a currency's standard code in capitals straight before or after such a price, even if it's also a word, as in `MOP $12`. Other letters are only words, so `TV $400` and `van $120 AAA` are US dollars, and so are `HK $900`, `hk$900`, `Mex$900` and `$900 (SGD)`.
-- A year is 365 days and a month is a twelfth of that. Gallons, cups and tons are American, and a kilobyte is 1,000 bytes.
+- A year is 365 days and a month is a twelfth of that. Gallons, cups and tons are American, and a kilobyte is 1,000 bytes. There are no bits, so `Mb` is `MB`. A number has no unit if the page doesn't know it or a word comes between, so `3 metric tons in kg` is 3 kg.
 - A line that subtracts one temperature from another and converts the result to the other scale breaks, as `68°F - 50°F in celsius` does. Convert each one first. A name is always converted as a temperature, even after `gap = 68°F - 50°F`.
-- Numbers are written like 1,234.50. `3,50` and `1 200` are refused. Dates, times and phone numbers in their usual forms are passed over.
+- Numbers are written like 1,234.50. `3,50` and `1 200` are refused. Dots that lead to a figure can be its point, so `van....120 dollars` is $0.12.
+- Only some dates, times and phone numbers are passed over: `March 3`, `3 March 2027`, `March 3, 2027`, `2027-01-08`, `1/8/2027`, `10:30`, `9 am` and `555-123-4567`, and straight after a word, `1/8/27` and `555-1234`. Others are read as numbers, so `Phone: 555-1234` is -679, and `gas 3/15 $40`, `Mar. 3 - $40`, `March 3 2027 - $40` and `call Sam (503) 555-1234` break. Put them after `//`.
 - A span of days beside a month is a date, as in `Jan 3-5`, `3 to 5 March` or `Jan 30-Feb 2`. Unless a dash with no spaces joins them, the second number is still an amount if it's no larger, or has a unit or a plural after it, so `March 3 - 5 boxes at $2` is $10. So it is between a spaced dash and a sign or "at", as in `March 3 - 4 x $20`.
 - Numbers can be in words, as in `twenty-one days`, `a hundred and five dollars`, `two thirds of $1800`, `a quarter of $1800`, `two and a half hours` or `a day and a half`. "And a quarter" is read wherever "and a half" is. Two numbers that don't make one, as in `two fifty dollars`, are refused. "One way" is only words, as "one-way" is.
 - "A dozen" is twelve, and "half a dozen" or "a half dozen" is six. A price such as `$4 a dozen` is for twelve only if its line also counts in dozens, as in `half a dozen eggs at $4 a dozen`. Otherwise it's for each, as `$4 a box` is.
 - "A" or "an" and a unit, straight before "at" and a price, mean one of that unit, so `a week at $40 a day` is $280. They don't where they say how often, as in `once a week`, `a few hours a day` or `2 hours of cleaning a week`. A name is such a price only if it's a rate, since in `a night at hotel` it may be a place. While the name's line is broken, this one waits for it, unless it reads the same either way, as `a night at hotel $120` does.
 - After a slash, a name that you've given is that name, even if it's also a unit, so after `days = 3`, `cost / days` divides by 3. After "per" or "a", and in what you convert to, it's still the unit, as in `cost per day` and `in km/h`.
-- A rate can be for several of a unit, as in `$2 per 100 g`, `8 L/100 km` or `$20 every 2 weeks`. With a slash, that's only for 100, and any other number divides all that's before it.
+- A rate can be for several of a unit, as in `$2 per 100 g`, `8 L/100 km` or `$20 every 2 weeks`. With a slash, that's only for 100, and any other number divides all that's before it. `per hundred`, `per half hour` and `per pack of 10` are misread as a price for each, and `$1.85 ea` isn't read as one.
 - A caret straight after a unit raises only the unit, so `20 m^2` is 20 m². Write `(20 m)^2` to square the amount.
 - Straight after a number, `'` means feet and `"` inches, curly or straight, unless it closes a quotation or is an apostrophe within a word.
-- A sign such as `*` with an unknown word beside it breaks its line. A word such as "at", "for" or "plus" is ignored if it has nothing to work on. `w/` is "with".
-- `$800 with a 20% discount` is $640, as it is with "20% off". Any other discount that "with", "and" or "plus" would add breaks its line, as in `$800 and $50 off` or `sofa with coupon`. Write "less" to take it off, or `+` to add it.
+- A sign such as `*` with an unknown word beside it breaks its line, but a sign that the page doesn't know is ignored, so `[2 + 3] * 4` is 14 and `√16` is 16. A word such as "at", "for" or "plus" is ignored if it has nothing to work on. `w/` is "with".
+- `$800 with a 20% discount` is $640, as it is with "20% off". Any other discount that "with", "and" or "plus" would add breaks its line, as in `$800 and $50 off` or `sofa with coupon`. Write "less" to take it off, or `+` to add it. Other wordings are ignored, so `$800, 20% discount` and `$800 reduced by 20%` are $800.
 - `$800 with tax at 8%` is read as `$800 with 8% tax`. That goes for a price that's followed by "with", "and", "plus", "less", "minus", "including" or "incl.", some words, and then "at" and a percentage. So `£800 including VAT at 20%` is £800. With a comma in place of the joining word, as in `$800, tax at 8%`, the line breaks, unless the percentage is a discount by itself, as in `$800, now at 20% off`.
   - Otherwise "at" still takes a part of the price. `$1000 loan at 5%` is $50, but `$800 excluding tax at 8%` is $64 too, and `$800 on the card at 0% interest` is $0. So it does with a rate, as in `with interest at 5% a year`.
   - After "and", "plus", "less" or "minus", a name is an amount of its own, as in `savings at 2% and bonds at 5%`. That doesn't go for a percentage, a discount, or a name that begins with tax, VAT, tip or interest.
 - If a line has several unconnected amounts, money wins, so `2 pizzas $30` is $30. One in brackets is a remark, and never wins over another, so `hotel ($258), 3 nights` is 3 nights. Two amounts of money break the line.
 - What follows an `=` after a calculation is your own answer, and is ignored, as in `3 x $40 = $120`. After a description it's the line's amount, as in `gas + tolls = $80` or `box #1 = $5`.
-- A price that runs into a word, such as `$50pp` or `$40-ish`, breaks its line. So does one whose next word may or may not scale it, as in `$5 M&Ms`, `$2 M house` or `$4 dozen`. Write `$5, M&Ms` or `$2M house`.
+- A price that runs into a word, such as `$50pp` or `$40-ish`, breaks its line. So does one whose next word may or may not scale it, if that's "k", "M" or "dozen", as in `$5 M&Ms`, `$2 M house` or `$4 dozen`. Write `$5, M&Ms` or `$2M house`. A scale that the page doesn't know is only a word, so `$2 grand` is $2, and `85p` is no price.
+- A name among other words may be misread. After `tax: 8%`, `tax on $800` and `$800 with tax` are $800, so write `tax of $800` or `$800 + tax`. After `movers: $500`, the reminder `call one of the movers` is a cost, so put `//` before it.
 - A web address is only a word, and its `//` begins no comment.
 - A hyphen or an en dash with a space after it is only punctuation if just a description comes before it, whether that ends in a word, a bracket, punctuation or a date. So `truck (U-Haul) - $120`, `Acme Inc. - $120` and `2 vans - $120` are each $120.
   - It's a minus if it touches its amount, as in `refund (lamp) -$50` and `truck (U-Haul)-$120`, or comes straight after a colon.
   - It also subtracts from an amount, a name or a total, even one in the description. So `van $120 (U-Haul) - $20` is $100, and `hotel (3 nights) - $270` breaks. After `van: $120`, `fuel for the van - $80` is $40. Use a colon in place of such a dash.
   - After `=`, or before a name or a total, the description may be a misspelled name, so the line breaks, as `budgt - van` does.
-- A dash and a space at the start of a line are a bullet. For a negative amount, write `-$20` or `less $20`.
+- A hyphen and a space at the start of a line are a bullet, but an en dash there is a minus. For a negative amount, write `-$20` or `less $20`. After a description with a count in it, the minus is lost, as in `returned 2 lamps -$50`, so put a colon before it.
 - A ratio breaks its line, as in `$400 split 60/40`. So do `between $600 and $400` and `$20+$5-$10`, which look like ranges and aren't. In a longer chain of minuses, such as `$1000-$400-$600`, each dash subtracts.
 - Inside a calculation, `subtotal` and `total` mean the latest such line in the section, if there is one. Later sections can call the total under `# Packing` by the name `Packing total`. That breaks if the section has no total line, or if its heading has more to it, as `# Packing (2 days)` does. A line such as `subtotal: $30` is treated as a subtotal.
-- Enter takes an offered name once you've used the arrows, or after a sign in a line that can't be read without it. Otherwise it begins a new line.
+- Enter takes an offered name once you've used the arrows, or after a sign in a line that can't be read as it stands, even if the name doesn't mend it. Otherwise it begins a new line.
 - A name can have 10 words, a line about 250 amounts, a number about 2,400 digits, and an opened file 100 kB. Powers have to be whole numbers.
 - The whole note is worked out at each key. That took about 25 ms for 115 lines, and 100 ms for 500. A section with a running `total` after each of a thousand costs takes seconds.
 
@@ -233,4 +239,4 @@ The page uses Stet's look, icons, combobox, dialog, menus, toasts, tooltips and 
 
 - extra/code_view's `CodeField` colors by a language's syntax, and has no margin for answers. Here a word's color depends on the lines above it.
 - extra/panes and extra/data_table would separate the answers from the text, and each has to stay level with a line that may wrap.
-- extra/undo isn't needed, since the textarea has the browser's own Undo.
+- extra/undo isn't needed, since the textarea has the browser's own Undo. That can run two versions of a note together, if another tab has edited it since you pasted over all of it.

@@ -1,5 +1,7 @@
 # Reviews
 
+Bugs 1, 3, 4, 8 and 13 have since been fixed, within the limits that README.md gives. The other bugs, and the points for the owner, are still open.
+
 ## 2027-01-08, of commit a132e15
 
 **What I tried.** I ran several hundred handwritten lines and notes through a native build of the reading and sheet code, and typed the bugs below into the page in Chromium. I found nothing wrong in these:
