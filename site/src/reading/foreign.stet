@@ -3,7 +3,7 @@
 import ./currencies { coded }
 import ./piece { Piece }
 import ./runs { Mistake }
-import ./tokens { Token, text_at }
+import ./tokens { Token }
 
 // The currencies of ISO 4217, apart from those that the page knows.
 const code_list = """
