@@ -59,6 +59,12 @@ pub fn last_answer(note: Str) -> Text {
   answer_of(calculate(note).last() else panic("a note has a line"))
 }
 
+// Spells out a note that's written on one line. A semicolon parts its lines, and NC is short for
+// "(not counted)".
+pub fn note_of(lines: Str) -> Text { lines.replace("; ", "\n").replace("NC", "(not counted)") }
+
+pub fn ending(lines: Str) -> Text { last_answer(note_of(lines)) }
+
 pub fn answers(note: Str) -> List<Text> { calculate(note).map(answer_of) }
 
 pub fn answer_of(row: Row) -> Text {

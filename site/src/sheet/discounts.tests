@@ -1,4 +1,4 @@
-import ../helpers { expect_answers, last_answer }
+import ../helpers { ending, expect_answers, last_answer }
 import ./explaining { left_out }
 import ./sheet { calculate }
 
@@ -60,8 +60,8 @@ table Use      | lines: Str                                    | comes_to: Int |
   twice        | "ITEM - 2 * CUT"                              | 700           | true
   less_twice   | "less 2 * CUT"                                | 700           | true
   rounded      | "ITEM - (CUT rounded) rounded"                | 750           | true
-  marked_up    | "net = ITEM - CUT, net + 10%"                 | 825           | true
-  paired       | "net = ITEM - CUT, rug: $9, both = net + rug" | 759           | true
+  marked_up    | "net = ITEM - CUT; net + 10%"                 | 825           | true
+  paired       | "net = ITEM - CUT; rug: $9; both = net + rug" | 759           | true
   unused       | "ask about it"                                | 800           | false
   only_a_share | "ITEM - 10% of CUT"                           | 795           | false
 }
@@ -79,7 +79,7 @@ test "a total is its costs less its discounts, and flags each discount that it s
     lines.push("{item}: $800")
     if is_discount and use.takes_it_away { skipped.push(lines.size) } else { sum += 50 }
     lines.push("{cut}: $50")
-    for line in use.lines.split_text(", ") {
+    for line in use.lines.split_text("; ") {
       lines.push(line.replace("ITEM", item).replace("CUT", cut))
     }
 
@@ -99,37 +99,34 @@ test "a total is its costs less its discounts, and flags each discount that it s
   expect skipped.all(line => flagged.has(line))
 }
 
-// A comma parts the lines.
-fn ending(lines: Str) -> Text { last_answer(lines.replace(", ", "\n")) }
-
 test "every kind of total leaves out the discount, and a typed one is matched without it" {
   use = Use.all[each(0..Use.all.size)]
   due = use.comes_to + if use.takes_it_away { 0 } else { 50 }
-  bill = "# Sofa, ITEM: $800, CUT: $50, {use.lines}".replace("CUT", "coupon")
+  bill = "# Sofa; ITEM: $800; CUT: $50; {use.lines}".replace("CUT", "coupon")
   for (rest, more) in [
     ("subtotal", 0),
     ("total in dollars", 0),
     ("total + $7", 7),
-    ("subtotal, seat total: DUE, $7, grand total", 7),
-    ("subtotal, $7, subtotal, move total: BOTH, move total + $1, total", 8),
-    ("# Summary, Sofa total: DUE, grand total", 0),
-    ("# Tape, $7, # Summary, move total: BOTH, move total + $1, grand total", 8),
+    ("subtotal; seat total: DUE; $7; grand total", 7),
+    ("subtotal; $7; subtotal; move total: BOTH; move total + $1; total", 8),
+    ("# Summary; Sofa total: DUE; grand total", 0),
+    ("# Tape; $7; # Summary; move total: BOTH; move total + $1; grand total", 8),
   ] {
     typed = rest.replace("DUE", "${due}").replace("BOTH", "${due + 7}")
-    expect (typed, ending("{bill}, {typed}")) == (typed, "${due + more}")
+    expect (typed, ending("{bill}; {typed}")) == (typed, "${due + more}")
   }
 }
 
 test ending {
-  "sofa $800, coupon: $50, subtotal, less coupon, total"                                  => "$750"
-  "sofa $800, coupon: $50, less 2 * coupon, total"                                        => "$700"
-  "sofa: $800, coupon: $50, sofa - coupon, coupon: $20, total"                            => "$770"
-  "$800, coupon: $50, voucher: $20, discounts = coupon + voucher, less discounts, total"  => "$730"
-  "$800, lamp: $30, rug: $20, refund = lamp + rug, less refund, total"                    => "$800"
-  "sofa: $800, coupon: $50, after coupon: sofa - coupon, less 10% of after coupon, total" => "$675"
-  "$800, subtotal, discount: 10%, subtotal - discount, total"                             => "$720"
-  "$80, coupon: $5, less coupon, $7, tape total: $7, seat total: $75, total"              => "$82"
+  "sofa $800; coupon: $50; subtotal; less coupon; total"                                  => "$750"
+  "sofa $800; coupon: $50; less 2 * coupon; total"                                        => "$700"
+  "sofa: $800; coupon: $50; sofa - coupon; coupon: $20; total"                            => "$770"
+  "$800; coupon: $50; voucher: $20; discounts = coupon + voucher; less discounts; total"  => "$730"
+  "$800; lamp: $30; rug: $20; refund = lamp + rug; less refund; total"                    => "$800"
+  "sofa: $800; coupon: $50; after coupon: sofa - coupon; less 10% of after coupon; total" => "$675"
+  "$800; subtotal; discount: 10%; subtotal - discount; total"                             => "$720"
+  "$80; coupon: $5; less coupon; $7; tape total: $7; seat total: $75; total"              => "$82"
   // README.md gives these two as limits.
-  "sofa $800, coupon: $50, subtotal, subtotal - coupon, total"                            => "$800"
-  "sofa $800, subtotal, coupon: $50, (subtotal - coupon) / 2, total"                      => "$850"
+  "sofa $800; coupon: $50; subtotal; subtotal - coupon; total"                            => "$800"
+  "sofa $800; subtotal; coupon: $50; (subtotal - coupon) / 2; total"                      => "$850"
 }

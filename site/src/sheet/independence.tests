@@ -1,8 +1,5 @@
 import random
-import ../helpers { answers, last_answer }
-
-// A semicolon parts the lines.
-fn ending(lines: Str) -> Text { last_answer(lines.replace("; ", "\n")) }
+import ../helpers { answers, ending }
 
 test "a summary of typed totals waits for a broken line in an earlier section" {
   truck = "# Truck\nhire $120\nfuel $80\ntotal\n# Packing"

@@ -1,7 +1,4 @@
-import ../helpers { expect_answers, last_answer }
-
-// A comma parts the lines.
-fn ending(lines: Str) -> Text { last_answer(lines.replace(", ", "\n")) }
+import ../helpers { ending, expect_answers, last_answer }
 
 test "a cost that's built on a typed total of something else is counted" {
   expect_answers("""
@@ -44,24 +41,24 @@ test "a cost that's built on the page's total of something else is counted" {
 }
 
 test "what's built on a total of money is skipped, even by way of another unit" {
-  longer = "daily = total / 3 days, longer trip: daily * 7 days"
-  expect ending("hire $120, fuel $90, total, {longer}, boxes $40, total") == "$250"
-  expect ending("hire $120, fuel $80, truck total: $200, truck total / 2, boxes $40, total")
+  longer = "daily = total / 3 days; longer trip: daily * 7 days"
+  expect ending("hire $120; fuel $90; total; {longer}; boxes $40; total") == "$250"
+  expect ending("hire $120; fuel $80; truck total: $200; truck total / 2; boxes $40; total")
     == "$240"
 }
 
 test "a total of another kind doesn't hide the money that it's built on" {
-  start = "hire $120, fuel $90, total, daily = total / 3 days"
-  way = each("subtotal, subtotal * 7 days", "dearer = daily + $10 a day, dearer * 7 days")
-  expect ending("{start}, {way}, total") == "$210"
+  start = "hire $120; fuel $90; total; daily = total / 3 days"
+  way = each("subtotal; subtotal * 7 days", "dearer = daily + $10 a day; dearer * 7 days")
+  expect ending("{start}; {way}; total") == "$210"
 }
 
 test "a total turns to such a cost, but not to another amount of its own rank" {
-  expect ending("200 miles, 220 miles, total, total at $2 a mile, total") == "$840"
-  expect ending("200 miles, 220 miles, total, total at 60 mph, total") == "420 mi"
-  expect ending("200 miles, 220 miles, total, total at 60 mph, 1 hour, total in hours") == "8 hours"
-  expect ending("€200, €50, total, total at 1.10 dollars per euro, total") == "€250"
-  expect ending("$120, total time: 2 hours, help: total time at €20 an hour, total") == "broken"
+  expect ending("200 miles; 220 miles; total; total at $2 a mile; total") == "$840"
+  expect ending("200 miles; 220 miles; total; total at 60 mph; total") == "420 mi"
+  expect ending("200 miles; 220 miles; total; total at 60 mph; 1 hour; total in hours") == "8 hours"
+  expect ending("€200; €50; total; total at 1.10 dollars per euro; total") == "€250"
+  expect ending("$120; total time: 2 hours; help: total time at €20 an hour; total") == "broken"
 }
 
 // Ten of any of these, times its factor, is $20.

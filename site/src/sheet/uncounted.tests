@@ -1,12 +1,9 @@
 import random
-import ../helpers { answer_of, answers, budgeted_move, last_answer }
+import ../helpers { answer_of, answers, budgeted_move, ending, note_of }
 import ./explaining { left_out }
 import ./sheet { calculate }
 
-// A semicolon parts the lines, and NC stands for the mark.
-fn note_of(lines: Str) -> Text { lines.replace("; ", "\n").replace("NC", "(not counted)") }
 fn shown(lines: Str) -> Text { answers(note_of(lines)).join("; ") }
-fn ending(lines: Str) -> Text { last_answer(note_of(lines)) }
 
 test "a budget has its answer and its name, and no total adds it or says that it skips it" {
   expect answers(budgeted_move) == [
