@@ -1,3 +1,4 @@
+import ../sheet/sheet { calculate }
 import ./range { Range }
 import ./unit { Unit }
 
@@ -78,4 +79,24 @@ test "a rounded amount keeps its cents, or at least three digits" (
   error = shown.plus(count.negated()).magnitude()
   expect figure.is_exact == (shown == count) and shown != Number(0)
   expect not (if unit.is_currency() { Number(1) } else { count }).is_below(error.times(Number(200)))
+}
+
+test "an exact answer that's typed back in is the same amount, in the same units" {
+  count = Number.parse(each("1", "-1234.5")) else panic("that's a number")
+  for unit in Unit.all.filter(unit => unit != :item) {
+    var measures: List<Measure> = [
+      Measure(unit),
+      Measure(unit).per(Measure(:day)),
+      Measure(:euro).per(Measure(unit)),
+    ]
+    if unit.kind == :length {
+      measures.extend([Measure(unit, power: 2), Measure(unit, power: 3)])
+    }
+
+    for measure in measures {
+      amount = Quantity(Range(count), measure)
+      text = amount_text(amount)
+      expect (text, calculate(text)[0].input(0)?.answer.quantity) == (text, some(amount))
+    }
+  }
 }

@@ -1,3 +1,6 @@
+import ../helpers { expect_answers }
+import ../sheet/sheet { calculate }
+
 fn read_lines(note: Str) -> List<Line> {
   var lines = List<Line>(), scope = Scope()
   for text in note.split('\n') { lines.push(read_line(text, lines.size, edit scope)) }
@@ -71,4 +74,71 @@ test mentioned_by {
   "a week at (Van Hire)"  => [0, 1]
   "hire $5 // and fuel"   => []
   "fuel + 8% of subtotal" => [3, 2]
+}
+
+test "single lines" {
+  expect_answers("""
+    truck hire at 40 dollars a day for 3 days => $120
+    420 miles at 10 mpg at $3.80 a gallon => $159.60
+    $25 an hour for 8 hours a day for 5 days => $1,000
+    2 coffees a day at $4 each for a week => $56
+    0.1 + 0.2 - 0.3 => 0
+    1 / 3 * 3 => 1
+    -2^2 + 2^-1 => -3.5
+    15% off $80 => $68
+    $30 as a percentage of $120 => 25%
+    $1,000 * 1.05^10 => ≈ $1,628.89
+    $86 + 20% split 4 ways => $25.80
+    12 ft by 10 ft in square meters => ≈ 11.15 m²
+    1,000 sq ft at 350 sq ft per gallon rounded up => 3 gal
+    5 miles + 3 hours => broken
+    $5 + €5 => broken
+    1 / (2 - 2) => broken
+    9^9^9 => broken
+    """)
+}
+
+test "more ways of putting it" {
+  expect_answers("""
+    rent: $1,825 monthly => $1,825/month
+    rent per week => $420/week
+    deposit is 2 months of rent => $3,650
+    12 monthly payments of $50 => $600
+    3 days at $40 => $120
+    5 ft 10 in in cm => 177.8 cm
+    1h30min at $20 an hour => $30
+    split $120 between 3 => $40
+    $20 off $100 => $80
+    #1 priority $50 => $50
+    Call Bob on 555-1234 by 1/8/27
+    500-1000 => -500
+    hotel: $90 => $90
+    $12 at hotel => broken
+    $1 200 => broken
+    1h30 => broken
+    """)
+}
+
+const vocabulary: List<Text> = [
+  "\n", "\n", "\n", "# A", "a:", "b =", "a", "b", "x", "van", "0", "2", "1.5", "3,5", "½", "$",
+  "$4", "€5", "8%", "days", "miles", "°C", "a day", "each", "+", "-", "*", "/", "^", "(", ")", "=",
+  "//", "at", "for", "of", "off", "and", "in", "per", "as % of", "less", "half", "rounded", "split",
+  "subtotal", "total", "grand total", "A total", "one", "way", "dozen", "a dozen", "and a quarter",
+  "a week at", "to", "between", "from", "–", "k", "$4-9", "an hour", "(not counted)",
+]
+
+test "any jumble of known words has a row for each line, with its marks in order" (
+  picks: List<(u8, Bool)>,
+) {
+  var note = "a: $3\nb = 2 days\n"
+  for (pick, is_spaced) in picks {
+    note += vocabulary[pick % vocabulary.size] + if is_spaced { " " } else { "" }
+  }
+
+  rows = calculate(note)
+  expect rows.map(row => row.line.text).join("\n") == note
+  for row in rows {
+    edges = row.line.marks.flat_map(mark => [mark.span.start, mark.span.end])
+    expect edges == edges.sorted() and edges.all(edge => edge <= row.line.text.size)
+  }
 }

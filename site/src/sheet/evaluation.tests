@@ -1,5 +1,6 @@
 import ../amounts/unit { Unit }
 import ../helpers { expect_answers, last_answer }
+import ./sheet { calculate }
 
 test "a times sign between a price and a unit gives money" {
   expect_answers("""
@@ -66,4 +67,17 @@ test last_answer {
   "$12 a bottle x 750 ml wine"                      => "broken"
   "$12 / 2 coffees a day"                           => "6 $·days"
   "€5 x $2"                                         => "10 €·$"
+}
+
+// Each can follow an amount, or any other of them.
+const sequels: List<Text> = [
+  "+ $2", "- 8%", "* $3", "* -2", "/ 4", "^ 2", "^ -1", "of $5", "off $6", "at $7 a day",
+  "for 3 days", "split 2", "as % of $8", "in cm", "rounded", "x (2 ft)",
+]
+
+test "every order of operators and changes is worked out or refused" {
+  set_time_limit(120s)
+  start = each("2 m", "-$9") + " " + sequels[each(0..sequels.size)]
+  lines = sequels.flat_map(second => sequels.map(third => "{start} {second} {third}"))
+  for row in calculate(lines.join("\n")) { expect row.outcome is :answered(_) | :broken(_) }
 }

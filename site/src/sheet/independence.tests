@@ -1,5 +1,127 @@
 import random
-import ../helpers { answers, ending }
+import ../helpers { answers, ending, expect_answers }
+
+test "a broken line blanks only what depends on it" {
+  expect_answers("""
+    # Truck
+    hire: $120 => $120
+    subtotal => $120
+    fuel: $50 + => broken
+    spare = fuel / 2 => waiting
+    spare * 2 => waiting
+    hire * 2 => $240
+    total => waiting
+    # Packing
+    tape $4 => $4
+    grand total => waiting
+    total => $4
+    """)
+}
+
+test "breaking a line changes just the answers that it feeds" (links: List<(u8, u8)>, pick: u8) {
+  broken = pick % (links.size + 1)
+  var lines: List<Text> = ["n0 = 1"], is_fed: List<Bool> = [broken == 0]
+  for (first, second) in links {
+    number = lines.size
+    used = [Int(first), Int(second)].map(line => line % (2 * number)).filter(line => line < number)
+    lines.push("n{number} = 1" + used.map(line => " + n{line}").join(""))
+    is_fed.push(number == broken or used.any(line => is_fed[line]))
+  }
+
+  before = calculate(lines.join("\n"))
+  lines[broken] += each(" +", " / 0", " + 3 miles", " + nonsense")
+  for number, row in calculate(lines.join("\n")) {
+    expect before[number].outcome is :answered(_)
+    expect if is_fed[number] { row.lacks_answer() } else { row.outcome == before[number].outcome }
+  }
+}
+
+test "a line waits for a broken name if that name's units would decide how it's read" {
+  lines = """
+    a week at hotel $90 a night
+    a night at hotel, $120
+    a night at hotel 6
+    a night at hotel $120
+    $120 (a night at hotel)
+    """
+  expect answers("hotel: $90\n{lines}") == ["$90", "$90/night", "$120", "6", "$120", "$120"]
+  expect answers("hotel: $90 +\n{lines}")
+    == ["broken", "waiting", "waiting", "waiting", "$120", "$120"]
+}
+
+const phrases: List<Text> = [
+  "", "hotel", "at", "*", "+", "for", "$90 a night", "$5", "6", "3 days", "2 trucks", ",", "van",
+]
+
+test "whatever is around a broken name, its line keeps its answer or waits" {
+  set_time_limit(120s)
+  value = each("$90", "$90 a night", "26 ft")
+  use = each("a week at hotel", "hotel at $40 a day", "26 ft at hotel", "(a week at hotel)")
+  lines = phrases
+    .flat_map(one => phrases.flat_map(other => ["{use} {one} {other}", "{one} {use} {other}"]))
+    .join("\n")
+
+  (before, after) = (answers("hotel: {value}\n{lines}"), answers("hotel: {value} +\n{lines}"))
+  for number, text in lines.lines() {
+    (was, now) = (before[number + 1], after[number + 1])
+    if was != "broken" and now != "waiting" { expect (text, now) == (text, was) }
+  }
+}
+
+// NAME stands for an earlier line.
+table Usage    | text: Str              | needs_name: Bool {
+  cost         | "$90"                  | false
+  rate         | "$40 a day"            | false
+  length       | "26 ft"                | false
+  spell        | "3 days"               | false
+  tax          | "8%"                   | false
+  in_passing   | "NAME $50"             | false
+  place        | "a night at NAME $120" | false
+  doubled      | "NAME * 2"             | true
+  size         | "NAME at $40 a day"    | true
+  price        | "26 ft truck at NAME"  | true
+  price_of_one | "a week at NAME + $5"  | true
+}
+
+test "in a note with sizes, prices and totals, breaking a line changes just what it feeds" (
+  first: Usage,
+  rest: List<(Usage, u8, Bool)>,
+  pick: u8,
+) {
+  // Each section ends with a total.
+  broken = pick % (rest.size + 1)
+  var note = "", is_fed = List<Bool>(), is_name_fed = List<Bool>(), is_section_fed = false
+  for name, (usage, link, ends_section) in [(first, u8(0), false)] + rest {
+    named = link % max(name, 1)
+    is_name_fed.push(name == broken or (name > 0 and usage.needs_name and is_name_fed[named]))
+    is_fed.push(is_name_fed[name])
+    is_section_fed = is_section_fed or is_name_fed[name]
+    slip = if name == broken { "SLIP" } else { "" }
+    note += "n{name}: {usage.text.replace("NAME", "n{named}")}{slip}\n"
+    if ends_section {
+      note += "total\n# Next\n"
+      is_fed.extend([is_section_fed, false])
+      is_section_fed = false
+    }
+  }
+
+  before = calculate(note.replace("SLIP", ""))
+  after = calculate(note.replace("SLIP", each(" +", " / 0")))
+  for number, fed in is_fed {
+    expect if fed {
+      after[number].lacks_answer()
+    } else {
+      after[number].outcome == before[number].outcome
+    }
+  }
+}
+
+test "a subtotal waits for a line that can't yet be told to be a total" {
+  lines = "# Costs\ntruck total: size at $40 a day for 3 days\n$5\nsubtotal"
+  expect answers("size = 26 ft\n{lines}")[4] == "$5"
+  expect answers("size = 2\n{lines}")[4] == "$245"
+  expect answers("size = 26 ft +\n{lines}")[4] == "waiting"
+}
 
 test "a summary of typed totals waits for a broken line in an earlier section" {
   truck = "# Truck\nhire $120\nfuel $80\ntotal\n# Packing"
