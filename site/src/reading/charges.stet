@@ -1,8 +1,8 @@
 // Reads "$800 with tax at 8%" as "$800 with 8% tax". In "$1000 loan at 5%", where nothing joins the
 // noun to the price, "at" takes a part of it.
+import ./mistake { Mistake }
 import ./piece { Piece }
 import ./reductions { discount_word_in, is_discount }
-import ./runs { Mistake }
 import ./scope { Scope }
 import ./words
 

@@ -2,8 +2,8 @@
 import ../amounts/measure { Measure, Term }
 import ../amounts/quantity { Quantity }
 import ../amounts/unit { Unit }
+import ./mistake { Mistake }
 import ./piece { Piece }
-import ./runs { Mistake }
 import ./tokens { Token, text_at }
 
 pub table coded(word: Str) -> Unit? {

@@ -1,9 +1,9 @@
 // A line that begins with "less" or "minus" is a deduction, whatever comes before its amount.
 import ./finding { Found, find }
 import ./formula { Formula }
+import ./mistake { Mistake }
 import ./parser { total_line_for }
 import ./piece { Mark }
-import ./runs { Mistake }
 import ./scope { Scope }
 import ./tokens { Token, text_at }
 import ./words

@@ -1,6 +1,5 @@
 // A price for a dozen is read as one for each of something, like a price for a box.
 import ../amounts/number { Number }
-import ../amounts/quantity { Quantity }
 import ../amounts/range { Range }
 import ./piece { Piece }
 import ./tokens { Token }

@@ -5,14 +5,15 @@ import ./currencies { refuse_stray_codes }
 import ./extents { drops_an_extent }
 import ./foreign { refuse_unknown_currencies }
 import ./formula { Formula }
-import ./parser { parse }
 import ./meanings { pieces_of }
+import ./mistake { Mistake }
 import ./negatives { with_sign_settled }
+import ./parser { parse }
 import ./piece { Mark, Piece }
 import ./prices { refuse_odd_prices }
 import ./ranges { has_price_range, has_range_in_words, has_split_by_ratio }
 import ./reductions { with_discounts_taken_off }
-import ./runs { Mistake, runs_in }
+import ./runs { runs_in }
 import ./scope { Scope }
 import ./sizes { without_sizes }
 import ./temperatures { converts_a_difference }

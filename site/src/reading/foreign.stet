@@ -1,8 +1,8 @@
 // Refuses dollars that are marked as a currency that the page doesn't know, as "HK$900" and
 // "$900 SGD" are, since they'd be added to US dollars.
 import ./currencies { coded }
+import ./mistake { Mistake }
 import ./piece { Piece }
-import ./runs { Mistake }
 import ./tokens { Token }
 
 // The currencies of ISO 4217, apart from those that the page knows.

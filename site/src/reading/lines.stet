@@ -10,8 +10,8 @@ import ./extents { rate_left_by }
 import ./finding { Found, find }
 import ./formula { Formula, Level }
 import ./meanings { pieces_of }
+import ./mistake { Mistake }
 import ./piece { Mark }
-import ./runs { Mistake }
 import ./scope { Name, Scope, key_of }
 import ./tokens { Span, Token, cut_comment, tokenize }
 import ./uncounted { without_not_counted }

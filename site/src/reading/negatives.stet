@@ -1,8 +1,8 @@
 // "$50 off" by itself is a negative amount, so a line that took it away would be adding it.
 import ./finding { Found }
 import ./formula { Formula }
+import ./mistake { Mistake }
 import ./piece { Piece }
-import ./runs { Mistake }
 import ./scope { Scope }
 
 // `pieces` are the whole line's.

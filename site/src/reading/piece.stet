@@ -1,7 +1,7 @@
 // A word or a phrase of a line, with what it could mean.
 import ../amounts/measure { Measure }
 import ./formula { Change, Formula, Operator }
-import ./runs { Mistake }
+import ./mistake { Mistake }
 import ./tokens { Span, Token }
 
 pub type Meaning =

@@ -1,6 +1,6 @@
 // Checks that each price in a line can be read, so that none is lost or changed by the next word.
 import ../amounts/unit { Unit }
-import ./runs { Mistake }
+import ./mistake { Mistake }
 import ./tokens { Token }
 import ./words
 

@@ -1,7 +1,7 @@
 // "With" and "and" add, but not in "$800 with a 20% discount".
+import ./mistake { Mistake }
 import ./phrases { noun_among }
 import ./piece { Piece }
-import ./runs { Mistake }
 import ./tokens { Token, text_at }
 import ./words
 

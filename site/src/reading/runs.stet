@@ -1,36 +1,10 @@
 // Gathers a line's pieces into runs, each a well-formed calculation, and drops the prose around
 // them. A sign such as + always counts, so it's a mistake if it has nothing to work on. A word such
 // as "at" counts only where it makes sense.
-import ../amounts/measure { Measure }
 import ./formula { Operator }
 import ./joining { Gap, implied_operator, written_operator }
+import ./mistake { Mistake }
 import ./piece { Piece }
-
-pub type Mistake =
-  | unknown_name(Text)
-  | no_total_under(heading: Text)
-  | unfinished(sign: Text)
-  | bad_number(Text)
-  | odd_price(Text)
-  | two_currencies
-  | unknown_currency(Text)
-  | unmatched_bracket
-  | unrelated_amounts
-  | mixed_ends(Measure, Measure)
-  | price_range
-  | range_in_words
-  | ratio
-  | size_or_quantity
-  | pack_or_quantity
-  | count_or_side
-  | dropped_count
-  | dropped_extent
-  | added_discount
-  | unjoined_percentage
-  | already_negative
-  | converted_difference
-  | size_times_price(price: Measure, size: Measure)
-  | too_long
 
 type Gatherer {
   pieces: [Piece],

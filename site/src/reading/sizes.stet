@@ -2,10 +2,10 @@
 // at $2 a foot", but in "26 ft truck at $40 a day" it only describes the truck.
 import ../amounts/measure { Measure }
 import ./formula { Operator }
+import ./mistake { Mistake }
 import ./parser { parse }
 import ./phrases { read_rate }
 import ./piece { Piece }
-import ./runs { Mistake }
 import ./scope { Scope }
 import ./tokens { Span }
 import ./words

@@ -1,14 +1,12 @@
 // Works out one formula from the answers that it needs.
-import ../amounts/measure { Measure, Sort }
+import ../amounts/measure { Measure }
 import ../amounts/quantity { Quantity, Refusal }
 import ../reading/formula { Change, Formula, Operator, Total }
-import ../reading/runs { Mistake }
+import ../reading/mistake { Mistake }
 import ../reading/words { is_discount_name }
 import ./answer { Answer }
 import ./derivation { Operand, Part }
-import ./fair_totals {
-  counts_nothing_twice, counts_only_its_own, is_among, is_fair_total, leaves_out_no_cost,
-}
+import ./fair_totals { counts_only_its_own, is_among, is_fair_total }
 import ./totals {
   Dispute, Input, Mixture, Overlap, Rivalry, Skip, are_in_order, covered_by, input_at, main_measure,
   parts_of, tally_of,

@@ -2,7 +2,7 @@
 import ../amounts/measure { Measure }
 import ../amounts/quantity { Refusal }
 import ../amounts/writing { amount_text, measure_name }
-import ../reading/runs { Mistake }
+import ../reading/mistake { Mistake }
 import ./evaluation { Problem }
 import ./sheet { Row }
 import ./totals { Dispute, Mixture, Reason, Rivalry, Skip }

@@ -1,5 +1,4 @@
 import ../amounts/unit { Unit }
-import ./answer { Answer }
 
 fn entry(line: Size, count: Int, contents: Contents = Contents {}, unit: Unit = :dollar) -> Entry {
   Entry { line, quantity: Quantity(Range(Number(count)), Measure(unit)), contents }
