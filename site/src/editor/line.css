@@ -135,7 +135,7 @@
   .figure.range { --largest: 0.9375rem }
   .margin button { gap: 0.25rem }
 
-  /* There's only room for a mark here, and a tap shows the rest. */
+  /* There's only room for a sign here, and a tap shows the rest. */
   .skips { font-size: 0 }
   .skips + .range { --beside: 0.75rem }
   .skips::before { content: "*"; font-size: 1rem }

@@ -1,17 +1,18 @@
 // Finds a count that a line would drop. In "2 movers, 4 hours at $35 an hour", there's no telling
 // whether the price is for each mover or for the crew.
 import ./formula { Formula, Operator }
+import ./highlight { Highlight }
 import ./phrases { noun_among }
-import ./piece { Mark, Piece }
+import ./piece { Piece }
 import ./ranges { read_amount_or_range }
 import ./scope { Scope }
 import ./tokens { Token }
 import ./words
 
-// `pieces` are the whole line's, and `marks` say which of them are in the formula.
+// `pieces` are the whole line's, and `highlights` say which of them are in the formula.
 pub fn drops_a_count(
   formula: Formula,
-  marks: [Mark],
+  highlights: [Highlight],
   pieces: [Piece],
   tokens: [Token],
   scope: Scope,
@@ -20,7 +21,7 @@ pub fn drops_a_count(
   var operands_to_go = is_price.find_last_where(found => found) else return false
 
   for piece in pieces {
-    if not marks.any(mark => mark.span == piece.span) {
+    if not highlights.any(highlight => highlight.span == piece.span) {
       if is_count(piece, tokens, scope) { return true }
     } else if piece.meaning is :operand(_) {
       if operands_to_go == 0 { break }

@@ -1,9 +1,9 @@
 // A line that begins with "less" or "minus" is a deduction, whatever comes before its amount.
 import ./finding { Found, find }
 import ./formula { Formula }
+import ./highlight { Highlight }
 import ./mistake { Mistake }
 import ./parser { total_line_for }
-import ./piece { Mark }
 import ./scope { Scope }
 import ./tokens { Token, text_at }
 import ./words
@@ -30,7 +30,11 @@ pub fn find_deduction(word: Token, tokens: [Token], scope: Scope, is_equation: B
 // the rival of its price, as it would in "less 2 lamps $50".
 fn find_with_minus(tokens: [Token], scope: Scope, is_equation: Bool) -> Found? {
   found = try (find(tokens, scope, is_equation) catch :unrelated_amounts { none })
-  if found.marks[0] == Mark { span: tokens[0].span, role: :operator } { found } else { none }
+  if found.highlights[0] == Highlight { span: tokens[0].span, role: :operator } {
+    found
+  } else {
+    none
+  }
 }
 
 // In any other line, the name in "store coupon from Ikea" would be only a word.

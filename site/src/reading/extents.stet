@@ -2,15 +2,21 @@
 import ../amounts/measure { Measure }
 import ./counts { multiplies_a_price }
 import ./formula { Formula }
-import ./piece { Mark, Piece }
+import ./highlight { Highlight }
+import ./piece { Piece }
 import ./scope { Scope }
 
-// `pieces` are the whole line's, and `marks` say which of them are in the formula.
-pub fn drops_an_extent(formula: Formula, marks: [Mark], pieces: [Piece], scope: Scope) -> Bool {
+// `pieces` are the whole line's, and `highlights` say which of them are in the formula.
+pub fn drops_an_extent(
+  formula: Formula,
+  highlights: [Highlight],
+  pieces: [Piece],
+  scope: Scope,
+) -> Bool {
   var ignored = List<Measure>()
   for piece in pieces {
     :operand(amount) = piece.meaning else continue
-    if marks.any(mark => mark.span == piece.span) { continue }
+    if highlights.any(highlight => highlight.span == piece.span) { continue }
     ignored.push(scope.measure_of(amount) else continue)
   }
 

@@ -5,11 +5,12 @@ import ./currencies { refuse_stray_codes }
 import ./extents { drops_an_extent }
 import ./foreign { refuse_unknown_currencies }
 import ./formula { Formula }
+import ./highlight { Highlight }
 import ./meanings { pieces_of }
 import ./mistake { Mistake }
 import ./negatives { with_sign_settled }
 import ./parser { parse }
-import ./piece { Mark, Piece }
+import ./piece { Piece }
 import ./prices { refuse_odd_prices }
 import ./ranges { has_price_range, has_range_in_words, has_split_by_ratio }
 import ./reductions { with_discounts_taken_off }
@@ -24,7 +25,7 @@ import ./words
 const max_pieces = 500
 
 // It `is_off` if it's negative for being written as "$50 off", or only adds such lines.
-pub data Found { formula: Formula, marks: List<Mark>, is_off: Bool = false }
+pub data Found { formula: Formula, highlights: List<Highlight>, is_off: Bool = false }
 
 // This is none if the tokens are only prose.
 pub fn find(tokens: [Token], scope: Scope, is_equation: Bool) -> Found? {
@@ -44,18 +45,21 @@ pub fn find(tokens: [Token], scope: Scope, is_equation: Bool) -> Found? {
   }
 
   used = try found
-  if drops_a_count(used.formula, used.marks, pieces, tokens, scope) { fail Mistake.dropped_count }
-  if drops_an_extent(used.formula, used.marks, pieces, scope) { fail Mistake.dropped_extent }
+  if drops_a_count(used.formula, used.highlights, pieces, tokens, scope) {
+    fail Mistake.dropped_count
+  }
+
+  if drops_an_extent(used.formula, used.highlights, pieces, scope) { fail Mistake.dropped_extent }
   if converts_a_difference(used.formula, scope) { fail Mistake.converted_difference }
-  refuse_other_sections(used.marks, tokens, scope)
+  refuse_other_sections(used.highlights, tokens, scope)
   with_sign_settled(used, pieces, scope)
 }
 
 // Where "Truck total" isn't a name, it would be wrong to give the total of some later section.
-fn refuse_other_sections(marks: [Mark], tokens: [Token], scope: Scope) {
-  for mark in marks {
-    if mark.role != :total { continue }
-    at = tokens.partition_point(token => token.span.start < mark.span.start)
+fn refuse_other_sections(highlights: [Highlight], tokens: [Token], scope: Scope) {
+  for highlight in highlights {
+    if highlight.role != :total { continue }
+    at = tokens.partition_point(token => token.span.start < highlight.span.start)
     if tokens[at].text == "total" and scope.past_heading_ending(tokens[..at]) is some(heading) {
       fail Mistake.no_total_under(heading)
     }
@@ -84,7 +88,7 @@ fn without_brackets(pieces: [Piece], scope: Scope, is_equation: Bool) -> List<Pi
         and flat.last() is some(factor)
         and factor.meaning is :operand(_)
         and factor.span.touches(group.span) {
-      flat.push(Piece { ..group, meaning: :operator(:times), marks: [] })
+      flat.push(Piece { ..group, meaning: :operator(:times), highlights: [] })
     }
 
     flat.push(group)
@@ -102,12 +106,12 @@ fn as_one_piece(group: [Piece], scope: Scope, is_equation: Bool) -> Piece {
   (open, close) = (group[0], group[group.size - 1])
   span = open.span.through(close.span)
   found = find_among(group[1..group.size - 1], scope, is_equation)
-    else return Piece { meaning: :word, first: open.first, span, marks: [] }
+    else return Piece { meaning: :word, first: open.first, span, highlights: [] }
   Piece {
     meaning: :operand(found.formula),
     first: open.first,
     span,
-    marks: open.marks + found.marks + close.marks,
+    highlights: open.highlights + found.highlights + close.highlights,
   }
 }
 
@@ -138,7 +142,9 @@ fn find_among(pieces: [Piece], scope: Scope, is_equation: Bool) -> Found? {
 
   Found {
     formula: parse(used, scope),
-    marks: used.flat_map(piece => piece.marks).sorted_by(mark => mark.span.start),
+    highlights: used
+      .flat_map(piece => piece.highlights)
+      .sorted_by(highlight => highlight.span.start),
   }
 }
 

@@ -1,4 +1,4 @@
-// Refuses dollars that are marked as a currency that the page doesn't know, as "HK$900" and
+// Refuses dollars that are written in a currency that the page doesn't know, as "HK$900" and
 // "$900 SGD" are, since they'd be added to US dollars.
 import ./currencies { coded }
 import ./mistake { Mistake }
@@ -25,7 +25,7 @@ pub fn refuse_unknown_currencies(tokens: [Token], pieces: [Piece]) {
   if not has_figure { return }
 
   for at, token in tokens {
-    if marks_a_dollar_sign(tokens, at) { fail Mistake.unknown_currency("{token.capitals}$") }
+    if prefixes_a_dollar_sign(tokens, at) { fail Mistake.unknown_currency("{token.capitals}$") }
   }
 
   for at, piece in pieces {
@@ -36,7 +36,7 @@ pub fn refuse_unknown_currencies(tokens: [Token], pieces: [Piece]) {
 }
 
 // Letters such as those of "C$" are one token with their sign already.
-fn marks_a_dollar_sign(tokens: [Token], at: Size) -> Bool {
+fn prefixes_a_dollar_sign(tokens: [Token], at: Size) -> Bool {
   [word, sign, ..] = tokens[at..] else return false
   if word.capitals.is_empty() or sign.text != "$" or not word.span.touches(sign.span) {
     return false

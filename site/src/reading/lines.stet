@@ -9,9 +9,9 @@ import ./divisions { with_divisions_by_names }
 import ./extents { rate_left_by }
 import ./finding { Found, find }
 import ./formula { Formula, Level }
+import ./highlight { Highlight }
 import ./meanings { pieces_of }
 import ./mistake { Mistake }
-import ./piece { Mark }
 import ./scope { Name, Scope, key_of }
 import ./tokens { Span, Token, cut_comment, tokenize }
 import ./uncounted { without_not_counted }
@@ -25,7 +25,7 @@ pub data Line {
   // The name that it gives its answer.
   name: Text? = none,
   // The stretches that were used, in order. The rest was ignored.
-  marks: List<Mark> = [],
+  highlights: List<Highlight> = [],
   // For a total that was worked out by hand, as in "subtotal: $30", the first line that it covers.
   stands_for_lines_from: Size? = none,
   // Such a total may cover no range, but only what it names, as "truck total = hire + fuel" does.
@@ -64,8 +64,8 @@ pub fn read_line(
   scope = next
   if rest.cuts.is_empty() { return line }
 
-  marks = rest.marks_on_line(line.marks)
-  Line { ..line, text, marks, is_uncounted: line.content != :heading }
+  highlights = rest.highlights_on_line(line.highlights)
+  Line { ..line, text, highlights, is_uncounted: line.content != :heading }
 }
 
 // If the lines that it mentions have the same units, a line is read the same, and it leaves the
@@ -112,7 +112,7 @@ fn read_knowing(
     Line {
       text,
       content: :heading,
-      marks: [Mark { span: Span { start: 0, end: written.size }, role: :heading }],
+      highlights: [Highlight { span: Span { start: 0, end: written.size }, role: :heading }],
       subject: subject_of(tokenize(heading)),
     }
   } else {
@@ -120,7 +120,10 @@ fn read_knowing(
   }
 
   if comment is not none {
-    line.marks.push(Mark { span: Span { start: written.size, end: text.size }, role: :comment })
+    line.highlights.push(Highlight {
+      span: Span { start: written.size, end: text.size },
+      role: :comment,
+    })
   }
 
   scope.forget_measures()
@@ -129,8 +132,8 @@ fn read_knowing(
 
 // "#1 priority" isn't a heading.
 pub fn heading_in(line: Str) -> Str? {
-  (marks, rest) = unicode.split_prefix_where(line.trim(), char => char == '#')
-  if marks.is_empty() or (not rest.is_empty() and rest[0].is_digit()) { return none }
+  (hashes, rest) = unicode.split_prefix_where(line.trim(), char => char == '#')
+  if hashes.is_empty() or (not rest.is_empty() and rest[0].is_digit()) { return none }
   unicode.trim(rest)
 }
 
@@ -170,14 +173,14 @@ fn read_calculation(text: Str, tokens: [Token], number: Size, edit scope: Scope)
   if label.last() is some(last) {
     span = label[0].span.through(last.span)
     name = Name { text: text[span.start..span.end], line: number, is_doubtful: may_be_prose }
-    line.marks.insert(0, Mark { span, role: :label })
+    line.highlights.insert(0, Highlight { span, role: :label })
     line.name = name.text
     key = key_of(label)
     if words.total(key) is none and not words.is_deduction(key) { scope.define(name) }
   } else if frame.deducting_word is some(word)
-      and line.marks.first() is some(first)
+      and line.highlights.first() is some(first)
       and word.span.end <= first.span.start {
-    line.marks.insert(0, Mark { span: word.span, role: :operator })
+    line.highlights.insert(0, Highlight { span: word.span, role: :operator })
   }
 
   line
@@ -263,7 +266,9 @@ fn Line.wait_for(edit self, awaited: Size) {
 // A broken line may be mended into a total or a cost, but "$200 +" already has its own amount.
 fn could_become_anything(line: Line) -> Bool {
   :mistake(mistake) = line.content else return false
-  not (mistake is :unfinished("+" | "-") and line.marks is [first, _] and first.role == :amount)
+  not (mistake is :unfinished("+" | "-")
+    and line.highlights is [first, _]
+    and first.role == :amount)
 }
 
 // The kind of total that a line would be if it were read this way, or mended. It's none for
@@ -305,16 +310,18 @@ fn has_money(tokens: [Token]) -> Bool {
   tokens.any(token => words.measure(token.text)?.has_money() == true)
 }
 
-fn Line.uses_other_lines(self) -> Bool { @marks.any(mark => mark.role is :name | :total) }
+fn Line.uses_other_lines(self) -> Bool {
+  @highlights.any(highlight => highlight.role is :name | :total)
+}
 
 fn read_question(text: Str, written: [Token], scope: Scope, frame: Frame) -> Line {
   question = with_divisions_by_names(written, scope)
   found = frame.find(question, scope) catch mistake {
-    return Line { text, content: :mistake(mistake), marks: likely_marks(question, scope) }
+    return Line { text, content: :mistake(mistake), highlights: likely_highlights(question, scope) }
   }
 
-  Found { formula, marks, is_off } = found else return Line { text }
-  Line { text, content: :calculation(formula), marks, is_off }
+  Found { formula, highlights, is_off } = found else return Line { text }
+  Line { text, content: :calculation(formula), highlights, is_off }
 }
 
 fn Frame.find(self, question: [Token], scope: Scope) -> Found? {
@@ -323,10 +330,10 @@ fn Frame.find(self, question: [Token], scope: Scope) -> Found? {
 }
 
 // A line keeps its colors while it's half typed.
-fn likely_marks(tokens: [Token], scope: Scope) -> List<Mark> {
+fn likely_highlights(tokens: [Token], scope: Scope) -> List<Highlight> {
   pieces_of(tokens, scope)
     .filter(piece => piece.meaning is :operand(_) or piece.is_sign())
-    .flat_map(piece => piece.marks)
+    .flat_map(piece => piece.highlights)
 }
 
 // Drops a leading "- ", "* " or "1. ".
@@ -374,7 +381,7 @@ fn has_only_signs_of_a_label(label: [Token]) -> Bool {
 
 // What comes before a line's calculation begins.
 fn opening(tokens: [Token], line: Line) -> List<Token> {
-  first = line.marks.first() else return []
+  first = line.highlights.first() else return []
   tokens.filter(token => token.kind != :sign and token.span.end <= first.span.start)
 }
 

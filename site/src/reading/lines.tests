@@ -9,27 +9,29 @@ fn read_lines(note: Str) -> List<Line> {
 
 fn last_line(note: Str) -> Line { read_lines(note).last() else panic("a note has a line") }
 
-fn marked(note: Str) -> List<Text> {
+fn highlighted(note: Str) -> List<Text> {
   line = last_line(note)
-  line.marks.map(mark => "{mark.role.name} {line.text[mark.span.start..mark.span.end]}")
+  line.highlights.map(
+    highlight => "{highlight.role.name} {line.text[highlight.span.start..highlight.span.end]}"
+  )
 }
 
 test "headings, comments and bullets aren't calculated" {
   expect last_line("## Week 2").content == :heading
   expect last_line("// 2 + 2").content == :prose
-  expect marked("2 + 2 // or 5") == ["amount 2", "operator +", "amount 2", "comment // or 5"]
-  expect marked(each("- tape $4", "* $4", "1. tape $4", "2) $4")) == ["amount $4"]
+  expect highlighted("2 + 2 // or 5") == ["amount 2", "operator +", "amount 2", "comment // or 5"]
+  expect highlighted(each("- tape $4", "* $4", "1. tape $4", "2) $4")) == ["amount $4"]
 }
 
-expect marked("van $40 +") == ["amount $40", "operator +"]
+expect highlighted("van $40 +") == ["amount $40", "operator +"]
 
 test "a label before : or = names the line" {
-  expect marked("Truck hire: about $40") == ["label Truck hire", "amount $40"]
+  expect highlighted("Truck hire: about $40") == ["label Truck hire", "amount $40"]
   expect last_line("Day 2 = $40").name == "Day 2"
   expect last_line("Note: call the landlord").name is none
-  expect marked(each("2 + 2 =", "2 + 2 = 5")) == ["amount 2", "operator +", "amount 2"]
-  expect marked("5 miles in km =") == ["amount 5 miles", "operator in km"]
-  expect marked("Total:") == ["total Total"]
+  expect highlighted(each("2 + 2 =", "2 + 2 = 5")) == ["amount 2", "operator +", "amount 2"]
+  expect highlighted("5 miles in km =") == ["amount 5 miles", "operator in km"]
+  expect highlighted("Total:") == ["total Total"]
 }
 
 test "a name means the nearest line above that gave it, even a broken one" {
@@ -127,7 +129,7 @@ const vocabulary: List<Text> = [
   "a week at", "to", "between", "from", "–", "k", "$4-9", "an hour", "(not counted)",
 ]
 
-test "any jumble of known words has a row for each line, with its marks in order" (
+test "any jumble of known words has a row for each line, with its highlights in order" (
   picks: List<(u8, Bool)>,
 ) {
   var note = "a: $3\nb = 2 days\n"
@@ -138,7 +140,7 @@ test "any jumble of known words has a row for each line, with its marks in order
   rows = calculate(note)
   expect rows.map(row => row.line.text).join("\n") == note
   for row in rows {
-    edges = row.line.marks.flat_map(mark => [mark.span.start, mark.span.end])
+    edges = row.line.highlights.flat_map(highlight => [highlight.span.start, highlight.span.end])
     expect edges == edges.sorted() and edges.all(edge => edge <= row.line.text.size)
   }
 }

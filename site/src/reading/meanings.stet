@@ -6,8 +6,9 @@ import ../amounts/range { Range }
 import ./articles { one_unit_at }
 import ./dozens { price_dozens_singly }
 import ./formula { Total }
+import ./highlight { Highlight, Role }
 import ./phrases { Phrase, read_amount, read_measure, read_period, read_unit_and_a_part }
-import ./piece { Mark, Meaning, Piece, Role }
+import ./piece { Meaning, Piece }
 import ./ranges { first_figure_in, may_have_range, range_at, read_amount_or_range }
 import ./reductions { discount_word_beside }
 import ./scope { Scope }
@@ -21,14 +22,14 @@ pub fn pieces_of(tokens: [Token], scope: Scope) -> List<Piece> {
     range = if has_joint { range_at(tokens, at, pieces, scope) } else { none }
     phrase = range else meaning_at(tokens, at, pieces, scope)
     span = tokens[at].span.through(tokens[phrase.next - 1].span)
-    marks: List<Mark> = [Mark { span, role: role_of(phrase.value) }]
+    highlights: List<Highlight> = [Highlight { span, role: role_of(phrase.value) }]
     is_amount = phrase.value is :operand(:amount(_))
     discount_word = if is_amount { discount_word_beside(tokens, at, phrase.next) } else { none }
     first = if range is none { tokens[at] } else { first_figure_in(tokens[at..]) }
-    pieces.push(Piece { meaning: phrase.value, first, span, marks, discount_word })
+    pieces.push(Piece { meaning: phrase.value, first, span, highlights, discount_word })
     is_factor = tokens[at].text is "half" | "twice" and phrase.next == at + 1
     if is_factor and is_amount {
-      pieces.push(Piece { meaning: :operator(:of), first: tokens[at], span, marks: [] })
+      pieces.push(Piece { meaning: :operator(:of), first: tokens[at], span, highlights: [] })
     }
 
     at = phrase.next

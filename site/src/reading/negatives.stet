@@ -15,7 +15,7 @@ pub fn with_sign_settled(take found: Found, pieces: [Piece], scope: Scope) -> Fo
     :amount(range) if range.size.low.is_negative() => Found { ..found, is_off: off is not none }
     :amount(_) if off is some(word) => Found {
       formula: :changed(found.formula, :negate),
-      marks: (found.marks + word.marks).sorted_by(mark => mark.span.start),
+      highlights: (found.highlights + word.highlights).sorted_by(highlight => highlight.span.start),
       is_off: true,
     }
     :changed(:amount(_), :negate) => Found { ..found, is_off: off is not none }

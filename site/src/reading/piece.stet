@@ -1,6 +1,7 @@
 // A word or a phrase of a line, with what it could mean.
 import ../amounts/measure { Measure }
 import ./formula { Change, Formula, Operator }
+import ./highlight { Highlight }
 import ./mistake { Mistake }
 import ./tokens { Span, Token }
 
@@ -15,18 +16,13 @@ pub type Meaning =
   | bad_range(Mistake)
   | word
 
-pub type Role = amount | name | total | operator | label | heading | comment | uncounted
-
-// A stretch of a line that means something.
-pub data Mark { span: Span, role: Role }
-
 // `first` is the piece's first token, after any word that opens a range. A pair of brackets becomes
-// one piece, with many marks.
+// one piece, with many highlights.
 pub data Piece {
   meaning: Meaning,
   first: Token,
   span: Span,
-  marks: List<Mark>,
+  highlights: List<Highlight>,
   // The word that makes an amount a discount, as in "$50 coupon".
   discount_word: Text? = none,
 }

@@ -1,9 +1,9 @@
-// Tells the marks for feet and inches, as in 5'10", from quotation marks and apostrophes.
+// Tells the quotes that mean feet and inches, as in 5'10", from quotations and apostrophes.
 import ./tokens { Token }
 import ./words
 
-// Replaces each mark for feet or inches by that word.
-pub fn with_marks_as_units(take tokens: List<Token>) -> List<Token> {
+// Replaces each quote for feet or inches by that word.
+pub fn with_quotes_as_units(take tokens: List<Token>) -> List<Token> {
   if not tokens.any(token => is_single(token) or is_double(token)) { return tokens }
 
   is_closed_later = closings_ahead(tokens)
@@ -35,7 +35,7 @@ pub fn with_marks_as_units(take tokens: List<Token>) -> List<Token> {
 fn is_single(token: Token) -> Bool { token.text is "'" | "‘" | "’" | "′" }
 fn is_double(token: Token) -> Bool { token.text is `"` | "“" | "”" | "\u{2033}" }
 
-// The unit that a mark could stand for, and how many tokens it takes.
+// The unit that a quote could stand for, and how many tokens it takes.
 fn unit_at(tokens: [Token], at: Size) -> (Text, Size)? {
   if not follows_number(tokens, at) { return none }
   if is_double(tokens[at]) { return ("inches", 1) }
@@ -43,11 +43,11 @@ fn unit_at(tokens: [Token], at: Size) -> (Text, Size)? {
   if is_attached(tokens, at + 1) and is_single(tokens[at + 1]) { return ("inches", 2) }
 
   // The hyphen in 5'-10" isn't a minus.
-  has_hyphen = tokens[at + 1..] is [hyphen, _, mark, ..]
+  has_hyphen = tokens[at + 1..] is [hyphen, _, quote, ..]
     and hyphen.text == "-"
     and is_attached(tokens, at + 1)
     and is_attached(tokens, at + 2)
-    and is_double(mark)
+    and is_double(quote)
   ("feet", if has_hyphen { 2 } else { 1 })
 }
 
@@ -81,12 +81,12 @@ fn is_clipped(word: Str) -> Bool { word is "til" | "till" | "em" | "cause" }
 
 // '90s is one word, and not a quotation that begins with 90 seconds.
 fn decade_at(tokens: [Token], at: Size) -> (Text, Size)? {
-  [mark, years, plural, ..] = tokens[at..] else return none
-  is_decade = is_single(mark) and years.kind == :number and plural.text == "s"
+  [quote, years, plural, ..] = tokens[at..] else return none
+  is_decade = is_single(quote) and years.kind == :number and plural.text == "s"
   if is_decade { ("'{years.text}s", 3) } else { none }
 }
 
-// For each token, whether the next double mark that can't be inches closes a quotation. That's how
+// For each token, whether the next double quote that can't be inches closes a quotation. That's how
 // the first one after 55 is known to be inches in “a 55” TV”.
 fn closings_ahead(tokens: [Token]) -> List<Bool> {
   var closings = List.filled(tokens.size, false), is_closing = false

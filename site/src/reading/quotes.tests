@@ -1,6 +1,6 @@
 import ../helpers { expect_answers, last_answer }
 
-test "a mark straight after a number is feet or inches" {
+test "a quote straight after a number is feet or inches" {
   expect_answers("""
     5'10" in cm => 177.8 cm
     80” in cm => 203.2 cm
@@ -12,7 +12,7 @@ test "a mark straight after a number is feet or inches" {
     """)
 }
 
-test "a line with marks has the answer that it has with their units spelled out" {
+test "a line with quotes has the answer that it has with their units spelled out" {
   line = each(
     "6FT in cm",
     "5FT10IN in cm",
@@ -34,12 +34,12 @@ test "a line with marks has the answer that it has with their units spelled out"
     "'til Friday ",
     "'90s ",
   )
-  marked = line.replace("FT", each("'", "’", "′")).replace("IN", each(`"`, "”", "\u{2033}", "''"))
-  expect last_answer(remark + marked)
+  quoted = line.replace("FT", each("'", "’", "′")).replace("IN", each(`"`, "”", "\u{2033}", "''"))
+  expect last_answer(remark + quoted)
     == last_answer(line.replace("FT", " feet ").replace("IN", " inches "))
 }
 
-test "a mark that closes a quotation or is within a word isn't a unit" {
+test "a quote that closes a quotation or is within a word isn't a unit" {
   (open, close) = each(("'", "'"), ("‘", "’"), (`"`, `"`), ("“", "”"))
   quoted = each("4", "Flat 4", "Sam's flat 4")
   expect last_answer("{each("", "see ", "see (")}{open}{quoted}{close}") == "4"

@@ -59,7 +59,7 @@ fn Gatherer.joint_before(self, at: Size) -> Piece? {
     return Piece { ..@pieces[link], meaning: :operator(operator) }
   }
 
-  Piece { ..right, meaning: :operator(try implied_operator(gap)), marks: [] }
+  Piece { ..right, meaning: :operator(try implied_operator(gap)), highlights: [] }
 }
 
 fn Gatherer.add_operator(edit self, at: Size) {

@@ -30,7 +30,7 @@ pub fn without_sizes(
     if product_of(run[start..end], scope) is some(product) {
       product.refuse_doubtful_sizes(line)
       if start == 0 and product.count_among(earlier, line) is some(count) {
-        kept.extend([count, Piece { ..count, meaning: :operator(:times), marks: [] }])
+        kept.extend([count, Piece { ..count, meaning: :operator(:times), highlights: [] }])
       }
 
       kept.append(product.pieces_without_sizes())

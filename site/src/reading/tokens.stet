@@ -3,7 +3,7 @@ import unicode
 import ./currencies { dollar_sign_after }
 import ./dates { with_spans_of_days_as_words }
 import ./lookalikes { is_no_phone_number, is_range_in_words }
-import ./quotes { with_marks_as_units }
+import ./quotes { with_quotes_as_units }
 import ./words
 
 // A stretch of a line, in bytes.
@@ -11,7 +11,7 @@ pub data Span { start: Size, end: Size }
 
 pub type TokenKind = word | number | sign
 
-// `text` is in lower case, spells out a mark for feet or inches, and has only the start of a web
+// `text` is in lower case, spells out a quote for feet or inches, and has only the start of a web
 // address. `capitals` are those that it was written with at its end.
 pub data Token { kind: TokenKind, text: Text, span: Span, capitals: Text = "" }
 
@@ -43,7 +43,7 @@ pub fn tokenize(line: Str) -> List<Token> {
     start += size
   }
 
-  with_spans_of_days_as_words(with_marks_as_units(tokens))
+  with_spans_of_days_as_words(with_quotes_as_units(tokens))
 }
 
 // "One way" is a single word, as "one-way" is, so that its "one" is never a number. "C$" and

@@ -1,6 +1,6 @@
 // Takes "(not counted)" out of a line, so that the rest is read as if it had never been there.
+import ./highlight { Highlight }
 import ./lines { heading_in }
-import ./piece { Mark }
 import ./tokens { Span, cut_comment, tokenize }
 
 // `text` is what's left of a line without the `cuts`, which are stretches of the whole line.
@@ -44,27 +44,33 @@ fn cuts_in(written: Str) -> List<Span> {
   cuts
 }
 
-// Turns the marks on its text into those of the whole line. One that a cut runs through is split.
-pub fn Remainder.marks_on_line(self, marks: [Mark]) -> List<Mark> {
-  var moved = List<Mark>(), start: Size = 0, shift: Size = 0
+// Turns the highlights on its text into those of the whole line. One that a cut runs through is
+// split.
+pub fn Remainder.highlights_on_line(self, highlights: [Highlight]) -> List<Highlight> {
+  var moved = List<Highlight>(), start: Size = 0, shift: Size = 0
   for cut in @cuts {
     end = cut.start - shift
-    moved.extend(marks_within(marks, Span { start, end }, shift))
-    moved.push(Mark { span: cut, role: :uncounted })
+    moved.extend(highlights_within(highlights, Span { start, end }, shift))
+    moved.push(Highlight { span: cut, role: :uncounted })
     start = end
     shift = cut.end - end
   }
 
-  moved + marks_within(marks, Span { start, end: @text.size }, shift)
+  moved + highlights_within(highlights, Span { start, end: @text.size }, shift)
 }
 
-// The parts of some marks that are within a stretch, moved along by `shift` bytes.
-fn marks_within(marks: [Mark], stretch: Span, shift: Size) -> List<Mark> {
-  var parts = List<Mark>()
-  for mark in marks[marks.partition_point(mark => mark.span.end <= stretch.start)..] {
-    (start, end) = (max(mark.span.start, stretch.start), min(mark.span.end, stretch.end))
+// The parts of some highlights that are within a stretch, moved along by `shift` bytes.
+fn highlights_within(highlights: [Highlight], stretch: Span, shift: Size) -> List<Highlight> {
+  var parts = List<Highlight>()
+  for highlight in highlights[
+    highlights.partition_point(highlight => highlight.span.end <= stretch.start)..
+  ] {
+    (start, end) = (max(highlight.span.start, stretch.start), min(highlight.span.end, stretch.end))
     if start >= end { break }
-    parts.push(Mark { span: Span { start: start + shift, end: end + shift }, role: mark.role })
+    parts.push(Highlight {
+      span: Span { start: start + shift, end: end + shift },
+      role: highlight.role,
+    })
   }
 
   parts

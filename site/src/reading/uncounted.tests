@@ -6,7 +6,9 @@ import ./lines { Line }
 fn line_of(text: Str) -> Line { calculate(text)[0].line }
 
 fn stretches(text: Str) -> List<Text> {
-  line_of(text).marks.map(mark => "{mark.role.name} {text[mark.span.start..mark.span.end].trim()}")
+  line_of(text).highlights.map(
+    highlight => "{highlight.role.name} {text[highlight.span.start..highlight.span.end].trim()}"
+  )
 }
 
 test "the mark is two words in round brackets, in any case and anywhere in the line" {
@@ -32,7 +34,7 @@ test "in a comment or a heading, or written any other way, it's only words" {
     "tape $5 (notcounted)",
   )
   expect not line_of(text).is_uncounted
-  expect line_of(text).marks.all(mark => mark.role != :uncounted)
+  expect line_of(text).highlights.all(highlight => highlight.role != :uncounted)
 }
 
 expect line_of("box (not counted) price: $2").name == "box price"

@@ -75,8 +75,8 @@ pub fn measure(word: Str) -> Measure? {
   }
 }
 
-fn raised(word: Str, mark: Str, power: Int) -> Measure? {
-  unit = try Unit.spelled(try (word.strip_suffix(mark) else word.strip_suffix("{power}")))
+fn raised(word: Str, superscript: Str, power: Int) -> Measure? {
+  unit = try Unit.spelled(try (word.strip_suffix(superscript) else word.strip_suffix("{power}")))
   if unit.kind == :length { Measure(unit, power: power) } else { none }
 }
 

@@ -396,7 +396,8 @@ fn is_passed_over(row: Row) -> Bool {
   if not is_set_aside(row) { return row.line.content == :prose }
 
   // A line's own total would count the row's first totals, so it ends the row as it does unmarked.
-  may_get_a_total = row.lacks_answer() and row.line.marks.any(mark => mark.role == :total)
+  may_get_a_total =
+    row.lacks_answer() and row.line.highlights.any(highlight => highlight.role == :total)
   not (row.line.is_called_total or has_a_total(row) or may_get_a_total)
 }
 
