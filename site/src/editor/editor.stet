@@ -1,5 +1,5 @@
 // A note with its answers, and the tracing of whichever one is pointed at.
-import ../sheet/explaining { Part, parts_in }
+import ../sheet/explaining { PartPlayed, parts_in }
 import ../sheet/sheet { calculate }
 import ./field { Field }
 import ./line { SheetLine }
@@ -20,7 +20,7 @@ pub view Editor(text: Str, on.edit: Text) {
     none
   }
 
-  live parts: List<Part> = if @pointed is some(line) { parts_in(@rows, line) } else { [] }
+  live parts: List<PartPlayed> = if @pointed is some(line) { parts_in(@rows, line) } else { [] }
   live first_source = @parts.find_where(part => part is :source | :indirect_source)
 
   fn stop_pointing() {

@@ -1,6 +1,6 @@
 // One line of the sheet, with its answer in the margin.
 import ../amounts/writing { amount_text }
-import ../sheet/explaining { Part, left_out, trouble_with }
+import ../sheet/explaining { PartPlayed, left_out, trouble_with }
 import ../sheet/sheet { Row }
 import ./stretches { stretches_of }
 
@@ -10,7 +10,7 @@ import ./stretches { stretches_of }
 pub view SheetLine(
   number: Size,
   row: Row,
-  part: Part,
+  part: PartPlayed,
   is_threaded: Bool,
   on.hover: Bool,
   on.select: Bool,

@@ -9,7 +9,11 @@ pub fn stretches_of(line: Line) -> List<Stretch> {
   var stretches = List<Stretch>(), at: Size = 0
   for highlight in line.highlights {
     stretches.push(Stretch { text: line.text[at..highlight.span.start], role: none })
-    stretches.push(Stretch { text: line.text[highlight.span.start..highlight.span.end], role: highlight.role })
+    stretches.push(Stretch {
+      text: line.text[highlight.span.start..highlight.span.end],
+      role: highlight.role,
+    })
+
     at = highlight.span.end
   }
 

@@ -9,13 +9,14 @@ import ./scope { Scope }
 import ./tokens { Token, text_at }
 import ./words
 
-// An amount as it's written. `units` are those before any rate, and `next` is the token after it.
-pub data End { lead: Lead, units: Phrase<Measure>, amount: Quantity, next: Size }
+// One end of a range, before it borrows anything from the other. `units` are those before any rate,
+// and `next` is the token after it.
+pub data WrittenEnd { lead: Lead, units: Phrase<Measure>, amount: Quantity, next: Size }
 
-pub fn read_end(tokens: [Token], at: Size, is_first: Bool = false) -> End? {
+pub fn read_end(tokens: [Token], at: Size, is_first: Bool = false) -> WrittenEnd? {
   number = read_lead(tokens, at, borrows_units: is_first)
   lead = try (with_article(tokens, at, number) else number)
-  End(tokens, lead, read_units(tokens, lead))
+  WrittenEnd(tokens, lead, read_units(tokens, lead))
 }
 
 // Reads all but the unit of "an hour", "half an hour" or "a quarter of an hour".
@@ -35,17 +36,19 @@ fn with_article(tokens: [Token], at: Size, number: Lead?) -> Lead? {
   if read_units(tokens, lead).value.is_plain() { none } else { lead }
 }
 
-pub fn End.has_article(self, tokens: [Token]) -> Bool { tokens[@lead.next - 1].text is "a" | "an" }
-
-fn End.new(tokens: [Token], take lead: Lead, take units: Phrase<Measure>) -> End {
-  amount = read_rest(tokens, lead.start, Range(lead.count), units)
-  End { lead, units, amount: amount.value, next: amount.next }
+pub fn WrittenEnd.has_article(self, tokens: [Token]) -> Bool {
+  tokens[@lead.next - 1].text is "a" | "an"
 }
 
-pub fn End.is_bare(self) -> Bool { @units.value.is_plain() }
+fn WrittenEnd.new(tokens: [Token], take lead: Lead, take units: Phrase<Measure>) -> WrittenEnd {
+  amount = read_rest(tokens, lead.start, Range(lead.count), units)
+  WrittenEnd { lead, units, amount: amount.value, next: amount.next }
+}
+
+pub fn WrittenEnd.is_bare(self) -> Bool { @units.value.is_plain() }
 
 // Whether a plural follows its number, as in "30 large boxes". "Times" is none in "3-10 times 2".
-pub fn End.is_count(self, tokens: [Token], scope: Scope) -> Bool {
+pub fn WrittenEnd.is_count(self, tokens: [Token], scope: Scope) -> Bool {
   next = @lead.next + 1
   is_factor = text_at(tokens, @lead.next) == "times"
     and (read_lead(tokens, next) is not none
@@ -55,14 +58,14 @@ pub fn End.is_count(self, tokens: [Token], scope: Scope) -> Bool {
 }
 
 // The boxes aren't what the number is of in "$50-80 on boxes".
-pub fn End.has_noun(self, tokens: [Token], is_wanted: fn(Str) -> Bool) -> Bool {
+pub fn WrittenEnd.has_noun(self, tokens: [Token], is_wanted: fn(Str) -> Bool) -> Bool {
   noun = noun_among(tokens[@lead.next..], word => is_wanted(word) or words.begins_a_remark(word))
   noun is some(word) and not words.begins_a_remark(word)
 }
 
 // The second end is read as if the first's units were written on it too, unless it has its own. So
 // the "each" of "$2-3 each" is part of a price.
-pub fn End.after(take self, first: End, tokens: [Token]) -> End {
+pub fn WrittenEnd.after(take self, first: WrittenEnd, tokens: [Token]) -> WrittenEnd {
   (own, other) = (@lead, first.lead)
   is_in_millions = other.currency is not none
     and own.currency is none
@@ -70,7 +73,7 @@ pub fn End.after(take self, first: End, tokens: [Token]) -> End {
     and tokens[own.next - 1].span.touches(tokens[own.next].span)
   if is_in_millions {
     lead = Lead { ..own, count: own.count.times(Number(1_000_000)), next: own.next + 1 }
-    return End(tokens, lead, Phrase { ..first.units, next: lead.next })
+    return WrittenEnd(tokens, lead, Phrase { ..first.units, next: lead.next })
   }
 
   // Neither the code of "$400-600 CAD" nor the "in" of "$400-600 in 2027" is a unit of its own.
@@ -82,11 +85,11 @@ pub fn End.after(take self, first: End, tokens: [Token]) -> End {
   if not (@is_bare() or has_no_unit or has_bare_dollar_sign) { return self }
 
   next = if has_no_unit { own.next } else { @units.next }
-  End(tokens, own, Phrase { ..first.units, next })
+  WrittenEnd(tokens, own, Phrase { ..first.units, next })
 }
 
 // Its amount, with any units, rate or currency code that only the other end has.
-pub fn End.amount_beside(self, other: End, tokens: [Token]) -> Quantity {
+pub fn WrittenEnd.amount_beside(self, other: WrittenEnd, tokens: [Token]) -> Quantity {
   own = @amount.measure
   if own.is_rate() or (@has_code(tokens) and other.has_code(tokens)) { return @amount }
 
@@ -95,12 +98,12 @@ pub fn End.amount_beside(self, other: End, tokens: [Token]) -> Quantity {
   read_rest(tokens, other.lead.start, @amount.count(), units, has_parts: false).value
 }
 
-fn End.has_code(self, tokens: [Token]) -> Bool {
+fn WrittenEnd.has_code(self, tokens: [Token]) -> Bool {
   tokens[@lead.start..@next].any(token => coded(token.text) is not none)
 }
 
 // What the last word of its number multiplies by, as the "k" of "2k" does.
-pub fn End.scale(self, tokens: [Token]) -> Int {
+pub fn WrittenEnd.scale(self, tokens: [Token]) -> Int {
   word = tokens[@lead.next - 1].text
   words.multiplier(if word == "m" { "million" } else { word }) else 1
 }

@@ -1,12 +1,12 @@
 // Tells a range from the dates, times and phone numbers that are written like one.
 import ../amounts/unit { Unit }
 import ./currencies { coded }
-import ./ends { End, read_end }
+import ./ends { WrittenEnd, read_end }
 import ./meanings { is_date_or_time }
 import ./scope { Scope }
 import ./tokens { Token, text_at }
 
-pub fn is_a_date_or_time(end: End, tokens: [Token]) -> Bool {
+pub fn is_a_date_or_time(end: WrittenEnd, tokens: [Token]) -> Bool {
   if not end.amount.measure.is_plain() { return false }
 
   (digits, after) = (tokens[end.lead.start].text, tokens[end.next..])
@@ -22,7 +22,7 @@ pub fn is_a_date_or_time(end: End, tokens: [Token]) -> Bool {
 }
 
 // Whether two bare numbers are years, or are in dates such as "1/8 to 10" and "1/8 to 12/1".
-pub fn are_dates(first: End, second: End, tokens: [Token]) -> Bool {
+pub fn are_dates(first: WrittenEnd, second: WrittenEnd, tokens: [Token]) -> Bool {
   (is_year(tokens[first.lead.start]) and is_year(tokens[second.lead.start]))
     or [first.next - 3, second.next - 1].any(at => begins_month_and_day(tokens, at))
 }

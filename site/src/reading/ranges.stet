@@ -2,7 +2,7 @@
 // as 50/50, from arithmetic.
 import ../amounts/number { Number }
 import ../amounts/quantity { Quantity }
-import ./ends { End, read_end }
+import ./ends { WrittenEnd, read_end }
 import ./lookalikes { are_dates, is_a_date_or_time }
 import ./phrases { Phrase, read_amount }
 import ./piece { Meaning, Piece }
@@ -95,7 +95,7 @@ fn signed(take amount: Quantity, is_negative: Bool) -> Quantity {
 }
 
 // "$4-5 dozen" is no clearer than "$5 dozen".
-fn odd_price_in(first: End, second: [Token]) -> Meaning? {
+fn odd_price_in(first: WrittenEnd, second: [Token]) -> Meaning? {
   is_price = first.lead.currency is not none and second[0].kind == :number
   if not is_price or not has_doubtful_scale(second) { return none }
   :bad_range(:odd_price("{second[0].text} {second[1].text}"))
@@ -115,7 +115,7 @@ pub fn may_have_range(tokens: [Token]) -> Bool {
   tokens.any(token => token.text is "to" | "between" | "-" | "–")
 }
 
-fn joint_after(first: End, opening: [Token], tokens: [Token]) -> Phrase<Joint>? {
+fn joint_after(first: WrittenEnd, opening: [Token], tokens: [Token]) -> Phrase<Joint>? {
   [before, link, after, ..] = tokens[first.next - 1..] else return none
   match link.text {
     "to" => Phrase { value: :word, next: past_hedges(tokens, first.next + 1) }
@@ -139,7 +139,13 @@ fn past_hedges(tokens: [Token], start: Size) -> Size {
   at
 }
 
-fn may_be_ends(first: End, joint: Joint, second: End, tokens: [Token], scope: Scope) -> Bool {
+fn may_be_ends(
+  first: WrittenEnd,
+  joint: Joint,
+  second: WrittenEnd,
+  tokens: [Token],
+  scope: Scope,
+) -> Bool {
   if joint == :spaced {
     return first.units.value.has_money() and second.units.value.has_money()
   }

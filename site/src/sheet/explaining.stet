@@ -8,12 +8,12 @@ import ./sheet { Row }
 import ./totals { Dispute, Mixture, Reason, Rivalry, Skip }
 
 // How a line stands to the answer that's being pointed at.
-pub type Part = answer | source | indirect_source | left_out | bystander
+pub type PartPlayed = answer | source | indirect_source | left_out | bystander
 
 // The part that each line played in one line's answer. For a line with no answer, the sources lead
 // to the one that's broken.
-pub fn parts_in(rows: [Row], line: Size) -> List<Part> {
-  var parts = List.filled(rows.size, Part.bystander)
+pub fn parts_in(rows: [Row], line: Size) -> List<PartPlayed> {
+  var parts = List.filled(rows.size, PartPlayed.bystander)
   for skip in left_out(rows[line]) { parts[skip.line] = :left_out }
   parts[line] = :answer
 
