@@ -72,7 +72,7 @@ test "a line that would drop a count shows both ways out" {
   }
 }
 
-test "a total says in the margin that it passed over those written by hand" {
+test "a total says in the margin that it passed over the typed ones" {
   tab = open_with(
     "hire $120\nfuel $80\ntruck total: $200\nboxes $40\ntotal so far $240\nhotel $258 total\ntotal"
   )

@@ -26,7 +26,7 @@ pub data Line {
   name: Text? = none,
   // The stretches that were used, in order. The rest was ignored.
   highlights: List<Highlight> = [],
-  // For a total that was worked out by hand, as in "subtotal: $30", the first line that it covers.
+  // For a typed total, as in "subtotal: $30", the first line that it covers.
   stands_for_lines_from: Size? = none,
   // Such a total may cover no range, but only what it names, as "truck total = hire + fuel" does.
   is_total_of_names: Bool = false,

@@ -48,8 +48,8 @@ test "a section's total is named after its heading" {
   expect last_line("{note}\npacking total").content == :calculation(:name(2, "Packing total"))
 }
 
-test "a total that was worked out by hand is recognized" {
-  by_hand = each(
+test "a typed total is recognized" {
+  typed = each(
     "subtotal: $9",
     "Total $9",
     "Tape subtotal = $4 + $5",
@@ -57,7 +57,7 @@ test "a total that was worked out by hand is recognized" {
     "total weight = 9 kg",
     "tape sub-total $9",
   )
-  expect last_line("# Packing\n$4\n$5\n{by_hand}").stands_for_lines_from == 1
+  expect last_line("# Packing\n$4\n$5\n{typed}").stands_for_lines_from == 1
   expect last_line(
     each("$9 in total", "tax on the total: $2", "tax on subtotal: $2", "lump sum $9")
   ).stands_for_lines_from is none

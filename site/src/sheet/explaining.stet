@@ -205,7 +205,7 @@ fn reason_text(reason: Reason) -> Text {
   match reason {
     :repeat => "already counted"
     :reworked => "worked out from a total"
-    :handmade => "totaled by hand"
+    :typed_total => "totaled by hand"
     :unlike => "other units"
     :discount => "discount taken off"
     :inside(line) => "already in line {line + 1}"

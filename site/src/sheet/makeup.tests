@@ -74,7 +74,7 @@ table Fact | unit: Str         | factor: Str {
 type Totaling = typed | typed_below_its_lines | by_the_page
 
 // What's done with a cost that was built on a total of facts.
-type Use = nothing | marked_up | paired | matched | doubled | totaled_by_hand
+type Use = nothing | marked_up | paired | matched | doubled | typed_total
 
 type Jotting =
   | facts(Fact, Totaling)
@@ -109,7 +109,7 @@ test "a total is the plain sum of its costs, whatever other totals they're built
           :paired => ("d{at}: {cost}\nboth = c{at} + d{at}", 40)
           :matched => ("deposit = c{at} + $5", 45)
           :doubled => ("2 * c{at}", 60)
-          :totaled_by_hand => ("toll $5\njob{at} total = c{at} + $5", 25)
+          :typed_total => ("toll $5\njob{at} total = c{at} + $5", 25)
         }
 
         lines.extend(["c{at}: {cost}", sequel])

@@ -3,11 +3,11 @@ import ../amounts/measure { Measure }
 import ../reading/formula { Formula }
 import ../reading/lines { Line, read_line }
 import ../reading/scope { Scope }
+import ./answer { Answer }
 import ./derivation { Operand }
 import ./evaluation { Problem, Trail, evaluate, is_answer_to }
-import ./handmade { covers_its_costs, first_to_reconsider, handmade_contents }
 import ./totals { Input, are_in_order, doubt_about }
-import ./answer { Answer }
+import ./typed_totals { contents_of_typed_total, covers_its_costs, first_to_reconsider }
 
 pub type Outcome =
   | blank  // The line has no calculation.
@@ -23,8 +23,8 @@ pub fn Row.may_be_total(self) -> Bool { @line.may_be_total and @lacks_answer() }
 
 pub fn Row.input(self, line: Size) -> Input? {
   :answered(answer) = @outcome else return none
-  is_handmade = @line.stands_for_lines_from is not none
-  Input { line, answer, is_handmade, is_uncounted: @line.is_uncounted }
+  is_typed_total = @line.stands_for_lines_from is not none
+  Input { line, answer, is_typed_total, is_uncounted: @line.is_uncounted }
 }
 
 // A formula depends on the lines that it names, and on those that its totals range over, apart
@@ -65,8 +65,8 @@ pub spec fn inputs_to(formula: Formula, above: [Row]) -> List<Input> {
   line = above.size - 1
   earlier = inputs_to(formula, above[..line])
   if depends_on(formula, line, row) and row.outcome is :answered(answer) {
-    is_handmade = row.line.stands_for_lines_from is not none
-    earlier + [Input { line, answer, is_handmade, is_uncounted: row.line.is_uncounted }]
+    is_typed_total = row.line.stands_for_lines_from is not none
+    earlier + [Input { line, answer, is_typed_total, is_uncounted: row.line.is_uncounted }]
   } else {
     earlier
   }
@@ -185,7 +185,7 @@ fn work_out(take line: Line, above: [Row], below: [Row]) -> Row {
   }
 
   if edit outcome is :answered(answer) and line.stands_for_lines_from is some(first_line) {
-    contents = handmade_contents(line, answer, above, below, first_line)
+    contents = contents_of_typed_total(line, answer, above, below, first_line)
     answer.make_typed_total(contents)
   }
 

@@ -12,9 +12,14 @@ import ./fair_totals {
   leaves_out_no_cost,
 }
 
-// A line that has an answer. It `is_handmade` if it's a total that was written by hand. One that
-// `is_uncounted` is there only for its name, as the budget is in "budget - total".
-pub data Input { line: Size, answer: Answer, is_handmade: Bool = false, is_uncounted: Bool = false }
+// A line that has an answer. One that `is_uncounted` is there only for its name, as the budget is
+// in "budget - total".
+pub data Input {
+  line: Size,
+  answer: Answer,
+  is_typed_total: Bool = false,
+  is_uncounted: Bool = false,
+}
 
 pub fn covered_by(total: Total, inputs: [Input]) -> List<Input> {
   inputs.filter(input => input.line >= total.first_line and not input.is_uncounted)
@@ -42,7 +47,7 @@ pub data Entry {
   contents: Contents,
   discounts_taken: Set<Size> = Set(),
   derivation: ProofOnly<Derivation> = proof_only(:written),
-  is_handmade: Bool = false,
+  is_typed_total: Bool = false,
 }
 
 pub spec fn Entry.is_for(self, input: Input, measure: Measure) -> Bool {
@@ -63,7 +68,7 @@ pub fn Input.entry_for(self, measure: Measure) -> Entry {
     contents,
     discounts_taken: @answer.discounts.taken,
     derivation: proof_only(@answer.derivation()),
-    is_handmade: @is_handmade,
+    is_typed_total: @is_typed_total,
   }
 }
 
@@ -74,7 +79,7 @@ pub data Sum { quantity: Quantity, contents: Contents }
 pub type Reason =
   | repeat        // It's counted by way of a subtotal, or is a subtotal of lines that are counted.
   | reworked      // It was worked out from a total of lines that are counted.
-  | handmade      // It's a total that was written by hand, which may not match its lines.
+  | typed_total   // It's a typed total, which may not match its lines.
   | unlike        // It measures something else.
   | discount      // It's a discount that a counted line takes away.
   | inside(Size)  // That other line includes it by name.
@@ -334,8 +339,11 @@ fn Tally.includes(self, line: Size) -> Bool {
 }
 
 fn Tally.skip(edit self, entry: Entry, reason: Reason) {
-  is_handmade = entry.is_handmade and reason is :repeat | :reworked
-  @skipped.push(Skip { line: entry.line, reason: if is_handmade { :handmade } else { reason } })
+  is_typed_total = entry.is_typed_total and reason is :repeat | :reworked
+  @skipped.push(Skip {
+    line: entry.line,
+    reason: if is_typed_total { :typed_total } else { reason },
+  })
 }
 
 fn Tally.count_once(edit self, entry: Entry) {

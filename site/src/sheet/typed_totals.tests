@@ -2,7 +2,7 @@ import ../helpers { ending, expect_answers, last_answer }
 import ./explaining { left_out }
 import ./sheet { calculate }
 
-test "a total that's written by hand isn't counted again" {
+test "a typed total isn't counted again" {
   expect_answers("""
     hire $120 => $120
     fuel $80 => $80
@@ -62,7 +62,7 @@ type Jotting =
   | share
   | total_so_far
 
-test "each cost is counted once, and each total by hand that's passed over is flagged" (
+test "each cost is counted once, and each typed total that's passed over is flagged" (
   jottings: List<Jotting>,
 ) {
   var lines: List<Text> = ["tape $7", "total"], jobs = List<Int>()

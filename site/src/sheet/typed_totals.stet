@@ -1,4 +1,4 @@
-// Decides which lines a total that was written by hand already contains.
+// Decides which lines a typed total, such as "truck total: $200", already contains.
 import unicode
 import ../amounts/measure { Sort }
 import ../amounts/number { Number }
@@ -49,7 +49,7 @@ spec fn is_plain_cost(row: Row, sort: Sort) -> Bool {
 
 // It contains the lines above it, as any total does. With no lines of its own, it either repeats
 // what's been totaled already or begins a bill. `below` is the rest of its row, if that's known.
-pub fn handmade_contents(
+pub fn contents_of_typed_total(
   line: Line,
   answer: Answer,
   above: [Row],
@@ -71,18 +71,18 @@ pub fn handmade_contents(
   if not own.totaled.is_empty() { return own }
 
   as_cost = Contents { ..own, totaled: Set.of([above.size]) }
-  handmade = Handmade(line.subject, answer.quantity, above)
+  typed = TypedTotal(line.subject, answer.quantity, above)
   if line.is_total_of_names and first_line == above.size {
     if is_sum or not line.is_called_total { return as_cost }
-    share = handmade.as_one_of_a_row(below) catch doubt {
-      some(handmade.with_match_in_doubt(doubt, first_line))
+    share = typed.as_one_of_a_row(below) catch doubt {
+      some(typed.with_match_in_doubt(doubt, first_line))
     }
 
     return Contents { ..share else as_cost, named: own.named }
   }
 
-  found = handmade.contents_in_section(first_line, below) catch doubt {
-    return handmade.with_match_in_doubt(doubt, first_line)
+  found = typed.contents_in_section(first_line, below) catch doubt {
+    return typed.with_match_in_doubt(doubt, first_line)
   }
 
   // "subtotal = hire + fuel" needn't be of every line above it.
@@ -90,8 +90,8 @@ pub fn handmade_contents(
 
   // Other sections are tried last, so that a broken line there matters as seldom as it can.
   (found
-      else handmade.as_repeat_of_section()
-      else handmade.as_repeat_of_all_sections()
+      else typed.as_repeat_of_section()
+      else typed.as_repeat_of_all_sections()
       else as_cost) catch doubt {
     contents_in_doubt(doubt, above, first_line)
   }
@@ -133,14 +133,14 @@ fn contents_in_doubt(doubt: Doubt, above: [Row], first_line: Size) -> Contents {
 
 fn may_be_covered(row: Row) -> Bool { row.outcome is not :blank and not is_set_aside(row) }
 
-type Handmade { subject: Str, amount: read Quantity, above: [Row], section_start: Size }
+type TypedTotal { subject: Str, amount: read Quantity, above: [Row], section_start: Size }
 
-fn Handmade.new(subject: Str, amount: Quantity, above: [Row]) -> Handmade {
-  Handmade { subject, amount, above, section_start: section_start_of(above) }
+fn TypedTotal.new(subject: Str, amount: Quantity, above: [Row]) -> TypedTotal {
+  TypedTotal { subject, amount, above, section_start: section_start_of(above) }
 }
 
 // A doubt in its own section leaves open whether it matches its lines, too.
-fn Handmade.with_match_in_doubt(self, doubt: Doubt, first_line: Size) -> Contents {
+fn TypedTotal.with_match_in_doubt(self, doubt: Doubt, first_line: Size) -> Contents {
   Contents { ..contents_in_doubt(doubt, @above, first_line), mismatch: @mismatch(none) }
 }
 
@@ -148,7 +148,7 @@ fn section_start_of(rows: [Row]) -> Size {
   rows.find_last_where(row => row.line.content == :heading).map(line => line + 1) else 0
 }
 
-fn Handmade.contents_in_section(self, first_line: Size, below: [Row]) -> Contents? {
+fn TypedTotal.contents_in_section(self, first_line: Size, below: [Row]) -> Contents? {
   claim if succeeds {
     repeats_a_label(@subject, @above)
       or covers_costs_from(result else Contents {}, @amount.measure.sort(), @above, first_line)
@@ -163,7 +163,7 @@ fn Handmade.contents_in_section(self, first_line: Size, below: [Row]) -> Content
   repeat else own else @as_share_of_last_costs(below) else @as_repeat_by_amount()
 }
 
-fn Handmade.as_repeat_by_subject(self) -> Contents? {
+fn TypedTotal.as_repeat_by_subject(self) -> Contents? {
   if @subject.is_empty() { return none }
 
   for line in reverse @section_start..@above.size {
@@ -176,14 +176,14 @@ fn Handmade.as_repeat_by_subject(self) -> Contents? {
 }
 
 // A line with no answer may not have been told to be a total yet.
-fn Handmade.may_share_subject(self, row: Row) -> Bool {
+fn TypedTotal.may_share_subject(self, row: Row) -> Bool {
   row.line.subject == @subject
     or (row.lacks_answer()
       and not row.is_total()
       and unicode.lower(row.line.text).contains("total"))
 }
 
-fn Handmade.as_total_from(self, first_line: Size) -> Contents? {
+fn TypedTotal.as_total_from(self, first_line: Size) -> Contents? {
   spec sort = @amount.measure.sort()
   claim if succeeds {
     covers_costs_from(result else Contents {}, sort, @above, first_line)
@@ -231,7 +231,7 @@ fn all_of(parts: [Entry]) -> Contents {
 // `totals` leaves out any that's marked, and `running` is what the costs come to after each.
 data LastCosts { costs: Sum, totals: List<Size>, has_marked_total: Bool, running: List<Range> }
 
-fn Handmade.last_costs(self) -> LastCosts? {
+fn TypedTotal.last_costs(self) -> LastCosts? {
   var size = Range(Number(0)), contents = Contents { form: :same }
   var totals = List<Size>(), taken = Set<Size>()
   var has_marked_total = false, running: List<Range> = [size]
@@ -281,7 +281,7 @@ fn LastCosts.leave_one_run(self, typed: Range) -> Bool {
 
 // Several totals in a row can share out the costs above them. One that has them all to itself is
 // their total over again, so a line that adds to it can be counted in their place.
-fn Handmade.as_share_of_last_costs(self, below: [Row]) -> Contents? {
+fn TypedTotal.as_share_of_last_costs(self, below: [Row]) -> Contents? {
   last = try @last_costs()
   if last.totals.is_empty() and @equals(last.costs.quantity) { return last.costs.contents }
   if @lines_shared_out(last, below) is some(lines) { return @share_of(lines) }
@@ -294,7 +294,7 @@ fn Handmade.as_share_of_last_costs(self, below: [Row]) -> Contents? {
 
 // A total of names, such as "truck total = rate for 5 days", stands for the costs above it only
 // along with other typed totals.
-fn Handmade.as_one_of_a_row(self, below: [Row]) -> Contents? {
+fn TypedTotal.as_one_of_a_row(self, below: [Row]) -> Contents? {
   previous = try @above.find_last_where(row => not is_passed_over(row))
   follows_one = is_in_a_row(@above[previous])
   if follows_one and @above[previous].lacks_answer() { fail Doubt { line: previous } }
@@ -306,7 +306,7 @@ fn Handmade.as_one_of_a_row(self, below: [Row]) -> Contents? {
 }
 
 // The lines that this total's row comes to, counted from its first as far as this one or further.
-fn Handmade.lines_shared_out(self, last: LastCosts, below: [Row]) -> Sum? {
+fn TypedTotal.lines_shared_out(self, last: LastCosts, below: [Row]) -> Sum? {
   // The first total's own lines may not be the last costs, if there's some other total among them.
   var candidates: List<Sum> = [last.costs]
   if last.totals.last() is some(line) and @answer_on(line) is some(first) {
@@ -333,7 +333,7 @@ fn Handmade.lines_shared_out(self, last: LastCosts, below: [Row]) -> Sum? {
   if has_marked_total and last.leave_one_run(typed) { last.costs } else { none }
 }
 
-fn Handmade.added_to(self, totals: [Size]) -> Range {
+fn TypedTotal.added_to(self, totals: [Size]) -> Range {
   var size = @amount.size
   for line in totals {
     if @answer_on(line) is some(total) { size = size.plus(total.quantity.size) }
@@ -343,7 +343,7 @@ fn Handmade.added_to(self, totals: [Size]) -> Range {
 }
 
 // There's no telling which of the lines are its own.
-fn Handmade.share_of(self, lines: Sum) -> Contents {
+fn TypedTotal.share_of(self, lines: Sum) -> Contents {
   lines.contents.mismatched(@mismatch(lines.quantity))
 }
 
@@ -361,15 +361,13 @@ pub fn first_to_reconsider(rows: [Row]) -> Size? {
   if rows[last].outcome is :answered(answer) {
     // A marked total is looked at from below, so that its figure isn't added.
     nothing = Quantity { size: Range(Number(0)), measure: answer.quantity.measure }
-    handmade = if is_marked_total(rows[last]) {
-      Handmade("", nothing, rows)
+    typed = if is_marked_total(rows[last]) {
+      TypedTotal("", nothing, rows)
     } else {
-      Handmade(rows[last].line.subject, answer.quantity, rows[..last])
+      TypedTotal(rows[last].line.subject, answer.quantity, rows[..last])
     }
 
-    may_end_it = (handmade.lines_shared_out(try handmade.last_costs(), []) is not none) catch _ {
-      true
-    }
+    may_end_it = (typed.lines_shared_out(try typed.last_costs(), []) is not none) catch _ { true }
 
     if not may_end_it { return none }
   }
@@ -406,7 +404,7 @@ fn has_a_total(row: Row) -> Bool {
 }
 
 // Whether a typed total has no lines of its own, and is some total of this section over again.
-fn Handmade.only_repeats(self, line: Size) -> Bool {
+fn TypedTotal.only_repeats(self, line: Size) -> Bool {
   total = @entry(line) else return false
   total.contents.is_repeat()
     and total.restates_lines_from(@section_start)
@@ -414,7 +412,7 @@ fn Handmade.only_repeats(self, line: Size) -> Bool {
 }
 
 // It matches the last total, or the section so far, and no total of something else explains that.
-fn Handmade.as_repeat_by_amount(self) -> Contents? {
+fn TypedTotal.as_repeat_by_amount(self) -> Contents? {
   totals = @entries_between(@section_start, @above.size).filter(entry => @is_total(entry.line))
   has_rival =
     totals.any(total => @equals(total.quantity) and not @above[total.line].line.subject.is_empty())
@@ -429,7 +427,7 @@ fn Handmade.as_repeat_by_amount(self) -> Contents? {
 }
 
 // It has an earlier section's heading and amount.
-fn Handmade.as_repeat_of_section(self) -> Contents? {
+fn TypedTotal.as_repeat_of_section(self) -> Contents? {
   if @subject.is_empty() { return none }
 
   var end = @section_start
@@ -448,7 +446,7 @@ fn Handmade.as_repeat_of_section(self) -> Contents? {
 }
 
 // To match just one earlier section may be chance, as when two days cost the same.
-fn Handmade.as_repeat_of_all_sections(self) -> Contents? {
+fn TypedTotal.as_repeat_of_all_sections(self) -> Contents? {
   if @section_start == 0 { return none }
 
   whole = try @total_between(0, @above.size)
@@ -457,19 +455,19 @@ fn Handmade.as_repeat_of_all_sections(self) -> Contents? {
   if spans_sections and @equals(whole.quantity) { whole.contents } else { none }
 }
 
-fn Handmade.equals(self, other: Quantity) -> Bool { @amount.size == other.size }
+fn TypedTotal.equals(self, other: Quantity) -> Bool { @amount.size == other.size }
 
-fn Handmade.mismatch(self, take due: Quantity?) -> Mismatch {
+fn TypedTotal.mismatch(self, take due: Quantity?) -> Mismatch {
   Mismatch { line: @above.size, typed: @amount, due }
 }
 
-fn Handmade.is_total(self, line: Size) -> Bool {
+fn TypedTotal.is_total(self, line: Size) -> Bool {
   @above[line].is_total() or @above[line].line.is_called_total
 }
 
 // Only the lines that measure what this total does have a bearing on it. This fails if the line
 // isn't settled yet.
-fn Handmade.entry(self, line: Size) -> Entry? {
+fn TypedTotal.entry(self, line: Size) -> Entry? {
   claim if line < @above.size and is_plain_cost(@above[line], @amount.measure.sort()) {
     fails or (result is some(entry) and entry.line == line and entry.contents.form == :extended)
   }
@@ -481,12 +479,12 @@ fn Handmade.entry(self, line: Size) -> Entry? {
 }
 
 // This doesn't mind a doubt, since a typed total's amount is its own whatever it stands for.
-fn Handmade.answer_on(self, line: Size) -> read Answer? {
+fn TypedTotal.answer_on(self, line: Size) -> read Answer? {
   if is_set_aside(@above[line]) { return none }
   @answer_even_if_marked(line)
 }
 
-fn Handmade.answer_even_if_marked(self, line: Size) -> read Answer? {
+fn TypedTotal.answer_even_if_marked(self, line: Size) -> read Answer? {
   // A total that breaks, such as one with nothing to add, isn't a missing amount.
   row = @above[line]
   if row.outcome is :waiting(_) or (row.lacks_answer() and not row.is_total()) {
@@ -497,15 +495,15 @@ fn Handmade.answer_even_if_marked(self, line: Size) -> read Answer? {
   if answer.quantity.measure.belongs_with(@amount.measure) { answer } else { none }
 }
 
-fn Handmade.entries_between(self, start: Size, end: Size) -> List<Entry> {
+fn TypedTotal.entries_between(self, start: Size, end: Size) -> List<Entry> {
   var entries = List<Entry>()
   for line in start..end { entries.push(@entry(line) else continue) }
   entries
 }
 
 // What some lines come to, if there are any. A real total also compares each pair of lines for an
-// overlap, which is too slow to do for every total that's written by hand.
-fn Handmade.total_between(self, start: Size, end: Size) -> Sum? {
+// overlap, which is too slow to do for every typed total.
+fn TypedTotal.total_between(self, start: Size, end: Size) -> Sum? {
   var size = Range(Number(0)), contents = Contents { form: :same }, taken = Set<Size>()
   for entry in reverse @entries_between(start, end) {
     if entry.restates_lines_from(start) or taken.has(entry.line) { continue }
