@@ -19,6 +19,12 @@ import ./words
 
 pub type Content = prose | heading | calculation(Formula) | mistake(Mistake)
 
+// A typed total is a line that gives a total in its own way, and doesn't ask the page for one.
+pub type TotalKind =
+  | of_lines(first_line: Size)  // "subtotal: $30" covers the lines from that one to its own.
+  | of_names                    // "truck total = hire + fuel" covers only the lines that it names.
+  | implied                     // So does "both = van + fuel", though nothing calls it a total.
+
 pub data Line {
   text: Text,
   content: Content = :prose,
@@ -26,12 +32,8 @@ pub data Line {
   name: Text? = none,
   // The stretches that were used, in order. The rest was ignored.
   highlights: List<Highlight> = [],
-  // For a typed total, as in "subtotal: $30", the first line that it covers.
-  stands_for_lines_from: Size? = none,
-  // Such a total may cover no range, but only what it names, as "truck total = hire + fuel" does.
-  is_total_of_names: Bool = false,
-  // "both = van + fuel" is one too, though nothing calls it that.
-  is_called_total: Bool = false,
+  // This is none unless it's a typed total.
+  total_kind: TotalKind? = none,
   // For a heading or a total, what it's of.
   subject: Text = "",
   // Whether it's negative already, as "$50 off" is.
@@ -41,6 +43,8 @@ pub data Line {
   // Whether it could turn out to be a total that ends a subtotal, if it has no answer yet.
   may_be_total: Bool = false,
 }
+
+pub fn Line.is_called_total(self) -> Bool { @total_kind is some(:of_lines(_) | :of_names) }
 
 // The names that a line after these could use.
 pub fn names_after(note: Str) -> List<Name> {
@@ -398,31 +402,23 @@ fn note_any_total(
     line.subject = subject_of(if is_captioned { caption } else { start })
     scope.note_total(total.level, number)
   } else if level_named(if label.is_empty() { start } else { label }, scope) is some(level) {
-    line.is_called_total = true
     line.subject = subject_of(caption)
-    line.stands_for_lines_from = scope.total(level).first_line
+    line.total_kind = :of_lines(scope.total(level).first_line)
     scope.note_total(level, number)
   } else if calls_it_a_total(caption, scope) {
-    line.is_called_total = true
-
     // A later calculation doesn't mean this line by a bare "total" or "subtotal".
     if line.gives_own_amount() {
       line.subject = subject_of(caption)
-      line.stands_for_lines_from = scope.total(reach_of(caption, line.subject)).first_line
+      line.total_kind = :of_lines(scope.total(reach_of(caption, line.subject)).first_line)
       scope.end_subtotal(number)
     } else {
       // In "truck total: size at $40 a day", the name may be a size that leaves it its own amount.
       line.may_be_total = true
-      line.make_total_of_names(number)
+      line.total_kind = :of_names
     }
   } else if line.content is :calculation(formula) and formula.is_sum_of_names() {
-    line.make_total_of_names(number)
+    line.total_kind = :implied
   }
-}
-
-fn Line.make_total_of_names(edit self, number: Size) {
-  @stands_for_lines_from = number
-  @is_total_of_names = true
 }
 
 // The kind of total that some words call their line, if it takes the place of the page's own.

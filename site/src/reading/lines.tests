@@ -57,10 +57,16 @@ test "a typed total is recognized" {
     "total weight = 9 kg",
     "tape sub-total $9",
   )
-  expect last_line("# Packing\n$4\n$5\n{typed}").stands_for_lines_from == 1
+  expect last_line("# Packing\n$4\n$5\n{typed}").total_kind == some(:of_lines(1))
   expect last_line(
     each("$9 in total", "tax on the total: $2", "tax on subtotal: $2", "lump sum $9")
-  ).stands_for_lines_from is none
+  ).total_kind is none
+}
+
+test "a total of names covers no other lines, whether or not it's called a total" {
+  names = "hire: $4\nfuel: $5"
+  expect last_line("{names}\ntruck total = hire + fuel").total_kind == some(:of_names)
+  expect last_line("{names}\nboth = hire + fuel").total_kind == some(:implied)
 }
 
 fn mentioned_by(text: Str) -> List<Size> {

@@ -26,7 +26,7 @@ spec fn is_untouched(before: [Row], after: [Row], number: Int) -> Bool {
         (was, now) = (before[source], after[source])
         if depends_on(formula, source, was) or depends_on(formula, source, now) {
           is_untouched(before, after, source)
-            and (was.line.stands_for_lines_from is none or identical(was.outcome, now.outcome))
+            and (was.line.total_kind is none or identical(was.outcome, now.outcome))
         }
       }
     }

@@ -23,7 +23,7 @@ pub fn Row.may_be_total(self) -> Bool { @line.may_be_total and @lacks_answer() }
 
 pub fn Row.input(self, line: Size) -> Input? {
   :answered(answer) = @outcome else return none
-  is_typed_total = @line.stands_for_lines_from is not none
+  is_typed_total = @line.total_kind is not none
   Input { line, answer, is_typed_total, is_uncounted: @line.is_uncounted }
 }
 
@@ -65,7 +65,7 @@ pub spec fn inputs_to(formula: Formula, above: [Row]) -> List<Input> {
   line = above.size - 1
   earlier = inputs_to(formula, above[..line])
   if depends_on(formula, line, row) and row.outcome is :answered(answer) {
-    is_typed_total = row.line.stands_for_lines_from is not none
+    is_typed_total = row.line.total_kind is not none
     earlier + [Input { line, answer, is_typed_total, is_uncounted: row.line.is_uncounted }]
   } else {
     earlier
@@ -79,13 +79,16 @@ spec fn Row.follows_from(self, above: [Row]) -> Bool {
   (quantity, derivation) = (answer.quantity, answer.derivation())
   inputs = inputs_to(formula, above)
 
-  if @line.stands_for_lines_from is some(first_line) {
+  if @line.total_kind is some(kind) {
     sort = quantity.measure.sort()
     derivation is :typed_total(measure, contents, inner)
       and measure == quantity.measure
-      and (inner.builds_on(sort) or covers_its_costs(contents, sort, @line, above, first_line))
-      and (not @line.is_total_of_names or first_line != above.size or every line: Size {
-        if inner.replaces(line) { derivation.replaces(line) }
+      and (match kind {
+        :of_lines(first_line) =>
+          inner.builds_on(sort) or covers_its_costs(contents, sort, @line, above, first_line)
+        :of_names | :implied => every line: Size {
+          if inner.replaces(line) { derivation.replaces(line) }
+        }
       })
       and is_answer_to(Operand { quantity, derivation: inner }, formula, inputs)
   } else if derivation is :second_cost(inner) {
@@ -116,7 +119,7 @@ pub spec fn Row.shows(self, outcome: Outcome) -> Bool {
     :broken(_) | :waiting(_) => outcome is :broken(_) | :waiting(_)
     :answered(own) => outcome is :answered(other)
       and identical(own.quantity, other.quantity)
-      and (@line.stands_for_lines_from is not none or identical(own, other))
+      and (@line.total_kind is not none or identical(own, other))
   }
 }
 
@@ -184,8 +187,8 @@ fn work_out(take line: Line, above: [Row], below: [Row]) -> Row {
     panic("only a line with no answer leaves a doubt")
   }
 
-  if edit outcome is :answered(answer) and line.stands_for_lines_from is some(first_line) {
-    contents = contents_of_typed_total(line, answer, above, below, first_line)
+  if edit outcome is :answered(answer) and line.total_kind is some(kind) {
+    contents = contents_of_typed_total(kind, line, answer, above, below)
     answer.make_typed_total(contents)
   }
 
@@ -199,7 +202,7 @@ fn outcome_of(line: Line, formula: Formula, inputs: [Input]) -> (Outcome, Trail)
   claim if result.0 is :answered(answer) {
     if answer.derivation() is :second_cost(inner) {
       line.name is not none
-        and line.stands_for_lines_from is none
+        and line.total_kind is none
         and is_answer_to(Operand { quantity: answer.quantity, derivation: inner }, formula, inputs)
     } else {
       is_answer_to(answer.as_operand(), formula, inputs)
@@ -227,7 +230,7 @@ fn doubt_in(formula: Formula, inputs: [Input]) -> Size? {
 
 // "deposit = rent + $200" is paid as well as the rent, unlike "price + 8%" or "both = van + fuel".
 fn may_be_second_cost(line: Line) -> Bool {
-  if line.name is none or line.stands_for_lines_from is not none { return false }
+  if line.name is none or line.total_kind is not none { return false }
   match line.content {
     :calculation(:operation(_, :plus | :minus, :amount(extra))) => not extra.is_percentage()
     :calculation(:name(_, _) | :operation(:amount(_), :plus, _)) => true

@@ -5,7 +5,7 @@ import ../amounts/number { Number }
 import ../amounts/quantity { Quantity }
 import ../amounts/range { Range }
 import ../reading/formula { Formula }
-import ../reading/lines { Line }
+import ../reading/lines { Line, TotalKind }
 import ./answer { Answer }
 import ./contents { Contents, Mismatch }
 import ./sheet { Row }
@@ -47,19 +47,20 @@ spec fn is_plain_cost(row: Row, sort: Sort) -> Bool {
     and not cost.derivation().builds_on(sort)
 }
 
-// It contains the lines above it, as any total does. With no lines of its own, it either repeats
-// what's been totaled already or begins a bill. `below` is the rest of its row, if that's known.
+// `below` is the rest of its row of typed totals, if that's known.
 pub fn contents_of_typed_total(
+  kind: TotalKind,
   line: Line,
   answer: Answer,
   above: [Row],
   below: [Row],
-  first_line: Size,
 ) -> Contents {
   spec sort = answer.quantity.measure.sort()
-  claim answer.derivation().builds_on(sort)
-    or covers_its_costs(result, sort, line, above, first_line)
-  claim if line.is_total_of_names and first_line == above.size {
+  claim if kind is :of_lines(first_line) {
+    answer.derivation().builds_on(sort) or covers_its_costs(result, sort, line, above, first_line)
+  }
+
+  claim if kind is :of_names | :implied {
     every named: Size {
       if answer.derivation().replaces(named) { result.holds(named) }
     }
@@ -68,33 +69,48 @@ pub fn contents_of_typed_total(
   var own = answer.makeup.contents_for(answer.quantity.measure)
   is_sum = line.content is :calculation(formula) and adds_only_amounts(formula, above)
   if is_sum { own.summed = own.named }
+
+  // One that's worked out from another total contains just what that does.
   if not own.totaled.is_empty() { return own }
 
+  total = TypedTotal(line.subject, answer.quantity, above)
   as_cost = Contents { ..own, totaled: Set.of([above.size]) }
-  typed = TypedTotal(line.subject, answer.quantity, above)
-  if line.is_total_of_names and first_line == above.size {
-    if is_sum or not line.is_called_total { return as_cost }
-    share = typed.as_one_of_a_row(below) catch doubt {
-      some(typed.with_match_in_doubt(doubt, first_line))
-    }
-
-    return Contents { ..share else as_cost, named: own.named }
+  match kind {
+    :of_lines(first_line) => total.contents_of_lines(first_line, below, as_cost, is_sum)
+    :of_names if not is_sum => total.contents_of_names(below, as_cost)
+    :of_names | :implied => as_cost
   }
+}
 
-  found = typed.contents_in_section(first_line, below) catch doubt {
-    return typed.with_match_in_doubt(doubt, first_line)
+// It contains the lines above it, as any total does. With no lines of its own, it either repeats
+// what's been totaled already or begins a bill, and then its contents are those of `as_cost`.
+fn TypedTotal.contents_of_lines(
+  self,
+  first_line: Size,
+  below: [Row],
+  take as_cost: Contents,
+  is_sum: Bool,
+) -> Contents {
+  found = @contents_in_section(first_line, below) catch doubt {
+    return @with_match_in_doubt(doubt, first_line)
   }
 
   // "subtotal = hire + fuel" needn't be of every line above it.
-  if is_sum and found?.mismatch is not none { return Contents { totaled: own.named, form: :same } }
+  if is_sum and found?.mismatch is not none {
+    return Contents { totaled: as_cost.named, form: :same }
+  }
 
   // Other sections are tried last, so that a broken line there matters as seldom as it can.
-  (found
-      else typed.as_repeat_of_section()
-      else typed.as_repeat_of_all_sections()
-      else as_cost) catch doubt {
-    contents_in_doubt(doubt, above, first_line)
+  (found else @as_repeat_of_section() else @as_repeat_of_all_sections() else as_cost) catch doubt {
+    contents_in_doubt(doubt, @above, first_line)
   }
+}
+
+// A total of names, such as "truck total = rate for 5 days", stands for the costs above it only
+// along with other typed totals.
+fn TypedTotal.contents_of_names(self, below: [Row], take as_cost: Contents) -> Contents {
+  share = @as_one_of_a_row(below) catch doubt { some(@with_match_in_doubt(doubt, @above.size)) }
+  Contents { ..share else as_cost, named: as_cost.named }
 }
 
 // Whether it's a sum of names. "sofa + tax" is another way to write "sofa + 8%".
@@ -110,7 +126,7 @@ fn is_set_aside(row: Row) -> Bool {
   row.line.is_uncounted and not row.is_total() and not row.may_be_total()
 }
 
-fn is_marked_total(row: Row) -> Bool { row.line.is_called_total and is_set_aside(row) }
+fn is_marked_total(row: Row) -> Bool { row.line.is_called_total() and is_set_aside(row) }
 
 // What a total stands for turns on this line, which has no answer.
 data Doubt { line: Size }
@@ -241,7 +257,7 @@ fn TypedTotal.last_costs(self) -> LastCosts? {
       has_marked_total = true
     }
 
-    if @above[line].line.is_called_total and contents.totaled.is_empty() {
+    if @above[line].line.is_called_total() and contents.totaled.is_empty() {
       if @answer_on(line) is not none { totals.push(line) }
       continue
     }
@@ -292,8 +308,6 @@ fn TypedTotal.as_share_of_last_costs(self, below: [Row]) -> Contents? {
   if shares.is_empty() { last.costs.contents } else { @share_of(last.costs) }
 }
 
-// A total of names, such as "truck total = rate for 5 days", stands for the costs above it only
-// along with other typed totals.
 fn TypedTotal.as_one_of_a_row(self, below: [Row]) -> Contents? {
   previous = try @above.find_last_where(row => not is_passed_over(row))
   follows_one = is_in_a_row(@above[previous])
@@ -386,7 +400,7 @@ pub fn first_to_reconsider(rows: [Row]) -> Size? {
 
 // No amount in a row depends on what the others stand for.
 fn is_in_a_row(row: Row) -> Bool {
-  not has_a_total(row) and (row.line.is_called_total or row.lacks_answer())
+  not has_a_total(row) and (row.line.is_called_total() or row.lacks_answer())
 }
 
 // Whether it can come between the typed totals of a row, and be no part of that row.
@@ -396,7 +410,7 @@ fn is_passed_over(row: Row) -> Bool {
   // A line's own total would count the row's first totals, so it ends the row as it does unmarked.
   may_get_a_total =
     row.lacks_answer() and row.line.highlights.any(highlight => highlight.role == :total)
-  not (row.line.is_called_total or has_a_total(row) or may_get_a_total)
+  not (row.line.is_called_total() or has_a_total(row) or may_get_a_total)
 }
 
 fn has_a_total(row: Row) -> Bool {
@@ -406,9 +420,10 @@ fn has_a_total(row: Row) -> Bool {
 // Whether a typed total has no lines of its own, and is some total of this section over again.
 fn TypedTotal.only_repeats(self, line: Size) -> Bool {
   total = @entry(line) else return false
+  own_start = if @above[line].line.total_kind is some(:of_lines(first)) { first } else { line }
   total.contents.is_repeat()
     and total.restates_lines_from(@section_start)
-    and not total.restates_lines_from(@above[line].line.stands_for_lines_from else line)
+    and not total.restates_lines_from(own_start)
 }
 
 // It matches the last total, or the section so far, and no total of something else explains that.
@@ -462,7 +477,7 @@ fn TypedTotal.mismatch(self, take due: Quantity?) -> Mismatch {
 }
 
 fn TypedTotal.is_total(self, line: Size) -> Bool {
-  @above[line].is_total() or @above[line].line.is_called_total
+  @above[line].is_total() or @above[line].line.is_called_total()
 }
 
 // Only the lines that measure what this total does have a bearing on it. This fails if the line
