@@ -1,6 +1,6 @@
 // Finds the names that could finish what's being typed.
 import unicode
-import ../reading/lines { heading_in }
+import ../reading/labels { heading_in }
 import ../reading/scope { Name, key_of }
 import ../reading/tokens { Token, cut_comment, text_at, tokenize }
 import ../reading/words

@@ -1,6 +1,6 @@
 // Cuts a line into the stretches that are drawn in different colors.
 import ../reading/highlight { Role }
-import ../reading/lines { Line }
+import ../reading/line { Line }
 
 // A stretch with no role was ignored.
 pub data Stretch { text: Text, role: Role? }

@@ -1,7 +1,7 @@
 // A person's notes, as they're saved.
 import json { Json }
 import unicode
-import ../reading/lines { heading_in }
+import ../reading/labels { heading_in }
 import ./examples
 
 pub data Note { key id: Text, text: Text = "" }

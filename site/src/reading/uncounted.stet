@@ -1,6 +1,6 @@
 // Takes "(not counted)" out of a line, so that the rest is read as if it had never been there.
 import ./highlight { Highlight }
-import ./lines { heading_in }
+import ./labels { heading_in }
 import ./tokens { Span, cut_comment, tokenize }
 
 // `text` is what's left of a line without the `cuts`, which are stretches of the whole line.

@@ -1,7 +1,7 @@
 import ../helpers { answers, quoted_move }
 import ../notes/examples
 import ../sheet/sheet { calculate }
-import ./lines { Line }
+import ./line { Line }
 
 fn line_of(text: Str) -> Line { calculate(text)[0].line }
 

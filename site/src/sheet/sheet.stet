@@ -1,7 +1,8 @@
 // Works out a whole note, from the top down.
 import ../amounts/measure { Measure }
 import ../reading/formula { Formula }
-import ../reading/lines { Line, read_line }
+import ../reading/line { Line }
+import ../reading/lines { read_line }
 import ../reading/scope { Scope }
 import ./answer { Answer }
 import ./derivation { Operand }

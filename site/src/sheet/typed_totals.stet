@@ -5,7 +5,7 @@ import ../amounts/number { Number }
 import ../amounts/quantity { Quantity }
 import ../amounts/range { Range }
 import ../reading/formula { Formula }
-import ../reading/lines { Line, TotalKind }
+import ../reading/line { Line, TotalKind }
 import ./answer { Answer }
 import ./contents { Contents, Mismatch }
 import ./sheet { Row }
