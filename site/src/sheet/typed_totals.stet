@@ -8,6 +8,7 @@ import ../reading/formula { Formula }
 import ../reading/line { Line, TotalKind }
 import ./answer { Answer }
 import ./contents { Contents, Mismatch }
+import ./running_sum { RunningSum }
 import ./sheet { Row }
 import ./totals { Entry, Sum, sum_of }
 
@@ -248,40 +249,26 @@ fn all_of(parts: [Entry]) -> Contents {
 data LastCosts { costs: Sum, totals: List<Size>, has_marked_total: Bool, running: List<Range> }
 
 fn TypedTotal.last_costs(self) -> LastCosts? {
-  var size = Range(Number(0)), contents = Contents { form: :same }
-  var totals = List<Size>(), taken = Set<Size>()
-  var has_marked_total = false, running: List<Range> = [size]
+  var sum = RunningSum(@section_start), totals = List<Size>(), has_marked_total = false
+  var running: List<Range> = [sum.size]
   for line in reverse @section_start..@above.size {
     if is_marked_total(@above[line]) and @answer_even_if_marked(line) is not none {
-      if not contents.totaled.is_empty() { break }
+      if not sum.is_empty() { break }
       has_marked_total = true
     }
 
-    if @above[line].line.is_called_total() and contents.totaled.is_empty() {
+    if @above[line].line.is_called_total() and sum.is_empty() {
       if @answer_on(line) is not none { totals.push(line) }
       continue
     }
 
     entry = @entry(line) else continue
-    if @is_total(line) and not contents.totaled.is_empty() { break }
+    if @is_total(line) and not sum.is_empty() { break }
     if @above[line].is_total() and not @above[line].line.subject.is_empty() { break }
-
-    if not entry.restates_lines_from(@section_start) and not taken.has(line) {
-      taken.add_all(entry.discounts_taken)
-      if contents.holds(line) { continue }
-      size = size.plus(entry.quantity.size)
-      running.push(size)
-      contents.count(line, entry.contents)
-    }
+    if sum.add(entry) { running.push(sum.size) }
   }
 
-  if contents.totaled.is_empty() { return none }
-  LastCosts {
-    costs: Sum { quantity: Quantity { size, measure: @amount.measure }, contents },
-    totals,
-    has_marked_total,
-    running,
-  }
+  LastCosts { costs: try sum.finished(@amount.measure), totals, has_marked_total, running }
 }
 
 // Whether they come to `typed` without some run of them, which a marked total could stand for.
@@ -516,18 +503,9 @@ fn TypedTotal.entries_between(self, start: Size, end: Size) -> List<Entry> {
   entries
 }
 
-// What some lines come to, if there are any. A real total also compares each pair of lines for an
-// overlap, which is too slow to do for every typed total.
+// What some lines come to, if there are any.
 fn TypedTotal.total_between(self, start: Size, end: Size) -> Sum? {
-  var size = Range(Number(0)), contents = Contents { form: :same }, taken = Set<Size>()
-  for entry in reverse @entries_between(start, end) {
-    if entry.restates_lines_from(start) or taken.has(entry.line) { continue }
-    taken.add_all(entry.discounts_taken)
-    if contents.holds(entry.line) { continue }
-    size = size.plus(entry.quantity.size)
-    contents.count(entry.line, entry.contents)
-  }
-
-  if contents.totaled.is_empty() { return none }
-  Sum { quantity: Quantity { size, measure: @amount.measure }, contents }
+  var sum = RunningSum(start)
+  for entry in reverse @entries_between(start, end) { _ = sum.add(entry) }
+  sum.finished(@amount.measure)
 }
