@@ -29,7 +29,9 @@ pub spec fn covers_its_costs(
 
 spec fn repeats_a_label(subject: Str, above: [Row]) -> Bool {
   not subject.is_empty() and any row in above {
-    row.line.subject == subject and row.outcome is :answered(_) and not is_set_aside(row)
+    row.line.subject == subject
+      and row.outcome is :answered(_)
+      and (not row.line.is_uncounted or row.line.content is :calculation(:total(_)))
   }
 }
 
@@ -121,13 +123,18 @@ fn adds_only_amounts(formula: Formula, above: [Row]) -> Bool {
   })
 }
 
-// No typed total goes by a marked line's figure. The page's own totals have only that of their
-// lines.
-fn is_set_aside(row: Row) -> Bool {
-  row.line.is_uncounted and not row.is_total() and not row.may_be_total()
-}
+// How a typed total treats another line. None goes by a marked line's figure.
+type Standing =
+  | ordinary
+  | aside         // It's marked, and might as well not be there.
+  | marked_total  // It's a marked typed total, which keeps its place but could have any figure.
 
-fn is_marked_total(row: Row) -> Bool { row.line.is_called_total() and is_set_aside(row) }
+fn standing_of(row: Row) -> Standing {
+  // The page's own totals have only the figure of their lines. A line that may yet be a total
+  // leaves the same doubt with its mark as without.
+  if not row.line.is_uncounted or row.is_total() or row.may_be_total() { return :ordinary }
+  if row.line.is_called_total() { :marked_total } else { :aside }
+}
 
 // What a total stands for turns on this line, which has no answer.
 data Doubt { line: Size }
@@ -136,7 +143,9 @@ data Doubt { line: Size }
 // this goes back just as far as the last line with a calculation, or to `first_line`.
 fn contents_in_doubt(doubt: Doubt, above: [Row], first_line: Size) -> Contents {
   claim every line in first_line..above.size {
-    above[line].outcome is :blank or is_set_aside(above[line]) or result.totaled.has(line)
+    above[line].outcome is :blank
+      or standing_of(above[line]) != :ordinary
+      or result.totaled.has(line)
   }
 
   last = above.find_last_where(may_be_covered) else first_line
@@ -148,7 +157,7 @@ fn contents_in_doubt(doubt: Doubt, above: [Row], first_line: Size) -> Contents {
   Contents { totaled, doubt: doubt.line }
 }
 
-fn may_be_covered(row: Row) -> Bool { row.outcome is not :blank and not is_set_aside(row) }
+fn may_be_covered(row: Row) -> Bool { row.outcome is not :blank and standing_of(row) == :ordinary }
 
 type TypedTotal { subject: Str, amount: read Quantity, above: [Row], section_start: Size }
 
@@ -252,7 +261,7 @@ fn TypedTotal.last_costs(self) -> LastCosts? {
   var sum = RunningSum(@section_start), totals = List<Size>(), has_marked_total = false
   var running: List<Range> = [sum.size]
   for line in reverse @section_start..@above.size {
-    if is_marked_total(@above[line]) and @answer_even_if_marked(line) is not none {
+    if standing_of(@above[line]) == :marked_total and @has_its_units(line) {
       if not sum.is_empty() { break }
       has_marked_total = true
     }
@@ -296,8 +305,8 @@ fn TypedTotal.as_share_of_last_costs(self, below: [Row]) -> Contents? {
 }
 
 fn TypedTotal.as_one_of_a_row(self, below: [Row]) -> Contents? {
-  previous = try @above.find_last_where(row => not is_passed_over(row))
-  follows_one = is_in_a_row(@above[previous])
+  previous = try @above.find_last_where(row => place_of(row) != :gap)
+  follows_one = place_of(@above[previous]) == :member
   if follows_one and @above[previous].lacks_answer() { fail Doubt { line: previous } }
   if below.is_empty() and not follows_one { return none }
 
@@ -319,11 +328,11 @@ fn TypedTotal.lines_shared_out(self, last: LastCosts, below: [Row]) -> Sum? {
   for at, row in below {
     if candidates.any(lines => lines.quantity.size == typed) { break }
     if has_marked_total and last.leave_one_run(typed) { break }
-    if is_passed_over(row) { continue }
+    if place_of(row) == :gap { continue }
     if row.lacks_answer() { fail Doubt { line: @above.size + 1 + at } }
     :answered(next) = row.outcome else continue
     if not next.quantity.measure.belongs_with(@amount.measure) { continue }
-    if is_marked_total(row) {
+    if standing_of(row) == :marked_total {
       has_marked_total = true
     } else {
       typed = typed.plus(next.quantity.size)
@@ -352,17 +361,20 @@ fn TypedTotal.share_of(self, lines: Sum) -> Contents {
 // a broken line that might. This is the first such total, if the last of these rows does either.
 pub fn first_to_reconsider(rows: [Row]) -> Size? {
   last = rows.size - 1
-  if is_passed_over(rows[last]) or not is_in_a_row(rows[last]) { return none }
+  if place_of(rows[last]) != :member { return none }
 
-  before = try rows[..last].find_last_where(
-    row => not is_passed_over(row) and (row.lacks_answer() or not is_in_a_row(row))
-  )
+  before = try rows[..last].find_last_where(row => match place_of(row) {
+    :member => row.lacks_answer()
+    :gap => false
+    :boundary => true
+  })
+
   if rows[before].line.content == :heading or rows[before + 1..last].is_empty() { return none }
 
   if rows[last].outcome is :answered(answer) {
     // A marked total is looked at from below, so that its figure isn't added.
     nothing = Quantity { size: Range(Number(0)), measure: answer.quantity.measure }
-    typed = if is_marked_total(rows[last]) {
+    typed = if standing_of(rows[last]) == :marked_total {
       TypedTotal("", nothing, rows)
     } else {
       TypedTotal(rows[last].line.subject, answer.quantity, rows[..last])
@@ -375,7 +387,7 @@ pub fn first_to_reconsider(rows: [Row]) -> Size? {
 
   section_start = section_start_of(rows)
   for line in before + 1..last {
-    if is_set_aside(rows[line]) { continue }
+    if standing_of(rows[line]) != :ordinary { continue }
     input = rows[line].input(line) else continue
     total = input.entry_for(input.answer.quantity.measure)
     is_settled = total.contents.mismatch is not none or not total.contents.summed.is_empty()
@@ -385,23 +397,29 @@ pub fn first_to_reconsider(rows: [Row]) -> Size? {
   none
 }
 
-// No amount in a row depends on what the others stand for.
-fn is_in_a_row(row: Row) -> Bool {
-  not has_a_total(row) and (row.line.is_called_total() or row.lacks_answer())
+// What a line is to a row of typed totals.
+type Place =
+  | member    // It's one of them, or may be once it has an answer.
+  | gap       // It can come between them, and is no part of the row.
+  | boundary  // It ends the row.
+
+fn place_of(row: Row) -> Place {
+  if row.line.content == :prose { return :gap }
+
+  // A line that asks the page for a total would count the row's first totals, and no amount in a
+  // row may depend on what the others stand for.
+  if row.line.content is :calculation(formula) and formula.has_total() { return :boundary }
+
+  match standing_of(row) {
+    :ordinary => if row.line.is_called_total() or row.lacks_answer() { :member } else { :boundary }
+    :marked_total => :member
+    :aside => if may_ask_for_a_total(row) { :member } else { :gap }
+  }
 }
 
-// Whether it can come between the typed totals of a row, and be no part of that row.
-fn is_passed_over(row: Row) -> Bool {
-  if not is_set_aside(row) { return row.line.content == :prose }
-
-  // A line's own total would count the row's first totals, so it ends the row as it does unmarked.
-  may_get_a_total =
-    row.lacks_answer() and row.line.highlights.any(highlight => highlight.role == :total)
-  not (row.line.is_called_total() or has_a_total(row) or may_get_a_total)
-}
-
-fn has_a_total(row: Row) -> Bool {
-  row.line.content is :calculation(formula) and formula.has_total()
+// Such a line would end the row once it's mended, so until then it leaves the row in doubt.
+fn may_ask_for_a_total(row: Row) -> Bool {
+  row.lacks_answer() and row.line.highlights.any(highlight => highlight.role == :total)
 }
 
 // Whether a typed total has no lines of its own, and is some total of this section over again.
@@ -482,19 +500,20 @@ fn TypedTotal.entry(self, line: Size) -> Entry? {
 
 // This doesn't mind a doubt, since a typed total's amount is its own whatever it stands for.
 fn TypedTotal.answer_on(self, line: Size) -> read Answer? {
-  if is_set_aside(@above[line]) { return none }
-  @answer_even_if_marked(line)
+  row = @above[line]
+  if standing_of(row) != :ordinary or not @has_its_units(line) { return none }
+  if row.outcome is :answered(answer) { answer } else { none }
 }
 
-fn TypedTotal.answer_even_if_marked(self, line: Size) -> read Answer? {
+// Whether a line's answer measures what this total does. This fails if that isn't known yet.
+fn TypedTotal.has_its_units(self, line: Size) -> Bool {
   // A total that breaks, such as one with nothing to add, isn't a missing amount.
   row = @above[line]
   if row.outcome is :waiting(_) or (row.lacks_answer() and not row.is_total()) {
     fail Doubt { line }
   }
 
-  :answered(answer) = row.outcome else return none
-  if answer.quantity.measure.belongs_with(@amount.measure) { answer } else { none }
+  row.outcome is :answered(answer) and answer.quantity.measure.belongs_with(@amount.measure)
 }
 
 fn TypedTotal.entries_between(self, start: Size, end: Size) -> List<Entry> {
