@@ -7,8 +7,9 @@ import ../reading/scope { Scope }
 import ./answer { Answer }
 import ./derivation { Operand }
 import ./evaluation { Problem, Trail, evaluate, is_answer_to }
+import ./fair_typed_totals { covers_its_costs }
 import ./totals { Input, are_in_order, doubt_about }
-import ./typed_totals { contents_of_typed_total, covers_its_costs, first_to_reconsider }
+import ./typed_totals { contents_of_typed_total, first_to_reconsider }
 
 pub type Outcome =
   | blank  // The line has no calculation.

@@ -1,12 +1,12 @@
 // Adds up lines from the bottom up, to see whether a typed total comes to them. The page's own
 // totals also compare each pair of lines for an overlap, which is too slow to do for every typed
 // one.
-import ../amounts/measure { Measure }
-import ../amounts/number { Number }
-import ../amounts/quantity { Quantity }
-import ../amounts/range { Range }
-import ./contents { Contents }
-import ./totals { Entry, Sum }
+import ../../amounts/measure { Measure }
+import ../../amounts/number { Number }
+import ../../amounts/quantity { Quantity }
+import ../../amounts/range { Range }
+import ../contents { Contents }
+import ../totals { Entry, Sum }
 
 pub type RunningSum {
   first_line: Size,
