@@ -152,6 +152,10 @@ pub fn calculate(note: Str) -> List<Row> {
     if row.outcome is :answered(answer) { measures[rows.size] = answer.quantity.measure }
     rows.push(row)
 
+    // This is the one place where a line affects those above it. In a row of typed totals, the
+    // earlier ones pass for new costs until the last shows that together they come to the lines
+    // above. They're then worked out again with the rest of their row in view, which changes what
+    // they stand for and none of their figures.
     first = first_to_reconsider(rows) else continue
     totals = copy rows[first..]
     rows.truncate(first)
