@@ -2,6 +2,7 @@
 import ../amounts/measure { Measure, Term }
 import ../amounts/quantity { Quantity }
 import ../amounts/unit { Unit }
+import ./dashes
 import ./mistake { Mistake }
 import ./piece { Piece }
 import ./tokens { Token, text_at }
@@ -27,7 +28,7 @@ pub fn dollar_sign_after(before: [Token], sign: Token) -> (Text, Size)? {
   }
 
   // The code is the first amount's in "50 CAD $37".
-  is_negated = last.text is "-" | "−" and last.span.touches(sign.span)
+  is_negated = dashes.is_minus_on(last, sign.span)
   at = before.size - if is_negated { 2 } else { 1 }
   code = try coded(text_at(before, at))
   if code == :dollar or before[..at].last()?.kind == :number { return none }

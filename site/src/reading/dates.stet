@@ -1,8 +1,9 @@
 // Makes one word of a span of days, as in "Jan 3-5" or "3 to 5 March", so that its dash is no minus
 // and neither day is an amount.
+import ./dashes
 import ./ends { read_end }
 import ./scope { Scope, key_of }
-import ./tokens { Token, is_tight_dash, text_at }
+import ./tokens { Token, text_at }
 import ./words
 
 pub fn with_spans_of_days_as_words(take tokens: List<Token>) -> List<Token> {
@@ -37,12 +38,12 @@ fn span_end(tokens: [Token], at: Size) -> Size? {
   }
 
   [first, joint, last, ..] = tokens[start..] else return none
-  if joint.text is not "-" | "–" | "—" | "to" | "through" | "thru" | "till" | "until" {
-    return none
-  }
+  is_joint =
+    dashes.can_join_days(joint.text) or joint.text is "to" | "through" | "thru" | "till" | "until"
+  if not is_joint { return none }
 
   (low, high) = (try day_in(first.text), try day_in(last.text))
-  is_tight = is_tight_dash(first, joint, last)
+  is_tight = dashes.is_tight(first, joint, last)
   if not is_tight and high <= low { return none }
 
   after = text_at(tokens, start + 3)

@@ -1,9 +1,11 @@
 // Refuses dollars that are written in a currency that the page doesn't know, as "HK$900" and
 // "$900 SGD" are, since they'd be added to US dollars.
 import ./currencies { coded }
+import ./dashes
 import ./mistake { Mistake }
 import ./piece { Piece }
 import ./tokens { Token }
+import ./words
 
 // The currencies of ISO 4217, apart from those that the page knows.
 const code_list = """
@@ -50,9 +52,10 @@ fn prefixes_a_dollar_sign(tokens: [Token], at: Size) -> Bool {
 fn is_by_dollars(pieces: [Piece], at: Size) -> Bool {
   // The code is one word with its figure in "$900SGD" and "$400-600SGD".
   is_high_end = pieces[at].first.text[0].is_digit()
-    and pieces[..at].last()?.first.text is some("-" | "–" | "to")
+    and pieces[..at].last() is some(joint)
+    and words.is_range_joint(joint.first.text)
   is_before_minus = pieces[at + 1..] is [minus, next, ..]
-    and minus.first.text is "-" | "−"
+    and dashes.can_negate(minus.first.text)
     and minus.span.touches(next.span)
 
   has_dollars(pieces, at - if is_high_end { 2 } else { 1 })

@@ -1,5 +1,6 @@
 // Takes apart the start of a line: a heading's #, a bullet, or a label such as "truck hire:".
 import unicode
+import ./dashes
 import ./meanings { pieces_of }
 import ./scope { Scope }
 import ./tokens { Token }
@@ -15,12 +16,14 @@ pub fn heading_in(line: Str) -> Str? {
 // Drops a leading "- ", "* " or "1. ".
 pub fn without_bullet(tokens: [Token]) -> [Token] {
   match tokens {
-    [bullet, next, ..] if bullet.text is "-" | "*" | "•" and not bullet.span.touches(next.span) =>
+    [bullet, next, ..] if is_bullet(bullet.text) and not bullet.span.touches(next.span) =>
       tokens[1..]
     [count, stop, _, ..] if count.kind == :number and stop.text is "." | ")" => tokens[2..]
     else => tokens
   }
 }
+
+fn is_bullet(sign: Str) -> Bool { dashes.kind_of(sign) == :hyphen or sign is "*" | "•" }
 
 // Splits "truck hire: $120" or "rate = 4%" at its sign. A line with no label is all body.
 pub fn split_label(tokens: [Token]) -> ([Token], [Token]) {
@@ -47,7 +50,7 @@ fn has_only_signs_of_a_label(label: [Token]) -> Bool {
   signs =
     label.filter(token => token.kind == :sign and token.text is not "&" | "," | "(" | ")" | ".")
   if signs.is_empty() { return true }
-  if signs.any(sign => sign.text is not "-" | "–") { return false }
+  if signs.any(sign => not dashes.can_join_range(sign.text)) { return false }
 
   pieces = pieces_of(label, Scope())
   signs.all(

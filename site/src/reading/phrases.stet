@@ -5,8 +5,9 @@ import ../amounts/quantity { Quantity }
 import ../amounts/range { Range }
 import ../amounts/unit { Unit }
 import ./currencies { code_after, coded, in_currency }
+import ./dashes
 import ./numerals { read_numeral }
-import ./tokens { Token, is_tight_dash, text_at }
+import ./tokens { Token, text_at }
 import ./words
 
 // What was read, and the position of the token after it.
@@ -186,7 +187,7 @@ fn read_count(tokens: [Token], at: Size, borrows_units: Bool = false) -> Phrase<
 fn read_counts(tokens: [Token], at: Size) -> Phrase<Range>? {
   low = try read_count(tokens, at)
   if tokens[low.next - 1..] is [before, joint, after, ..]
-      and (joint.text == "to" or is_tight_dash(before, joint, after))
+      and (joint.text == "to" or dashes.is_tight(before, joint, after))
       and read_count(tokens, low.next + 1) is some(high)
       and low.value.is_below(high.value) {
     return Phrase { value: Range.between(low.value, high.value), next: high.next }

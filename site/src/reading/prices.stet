@@ -19,7 +19,9 @@ pub fn refuse_odd_prices(tokens: [Token]) {
       fail Mistake.odd_price("{sign.text}{figure.text} {tokens[at + 2].text}")
     }
 
-    if tokens[at + 2..] is [joint, high, ..] and joint.text is "to" | "-" | "–" and is_loose(high) {
+    if tokens[at + 2..] is [joint, high, ..]
+        and words.is_range_joint(joint.text)
+        and is_loose(high) {
       fail Mistake.odd_price(high.text)
     }
   }

@@ -1,4 +1,5 @@
 // Tells the quotes that mean feet and inches, as in 5'10", from quotations and apostrophes.
+import ./dashes
 import ./tokens { Token }
 import ./words
 
@@ -44,7 +45,7 @@ fn unit_at(tokens: [Token], at: Size) -> (Text, Size)? {
 
   // The hyphen in 5'-10" isn't a minus.
   has_hyphen = tokens[at + 1..] is [hyphen, _, quote, ..]
-    and hyphen.text == "-"
+    and dashes.kind_of(hyphen.text) == :hyphen
     and is_attached(tokens, at + 1)
     and is_attached(tokens, at + 2)
     and is_double(quote)

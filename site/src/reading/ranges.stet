@@ -2,13 +2,14 @@
 // as 50/50, from arithmetic.
 import ../amounts/number { Number }
 import ../amounts/quantity { Quantity }
+import ./dashes
 import ./ends { WrittenEnd, read_end }
 import ./lookalikes { are_dates, is_a_date_or_time }
 import ./phrases { Phrase, read_amount }
 import ./piece { Meaning, Piece }
 import ./prices { has_doubtful_scale }
 import ./scope { Scope }
-import ./tokens { Token, is_tight_dash, text_at }
+import ./tokens { Token, text_at }
 import ./words
 
 // What comes between the ends. An en dash with a space beside it is `spaced`.
@@ -35,7 +36,9 @@ pub fn range_at(tokens: [Token], at: Size, earlier: [Piece], scope: Scope) -> Ph
 // The token that a range's first end begins with, after any minus.
 pub fn first_figure_in(range: [Token]) -> Token {
   range.first_where(
-    token => token.text is not "between" | "from" | "-" | "−" and not words.is_hedge(token.text)
+    token => token.text is not "between" | "from"
+      and not dashes.can_negate(token.text)
+      and not words.is_hedge(token.text)
   ) else panic("a range has an end")
 }
 
@@ -78,7 +81,7 @@ fn range_from(tokens: [Token], at: Size, earlier: [Piece], scope: Scope) -> Phra
 }
 
 fn is_minus_on_figure(tokens: [Token], at: Size) -> Bool {
-  tokens[at..] is [minus, next, ..] and minus.text is "-" | "−" and minus.span.touches(next.span)
+  tokens[at..] is [minus, next, ..] and dashes.is_minus_on(minus, next.span)
 }
 
 // The minus subtracts in "$90 -$20 to $50", and is only a dash in "truck-$400 to $600".
@@ -112,7 +115,7 @@ pub fn read_amount_or_range(tokens: [Token], at: Size) -> Phrase<Quantity>? {
 
 // Most lines have no joint, and needn't be tried for a range at each token.
 pub fn may_have_range(tokens: [Token]) -> Bool {
-  tokens.any(token => token.text is "to" | "between" | "-" | "–")
+  tokens.any(token => token.text == "between" or words.is_range_joint(token.text))
 }
 
 fn joint_after(first: WrittenEnd, opening: [Token], tokens: [Token]) -> Phrase<Joint>? {
@@ -123,8 +126,8 @@ fn joint_after(first: WrittenEnd, opening: [Token], tokens: [Token]) -> Phrase<J
       value: :word,
       next: past_hedges(tokens, first.next + 1),
     }
-    _ if is_tight_dash(before, link, after) => Phrase { value: :dash, next: first.next + 1 }
-    "–" => Phrase { value: :spaced, next: first.next + 1 }
+    _ if dashes.is_tight(before, link, after) => Phrase { value: :dash, next: first.next + 1 }
+    _ if dashes.kind_of(link.text) == :en_dash => Phrase { value: :spaced, next: first.next + 1 }
     else => none
   }
 }
@@ -245,7 +248,7 @@ pub fn has_price_range(run: [Piece]) -> Bool {
   for at in 0..run.size {
     [low, dash, high, ..] = run[at..] else break
     is_tight = low.span.touches(dash.span) and dash.span.touches(high.span)
-    if not is_tight or dash.first.text is not "-" | "–" { continue }
+    if not is_tight or not dashes.can_join_range(dash.first.text) { continue }
 
     is_chain = (at > 0 and is_minus_sign(run[at - 1]))
       or (run.get(at + 3) is some(next) and is_minus_sign(next))

@@ -3,6 +3,7 @@
 import ../amounts/measure { Measure }
 import ./articles { missing_prices }
 import ./body { Frame, read_body }
+import ./dashes
 import ./extents { rate_left_by }
 import ./line { Line }
 import ./scope { Scope }
@@ -79,7 +80,7 @@ fn unanswered_names_ignored(line: Line, tokens: [Token], scope: Scope) -> List<S
 // A broken line may be mended into a total or a cost, but "$200 +" already has its own amount.
 pub fn could_become_anything(line: Line) -> Bool {
   :mistake(mistake) = line.content else return false
-  not (mistake is :unfinished("+" | "-")
-    and line.highlights is [first, _]
-    and first.role == :amount)
+  is_unfinished_sum =
+    mistake is :unfinished(sign) and (sign == "+" or dashes.kind_of(sign) == :hyphen)
+  not (is_unfinished_sum and line.highlights is [first, _] and first.role == :amount)
 }

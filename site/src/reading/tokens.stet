@@ -18,10 +18,6 @@ pub data Token { kind: TokenKind, text: Text, span: Span, capitals: Text = "" }
 pub fn Span.through(self, last: Span) -> Span { Span { start: @start, end: last.end } }
 pub fn Span.touches(self, next: Span) -> Bool { @end == next.start }
 
-pub fn is_tight_dash(before: Token, dash: Token, after: Token) -> Bool {
-  dash.text is "-" | "–" and before.span.touches(dash.span) and dash.span.touches(after.span)
-}
-
 const digits = ascii_set("0123456789")
 
 pub fn tokenize(line: Str) -> List<Token> {

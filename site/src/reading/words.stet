@@ -3,6 +3,7 @@ import unicode
 import ../amounts/measure { Measure }
 import ../amounts/number { Number }
 import ../amounts/unit { Unit }
+import ./dashes
 import ./formula { Level, Operator }
 
 const below_twenty: List<Text> = [
@@ -101,19 +102,25 @@ pub fn is_deduction(word: Str) -> Bool { word is "less" | "minus" }
 
 pub fn is_conversion(word: Str) -> Bool { word is "in" | "to" | "into" | "as" }
 
-pub table operator(phrase: Str) -> Operator? {
-  "+" or "plus" or "and" or "with"       => :plus
-  "-" or "−" or "–" or "minus" or "less" => :minus
+pub fn is_range_joint(word: Str) -> Bool { word == "to" or dashes.can_join_range(word) }
+
+pub fn operator(phrase: Str) -> Operator? {
+  if dashes.can_subtract(phrase) { :minus } else { other_operator(phrase) }
+}
+
+table other_operator(phrase: Str) -> Operator? {
+  "+" or "plus" or "and" or "with" => :plus
+  "minus" or "less"                => :minus
   "*" or "×" or "x" or "times" or "by" or "multiplied by" => :times
   "/" or "÷" or "divided by" or "over" or "per" => :over
   "split" or "split between" or "split among" or "split by" or "split into" => :split
-  "between" or "among"                   => :split
-  "of" or "on"                           => :of
-  "off"                                  => :off
-  "at" or "@"                            => :at
-  "for"                                  => :lasting
-  "^" or "* *"                           => :power
-  else                                   => none
+  "between" or "among"             => :split
+  "of" or "on"                     => :of
+  "off"                            => :off
+  "at" or "@"                      => :at
+  "for"                            => :lasting
+  "^" or "* *"                     => :power
+  else                             => none
 }
 
 pub table total(phrase: Str) -> Level? {
