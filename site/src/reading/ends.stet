@@ -67,17 +67,18 @@ pub fn WrittenEnd.has_noun(self, tokens: [Token], is_wanted: fn(Str) -> Bool) ->
 // the "each" of "$2-3 each" is part of a price.
 pub fn WrittenEnd.after(take self, first: WrittenEnd, tokens: [Token]) -> WrittenEnd {
   (own, other) = (@lead, first.lead)
-  is_in_millions = other.currency is not none
-    and own.currency is none
-    and text_at(tokens, own.next) == "m"
-    and tokens[own.next - 1].span.touches(tokens[own.next].span)
-  if is_in_millions {
-    lead = Lead { ..own, count: own.count.times(Number(1_000_000)), next: own.next + 1 }
+  word = text_at(tokens, own.next)
+
+  // Only the first end's sign shows that the second is a price in "$400k-1.2m".
+  if other.currency is not none
+      and own.currency is none
+      and words.price_only_multiplier(word) is some(factor)
+      and tokens[own.next - 1].span.touches(tokens[own.next].span) {
+    lead = Lead { ..own, count: own.count.times(Number(factor)), next: own.next + 1 }
     return WrittenEnd(tokens, lead, Phrase { ..first.units, next: lead.next })
   }
 
   // Neither the code of "$400-600 CAD" nor the "in" of "$400-600 in 2027" is a unit of its own.
-  word = text_at(tokens, own.next)
   has_no_unit = own.currency is none
     and ((first.units.value.is_just(:dollar) and coded(word) is not none)
       or (first.units.value.has_money() and word == "in"))
@@ -104,6 +105,5 @@ fn WrittenEnd.has_code(self, tokens: [Token]) -> Bool {
 
 // What the last word of its number multiplies by, as the "k" of "2k" does.
 pub fn WrittenEnd.scale(self, tokens: [Token]) -> Int {
-  word = tokens[@lead.next - 1].text
-  words.multiplier(if word == "m" { "million" } else { word }) else 1
+  words.price_multiplier(tokens[@lead.next - 1].text) else 1
 }

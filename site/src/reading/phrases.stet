@@ -199,8 +199,7 @@ fn read_counts(tokens: [Token], at: Size) -> Phrase<Range>? {
 // Reads what follows a currency's sign.
 fn read_money(tokens: [Token], at: Size) -> Phrase<Number>? {
   number = try read_number(tokens[at])
-  suffix = text_at(tokens, at + 1)
-  factor = words.multiplier(if suffix == "m" { "million" } else { suffix })
+  factor = words.price_multiplier(text_at(tokens, at + 1))
     else return Phrase { value: number, next: at + 1 }
   Phrase { value: number.times(Number(factor)), next: at + 2 }
 }

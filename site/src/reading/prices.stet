@@ -36,7 +36,8 @@ fn is_loose(figure: Token) -> Bool {
 pub fn has_doubtful_scale(tokens: [Token]) -> Bool {
   match tokens {
     [_, scale, ..] if scale.text == "dozen" => true
-    [figure, scale, next, ..] => scale.text is "k" | "m"
+    [figure, scale, next, ..] => scale.text.size == 1
+      and words.price_multiplier(scale.text) is not none
       and not figure.span.touches(scale.span)
       and (next.text == "&" or (next.kind == :word and words.may_name_a_thing(next.text)))
     else => false

@@ -56,6 +56,14 @@ pub table multiplier(word: Str) -> Int? {
   else              => none
 }
 
+// After a price, as in "$1.5m", this letter is millions. After any other number it's meters.
+pub table price_only_multiplier(word: Str) -> Int? {
+  "m"  => 1_000_000
+  else => none
+}
+
+pub fn price_multiplier(word: Str) -> Int? { multiplier(word) else price_only_multiplier(word) }
+
 pub table fraction(sign: Str) -> (Int, Int)? {
   "½"  => (1, 2)
   "⅓"  => (1, 3)
