@@ -1,4 +1,4 @@
-// The four dashes look much alike in source code, so they're only spelled out here.
+// The four dashes look much alike in source code, so other files ask here what a dash can do.
 import ./tokens { Span, Token }
 
 // A dash `subtracts` between two amounts, `negates` a figure that it touches, `joins_range` as in

@@ -107,3 +107,11 @@ fn WrittenEnd.has_code(self, tokens: [Token]) -> Bool {
 pub fn WrittenEnd.scale(self, tokens: [Token]) -> Int {
   words.price_multiplier(tokens[@lead.next - 1].text) else 1
 }
+
+// "Three-four hours" is a range, but "seven-thirty" is a time and "two-fifty dollars" one price.
+// `tokens` begin with the second number.
+pub fn is_hyphenated_range(low: Int, high: Int, tokens: [Token]) -> Bool {
+  end = read_end(tokens, 0) else return false
+  if end.amount.measure.has_money() and low < 10 <= high { return false }
+  low < high and (not end.is_bare() or end.is_count(tokens, Scope()))
+}

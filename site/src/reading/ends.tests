@@ -77,3 +77,23 @@ test "an end can be a fraction, or one of a unit" {
     away 1/8 to 10 => 0.125
     """)
 }
+
+test "“times” is no plural where it multiplies" {
+  expect_answers("""
+    n = 2 => 2
+    3-10 times 2 => -17
+    3-10 times n => -17
+    3-10 times at $2 => $6–$20
+    """)
+}
+
+test "a hyphen can join numbers in words" {
+  expect_answers("""
+    three-four hours at $90 an hour => $270–$360
+    Twenty-thirty boxes at $2 => $40–$60
+    two-three hundred dollars => $200–$300
+    twenty-one days => 21 days
+    taxi at seven-thirty $25 => $25
+    two-fifty dollars
+    """)
+}

@@ -4,6 +4,7 @@ import ../amounts/number { Number }
 import ../amounts/quantity { Quantity }
 import ../amounts/range { Range }
 import ./articles { one_unit_at }
+import ./dates { is_in_date_or_time, is_month_of_date }
 import ./dozens { price_dozens_singly }
 import ./formula { Total }
 import ./highlight { Highlight, Role }
@@ -55,15 +56,6 @@ fn is_name_in_passing(pieces: [Piece], at: Size) -> Bool {
     or (next.is_word() and before is not :operator(_))
 }
 
-// Even where March is a name, it's the month in "March 3 - $40".
-fn is_month_of_date(pieces: [Piece], at: Size) -> Bool {
-  words.is_month(pieces[at].first.text)
-    and pieces[at].span == pieces[at].first.span
-    and pieces[max(at - 1, 0)..min(at + 2, pieces.size)].any(
-      piece => piece.meaning == :word and piece.first.text[0].is_digit()
-    )
-}
-
 table role_of(meaning: Meaning) -> Role {
   :operand(:name(_, _))    => :name
   :operand(:total(_))      => :total
@@ -92,7 +84,7 @@ fn meaning_at(tokens: [Token], at: Size, earlier: [Piece], scope: Scope) -> Phra
 
   if read_amount(tokens, at, from => scope.name_at(tokens, from) is not none) is some(amount) {
     number_end = if token.kind == :word { amount.next } else { at + 1 }
-    if amount.value.measure.is_plain() and is_date_or_time(tokens, at, number_end) {
+    if amount.value.measure.is_plain() and is_in_date_or_time(tokens, at, number_end) {
       return meant(:word, number_end)
     }
 
@@ -113,13 +105,6 @@ fn meant(meaning: Meaning, next: Size) -> Phrase<Meaning> { Phrase { value: mean
 fn named_at(tokens: [Token], at: Size, scope: Scope) -> Phrase<Meaning>? {
   name = try scope.name_at(tokens, at)
   meant(:operand(:name(name.value.line, name.value.text)), name.next)
-}
-
-// As in "3 March", "March 3, 2027" or "9 am".
-pub fn is_date_or_time(tokens: [Token], at: Size, next: Size) -> Bool {
-  (before, after) = (text_at(tokens, at - 1), text_at(tokens, next))
-  is_year = before == "," and tokens[at].text.size == 4 and words.is_month(text_at(tokens, at - 3))
-  is_year or words.is_month(before) or words.is_month(after) or after is "am" | "pm"
 }
 
 fn lone_meaning(token: Token) -> Meaning {

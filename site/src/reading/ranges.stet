@@ -3,8 +3,8 @@
 import ../amounts/number { Number }
 import ../amounts/quantity { Quantity }
 import ./dashes
+import ./dates { are_dates, is_date_or_time_end }
 import ./ends { WrittenEnd, read_end }
-import ./lookalikes { are_dates, is_a_date_or_time }
 import ./phrases { Phrase, read_amount }
 import ./piece { Meaning, Piece }
 import ./prices { has_doubtful_scale }
@@ -153,7 +153,7 @@ fn may_be_ends(
     return first.units.value.has_money() and second.units.value.has_money()
   }
 
-  if is_a_date_or_time(first, tokens) or is_a_date_or_time(second, tokens) { return false }
+  if is_date_or_time_end(first, tokens) or is_date_or_time_end(second, tokens) { return false }
 
   // "An hour" is an end in "30 min to an hour", but "a day" isn't in "5 min to a day care".
   if first.has_article(tokens) or second.has_article(tokens) {

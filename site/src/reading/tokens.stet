@@ -1,8 +1,11 @@
 // Splits a line into words, numbers and signs.
 import unicode
 import ./currencies { dollar_sign_after }
-import ./dates { with_spans_of_days_as_words }
-import ./lookalikes { is_no_phone_number, is_range_in_words }
+import ./dates {
+  is_date_time_or_phone, is_no_phone_number, is_shaped_like_local_phone,
+  with_spans_of_days_as_words,
+}
+import ./ends { is_hyphenated_range }
 import ./quotes { with_quotes_as_units }
 import ./words
 
@@ -63,11 +66,11 @@ pub fn text_at(tokens: [Token], at: Int) -> Str {
 }
 
 fn next_token(text: Str, first: Char, earlier: [Token]) -> (TokenKind, Size) {
-  previous = earlier.last()?.kind
   if first.is_digit() or (first == '.' and is_digit_at(text, 1)) {
-    return number_token(text, previous == :word and not begins_range(text, earlier))
+    return number_token(text, earlier)
   }
 
+  previous = earlier.last()?.kind
   if address_start(text) is not none { return (:word, address_size(text)) }
   if previous == :number and unit_before_digits(text) is some(size) { return (:word, size) }
   if first is 'x' | 'X' and is_digit_at(text, 1) { return (:word, 1) }
@@ -109,9 +112,13 @@ fn address_size(text: Str) -> Size {
 fn ends_an_address(char: Char) -> Bool { char is '(' | ')' or unicode.trim("{char}").is_empty() }
 
 // Digits that aren't an amount, as in 10:30, 3rd or 26-foot, are read as a word.
-fn number_token(text: Str, follows_word: Bool) -> (TokenKind, Size) {
+fn number_token(text: Str, earlier: [Token]) -> (TokenKind, Size) {
   code = text[..digits_size(text, ":/-")]
-  if is_time_date_or_phone(code, follows_word) {
+  follows_word = earlier.last()?.kind == :word
+  is_range = follows_word
+    and is_shaped_like_local_phone(code)
+    and is_no_phone_number(earlier, tokenize(text.first_bytes(context_bytes)))
+  if is_date_time_or_phone(code, follows_word and not is_range) {
     return (:word, code.size + word_size(text[code.size..]))
   }
 
@@ -139,30 +146,15 @@ fn unit_before_digits(text: Str) -> Size? {
   }
 }
 
-// 555-1234 and 1/8/27 could be sums, so they're only passed over in the middle of a sentence.
-fn is_time_date_or_phone(code: Str, follows_word: Bool) -> Bool {
-  dashed = code.split('-').list().map(part => part.size)
-  slashed = code.split('/').list().map(part => part.size)
-  code.has(':')
-    or dashed is [4, 2, 2] | [3, 3, 4]
-    or slashed is [1 | 2, 1 | 2, 4]
-    or (follows_word and (dashed is [3, 4] or slashed is [1 | 2, 1 | 2, 2]))
-}
-
 // These hold what may be a range, and the few words after it.
 const context_bytes = 40
-
-fn begins_range(text: Str, earlier: [Token]) -> Bool {
-  text[..digits_size(text, ":/-")].split('-').list().map(part => part.size) is [3, 4]
-    and is_no_phone_number(earlier, tokenize(text.first_bytes(context_bytes)))
-}
 
 // Finds the "three" of "three-four hours".
 fn low_end_size(text: Str) -> Size? {
   (first, some(second)) = text[..word_size(text)].cut('-') else return none
   (low, high) = (try words.number(first.lower_ascii()), try words.number(second.lower_ascii()))
   rest = text[first.size + 1..].first_bytes(context_bytes)
-  if is_range_in_words(low, high, tokenize(rest)) { first.size } else { none }
+  if is_hyphenated_range(low, high, tokenize(rest)) { first.size } else { none }
 }
 
 // The size of a run of digits, which may have one of `separators` before any digit.

@@ -212,13 +212,3 @@ pub fn names_several_things(word: Str) -> Bool {
 pub fn is_street(word: Str) -> Bool {
   word is "street" | "st" | "avenue" | "ave" | "road" | "rd" | "lane" | "boulevard" | "blvd"
 }
-
-pub fn is_month(word: Str) -> Bool {
-  word.size >= 3
-    and months.any(month => month == word or (word.size <= 4 and month.starts_with(word)))
-}
-
-const months: List<Text> = [
-  "january", "february", "march", "april", "may", "june", "july", "august", "september", "october",
-  "november", "december",
-]
