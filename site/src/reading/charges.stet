@@ -22,11 +22,7 @@ pub fn with_charges_joined(take pieces: List<Piece>, scope: Scope) -> List<Piece
 
     pieces[share].discount_word = discount_word_in(pieces[link + 1..at])
     for passed in joint + 1..=at { pieces[passed].meaning = :word }
-
-    // Unlike "with", "and" and "less", these two reach past words to their amount.
-    if pieces[joint].meaning is :operator(operator) {
-      pieces[joint].first.text = if operator == :plus { "plus" } else { "minus" }
-    }
+    pieces[joint].joins_later_percentage = pieces[joint].meaning is :operator(_)
   }
 
   pieces

@@ -25,6 +25,8 @@ pub data Piece {
   highlights: List<Highlight>,
   // The word that makes an amount a discount, as in "$50 coupon".
   discount_word: Text? = none,
+  // Whether it joins a price to a percentage that comes after its noun, as in "with tax at 8%".
+  joins_later_percentage: Bool = false,
 }
 
 pub fn Piece.is_word(self) -> Bool { @meaning == :word and @first.kind == :word }
@@ -34,7 +36,9 @@ pub fn Piece.is_sign(self) -> Bool {
 }
 
 // Whether it's an operator that waits for its amount, as in "$120 plus fuel for the way home $50".
-pub fn Piece.reaches_past_words(self) -> Bool { @is_sign() or @first.text is "plus" | "minus" }
+pub fn Piece.reaches_past_words(self) -> Bool {
+  @is_sign() or @first.text is "plus" | "minus" or @joins_later_percentage
+}
 
 // The units of a written amount.
 pub fn Piece.measure(self) -> read Measure? {
