@@ -82,7 +82,8 @@ fn is_joining_word(piece: Piece) -> Bool {
 fn may_be_in_noun(piece: Piece) -> Bool {
   match piece.meaning {
     :word | :change(_) => true
-    :operator(operator) => operator != :at and (not piece.is_sign() or piece.first.text == "/")
+    :operator(operator) =>
+      operator != :at and (not piece.is_sign() or piece.first.is_joining_slash())
     else => false
   }
 }

@@ -159,7 +159,7 @@ fn begins_month_and_day(tokens: [Token], at: Int) -> Bool {
   at >= 0
     and tokens[at..] is [month, slash, day, ..]
     and month.text.to_int() is some(1..=31)
-    and slash.text == "/"
+    and slash.is_joining_slash()
     and month.span.touches(slash.span)
     and day.kind == :number
     and Unit.spelled(text_at(tokens, at - 1))?.is_currency() != true

@@ -3,15 +3,14 @@ import ./meanings { conversion_at, short_with_at }
 import ./scope { Scope }
 import ./tokens { Token }
 
-// Turns each slash before a name into ÷, which nothing reads as part of a rate. Those in "in km/h"
-// and "w/tax" are left as they are.
+// Finds the slashes that divide by a name. Those in "in km/h" and "w/tax" don't.
 pub fn with_divisions_by_names(take tokens: List<Token>, scope: Scope) -> List<Token> {
   if not tokens.any(token => token.text == "/") { return tokens }
 
   var at: Size = 0
   while at < tokens.size {
     if tokens[at].text == "/" and scope.name_at(tokens, at + 1) is not none {
-      tokens[at].text = "÷"
+      tokens[at].divides_by_name = true
     }
 
     at = scope.name_at(tokens, at)?.next

@@ -68,7 +68,8 @@ fn meaning_at(tokens: [Token], at: Size, earlier: [Piece], scope: Scope) -> Phra
   previous = earlier.last()?.meaning else :open
 
   // A divisor's name wins even over an amount such as "a day".
-  if text_at(tokens, at - 1) == "÷" and named_at(tokens, at, scope) is some(name) { return name }
+  is_divisor = at > 0 and tokens[at - 1].is_division_sign()
+  if is_divisor and named_at(tokens, at, scope) is some(name) { return name }
 
   if read_unit_and_a_part(tokens, at) is some(amount) {
     return meant(:operand(:amount(amount.value)), amount.next)
@@ -181,7 +182,10 @@ fn suffix_at(tokens: [Token], at: Size, previous: Meaning) -> Phrase<Meaning>? {
 // The slash in "w/" and "w/o" doesn't divide.
 pub fn short_with_at(tokens: [Token], at: Size) -> Phrase<Meaning>? {
   [letter, slash, ..] = tokens[at..] else return none
-  if letter.text != "w" or slash.text != "/" or not letter.span.touches(slash.span) { return none }
+  if letter.text != "w" or not slash.is_joining_slash() or not letter.span.touches(slash.span) {
+    return none
+  }
+
   if text_at(tokens, at + 2) == "o" {
     meant(:word, at + 3)
   } else {

@@ -101,7 +101,7 @@ fn finish_amount(
 // does in "12 days/100 days" and "$120/3 days".
 fn per_several(tokens: [Token], number: Range, units: Phrase<Measure>) -> Phrase<Quantity>? {
   [link, first, ..] = tokens[units.next..] else return none
-  is_per_hundred = link.text == "/" and first.text == "100" and link.span.touches(first.span)
+  is_per_hundred = link.is_joining_slash() and first.text == "100" and link.span.touches(first.span)
   if units.value.is_plain() or not (link.text is "per" | "every" or is_per_hundred) { return none }
 
   several = try read_counts(tokens, units.next + 1)
@@ -211,7 +211,8 @@ fn read_fraction(tokens: [Token], at: Size, borrows_units: Bool) -> Phrase<Numbe
   }
 
   [above, slash, below, ..] = tokens[at..] else return none
-  is_tight = slash.text == "/" and above.span.touches(slash.span) and slash.span.touches(below.span)
+  is_tight =
+    slash.is_joining_slash() and above.span.touches(slash.span) and slash.span.touches(below.span)
   if not is_tight { return none }
 
   has_unit = read_unit(tokens, at + 3) is not none
@@ -314,13 +315,15 @@ pub fn read_period(tokens: [Token], at: Size) -> Phrase<Measure>? {
 pub fn read_rate(tokens: [Token], at: Size) -> Phrase<Measure>? {
   word = text_at(tokens, at)
   if words.period(word) is some(unit) { return Phrase { value: Measure(unit), next: at + 1 } }
-  if word is not "a" | "an" | "per" | "each" | "every" | "apiece" | "/" { return none }
+
+  is_slash = word == "/" and tokens[at].is_joining_slash()
+  if not is_slash and word is not "a" | "an" | "per" | "each" | "every" | "apiece" { return none }
   if not is_preposition(tokens, at + 1) and read_unit(tokens, at + 1) is some(unit) { return unit }
   if word is "each" | "apiece" { return Phrase { value: Measure(:item), next: at + 1 } }
 
   // In "$90 / peple" the word is a misspelled name, and in "$3/box" it isn't.
   is_item =
-    is_noun(tokens, at + 1) and (word != "/" or tokens[at].span.touches(tokens[at + 1].span))
+    is_noun(tokens, at + 1) and (not is_slash or tokens[at].span.touches(tokens[at + 1].span))
   if is_item { Phrase { value: Measure(:item), next: at + 2 } } else { none }
 }
 

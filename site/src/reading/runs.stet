@@ -103,7 +103,7 @@ fn Gatherer.drop_waiting(edit self) {
   at = @waiting.take() else return
   if not @pieces[at].is_sign() or @is_dash_before_remark(at) { return }
   if @is_word(at + 1) { fail Mistake.unknown_name(@pieces[at + 1].first.text) }
-  fail Mistake.unfinished(@pieces[at].first.text)
+  fail Mistake.unfinished(@pieces[at].first.spelling())
 }
 
 fn Gatherer.end_run(edit self) {

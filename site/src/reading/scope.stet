@@ -36,7 +36,7 @@ pub type Scope {
 pub fn Scope.new() -> Scope { Scope {} }
 
 // Names match whatever their case and spacing.
-pub fn key_of(tokens: [Token]) -> Text { tokens.map(token => token.text).join(" ") }
+pub fn key_of(tokens: [Token]) -> Text { tokens.map(token => token.spelling()).join(" ") }
 
 // A name that's given again means the newer line from there on.
 pub fn Scope.define(edit self, name: Name) {

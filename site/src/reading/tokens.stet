@@ -14,9 +14,27 @@ pub data Span { start: Size, end: Size }
 
 pub type TokenKind = word | number | sign
 
-// `text` is in lower case, spells out a quote for feet or inches, and has only the start of a web
-// address. `capitals` are those that it was written with at its end.
-pub data Token { kind: TokenKind, text: Text, span: Span, capitals: Text = "" }
+pub data Token {
+  kind: TokenKind,
+  // This is in lower case, spells out a quote for feet or inches, and has only the start of a web
+  // address.
+  text: Text,
+  span: Span,
+  // The capitals that it was written with at its end.
+  capitals: Text = "",
+  // Whether it's a slash that can only divide, since a name follows it, as in "cost / days".
+  divides_by_name: Bool = false,
+}
+
+// Whether it's a slash that may be part of a rate, a fraction or a date.
+pub fn Token.is_joining_slash(self) -> Bool { @text == "/" and not @divides_by_name }
+
+pub fn Token.is_division_sign(self) -> Bool { @text == "÷" or @divides_by_name }
+
+// How it's written in a message, or in the key of a name.
+pub fn Token.spelling(self) -> Str {
+  if @divides_by_name { "÷" } else { @text }
+}
 
 pub fn Span.through(self, last: Span) -> Span { Span { start: @start, end: last.end } }
 pub fn Span.touches(self, next: Span) -> Bool { @end == next.start }
