@@ -42,7 +42,7 @@ fn read_question(text: Str, written: [Token], scope: Scope, frame: Frame) -> Lin
     return Line { text, content: :mistake(mistake), highlights: likely_highlights(question, scope) }
   }
 
-  Found { formula, highlights, is_off } = found else return Line { text }
+  Found { formula, highlights, is_off, .. } = found else return Line { text }
   Line { text, content: :calculation(formula), highlights, is_off }
 }
 

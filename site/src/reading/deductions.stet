@@ -1,9 +1,8 @@
 // A line that begins with "less" or "minus" is a deduction, whatever comes before its amount.
 import ./finding { Found, find }
 import ./formula { Formula }
-import ./highlight { Highlight }
 import ./mistake { Mistake }
-import ./parser { total_line_for }
+import ./parser { deduction_of, parse_deduction }
 import ./scope { Scope }
 import ./tokens { Token, text_at }
 import ./words
@@ -17,8 +16,8 @@ pub fn deducting_word(line: [Token]) -> Token? {
 // The tokens begin with the line's deducting `word`, unless that's in a label or before an =.
 pub fn find_deduction(word: Token, tokens: [Token], scope: Scope, is_equation: Bool) -> Found? {
   has_word = tokens.first() == word
-  if has_word and find_with_minus(tokens, scope, is_equation) is some(found) {
-    return Found { ..found, formula: deducted(found.formula, scope, has_minus: true) }
+  if has_word and find_opened_by(word, tokens, scope, is_equation) is some(found) {
+    return Found { ..found, formula: parse_deduction(found.run, scope) else found.formula }
   }
 
   rest = if has_word { tokens[1..] } else { tokens }
@@ -26,15 +25,11 @@ pub fn find_deduction(word: Token, tokens: [Token], scope: Scope, is_equation: B
   Found { ..found, formula: deducted(found.formula, scope) }
 }
 
-// Straight before an amount or a name, the first token is its minus. That mustn't make a count
-// the rival of its price, as it would in "less 2 lamps $50".
-fn find_with_minus(tokens: [Token], scope: Scope, is_equation: Bool) -> Found? {
+// Straight before an amount or a name, the word is part of the calculation, and is refused wherever
+// a minus would be. That mustn't make a count the rival of its price, as in "less 2 lamps $50".
+fn find_opened_by(word: Token, tokens: [Token], scope: Scope, is_equation: Bool) -> Found? {
   found = try (find(tokens, scope, is_equation) catch :unrelated_amounts { none })
-  if found.highlights[0] == Highlight { span: tokens[0].span, role: :operator } {
-    found
-  } else {
-    none
-  }
+  if found.run[0].first == word and found.run[0].meaning == :change(:negate) { found } else { none }
 }
 
 // In any other line, the name in "store coupon from Ikea" would be only a word.
@@ -48,24 +43,11 @@ fn only_name_in(tokens: [Token], scope: Scope) -> Found? {
   none
 }
 
-// If it `has_minus`, the line's first word was read as one. A change such as "in km" comes after
-// the deduction, as it does after a minus.
-fn deducted(formula: Formula, scope: Scope, has_minus: Bool = false) -> Formula {
+// A change such as "in km" comes after the deduction, as it does after a minus.
+fn deducted(formula: Formula, scope: Scope) -> Formula {
   if formula is :changed(inner, change) and change != :negate {
-    return :changed(deducted(inner, scope, has_minus: has_minus), change)
+    return :changed(deducted(inner, scope), change)
   }
 
-  whole = if has_minus { without_minus(formula) else return formula } else { formula }
-  if whole is :changed(:amount(_), :negate) { return whole }
-  :changed(total_line_for(whole, scope) else whole, :deduct)
-}
-
-// This is none if the minus is only a part's, as it is in "minus 5 + 8".
-fn without_minus(formula: Formula) -> Formula? {
-  match formula {
-    :changed(inner, :negate) => inner
-    :operation(left, operator, right) if operator is not :plus | :minus | :off =>
-      :operation(try without_minus(left), operator, right)
-    else => none
-  }
+  deduction_of(formula, scope)
 }

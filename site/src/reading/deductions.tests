@@ -99,6 +99,17 @@ test "a deduction takes away all of its calculation, unless its word is the firs
     """)
 }
 
+test "after the word, a sum in brackets is deducted whole, and so is a quotient" {
+  expect_answers("""
+    less ($100 + $50) => -$150
+    less -$100 * 2 => -$200
+    less (-$100) * 2 => -$200
+    less $100 split 2 + 3 => -$20
+    less $100 + $50 split 2 => -$25
+    minus (5°C in F) => -41°F
+    """)
+}
+
 test "a deduction of a range that crosses zero has whatever the real figure would give" {
   expect last_answer("less rebate -$5 to $20") == "-$20 to $0"
   expect last_answer("less rebate -$20 to $5") == "-$20 to $0"

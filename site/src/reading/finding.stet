@@ -24,8 +24,14 @@ import ./words
 // A formula can nest as deeply as it's long, and this many pieces still fit on a browser's stack.
 const max_pieces = 500
 
-// It `is_off` if it's negative for being written as "$50 off", or only adds such lines.
-pub data Found { formula: Formula, highlights: List<Highlight>, is_off: Bool = false }
+pub data Found {
+  formula: Formula,
+  // The pieces that the formula was parsed from.
+  run: List<Piece>,
+  highlights: List<Highlight>,
+  // Whether it's negative for being written as "$50 off", or only adds such lines.
+  is_off: Bool = false,
+}
 
 // This is none if the tokens are only prose.
 pub fn find(tokens: [Token], scope: Scope, is_equation: Bool) -> Found? {
@@ -145,6 +151,7 @@ fn find_among(pieces: [Piece], scope: Scope, is_equation: Bool) -> Found? {
     highlights: used
       .flat_map(piece => piece.highlights)
       .sorted_by(highlight => highlight.span.start),
+    run: used,
   }
 }
 

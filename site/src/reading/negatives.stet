@@ -14,6 +14,7 @@ pub fn with_sign_settled(take found: Found, pieces: [Piece], scope: Scope) -> Fo
     // "-$50 to -$20 off" is negative already, as "-$20 off" is.
     :amount(range) if range.size.low.is_negative() => Found { ..found, is_off: off is not none }
     :amount(_) if off is some(word) => Found {
+      ..found,
       formula: :changed(found.formula, :negate),
       highlights: (found.highlights + word.highlights).sorted_by(highlight => highlight.span.start),
       is_off: true,

@@ -20,6 +20,32 @@ pub fn parse(run: [Piece], scope: Scope) -> Formula {
   formula
 }
 
+// Parses a run that begins with "less" or "minus" as a deduction of all the rest. This is none if a
+// sum, an "off" or a change leaves that word as only the first amount's minus, as in "minus 5 + 8".
+pub fn parse_deduction(run: [Piece], scope: Scope) -> Formula? {
+  var parser = Parser { run, scope, at: 1 }
+  var whole = parser.expression(Operator.power.precedence)
+  while run.get(parser.at)?.meaning is some(:operator(operator)) {
+    if operator is :plus | :minus | :off { return none }
+    parser.at += 1
+    right = parser.expression(operator.precedence + 1)
+    whole = :operation(whole, operator, right)
+  }
+
+  var formula = deduction_of(whole, scope)
+  for piece in run[parser.at..] {
+    :change(change) = piece.meaning else return none
+    formula = :changed(formula, change)
+  }
+
+  formula
+}
+
+pub fn deduction_of(take whole: Formula, scope: Scope) -> Formula {
+  if whole is :changed(:amount(_), :negate) { return whole }
+  :changed(total_line_for(whole, scope) else whole, :deduct)
+}
+
 // Reads as far as the first operator whose precedence is below `least`.
 fn Parser.expression(edit self, least: Int) -> Formula {
   left = @operand()
@@ -68,7 +94,7 @@ fn Parser.operand(edit self) -> Formula {
 }
 
 // "subtotal" by itself adds up afresh, but in "8% of subtotal" it means the subtotal above.
-pub fn total_line_for(formula: Formula, scope: Scope) -> Formula? {
+fn total_line_for(formula: Formula, scope: Scope) -> Formula? {
   :total(total) = formula else return none
   if total.measure is not none { return none }
   :name(try scope.total_line(total.level), total.level.text)
