@@ -1,7 +1,8 @@
 // Finds a count that a line would drop. In "2 movers, 4 hours at $35 an hour", there's no telling
 // whether the price is for each mover or for the crew.
+import ./finding { Found }
 import ./formula { Formula, Operator }
-import ./highlight { Highlight }
+import ./mistake { Mistake }
 import ./phrases { noun_among }
 import ./piece { Piece }
 import ./ranges { read_amount_or_range }
@@ -9,27 +10,19 @@ import ./scope { Scope }
 import ./tokens { Token }
 import ./words
 
-// `pieces` are the whole line's, and `highlights` say which of them are in the formula.
-pub fn drops_a_count(
-  formula: Formula,
-  highlights: [Highlight],
-  pieces: [Piece],
-  tokens: [Token],
-  scope: Scope,
-) -> Bool {
-  is_price = multiplied_prices(formula, false, scope) else return false
-  var operands_to_go = is_price.find_last_where(found => found) else return false
+// The `tokens` and `pieces` are the whole line's.
+pub fn refuse_dropped_count(found: Found, tokens: [Token], pieces: [Piece], scope: Scope) {
+  is_price = multiplied_prices(found.formula, false, scope) else return
+  var operands_to_go = is_price.find_last_where(is_one => is_one) else return
 
   for piece in pieces {
-    if not highlights.any(highlight => highlight.span == piece.span) {
-      if is_count(piece, tokens, scope) { return true }
+    if not found.uses(piece) {
+      if is_count(piece, tokens, scope) { fail Mistake.dropped_count }
     } else if piece.meaning is :operand(_) {
       if operands_to_go == 0 { break }
       operands_to_go -= 1
     }
   }
-
-  false
 }
 
 pub fn multiplies_a_price(formula: Formula, scope: Scope) -> Bool {

@@ -1,28 +1,23 @@
 // Finds how much of something a line would drop, as the nights of "3 nights for 2 at $90 a night".
 import ../amounts/measure { Measure }
 import ./counts { multiplies_a_price }
+import ./finding { Found }
 import ./formula { Formula }
-import ./highlight { Highlight }
+import ./mistake { Mistake }
 import ./piece { Piece }
 import ./scope { Scope }
 
-// `pieces` are the whole line's, and `highlights` say which of them are in the formula.
-pub fn drops_an_extent(
-  formula: Formula,
-  highlights: [Highlight],
-  pieces: [Piece],
-  scope: Scope,
-) -> Bool {
+// The `pieces` are the whole line's.
+pub fn refuse_dropped_extent(found: Found, pieces: [Piece], scope: Scope) {
   var ignored = List<Measure>()
   for piece in pieces {
     :operand(amount) = piece.meaning else continue
-    if highlights.any(highlight => highlight.span == piece.span) { continue }
-    ignored.push(scope.measure_of(amount) else continue)
+    if not found.uses(piece) { ignored.push(scope.measure_of(amount) else continue) }
   }
 
-  not ignored.is_empty()
-    and rate_left_by(formula, scope) is some(rate)
-    and ignored.any(measure => rate.is_per(measure))
+  if ignored.is_empty() { return }
+  rate = rate_left_by(found.formula, scope) else return
+  if ignored.any(measure => rate.is_per(measure)) { fail Mistake.dropped_extent }
 }
 
 // The units of a formula that multiplies a price, if they're a rate. "Each" is a matter for counts.

@@ -7,8 +7,6 @@ import ./scope { Scope }
 
 // `pieces` are the whole line's.
 pub fn with_sign_settled(take found: Found, pieces: [Piece], scope: Scope) -> Found {
-  if takes_a_negative(found.formula, false, scope) { fail Mistake.already_negative }
-
   off = closing_off(pieces)
   match found.formula {
     // "-$50 to -$20 off" is negative already, as "-$20 off" is.
@@ -41,6 +39,10 @@ fn only_adds_negatives(formula: Formula, scope: Scope) -> Bool {
       only_adds_negatives(left, scope) and only_adds_negatives(right, scope)
     else => false
   }
+}
+
+pub fn refuse_taken_negative(formula: Formula, scope: Scope) {
+  if takes_a_negative(formula, false, scope) { fail Mistake.already_negative }
 }
 
 // As with a discount, "less 2 * coupon" takes it away, and "less 10% of coupon" doesn't.

@@ -1,9 +1,14 @@
 // A gap of 18°F is one of 10°C, but a temperature of 18°F is below freezing.
 import ../amounts/measure { Measure }
 import ./formula { Formula }
+import ./mistake { Mistake }
 import ./scope { Scope }
 
-pub fn converts_a_difference(formula: Formula, scope: Scope) -> Bool {
+pub fn refuse_converted_difference(formula: Formula, scope: Scope) {
+  if converts_a_difference(formula, scope) { fail Mistake.converted_difference }
+}
+
+fn converts_a_difference(formula: Formula, scope: Scope) -> Bool {
   match formula {
     :amount(_) | :name(_, _) | :total(_) => false
     :changed(inner, change) => converts_a_difference(inner, scope)
