@@ -1,10 +1,10 @@
 // Reads a line's body, which is what follows its label, or all of it if it has none.
-import ./deductions { find_deduction }
 import ./divisions { with_divisions_by_names }
 import ./finding { Found, find }
 import ./highlight { Highlight }
 import ./line { Line }
 import ./meanings { pieces_of }
+import ./opening_less { find_deduction }
 import ./scope { Scope }
 import ./tokens { Token }
 import ./words

@@ -1,16 +1,15 @@
 // Finds the one calculation in a stretch of prose. Its tokens become pieces, those are gathered
 // into runs, and the weightiest run is parsed.
 import ./brackets { without_brackets }
-import ./charges { with_charges_joined }
+import ./closing_off { with_closing_off }
 import ./false_arithmetic { refuse_false_arithmetic }
 import ./formula { Formula }
 import ./highlight { Highlight }
+import ./joined_discounts { with_discounts_taken_off }
 import ./meanings { pieces_of }
 import ./mistake { Mistake }
-import ./negatives { with_sign_settled }
 import ./parser { parse }
 import ./piece { Piece }
-import ./reductions { with_discounts_taken_off }
 import ./refusals {
   refuse_bad_formula, refuse_bad_pieces, refuse_bad_prices, refuse_empty_equation,
 }
@@ -19,6 +18,7 @@ import ./scope { Scope }
 import ./sizes { without_sizes }
 import ./split_numbers { refuse_split_numbers }
 import ./tokens { Token }
+import ./trailing_percentages { with_trailing_percentages_joined }
 import ./words
 
 pub data Found {
@@ -46,12 +46,12 @@ pub fn find(tokens: [Token], scope: Scope, is_equation: Bool) -> Found? {
   }
 
   refuse_bad_formula(found, tokens, pieces, scope)
-  with_sign_settled(found, pieces, scope)
+  with_closing_off(found, pieces, scope)
 }
 
 // The pieces are those of a line or of one pair of brackets, with no pair left among them.
 pub fn find_among(pieces: [Piece], scope: Scope, is_equation: Bool) -> Found? {
-  runs = runs_in(with_charges_joined(pieces, scope), is_equation)
+  runs = runs_in(with_trailing_percentages_joined(pieces, scope), is_equation)
   refuse_false_arithmetic(runs, pieces)
 
   best = try weightiest(runs, pieces, is_equation)

@@ -3,10 +3,10 @@
 import ../amounts/measure { Measure }
 import ./body { Frame, read_body }
 import ./captions { subject_of }
-import ./deductions { deducting_word }
 import ./highlight { Highlight }
 import ./labels { heading_in, split_label, without_bullet }
 import ./line { Line }
+import ./opening_less { deducting_word }
 import ./rivals { could_become_anything, rivals_to }
 import ./scope { Name, Scope, key_of }
 import ./tokens { Span, Token, cut_comment, tokenize }

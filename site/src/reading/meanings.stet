@@ -8,10 +8,10 @@ import ./dates { is_in_date_or_time, is_month_of_date }
 import ./dozens { price_dozens_singly }
 import ./formula { Total }
 import ./highlight { Highlight, Role }
+import ./joined_discounts { discount_word_beside }
 import ./phrases { Phrase, read_amount, read_measure, read_period, read_unit_and_a_part }
 import ./piece { Meaning, Piece }
 import ./ranges { first_figure_in, may_have_range, range_at, read_amount_or_range }
-import ./reductions { discount_word_beside }
 import ./scope { Scope }
 import ./tokens { Token, text_at }
 import ./words

@@ -4,9 +4,9 @@ import ../amounts/quantity { Quantity }
 import ./dashes
 import ./dates { are_dates, is_date_or_time_end }
 import ./ends { WrittenEnd, read_end }
+import ./odd_prices { has_doubtful_scale }
 import ./phrases { Phrase, read_amount }
 import ./piece { Meaning, Piece }
-import ./prices { has_doubtful_scale }
 import ./scope { Scope }
 import ./tokens { Token, text_at }
 import ./words

@@ -1,18 +1,18 @@
 // Where reading a line could give a figure that wasn't meant, the line is refused. Each check fails
 // with a Mistake, and the first to fail is the one that the margin shows.
-import ./counts { refuse_dropped_count }
+import ./closing_off { refuse_taken_negative }
 import ./currencies { refuse_stray_codes }
-import ./extents { refuse_dropped_extent }
+import ./dropped_counts { refuse_dropped_count }
+import ./dropped_extents { refuse_dropped_extent }
 import ./finding { Found }
-import ./foreign { refuse_unknown_currencies }
 import ./highlight { Highlight }
 import ./mistake { Mistake }
-import ./negatives { refuse_taken_negative }
+import ./odd_prices { refuse_odd_prices }
 import ./piece { Piece }
-import ./prices { refuse_odd_prices }
 import ./scope { Scope }
 import ./temperatures { refuse_converted_difference }
 import ./tokens { Token }
+import ./unknown_currencies { refuse_unknown_currencies }
 
 // These hold even in a line that has no amount, since its price may have been taken for a word.
 pub fn refuse_bad_prices(tokens: [Token], pieces: [Piece]) {

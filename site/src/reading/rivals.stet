@@ -4,7 +4,7 @@ import ../amounts/measure { Measure }
 import ./articles { missing_prices }
 import ./body { Frame, read_body }
 import ./dashes
-import ./extents { rate_left_by }
+import ./dropped_extents { rate_left_by }
 import ./line { Line }
 import ./scope { Scope }
 import ./tokens { Token }

@@ -1,6 +1,6 @@
 // Finds how much of something a line would drop, as the nights of "3 nights for 2 at $90 a night".
 import ../amounts/measure { Measure }
-import ./counts { multiplies_a_price }
+import ./dropped_counts { multiplies_a_price }
 import ./finding { Found }
 import ./formula { Formula }
 import ./mistake { Mistake }

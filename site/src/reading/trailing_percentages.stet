@@ -1,12 +1,12 @@
 // Reads "$800 with tax at 8%" as "$800 with 8% tax". In "$1000 loan at 5%", where nothing joins the
 // noun to the price, "at" takes a part of it.
+import ./joined_discounts { discount_word_in, is_discount }
 import ./mistake { Mistake }
 import ./piece { Piece }
-import ./reductions { discount_word_in, is_discount }
 import ./scope { Scope }
 import ./words
 
-pub fn with_charges_joined(take pieces: List<Piece>, scope: Scope) -> List<Piece> {
+pub fn with_trailing_percentages_joined(take pieces: List<Piece>, scope: Scope) -> List<Piece> {
   for at in 0..pieces.size {
     if pieces[at].meaning != :operator(:at) { continue }
     share = percentage_after(pieces, at, scope) else continue

@@ -6,7 +6,7 @@ import ./piece { Piece }
 import ./scope { Scope }
 
 // `pieces` are the whole line's.
-pub fn with_sign_settled(take found: Found, pieces: [Piece], scope: Scope) -> Found {
+pub fn with_closing_off(take found: Found, pieces: [Piece], scope: Scope) -> Found {
   off = closing_off(pieces)
   match found.formula {
     // "-$50 to -$20 off" is negative already, as "-$20 off" is.
