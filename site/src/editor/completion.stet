@@ -2,8 +2,8 @@
 import unicode
 import ../reading/labels { heading_in }
 import ../reading/scope { Name, key_of }
-import ../reading/tokens { Token, cut_comment, text_at, tokenize }
-import ../reading/words
+import ../reading/tokens/tokens { Token, cut_comment, text_at, tokenize }
+import ../reading/vocabulary/words
 
 const max_offers = 8
 

@@ -1,6 +1,6 @@
 import test_tabs { BrowserTab, css, wait }
 import ../helpers { margin, open_with }
-import ../reading/tokens { tokenize }
+import ../reading/tokens/tokens { tokenize }
 
 with test_tabs
 

@@ -1,13 +1,13 @@
 // Reads a line's body, which is what follows its label, or all of it if it has none.
-import ./divisions { with_divisions_by_names }
-import ./finding { Found, find }
+import ./calculation/finding { Found, find }
+import ./calculation/opening_less { find_deduction }
 import ./highlight { Highlight }
 import ./line { Line }
-import ./meanings { pieces_of }
-import ./opening_less { find_deduction }
+import ./pieces/divisions { with_divisions_by_names }
+import ./pieces/meanings { pieces_of }
 import ./scope { Scope }
-import ./tokens { Token }
-import ./words
+import ./tokens/tokens { Token }
+import ./vocabulary/words
 
 // What the start of a line says about how to read the rest.
 pub data Frame { is_equation: Bool, deducting_word: Token? }

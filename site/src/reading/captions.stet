@@ -1,7 +1,7 @@
 // A line's caption is all that comes before its calculation, as "truck total:" does.
 import ./scope { Scope }
-import ./tokens { Token }
-import ./words
+import ./tokens/tokens { Token }
+import ./vocabulary/words
 
 // Whether a caption calls its line a total or a subtotal, whichever `word` says.
 pub fn calls_it(word: Str, caption: [Token], scope: Scope) -> Bool {

@@ -1,6 +1,6 @@
 // The stretches of a line that were used in reading it. The page colors each by its role, and dims
 // the rest.
-import ./tokens { Span }
+import ./tokens/tokens { Span }
 
 pub type Role = amount | name | total | operator | label | heading | comment | uncounted
 

@@ -1,10 +1,10 @@
 // Takes apart the start of a line: a heading's #, a bullet, or a label such as "truck hire:".
 import unicode
-import ./dashes
-import ./meanings { pieces_of }
+import ./pieces/meanings { pieces_of }
 import ./scope { Scope }
-import ./tokens { Token }
-import ./words
+import ./tokens/tokens { Token }
+import ./vocabulary/dashes
+import ./vocabulary/words
 
 // "#1 priority" isn't a heading.
 pub fn heading_in(line: Str) -> Str? {

@@ -1,18 +1,28 @@
-// Reads a whole note: its headings, comments, names and calculations. All that's known here of an
-// answer is its units, which tell whether a name is a size or a price.
+// Reads a note one line at a time. All that's known here of an answer is its units, which tell
+// whether a name is a size or a price. Each line goes through these steps, in this order:
+//
+// 1. tokens/ takes out any "(not counted)", and splits the rest into words, numbers and signs.
+// 2. labels.stet finds a heading, a bullet or a label, and body.stet takes what's left.
+// 3. pieces/ says what each word or phrase could mean, such as an amount, a name or an operator.
+// 4. calculation/ gathers the pieces into runs, and parses the weightiest into a formula. Along the
+//    way, refusals/ breaks a line whose figure might not be the one that was meant.
+// 5. rivals.stet makes the line wait if a broken line could change how it's read.
+// 6. total_kinds.stet decides whether it's a total, and the scope learns that and its name.
+//
+// Every step can look things up in vocabulary/.
 import ../amounts/measure { Measure }
 import ./body { Frame, read_body }
+import ./calculation/opening_less { deducting_word }
 import ./captions { subject_of }
 import ./highlight { Highlight }
 import ./labels { heading_in, split_label, without_bullet }
 import ./line { Line }
-import ./opening_less { deducting_word }
 import ./rivals { could_become_anything, rivals_to }
 import ./scope { Name, Scope, key_of }
-import ./tokens { Span, Token, cut_comment, tokenize }
+import ./tokens/tokens { Span, Token, cut_comment, tokenize }
+import ./tokens/uncounted { without_not_counted }
 import ./total_kinds { level_named, note_any_total, note_doubtful_totals }
-import ./uncounted { without_not_counted }
-import ./words
+import ./vocabulary/words
 
 // The names that a line after these could use.
 pub fn names_after(note: Str) -> List<Name> {

@@ -1,14 +1,14 @@
 // How a line is read can turn on the units of a name, or on whether that is a name at all. While
 // the name's own line has no answer, this guesses at the other readings, so that the line can wait.
 import ../amounts/measure { Measure }
-import ./articles { missing_prices }
 import ./body { Frame, read_body }
-import ./dashes
-import ./dropped_extents { rate_left_by }
 import ./line { Line }
+import ./pieces/articles { missing_prices }
+import ./refusals/dropped_extents { rate_left_by }
 import ./scope { Scope }
-import ./tokens { Token }
-import ./words
+import ./tokens/tokens { Token }
+import ./vocabulary/dashes
+import ./vocabulary/words
 
 // Another way that a line may be read, once the `awaited` line has an answer.
 pub data Rival { line: Line, awaited: Size }

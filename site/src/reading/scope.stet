@@ -4,9 +4,9 @@ import ../amounts/number { Number }
 import ../amounts/quantity { Quantity }
 import ../amounts/range { Range }
 import ./formula { Formula, Level, Total }
-import ./phrases { Phrase }
-import ./tokens { Token, text_at, tokenize }
-import ./words
+import ./pieces/phrases { Phrase }
+import ./tokens/tokens { Token, text_at, tokenize }
+import ./vocabulary/words
 
 // A longer label is a sentence, and looking for it at every word would be slow.
 const max_name_words = 10

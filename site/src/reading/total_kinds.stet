@@ -4,10 +4,10 @@ import ./body { question_in }
 import ./captions { calls_it, calls_it_a_total, subject_of }
 import ./formula { Formula, Level }
 import ./line { Line }
-import ./meanings { pieces_of }
+import ./pieces/meanings { pieces_of }
 import ./scope { Scope, key_of }
-import ./tokens { Token, tokenize }
-import ./words
+import ./tokens/tokens { Token, tokenize }
+import ./vocabulary/words
 
 pub fn note_any_total(
   edit line: Line,

@@ -3,7 +3,7 @@ import ../amounts/measure { Measure }
 import ../amounts/quantity { Quantity, Refusal }
 import ../reading/formula { Change, Formula, Operator, Total }
 import ../reading/mistake { Mistake }
-import ../reading/words { is_discount_name }
+import ../reading/vocabulary/words { is_discount_name }
 import ./answer { Answer }
 import ./derivation { Operand, Part }
 import ./fair_totals { counts_only_its_own, is_among, is_fair_total }
