@@ -212,7 +212,7 @@ fn reason_text(reason: Reason) -> Text {
   }
 }
 
-// Three or more lines in a row are written as a range, as in "lines 2, 3 and 5–9".
+// Three or more lines in a row are joined by a dash, as in "lines 2, 3 and 5–9".
 fn lines_text(lines: [Size]) -> Text {
   var items = List<Text>(), start: Size = 0
   while start < lines.size {

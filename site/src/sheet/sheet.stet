@@ -29,7 +29,7 @@ pub fn Row.input(self, line: Size) -> Input? {
   Input { line, answer, is_typed_total, is_uncounted: @line.is_uncounted }
 }
 
-// A formula depends on the lines that it names, and on those that its totals range over, apart
+// A formula depends on the lines that it names, and on those that its totals cover, apart
 // from other totals and lines that are marked as not counted. A subtotal does depend on a marked
 // line with no answer that may be a total, since it would begin after that.
 pub spec fn depends_on(formula: Formula, number: Int, row: Row) -> Bool {

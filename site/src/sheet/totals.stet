@@ -400,7 +400,7 @@ pub fn doubt_about(total: Total, inputs: [Input]) -> Size? {
     for measure in input.answer.makeup.measures_in_doubt() {
       if not may_count(total, measure, covered) { continue }
 
-      // With nothing in range that it could repeat, a line is counted whatever it stands for,
+      // With no covered line that it could repeat, a line is counted whatever it stands for,
       // unless it adds to a typed total that may not match.
       contents = input.answer.makeup.contents_for(measure)
       may_repeat = contents.totaled.any(line => first_line <= line < input.line)

@@ -5,7 +5,7 @@ part of typed_totals
 // What a total stands for turns on this line, which has no answer.
 data Doubt { line: Size }
 
-// A later total only has to know whether it could stand for any line in that total's range, so
+// A later total only has to know whether it could stand for any line that it covers, so
 // this goes back just as far as the last line with a calculation, or to `first_line`.
 fn contents_in_doubt(doubt: Doubt, above: [Row], first_line: Size) -> Contents {
   claim every line in first_line..above.size {
