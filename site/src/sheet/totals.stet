@@ -147,27 +147,13 @@ pub fn tally_of(inputs: [Input], first_line: Size, measure: Measure) -> Tally {
   proved require are_in_order(inputs)
   claim if succeeds { result.has_no_taken_discount() }
 
-  // No line is left out for being built on a total of some other kind.
-  claim if succeeds {
-    every input in inputs {
-      if measure.belongs_with(input.answer.quantity.measure)
-          and not input.answer.makeup.is_built_on_total_of(measure)
-          and not result.takes_away(input.line, inputs) {
-        any counted in result.counted {
-          counted.line == input.line
-            or counted.contents.holds(input.line)
-            or input.answer.makeup.contents_for(measure).named.has(counted.line)
-        }
-      }
-    }
-  }
-
   claim if succeeds {
     every entry in result.counted {
       any input in inputs { entry.is_for(input, measure) }
     }
   }
 
+  // No cost is left out, and a line that's only built on a total of some other kind is a cost.
   claim if succeeds {
     every input in inputs {
       if input.answer.quantity.measure.sort() == measure.sort()
