@@ -12,6 +12,25 @@ test "a first visit shows the cost of a move" {
   ]
 }
 
+test "the bill in README.md runs as it's shown there" {
+  tab = open_tab("/")
+  tab.click("New note")
+  tab.type(
+    "Note",
+    """
+      # Truck
+      distance = 420 miles
+      truck hire at 40 dollars a day for 3 days
+      fuel: distance at 10 mpg at $3.80 a gallon
+      less the $20 coupon
+      total
+      """,
+  )
+  expect margin(tab) == ["", "420 mi", "$120", "$159.60", "-$20", "$259.60"]
+  expect tab.texts(css(".skips")) == ["skips 1 line"]
+  expect tab.count(css(".line:last-child .skips")) == 1
+}
+
 test "each answer is beside its line, and follows an edit" {
   tab = open_with("# Van\nrate = $40 a day\n\nhire it at rate for 3 days")
   expect margin(tab) == ["", "$40/day", "", "$120"]
