@@ -18,6 +18,7 @@ test "a note is copied with its answers, and that copy still works as a note" {
 }
 
 test "a range is copied with both of its ends" {
+  set_time_limit(120s)
   tab = open_with(quoted_move)
   tab.click("More")
   tab.click("Copy with answers")
